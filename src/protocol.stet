@@ -1,0 +1,35 @@
+// Parses a line into a request. README.md lists the commands.
+import ./jobs { Order }
+import ./rejection { Rejection }
+import ./units { Data, Name, Time, Work }
+
+pub type Request = query(Query) | command(Command)
+
+pub type Query = | status(job: Name)
+
+pub type Command = | submit(job: Name, order: Order)
+
+pub fn parse(line: [u8]) -> Request {
+  text = line.utf8() else fail Rejection.unknown
+  match text.words().list()[..] {
+    ["SUBMIT", job, work, deadline, payload] =>
+      :command(:submit(parse_name(job), parse_order(work, deadline, payload)))
+    ["STATUS", job] => :query(:status(parse_name(job)))
+    [word, ..] if is_command(word) => fail Rejection.args
+    else => fail Rejection.unknown
+  }
+}
+
+fn is_command(word: Str) -> Bool { word is "SUBMIT" | "STATUS" }
+
+fn parse_order(work: Str, deadline: Str, payload: Str) -> Order {
+  Order {
+    work: Work.of(parse_number(work)) else fail Rejection.bad,
+    deadline: Time.of(parse_number(deadline)) else fail Rejection.bad,
+    payload: parse_data(payload),
+  }
+}
+
+fn parse_number(word: Str) -> Int { word.parse_digits(10) else fail Rejection.bad }
+fn parse_name(word: Str) -> Name { Name.of(word) else fail Rejection.bad }
+fn parse_data(word: Str) -> Data { Data.of(word) else fail Rejection.bad }

@@ -1,0 +1,27 @@
+expect parse("SUBMIT film 1000000000 253402300799 s3://in") == :command(:submit("film", Order {
+  work: 1_000_000_000,
+  deadline: 253_402_300_799,
+  payload: "s3://in",
+}))
+
+expect parse("SUBMIT film 1") fails :args
+expect parse("") fails :unknown
+expect parse([0xff]) fails :unknown
+
+test "a number or a word that's out of range is rejected" {
+  line = each(
+    "SUBMIT film 0 5 x",
+    "SUBMIT film -1 5 x",
+    "SUBMIT film 1000000001 5 x",
+    "SUBMIT film 99999999999999999999 5 x",
+    "SUBMIT film 1 1800000000000 x",
+    "SUBMIT film 1 5 {"x".repeat(16_385)}",
+    "STATUS {"x".repeat(65)}",
+    "STATUS café",
+  )
+  expect parse(line) fails :bad
+}
+
+test "no line makes the parser panic" (line: List<u8>) {
+  _ = parse(line) catch _ {}
+}
