@@ -1,4 +1,4 @@
-// deadline-queue --listen HOST:PORT [--data DIR]
+// TOKENS=owner:TOKEN,workers:TOKEN deadline-queue --listen HOST:PORT [--data DIR]
 //
 // A job queue that keeps work on cheap machines for as long as its deadlines allow. README.md
 // describes the protocol.
@@ -6,6 +6,7 @@ import cli
 import net
 import system
 import tasks
+import server/config
 import server/listener
 import server/saved_state
 import ./state { database }
@@ -21,6 +22,7 @@ data Options is cli.Cli {
 fn main() {
   system.private_file_modes()  // so that this machine's other users can't read what it saves
   Options { listen: address, data } = cli.read<Options>("deadline-queue")
+  tokens = config.tokens_from_env("TOKENS")
   folder: Path = data?.path() else "data"
   with saved_state.Store = database.open_in(folder) {
     database.upkeep().run(() => {
@@ -29,7 +31,7 @@ fn main() {
         address.port,
         talk.options,
         port => Console.line("listening on {address.line_with_port(port)}"),
-        connection => talk.handle_connection(edit connection),
+        connection => talk.handle_connection(edit connection, tokens),
         talk.send_goodbye,
       )
       if not has_listened { tasks.quit(1) }

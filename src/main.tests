@@ -1,41 +1,70 @@
 // These tests run the real main on a simulated network, disk and clock.
-import server/scenarios { power_loss, start, write_bytes }
+import server/scenarios { close, power_loss, start, write_bytes }
 
 with scenarios
 
+const owner_token = "owner-token-for-tests"
+const worker_token = "worker-token-for-tests"
+
 fn with_server(scenario: fn()) {
-  scenarios.run(main, settings: ["--listen", "127.0.0.1:8090"], scenario)
+  tokens = "TOKENS=owner:{owner_token},workers:{worker_token}"
+  scenarios.run(main, settings: ["--listen", "127.0.0.1:8090", tokens], scenario)
 }
 
-// Sends a request on the named connection, which stays open. Returns the reply, which is empty if
-// there wasn't one.
-fn send(connection: Str, request: Str) -> Text {
-  write_bytes(connection, "{request}\n", 10s).bytes().utf8_lossy().trim_end()
+// Signs in on a new connection and sends one request. Returns the reply, which is empty if there
+// wasn't one.
+fn send(connection: Str, token: Str, request: Str) -> Text {
+  received = write_bytes(connection, "AUTH {token}\n{request}\n", 10s).bytes().utf8_lossy()
+  close(connection)
+  (_, reply) = received.cut('\n')
+  (reply else "").trim_end()
 }
+
+fn as_owner(request: Str) -> Text { send("owner", owner_token, request) }
+fn as_worker(request: Str) -> Text { send("worker", worker_token, request) }
 
 test "a submitted job survives a power failure, and submitting it again is harmless" {
   with_server(() => {
-    expect send("before", "SUBMIT film 100 5000 scene-1") == "OK"
+    expect as_owner("SUBMIT film 100 5000 scene-1") == "OK"
 
     power_loss()
     start([])
-    expect send("after", "SUBMIT film 101 5000 scene-1") == "ERR exists"
-    expect send("after", "SUBMIT film 100 5000 scene-1") == "OK"
-    expect send("after", "STATUS other") == "ERR missing"
+    expect as_owner("SUBMIT film 101 5000 scene-1") == "ERR exists"
+    expect as_owner("SUBMIT film 100 5000 scene-1") == "OK"
+    expect as_owner("STATUS other") == "ERR missing"
+  })
+}
+
+test "nothing runs without a valid token" {
+  with_server(() => {
+    greeting = each("AUTH wrong-token-for-tests", "AUTH", "SUBMIT film 1 1 x")
+    reply = write_bytes("stranger", "{greeting}\nSUBMIT film 1 1 x\n", 1s)
+    expect reply.bytes() == "ERR auth\n"
+    expect reply.is_closed()
+    expect as_owner("STATUS film") == "ERR missing"
+  })
+}
+
+test "a worker can't use the owner's commands" {
+  with_server(() => {
+    for request in [
+      "SUBMIT film 1 1 x",
+      "STATUS film",
+    ] {
+      expect as_worker(request) == "ERR denied"
+    }
   })
 }
 
 test "a line that isn't a command closes the connection, and the lines after it aren't run" {
   with_server(() => {
-    reply = write_bytes("stranger", "HELLO\nSUBMIT film 1 1 x\n", 1s)
-    expect reply.bytes() == "ERR unknown\n"
+    reply = write_bytes("client", "AUTH {owner_token}\nHELLO\nSUBMIT film 1 1 x\n", 1s)
+    expect reply.bytes() == "OK owner\nERR unknown\n"
     expect reply.is_closed()
-    expect send("client", "STATUS film") == "ERR missing"
+    expect as_owner("STATUS film") == "ERR missing"
   })
 }
 
 test "a line that's too long is refused" {
-  with_server(() => {
-    expect send("client", "STATUS {"x".repeat(20_000)}") == "ERR long"
-  })
+  with_server(() => { expect as_owner("STATUS {"x".repeat(20_000)}") == "ERR long" })
 }

@@ -1,5 +1,8 @@
 // Why a request was rejected. The client gets "ERR" and the case's name.
 pub type Rejection =
+  | auth     // The first line wasn't AUTH with a valid token.
+  | busy     // The server can't take this client now.
+  | denied   // Only the owner may do that.
   | unknown  // There's no such command.
   | args     // It has the wrong number of arguments.
   | bad      // An argument is malformed or out of range.

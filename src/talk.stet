@@ -2,8 +2,10 @@
 // only what's on disk.
 import error
 import net
+import server/config
 import server/listener
 import server/rules
+import ./access { Role }
 import ./commands
 import ./protocol { Command }
 import ./queries
@@ -21,11 +23,18 @@ pub const options: listener.Options = listener.Options {
   memory_per_connection: 8 * max_line_size,
 }
 
-pub fn handle_connection(edit connection: listener.Connection) {
+pub fn handle_connection(edit connection: listener.Connection, tokens: config.Tokens) {
+  connection.mark_idle()
+  greeting = connection.read_line(max_line_size)
+  role = access.sign_in(connection.socket, greeting, tokens) catch reason {
+    return connection.send("ERR {reason.name}\n")
+  }
+
+  connection.send("OK {role.name}\n")
   loop {
     connection.mark_idle()  // A shutdown doesn't wait for a connection that is between requests.
     line = connection.read_line(max_line_size)
-    reply = respond(line) catch e {
+    reply = respond(role, line) catch e {
       match e {
         // The client may be speaking another protocol, so its later lines mustn't run as commands.
         Rejection(:unknown) => return connection.send("ERR unknown\n")
@@ -49,8 +58,10 @@ pub fn send_goodbye(socket: net.Conn, reason: listener.EndReason) {
   }
 }
 
-fn respond(line: [u8]) -> Text {
-  match protocol.parse(line) {
+fn respond(role: Role, line: [u8]) -> Text {
+  request = protocol.parse(line)
+  if not role.allows(request) { fail Rejection.denied }
+  match request {
     :query(query) => queries.run(database.state(), query)
     :command(command) => save(command)
   }

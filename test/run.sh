@@ -4,6 +4,8 @@
 set -e
 trap 'kill "$pid" 2> /dev/null || true' EXIT
 
+export TOKENS=owner:owner-token-for-tests,workers:worker-token-for-tests
+
 connect() { exec 3<> "/dev/tcp/127.0.0.1/$PORT"; }
 
 start_server() {
@@ -14,6 +16,7 @@ start_server() {
     sleep 0.1
   done
   connect
+  ask 'AUTH owner-token-for-tests' 'OK owner'
 }
 
 # Sends the request $1, and exits with an error unless the reply matches the pattern $2.
