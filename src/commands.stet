@@ -10,5 +10,9 @@ pub fn run(edit state: State, command: Command) -> Text {
       state.submit(name, order)
       "OK"
     }
+    :set_budget(limit) => {
+      state.set_budget(limit)
+      "OK"
+    }
   }
 }

@@ -50,6 +50,8 @@ test "a worker can't use the owner's commands" {
     for request in [
       "SUBMIT film 1 1 x",
       "STATUS film",
+      "BUDGET 5",
+      "BUDGET",
     ] {
       expect as_worker(request) == "ERR denied"
     }
@@ -67,4 +69,15 @@ test "a line that isn't a command closes the connection, and the lines after it 
 
 test "a line that's too long is refused" {
   with_server(() => { expect as_owner("STATUS {"x".repeat(20_000)}") == "ERR long" })
+}
+
+test "the budget starts at nothing, and is kept once it's set" {
+  with_server(() => {
+    expect as_owner("BUDGET") == "OK limit=0 spent=0 held=0 left=0"
+    expect as_owner("BUDGET 500") == "OK"
+
+    power_loss()
+    start([])
+    expect as_owner("BUDGET") == "OK limit=500 spent=0 held=0 left=500"
+  })
 }

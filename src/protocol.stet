@@ -1,13 +1,13 @@
 // Parses a line into a request. README.md lists the commands.
 import ./jobs { Order }
 import ./rejection { Rejection }
-import ./units { Data, Name, Time, Work }
+import ./units { Cents, Data, Name, Time, Work }
 
 pub type Request = query(Query) | command(Command)
 
-pub type Query = | status(job: Name)
+pub type Query = status(job: Name) | budget
 
-pub type Command = | submit(job: Name, order: Order)
+pub type Command = submit(job: Name, order: Order) | set_budget(limit: Cents)
 
 pub fn parse(line: [u8]) -> Request {
   text = line.utf8() else fail Rejection.unknown
@@ -15,12 +15,14 @@ pub fn parse(line: [u8]) -> Request {
     ["SUBMIT", job, work, deadline, payload] =>
       :command(:submit(parse_name(job), parse_order(work, deadline, payload)))
     ["STATUS", job] => :query(:status(parse_name(job)))
+    ["BUDGET"] => :query(:budget)
+    ["BUDGET", limit] => :command(:set_budget(parse_cents(limit)))
     [word, ..] if is_command(word) => fail Rejection.args
     else => fail Rejection.unknown
   }
 }
 
-fn is_command(word: Str) -> Bool { word is "SUBMIT" | "STATUS" }
+fn is_command(word: Str) -> Bool { word is "SUBMIT" | "STATUS" | "BUDGET" }
 
 fn parse_order(work: Str, deadline: Str, payload: Str) -> Order {
   Order {
@@ -31,5 +33,6 @@ fn parse_order(work: Str, deadline: Str, payload: Str) -> Order {
 }
 
 fn parse_number(word: Str) -> Int { word.parse_digits(10) else fail Rejection.bad }
+fn parse_cents(word: Str) -> Cents { Cents.of(parse_number(word)) else fail Rejection.bad }
 fn parse_name(word: Str) -> Name { Name.of(word) else fail Rejection.bad }
 fn parse_data(word: Str) -> Data { Data.of(word) else fail Rejection.bad }

@@ -18,6 +18,8 @@ test "a number or a word that's out of range is rejected" {
     "SUBMIT film 1 5 {"x".repeat(16_385)}",
     "STATUS {"x".repeat(65)}",
     "STATUS café",
+    "BUDGET 1.50",
+    "BUDGET 1000000000000001",
   )
   expect parse(line) fails :bad
 }

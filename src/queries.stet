@@ -9,5 +9,9 @@ pub fn run(state: State, query: Query) -> Text {
       order = state.job(name).order
       "OK job={name} work={order.work} deadline={order.deadline}"
     }
+    :budget => {
+      budget = state.budget
+      "OK limit={budget.limit} spent={budget.spent} held={budget.held} left={budget.remaining()}"
+    }
   }
 }

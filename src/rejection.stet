@@ -9,3 +9,4 @@ pub type Rejection =
   | missing  // There's no such job.
   | exists   // A different job already has that name.
   | full     // The queue has as many unfinished jobs as it can plan for.
+  | budget   // More would be spent and held than the budget allows.

@@ -1,9 +1,10 @@
 // The stored data, and the rules that every change to it has to follow.
 import server/saved_state
 import server/store
+import ./budget { Budget }
 import ./jobs { Job, Order }
 import ./rejection { Rejection }
-import ./units { Name, Time }
+import ./units { Cents, Name, Time }
 
 // Every unfinished job is planned for on each request for work, so their number is limited.
 pub const max_open_jobs = 10_000
@@ -16,6 +17,7 @@ pub JobIndexes is store.Indexes<Name, Job> {
 
 pub type State {
   pub readonly jobs: store.Table<Name, Job, store.InMemory, JobIndexes> = store.Table(),
+  pub readonly budget: Budget = Budget.new(),
 }
 
 pub State is store.Tables
@@ -35,6 +37,8 @@ pub State is saved_state.Stored {
     proved require kept_orders
   }
 }
+
+pub fn State.set_budget(edit self, limit: Cents) { @budget.set_limit(limit) }
 
 pub fn State.job(self, name: Name) -> Job { @jobs.get(name) else fail Rejection.missing }
 

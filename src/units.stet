@@ -8,6 +8,10 @@ pub const max_data_size = 16_384
 pub type Work = Int where 1 <= it <= max_work
 pub type Progress = Int where 0 <= it <= max_work
 
+pub type Speed = Int where 1 <= it <= max_work   // In units of work an hour.
+pub type Price = Int where 0 <= it <= 1_000_000  // In cents an hour.
+pub type Cents = Int where 0 <= it <= 1_000_000_000_000_000
+
 // Seconds since 1970, up to the end of the year 9999.
 pub type Time = Int where 0 <= it <= 253_402_300_799
 
