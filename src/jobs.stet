@@ -1,12 +1,143 @@
 // One job, and the rules for changing it. Other modules can't write its fields.
 import server/store
-import ./units { Data, Time, Work }
+import ./offers { Offer, Seconds }
+import ./rejection { Rejection }
+import ./units { Data, Name, Progress, Time, Work }
+
+// A worker that hasn't been heard from for this many seconds is taken to have vanished.
+pub const silence_limit = 60
 
 // What the owner asked for, which never changes.
 pub data Order { work: Work, deadline: Time, payload: Data }
 
-pub type Job { pub readonly order: Order }
+pub data Checkpoint { done: Progress = 0, data: Data = "-" }
+
+// One worker's turn at all the work that a job has left.
+pub data Assignment {
+  ticket: Name,  // Only its worker knows this, and it's never used again.
+  worker: Name,
+  offer: Offer,
+  started: Time,
+  allowed: Seconds,
+  billed: Seconds = 0,   // from the start until the worker was last heard from
+  expected_finish: Int,  // going by the latest checkpoint
+} where billed <= allowed
+
+pub fn Assignment.ends(self) -> Int { @started + @allowed }
+pub fn Assignment.charge(self) -> Int { @offer.charge(@billed) }
+pub fn Assignment.max_charge(self) -> Int { @offer.charge(@allowed) }
+
+pub fn Assignment.has_lapsed(self, now: Time) -> Bool {
+  now > @ends() or now > @started + @billed + silence_limit
+}
+
+pub type Status = waiting | running(Assignment) | finished(at: Time)
+
+pub type Job {
+  pub readonly order: Order,
+  pub readonly checkpoint: Checkpoint = Checkpoint {},
+  pub readonly status: Status = :waiting,
+  pub readonly spent_on_cheap: Int = 0,
+  pub readonly spent_on_reliable: Int = 0,
+}
+  // A job is finished exactly when all of its work is in a checkpoint.
+  claim @checkpoint.done <= @order.work
+  claim (@status is :finished(_)) == (@checkpoint.done == @order.work)
 
 pub Job is store.Row
 
 pub fn Job.new(order: Order) -> Job { Job { order } }
+
+pub fn Job.is_open(self) -> Bool { @status is :waiting | :running(_) }
+
+pub fn Job.work_left(self) -> Progress { @order.work - @checkpoint.done }
+
+pub fn Job.assignment(self) -> read Assignment? {
+  if @status is :running(assignment) { assignment } else { none }
+}
+
+pub fn Job.spent(self) -> Int { @spent_on_cheap + @spent_on_reliable }
+
+// What the job's assignment may still charge.
+pub fn Job.held(self) -> Int {
+  if @status is :running(assignment) { assignment.max_charge() - assignment.charge() } else { 0 }
+}
+
+// If another worker has the job, this takes it away from that worker.
+pub fn Job.assign(edit self, ticket: Name, worker: Name, offer: Offer, now: Time) {
+  require @is_open()
+
+  // **Resuming.** The worker starts from the latest checkpoint, and is charged only for the rest.
+  claim @checkpoint == old @checkpoint
+  claim @held() == offer.max_charge(@work_left()) and @spent() == old @spent()
+
+  @status = :running(Assignment {
+    ticket,
+    worker,
+    offer,
+    started: now,
+    allowed: offer.time_allowed(@work_left()),
+    expected_finish: now + offer.time_needed(@work_left()),
+  })
+}
+
+// Puts a running job back in the queue. Its worker's time since it was last heard from is free.
+pub fn Job.interrupt(edit self) {
+  claim @checkpoint == old @checkpoint and @spent() == old @spent() and @held() == 0
+
+  if @status is :running(_) { @status = :waiting }
+}
+
+spec fn Job.is_held_by(self, ticket: Name, now: Time) -> Bool {
+  @status is :running(assignment) and assignment.ticket == ticket and not assignment.has_lapsed(now)
+}
+
+// Notes that the worker is still there, and charges for its time so far. Returns its assignment.
+pub fn Job.hear_from(edit self, ticket: Name, now: Time) -> Assignment {
+  claim succeeds == (old self).is_held_by(ticket, now)
+  claim if fails { self == old self }
+
+  // **Charges.** A charge comes out of what was held for it, and so can't pass the maximum.
+  claim @spent() + @held() == old @spent() + old @held()
+  claim @spent() >= old @spent() and @held() >= 0
+
+  :running(earlier) = @status else fail Rejection.ended
+  if earlier.ticket != ticket or earlier.has_lapsed(now) { fail Rejection.ended }
+
+  // If the clock has been set back, the time that was already billed stays billed.
+  assignment = Assignment { ..earlier, billed: max(earlier.billed, now - earlier.started) }
+  extra = assignment.charge() - earlier.charge()
+  match assignment.offer.tier {
+    :cheap => @spent_on_cheap += extra
+    :reliable => @spent_on_reliable += extra
+  }
+
+  @status = :running(assignment)
+  assignment
+}
+
+// Repeating the latest checkpoint is accepted, so a worker can retry after a lost reply.
+pub fn Job.save_checkpoint(edit self, ticket: Name, checkpoint: Checkpoint, now: Time) {
+  // **Checkpoints.** Only the job's worker can save one, and it can always save further progress.
+  spec is_further = old @checkpoint.done < checkpoint.done <= old @order.work
+
+  claim succeeds
+    == ((old self).is_held_by(ticket, now) and (is_further or checkpoint == old @checkpoint))
+  claim @checkpoint == if succeeds { checkpoint } else { old @checkpoint }
+  claim @spent() + @held() <= old @spent() + old @held()
+
+  assignment = @hear_from(ticket, now)
+  if checkpoint == @checkpoint { return }
+  if checkpoint.done <= @checkpoint.done { fail Rejection.stale }
+  if checkpoint.done > @order.work { fail Rejection.over }
+
+  left = @order.work - checkpoint.done
+  expected_finish = now + assignment.offer.time_needed(left)
+  @status = if left == 0 {
+    :finished(now)
+  } else {
+    :running(Assignment { ..assignment, expected_finish })
+  }
+
+  @checkpoint = checkpoint
+}

@@ -10,3 +10,6 @@ pub type Rejection =
   | exists   // A different job already has that name.
   | full     // The queue has as many unfinished jobs as it can plan for.
   | budget   // More would be spent and held than the budget allows.
+  | ended    // The ticket's assignment is over, or there never was one.
+  | stale    // The checkpoint is no further on than the one that's saved.
+  | over     // The checkpoint has more work done than the job has.
