@@ -1,10 +1,13 @@
 // The commands that write. Each one edits a draft of the State, which is discarded if the command
 // is rejected.
+import ./dispatch
 import ./protocol { Command }
 import ./state { State }
+import ./units { Name, Time }
 
-// Returns the reply.
-pub fn run(edit state: State, command: Command) -> Text {
+// Returns the reply. `new_ticket` is used if the command makes an assignment.
+pub fn run(edit state: State, command: Command, now: Time, new_ticket: Name) -> Text {
+  state.expire(now)
   match command {
     :submit(name, order) => {
       state.submit(name, order)
@@ -14,5 +17,19 @@ pub fn run(edit state: State, command: Command) -> Text {
       state.set_budget(limit)
       "OK"
     }
+    :work(worker, offer) => {
+      state.call_in(worker, offer, now)
+      name = dispatch.next_job(state, worker) else return "OK idle"
+      state.assign(name, new_ticket, worker, offer, now)
+      assignment_reply(state, name)
+    }
   }
+}
+
+fn assignment_reply(state: State, name: Name) -> Text {
+  job = state.job(name)
+  assignment = job.assignment() else panic("the job has just been assigned")
+  "OK job={name} ticket={assignment.ticket} done={job.checkpoint.done} work={job.order.work} "
+    + "until={assignment.ends()} max_charge={assignment.max_charge()} "
+    + "payload={job.order.payload} data={job.checkpoint.data}"
 }

@@ -2,7 +2,7 @@
 import server/store
 import ./offers { Offer, Seconds }
 import ./rejection { Rejection }
-import ./units { Data, Name, Progress, Time, Work }
+import ./units { Cents, Data, Name, Progress, Time, Work }
 
 // A worker that hasn't been heard from for this many seconds is taken to have vanished.
 pub const silence_limit = 60
@@ -37,8 +37,8 @@ pub type Job {
   pub readonly order: Order,
   pub readonly checkpoint: Checkpoint = Checkpoint {},
   pub readonly status: Status = :waiting,
-  pub readonly spent_on_cheap: Int = 0,
-  pub readonly spent_on_reliable: Int = 0,
+  pub readonly spent_on_cheap: Cents = 0,
+  pub readonly spent_on_reliable: Cents = 0,
 }
   // A job is finished exactly when all of its work is in a checkpoint.
   claim @checkpoint.done <= @order.work

@@ -1,5 +1,7 @@
 // These tests run the real main on a simulated network, disk and clock.
+import tasks
 import server/scenarios { close, power_loss, start, write_bytes }
+import ./helpers { field }
 
 with scenarios
 
@@ -79,5 +81,21 @@ test "the budget starts at nothing, and is kept once it's set" {
     power_loss()
     start([])
     expect as_owner("BUDGET") == "OK limit=500 spent=0 held=0 left=500"
+  })
+}
+
+test "workers that call in at once can't share a job, or the same money" {
+  with_server(() => {
+    expect as_owner("BUDGET {each(34, 67, 500)}") == "OK"
+    expect as_owner("SUBMIT film 100 4000000000 x") == "OK"
+    expect as_owner("SUBMIT song 100 4000000000 x") == "OK"
+    replies = simulate(only: [], () => {
+      tasks.map_index(3, i => send("worker-{i}", worker_token, "WORK w{i} cheap 30 100"))
+    })
+
+    given = replies.filter(reply => reply != "OK idle").map(reply => field(reply, "job")).sorted()
+    budget = as_owner("BUDGET")
+    expect given.join(" ") == if field(budget, "limit") == "500" { "film song" } else { "film" }
+    expect field(budget, "held") == "{34 * given.size}"
   })
 }

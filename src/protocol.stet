@@ -1,13 +1,17 @@
 // Parses a line into a request. README.md lists the commands.
 import ./jobs { Order }
+import ./offers { Offer, Tier }
 import ./rejection { Rejection }
-import ./units { Cents, Data, Name, Time, Work }
+import ./units { Cents, Data, Name, Price, Speed, Time, Work }
 
 pub type Request = query(Query) | command(Command)
 
 pub type Query = status(job: Name) | budget
 
-pub type Command = submit(job: Name, order: Order) | set_budget(limit: Cents)
+pub type Command =
+  | submit(job: Name, order: Order)
+  | set_budget(limit: Cents)
+  | work(worker: Name, offer: Offer)
 
 pub fn parse(line: [u8]) -> Request {
   text = line.utf8() else fail Rejection.unknown
@@ -17,18 +21,28 @@ pub fn parse(line: [u8]) -> Request {
     ["STATUS", job] => :query(:status(parse_name(job)))
     ["BUDGET"] => :query(:budget)
     ["BUDGET", limit] => :command(:set_budget(parse_cents(limit)))
+    ["WORK", worker, tier, price, speed] =>
+      :command(:work(parse_name(worker), parse_offer(tier, price, speed)))
     [word, ..] if is_command(word) => fail Rejection.args
     else => fail Rejection.unknown
   }
 }
 
-fn is_command(word: Str) -> Bool { word is "SUBMIT" | "STATUS" | "BUDGET" }
+fn is_command(word: Str) -> Bool { word is "SUBMIT" | "STATUS" | "BUDGET" | "WORK" }
 
 fn parse_order(work: Str, deadline: Str, payload: Str) -> Order {
   Order {
     work: Work.of(parse_number(work)) else fail Rejection.bad,
     deadline: Time.of(parse_number(deadline)) else fail Rejection.bad,
     payload: parse_data(payload),
+  }
+}
+
+fn parse_offer(tier: Str, price: Str, speed: Str) -> Offer {
+  Offer {
+    tier: Tier.from_name(tier) else fail Rejection.bad,
+    price: Price.of(parse_number(price)) else fail Rejection.bad,
+    speed: Speed.of(parse_number(speed)) else fail Rejection.bad,
   }
 }
 

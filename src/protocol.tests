@@ -19,6 +19,9 @@ test "a number or a word that's out of range is rejected" {
     "STATUS {"x".repeat(65)}",
     "STATUS café",
     "BUDGET 1.50",
+    "WORK ann spot 1 1",
+    "WORK ann cheap 1000001 1",
+    "WORK ann cheap 1 0",
     "BUDGET 1000000000000001",
   )
   expect parse(line) fails :bad

@@ -1,17 +1,32 @@
 // The commands that only read.
+import ./jobs { Job }
 import ./protocol { Query }
 import ./state { State }
+import ./units { Name, Time }
 
-// Returns the reply.
-pub fn run(state: State, query: Query) -> Text {
+// Returns the reply, as it stands once the workers that have vanished are left out.
+pub fn run(take state: State, query: Query, now: Time) -> Text {
+  // allow(lost-edit): the next command makes the same changes, and saves them.
+  state.expire(now)
   match query {
     :status(name) => {
-      order = state.job(name).order
-      "OK job={name} work={order.work} deadline={order.deadline}"
+      job = state.job(name)
+      "OK {describe(name, job)} data={job.checkpoint.data}"
     }
     :budget => {
       budget = state.budget
       "OK limit={budget.limit} spent={budget.spent} held={budget.held} left={budget.remaining()}"
     }
   }
+}
+
+fn describe(name: Name, job: Job) -> Text {
+  status: Text = match job.status {
+    :waiting => "waiting"
+    :running(assignment) => "{assignment.offer.tier.name} worker={assignment.worker}"
+    :finished(_) => "finished"
+  }
+
+  "job={name} state={status} done={job.checkpoint.done} work={job.order.work} "
+    + "deadline={job.order.deadline} spent={job.spent()}"
 }

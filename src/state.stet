@@ -3,20 +3,35 @@ import server/saved_state
 import server/store
 import ./budget { Budget }
 import ./jobs { Job, Order }
+import ./offers { Offer }
 import ./rejection { Rejection }
 import ./units { Cents, Name, Time }
 
-// Every unfinished job is planned for on each request for work, so their number is limited.
+// Each request for work plans for every unfinished job and every worker, so both are limited.
 pub const max_open_jobs = 10_000
+pub const max_workers = 250
 
-pub data JobIndexes { open: store.Index<Time> }
+pub data Worker { offer: Offer, last_heard: Time }
+
+pub data JobIndexes {
+  open: store.Index<Time>,
+  ticket: store.Index<Name>,
+  worker: store.Index<Name>,
+}
 
 pub JobIndexes is store.Indexes<Name, Job> {
-  fn add_keys(edit self, _name: Name, job: Job) { @open.add(job.order.deadline) }
+  fn add_keys(edit self, _name: Name, job: Job) {
+    if job.is_open() { @open.add(job.order.deadline) }
+    if job.status is :running(assignment) {
+      @ticket.add_unique(assignment.ticket)
+      @worker.add_unique(assignment.worker)
+    }
+  }
 }
 
 pub type State {
   pub readonly jobs: store.Table<Name, Job, store.InMemory, JobIndexes> = store.Table(),
+  pub readonly workers: store.Table<Name, Worker> = store.Table(),
   pub readonly budget: Budget = Budget.new(),
 }
 
@@ -35,10 +50,22 @@ pub State is saved_state.Stored {
 
     kept_orders = tx.keeps_rule("no job is dropped or rewritten", orders_are_kept)
     proved require kept_orders
+
+    spending_adds_up = after.jobs.total_change(before.jobs, job => job.spent())
+      == i128(after.budget.spent) - before.budget.spent
+    kept_spending = tx.keeps_rule("what's spent is what the jobs were charged", spending_adds_up)
+    proved require kept_spending
+
+    holds_add_up = after.jobs.total_change(before.jobs, job => job.held())
+      == i128(after.budget.held) - before.budget.held
+    kept_holds = tx.keeps_rule("what's held is what the assignments may still charge", holds_add_up)
+    proved require kept_holds
   }
 }
 
 pub fn State.set_budget(edit self, limit: Cents) { @budget.set_limit(limit) }
+
+// ## Jobs
 
 pub fn State.job(self, name: Name) -> Job { @jobs.get(name) else fail Rejection.missing }
 
@@ -51,4 +78,70 @@ pub fn State.submit(edit self, name: Name, order: Order) {
 
   if @jobs.all_by(it => it.open).count() >= max_open_jobs { fail Rejection.full }
   @jobs.insert(name, Job(order))
+}
+
+spec fn State.has_same_work_as(self, earlier: State) -> Bool {
+  every name: Name {
+    @jobs.row(name)?.order == earlier.jobs.row(name)?.order
+      and @jobs.row(name)?.checkpoint == earlier.jobs.row(name)?.checkpoint
+  }
+}
+
+spec fn State.books_follow(self, earlier: State) -> Bool {
+  @jobs.sum_change(earlier.jobs, job => job.spent()) == @budget.spent - earlier.budget.spent
+    and @jobs.sum_change(earlier.jobs, job => job.held()) == @budget.held - earlier.budget.held
+}
+
+// Every edit of a job goes through here, so that the budget follows it.
+fn State.replace_job(edit self, name: Name, take job: Job) {
+  earlier = @job(name)
+  @budget.record(job.spent() - earlier.spent(), job.held() - earlier.held())
+  @jobs.put(name, job)
+}
+
+pub fn State.assign(edit self, name: Name, ticket: Name, worker: Name, offer: Offer, now: Time) {
+  // **Assignments.** The maximum charge has to fit in what's left, together with whatever the job's
+  // previous assignment gives back.
+  claim if succeeds {
+    (old @jobs).row(name) is some(earlier)
+      and offer.max_charge(earlier.work_left()) <= old @budget.remaining() + earlier.held()
+  }
+
+  claim @has_same_work_as(old self) and @books_follow(old self)
+
+  var job = @job(name)
+  job.assign(ticket, worker, offer, now)
+  @replace_job(name, job)
+}
+
+fn State.interrupt(edit self, name: Name) {
+  var job = @job(name)
+  job.interrupt()
+  @replace_job(name, job)
+}
+
+// ## Workers
+
+// A worker that asks for work has given up any job that it had, perhaps because it was restarted.
+pub fn State.call_in(edit self, worker: Name, offer: Offer, now: Time) {
+  if not @workers.has(worker) and @workers.size() >= max_workers { fail Rejection.full }
+  if @jobs.find(it => it.worker, worker) is some((name, _)) { @interrupt(name) }
+  @workers.put(worker, Worker { offer, last_heard: now })
+}
+
+// Forgets the workers that have vanished, and takes back the jobs whose assignments have lapsed.
+// Every request begins with this, so there's no need for a timer.
+pub fn State.expire(edit self, now: Time) {
+  // **Interruptions.** A job keeps its checkpoint when its worker vanishes.
+  claim @has_same_work_as(old self) and @books_follow(old self)
+
+  for name in @jobs.all_by(it => it.worker).keys() {
+    invariant @has_same_work_as(old self) and @books_follow(old self)
+
+    if @job(name).status is :running(assignment) and assignment.has_lapsed(now) { @interrupt(name) }
+  }
+
+  for (name, worker) in @workers.all().to_list() {
+    if now > worker.last_heard + jobs.silence_limit { @workers.remove(name) }
+  }
 }

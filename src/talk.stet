@@ -11,7 +11,7 @@ import ./protocol { Command }
 import ./queries
 import ./rejection { Rejection }
 import ./state { database }
-import ./units
+import ./units { Name }
 
 const max_line_size = units.max_data_size + 256
 
@@ -62,11 +62,14 @@ fn respond(role: Role, line: [u8]) -> Text {
   request = protocol.parse(line)
   if not role.allows(request) { fail Rejection.denied }
   match request {
-    :query(query) => queries.run(database.state(), query)
+    :query(query) => queries.run(copy database.state().value, query, units.time_of(Clock.now()))
     :command(command) => save(command)
   }
 }
 
 fn save(command: Command) -> Text {
-  database.change(rules.no_caller(), (state, _) => commands.run(edit state, command))
+  database.change(rules.no_caller(), (state, tx) => {
+    ticket = Name.of(tx.new_id()) else panic("an id is a short word")
+    commands.run(edit state, command, units.time_of(tx.now), ticket)
+  })
 }

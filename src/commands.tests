@@ -1,0 +1,51 @@
+import ./helpers { Queue, queue_after }
+
+// The worker does a unit a second for a cent a minute, so the job's maximum charge is 13 cents.
+const ann_asks = "WORK ann cheap 60 3600"
+const bo_asks = "WORK bo cheap 60 3600"
+
+fn queue_with_film() -> Queue { queue_after(["BUDGET 100", "SUBMIT film 600 9000 scene"]) }
+
+test "an assignment holds its maximum charge" {
+  var queue = queue_with_film()
+  expect queue.ask(ann_asks)
+    == "OK job=film ticket=t1 done=0 work=600 until=725 max_charge=13 payload=scene data=-"
+  expect queue.ask("BUDGET") == "OK limit=100 spent=0 held=13 left=87"
+  expect queue.ask("BUDGET 12") == "ERR budget"
+  expect queue.ask(bo_asks) == "OK idle"
+}
+
+test "a job waits until the budget covers its maximum charge, to the cent" {
+  var queue = queue_with_film()
+  expect queue.ask("BUDGET 12") == "OK"
+  expect queue.ask(ann_asks) == "OK idle"
+  expect queue.ask("BUDGET 13") == "OK"
+  expect queue.ask_for(ann_asks, "job") == "film"
+}
+
+test "a silent worker loses its job after a minute, and the money is free again" {
+  var queue = queue_with_film()
+  _ = queue.ask(ann_asks)
+  queue.now = 60
+  expect queue.ask_for("STATUS film", "state worker") == "cheap ann"
+  queue.now = 61
+  expect queue.ask_for("STATUS film", "state") == "waiting"
+  expect queue.ask_for("BUDGET", "left") == "100"
+  expect queue.ask_for(bo_asks, "job") == "film"
+}
+
+test "a worker that asks again gives up the job that it had" {
+  var queue = queue_with_film()
+  _ = queue.ask(ann_asks)
+  expect queue.ask_for(ann_asks, "job ticket") == "film t2"
+  expect queue.ask_for("BUDGET", "held") == "13"
+}
+
+test "a full fleet has room again once a worker has vanished" {
+  var queue = Queue {}
+  for i in 0..250 { expect queue.ask("WORK w{i} cheap 1 1") == "OK idle" }
+  expect queue.ask(ann_asks) == "ERR full"
+  expect queue.ask("WORK w0 cheap 1 1") == "OK idle"
+  queue.now = 61
+  expect queue.ask(ann_asks) == "OK idle"
+}
