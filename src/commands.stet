@@ -23,6 +23,11 @@ pub fn run(edit state: State, command: Command, now: Time, new_ticket: Name) -> 
       state.assign(name, new_ticket, worker, offer, now)
       assignment_reply(state, name)
     }
+    :report(ticket, checkpoint) => {
+      name = state.job_with_ticket(ticket)
+      state.report(name, ticket, checkpoint, now)
+      if state.job(name).is_open() { "OK continue" } else { "OK finished" }
+    }
   }
 }
 

@@ -49,3 +49,34 @@ test "a full fleet has room again once a worker has vanished" {
   queue.now = 61
   expect queue.ask(ann_asks) == "OK idle"
 }
+
+test "an interrupted job resumes from its checkpoint, and its old worker is shut out" {
+  var queue = queue_with_film()
+  _ = queue.ask(ann_asks)
+  queue.now = 50
+  expect queue.ask("CHECKPOINT t1 50 at-50") == "OK continue"
+  queue.now = 100
+  expect queue.ask("HEARTBEAT t1") == "OK continue"
+  expect queue.ask("BUDGET") == "OK limit=100 spent=2 held=11 left=87"
+
+  queue.now = 161
+  expect queue.ask("CHECKPOINT t1 150 at-150") == "ERR ended"
+  expect queue.ask_for(bo_asks, "done data max_charge") == "50 at-50 12"
+  expect queue.ask("HEARTBEAT t1") == "ERR ended"
+
+  queue.now = 200
+  expect queue.ask("CHECKPOINT t2 600 result") == "OK finished"
+  expect queue.ask_for("STATUS film", "state spent data") == "finished 3 result"
+  expect queue.ask("BUDGET") == "OK limit=100 spent=3 held=0 left=97"
+  expect queue.ask(bo_asks) == "OK idle"
+}
+
+test "a worker keeps its job when the clock is set back" {
+  var queue = queue_with_film()
+  queue.now = 1_000
+  _ = queue.ask(ann_asks)
+  queue.now = 0
+  expect queue.ask("HEARTBEAT t1") == "OK continue"
+  queue.now = 1_000
+  expect queue.ask_for("STATUS film", "state worker") == "cheap ann"
+}

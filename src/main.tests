@@ -1,6 +1,6 @@
 // These tests run the real main on a simulated network, disk and clock.
 import tasks
-import server/scenarios { close, power_loss, start, write_bytes }
+import server/scenarios { close, power_loss, set_disk_fault, start, wait, write_bytes }
 import ./helpers { field }
 
 with scenarios
@@ -97,5 +97,39 @@ test "workers that call in at once can't share a job, or the same money" {
     budget = as_owner("BUDGET")
     expect given.join(" ") == if field(budget, "limit") == "500" { "film song" } else { "film" }
     expect field(budget, "held") == "{34 * given.size}"
+  })
+}
+
+// Returns the ticket of a worker that has been given a job of 100 units.
+fn start_film() -> Text {
+  expect as_owner("BUDGET 500") == "OK"
+  expect as_owner("SUBMIT film 100 4000000000 x") == "OK"
+  field(as_worker("WORK ann cheap 30 100"), "ticket")
+}
+
+// This runs many times, each with a different fault inside `simulate`: a crash, a power loss, a
+// full disk or a failed sync, at each write and sync in turn.
+test "whatever fails, the next worker resumes from a checkpoint that was confirmed" {
+  with_server(() => {
+    ticket = start_film()
+    expect as_worker("CHECKPOINT {ticket} 1 first") == "OK continue"
+    reply = simulate(() => as_worker("CHECKPOINT {ticket} 2 second"))
+
+    wait(62s)
+    next = as_worker("WORK bo cheap 30 100")
+    resumed = "{field(next, "done")} {field(next, "data")}"
+    expect resumed == "2 second" or (resumed == "1 first" and reply != "OK continue")
+  })
+}
+
+test "a checkpoint that can't be saved isn't confirmed or shown" {
+  with_server(() => {
+    ticket = start_film()
+    set_disk_fault(:full)
+    expect as_worker("CHECKPOINT {ticket} 1 first") == "ERR down"
+    expect field(as_owner("STATUS film"), "done") == "0"
+
+    set_disk_fault(:ok)
+    expect as_worker("CHECKPOINT {ticket} 1 first") == "OK continue"
   })
 }

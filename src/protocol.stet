@@ -1,8 +1,8 @@
 // Parses a line into a request. README.md lists the commands.
-import ./jobs { Order }
+import ./jobs { Checkpoint, Order }
 import ./offers { Offer, Tier }
 import ./rejection { Rejection }
-import ./units { Cents, Data, Name, Price, Speed, Time, Work }
+import ./units { Cents, Data, Name, Price, Progress, Speed, Time, Work }
 
 pub type Request = query(Query) | command(Command)
 
@@ -12,6 +12,7 @@ pub type Command =
   | submit(job: Name, order: Order)
   | set_budget(limit: Cents)
   | work(worker: Name, offer: Offer)
+  | report(ticket: Name, checkpoint: Checkpoint?)
 
 pub fn parse(line: [u8]) -> Request {
   text = line.utf8() else fail Rejection.unknown
@@ -23,12 +24,17 @@ pub fn parse(line: [u8]) -> Request {
     ["BUDGET", limit] => :command(:set_budget(parse_cents(limit)))
     ["WORK", worker, tier, price, speed] =>
       :command(:work(parse_name(worker), parse_offer(tier, price, speed)))
+    ["HEARTBEAT", ticket] => :command(:report(parse_name(ticket), none))
+    ["CHECKPOINT", ticket, done, data] =>
+      :command(:report(parse_name(ticket), parse_checkpoint(done, data)))
     [word, ..] if is_command(word) => fail Rejection.args
     else => fail Rejection.unknown
   }
 }
 
-fn is_command(word: Str) -> Bool { word is "SUBMIT" | "STATUS" | "BUDGET" | "WORK" }
+fn is_command(word: Str) -> Bool {
+  word is "SUBMIT" | "STATUS" | "BUDGET" | "WORK" | "HEARTBEAT" | "CHECKPOINT"
+}
 
 fn parse_order(work: Str, deadline: Str, payload: Str) -> Order {
   Order {
@@ -43,6 +49,13 @@ fn parse_offer(tier: Str, price: Str, speed: Str) -> Offer {
     tier: Tier.from_name(tier) else fail Rejection.bad,
     price: Price.of(parse_number(price)) else fail Rejection.bad,
     speed: Speed.of(parse_number(speed)) else fail Rejection.bad,
+  }
+}
+
+fn parse_checkpoint(done: Str, data: Str) -> Checkpoint {
+  Checkpoint {
+    done: Progress.of(parse_number(done)) else fail Rejection.bad,
+    data: parse_data(data),
   }
 }
 

@@ -2,7 +2,7 @@
 import server/saved_state
 import server/store
 import ./budget { Budget }
-import ./jobs { Job, Order }
+import ./jobs { Checkpoint, Job, Order }
 import ./offers { Offer }
 import ./rejection { Rejection }
 import ./units { Cents, Name, Time }
@@ -50,6 +50,17 @@ pub State is saved_state.Stored {
 
     kept_orders = tx.keeps_rule("no job is dropped or rewritten", orders_are_kept)
     proved require kept_orders
+
+    checkpoints_advance = after.jobs.all_changes(before.jobs, (_, earlier, later) => {
+      match (earlier?.checkpoint, later?.checkpoint) {
+        (some(saved), some(next)) => next == saved or next.done > saved.done
+        else => true
+      }
+    })
+
+    kept_checkpoints =
+      tx.keeps_rule("a checkpoint only gives way to a later one", checkpoints_advance)
+    proved require kept_checkpoints
 
     spending_adds_up = after.jobs.total_change(before.jobs, job => job.spent())
       == i128(after.budget.spent) - before.budget.spent
@@ -127,6 +138,26 @@ pub fn State.call_in(edit self, worker: Name, offer: Offer, now: Time) {
   if not @workers.has(worker) and @workers.size() >= max_workers { fail Rejection.full }
   if @jobs.find(it => it.worker, worker) is some((name, _)) { @interrupt(name) }
   @workers.put(worker, Worker { offer, last_heard: now })
+}
+
+pub fn State.job_with_ticket(self, ticket: Name) -> Name {
+  (name, _) = @jobs.find(it => it.ticket, ticket) else fail Rejection.ended
+  name
+}
+
+// Records a worker's heartbeat, and the checkpoint that came with it, if any.
+pub fn State.report(edit self, name: Name, ticket: Name, checkpoint: Checkpoint?, now: Time) {
+  // **Confirming.** A checkpoint that's accepted is the one that the job then has.
+  claim if succeeds and checkpoint is some(saved) { @jobs.row(name)?.checkpoint == saved }
+
+  var job = @job(name)
+  assignment = job.hear_from(ticket, now)
+  if checkpoint is some(saved) { job.save_checkpoint(ticket, saved, now) }
+  @replace_job(name, job)
+
+  // The clock may have been set back, and a worker mustn't be forgotten while it has a job.
+  last_heard = max(now, assignment.started + assignment.billed)
+  @workers.put(assignment.worker, Worker { offer: assignment.offer, last_heard })
 }
 
 // Forgets the workers that have vanished, and takes back the jobs whose assignments have lapsed.

@@ -28,11 +28,18 @@ ask() {
 
 start_server
 ask "SUBMIT film 100 $(($(date +%s) + 86400)) scene-1" OK
+ask 'BUDGET 500' OK
+ask 'WORK ann cheap 30 100' 'OK job=film ticket=*'
+ticket=${reply#*ticket=}
+ticket=${ticket%% *}
+ask "CHECKPOINT $ticket 40 frame-40" 'OK continue'
 
 kill -9 "$pid"
 wait "$pid" 2> /dev/null || true
 start_server
-ask 'STATUS film' 'OK job=film *'
+ask "HEARTBEAT $ticket" 'OK continue'
+ask 'WORK ann cheap 30 100' 'OK job=film * done=40 * data=frame-40'
+ask "HEARTBEAT $ticket" 'ERR ended'
 
 kill "$pid"
 wait "$pid"
