@@ -54,6 +54,7 @@ test "a worker can't use the owner's commands" {
       "STATUS film",
       "BUDGET 5",
       "BUDGET",
+      "SPENDING",
     ] {
       expect as_worker(request) == "ERR denied"
     }

@@ -6,7 +6,7 @@ import ./units { Cents, Data, Name, Price, Progress, Speed, Time, Work }
 
 pub type Request = query(Query) | command(Command)
 
-pub type Query = status(job: Name) | budget
+pub type Query = status(job: Name) | budget | spending(after: Name?)
 
 pub type Command =
   | submit(job: Name, order: Order)
@@ -22,6 +22,8 @@ pub fn parse(line: [u8]) -> Request {
     ["STATUS", job] => :query(:status(parse_name(job)))
     ["BUDGET"] => :query(:budget)
     ["BUDGET", limit] => :command(:set_budget(parse_cents(limit)))
+    ["SPENDING"] => :query(:spending(none))
+    ["SPENDING", after] => :query(:spending(parse_name(after)))
     ["WORK", worker, tier, price, speed] =>
       :command(:work(parse_name(worker), parse_offer(tier, price, speed)))
     ["HEARTBEAT", ticket] => :command(:report(parse_name(ticket), none))
@@ -33,7 +35,7 @@ pub fn parse(line: [u8]) -> Request {
 }
 
 fn is_command(word: Str) -> Bool {
-  word is "SUBMIT" | "STATUS" | "BUDGET" | "WORK" | "HEARTBEAT" | "CHECKPOINT"
+  word is "SUBMIT" | "STATUS" | "BUDGET" | "SPENDING" | "WORK" | "HEARTBEAT" | "CHECKPOINT"
 }
 
 fn parse_order(work: Str, deadline: Str, payload: Str) -> Order {

@@ -4,6 +4,8 @@ import ./protocol { Query }
 import ./state { State }
 import ./units { Name, Time }
 
+const page_size = 1_000
+
 // Returns the reply, as it stands once the workers that have vanished are left out.
 pub fn run(take state: State, query: Query, now: Time) -> Text {
   // allow(lost-edit): the next command makes the same changes, and saves them.
@@ -17,7 +19,22 @@ pub fn run(take state: State, query: Query, now: Time) -> Text {
       budget = state.budget
       "OK limit={budget.limit} spent={budget.spent} held={budget.held} left={budget.remaining()}"
     }
+    :spending(after) => {
+      page = state.jobs.all().after(after else "").limit(page_size)
+      listing(page.to_list().map(((name, job)) => describe_spending(name, job)))
+    }
   }
+}
+
+fn listing(lines: [Text]) -> Text {
+  var reply = "OK {lines.size}"
+  for line in lines { reply.add("\n{line}") }
+  reply
+}
+
+fn describe_spending(name: Name, job: Job) -> Text {
+  "job={name} spent={job.spent()} cheap={job.spent_on_cheap} reliable={job.spent_on_reliable} "
+    + "held={job.held()}"
 }
 
 fn describe(name: Name, job: Job) -> Text {
