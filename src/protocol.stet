@@ -6,7 +6,7 @@ import ./units { Cents, Data, Name, Price, Progress, Speed, Time, Work }
 
 pub type Request = query(Query) | command(Command)
 
-pub type Query = status(job: Name) | budget | spending(after: Name?)
+pub type Query = status(job: Name) | plan | budget | spending(after: Name?)
 
 pub type Command =
   | submit(job: Name, order: Order)
@@ -20,6 +20,7 @@ pub fn parse(line: [u8]) -> Request {
     ["SUBMIT", job, work, deadline, payload] =>
       :command(:submit(parse_name(job), parse_order(work, deadline, payload)))
     ["STATUS", job] => :query(:status(parse_name(job)))
+    ["PLAN"] => :query(:plan)
     ["BUDGET"] => :query(:budget)
     ["BUDGET", limit] => :command(:set_budget(parse_cents(limit)))
     ["SPENDING"] => :query(:spending(none))
@@ -35,7 +36,7 @@ pub fn parse(line: [u8]) -> Request {
 }
 
 fn is_command(word: Str) -> Bool {
-  word is "SUBMIT" | "STATUS" | "BUDGET" | "SPENDING" | "WORK" | "HEARTBEAT" | "CHECKPOINT"
+  word is "SUBMIT" | "STATUS" | "PLAN" | "BUDGET" | "SPENDING" | "WORK" | "HEARTBEAT" | "CHECKPOINT"
 }
 
 fn parse_order(work: Str, deadline: Str, payload: Str) -> Order {

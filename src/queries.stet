@@ -1,5 +1,6 @@
 // The commands that only read.
 import ./jobs { Job }
+import ./plan { Entry }
 import ./protocol { Query }
 import ./state { State }
 import ./units { Name, Time }
@@ -13,8 +14,11 @@ pub fn run(take state: State, query: Query, now: Time) -> Text {
   match query {
     :status(name) => {
       job = state.job(name)
-      "OK {describe(name, job)} data={job.checkpoint.data}"
+      "OK {describe(name, job)} {prospects(state, name, job, now)} data={job.checkpoint.data}"
     }
+    :plan => listing(plan.make(state, now).entries.map(entry => {
+      "{describe(entry.task.name, state.job(entry.task.name))} {describe_entry(entry)}"
+    }))
     :budget => {
       budget = state.budget
       "OK limit={budget.limit} spent={budget.spent} held={budget.held} left={budget.remaining()}"
@@ -46,4 +50,24 @@ fn describe(name: Name, job: Job) -> Text {
 
   "job={name} state={status} done={job.checkpoint.done} work={job.order.work} "
     + "deadline={job.order.deadline} spent={job.spent()}"
+}
+
+fn prospects(state: State, name: Name, job: Job, now: Time) -> Text {
+  if job.status is :finished(at) {
+    return "finish={at} flag={if at <= job.order.deadline { "ok" } else { "late" }}"
+  }
+
+  entries = plan.make(state, now).entries
+  describe_entry(
+    entries.first_where(it => it.task.name == name) else panic("an open job is planned")
+  )
+}
+
+fn describe_entry(entry: Entry) -> Text {
+  flag = if entry.outlook is :late(_) { "late" } else { "ok" }
+  "finish={time_or_none(entry.outlook.slot()?.finish)} flag={flag}"
+}
+
+fn time_or_none(time: Int?) -> Text {
+  if time is some(at) { "{at}" } else { "none" }
 }

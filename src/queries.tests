@@ -31,3 +31,36 @@ test "spending comes in pages of a thousand jobs" {
   expect queue.ask("SPENDING j0999") == "OK 1\njob=j1000 spent=0 cheap=0 reliable=0 held=0"
   expect queue.ask("SPENDING j1000") == "OK 0"
 }
+
+test "a job that's projected to miss its deadline is flagged, kept, and still run" {
+  var queue = queue_after(["BUDGET 100", "SUBMIT film 50 54 x"])
+  expect queue.ask_for("STATUS film", "finish flag") == "none late"
+  expect queue.ask_for("WORK ann cheap 60 3600", "job") == "film"
+  expect queue.ask_for("STATUS film", "finish flag") == "55 late"
+
+  queue.now = each(54, 55)
+  expect queue.ask("CHECKPOINT t1 50 x") == "OK finished"
+  expect queue.ask_for("STATUS film", "flag") == if queue.now == 54 { "ok" } else { "late" }
+  expect queue.ask("PLAN") == "OK 0"
+}
+
+test "a flag comes and goes with the money" {
+  var queue = queue_after(["WORK rex reliable 600 3600", "SUBMIT film 95 5000 x", "BUDGET 28"])
+  expect queue.ask_for("STATUS film", "flag") == "late"
+  expect queue.ask("BUDGET 29") == "OK"
+  expect queue.ask_for("STATUS film", "flag") == "ok"
+}
+
+test "the plan lists the unfinished jobs by deadline" {
+  var queue = queue_after([
+    "BUDGET 100",
+    "SUBMIT film 95 199 x",
+    "SUBMIT song 95 150 x",
+    "WORK ann cheap 60 3600",
+  ])
+  expect queue.ask("PLAN") == """
+    OK 2
+    job=song state=cheap worker=ann done=0 work=95 deadline=150 spent=0 finish=100 flag=ok
+    job=film state=waiting done=0 work=95 deadline=199 spent=0 finish=200 flag=late
+    """
+}

@@ -133,6 +133,10 @@ fn State.interrupt(edit self, name: Name) {
 
 // ## Workers
 
+pub fn State.worker(self, name: Name) -> Worker {
+  @workers.get(name) else panic("the worker has called in")
+}
+
 // A worker that asks for work has given up any job that it had, perhaps because it was restarted.
 pub fn State.call_in(edit self, worker: Name, offer: Offer, now: Time) {
   if not @workers.has(worker) and @workers.size() >= max_workers { fail Rejection.full }

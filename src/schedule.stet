@@ -1,0 +1,66 @@
+// Books jobs on machines, one after another, while the money lasts. The forecast and the move times
+// are both worked out on one of these.
+import ./offers { Offer, Tier }
+import ./units { Name, Progress, Time }
+
+// One machine, and the time at which it will have finished what's booked on it.
+pub data Lane { offer: Offer, free_at: Int }
+
+// `cost` is the money that's needed on top of what the job already holds.
+pub data Slot { lane: Size, tier: Tier, finish: Int, cost: Size }
+
+// What planning needs to know about an unfinished job.
+pub data Task {
+  name: Name,
+  deadline: Time,
+  work_left: Progress,
+  held: Int = 0,
+  running: Slot? = none,  // where it is now, and when it would finish there
+}
+
+pub fn Task.is_on(self, tier: Tier) -> Bool { @running?.tier == tier }
+
+pub fn Task.is_in_time(self, slot: Slot) -> Bool { slot.finish <= @deadline }
+
+// If the job holds more than it would need, the rest can't be counted on until the job has moved.
+pub fn Task.cost_on(self, offer: Offer) -> Size { max(offer.max_charge(@work_left) - @held, 0) }
+
+pub data Schedule { lanes: List<Lane>, funds: Int }
+
+// Returns the slot that finishes first, of those that the funds can pay for. A tie goes to the one
+// that costs less, and then to the first lane.
+pub fn Schedule.soonest(self, task: Task, tier: Tier) -> Slot? {
+  var best: Slot? = none
+  for index, lane in @lanes {
+    if lane.offer.tier != tier or (best is some(slot) and lane.free_at >= slot.finish) { continue }
+    finish = lane.free_at + lane.offer.time_needed(task.work_left)
+    if best is some(slot) and finish > slot.finish { continue }
+
+    cost = task.cost_on(lane.offer)
+    if cost <= @funds {
+      best = sooner(best, Slot { lane: index, tier, finish, cost })
+    }
+  }
+
+  best
+}
+
+// Returns the soonest slot if it meets the job's deadline.
+pub fn Schedule.in_time(self, task: Task, tier: Tier) -> Slot? {
+  slot = try @soonest(task, tier)
+  if task.is_in_time(slot) { slot } else { none }
+}
+
+// A running job's own slot is booked already, so booking it again changes nothing.
+pub fn Schedule.book(edit self, slot: Slot) {
+  edit lane = @lanes[slot.lane]
+  lane.free_at = max(lane.free_at, slot.finish)
+  @funds -= slot.cost
+}
+
+// A tie goes to the one that costs less, and then to the first.
+pub fn sooner(first: Slot?, second: Slot?) -> Slot? {
+  a = first else return second
+  b = second else return first
+  if (b.finish, b.cost) < (a.finish, a.cost) { b } else { a }
+}
