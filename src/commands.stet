@@ -17,6 +17,10 @@ pub fn run(edit state: State, command: Command, now: Time, new_ticket: Name) -> 
       state.set_budget(limit)
       "OK"
     }
+    :quote(offer) => {
+      state.quotes.update(offer)
+      "OK"
+    }
     :work(worker, offer) => {
       state.call_in(worker, offer, now)
       name = dispatch.next_job(state, worker) else return "OK idle"

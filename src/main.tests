@@ -53,6 +53,7 @@ test "a worker can't use the owner's commands" {
       "SUBMIT film 1 1 x",
       "STATUS film",
       "BUDGET 5",
+      "QUOTE cheap 1 1",
       "PLAN",
       "BUDGET",
       "SPENDING",

@@ -38,3 +38,13 @@ pub fn Offer.charge(self, seconds: Seconds) -> Int {
 }
 
 pub fn Offer.max_charge(self, work: Progress) -> Int { @charge(@time_allowed(work)) }
+
+// The latest known terms for renting each kind of machine.
+pub data Quotes { cheap: Offer? = none, reliable: Offer? = none }
+
+pub fn Quotes.update(edit self, offer: Offer) {
+  match offer.tier {
+    :cheap => @cheap = offer
+    :reliable => @reliable = offer
+  }
+}

@@ -1,11 +1,36 @@
 // The plan for all of the unfinished jobs. It's never stored, but is worked out afresh from the
 // State whenever it's needed, so it can't go stale.
 import ./forecast { Outlook }
+import ./moves { Place }
+import ./offers { Offer }
 import ./schedule { Lane, Schedule, Slot, Task }
 import ./state { State }
 import ./units { Name, Time }
 
-pub data Entry { task: Task, outlook: Outlook }
+pub data Entry {
+  task: Task,
+  outlook: Outlook,
+  place: Place?,  // in the line of a reliable worker that's here now
+  move_at: Int?,
+}
+
+pub type Flag =
+  | ok       // It's on a reliable machine, or there's the time and the money to move it to one.
+  | exposed  // It's projected to be in time, but only if the cheap machines last.
+  | late     // It's projected to miss its deadline.
+
+pub fn Entry.flag(self) -> Flag {
+  claim (result is :late) == (@outlook is :late(_))
+
+  if @outlook is :late(_) { return :late }
+  if @task.is_on(:reliable) or @place is not none { :ok } else { :exposed }
+}
+
+// A job that has to move doesn't finish as soon as it could, since it waits for its move time.
+pub fn Entry.finish(self) -> Int? {
+  if @outlook is :reliable(_) and @place is some(place) { return place.finish }
+  @outlook.slot()?.finish
+}
 
 pub data Plan {
   entries: List<Entry>,  // in order of their deadlines, and then of their names
@@ -14,9 +39,46 @@ pub data Plan {
 pub fn make(state: State, now: Time) -> Plan {
   workers = state.workers.all().keys()
   tasks = open_tasks(state, workers, now)
-  var projected = present_schedule(state, workers, tasks, now)
+  present = present_schedule(state, workers, tasks, now)
+  var projected = copy present
   outlooks = forecast.project(edit projected, tasks)
-  Plan { entries: List.filled_by(tasks.size, i => Entry { task: tasks[i], outlook: outlooks[i] }) }
+
+  places = reserve_places(present, tasks, outlooks)
+  planned_moves = places_if_rented(present, tasks, state.quotes.reliable, now) else places
+  entries = List.filled_by(tasks.size, i => Entry {
+    task: tasks[i],
+    outlook: outlooks[i],
+    place: places[i],
+    move_at: planned_moves[i]?.move_at,
+  })
+
+  Plan { entries }
+}
+
+// Every job that can be in time gets a place if there's room. If there isn't, the jobs that only
+// want a backup make way for those that no cheap machine can save.
+fn reserve_places(present: Schedule, tasks: [Task], outlooks: [Outlook]) -> List<Place?> {
+  places = moves.line_up(present, tasks, i => outlooks[i] is not :late(_))
+  must_move = List.filled_by(tasks.size, i => i).filter(i => {
+    outlooks[i] is :reliable(_) and not tasks[i].is_on(:reliable)
+  })
+
+  last = must_move.last() else return places
+  if must_move.all(i => places[i] is not none) { return places }
+
+  moves.line_up(present, tasks, i => match outlooks[i] {
+    :cheap(_) => i > last
+    :reliable(_) => true
+    :late(_) => false
+  })
+}
+
+// The owner needs the move times before renting a reliable machine. So while there's none, they're
+// worked out for a single one at the latest quote.
+fn places_if_rented(present: Schedule, tasks: [Task], quote: Offer?, now: Time) -> List<Place?>? {
+  if present.lanes.any(lane => lane.offer.tier is :reliable) { return none }
+  rented = Schedule { lanes: [Lane { offer: try quote, free_at: now }], funds: present.funds }
+  moves.line_up(rented, tasks, _ => true)
 }
 
 // A running task's lane is its worker's position in `workers`.

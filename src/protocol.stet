@@ -11,6 +11,7 @@ pub type Query = status(job: Name) | plan | budget | spending(after: Name?)
 pub type Command =
   | submit(job: Name, order: Order)
   | set_budget(limit: Cents)
+  | quote(offer: Offer)
   | work(worker: Name, offer: Offer)
   | report(ticket: Name, checkpoint: Checkpoint?)
 
@@ -25,6 +26,7 @@ pub fn parse(line: [u8]) -> Request {
     ["BUDGET", limit] => :command(:set_budget(parse_cents(limit)))
     ["SPENDING"] => :query(:spending(none))
     ["SPENDING", after] => :query(:spending(parse_name(after)))
+    ["QUOTE", tier, price, speed] => :command(:quote(parse_offer(tier, price, speed)))
     ["WORK", worker, tier, price, speed] =>
       :command(:work(parse_name(worker), parse_offer(tier, price, speed)))
     ["HEARTBEAT", ticket] => :command(:report(parse_name(ticket), none))
@@ -36,7 +38,8 @@ pub fn parse(line: [u8]) -> Request {
 }
 
 fn is_command(word: Str) -> Bool {
-  word is "SUBMIT" | "STATUS" | "PLAN" | "BUDGET" | "SPENDING" | "WORK" | "HEARTBEAT" | "CHECKPOINT"
+  word is "SUBMIT" | "STATUS" | "PLAN" | "BUDGET" | "SPENDING" | "QUOTE" | "WORK" | "HEARTBEAT"
+    | "CHECKPOINT"
 }
 
 fn parse_order(work: Str, deadline: Str, payload: Str) -> Order {

@@ -54,7 +54,7 @@ fn describe(name: Name, job: Job) -> Text {
 
 fn prospects(state: State, name: Name, job: Job, now: Time) -> Text {
   if job.status is :finished(at) {
-    return "finish={at} flag={if at <= job.order.deadline { "ok" } else { "late" }}"
+    return "move=none finish={at} flag={if at <= job.order.deadline { "ok" } else { "late" }}"
   }
 
   entries = plan.make(state, now).entries
@@ -64,8 +64,8 @@ fn prospects(state: State, name: Name, job: Job, now: Time) -> Text {
 }
 
 fn describe_entry(entry: Entry) -> Text {
-  flag = if entry.outlook is :late(_) { "late" } else { "ok" }
-  "finish={time_or_none(entry.outlook.slot()?.finish)} flag={flag}"
+  "move={time_or_none(entry.move_at)} finish={time_or_none(entry.finish())} "
+    + "flag={entry.flag().name}"
 }
 
 fn time_or_none(time: Int?) -> Text {

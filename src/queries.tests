@@ -60,7 +60,7 @@ test "the plan lists the unfinished jobs by deadline" {
   ])
   expect queue.ask("PLAN") == """
     OK 2
-    job=song state=cheap worker=ann done=0 work=95 deadline=150 spent=0 finish=100 flag=ok
-    job=film state=waiting done=0 work=95 deadline=199 spent=0 finish=200 flag=late
+    job=song state=cheap worker=ann done=0 work=95 deadline=150 spent=0 move=none finish=100 flag=exposed
+    job=film state=waiting done=0 work=95 deadline=199 spent=0 move=none finish=200 flag=late
     """
 }

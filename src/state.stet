@@ -3,7 +3,7 @@ import server/saved_state
 import server/store
 import ./budget { Budget }
 import ./jobs { Checkpoint, Job, Order }
-import ./offers { Offer }
+import ./offers { Offer, Quotes }
 import ./rejection { Rejection }
 import ./units { Cents, Name, Time }
 
@@ -33,6 +33,7 @@ pub type State {
   pub readonly jobs: store.Table<Name, Job, store.InMemory, JobIndexes> = store.Table(),
   pub readonly workers: store.Table<Name, Worker> = store.Table(),
   pub readonly budget: Budget = Budget.new(),
+  pub quotes: Quotes = Quotes {},
 }
 
 pub State is store.Tables
@@ -139,7 +140,11 @@ pub fn State.worker(self, name: Name) -> Worker {
 
 // A worker that asks for work has given up any job that it had, perhaps because it was restarted.
 pub fn State.call_in(edit self, worker: Name, offer: Offer, now: Time) {
-  if not @workers.has(worker) and @workers.size() >= max_workers { fail Rejection.full }
+  if not @workers.has(worker) {
+    if @workers.size() >= max_workers { fail Rejection.full }
+    @quotes.update(offer)
+  }
+
   if @jobs.find(it => it.worker, worker) is some((name, _)) { @interrupt(name) }
   @workers.put(worker, Worker { offer, last_heard: now })
 }
