@@ -23,7 +23,7 @@ pub fn run(edit state: State, command: Command, now: Time, new_ticket: Name) -> 
     }
     :work(worker, offer) => {
       state.call_in(worker, offer, now)
-      name = dispatch.next_job(state, worker) else return "OK idle"
+      name = dispatch.next_job(state, worker, now) else return "OK idle"
       state.assign(name, new_ticket, worker, offer, now)
       assignment_reply(state, name)
     }

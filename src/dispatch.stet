@@ -1,16 +1,66 @@
 // Decides which job a worker should have.
+import ./offers { Offer }
+import ./plan { Entry, Plan }
 import ./state { State }
-import ./units { Name }
+import ./units { Name, Time }
 
-// Returns the waiting job with the earliest deadline, of those that the budget can pay for.
-pub fn next_job(state: State, worker: Name) -> Name? {
-  offer = state.workers.get(worker)?.offer else panic("the worker has called in")
-  for row in state.jobs.all_by(it => it.open) {
-    job = row.value()
-    if job.status is :waiting and offer.max_charge(job.work_left()) <= state.budget.remaining() {
-      return row.key()
-    }
+// The worker has called in, and has no job. The one that's returned may be on a cheap machine now,
+// and is then to be taken from it.
+pub fn next_job(state: State, worker: Name, now: Time) -> Name? {
+  choose(plan.make(state, now, worker), state, worker, now)?.task.name
+}
+
+fn choose(current: Plan, state: State, worker: Name, now: Time) -> Entry? {
+  lane = current.workers.find(worker) else panic("the worker has called in")
+  offer = state.worker(worker).offer
+  match offer.tier {
+    :cheap => for_cheap(current, lane, offer)
+    :reliable => for_reliable(current, lane, offer, now)
+  }
+}
+
+fn for_reliable(current: Plan, lane: Size, offer: Offer, now: Time) -> Entry? {
+  // **Staying cheap.** A reliable worker only gets a job whose move time has come, or a late one.
+  claim if result is some(entry) {
+    entry.outlook is :late(_) or (entry.place is some(place) and place.move_at <= now)
   }
 
-  none
+  head = current.entries.first_where(entry => entry.place?.lane == lane)
+  line_starts = head?.place?.move_at
+  if line_starts is some(move_at) and move_at <= now { return head }
+
+  current.entries.first_where(entry => {
+    finish = now + offer.time_needed(entry.task.work_left)
+    is_in_the_way = line_starts is some(move_at) and finish > move_at
+    is_late_on(entry, lane) and not is_in_the_way
+  })
+}
+
+// A job that no cheap machine can finish in time still runs on one until it has to move, since that
+// leaves less to pay for. But it only delays other jobs to do so if they all have a backup.
+fn for_cheap(current: Plan, lane: Size, offer: Offer) -> Entry? {
+  is_safe = current.entries.all(entry => entry.flag() is not :exposed)
+  on_time = current.entries.first_where(entry => match entry.outlook {
+    :cheap(slot) => slot.lane == lane
+    :reliable(_) => is_safe and can_borrow(current, entry, offer)
+    :late(_) => false
+  })
+
+  on_time
+    else current.entries.first_where(
+      it => it.outlook is :reliable(_) and can_borrow(current, it, offer)
+    )
+    else current.entries.first_where(it => {
+      it.outlook is :late(_) and (is_late_on(it, lane) or can_borrow(current, it, offer))
+    })
+}
+
+fn is_late_on(entry: Entry, lane: Size) -> Bool {
+  entry.outlook is :late(some(slot)) and slot.lane == lane
+}
+
+// Whether a waiting job can use a machine that it isn't booked on, with no other job's money.
+fn can_borrow(current: Plan, entry: Entry, offer: Offer) -> Bool {
+  own_funds = entry.outlook.slot()?.cost else 0
+  entry.task.running is none and entry.task.cost_on(offer) <= own_funds + current.spare_funds
 }

@@ -34,17 +34,24 @@ pub fn Entry.finish(self) -> Int? {
 
 pub data Plan {
   entries: List<Entry>,  // in order of their deadlines, and then of their names
+  workers: List<Name>,   // whose machine each lane is
+  spare_funds: Int,      // what's left once every job has been booked
 }
 
-pub fn make(state: State, now: Time) -> Plan {
-  workers = state.workers.all().keys()
+pub fn make(state: State, now: Time, asking: Name? = none) -> Plan {
+  // A cheap worker that's asking goes first, and so wins any tie. The reliable ones keep their
+  // order, or each would be shown the same line, and the other lines would never start.
+  workers = state.workers.all().keys().sorted_by(name => {
+    not (name == asking and state.worker(name).offer.tier is :cheap)
+  })
+
   tasks = open_tasks(state, workers, now)
   present = present_schedule(state, workers, tasks, now)
   var projected = copy present
   outlooks = forecast.project(edit projected, tasks)
 
   places = reserve_places(present, tasks, outlooks)
-  planned_moves = places_if_rented(present, tasks, state.quotes.reliable, now) else places
+  planned_moves = places_if_rented(present, tasks, state.quotes.reliable, now) else copy places
   entries = List.filled_by(tasks.size, i => Entry {
     task: tasks[i],
     outlook: outlooks[i],
@@ -52,7 +59,7 @@ pub fn make(state: State, now: Time) -> Plan {
     move_at: planned_moves[i]?.move_at,
   })
 
-  Plan { entries }
+  Plan { entries, workers, spare_funds: projected.funds }
 }
 
 // Every job that can be in time gets a place if there's room. If there isn't, the jobs that only

@@ -1,0 +1,80 @@
+import ./helpers { queue_after }
+
+// With its startup, a job of 995 units takes Ann 1,995 seconds, and Rex or Fay 1,000.
+const ann_asks = "WORK ann cheap 60 1800"
+const fay_asks = "WORK fay cheap 60 3600"
+const rex_asks = "WORK rex reliable 600 3600"
+
+test "a job stays on a cheap machine until its move time, and then moves with its checkpoint" {
+  var queue = queue_after([rex_asks, "BUDGET 999", "SUBMIT film 995 1150 x"])
+  expect queue.ask(rex_asks) == "OK idle"
+  expect queue.ask_for(ann_asks, "job") == "film"
+  queue.now = 20
+  expect queue.ask("CHECKPOINT t1 10 at-10") == "OK continue"
+
+  queue.now = 39
+  expect queue.ask(rex_asks) == "OK idle"
+  queue.now = 40
+  expect queue.ask_for(rex_asks, "job done data") == "film 10 at-10"
+  expect queue.ask("CHECKPOINT t1 20 at-20") == "ERR ended"
+  expect queue.ask(fay_asks) == "OK idle"
+}
+
+test "a move can use the money that the cheap assignment held, but not a cent more than there is" {
+  var queue = queue_after(["BUDGET 193", "SUBMIT film 995 1100 x", ann_asks])
+  expect queue.ask(rex_asks) == "OK idle"
+  expect queue.ask_for("STATUS film", "state flag") == "cheap late"
+  expect queue.ask("BUDGET 194") == "OK"
+  expect queue.ask_for(rex_asks, "job max_charge") == "film 194"
+  expect queue.ask_for("BUDGET", "left") == "0"
+}
+
+test "a cheap worker can't take the money that an earlier job needs for its move" {
+  var queue =
+    queue_after([rex_asks, "BUDGET 200", "SUBMIT film 995 1500 x", "SUBMIT song 995 90000 x"])
+  expect queue.ask_for(ann_asks, "job") == "film"
+  expect queue.ask("WORK bo cheap 60 1800") == "OK idle"
+}
+
+test "a second reliable worker takes a job that's due, while the first one's can wait" {
+  sue_asks = "WORK sue reliable 600 3600"
+  var queue = queue_after([
+    rex_asks,
+    sue_asks,
+    "BUDGET 9999",
+    "SUBMIT short 95 1000 x",
+    "SUBMIT long 995 1100 x",
+  ])
+  expect queue.ask(rex_asks) == "OK idle"
+  expect queue.ask_for(sue_asks, "job") == "long"
+}
+
+test "a late job gets a reliable worker only if that's done before its line has to start" {
+  deadline = each(2_119, 2_120)
+  var queue = queue_after(["BUDGET 999", "SUBMIT overdue 995 0 x", "SUBMIT film 995 {deadline} x"])
+  expect queue.ask_for(rex_asks, "job") == if deadline == 2_120 { "overdue" } else { "OK idle" }
+}
+
+test "a late job stays on a cheap machine unless a reliable one would finish it sooner" {
+  cheap_asks = each(ann_asks, fay_asks)
+  var queue = queue_after(["BUDGET 999", "SUBMIT overdue 995 0 x", cheap_asks])
+  expect queue.ask_for(rex_asks, "job")
+    == if cheap_asks == ann_asks { "overdue" } else { "OK idle" }
+}
+
+test "a cheap worker starts with a job that it can save" {
+  var queue = queue_after(["BUDGET 999", "SUBMIT overdue 995 0 x", "SUBMIT film 995 2000 x"])
+  expect queue.ask_for(ann_asks, "job") == "film"
+}
+
+test "a faster cheap worker takes a job over only if that saves it" {
+  deadline = each(1_994, 1_995)
+  var queue = queue_after(["BUDGET 999", "SUBMIT film 995 {deadline} x", ann_asks])
+  expect queue.ask_for(fay_asks, "job") == if deadline == 1_994 { "film" } else { "OK idle" }
+}
+
+test "a job that must move anyway leaves the cheap worker to one that depends on it" {
+  var queue =
+    queue_after([rex_asks, "BUDGET 9999", "SUBMIT long 1995 2200 x", "SUBMIT short 995 2300 x"])
+  expect queue.ask_for(ann_asks, "job") == "short"
+}
