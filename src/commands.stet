@@ -30,7 +30,13 @@ pub fn run(edit state: State, command: Command, now: Time, new_ticket: Name) -> 
     :report(ticket, checkpoint) => {
       name = state.job_with_ticket(ticket)
       state.report(name, ticket, checkpoint, now)
-      if state.job(name).is_open() { "OK continue" } else { "OK finished" }
+      if not state.job(name).is_open() { return "OK finished" }
+      if checkpoint is none or not dispatch.should_make_way(state, name, now) {
+        return "OK continue"
+      }
+
+      state.interrupt(name)
+      "OK stop"
     }
   }
 }

@@ -10,6 +10,26 @@ pub fn next_job(state: State, worker: Name, now: Time) -> Name? {
   choose(plan.make(state, now, worker), state, worker, now)?.task.name
 }
 
+// Whether a running job's worker would be better used on another job. This is asked just after a
+// checkpoint, when stopping loses no work.
+pub fn should_make_way(state: State, name: Name, now: Time) -> Bool {
+  job = state.job(name)
+  assignment = job.assignment() else panic("the job is running")
+  is_too_slow = assignment.expected_finish > job.order.deadline
+  if assignment.offer.tier is :reliable and not is_too_slow { return false }
+
+  var stopped = copy state
+
+  // allow(lost-edit): this only tries the stop out.
+  stopped.interrupt(name)
+  trial = plan.make(stopped, now, assignment.worker)
+  next = choose(trial, stopped, assignment.worker, now) else return false
+  if next.task.name == name or next.outlook is :late(_) { return false }
+
+  // A job that's on course only stops if it can still finish in time on a cheap machine.
+  is_too_slow or trial.entry(name).outlook is :cheap(_)
+}
+
 fn choose(current: Plan, state: State, worker: Name, now: Time) -> Entry? {
   lane = current.workers.find(worker) else panic("the worker has called in")
   offer = state.worker(worker).offer

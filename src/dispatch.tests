@@ -78,3 +78,30 @@ test "a job that must move anyway leaves the cheap worker to one that depends on
     queue_after([rex_asks, "BUDGET 9999", "SUBMIT long 1995 2200 x", "SUBMIT short 995 2300 x"])
   expect queue.ask_for(ann_asks, "job") == "short"
 }
+
+test "a job with time to spare makes way for an urgent one, but only at a checkpoint" {
+  var queue =
+    queue_after(["BUDGET 999", "SUBMIT film 995 90000 x", fay_asks, "SUBMIT urgent 95 500 x"])
+  queue.now = 10
+  expect queue.ask("HEARTBEAT t1") == "OK continue"
+  expect queue.ask("CHECKPOINT t1 5 at-5") == "OK stop"
+  expect queue.ask_for(fay_asks, "job") == "urgent"
+  expect queue.ask("CHECKPOINT t2 95 x") == "OK finished"
+  expect queue.ask_for(fay_asks, "job done data") == "film 5 at-5"
+}
+
+test "a job doesn't make way if that would make it late, or for one that's late anyway" {
+  (own, other) = each((1_050, 500), (90_000, 50))
+  var queue =
+    queue_after(["BUDGET 999", "SUBMIT film 995 {own} x", fay_asks, "SUBMIT urgent 95 {other} x"])
+  expect queue.ask("CHECKPOINT t1 1 x") == "OK continue"
+}
+
+test "a late job gives its reliable worker up to one that's due to move" {
+  var queue =
+    queue_after(["BUDGET 999", "SUBMIT overdue 995 0 x", rex_asks, "SUBMIT film 95 250 x"])
+  expect queue.ask("CHECKPOINT t1 1 x") == "OK continue"
+  queue.now = 30
+  expect queue.ask("CHECKPOINT t1 25 x") == "OK stop"
+  expect queue.ask_for(rex_asks, "job") == "film"
+}

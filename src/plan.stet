@@ -38,6 +38,10 @@ pub data Plan {
   spare_funds: Int,      // what's left once every job has been booked
 }
 
+pub fn Plan.entry(self, name: Name) -> Entry {
+  @entries.first_where(entry => entry.task.name == name) else panic("every open job is planned")
+}
+
 pub fn make(state: State, now: Time, asking: Name? = none) -> Plan {
   // A cheap worker that's asking goes first, and so wins any tie. The reliable ones keep their
   // order, or each would be shown the same line, and the other lines would never start.

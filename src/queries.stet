@@ -57,10 +57,7 @@ fn prospects(state: State, name: Name, job: Job, now: Time) -> Text {
     return "move=none finish={at} flag={if at <= job.order.deadline { "ok" } else { "late" }}"
   }
 
-  entries = plan.make(state, now).entries
-  describe_entry(
-    entries.first_where(it => it.task.name == name) else panic("an open job is planned")
-  )
+  describe_entry(plan.make(state, now).entry(name))
 }
 
 fn describe_entry(entry: Entry) -> Text {

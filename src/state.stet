@@ -126,7 +126,7 @@ pub fn State.assign(edit self, name: Name, ticket: Name, worker: Name, offer: Of
   @replace_job(name, job)
 }
 
-fn State.interrupt(edit self, name: Name) {
+pub fn State.interrupt(edit self, name: Name) {
   var job = @job(name)
   job.interrupt()
   @replace_job(name, job)
