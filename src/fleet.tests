@@ -1,0 +1,198 @@
+// Runs generated jobs on a fleet of pretend workers, some of which vanish. The fleet keeps its own
+// books, from the README's words, and compares them with what the queue says.
+import ./helpers { Queue, field, queue_after }
+
+type Size100 = Int where 1 <= it <= 12  // in hundreds of units
+type Minutes = Int where 0 <= it <= 60
+type Pace = Int where 1 <= it <= 4    // in halves of a unit a second
+type Ticks = Int where 1 <= it <= 30  // of five seconds
+type Few = Int where 1 <= it <= 3
+
+data Wish { size: Size100, due: Minutes }
+data Spot { pace: Pace, price: u8, arrives: Minutes, lasts: Minutes, saves_every: Ticks }
+
+data Machine { terms: Text, speed: Int, price: Int, present: (Int, Int), saves_every: Int }
+
+data Shift {
+  job: Text,
+  ticket: Text,
+  started: Int,
+  from: Int,
+  work: Int,
+  max_charge: Int,
+  charge: Int = 0,
+}
+
+data Fleet {
+  queue: Queue,
+  budget: Int,
+  machines: List<Machine> = [],
+  shifts: Map<Int, Shift> = Map(),   // by machine
+  tickets: Map<Text, Text> = Map(),  // each job's latest
+  confirmed: Map<Text, Int> = Map(),
+  charged: Map<Text, Int> = Map(),
+}
+
+fn number(reply: Str, key: Str) -> Int { field(reply, key).to_int() else panic("it's a number") }
+
+fn new_fleet(wishes: [Wish], spots: [Spot], reliable_paces: [Pace], budget: Int) -> Fleet {
+  var fleet = Fleet { queue: queue_after(["BUDGET {budget}"]), budget }
+  for i, pace in reliable_paces {
+    terms = "r{i} reliable 900 {1_800 * pace}"
+    expect fleet.queue.ask("WORK {terms}") == "OK idle"
+    fleet.machines.push(Machine {
+      terms,
+      speed: 1_800 * pace,
+      price: 900,
+      present: (0, 99_999),
+      saves_every: 6,
+    })
+  }
+
+  for i, spot in spots.first_items(4) {
+    fleet.machines.push(Machine {
+      terms: "c{i} cheap {spot.price} {1_800 * spot.pace}",
+      speed: 1_800 * spot.pace,
+      price: spot.price,
+      present: (20 * spot.arrives, 20 * (spot.arrives + spot.lasts)),
+      saves_every: spot.saves_every,
+    })
+  }
+
+  for i, wish in wishes.first_items(6) {
+    expect fleet.queue.ask("SUBMIT j{i} {100 * wish.size} {60 * wish.due} x") == "OK"
+    fleet.charged["j{i}"] = 0
+  }
+
+  fleet
+}
+
+// Runs until every job is finished, or until `end`.
+fn Fleet.run(edit self, end: Int) {
+  for now in 0..end by 5 {
+    @queue.now = now
+    for i in 0..@machines.size {
+      (arrives, vanishes) = @machines[i].present
+      if now < arrives or now >= vanishes { continue }
+      was_busy = @shifts.has(i)
+      if was_busy { @report(i) }
+      if not @shifts.has(i) and (was_busy or now % 10 == 0) { @ask_for_work(i) }
+    }
+
+    if now % 60 == 0 and @queue.ask("PLAN") == "OK 0" { break }
+  }
+
+  spending = @queue.ask("SPENDING").lines().map(line => Text(line))
+  expect Map.of(spending[1..], line => (field(line, "job"), number(line, "spent"))) == @charged
+  expect number(@queue.ask("BUDGET"), "spent") == @charged.values().sum()
+}
+
+fn Fleet.ask_for_work(edit self, i: Int) {
+  reply = @queue.ask("WORK {@machines[i].terms}")
+  if reply == "OK idle" { return }
+  job = field(reply, "job")
+  from = @confirmed.get(job) else 0
+  expect number(reply, "done") == from
+  expect field(reply, "data") == if from == 0 { "-" } else { "{job}@{from}" }
+
+  max_charge = number(reply, "max_charge")
+  expect max_charge <= @budget - @charged.values().sum()
+  ticket = field(reply, "ticket")
+  @tickets[job] = ticket
+  @shifts[i] = Shift {
+    job,
+    ticket,
+    started: @queue.now,
+    from,
+    work: number(reply, "work"),
+    max_charge,
+  }
+}
+
+fn Fleet.report(edit self, i: Int) {
+  machine = @machines[i]
+  shift = @shifts.swap_remove(i) else panic("the machine is busy")
+  seconds = @queue.now - shift.started
+  done = min(shift.from + seconds * machine.speed / 3_600, shift.work)
+  saves = done == shift.work or seconds / 5 % machine.saves_every == 0
+  if not saves and seconds % 10 != 0 {
+    @shifts[i] = shift
+    return
+  }
+
+  reply = @queue.ask(
+    if saves {
+      "CHECKPOINT {shift.ticket} {done} {shift.job}@{done}"
+    } else {
+      "HEARTBEAT {shift.ticket}"
+    }
+  )
+  expect (reply == "ERR ended") == (@tickets.get(shift.job) != shift.ticket)
+  if reply == "ERR ended" { return }
+
+  expect reply is "OK continue" | "OK stop" | "OK finished"
+  if saves { @confirmed[shift.job] = done }
+  charge = (seconds * machine.price + 3_599) / 3_600
+  @charged.get_or_insert(shift.job, 0) += charge - shift.charge
+  expect charge <= shift.max_charge and @charged.values().sum() <= @budget
+  if reply == "OK continue" { @shifts[i] = Shift { ..shift, charge } }
+}
+
+fn Fleet.flags(edit self) -> List<Text> {
+  @charged.keys().map(job => @queue.ask_for("STATUS {job}", "flag"))
+}
+
+test "the books agree on a tight budget" (
+  wishes: List<Wish>,
+  spots: List<Spot>,
+  pace: Pace,
+  budget: u8,
+) {
+  set_time_limit(120s)
+  var fleet = new_fleet(wishes, spots, [pace], 2 * Int(budget))
+  fleet.run(2_400)
+}
+
+test "with money and a reliable worker, every job finishes, however late" (
+  wishes: List<Wish>,
+  spots: List<Spot>,
+  paces: (Pace, Pace),
+) {
+  set_time_limit(120s)
+  var fleet = new_fleet(wishes, spots, [paces.0, paces.1], 1_000_000)
+  fleet.run(20_000)
+  expect fleet.queue.ask("PLAN") == "OK 0"
+}
+
+test "jobs that all start out ok meet their deadlines, whatever the cheap machines do" (
+  wishes: List<Wish>,
+  spots: List<Spot>,
+  pace: Pace,
+  count: Few,
+) {
+  set_time_limit(120s)
+  paces = List.filled(count, pace)
+  var trial = new_fleet(wishes, [], paces, 1_000_000)
+  flags = trial.flags()
+  feasible = List.filled_by(flags.size, i => i).filter(i => flags[i] == "ok").map(i => wishes[i])
+
+  var fleet = new_fleet(feasible, spots, paces, 1_000_000)
+  expect fleet.flags().all(flag => flag == "ok")
+  fleet.run(3_700)
+  expect fleet.queue.ask("PLAN") == "OK 0"
+  expect fleet.flags().all(flag => flag == "ok")
+}
+
+test "nothing is spent on reliable machines while cheap ones are keeping up" {
+  wishes = List.filled(4, Wish { size: 4, due: 45 })
+  spot = Spot { pace: 2, price: 60, arrives: 0, lasts: 20, saves_every: 6 }
+  var fleet = new_fleet(
+    wishes,
+    [spot, Spot { ..spot, arrives: 20, lasts: 60 }, Spot { ..spot, arrives: 50, lasts: 60 }],
+    [2],
+    1_000,
+  )
+  fleet.run(2_700)
+  expect fleet.queue.ask("PLAN") == "OK 0"
+  expect fleet.queue.ask("SPENDING").count(" reliable=0 ") == 4
+}
