@@ -1,6 +1,7 @@
 // The commands that write. Each one edits a draft of the State, which is discarded if the command
 // is rejected.
 import ./dispatch
+import ./plan
 import ./protocol { Command }
 import ./state { State }
 import ./units { Name, Time }
@@ -23,7 +24,9 @@ pub fn run(edit state: State, command: Command, now: Time, new_ticket: Name) -> 
     }
     :work(worker, offer) => {
       state.call_in(worker, offer, now)
-      name = dispatch.next_job(state, worker, now) else return "OK idle"
+      current = plan.make(state, now, worker)
+      state.set_backups(current.backups())
+      name = dispatch.next_job(current, worker, offer, now)?.task.name else return "OK idle"
       state.assign(name, new_ticket, worker, offer, now)
       assignment_reply(state, name)
     }

@@ -6,8 +6,12 @@ import ./units { Name, Time }
 
 // The worker has called in, and has no job. The one that's returned may be on a cheap machine now,
 // and is then to be taken from it.
-pub fn next_job(state: State, worker: Name, now: Time) -> Name? {
-  choose(plan.make(state, now, worker), state, worker, now)?.task.name
+pub fn next_job(current: Plan, worker: Name, offer: Offer, now: Time) -> Entry? {
+  lane = current.workers.find(worker) else panic("the worker has called in")
+  match offer.tier {
+    :cheap => for_cheap(current, lane, offer)
+    :reliable => for_reliable(current, lane, offer, now)
+  }
 }
 
 // Whether a running job's worker would be better used on another job. This is asked just after a
@@ -23,20 +27,11 @@ pub fn should_make_way(state: State, name: Name, now: Time) -> Bool {
   // allow(lost-edit): this only tries the stop out.
   stopped.interrupt(name)
   trial = plan.make(stopped, now, assignment.worker)
-  next = choose(trial, stopped, assignment.worker, now) else return false
+  next = next_job(trial, assignment.worker, assignment.offer, now) else return false
   if next.task.name == name or next.outlook is :late(_) { return false }
 
   // A job that's on course only stops if it can still finish in time on a cheap machine.
   is_too_slow or trial.entry(name).outlook is :cheap(_)
-}
-
-fn choose(current: Plan, state: State, worker: Name, now: Time) -> Entry? {
-  lane = current.workers.find(worker) else panic("the worker has called in")
-  offer = state.worker(worker).offer
-  match offer.tier {
-    :cheap => for_cheap(current, lane, offer)
-    :reliable => for_reliable(current, lane, offer, now)
-  }
 }
 
 fn for_reliable(current: Plan, lane: Size, offer: Offer, now: Time) -> Entry? {

@@ -164,23 +164,37 @@ test "with money and a reliable worker, every job finishes, however late" (
   expect fleet.queue.ask("PLAN") == "OK 0"
 }
 
-test "jobs that all start out ok meet their deadlines, whatever the cheap machines do" (
-  wishes: List<Wish>,
-  spots: List<Spot>,
-  pace: Pace,
-  count: Few,
-) {
-  set_time_limit(120s)
-  paces = List.filled(count, pace)
-  var trial = new_fleet(wishes, [], paces, 1_000_000)
-  flags = trial.flags()
-  feasible = List.filled_by(flags.size, i => i).filter(i => flags[i] == "ok").map(i => wishes[i])
-
-  var fleet = new_fleet(feasible, spots, paces, 1_000_000)
+fn expect_deadlines_met(wishes: [Wish], spots: [Spot], paces: [Pace]) {
+  var fleet = new_fleet(wishes, spots, paces, 1_000_000)
   expect fleet.flags().all(flag => flag == "ok")
   fleet.run(3_700)
   expect fleet.queue.ask("PLAN") == "OK 0"
   expect fleet.flags().all(flag => flag == "ok")
+}
+
+test "jobs that all start out ok meet their deadlines, whatever the cheap machines do" (
+  wishes: List<Wish>,
+  spots: List<Spot>,
+  paces: [Pace; 3],
+  count: Few,
+) {
+  set_time_limit(120s)
+  var feasible = List<Wish>()
+  for wish in wishes.first_items(6) {
+    var trial = new_fleet(feasible + [wish], [], paces[..count], 1_000_000)
+    if trial.flags().all(flag => flag == "ok") { feasible.push(wish) }
+  }
+
+  expect_deadlines_met(feasible, spots, paces[..count])
+}
+
+fn wishes_of(pairs: [(Size100, Minutes)]) -> List<Wish> {
+  pairs.map(((size, due)) => Wish { size, due })
+}
+
+test "a machine that waits for its move time doesn't push its jobs into another's line" {
+  expect_deadlines_met(wishes_of([(1, 5), (10, 11), (3, 5), (2, 7)]), [], [4, 4])
+  expect_deadlines_met(wishes_of([(3, 3), (1, 6), (10, 11)]), [], [2, 3, 4])
 }
 
 test "nothing is spent on reliable machines while cheap ones are keeping up" {

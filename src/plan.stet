@@ -1,8 +1,7 @@
-// The plan for all of the unfinished jobs. It's never stored, but is worked out afresh from the
-// State whenever it's needed, so it can't go stale.
+// The plan for all of the unfinished jobs. It's worked out from the State whenever it's needed, so
+// it can't go stale. All that's kept of it is which reliable worker's line each job was in.
 import ./forecast { Outlook }
 import ./moves { Place }
-import ./offers { Offer }
 import ./schedule { Lane, Schedule, Slot, Task }
 import ./state { State }
 import ./units { Name, Time }
@@ -51,19 +50,58 @@ pub fn make(state: State, now: Time, asking: Name? = none) -> Plan {
 
   tasks = open_tasks(state, workers, now)
   present = present_schedule(state, workers, tasks, now)
+  var best = arrange(present, tasks, workers)
+
+  // Lines that are drawn up afresh can be worse than the last ones. While one machine waits for its
+  // move time, its jobs drift to the others, and crowd out jobs that fit nowhere else. So the last
+  // lines stand unless new ones are better.
+  reliable_count = present.lanes.count(lane => lane.offer.tier is :reliable)
+  if reliable_count > 1 {
+    fresh = arrange(present, tasks.map(task => Task { ..task, backup: none }), workers)
+    if fresh.risk(present) < best.risk(present) { best = fresh }
+  }
+
+  // The owner needs the move times before renting a reliable machine. So while there's none,
+  // they're worked out for a single one at the latest quote.
+  if reliable_count == 0 and state.quotes.reliable is some(offer) {
+    rented = Schedule { lanes: [Lane { offer, free_at: now }], funds: present.funds }
+    for i, place in moves.line_up(rented, tasks, _ => true) {
+      best.entries[i].move_at = place?.move_at
+    }
+  }
+
+  best
+}
+
+fn arrange(present: Schedule, tasks: [Task], workers: List<Name>) -> Plan {
   var projected = copy present
   outlooks = forecast.project(edit projected, tasks)
-
   places = reserve_places(present, tasks, outlooks)
-  planned_moves = places_if_rented(present, tasks, state.quotes.reliable, now) else copy places
   entries = List.filled_by(tasks.size, i => Entry {
     task: tasks[i],
     outlook: outlooks[i],
     place: places[i],
-    move_at: planned_moves[i]?.move_at,
+    move_at: places[i]?.move_at,
   })
 
   Plan { entries, workers, spare_funds: projected.funds }
+}
+
+// Plans are compared by their late jobs, then their exposed ones, and then their tightest line.
+fn Plan.risk(self, present: Schedule) -> (Int, Int, Int) {
+  overruns = @entries
+    .filter_map(entry => entry.place)
+    .map(place => { present.lanes[place.lane].free_at - place.move_at })
+  (
+    @entries.count(entry => entry.flag() is :late),
+    @entries.count(entry => entry.flag() is :exposed),
+    overruns.max() else Int.min_value(),
+  )
+}
+
+// Returns the reliable worker whose line each job is in.
+pub fn Plan.backups(self) -> Map<Name, Name> {
+  Map.of_pairs(@entries.filter_map(entry => (entry.task.name, @workers[(try entry.place).lane])))
 }
 
 // Every job that can be in time gets a place if there's room. If there isn't, the jobs that only
@@ -84,21 +122,14 @@ fn reserve_places(present: Schedule, tasks: [Task], outlooks: [Outlook]) -> List
   })
 }
 
-// The owner needs the move times before renting a reliable machine. So while there's none, they're
-// worked out for a single one at the latest quote.
-fn places_if_rented(present: Schedule, tasks: [Task], quote: Offer?, now: Time) -> List<Place?>? {
-  if present.lanes.any(lane => lane.offer.tier is :reliable) { return none }
-  rented = Schedule { lanes: [Lane { offer: try quote, free_at: now }], funds: present.funds }
-  moves.line_up(rented, tasks, _ => true)
-}
-
 // A running task's lane is its worker's position in `workers`.
 fn open_tasks(state: State, workers: [Name], now: Time) -> List<Task> {
+  lanes = Map.of_pairs(List.filled_by(workers.size, i => (workers[i], Size(i))))
   var tasks = List<Task>()
   for row in state.jobs.all_by(it => it.open) {
     job = row.value()
     running = job.assignment().map(assignment => Slot {
-      lane: workers.find(assignment.worker) else panic("a worker is known while it has a job"),
+      lane: lanes.get(assignment.worker) else panic("a worker is known while it has a job"),
       tier: assignment.offer.tier,
       finish: max(assignment.expected_finish, now),
       cost: 0,
@@ -110,10 +141,17 @@ fn open_tasks(state: State, workers: [Name], now: Time) -> List<Task> {
       work_left: job.work_left(),
       held: job.held(),
       running,
+      backup: backup_lane(state, lanes, row.key()),
     })
   }
 
   tasks
+}
+
+fn backup_lane(state: State, lanes: Map<Name, Size>, job: Name) -> Size? {
+  worker = try state.backups.get(job)
+  lane = try lanes.get(worker)
+  if state.worker(worker).offer.tier is :reliable { lane } else { none }
 }
 
 // Returns a lane for each worker, with only the running jobs booked.

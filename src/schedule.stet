@@ -16,6 +16,7 @@ pub data Task {
   work_left: Progress,
   held: Int = 0,
   running: Slot? = none,  // where it is now, and when it would finish there
+  backup: Size? = none,   // the reliable machine whose line it was last in
 }
 
 pub fn Task.is_on(self, tier: Tier) -> Bool { @running?.tier == tier }
@@ -45,8 +46,16 @@ pub fn Schedule.soonest(self, task: Task, tier: Tier) -> Slot? {
   best
 }
 
-// Returns the soonest slot if it meets the job's deadline.
+// Returns a slot that meets the job's deadline: on its backup machine if that still suits, and
+// otherwise the soonest.
 pub fn Schedule.in_time(self, task: Task, tier: Tier) -> Slot? {
+  if task.backup is some(index) and @lanes[index].offer.tier == tier {
+    lane = @lanes[index]
+    finish = lane.free_at + lane.offer.time_needed(task.work_left)
+    kept = Slot { lane: index, tier, finish, cost: task.cost_on(lane.offer) }
+    if task.is_in_time(kept) and kept.cost <= @funds { return kept }
+  }
+
   slot = try @soonest(task, tier)
   if task.is_in_time(slot) { slot } else { none }
 }

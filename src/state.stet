@@ -32,6 +32,7 @@ pub JobIndexes is store.Indexes<Name, Job> {
 pub type State {
   pub readonly jobs: store.Table<Name, Job, store.InMemory, JobIndexes> = store.Table(),
   pub readonly workers: store.Table<Name, Worker> = store.Table(),
+  pub readonly backups: store.Table<Name, Name> = store.Table(),  // a reliable worker, by job
   pub readonly budget: Budget = Budget.new(),
   pub quotes: Quotes = Quotes {},
 }
@@ -130,6 +131,16 @@ pub fn State.interrupt(edit self, name: Name) {
   var job = @job(name)
   job.interrupt()
   @replace_job(name, job)
+}
+
+pub fn State.set_backups(edit self, backups: Map<Name, Name>) {
+  for job in @backups.all().keys() {
+    if not backups.has(job) { @backups.remove(job) }
+  }
+
+  for job, worker in backups {
+    if @backups.get(job) != worker { @backups.put(job, worker) }
+  }
 }
 
 // ## Workers
