@@ -49,7 +49,7 @@ fn new_fleet(wishes: [Wish], spots: [Spot], reliable_paces: [Pace], budget: Int)
     })
   }
 
-  for i, spot in spots.first_items(4) {
+  for i, spot in spots.first_items(6) {
     fleet.machines.push(Machine {
       terms: "c{i} cheap {spot.price} {1_800 * spot.pace}",
       speed: 1_800 * spot.pace,
@@ -68,9 +68,10 @@ fn new_fleet(wishes: [Wish], spots: [Spot], reliable_paces: [Pace], budget: Int)
 }
 
 // Runs until every job is finished, or until `end`.
-fn Fleet.run(edit self, end: Int) {
+fn Fleet.run(edit self, end: Int, follows_advice: Bool = false) {
   for now in 0..end by 5 {
     @queue.now = now
+    if follows_advice and now % 60 == 0 { @follow_advice() }
     for i in 0..@machines.size {
       (arrives, vanishes) = @machines[i].present
       if now < arrives or now >= vanishes { continue }
@@ -85,6 +86,18 @@ fn Fleet.run(edit self, end: Int) {
   spending = @queue.ask("SPENDING").lines().map(line => Text(line))
   expect Map.of(spending[1..], line => (field(line, "job"), number(line, "spent"))) == @charged
   expect number(@queue.ask("BUDGET"), "spent") == @charged.values().sum()
+}
+
+// Keeps the busy machines, and as many others as it takes to have what's recommended.
+fn Fleet.follow_advice(edit self) {
+  advice = @queue.ask("RENT")
+  for tier in ["cheap", "reliable"] {
+    of_tier = List.filled_by(@machines.size, i => i).filter(i => @machines[i].terms.contains(tier))
+    for rank, i in of_tier.sorted_by(i => not @shifts.has(i)) {
+      is_kept = @shifts.has(i) or rank < number(advice, tier)
+      @machines[i].present = (0, if is_kept { 99_999 } else { 0 })
+    }
+  }
 }
 
 fn Fleet.ask_for_work(edit self, i: Int) {
@@ -209,4 +222,19 @@ test "nothing is spent on reliable machines while cheap ones are keeping up" {
   fleet.run(2_700)
   expect fleet.queue.ask("PLAN") == "OK 0"
   expect fleet.queue.ask("SPENDING").count(" reliable=0 ") == 4
+}
+
+test "an owner who rents what's recommended meets every deadline that a machine could" (
+  wishes: List<Wish>,
+  cheap_pace: Pace,
+  reliable_pace: Pace,
+) {
+  set_time_limit(120s)
+  feasible = wishes.filter(wish => 200 * wish.size / reliable_pace + 130 <= 60 * wish.due)
+  spot = Spot { pace: cheap_pace, price: 60, arrives: 0, lasts: 0, saves_every: 6 }
+  var fleet = new_fleet(feasible, List.filled(6, spot), List.filled(6, reliable_pace), 1_000_000)
+  expect fleet.queue.ask("QUOTE cheap 60 {1_800 * cheap_pace}") == "OK"
+  fleet.run(3_700, follows_advice: true)
+  expect fleet.queue.ask("PLAN") == "OK 0"
+  expect fleet.flags().all(flag => flag == "ok")
 }

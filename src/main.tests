@@ -55,6 +55,7 @@ test "a worker can't use the owner's commands" {
       "BUDGET 5",
       "QUOTE cheap 1 1",
       "PLAN",
+      "RENT",
       "BUDGET",
       "SPENDING",
     ] {

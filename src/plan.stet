@@ -123,7 +123,7 @@ fn reserve_places(present: Schedule, tasks: [Task], outlooks: [Outlook]) -> List
 }
 
 // A running task's lane is its worker's position in `workers`.
-fn open_tasks(state: State, workers: [Name], now: Time) -> List<Task> {
+pub fn open_tasks(state: State, workers: [Name], now: Time) -> List<Task> {
   lanes = Map.of_pairs(List.filled_by(workers.size, i => (workers[i], Size(i))))
   var tasks = List<Task>()
   for row in state.jobs.all_by(it => it.open) {

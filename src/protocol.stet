@@ -6,7 +6,7 @@ import ./units { Cents, Data, Name, Price, Progress, Speed, Time, Work }
 
 pub type Request = query(Query) | command(Command)
 
-pub type Query = status(job: Name) | plan | budget | spending(after: Name?)
+pub type Query = status(job: Name) | plan | rent | budget | spending(after: Name?)
 
 pub type Command =
   | submit(job: Name, order: Order)
@@ -22,6 +22,7 @@ pub fn parse(line: [u8]) -> Request {
       :command(:submit(parse_name(job), parse_order(work, deadline, payload)))
     ["STATUS", job] => :query(:status(parse_name(job)))
     ["PLAN"] => :query(:plan)
+    ["RENT"] => :query(:rent)
     ["BUDGET"] => :query(:budget)
     ["BUDGET", limit] => :command(:set_budget(parse_cents(limit)))
     ["SPENDING"] => :query(:spending(none))
@@ -38,8 +39,8 @@ pub fn parse(line: [u8]) -> Request {
 }
 
 fn is_command(word: Str) -> Bool {
-  word is "SUBMIT" | "STATUS" | "PLAN" | "BUDGET" | "SPENDING" | "QUOTE" | "WORK" | "HEARTBEAT"
-    | "CHECKPOINT"
+  word is "SUBMIT" | "STATUS" | "PLAN" | "RENT" | "BUDGET" | "SPENDING" | "QUOTE" | "WORK"
+    | "HEARTBEAT" | "CHECKPOINT"
 }
 
 fn parse_order(work: Str, deadline: Str, payload: Str) -> Order {

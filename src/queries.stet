@@ -1,4 +1,5 @@
 // The commands that only read.
+import ./advice
 import ./jobs { Job }
 import ./plan { Entry }
 import ./protocol { Query }
@@ -19,6 +20,12 @@ pub fn run(take state: State, query: Query, now: Time) -> Text {
     :plan => listing(plan.make(state, now).entries.map(entry => {
       "{describe(entry.task.name, state.job(entry.task.name))} {describe_entry(entry)}"
     }))
+    :rent => {
+      tasks = plan.open_tasks(state, state.workers.all().keys(), now)
+      rent = advice.recommend(tasks, state.quotes, state.budget.remaining(), now)
+      "OK cheap={or_none(rent.cheap)} reliable={or_none(rent.reliable)} "
+        + "standby={or_none(rent.standby)} short={rent.shortfall}"
+    }
     :budget => {
       budget = state.budget
       "OK limit={budget.limit} spent={budget.spent} held={budget.held} left={budget.remaining()}"
@@ -61,10 +68,9 @@ fn prospects(state: State, name: Name, job: Job, now: Time) -> Text {
 }
 
 fn describe_entry(entry: Entry) -> Text {
-  "move={time_or_none(entry.move_at)} finish={time_or_none(entry.finish())} "
-    + "flag={entry.flag().name}"
+  "move={or_none(entry.move_at)} finish={or_none(entry.finish())} " + "flag={entry.flag().name}"
 }
 
-fn time_or_none(time: Int?) -> Text {
+fn or_none(time: Int?) -> Text {
   if time is some(at) { "{at}" } else { "none" }
 }

@@ -1,0 +1,135 @@
+// Recommends how many machines to have, counting those that are already here. It goes by the latest
+// quotes, and supposes that the advice will be followed, and asked for again every few minutes.
+import ./moves
+import ./offers { Offer, Quotes }
+import ./schedule { Task }
+import ./units { Time }
+
+// A reliable machine is recommended this many seconds before it's needed, to leave time to rent it.
+const lead_time = 600
+
+// A count is none if there's no quote for that kind of machine.
+pub data Advice {
+  cheap: Size?,
+  reliable: Size?,
+  standby: Size?,   // how many reliable machines it would take if the cheap ones all vanished
+  shortfall: i128,  // how much more money it would take to assign every job
+}
+
+// Some work for one machine. Its times are in seconds from now.
+data Booking { latest_start: Size, seconds: Int }
+
+// The tasks are in order of their deadlines.
+pub fn recommend(tasks: [Task], quotes: Quotes, funds: Int, now: Time) -> Advice {
+  var cheap = List<Booking>(), reliable = already_moved(tasks, now), hopeless = List<Task>()
+  var purse = Purse { funds }
+  for task in tasks {
+    if task.is_on(:reliable) { continue }
+    rescue = rescue_for(task, quotes, now)
+    if rescue is some(offer) and spare_time(task, offer, now) <= lead_time {
+      if purse.pay_for(task, offer) { reliable.push(reliable_booking(task, offer, now)) }
+    } else if quotes.cheap is some(offer) and (rescue is not none or can_finish(task, offer, now)) {
+      if purse.pay_for(task, offer) { cheap.push(cheap_booking(task, offer, rescue, now)) }
+    } else if rescue is some(offer) {
+      _ = purse.pay_for(task, offer)  // It will need the money, but no machine yet.
+    } else {
+      hopeless.push(task)
+    }
+  }
+
+  // More machines wouldn't save these jobs, so they only need one, whenever it's free.
+  for task in hopeless {
+    offer = quotes.cheap else quotes.reliable else break
+    edit bookings = if offer.tier is :cheap { cheap } else { reliable }
+    if purse.pay_for(task, offer) and bookings.is_empty() {
+      bookings.push(Booking { latest_start: 0, seconds: offer.time_needed(task.work_left) })
+    }
+  }
+
+  Advice {
+    cheap: quotes.cheap.map(_ => fewest_machines(cheap)),
+    reliable: quotes.reliable.map(_ => fewest_machines(reliable)),
+    standby: quotes.reliable.map(offer => standby(tasks, offer, now)),
+    shortfall: max(purse.wanted - funds, 0),
+  }
+}
+
+data Purse { funds: Int, wanted: i128 = 0 }
+
+// Returns false if the funds can't pay for the job, which then gets no machine.
+fn Purse.pay_for(edit self, task: Task, offer: Offer) -> Bool {
+  if task.is_on(offer.tier) { return true }
+  cost = task.cost_on(offer)
+  @wanted += cost
+  if cost > @funds { return false }
+  @funds -= cost
+  true
+}
+
+// Returns the reliable quote, if a machine on those terms could still save the job.
+fn rescue_for(task: Task, quotes: Quotes, now: Time) -> Offer? {
+  offer = try quotes.reliable
+  if can_finish(task, offer, now) { offer } else { none }
+}
+
+fn can_finish(task: Task, offer: Offer, now: Time) -> Bool {
+  is_on_course = task.running is some(slot) and slot.tier == offer.tier and task.is_in_time(slot)
+  is_on_course or now + offer.time_needed(task.work_left) <= task.deadline
+}
+
+// How long a job can wait for a machine of its own, and still have the margin to spare.
+fn spare_time(task: Task, offer: Offer, now: Time) -> Int {
+  task.deadline - moves.margin - offer.time_needed(task.work_left) - now
+}
+
+fn reliable_booking(task: Task, offer: Offer, now: Time) -> Booking {
+  Booking {
+    latest_start: max(spare_time(task, offer, now), 0),
+    seconds: offer.time_needed(task.work_left),
+  }
+}
+
+// A job has to start soon enough that a reliable machine is never recommended for it. If it's too
+// late for that, it gets a cheap machine at once, which does what it can before the move.
+fn cheap_booking(task: Task, offer: Offer, rescue: Offer?, now: Time) -> Booking {
+  spare = min(spare_time(task, offer, now), spare_time(task, rescue else offer, now))
+  Booking {
+    latest_start: max(spare - lead_time, 0),
+    seconds: min(offer.time_needed(task.work_left), task.deadline - now),
+  }
+}
+
+fn already_moved(tasks: [Task], now: Time) -> List<Booking> {
+  slots = tasks.filter_map(task => task.running).filter(slot => slot.tier is :reliable)
+  slots.map(slot => Booking { latest_start: 0, seconds: max(slot.finish - now, 1) })
+}
+
+fn standby(tasks: [Task], offer: Offer, now: Time) -> Size {
+  savable = tasks.filter(task => not task.is_on(:reliable) and can_finish(task, offer, now))
+  fewest_machines(
+    already_moved(tasks, now) + savable.map(task => reliable_booking(task, offer, now))
+  )
+}
+
+// Another machine never makes a booking start later, so this can search by halves.
+fn fewest_machines(bookings: [Booking]) -> Size {
+  var low = 0, high = bookings.size
+  while low < high {
+    middle = (low + high) / 2
+    if is_enough(middle, bookings) { high = middle } else { low = middle + 1 }
+  }
+
+  low
+}
+
+// As in the plan, each booking in turn goes to the machine that's free first.
+fn is_enough(machines: Size, bookings: [Booking]) -> Bool {
+  var free_at = Heap.of(List.filled(machines, 0), (a, b) => a < b)
+  for booking in bookings {
+    start = free_at.pop((a, b) => a < b) else return false
+    if start > booking.latest_start { return false }
+    free_at.push(start + booking.seconds, (a, b) => a < b)
+  }
+
+  true
+}
