@@ -14,6 +14,10 @@ pub fn run(edit state: State, command: Command, now: Time, new_ticket: Name) -> 
       state.submit(name, order)
       "OK"
     }
+    :cancel(name) => {
+      state.cancel(name)
+      "OK"
+    }
     :set_budget(limit) => {
       state.set_budget(limit)
       "OK"

@@ -80,3 +80,22 @@ test "a worker keeps its job when the clock is set back" {
   queue.now = 1_000
   expect queue.ask_for("STATUS film", "state worker") == "cheap ann"
 }
+
+test "a canceled job stops costing money, and keeps its checkpoint and its spending" {
+  var queue = queue_with_film()
+  _ = queue.ask(ann_asks)
+  queue.now = 50
+  expect queue.ask("CHECKPOINT t1 50 at-50") == "OK continue"
+  for _ in 0..2 { expect queue.ask("CANCEL film") == "OK" }
+
+  expect queue.ask("HEARTBEAT t1") == "ERR ended"
+  expect queue.ask(ann_asks) == "OK idle"
+  expect queue.ask_for("STATUS film", "state spent flag data") == "canceled 1 none at-50"
+  expect queue.ask("BUDGET") == "OK limit=100 spent=1 held=0 left=99"
+}
+
+test "a finished job can't be canceled" {
+  var queue = queue_after(["BUDGET 100", "SUBMIT film 1 9000 x", ann_asks, "CHECKPOINT t1 1 x"])
+  expect queue.ask("CANCEL film") == "ERR finished"
+  expect queue.ask("CANCEL song") == "ERR missing"
+}

@@ -31,7 +31,7 @@ pub fn Assignment.has_lapsed(self, now: Time) -> Bool {
   now > @ends() or now > @started + @billed + silence_limit
 }
 
-pub type Status = waiting | running(Assignment) | finished(at: Time)
+pub type Status = waiting | running(Assignment) | finished(at: Time) | canceled
 
 pub type Job {
   pub readonly order: Order,
@@ -86,6 +86,15 @@ pub fn Job.interrupt(edit self) {
   claim @checkpoint == old @checkpoint and @spent() == old @spent() and @held() == 0
 
   if @status is :running(_) { @status = :waiting }
+}
+
+// The job keeps its checkpoint and its spending. Canceling it again does nothing.
+pub fn Job.cancel(edit self) {
+  claim succeeds == (old @status is not :finished(_))
+  claim @checkpoint == old @checkpoint and @spent() == old @spent() and @held() == 0
+
+  if @status is :finished(_) { fail Rejection.finished }
+  @status = :canceled
 }
 
 spec fn Job.is_held_by(self, ticket: Name, now: Time) -> Bool {

@@ -54,6 +54,7 @@ test "a worker can't use the owner's commands" {
       "STATUS film",
       "BUDGET 5",
       "QUOTE cheap 1 1",
+      "CANCEL film",
       "PLAN",
       "RENT",
       "BUDGET",

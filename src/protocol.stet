@@ -10,6 +10,7 @@ pub type Query = status(job: Name) | plan | rent | budget | spending(after: Name
 
 pub type Command =
   | submit(job: Name, order: Order)
+  | cancel(job: Name)
   | set_budget(limit: Cents)
   | quote(offer: Offer)
   | work(worker: Name, offer: Offer)
@@ -20,6 +21,7 @@ pub fn parse(line: [u8]) -> Request {
   match text.words().list()[..] {
     ["SUBMIT", job, work, deadline, payload] =>
       :command(:submit(parse_name(job), parse_order(work, deadline, payload)))
+    ["CANCEL", job] => :command(:cancel(parse_name(job)))
     ["STATUS", job] => :query(:status(parse_name(job)))
     ["PLAN"] => :query(:plan)
     ["RENT"] => :query(:rent)
@@ -39,8 +41,8 @@ pub fn parse(line: [u8]) -> Request {
 }
 
 fn is_command(word: Str) -> Bool {
-  word is "SUBMIT" | "STATUS" | "PLAN" | "RENT" | "BUDGET" | "SPENDING" | "QUOTE" | "WORK"
-    | "HEARTBEAT" | "CHECKPOINT"
+  word is "SUBMIT" | "CANCEL" | "STATUS" | "PLAN" | "RENT" | "BUDGET" | "SPENDING" | "QUOTE"
+    | "WORK" | "HEARTBEAT" | "CHECKPOINT"
 }
 
 fn parse_order(work: Str, deadline: Str, payload: Str) -> Order {

@@ -53,6 +53,7 @@ fn describe(name: Name, job: Job) -> Text {
     :waiting => "waiting"
     :running(assignment) => "{assignment.offer.tier.name} worker={assignment.worker}"
     :finished(_) => "finished"
+    :canceled => "canceled"
   }
 
   "job={name} state={status} done={job.checkpoint.done} work={job.order.work} "
@@ -60,11 +61,12 @@ fn describe(name: Name, job: Job) -> Text {
 }
 
 fn prospects(state: State, name: Name, job: Job, now: Time) -> Text {
-  if job.status is :finished(at) {
-    return "move=none finish={at} flag={if at <= job.order.deadline { "ok" } else { "late" }}"
+  match job.status {
+    :waiting | :running(_) => describe_entry(plan.make(state, now).entry(name))
+    :finished(at) =>
+      "move=none finish={at} flag={if at <= job.order.deadline { "ok" } else { "late" }}"
+    :canceled => "move=none finish=none flag=none"
   }
-
-  describe_entry(plan.make(state, now).entry(name))
 }
 
 fn describe_entry(entry: Entry) -> Text {

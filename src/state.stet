@@ -127,6 +127,12 @@ pub fn State.assign(edit self, name: Name, ticket: Name, worker: Name, offer: Of
   @replace_job(name, job)
 }
 
+pub fn State.cancel(edit self, name: Name) {
+  var job = @job(name)
+  job.cancel()
+  @replace_job(name, job)
+}
+
 pub fn State.interrupt(edit self, name: Name) {
   var job = @job(name)
   job.interrupt()
