@@ -29,7 +29,7 @@ pub fn run(edit state: State, command: Command, now: Time, new_ticket: Name) -> 
     :work(worker, offer) => {
       state.call_in(worker, offer, now)
       current = plan.make(state, now, worker)
-      state.set_backups(current.backups())
+      state.set_lines(current.lines())
       name = dispatch.next_job(current, worker, offer, now)?.task.name else return "OK idle"
       state.assign(name, new_ticket, worker, offer, now)
       assignment_reply(state, name)

@@ -3,7 +3,7 @@
 import ./forecast { Outlook }
 import ./moves { Place }
 import ./schedule { Lane, Schedule, Slot, Task }
-import ./state { State }
+import ./state { Line, State }
 import ./units { Name, Time }
 
 pub data Entry {
@@ -99,9 +99,15 @@ fn Plan.risk(self, present: Schedule) -> (Int, Int, Int) {
   )
 }
 
-// Returns the reliable worker whose line each job is in.
-pub fn Plan.backups(self) -> Map<Name, Name> {
-  Map.of_pairs(@entries.filter_map(entry => (entry.task.name, @workers[(try entry.place).lane])))
+pub fn Plan.lines(self) -> Map<Name, Line> {
+  var lines = Map<Name, Line>()
+  for entry in @entries {
+    if entry.place is some(place) {
+      lines.get_or_insert(@workers[place.lane], Line {}).jobs.push(entry.task.name)
+    }
+  }
+
+  lines
 }
 
 // Every job that can be in time gets a place if there's room. If there isn't, the jobs that only
@@ -124,12 +130,12 @@ fn reserve_places(present: Schedule, tasks: [Task], outlooks: [Outlook]) -> List
 
 // A running task's lane is its worker's position in `workers`.
 pub fn open_tasks(state: State, workers: [Name], now: Time) -> List<Task> {
-  lanes = Map.of_pairs(List.filled_by(workers.size, i => (workers[i], Size(i))))
+  backups = backup_lanes(state, workers)
   var tasks = List<Task>()
   for row in state.jobs.all_by(it => it.open) {
     job = row.value()
     running = job.assignment().map(assignment => Slot {
-      lane: lanes.get(assignment.worker) else panic("a worker is known while it has a job"),
+      lane: workers.find(assignment.worker) else panic("a worker is known while it has a job"),
       tier: assignment.offer.tier,
       finish: max(assignment.expected_finish, now),
       cost: 0,
@@ -141,17 +147,23 @@ pub fn open_tasks(state: State, workers: [Name], now: Time) -> List<Task> {
       work_left: job.work_left(),
       held: job.held(),
       running,
-      backup: backup_lane(state, lanes, row.key()),
+      backup: backups.get(row.key()),
     })
   }
 
   tasks
 }
 
-fn backup_lane(state: State, lanes: Map<Name, Size>, job: Name) -> Size? {
-  worker = try state.backups.get(job)
-  lane = try lanes.get(worker)
-  if state.worker(worker).offer.tier is :reliable { lane } else { none }
+// Returns the lane whose line each job was last in.
+fn backup_lanes(state: State, workers: [Name]) -> Map<Name, Size> {
+  var lanes = Map<Name, Size>()
+  for lane, worker in workers {
+    if state.worker(worker).offer.tier is :reliable and state.lines.get(worker) is some(line) {
+      for job in line.jobs { lanes[job] = lane }
+    }
+  }
+
+  lanes
 }
 
 // Returns a lane for each worker, with only the running jobs booked.

@@ -13,6 +13,9 @@ pub const max_workers = 250
 
 pub data Worker { offer: Offer, last_heard: Time }
 
+// The jobs that would move to one reliable worker, as they were last planned.
+pub data Line { jobs: List<Name> = [] }
+
 pub data JobIndexes {
   open: store.Index<Time>,
   ticket: store.Index<Name>,
@@ -32,7 +35,7 @@ pub JobIndexes is store.Indexes<Name, Job> {
 pub type State {
   pub readonly jobs: store.Table<Name, Job, store.InMemory, JobIndexes> = store.Table(),
   pub readonly workers: store.Table<Name, Worker> = store.Table(),
-  pub readonly backups: store.Table<Name, Name> = store.Table(),  // a reliable worker, by job
+  pub readonly lines: store.Table<Name, Line> = store.Table(),  // by reliable worker
   pub readonly budget: Budget = Budget.new(),
   pub quotes: Quotes = Quotes {},
 }
@@ -139,13 +142,13 @@ pub fn State.interrupt(edit self, name: Name) {
   @replace_job(name, job)
 }
 
-pub fn State.set_backups(edit self, backups: Map<Name, Name>) {
-  for job in @backups.all().keys() {
-    if not backups.has(job) { @backups.remove(job) }
+pub fn State.set_lines(edit self, lines: Map<Name, Line>) {
+  for worker in @lines.all().keys() {
+    if not lines.has(worker) { @lines.remove(worker) }
   }
 
-  for job, worker in backups {
-    if @backups.get(job) != worker { @backups.put(job, worker) }
+  for worker, line in lines {
+    if @lines.get(worker) != line { @lines.put(worker, line) }
   }
 }
 
