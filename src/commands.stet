@@ -10,8 +10,8 @@ import ./units { Name, Time }
 pub fn run(edit state: State, command: Command, now: Time, new_ticket: Name) -> Text {
   state.expire(now)
   match command {
-    :submit(name, order) => {
-      state.submit(name, order)
+    :submit(name, order, payload) => {
+      state.submit(name, order, payload)
       "OK"
     }
     :cancel(name) => {
@@ -53,5 +53,5 @@ fn assignment_reply(state: State, name: Name) -> Text {
   assignment = job.assignment() else panic("the job has just been assigned")
   "OK job={name} ticket={assignment.ticket} done={job.checkpoint.done} work={job.order.work} "
     + "until={assignment.ends()} max_charge={assignment.max_charge()} "
-    + "payload={job.order.payload} data={job.checkpoint.data}"
+    + "payload={state.payload(name)} data={job.checkpoint.data}"
 }

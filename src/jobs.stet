@@ -8,7 +8,7 @@ import ./units { Cents, Data, Name, Progress, Time, Work }
 pub const silence_limit = 60
 
 // What the owner asked for, which never changes.
-pub data Order { work: Work, deadline: Time, payload: Data }
+pub data Order { work: Work, deadline: Time }
 
 pub data Checkpoint { done: Progress = 0, data: Data = "-" }
 

@@ -3,7 +3,7 @@ const spot = Offer { tier: :cheap, price: 60, speed: 3_600 }
 
 // Returns a job of 600 units, which a worker took at time 1,000 with the ticket "first".
 fn running_job() -> Job {
-  var job = Job(Order { work: 600, deadline: 9_000, payload: "scene" })
+  var job = Job(Order { work: 600, deadline: 9_000 })
   job.assign("first", "ann", spot, 1_000)
   job
 }

@@ -32,6 +32,7 @@ test "a submitted job survives a power failure, and submitting it again is harml
     power_loss()
     start([])
     expect as_owner("SUBMIT film 101 5000 scene-1") == "ERR exists"
+    expect as_owner("SUBMIT film 100 5000 scene-2") == "ERR exists"
     expect as_owner("SUBMIT film 100 5000 scene-1") == "OK"
     expect as_owner("STATUS other") == "ERR missing"
   })

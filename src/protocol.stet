@@ -9,7 +9,7 @@ pub type Request = query(Query) | command(Command)
 pub type Query = status(job: Name) | plan | rent | budget | spending(after: Name?)
 
 pub type Command =
-  | submit(job: Name, order: Order)
+  | submit(job: Name, order: Order, payload: Data)
   | cancel(job: Name)
   | set_budget(limit: Cents)
   | quote(offer: Offer)
@@ -20,7 +20,7 @@ pub fn parse(line: [u8]) -> Request {
   text = line.utf8() else fail Rejection.unknown
   match text.words().list()[..] {
     ["SUBMIT", job, work, deadline, payload] =>
-      :command(:submit(parse_name(job), parse_order(work, deadline, payload)))
+      :command(:submit(parse_name(job), parse_order(work, deadline), parse_data(payload)))
     ["CANCEL", job] => :command(:cancel(parse_name(job)))
     ["STATUS", job] => :query(:status(parse_name(job)))
     ["PLAN"] => :query(:plan)
@@ -45,11 +45,10 @@ fn is_command(word: Str) -> Bool {
     | "WORK" | "HEARTBEAT" | "CHECKPOINT"
 }
 
-fn parse_order(work: Str, deadline: Str, payload: Str) -> Order {
+fn parse_order(work: Str, deadline: Str) -> Order {
   Order {
     work: Work.of(parse_number(work)) else fail Rejection.bad,
     deadline: Time.of(parse_number(deadline)) else fail Rejection.bad,
-    payload: parse_data(payload),
   }
 }
 

@@ -1,8 +1,5 @@
-expect parse("SUBMIT film 1000000000 253402300799 s3://in") == :command(:submit("film", Order {
-  work: 1_000_000_000,
-  deadline: 253_402_300_799,
-  payload: "s3://in",
-}))
+expect parse("SUBMIT film 1000000000 253402300799 s3://in")
+  == :command(:submit("film", Order { work: 1_000_000_000, deadline: 253_402_300_799 }, "s3://in"))
 
 expect parse("SUBMIT film 1") fails :args
 expect parse("") fails :unknown

@@ -5,7 +5,7 @@ import ./budget { Budget }
 import ./jobs { Checkpoint, Job, Order }
 import ./offers { Offer, Quotes }
 import ./rejection { Rejection }
-import ./units { Cents, Name, Time }
+import ./units { Cents, Data, Name, Time }
 
 // Each request for work plans for every unfinished job and every worker, so both are limited.
 pub const max_open_jobs = 10_000
@@ -34,6 +34,8 @@ pub JobIndexes is store.Indexes<Name, Job> {
 
 pub type State {
   pub readonly jobs: store.Table<Name, Job, store.InMemory, JobIndexes> = store.Table(),
+  // Payloads are kept apart, since planning reads the whole row of every unfinished job.
+  payloads: store.Table<Name, Data> = store.Table(),
   pub readonly workers: store.Table<Name, Worker> = store.Table(),
   pub readonly lines: store.Table<Name, Line> = store.Table(),  // by reliable worker
   pub readonly budget: Budget = Budget.new(),
@@ -85,15 +87,20 @@ pub fn State.set_budget(edit self, limit: Cents) { @budget.set_limit(limit) }
 
 pub fn State.job(self, name: Name) -> Job { @jobs.get(name) else fail Rejection.missing }
 
+pub fn State.payload(self, name: Name) -> Data {
+  @payloads.get(name) else panic("every job has a payload")
+}
+
 // Submitting the same job again does nothing, so a client can retry after a lost reply.
-pub fn State.submit(edit self, name: Name, order: Order) {
+pub fn State.submit(edit self, name: Name, order: Order, payload: Data) {
   if @jobs.get(name) is some(job) {
-    if job.order != order { fail Rejection.exists }
+    if job.order != order or @payload(name) != payload { fail Rejection.exists }
     return
   }
 
   if @jobs.all_by(it => it.open).count() >= max_open_jobs { fail Rejection.full }
   @jobs.insert(name, Job(order))
+  @payloads.put(name, payload)
 }
 
 spec fn State.has_same_work_as(self, earlier: State) -> Bool {
