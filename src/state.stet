@@ -8,7 +8,7 @@ import ./rejection { Rejection }
 import ./units { Cents, Data, Name, Time }
 
 // Each request for work plans for every unfinished job and every worker, so both are limited.
-pub const max_open_jobs = 10_000
+pub const max_open_jobs = 5_000
 pub const max_workers = 250
 
 pub data Worker { offer: Offer, last_heard: Time }

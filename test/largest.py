@@ -1,0 +1,95 @@
+#!/usr/bin/env python3
+"""Runs every command on the built server, with as many jobs and workers as it allows and the
+longest names and data. Prints how long each one takes. The test runner sets PROGRAM and PORT."""
+import os
+import socket
+import subprocess
+import time
+from concurrent.futures import ThreadPoolExecutor
+
+JOBS, WORKERS, CLIENTS = 5_000, 250, 50
+DATA = "x" * 16_384
+PORT = int(os.environ["PORT"])
+TOKEN = "owner-token-for-tests"
+
+
+class Client:
+    def __init__(self):
+        self.stream = socket.create_connection(("127.0.0.1", PORT), timeout=60).makefile("rw")
+        assert self.ask(f"AUTH {TOKEN}") == "OK owner"
+
+    def ask(self, request):
+        self.stream.write(request + "\n")
+        self.stream.flush()
+        return self.stream.readline().rstrip("\n")
+
+    def listing(self, request):
+        count = int(self.ask(request).removeprefix("OK "))
+        return [fields(self.stream.readline()) for _ in range(count)]
+
+
+def fields(reply):
+    return dict(word.split("=", 1) for word in reply.split() if "=" in word)
+
+
+def timed(label, action):
+    start = time.monotonic()
+    result = action()
+    print(f"{label}: {time.monotonic() - start:.3f} s")
+    return result
+
+
+def ask_together(requests):
+    """Shares the requests among several clients, and returns the replies in no particular order."""
+    def ask_share(index):
+        client = Client()
+        return [client.ask(request) for request in requests[index::CLIENTS]]
+
+    with ThreadPoolExecutor(CLIENTS) as pool:
+        return [reply for share in pool.map(ask_share, range(CLIENTS)) for reply in share]
+
+
+def ask_for_work(i):
+    return f"WORK {i:064} {'cheap' if i % 2 else 'reliable'} {30 + i} {1_000 + i}"
+
+
+def check():
+    owner = Client()
+    later = int(time.time()) + 1_000_000_000
+    assert owner.ask(f"BUDGET {10**15}") == "OK"
+    submits = [f"SUBMIT {i:064} {1_000 + i} {later + 60 * i} {DATA}" for i in range(JOBS)]
+    assert set(timed(f"{JOBS} x SUBMIT", lambda: ask_together(submits))) == {"OK"}
+    assert owner.ask("SUBMIT one-more 1 1 x") == "ERR full"
+
+    calls = [ask_for_work(i) for i in range(WORKERS)]
+    replies = timed(f"{WORKERS} x WORK", lambda: ask_together(calls))
+    given = [fields(reply) for reply in replies if reply != "OK idle"]
+    assert len({job["job"] for job in given}) == len(given) == WORKERS // 2
+    assert owner.ask(ask_for_work(WORKERS)) == "ERR full"
+    assert int(fields(owner.ask("BUDGET"))["held"]) == sum(int(job["max_charge"]) for job in given)
+
+    beats = [f"HEARTBEAT {job['ticket']}" for job in given]
+    assert set(timed(f"{len(beats)} x HEARTBEAT", lambda: ask_together(beats))) == {"OK continue"}
+    assert timed("WORK", lambda: owner.ask(ask_for_work(0))) == "OK idle"
+    first = min(given, key=lambda job: job["job"])
+    save = f"CHECKPOINT {first['ticket']} 1 {DATA}"
+    assert timed("CHECKPOINT", lambda: owner.ask(save)) in ("OK continue", "OK stop")
+    assert fields(timed("STATUS", lambda: owner.ask(f"STATUS {first['job']}")))["data"] == DATA
+    assert [job["flag"] for job in timed("PLAN", lambda: owner.listing("PLAN"))] == ["ok"] * JOBS
+    assert len(timed("SPENDING", lambda: owner.listing("SPENDING"))) == 1_000
+    assert fields(timed("RENT", lambda: owner.ask("RENT")))["reliable"] == "0"
+    assert owner.ask(f"CANCEL {first['job']}") == "OK"
+    assert owner.ask(f"SUBMIT one-more {10**9} 253402300799 x") == "OK"
+
+
+server = subprocess.Popen(
+    [os.environ["PROGRAM"], "--listen", f"127.0.0.1:{PORT}"],
+    env={**os.environ, "TOKENS": f"owner:{TOKEN}"},
+    stdout=subprocess.PIPE,
+)
+try:
+    assert server.stdout.readline().startswith(b"listening on")
+    check()
+finally:
+    server.terminate()
+    server.wait()
