@@ -20,3 +20,35 @@ SPEC.md is a short brief. These are the choices that its owner is most likely to
 5. A job stays off the reliable machines until its move time, and moving then is early enough for
    it and the jobs ahead of it, even if every cheap machine vanishes.
 6. A job that's projected to miss its deadline is flagged, and no job is ever dropped.
+
+Rule 5 needs the reliable workers to be there, and the money for the move to be left. When they
+aren't, the job's flag says so.
+
+## Other rules
+- Every job is expected to take five seconds more than its work, for starting up.
+- Projections go by the speed that a worker states, counted from its latest checkpoint.
+- Jobs with the same deadline go in order of their names. A deadline that has passed is accepted.
+- Finishing exactly at the deadline is in time. A job that finished after it stays flagged as late.
+- `state` is `waiting`, `cheap`, `reliable`, `finished` or `canceled`. A running job also shows its
+  `worker`, and a canceled one has the flag `none`.
+- `move` is `none` if the job is on a reliable worker already, or has no place in a line because
+  there isn't the time or the money. `finish` is `none` if there's no worker or no money for it.
+- While no reliable worker is calling in, move times are for one machine at the latest quote, and no
+  unfinished job is `ok`.
+- A job goes to the worker of its tier that would finish it soonest, and price only breaks ties.
+- A job that's on course on a reliable worker stays there. A late one stops at a checkpoint when
+  another job is due to move.
+- A faster cheap worker takes a job from a slower one only if the slower one would be late.
+- Money goes to the jobs that can be in time, by deadline, and then to the late ones.
+- The budget can't be set below what's spent and held.
+- A worker that sends `WORK` gives up any job that it had, and its old ticket stops working. So
+  repeating a checkpoint that got `OK finished` or `OK stop` gets `ERR ended`.
+- Time that the server is down counts as its workers' silence.
+- `RENT` counts the machines that are already here. It recommends a reliable one ten minutes before a
+  job would need one to itself, none for a job that the budget can't pay for, and a single machine
+  for all the jobs that can't be saved. A count is `none` until its tier has a quote.
+- Any token but the one named `owner` is for workers, who are trusted to state their own name, price
+  and speed.
+- The connection is closed after `ERR auth`, `busy`, `unknown`, `long` and `down`, and after five
+  idle minutes.
+- Finished and canceled jobs are kept for good, and their names can't be used again.

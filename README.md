@@ -1,2 +1,95 @@
 # Cheap Worker Deadline Queue
-A TCP job queue that keeps work on cheap, interruptible machines for as long as deadlines allow.
+A TCP job queue that keeps work on cheap, interruptible machines for as long as deadlines allow. It
+stores checkpoints, works out when each job must move to a reliable machine, recommends how many
+machines to rent, and keeps spending within a budget.
+
+## Running it
+Build it with `stet build`, and start it with a secret token for the owner and one for the workers:
+
+    export TOKENS=owner:change-me-owner-token,workers:change-me-worker-token
+    tmp/main --listen 127.0.0.1:7000 --data data
+
+The protocol isn't encrypted, so keep it on a private network. To try it, in bash:
+
+    exec 3<> /dev/tcp/127.0.0.1/7000
+    ask() { echo "$1" >&3; read -r reply <&3; echo "$reply"; }
+    ask 'AUTH change-me-owner-token'
+    ask 'BUDGET 5000'
+    ask 'QUOTE reliable 300 100'
+    ask "SUBMIT film 200 $(($(date +%s) + 6 * 3600)) s3://scenes/1"
+    ask 'WORK spot-1 cheap 30 100'
+    ticket=$(grep -o 'ticket=[^ ]*' <<< "$reply" | cut -d= -f2)
+    ask "CHECKPOINT $ticket 1 s3://frames/1"
+    ask 'STATUS film'
+    ask 'RENT'
+
+## The protocol
+A request is one line of words, and the first is `AUTH token`. The reply is `OK …` or `ERR reason`,
+and a listing is `OK n` followed by n lines. A write is on disk before it's confirmed.
+
+Times are Unix seconds, and money is whole cents. Work is in units of your choosing, up to a
+billion. A `tier` is `cheap` or `reliable`, a `price` is cents an hour, up to a million, and a
+`speed` is units an hour. Names (64 bytes), payloads and checkpoint data (16 KiB) are single words of
+printable ASCII, such as a URL or base64. There's room for 5,000 unfinished jobs and 250 workers.
+
+| The owner sends | To |
+|-|-|
+| `BUDGET cents` | set the total that may ever be spent, which starts at 0 |
+| `BUDGET` | see its `limit`, what's `spent`, what's `held` for running jobs and what's `left` |
+| `SUBMIT job work deadline payload` | add a job. Sending the same one again is harmless |
+| `CANCEL job` | stop a job. Its checkpoint and its spending are kept |
+| `STATUS job` | see its `state`, progress, `move` time, projected `finish`, `flag` and checkpoint `data` |
+| `PLAN` | list the same, less the data, for the unfinished jobs by deadline |
+| `SPENDING [after-job]` | list what each job has cost on each tier, by name, 1,000 at a time |
+| `QUOTE tier price speed` | say what can be rented. Each new worker updates its tier's quote too |
+| `RENT` | see how many `cheap` and `reliable` machines to have now, how many reliable ones it would take if the cheap ones vanished (`standby`), and how many cents the budget is `short` |
+
+| A worker (or the owner) sends | And gets |
+|-|-|
+| `WORK name tier price speed` | `OK idle`, or `OK job= ticket= done= work= until= max_charge= payload= data=` |
+| `HEARTBEAT ticket` | `OK continue` |
+| `CHECKPOINT ticket done data` | `OK continue`, `OK finished` once `done` is all the work, or `OK stop` if a more urgent job needs the machine |
+
+A worker should send something every 10 seconds, and is taken to have vanished after 60. It resumes
+from `done` and `data` (`-` for a new job), and has the job until `until` at most. After `OK finished`,
+`OK stop` or `ERR ended`, it drops the job and sends `WORK` at once. Each worker needs its own name.
+
+src/rejection.stet explains the reasons, apart from `long` (the line) and `down` (the disk). After
+`ERR down` or no reply, a write may or may not have been saved, and it's safe to send it again.
+
+## How it decides
+- **Moving.** Jobs line up for the reliable workers by deadline. A job's move time is its deadline,
+  less the time there for its unconfirmed work and that of the jobs ahead of it, less two minutes.
+  It's earlier if a job behind it needs that. Each checkpoint puts it off. Once it comes, the
+  reliable worker starts on its line, taking jobs from cheap workers if they have them.
+- **Flags.** A job is `late` if it's projected to miss its deadline on the workers and the money that
+  there are now. It's `exposed` if it will be in time only if the cheap machines last, and otherwise
+  `ok`. A late job is kept, and runs behind the ones that can be saved.
+- **Charges.** An assignment is for all the work that's left. It's allowed the time that should take,
+  plus a tenth and a minute, and the price of that time is held from the budget. It's charged until
+  its worker was last heard from, rounded up to a cent.
+
+## What's proved, and what's tested
+These are proved for every command:
+- What's spent, plus all that running assignments may still charge, never passes the budget. Those
+  two totals always change by exactly as much as the jobs' own figures.
+- No job is dropped, its work and deadline never change, and its checkpoint only ever gives way to
+  one with more work done.
+
+These are proved of the functions that decide them:
+- No assignment is made if its maximum charge is more than what's left, counting what a takeover
+  frees. A charge never passes that maximum. The price of a length of time is rounded up by less
+  than a cent.
+- A checkpoint is accepted exactly when it has the job's current ticket, the assignment hasn't lapsed,
+  and it either repeats the saved one or is further on without passing the end. It's then the job's
+  checkpoint, and interrupting or reassigning the job doesn't change it.
+- Given a reliable worker's line, each move time is the latest that leaves two minutes to spare for
+  that job and those behind it. A reliable worker only gets a job whose move time has come, or a
+  late one.
+- A job that's projected to finish after its deadline, or not at all, is called late.
+
+The rest is only tested. That includes the projections themselves, who goes in which line, the
+advice, the time that's billed, the wording of replies, sign-in, and that confirmed checkpoints
+survive crashes and disk faults. Generated fleets of vanishing workers test that jobs which all start
+out `ok` meet their deadlines, given ample money and reliable workers that keep their stated speed.
+The planner is greedy, so it can flag a job that a cleverer order would have saved.
