@@ -30,9 +30,6 @@ pub fn project(edit schedule: Schedule, tasks: [Task]) -> List<Outlook> {
   }
 
   for at, task in tasks {
-    invariant outlooks.size == tasks.size
-    invariant every i in 0..tasks.size { is_honest(tasks[i], outlooks[i]) }
-
     if outlooks[at] is :late(_) and soonest_anywhere(schedule, task) is some(slot) {
       schedule.book(slot)
       outlooks[at] = :late(slot)

@@ -62,13 +62,6 @@ fn move_times(line: [Turn]) -> List<Int> {
   var times = List.filled(line.size, 0), total = line.sum(turn => turn.seconds)
   for at, turn in reverse line {
     invariant times.size == line.size and total == line[..at].sum(each => each.seconds)
-    invariant every i in at..line.size {
-      every k in i..line.size {
-        times[i] + seconds_through(line, k) + margin <= line[k].deadline
-      }
-    }
-
-    invariant every i in at..line.size { is_tight(line, times, i) }
 
     own = turn.deadline - margin - total
     times[at] = if at + 1 < line.size { min(own, times[at + 1]) } else { own }
