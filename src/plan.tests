@@ -1,4 +1,4 @@
-import ./helpers { queue_after }
+import ./helpers { Queue, queue_after }
 
 // At 3,600 units an hour, and with its startup, a job of 995 units takes 1,000 seconds.
 const rex_asks = "WORK rex reliable 600 3600"
@@ -46,4 +46,75 @@ test "a job that only a reliable machine can save isn't crowded out by one that 
   expect queue.ask_for("STATUS short", "move flag") == "none exposed"
   expect queue.ask_for("STATUS long", "move finish flag") == "80 4080 ok"
   expect queue.ask_for("STATUS later", "move flag") == "84880 ok"
+}
+
+const r1_asks = "WORK r1 reliable 300 3600"
+
+// Only r1 can save big. It has the time for small too, but not for medium.
+fn crowded_queue(budget: Int, before_big: List<Str> = []) -> Queue {
+  var queue = queue_after([
+    "BUDGET {budget}",
+    r1_asks,
+    "SUBMIT small 450 1000 x",
+    "SUBMIT medium 5000 12000 x",
+    "WORK c1 cheap 30 1800",
+    "WORK c2 cheap 30 1800",
+  ])
+  for request in before_big { expect queue.ask(request).starts_with("OK") }
+  expect queue.ask_for("STATUS small", "move flag") == "425 ok"
+  expect queue.ask("SUBMIT big 9000 12500 x") == "OK"
+  queue
+}
+
+test "a job keeps its backup when another job's doesn't fit" {
+  var queue = crowded_queue(each(100_000, 971))
+  expect queue.ask_for("STATUS small", "move flag") == "425 ok"
+  expect queue.ask_for("STATUS medium", "move flag") == "none exposed"
+  expect queue.ask_for("STATUS big", "move finish flag") == "2920 12380 ok"
+}
+
+test "a job that kept its backup moves at its move time, and finishes in time" {
+  var queue = crowded_queue(100_000)
+  for now in 0..=880 {
+    queue.now = now
+    if now < 425 { expect queue.ask(r1_asks) == "OK idle" }
+    if now == 425 {
+      expect queue.ask_for(r1_asks, "job done max_charge") == "small 0 47"
+    }
+
+    if now % 10 != 0 { continue }
+    expect queue.ask("HEARTBEAT t1") == if now < 425 { "OK continue" } else { "ERR ended" }
+    expect queue.ask("HEARTBEAT t2") == "OK continue"
+    if now > 425 { expect queue.ask("HEARTBEAT t3") == "OK continue" }
+  }
+
+  expect queue.ask("CHECKPOINT t3 450 x") == "OK finished"
+  expect queue.ask_for("STATUS small", "state flag") == "finished ok"
+}
+
+test "a job gets a backup behind one that doesn't fit" {
+  var queue = crowded_queue(100_000, ["SUBMIT tiny 100 12200 x", "WORK c3 cheap 30 1800"])
+  expect queue.ask_for("STATUS small", "move flag") == "425 ok"
+  expect queue.ask_for("STATUS medium", "move flag") == "none exposed"
+  expect queue.ask_for("STATUS tiny", "worker move flag") == "c3 2815 ok"
+  expect queue.ask_for("STATUS big", "move flag") == "2815 ok"
+}
+
+test "a job has no backup if the money that remains is a cent short" {
+  var queue = crowded_queue(970)
+  expect queue.ask_for("STATUS small", "move flag") == "none exposed"
+  expect queue.ask_for("STATUS medium", "move flag") == "none exposed"
+  expect queue.ask_for("STATUS big", "move flag") == "3375 ok"
+}
+
+test "a job has no backup if there isn't the time for it as well" {
+  var queue = queue_after([
+    "BUDGET 100000",
+    r1_asks,
+    "SUBMIT small 4000 9000 x",
+    "WORK c1 cheap 30 1800",
+    "SUBMIT big 9000 12500 x",
+  ])
+  expect queue.ask_for("STATUS small", "move flag") == "none exposed"
+  expect queue.ask_for("STATUS big", "move flag") == "3375 ok"
 }
