@@ -1,0 +1,121 @@
+// Draws crowded queues, and checks who has a place in the reliable workers' lines against the rules
+// in NOTES.md. The outlooks come from the plan, and the times and costs are worked out here.
+import ./helpers { Queue, queue_after }
+import ./offers { Offer }
+import ./plan { Entry }
+
+type Pace = Int where 1 <= it <= 3      // in units a second, or halves of one on a cheap machine
+type Rate = Int where 1 <= it <= 3      // in hundreds of cents an hour, or tens on a cheap machine
+type Size100 = Int where 1 <= it <= 9   // in hundreds of units
+type Patience = Int where 1 <= it <= 9  // the time until the deadline, in halves of a second a unit
+type Few = Int where 1 <= it <= 3
+
+data Terms { pace: Pace, rate: Rate }
+
+// What follows a job's arrival.
+type Pause = no_pause | workers_call_in | time_passes
+
+data Arrival { size: Size100, patience: Patience, pause: Pause }
+
+// The plan's reliable lines, rebuilt one job at a time.
+data Lines { offers: List<Offer>, now: Int, entries: List<Entry>, placed: List<Entry>, funds: Int }
+
+fn seconds_on(offer: Offer, entry: Entry) -> Int {
+  5 + (entry.task.work_left * 3_600).ceil_div(offer.speed)
+}
+
+fn cost_on(offer: Offer, entry: Entry) -> Int {
+  allowed = seconds_on(offer, entry) * 11 / 10 + 60
+  max((allowed * offer.price).ceil_div(3_600) - entry.task.held, 0)
+}
+
+fn Lines.fits(self, entry: Entry, lane: Size) -> Bool {
+  offer = @offers[lane]
+  if offer.tier is :cheap or cost_on(offer, entry) > @funds { return false }
+
+  running = @entries.first_where(it => it.task.running?.lane == lane)
+  var time = running?.task.running?.finish else @now
+  line = @placed.filter(it => it.place?.lane == lane) + [entry]
+  for member in line.sorted_by(it => (it.task.deadline, it.task.name)) {
+    time += seconds_on(offer, member)
+    if time > member.task.deadline { return false }
+  }
+
+  true
+}
+
+fn Lines.expect_place(edit self, entry: Entry) {
+  place = entry.place else panic("the job has a place")
+  expect @fits(entry, place.lane) and entry.move_at == place.move_at
+  @funds -= cost_on(@offers[place.lane], entry)
+  @placed.push(entry)
+}
+
+fn expect_right_places(queue: Queue) {
+  current = plan.make(queue.state, queue.now)
+  var lines = Lines {
+    offers: current.workers.map(name => queue.state.worker(name).offer),
+    now: queue.now,
+    entries: current.entries,
+    placed: [],
+    funds: queue.state.budget.remaining(),
+  }
+
+  for entry in current.entries {
+    if entry.task.is_on(:reliable) or entry.outlook is :late(_) {
+      expect entry.place is none
+    } else if entry.outlook is :reliable(_) {
+      lines.expect_place(entry)
+    }
+  }
+
+  for entry in current.entries.filter(it => it.outlook is :cheap(_)) {
+    if entry.place is not none {
+      lines.expect_place(entry)
+    } else {
+      for lane in 0..current.workers.size { expect not lines.fits(entry, lane) }
+    }
+  }
+}
+
+// Each worker says that it's still there, and asks for work if it has none.
+fn call_in(edit queue: Queue, workers: [(Text, Text)]) {
+  for (name, terms) in workers {
+    ticket = queue.state.jobs.find(it => it.worker, name)?.1.assignment()?.ticket
+    if ticket is none or queue.ask("HEARTBEAT {ticket else ""}") == "ERR ended" {
+      expect queue.ask("WORK {name} {terms}").starts_with("OK")
+    }
+  }
+}
+
+test "jobs that must move get a place, and then each other job in turn gets one if it fits" (
+  reliable: [Terms; 3],
+  cheap: [Terms; 3],
+  counts: (Few, Few),
+  arrivals: [Arrival; 10],
+  tight_budget: u8,
+) {
+  set_time_limit(120s)
+  var workers = List<(Text, Text)>()
+  for i, terms in reliable[..counts.0] {
+    workers.push(("r{i}", "reliable {100 * terms.rate} {3_600 * terms.pace}"))
+  }
+
+  for i, terms in cheap[..counts.1] {
+    workers.push(("c{i}", "cheap {10 * terms.rate} {1_800 * terms.pace}"))
+  }
+
+  for budget in [1_000_000, Int(tight_budget)] {
+    var queue = queue_after(["BUDGET {budget}"])
+    call_in(edit queue, workers)
+    for i, arrival in arrivals {
+      work = 100 * arrival.size
+      expect queue.ask("SUBMIT j{i} {work} {queue.now + work * arrival.patience / 2} x") == "OK"
+      expect_right_places(queue)
+      if arrival.pause is :no_pause { continue }
+      if arrival.pause is :time_passes { queue.now += 50 }
+      call_in(edit queue, workers)
+      expect_right_places(queue)
+    }
+  }
+}
