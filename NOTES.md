@@ -20,9 +20,12 @@ SPEC.md is a short brief. These are the choices that its owner is most likely to
 5. A job stays off the reliable machines until its move time, and moving then is early enough for
    it and the jobs ahead of it, even if every cheap machine vanishes.
 6. A job that's projected to miss its deadline is flagged, and no job is ever dropped.
+7. A waiting or cheap job that isn't late never lacks a move time while it would fit in a present
+   reliable worker's line.
+8. A backup never takes the time or the money of a job that only a reliable machine can save.
 
-Rule 5 needs the reliable workers to be there, and the money for the move to be left. When they
-aren't, the job's flag says so.
+Rule 5 is for jobs that aren't late. It needs the reliable workers to be there, and the money for
+the move to be left. When they aren't, the job's flag says so.
 
 ## Other rules
 - Every job is expected to take five seconds more than its work, for starting up.
@@ -31,6 +34,11 @@ aren't, the job's flag says so.
 - Finishing exactly at the deadline is in time. A job that finished after it stays flagged as late.
 - `state` is `waiting`, `cheap`, `reliable`, `finished` or `canceled`. A running job also shows its
   `worker`, and a canceled one has the flag `none`.
+- Jobs that only a reliable machine can save come first for its time and for money. Then each other
+  job that isn't late, by deadline and then name, gets a place (a backup) if it fits. It fits if the
+  money that remains covers its move, and some reliable worker's line can take it, in deadline order,
+  with every job there still finishing by its deadline. A job that doesn't fit costs no other job
+  its place.
 - `move` is `none` if the job is on a reliable worker already, or has no place in a line because
   there isn't the time or the money. `finish` is `none` if there's no worker or no money for it.
 - While no reliable worker is calling in, move times are for one machine at the latest quote, and no

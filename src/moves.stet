@@ -1,7 +1,7 @@
 // Works out when each job must move to a reliable machine. It supposes the worst, which is that no
 // cheap machine ever saves another checkpoint, and lines the jobs up for the reliable ones.
 import ./offers { Seconds }
-import ./schedule { Schedule, Task }
+import ./schedule { Reservation, Schedule, Task }
 import ./units { Time }
 
 // A job moves this many seconds before it strictly has to. That covers a reliable worker's wait
@@ -19,12 +19,28 @@ pub data Place {
 data Turn { task: Size, deadline: Time, seconds: Seconds }
 
 // Returns a place for each task that's wanted, and that there's the time and the money to finish by
-// its deadline. The tasks are in order of their deadlines.
-pub fn line_up(present: Schedule, tasks: [Task], is_wanted: fn(Size) -> Bool) -> List<Place?> {
-  var schedule = copy present, lines = List.filled(present.lanes.size, List<Turn>())
+// its deadline. The tasks are in order of their deadlines. `reserved` has the lanes of any that
+// come first for both, and the caller has found that those fit.
+pub fn line_up(
+  present: Schedule,
+  tasks: [Task],
+  is_wanted: fn(Size) -> Bool,
+  reserved: Map<Int, Size> = Map(),
+) -> List<Place?> {
+  var schedule = copy present, reservations = List<Reservation?>.filled(tasks.size, none)
+  for at, task in reverse tasks {
+    if reserved.get(at) is some(lane) { reservations[at] = schedule.reserve(task, lane) }
+  }
+
+  var lines = List.filled(present.lanes.size, List<Turn>())
   for at, task in tasks {
     if task.is_on(:reliable) or not is_wanted(at) { continue }
-    slot = schedule.in_time(task, :reliable) else continue
+    slot = if reservations[at] is some(reservation) {
+      schedule.redeem(task, reservation)
+    } else {
+      schedule.in_time(task, :reliable) else continue
+    }
+
     seconds = slot.finish - schedule.lanes[slot.lane].free_at
     lines[slot.lane].push(Turn { task: at, deadline: task.deadline, seconds })
     schedule.book(slot)

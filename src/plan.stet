@@ -110,22 +110,19 @@ pub fn Plan.lines(self) -> Map<Name, Line> {
   lines
 }
 
-// Every job that can be in time gets a place if there's room. If there isn't, the jobs that only
-// want a backup make way for those that no cheap machine can save.
+// The jobs that no cheap machine can save always get a place. Each of the others that isn't late
+// gets one, in turn, if it fits in what's left.
 fn reserve_places(present: Schedule, tasks: [Task], outlooks: [Outlook]) -> List<Place?> {
-  places = moves.line_up(present, tasks, i => outlooks[i] is not :late(_))
   must_move = List.filled_by(tasks.size, i => i).filter(i => {
     outlooks[i] is :reliable(_) and not tasks[i].is_on(:reliable)
   })
 
-  last = must_move.last() else return places
+  // Lining them all up together lets the jobs that must move choose lanes around the backups.
+  places = moves.line_up(present, tasks, i => outlooks[i] is not :late(_))
   if must_move.all(i => places[i] is not none) { return places }
 
-  moves.line_up(present, tasks, i => match outlooks[i] {
-    :cheap(_) => i > last
-    :reliable(_) => true
-    :late(_) => false
-  })
+  reserved = Map.of(must_move, i => (i, outlooks[i].slot()?.lane else panic("it has a slot")))
+  moves.line_up(present, tasks, i => outlooks[i] is not :late(_), reserved)
 }
 
 // A running task's lane is its worker's position in `workers`.

@@ -3,8 +3,12 @@
 import ./offers { Offer, Tier }
 import ./units { Name, Progress, Time }
 
-// One machine, and the time at which it will have finished what's booked on it.
-pub data Lane { offer: Offer, free_at: Int }
+// One machine.
+pub data Lane {
+  offer: Offer,
+  free_at: Int,                      // when it will have finished what's booked on it
+  needed_at: Int = Int.max_value(),  // when it has to start on the jobs that have reserved it
+}
 
 // `cost` is the money that's needed on top of what the job already holds.
 pub data Slot { lane: Size, tier: Tier, finish: Int, cost: Size }
@@ -28,14 +32,20 @@ pub fn Task.cost_on(self, offer: Offer) -> Size { max(offer.max_charge(@work_lef
 
 pub data Schedule { lanes: List<Lane>, funds: Int }
 
-// Returns the slot that finishes first, of those that the funds can pay for. A tie goes to the one
-// that costs less, and then to the first lane.
+fn Schedule.slot_on(self, task: Task, index: Size) -> Slot {
+  lane = @lanes[index]
+  finish = lane.free_at + lane.offer.time_needed(task.work_left)
+  Slot { lane: index, tier: lane.offer.tier, finish, cost: task.cost_on(lane.offer) }
+}
+
+// Returns the slot that finishes first, of those that the funds can pay for and that leave the
+// reserved time alone. A tie goes to the one that costs less, and then to the first lane.
 pub fn Schedule.soonest(self, task: Task, tier: Tier) -> Slot? {
   var best: Slot? = none
   for index, lane in @lanes {
     if lane.offer.tier != tier or (best is some(slot) and lane.free_at >= slot.finish) { continue }
     finish = lane.free_at + lane.offer.time_needed(task.work_left)
-    if best is some(slot) and finish > slot.finish { continue }
+    if finish > lane.needed_at or (best is some(slot) and finish > slot.finish) { continue }
 
     cost = task.cost_on(lane.offer)
     if cost <= @funds {
@@ -50,10 +60,9 @@ pub fn Schedule.soonest(self, task: Task, tier: Tier) -> Slot? {
 // otherwise the soonest.
 pub fn Schedule.in_time(self, task: Task, tier: Tier) -> Slot? {
   if task.backup is some(index) and @lanes[index].offer.tier == tier {
-    lane = @lanes[index]
-    finish = lane.free_at + lane.offer.time_needed(task.work_left)
-    kept = Slot { lane: index, tier, finish, cost: task.cost_on(lane.offer) }
-    if task.is_in_time(kept) and kept.cost <= @funds { return kept }
+    kept = @slot_on(task, index)
+    is_free = kept.finish <= @lanes[index].needed_at
+    if is_free and task.is_in_time(kept) and kept.cost <= @funds { return kept }
   }
 
   slot = try @soonest(task, tier)
@@ -65,6 +74,27 @@ pub fn Schedule.book(edit self, slot: Slot) {
   edit lane = @lanes[slot.lane]
   lane.free_at = max(lane.free_at, slot.finish)
   @funds -= slot.cost
+}
+
+// `next_needed_at` is when the lane is needed for the reservations behind this one.
+pub data Reservation { lane: Size, next_needed_at: Int }
+
+// Keeps the time and the money for a job that will be booked later. It goes ahead of the lane's
+// other reservations, so reserve from the last deadline to the first.
+pub fn Schedule.reserve(edit self, task: Task, index: Size) -> Reservation {
+  edit lane = @lanes[index]
+  reservation = Reservation { lane: index, next_needed_at: lane.needed_at }
+  lane.needed_at = min(lane.needed_at, task.deadline) - lane.offer.time_needed(task.work_left)
+  @funds -= task.cost_on(lane.offer)
+  reservation
+}
+
+// Ends the first of a lane's reservations, and returns the slot for its job to book.
+pub fn Schedule.redeem(edit self, task: Task, reservation: Reservation) -> Slot {
+  slot = @slot_on(task, reservation.lane)
+  @lanes[slot.lane].needed_at = reservation.next_needed_at
+  @funds += slot.cost
+  slot
 }
 
 // A tie goes to the one that costs less, and then to the first.
