@@ -118,3 +118,25 @@ test "a job has no backup if there isn't the time for it as well" {
   expect queue.ask_for("STATUS small", "move flag") == "none exposed"
   expect queue.ask_for("STATUS big", "move flag") == "3375 ok"
 }
+
+// Both of the jobs that must move fit on one reliable worker, which leaves the other for film.
+test "a job that doesn't fit costs no other job its place, with two reliable workers" {
+  var queue = queue_after([
+    "BUDGET 9999",
+    "SUBMIT film 2000 2200 x",
+    "WORK c1 cheap 30 3600",
+    "SUBMIT misfit 1500 2300 x",
+    "WORK c2 cheap 30 3600",
+    "SUBMIT first 1000 2500 x",
+    r1_asks,
+    "WORK r2 reliable 300 3600",
+  ])
+  expect queue.ask_for("STATUS film", "move flag") == "75 ok"
+  expect queue.ask_for("STATUS misfit", "move flag") == "none exposed"
+
+  expect queue.ask("SUBMIT second 1000 2505 x") == "OK"
+  expect queue.ask_for("STATUS film", "move flag") == "75 ok"
+  expect queue.ask_for("STATUS misfit", "move flag") == "none exposed"
+  expect queue.ask_for("STATUS first", "move flag") == "375 ok"
+  expect queue.ask_for("STATUS second", "move flag") == "375 ok"
+}
