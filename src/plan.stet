@@ -121,7 +121,20 @@ fn reserve_places(present: Schedule, tasks: [Task], outlooks: [Outlook]) -> List
   places = moves.line_up(present, tasks, i => outlooks[i] is not :late(_))
   if must_move.all(i => places[i] is not none) { return places }
 
-  reserved = Map.of(must_move, i => (i, outlooks[i].slot()?.lane else panic("it has a slot")))
+  // Failing that, they choose around just the backups that there were before, so that a job that
+  // doesn't fit has no say. Their forecast's lanes are the last resort, and always fit.
+  kept = moves.line_up(present, tasks, i => match outlooks[i] {
+    :cheap(_) => tasks[i].backup is not none
+    :reliable(_) => true
+    :late(_) => false
+  })
+
+  can_keep = must_move.all(i => kept[i] is not none)
+  reserved = Map.of(must_move, i => {
+    lane = if can_keep { kept[i]?.lane } else { outlooks[i].slot()?.lane }
+    (i, lane else panic("a job that must move has a lane"))
+  })
+
   moves.line_up(present, tasks, i => outlooks[i] is not :late(_), reserved)
 }
 
