@@ -140,3 +140,29 @@ test "a job that doesn't fit costs no other job its place, with two reliable wor
   expect queue.ask_for("STATUS first", "move flag") == "375 ok"
   expect queue.ask_for("STATUS second", "move flag") == "375 ok"
 }
+
+// Small holds 9 cents, and its move needs 38 more. Medium is ahead of big for money, and needs 93
+// when the cheap worker is free. Big needs 831.
+test "a backup doesn't take the money of a job that must move, counting the jobs ahead of that" {
+  budget = each(933, 970, 971, 975)
+  var queue = queue_after([
+    "BUDGET {budget}",
+    r1_asks,
+    "SUBMIT small 450 1000 x",
+    "WORK c1 cheap 30 1800",
+    "SUBMIT medium 5000 12000 x",
+    "SUBMIT big 9000 12500 x",
+  ])
+  first_move = queue.ask_for("STATUS small", "move")
+  for now in 0..=425 by 25 {
+    queue.now = now
+    expect queue.ask("HEARTBEAT t1") == "OK continue"
+    _ = queue.ask(r1_asks)
+    expect queue.ask_for("STATUS big", "flag") == "ok"
+  }
+
+  expect first_move == if budget >= 971 { "425" } else { "none" }
+
+  // By now it has spent 4 of the cents that it held.
+  expect queue.ask_for("STATUS small", "state") == if budget == 975 { "reliable" } else { "cheap" }
+}
