@@ -29,6 +29,10 @@ fn cost_on(offer: Offer, entry: Entry) -> Int {
   max((allowed * offer.price).ceil_div(3_600) - entry.task.held, 0)
 }
 
+fn Lines.cost_of_move(self, entry: Entry) -> Int {
+  cost_on(@offers[entry.place?.lane else panic("the job has a place")], entry)
+}
+
 fn Lines.fits(self, entry: Entry, lane: Size) -> Bool {
   offer = @offers[lane]
   if offer.tier is :cheap or cost_on(offer, entry) > @funds { return false }
@@ -47,7 +51,7 @@ fn Lines.fits(self, entry: Entry, lane: Size) -> Bool {
 fn Lines.expect_place(edit self, entry: Entry) {
   place = entry.place else panic("the job has a place")
   expect @fits(entry, place.lane) and entry.move_at == place.move_at
-  @funds -= cost_on(@offers[place.lane], entry)
+  @funds -= @cost_of_move(entry)
   @placed.push(entry)
 }
 
@@ -74,6 +78,21 @@ fn expect_right_places(queue: Queue) {
       lines.expect_place(entry)
     } else {
       for lane in 0..current.workers.size { expect not lines.fits(entry, lane) }
+    }
+  }
+
+  expect_money_for_rescues(lines, queue.state.budget.remaining())
+}
+
+// Makes every backup's move on paper, and then pays for the other jobs by deadline, as projected.
+fn expect_money_for_rescues(lines: Lines, remaining: Int) {
+  backups = lines.entries.filter(it => it.outlook is :cheap(_) and it.place is not none)
+  var funds = remaining - backups.sum(it => lines.cost_of_move(it))
+  for entry in lines.entries {
+    if entry.place is none and entry.outlook is :cheap(slot) { funds -= slot.cost }
+    if entry.place is not none and entry.outlook is :reliable(_) {
+      funds -= lines.cost_of_move(entry)
+      expect funds >= 0
     }
   }
 }
