@@ -39,6 +39,9 @@ the move to be left. When they aren't, the job's flag says so.
   money that remains covers its move, and some reliable worker's line can take it, in deadline order,
   with every job there still finishing by its deadline. A job that doesn't fit costs no other job
   its place.
+- The money that remains for backups leaves out what waiting jobs need for their cheap machines, if
+  they're ahead of a job that only a reliable machine can save. A job's own share counts toward its
+  move.
 - `move` is `none` if the job is on a reliable worker already, or has no place in a line because
   there isn't the time or the money. `finish` is `none` if there's no worker or no money for it.
 - While no reliable worker is calling in, move times are for one machine at the latest quote, and no

@@ -33,14 +33,27 @@ fn Lines.cost_of_move(self, entry: Entry) -> Int {
   cost_on(@offers[entry.place?.lane else panic("the job has a place")], entry)
 }
 
+fn must_move(entry: Entry) -> Bool {
+  entry.outlook is :reliable(_) and not entry.task.is_on(:reliable)
+}
+
+// What's kept for a job's cheap machine, because it's ahead of a job that must move.
+fn Lines.set_aside(self, entry: Entry) -> Int {
+  :cheap(slot) = entry.outlook else return 0
+  is_ahead = @entries.any(it => must_move(it) and turn(entry) < turn(it))
+  if is_ahead { slot.cost } else { 0 }
+}
+
+fn turn(entry: Entry) -> (Int, Text) { (entry.task.deadline, entry.task.name) }
+
 fn Lines.fits(self, entry: Entry, lane: Size) -> Bool {
   offer = @offers[lane]
-  if offer.tier is :cheap or cost_on(offer, entry) > @funds { return false }
+  if offer.tier is :cheap or cost_on(offer, entry) > @funds + @set_aside(entry) { return false }
 
   running = @entries.first_where(it => it.task.running?.lane == lane)
   var time = running?.task.running?.finish else @now
   line = @placed.filter(it => it.place?.lane == lane) + [entry]
-  for member in line.sorted_by(it => (it.task.deadline, it.task.name)) {
+  for member in line.sorted_by(turn) {
     time += seconds_on(offer, member)
     if time > member.task.deadline { return false }
   }
@@ -51,7 +64,7 @@ fn Lines.fits(self, entry: Entry, lane: Size) -> Bool {
 fn Lines.expect_place(edit self, entry: Entry) {
   place = entry.place else panic("the job has a place")
   expect @fits(entry, place.lane) and entry.move_at == place.move_at
-  @funds -= @cost_of_move(entry)
+  @funds -= max(@cost_of_move(entry) - @set_aside(entry), 0)
   @placed.push(entry)
 }
 
@@ -65,11 +78,12 @@ fn expect_right_places(queue: Queue) {
     funds: queue.state.budget.remaining(),
   }
 
+  lines.funds -= current.entries.sum(it => lines.set_aside(it))
   for entry in current.entries {
-    if entry.task.is_on(:reliable) or entry.outlook is :late(_) {
-      expect entry.place is none
-    } else if entry.outlook is :reliable(_) {
+    if must_move(entry) {
       lines.expect_place(entry)
+    } else if entry.outlook is not :cheap(_) {
+      expect entry.place is none
     }
   }
 
@@ -90,7 +104,7 @@ fn expect_money_for_rescues(lines: Lines, remaining: Int) {
   var funds = remaining - backups.sum(it => lines.cost_of_move(it))
   for entry in lines.entries {
     if entry.place is none and entry.outlook is :cheap(slot) { funds -= slot.cost }
-    if entry.place is not none and entry.outlook is :reliable(_) {
+    if must_move(entry) {
       funds -= lines.cost_of_move(entry)
       expect funds >= 0
     }

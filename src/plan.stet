@@ -117,6 +117,25 @@ fn reserve_places(present: Schedule, tasks: [Task], outlooks: [Outlook]) -> List
     outlooks[i] is :reliable(_) and not tasks[i].is_on(:reliable)
   })
 
+  // A waiting job gets the money for its cheap machine before a later job gets any for its move. So
+  // up to the last job that must move, that money counts as held, and isn't there for the backups.
+  var schedule = copy present, funded = copy tasks
+  for i in 0..(must_move.last() else 0) {
+    if outlooks[i] is :cheap(slot) {
+      schedule.funds -= slot.cost
+      funded[i].held += slot.cost
+    }
+  }
+
+  line_up_around(must_move, schedule, funded, outlooks)
+}
+
+fn line_up_around(
+  must_move: [Int],
+  present: Schedule,
+  tasks: [Task],
+  outlooks: [Outlook],
+) -> List<Place?> {
   // Lining them all up together lets the jobs that must move choose lanes around the backups.
   places = moves.line_up(present, tasks, i => outlooks[i] is not :late(_))
   if must_move.all(i => places[i] is not none) { return places }
