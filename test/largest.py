@@ -82,14 +82,37 @@ def check():
     assert owner.ask(f"SUBMIT one-more {10**9} 253402300799 x") == "OK"
 
 
-server = subprocess.Popen(
-    [os.environ["PROGRAM"], "--listen", f"127.0.0.1:{PORT}"],
-    env={**os.environ, "TOKENS": f"owner:{TOKEN}"},
-    stdout=subprocess.PIPE,
-)
-try:
-    assert server.stdout.readline().startswith(b"listening on")
-    check()
-finally:
-    server.terminate()
-    server.wait()
+def check_crowded():
+    """Each reliable worker has the time for one big job and many small ones, but no medium one."""
+    owner = Client()
+    now, half = int(time.time()), WORKERS // 2
+    assert owner.ask(f"BUDGET {10**15}") == "OK"
+    calls = [f"WORK c{i} cheap 30 1800" for i in range(half)]
+    calls += [f"WORK r{i} reliable 300 3600" for i in range(half)]
+    assert set(ask_together(calls)) == {"OK idle"}
+
+    submits = [f"SUBMIT small-{i} 100 {now + 100_000} x" for i in range(JOBS - 2 * half)]
+    submits += [f"SUBMIT medium-{i} 500000 {now + 1_200_000} x" for i in range(half)]
+    submits += [f"SUBMIT big-{i} 900000 {now + 1_250_000} x" for i in range(half)]
+    assert set(ask_together(submits)) == {"OK"}
+
+    assert timed("crowded WORK", lambda: owner.ask(calls[-1])) == "OK idle"
+    ticket = fields(owner.ask(calls[0]))["ticket"]
+    assert timed("crowded CHECKPOINT", lambda: owner.ask(f"CHECKPOINT {ticket} 1 x")) == "OK continue"
+    plan = timed("crowded PLAN", lambda: owner.listing("PLAN"))
+    assert len(plan) == JOBS
+    assert all(job["flag"] == ("exposed" if "medium" in job["job"] else "ok") for job in plan)
+
+
+for run in (check, check_crowded):
+    server = subprocess.Popen(
+        [os.environ["PROGRAM"], "--listen", f"127.0.0.1:{PORT}", "--data", run.__name__],
+        env={**os.environ, "TOKENS": f"owner:{TOKEN}"},
+        stdout=subprocess.PIPE,
+    )
+    try:
+        assert server.stdout.readline().startswith(b"listening on")
+        run()
+    finally:
+        server.terminate()
+        server.wait()
