@@ -41,8 +41,12 @@ fn Schedule.slot_on(self, task: Task, index: Size) -> Slot {
 // Returns the slot that finishes first, of those that the funds can pay for and that leave the
 // reserved time alone. A tie goes to the one that costs less, and then to the first lane.
 pub fn Schedule.soonest(self, task: Task, tier: Tier) -> Slot? {
+  claim @is_soonest(result, task, tier, @lanes.size)
+
   var best: Slot? = none
   for index, lane in @lanes {
+    invariant @is_soonest(best, task, tier, index)
+
     if lane.offer.tier != tier or (best is some(slot) and lane.free_at >= slot.finish) { continue }
     finish = lane.free_at + lane.offer.time_needed(task.work_left)
     if finish > lane.needed_at or (best is some(slot) and finish > slot.finish) { continue }
@@ -56,9 +60,41 @@ pub fn Schedule.soonest(self, task: Task, tier: Tier) -> Slot? {
   best
 }
 
+spec fn Schedule.finish_on(self, task: Task, index: Int) -> Int {
+  @lanes[index].free_at + @lanes[index].offer.time_needed(task.work_left)
+}
+
+spec fn Schedule.has_room(self, task: Task, tier: Tier, index: Int) -> Bool {
+  0 <= index < @lanes.size
+    and @lanes[index].offer.tier == tier
+    and @finish_on(task, index) <= @lanes[index].needed_at
+    and task.cost_on(@lanes[index].offer) <= @funds
+}
+
+spec fn Schedule.is_open(self, slot: Slot, task: Task, tier: Tier) -> Bool {
+  @has_room(task, tier, slot.lane)
+    and slot.finish == @finish_on(task, slot.lane)
+    and slot.cost == task.cost_on(@lanes[slot.lane].offer)
+}
+
+// None of the first `count` lanes has room to finish the job sooner.
+spec fn Schedule.is_soonest(self, best: Slot?, task: Task, tier: Tier, count: Int) -> Bool {
+  (if best is some(slot) { @is_open(slot, task, tier) }) and every i in 0..count {
+    if @has_room(task, tier, i) { best is some(slot) and slot.finish <= @finish_on(task, i) }
+  }
+}
+
 // Returns a slot that meets the job's deadline: on its backup machine if that still suits, and
 // otherwise the soonest.
 pub fn Schedule.in_time(self, task: Task, tier: Tier) -> Slot? {
+  // **Fitting.** A slot takes no reserved time or money, and there's one if any lane has room.
+  claim if result is some(slot) { @is_open(slot, task, tier) and slot.finish <= task.deadline }
+  claim if result is none {
+    every i in 0..@lanes.size {
+      if @has_room(task, tier, i) { @finish_on(task, i) > task.deadline }
+    }
+  }
+
   if task.backup is some(index) and @lanes[index].offer.tier == tier {
     kept = @slot_on(task, index)
     is_free = kept.finish <= @lanes[index].needed_at
