@@ -3,12 +3,11 @@
 ## Open questions
 SPEC.md is a short brief. These are the choices that its owner is most likely to want changed.
 
-- **Is a job that will be late anyway worth a reliable machine?** For now, yes, if that finishes it
-  sooner, and takes neither the time nor the money that the other jobs are projected to need.
-- **What does a machine cost while it has no job?** For now, nothing. Only time on an assignment is
-  charged, so the rent of an idle machine isn't in the budget or the reports.
-- **Should part of a job be bought when the budget can't pay for all of it?** For now, no. An
-  assignment is for all of the work that's left.
+- **Is the money that a waiting job needs for a cheap machine free for other jobs' backups?** For
+  now, not if the waiting job is ahead of one that only a reliable machine can save, since a move
+  could then break rule 8. Otherwise it is, so on a tight budget a move can leave a waiting job late.
+- **Should the move times from a quote put first the jobs that only a reliable machine could save?**
+  For now, no. With no reliable worker here those jobs are late, and all jobs go by deadline.
 
 ## Rules that must always hold
 1. I never spend more than my budget. No assignment is made if its maximum charge is more than
@@ -42,6 +41,10 @@ the move to be left. When they aren't, the job's flag says so.
 - The money that remains for backups leaves out what waiting jobs need for their cheap machines, if
   they're ahead of a job that only a reliable machine can save. A job's own share counts toward its
   move.
+- A job that will be late anyway gets a reliable machine if that finishes it sooner, and takes neither
+  the time nor the money that the other jobs are projected to need.
+- A machine costs nothing while it has no job. Only time on an assignment is charged.
+- An assignment is for all of the work that's left, so a job that the budget can't cover in full waits.
 - `move` is `none` if the job is on a reliable worker already, or has no place in a line because
   there isn't the time or the money. `finish` is `none` if there's no worker or no money for it.
 - While no reliable worker is calling in, move times are for one machine at the latest quote, and no

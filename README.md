@@ -62,12 +62,17 @@ src/rejection.stet explains the reasons, apart from `long` (the line) and `down`
   less the time there for its unconfirmed work and that of the jobs ahead of it, less two minutes.
   It's earlier if a job behind it needs that. Each checkpoint puts it off. Once it comes, the
   reliable worker starts on its line, taking jobs from cheap workers if they have them.
+- **Places.** Jobs that only a reliable machine can save come first for its time and for money. Then
+  each other job that isn't late, by deadline and then name, gets a place in a line if the money that
+  remains covers its move, and every job in that line would still be in time. One that doesn't fit
+  has no move time, and costs no other job its place.
 - **Flags.** A job is `late` if it's projected to miss its deadline on the workers and the money that
   there are now. It's `exposed` if it will be in time only if the cheap machines last, and otherwise
   `ok`. A late job is kept, and runs behind the ones that can be saved.
 - **Charges.** An assignment is for all the work that's left. It's allowed the time that should take,
   plus a tenth and a minute, and the price of that time is held from the budget. It's charged until
-  its worker was last heard from, rounded up to a cent.
+  its worker was last heard from, rounded up to a cent. An idle machine's rent isn't counted, in the
+  budget or in the reports.
 
 ## What's proved, and what's tested
 These are proved for every command:
@@ -83,13 +88,19 @@ These are proved of the functions that decide them:
 - A checkpoint is accepted exactly when it has the job's current ticket, the assignment hasn't lapsed,
   and it either repeats the saved one or is further on without passing the end. It's then the job's
   checkpoint, and interrupting or reassigning the job doesn't change it.
+- Given what's booked and reserved on the machines, a job is given a slot exactly when one of them can
+  finish it by its deadline, in time and with money that aren't reserved.
 - Given a reliable worker's line, each move time is the latest that leaves two minutes to spare for
   that job and those behind it. A reliable worker only gets a job whose move time has come, or a
   late one.
 - A job that's projected to finish after its deadline, or not at all, is called late.
 
-The rest is only tested. That includes the projections themselves, who goes in which line, the
-advice, the time that's billed, the wording of replies, sign-in, and that confirmed checkpoints
-survive crashes and disk faults. Generated fleets of vanishing workers test that jobs which all start
-out `ok` meet their deadlines, given ample money and reliable workers that keep their stated speed.
-The planner is greedy, so it can flag a job that a cleverer order would have saved.
+The rest is only tested. That includes the projections themselves, what's reserved, who goes in which
+line, the advice, the time that's billed, the wording of replies, sign-in, and that confirmed
+checkpoints survive crashes and disk faults. Generated crowded queues test that every job that must
+move has its time and money, and that each other job has a place exactly if it fits. Generated fleets
+of vanishing workers test that jobs which all start out `ok` meet their deadlines, given ample money
+and reliable workers that keep their stated speed.
+
+The planner is greedy, so it can flag a job that a cleverer order would have saved. It plans afresh
+after each move, and if there isn't room for every job, it may then save a different one.
