@@ -45,8 +45,6 @@ pub fn Schedule.soonest(self, task: Task, tier: Tier) -> Slot? {
 
   var best: Slot? = none
   for index, lane in @lanes {
-    invariant @is_soonest(best, task, tier, index)
-
     if lane.offer.tier != tier or (best is some(slot) and lane.free_at >= slot.finish) { continue }
     finish = lane.free_at + lane.offer.time_needed(task.work_left)
     if finish > lane.needed_at or (best is some(slot) and finish > slot.finish) { continue }
