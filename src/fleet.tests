@@ -224,6 +224,15 @@ test "nothing is spent on reliable machines while cheap ones are keeping up" {
   expect fleet.queue.ask("SPENDING").count(" reliable=0 ") == 4
 }
 
+fn expect_advice_is_enough(wishes: [Wish], cheap_pace: Pace, reliable_pace: Pace) {
+  spot = Spot { pace: cheap_pace, price: 60, arrives: 0, lasts: 0, saves_every: 6 }
+  var fleet = new_fleet(wishes, List.filled(6, spot), List.filled(6, reliable_pace), 1_000_000)
+  expect fleet.queue.ask("QUOTE cheap 60 {1_800 * cheap_pace}") == "OK"
+  fleet.run(3_700, follows_advice: true)
+  expect fleet.queue.ask("PLAN") == "OK 0"
+  expect fleet.flags().all(flag => flag == "ok")
+}
+
 test "an owner who rents what's recommended meets every deadline that a machine could" (
   wishes: List<Wish>,
   cheap_pace: Pace,
@@ -231,10 +240,12 @@ test "an owner who rents what's recommended meets every deadline that a machine 
 ) {
   set_time_limit(120s)
   feasible = wishes.filter(wish => 200 * wish.size / reliable_pace + 130 <= 60 * wish.due)
-  spot = Spot { pace: cheap_pace, price: 60, arrives: 0, lasts: 0, saves_every: 6 }
-  var fleet = new_fleet(feasible, List.filled(6, spot), List.filled(6, reliable_pace), 1_000_000)
-  expect fleet.queue.ask("QUOTE cheap 60 {1_800 * cheap_pace}") == "OK"
-  fleet.run(3_700, follows_advice: true)
-  expect fleet.queue.ask("PLAN") == "OK 0"
-  expect fleet.flags().all(flag => flag == "ok")
+  expect_advice_is_enough(feasible, cheap_pace, reliable_pace)
+}
+
+test "a job that's kept waiting for a cheap worker gets the backup that allowed that" {
+  expect_advice_is_enough(wishes_of([(2, 18), (4, 11), (11, 21)]), 1, 2)
+  expect_advice_is_enough(wishes_of([(7, 22), (3, 24), (11, 24)]), 1, 2)
+  expect_advice_is_enough(wishes_of([(2, 24), (8, 16), (12, 24), (9, 20)]), 1, 2)
+  expect_advice_is_enough(wishes_of([(1, 25), (8, 18), (2, 21), (11, 21)]), 1, 2)
 }
