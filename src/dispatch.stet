@@ -15,8 +15,8 @@ pub fn next_job(current: Plan, worker: Name, offer: Offer, now: Time) -> Entry? 
 }
 
 // Whether a running job's worker would be better used on another job. This is asked just after a
-// checkpoint, when stopping loses no work.
-pub fn should_make_way(state: State, name: Name, now: Time) -> Bool {
+// checkpoint, when stopping loses no work. All that it may change is the stored lines.
+pub fn should_make_way(edit state: State, name: Name, now: Time) -> Bool {
   job = state.job(name)
   assignment = job.assignment() else panic("the job is running")
   is_too_slow = assignment.expected_finish > job.order.deadline
@@ -28,6 +28,10 @@ pub fn should_make_way(state: State, name: Name, now: Time) -> Bool {
   stopped.interrupt(name)
   trial = plan.make(stopped, now, assignment.worker)
   next = next_job(trial, assignment.worker, assignment.offer, now) else return false
+
+  // A job that has to move anyway may be keeping its worker only because the trial has backups for
+  // the jobs that it delays. So those lines are the ones to keep.
+  if next.task.name == name and next.outlook is :reliable(_) { state.set_lines(trial.lines()) }
   if next.task.name == name or next.outlook is :late(_) { return false }
 
   // A job that's on course only stops if it can still finish in time on a cheap machine.
