@@ -98,7 +98,8 @@ def check_crowded():
 
     assert timed("crowded WORK", lambda: owner.ask(calls[-1])) == "OK idle"
     ticket = fields(owner.ask(calls[0]))["ticket"]
-    assert timed("crowded CHECKPOINT", lambda: owner.ask(f"CHECKPOINT {ticket} 1 x")) == "OK continue"
+    save = f"CHECKPOINT {ticket} 1 x"
+    assert timed("crowded CHECKPOINT", lambda: owner.ask(save)) == "OK continue"
     plan = timed("crowded PLAN", lambda: owner.listing("PLAN"))
     assert len(plan) == JOBS
     assert all(job["flag"] == ("exposed" if "medium" in job["job"] else "ok") for job in plan)
