@@ -249,3 +249,7 @@ test "a job that's kept waiting for a cheap worker gets the backup that allowed 
   expect_advice_is_enough(wishes_of([(2, 24), (8, 16), (12, 24), (9, 20)]), 1, 2)
   expect_advice_is_enough(wishes_of([(1, 25), (8, 18), (2, 21), (11, 21)]), 1, 2)
 }
+
+test "jobs that wait for a cheap worker don't crowd another out of the reliable lines" {
+  expect_advice_is_enough(wishes_of([(2, 18), (4, 11), (5, 23), (12, 23), (4, 11)]), 1, 2)
+}
