@@ -52,6 +52,8 @@ the move to be left. When they aren't, the job's flag says so.
 - A job goes to the worker of its tier that would finish it soonest, and price only breaks ties.
 - A job that's on course on a reliable worker stays there. A late one stops at a checkpoint when
   another job is due to move.
+- A job that must move anyway only keeps another from a cheap worker if no job is exposed, and none
+  is late that a reliable worker could save by taking it next.
 - A faster cheap worker takes a job from a slower one only if the slower one would be late.
 - Money goes to the jobs that can be in time, by deadline, and then to the late ones.
 - The budget can't be set below what's spent and held.

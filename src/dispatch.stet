@@ -56,9 +56,11 @@ fn for_reliable(current: Plan, lane: Size, offer: Offer, now: Time) -> Entry? {
 }
 
 // A job that no cheap machine can finish in time still runs on one until it has to move, since that
-// leaves less to pay for. But it only delays other jobs to do so if they all have a backup.
+// leaves less to pay for. But it only delays other jobs to do so if they all have a backup, and
+// none is crowded out.
 fn for_cheap(current: Plan, lane: Size, offer: Offer) -> Entry? {
-  is_safe = current.entries.all(entry => entry.flag() is not :exposed)
+  is_safe =
+    current.entries.all(entry => entry.flag() is not :exposed) and not current.crowds_out_a_job()
   on_time = current.entries.first_where(entry => match entry.outlook {
     :cheap(slot) => slot.lane == lane
     :reliable(_) => is_safe and can_borrow(current, entry, offer)

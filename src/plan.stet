@@ -35,6 +35,16 @@ pub data Plan {
   entries: List<Entry>,  // in order of their deadlines, and then of their names
   workers: List<Name>,   // whose machine each lane is
   spare_funds: Int,      // what's left once every job has been booked
+  present: Schedule,     // with only the running jobs booked
+}
+
+// Whether a job is late only because others are ahead of it for the reliable machines or the money.
+pub fn Plan.crowds_out_a_job(self) -> Bool {
+  @entries.any(entry => {
+    entry.outlook is :late(_)
+      and not entry.task.is_on(:reliable)
+      and @present.in_time(entry.task, :reliable) is not none
+  })
 }
 
 pub fn Plan.entry(self, name: Name) -> Entry {
@@ -58,7 +68,7 @@ pub fn make(state: State, now: Time, asking: Name? = none) -> Plan {
   reliable_count = present.lanes.count(lane => lane.offer.tier is :reliable)
   if reliable_count > 1 {
     fresh = arrange(present, tasks.map(task => Task { ..task, backup: none }), workers)
-    if fresh.risk(present) < best.risk(present) { best = fresh }
+    if fresh.risk() < best.risk() { best = fresh }
   }
 
   // The owner needs the move times before renting a reliable machine. So while there's none,
@@ -84,14 +94,14 @@ fn arrange(present: Schedule, tasks: [Task], workers: List<Name>) -> Plan {
     move_at: places[i]?.move_at,
   })
 
-  Plan { entries, workers, spare_funds: projected.funds }
+  Plan { entries, workers, spare_funds: projected.funds, present }
 }
 
 // Plans are compared by their late jobs, then their exposed ones, and then their tightest line.
-fn Plan.risk(self, present: Schedule) -> (Int, Int, Int) {
+fn Plan.risk(self) -> (Int, Int, Int) {
   overruns = @entries
     .filter_map(entry => entry.place)
-    .map(place => { present.lanes[place.lane].free_at - place.move_at })
+    .map(place => { @present.lanes[place.lane].free_at - place.move_at })
   (
     @entries.count(entry => entry.flag() is :late),
     @entries.count(entry => entry.flag() is :exposed),
