@@ -3,6 +3,11 @@
 ## Open questions
 SPEC.md is a short brief. These are the choices that its owner is most likely to want changed.
 
+- **When rules 5 and 8 can't both hold, which gives way?** A job on course on a cheap machine has a
+  backup, and then a job that only a reliable machine can save needs that time, because it's new or
+  its own cheap machine vanished. For now rule 8 wins: the first job loses its move time and is
+  flagged `exposed`, so it's late if its machine vanishes afterwards. The other choice is a backup
+  that's never taken away, which would make the second job late for certain.
 - **Is the money that a waiting job needs for a cheap machine free for other jobs' backups?** For
   now, not if the waiting job is ahead of one that only a reliable machine can save, since a move
   could then break rule 8. Otherwise it is, so on a tight budget a move can leave a waiting job late.
@@ -22,9 +27,12 @@ SPEC.md is a short brief. These are the choices that its owner is most likely to
 7. A waiting or cheap job that isn't late never lacks a move time while it would fit in a present
    reliable worker's line.
 8. A backup never takes the time or the money of a job that only a reliable machine can save.
+9. A job that has a place is never made late by another job taking its time on a reliable machine.
 
 Rule 5 is for jobs that aren't late. It needs the reliable workers to be there, and the money for
-the move to be left. When they aren't, the job's flag says so.
+the move to be left. A job that a cheap machine is projected to finish can also lose its place, to
+rule 8 or to a job with an earlier deadline. In each case, the job's flag says so. Rule 9 holds from
+the time that a reliable worker is next heard from, which is when the place is stored.
 
 ## Other rules
 - Every job is expected to take five seconds more than its work, for starting up.
@@ -38,6 +46,9 @@ the move to be left. When they aren't, the job's flag says so.
   money that remains covers its move, and some reliable worker's line can take it, in deadline order,
   with every job there still finishing by its deadline. A job that doesn't fit costs no other job
   its place.
+- Among the jobs that only a reliable machine can save, time goes by deadline, unless that would make
+  one late that had a place. Then it's the job that had none that's late. Money always goes by
+  deadline.
 - The money that remains for backups leaves out what waiting jobs need for their cheap machines, if
   they're ahead of a job that only a reliable machine can save. A job's own share counts toward its
   move.

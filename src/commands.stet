@@ -38,6 +38,7 @@ pub fn run(edit state: State, command: Command, now: Time, new_ticket: Name) -> 
       name = state.job_with_ticket(ticket)
       state.report(name, ticket, checkpoint, now)
       if not state.job(name).is_open() { return "OK finished" }
+      dispatch.keep_places(edit state, name, now)
       if checkpoint is none or not dispatch.should_make_way(edit state, name, now) {
         return "OK continue"
       }

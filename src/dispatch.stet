@@ -14,6 +14,14 @@ pub fn next_job(current: Plan, worker: Name, offer: Offer, now: Time) -> Entry? 
   }
 }
 
+// A job's place is only protected once it's stored. A reliable worker stores the lines whenever it
+// asks for work, so while it has a job, its reports have to.
+pub fn keep_places(edit state: State, name: Name, now: Time) {
+  if state.job(name).assignment()?.offer.tier == :reliable {
+    state.set_lines(plan.make(state, now).lines())
+  }
+}
+
 // Whether a running job's worker would be better used on another job. This is asked just after a
 // checkpoint, when stopping loses no work. All that it may change is the stored lines.
 pub fn should_make_way(edit state: State, name: Name, now: Time) -> Bool {

@@ -14,16 +14,23 @@ pub fn Outlook.slot(self) -> Slot? {
 }
 
 // Books the tasks, which are in order of their deadlines, and returns an outlook for each. The late
-// ones are booked last, so that a job that can't be saved doesn't make others late too.
-pub fn project(edit schedule: Schedule, tasks: [Task]) -> List<Outlook> {
+// ones are booked last, so that a job that can't be saved doesn't make others late too. `reserved`
+// has the lanes of any tasks whose time the ones ahead of them mustn't take.
+pub fn project(
+  edit schedule: Schedule,
+  tasks: [Task],
+  reserved: Map<Int, Size> = Map(),
+) -> List<Outlook> {
   // **Flags.** A job is called late unless it has a slot that ends by its deadline.
   claim result.size == tasks.size
   claim every i in 0..tasks.size { is_honest(tasks[i], result[i]) }
 
+  reservations = schedule.reserve(tasks, reserved)
   var outlooks = List<Outlook>()
   for at, task in tasks {
     invariant outlooks.size == at and every i in 0..at { is_honest(tasks[i], outlooks[i]) }
 
+    if reservations[at] is some(reservation) { schedule.release(reservation) }
     outlook = outlook_for(schedule, task)
     if outlook.slot() is some(slot) { schedule.book(slot) }
     outlooks.push(outlook)

@@ -1,7 +1,7 @@
 // Works out when each job must move to a reliable machine. It supposes the worst, which is that no
 // cheap machine ever saves another checkpoint, and lines the jobs up for the reliable ones.
 import ./offers { Seconds }
-import ./schedule { Reservation, Schedule, Task }
+import ./schedule { Schedule, Task }
 import ./units { Time }
 
 // A job moves this many seconds before it strictly has to. That covers a reliable worker's wait
@@ -27,16 +27,20 @@ pub fn line_up(
   is_wanted: fn(Size) -> Bool,
   reserved: Map<Int, Size> = Map(),
 ) -> List<Place?> {
-  var schedule = copy present, reservations = List<Reservation?>.filled(tasks.size, none)
-  for at, task in reverse tasks {
-    if reserved.get(at) is some(lane) { reservations[at] = schedule.reserve(task, lane) }
+  var schedule = copy present
+  reservations = schedule.reserve(tasks, reserved)
+  for at, lane in reserved {
+    schedule.funds -= tasks[at].cost_on(present.lanes[lane].offer)
   }
 
   var lines = List.filled(present.lanes.size, List<Turn>())
   for at, task in tasks {
     if task.is_on(:reliable) or not is_wanted(at) { continue }
     slot = if reservations[at] is some(reservation) {
-      schedule.redeem(task, reservation)
+      schedule.release(reservation)
+      schedule.funds += task.cost_on(present.lanes[reservation.lane].offer)
+      schedule.in_time(Task { ..task, backup: reservation.lane }, :reliable)
+        else panic("a reserved job fits")
     } else {
       schedule.in_time(task, :reliable) else continue
     }

@@ -62,13 +62,20 @@ pub fn make(state: State, now: Time, asking: Name? = none) -> Plan {
   present = present_schedule(state, workers, tasks, now)
   var best = arrange(present, tasks, workers)
 
+  // Going by deadline alone can make a job late that was told it could move. It then keeps its
+  // time, and the jobs that had no place make do with the rest.
+  if best.lost_places(tasks) > 0 {
+    kept = arrange(present, tasks, workers, best.promised_lanes())
+    if kept.risk(tasks) < best.risk(tasks) { best = kept }
+  }
+
   // Lines that are drawn up afresh can be worse than the last ones. While one machine waits for its
   // move time, its jobs drift to the others, and crowd out jobs that fit nowhere else. So the last
   // lines stand unless new ones are better.
   reliable_count = present.lanes.count(lane => lane.offer.tier is :reliable)
   if reliable_count > 1 {
     fresh = arrange(present, tasks.map(task => Task { ..task, backup: none }), workers)
-    if fresh.risk() < best.risk() { best = fresh }
+    if fresh.risk(tasks) < best.risk(tasks) { best = fresh }
   }
 
   // The owner needs the move times before renting a reliable machine. So while there's none,
@@ -83,9 +90,14 @@ pub fn make(state: State, now: Time, asking: Name? = none) -> Plan {
   best
 }
 
-fn arrange(present: Schedule, tasks: [Task], workers: List<Name>) -> Plan {
+fn arrange(
+  present: Schedule,
+  tasks: [Task],
+  workers: List<Name>,
+  reserved: Map<Int, Size> = Map(),
+) -> Plan {
   var projected = copy present
-  outlooks = forecast.project(edit projected, tasks)
+  outlooks = forecast.project(edit projected, tasks, reserved)
   places = reserve_places(present, tasks, outlooks)
   entries = List.filled_by(tasks.size, i => Entry {
     task: tasks[i],
@@ -97,12 +109,37 @@ fn arrange(present: Schedule, tasks: [Task], workers: List<Name>) -> Plan {
   Plan { entries, workers, spare_funds: projected.funds, present }
 }
 
-// Plans are compared by their late jobs, then their exposed ones, and then their tightest line.
-fn Plan.risk(self) -> (Int, Int, Int) {
+// Counts the late jobs that had a place in the stored lines, which `tasks` has.
+fn Plan.lost_places(self, tasks: [Task]) -> Size {
+  List.filled_by(tasks.size, i => i).count(i => {
+    tasks[i].backup is not none and not tasks[i].is_on(:reliable) and @entries[i].flag() is :late
+  })
+}
+
+// Returns a lane for each job that had a place, and still fits now that no cheap machine can save
+// it. A backup isn't among them, since it gives way to any job that must move.
+fn Plan.promised_lanes(self) -> Map<Int, Size> {
+  tasks = @entries.map(entry => entry.task)
+  places = moves.line_up(@present, tasks, i => {
+    tasks[i].backup is not none and @entries[i].outlook is not :cheap(_)
+  })
+
+  var lanes = Map<Int, Size>()
+  for i, place in places {
+    if place is some(kept) { lanes[i] = kept.lane }
+  }
+
+  lanes
+}
+
+// Plans are compared by their late jobs that had a place, then all their late jobs, then their
+// exposed ones, and then their tightest line.
+fn Plan.risk(self, tasks: [Task]) -> (Int, Int, Int, Int) {
   overruns = @entries
     .filter_map(entry => entry.place)
     .map(place => { @present.lanes[place.lane].free_at - place.move_at })
   (
+    @lost_places(tasks),
     @entries.count(entry => entry.flag() is :late),
     @entries.count(entry => entry.flag() is :exposed),
     overruns.max() else Int.min_value(),

@@ -166,3 +166,73 @@ test "a backup doesn't take the money of a job that must move, counting the jobs
   // By now it has spent 4 of the cents that it held.
   expect queue.ask_for("STATUS small", "state") == if budget == 975 { "reliable" } else { "cheap" }
 }
+
+// r1 has the time for only one of these, and only it can save b.
+test "a job that must move keeps its place when an exposed one loses its cheap machine" {
+  var queue = queue_after([
+    "BUDGET 100000",
+    r1_asks,
+    "SUBMIT a 600 1300 x",
+    "SUBMIT b 900 1400 x",
+    "WORK c1 cheap 30 1800",
+    "WORK c2 cheap 30 1800",
+  ])
+  expect queue.ask_for("STATUS a", "worker move flag") == "c1 none exposed"
+  for now in 0..375 by 5 {
+    queue.now = now
+    expect queue.ask("HEARTBEAT t2") == "OK continue"
+    expect queue.ask(r1_asks) == "OK idle"
+    expect queue.ask_for("STATUS b", "move flag") == "375 ok"
+    expect queue.ask_for("STATUS a", "flag") == if now <= 60 { "exposed" } else { "late" }
+  }
+
+  queue.now = 375
+  expect queue.ask_for(r1_asks, "job") == "b"
+}
+
+test "a new job goes ahead of one that must move only if both are then in time" {
+  var queue = queue_after(["BUDGET 100000", "SUBMIT b 900 1400 x", r1_asks])
+  work = each(490, 491)
+  expect queue.ask("SUBMIT a {work} 1300 x") == "OK"
+  expect queue.ask_for("STATUS a", "flag") == if work == 490 { "ok" } else { "late" }
+  expect queue.ask_for("STATUS b", "move flag") == if work == 490 { "-120 ok" } else { "375 ok" }
+}
+
+test "a job keeps a place that it got while the reliable worker was busy" {
+  var queue =
+    queue_after(["BUDGET 100000", "SUBMIT first 95 100 x", r1_asks, "SUBMIT b 900 1400 x"])
+  expect queue.ask(each("HEARTBEAT t1", "CHECKPOINT t1 1 x")) == "OK continue"
+  expect queue.ask("SUBMIT a 600 1300 x") == "OK"
+  expect queue.ask_for("STATUS a", "flag") == "late"
+  expect queue.ask_for("STATUS b", "move flag") == "375 ok"
+}
+
+test "money still goes by deadline, even if that costs a job its place" {
+  var queue = queue_after(["BUDGET 100", "SUBMIT b 900 9000 x", r1_asks])
+  expect queue.ask_for("STATUS b", "flag") == "ok"
+  expect queue.ask("SUBMIT a 600 5000 x") == "OK"
+  expect queue.ask_for("STATUS a", "flag") == "ok"
+  expect queue.ask_for("STATUS b", "move flag") == "none late"
+}
+
+// Rules 5 and 8 pull against each other here, and rule 8 wins. See the open questions in NOTES.md.
+test "a backup gives way to a job that has lost its cheap machine, and its flag says so" {
+  var queue = queue_after([
+    "BUDGET 100000",
+    "SUBMIT a 900 1400 x",
+    "WORK c1 cheap 30 3600",
+    "SUBMIT b 900 1500 x",
+    "WORK c2 cheap 30 3600",
+    r1_asks,
+  ])
+  expect queue.ask_for("STATUS a", "move flag") == "375 ok"
+  expect queue.ask_for("STATUS b", "move flag") == "none exposed"
+
+  queue.now = 60
+  expect queue.ask(r1_asks) == "OK idle"
+  a_lasts = each(true, false)
+  if a_lasts { expect queue.ask("HEARTBEAT t1") == "OK continue" }
+  queue.now = 61
+  expect queue.ask_for("STATUS a", "flag") == if a_lasts { "exposed" } else { "ok" }
+  expect queue.ask_for("STATUS b", "flag") == if a_lasts { "ok" } else { "late" }
+}

@@ -113,22 +113,23 @@ pub fn Schedule.book(edit self, slot: Slot) {
 // `next_needed_at` is when the lane is needed for the reservations behind this one.
 pub data Reservation { lane: Size, next_needed_at: Int }
 
-// Keeps the time and the money for a job that will be booked later. It goes ahead of the lane's
-// other reservations, so reserve from the last deadline to the first.
-pub fn Schedule.reserve(edit self, task: Task, index: Size) -> Reservation {
-  edit lane = @lanes[index]
-  reservation = Reservation { lane: index, next_needed_at: lane.needed_at }
-  lane.needed_at = min(lane.needed_at, task.deadline) - lane.offer.time_needed(task.work_left)
-  @funds -= task.cost_on(lane.offer)
-  reservation
+// Keeps the time for jobs that will be booked later, and returns each task's reservation, if it has
+// one. The tasks are in order of their deadlines, and `lanes` is by position among them.
+pub fn Schedule.reserve(edit self, tasks: [Task], lanes: Map<Int, Size>) -> List<Reservation?> {
+  var reservations = List<Reservation?>.filled(tasks.size, none)
+  for at, task in reverse tasks {
+    index = lanes.get(at) else continue
+    edit lane = @lanes[index]
+    reservations[at] = Reservation { lane: index, next_needed_at: lane.needed_at }
+    lane.needed_at = min(lane.needed_at, task.deadline) - lane.offer.time_needed(task.work_left)
+  }
+
+  reservations
 }
 
-// Ends the first of a lane's reservations, and returns the slot for its job to book.
-pub fn Schedule.redeem(edit self, task: Task, reservation: Reservation) -> Slot {
-  slot = @slot_on(task, reservation.lane)
-  @lanes[slot.lane].needed_at = reservation.next_needed_at
-  @funds += slot.cost
-  slot
+// Ends the first of a lane's reservations, so that its job can be booked.
+pub fn Schedule.release(edit self, reservation: Reservation) {
+  @lanes[reservation.lane].needed_at = reservation.next_needed_at
 }
 
 // A tie goes to the one that costs less, and then to the first.
