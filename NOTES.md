@@ -27,7 +27,7 @@ SPEC.md is a short brief. These are the choices that its owner is most likely to
 7. A waiting or cheap job that isn't late never lacks a move time while it would fit in a present
    reliable worker's line.
 8. A backup never takes the time or the money of a job that only a reliable machine can save.
-9. A job that has a place is never made late by another job taking its time on a reliable machine.
+9. A job that has a place is never made late for the sake of one that has none.
 
 Rule 5 is for jobs that aren't late. It needs the reliable workers to be there, and the money for
 the move to be left. A job that a cheap machine is projected to finish can also lose its place, to
@@ -46,9 +46,8 @@ the time that a reliable worker is next heard from, which is when the place is s
   money that remains covers its move, and some reliable worker's line can take it, in deadline order,
   with every job there still finishing by its deadline. A job that doesn't fit costs no other job
   its place.
-- Among the jobs that only a reliable machine can save, time goes by deadline, unless that would make
-  one late that had a place. Then it's the job that had none that's late. Money always goes by
-  deadline.
+- The reliable machines' time goes by deadline among the jobs that only they can save, unless that
+  would make a job late that has a place. Then it's the job that has none that's late.
 - The money that remains for backups leaves out what waiting jobs need for their cheap machines, if
   they're ahead of a job that only a reliable machine can save. A job's own share counts toward its
   move.
@@ -66,7 +65,8 @@ the time that a reliable worker is next heard from, which is when the place is s
 - A job that must move anyway only keeps another from a cheap worker if no job is exposed, and none
   is late that a reliable worker could save by taking it next.
 - A faster cheap worker takes a job from a slower one only if the slower one would be late.
-- Money goes to the jobs that can be in time, by deadline, and then to the late ones.
+- Money goes to the jobs that can be in time, by deadline unless that would make a job late that has
+  a place, and then to the late ones.
 - The budget can't be set below what's spent and held.
 - A worker that sends `WORK` gives up any job that it had, and its old ticket stops working. So
   repeating a checkpoint that got `OK finished` or `OK stop` gets `ERR ended`.

@@ -66,8 +66,8 @@ src/rejection.stet explains the reasons, apart from `long` (the line) and `down`
   each other job that isn't late, by deadline and then name, gets a place in a line if the money that
   remains covers its move, and every job in that line would still be in time. One that doesn't fit
   has no move time, and costs no other job its place. A job that has a place and depends on it keeps
-  that time, even from a job with an earlier deadline. One that a cheap machine will finish can lose
-  its place, and is then flagged `exposed`.
+  its time and money, even from a job with an earlier deadline. One that a cheap machine will finish
+  can lose its place, and is then flagged `exposed`.
 - **Flags.** A job is `late` if it's projected to miss its deadline on the workers and the money that
   there are now. It's `exposed` if it will be in time only if the cheap machines last, and otherwise
   `ok`. A late job is kept, and runs behind the ones that can be saved.

@@ -15,7 +15,7 @@ pub fn Outlook.slot(self) -> Slot? {
 
 // Books the tasks, which are in order of their deadlines, and returns an outlook for each. The late
 // ones are booked last, so that a job that can't be saved doesn't make others late too. `reserved`
-// has the lanes of any tasks whose time the ones ahead of them mustn't take.
+// has the lanes of any tasks whose time and money the ones ahead of them mustn't take.
 pub fn project(
   edit schedule: Schedule,
   tasks: [Task],

@@ -29,16 +29,11 @@ pub fn line_up(
 ) -> List<Place?> {
   var schedule = copy present
   reservations = schedule.reserve(tasks, reserved)
-  for at, lane in reserved {
-    schedule.funds -= tasks[at].cost_on(present.lanes[lane].offer)
-  }
-
   var lines = List.filled(present.lanes.size, List<Turn>())
   for at, task in tasks {
     if task.is_on(:reliable) or not is_wanted(at) { continue }
     slot = if reservations[at] is some(reservation) {
       schedule.release(reservation)
-      schedule.funds += task.cost_on(present.lanes[reservation.lane].offer)
       schedule.in_time(Task { ..task, backup: reservation.lane }, :reliable)
         else panic("a reserved job fits")
     } else {

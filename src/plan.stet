@@ -63,7 +63,7 @@ pub fn make(state: State, now: Time, asking: Name? = none) -> Plan {
   var best = arrange(present, tasks, workers)
 
   // Going by deadline alone can make a job late that was told it could move. It then keeps its
-  // time, and the jobs that had no place make do with the rest.
+  // time and its money, and the jobs that had no place make do with the rest.
   if best.lost_places(tasks) > 0 {
     kept = arrange(present, tasks, workers, best.promised_lanes())
     if kept.risk(tasks) < best.risk(tasks) { best = kept }

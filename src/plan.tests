@@ -207,10 +207,18 @@ test "a job keeps a place that it got while the reliable worker was busy" {
   expect queue.ask_for("STATUS b", "move flag") == "375 ok"
 }
 
-test "money still goes by deadline, even if that costs a job its place" {
-  var queue = queue_after(["BUDGET 100", "SUBMIT b 900 9000 x", r1_asks])
+// The move of a needs 61 cents, and that of b needs 88.
+test "a new job gets money ahead of one that must move only if there's enough for both" {
+  budget = each(148, 149)
+  var queue =
+    queue_after(["BUDGET {budget}", "SUBMIT b 900 9000 x", r1_asks, "SUBMIT a 600 5000 x"])
+  expect queue.ask_for("STATUS a", "flag") == if budget == 149 { "ok" } else { "late" }
   expect queue.ask_for("STATUS b", "flag") == "ok"
-  expect queue.ask("SUBMIT a 600 5000 x") == "OK"
+}
+
+test "if the budget is cut, the jobs that had a place get what's left by deadline" {
+  var queue = queue_after(["BUDGET 149", "SUBMIT b 900 9000 x", "SUBMIT a 600 5000 x", r1_asks])
+  expect queue.ask("BUDGET 148") == "OK"
   expect queue.ask_for("STATUS a", "flag") == "ok"
   expect queue.ask_for("STATUS b", "move flag") == "none late"
 }

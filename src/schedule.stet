@@ -111,17 +111,20 @@ pub fn Schedule.book(edit self, slot: Slot) {
 }
 
 // `next_needed_at` is when the lane is needed for the reservations behind this one.
-pub data Reservation { lane: Size, next_needed_at: Int }
+pub data Reservation { lane: Size, next_needed_at: Int, cost: Size }
 
-// Keeps the time for jobs that will be booked later, and returns each task's reservation, if it has
-// one. The tasks are in order of their deadlines, and `lanes` is by position among them.
+// Keeps the time and the money for jobs that will be booked later, and returns each task's
+// reservation, if it has one. The tasks are in order of their deadlines, and `lanes` is by position
+// among them.
 pub fn Schedule.reserve(edit self, tasks: [Task], lanes: Map<Int, Size>) -> List<Reservation?> {
   var reservations = List<Reservation?>.filled(tasks.size, none)
   for at, task in reverse tasks {
     index = lanes.get(at) else continue
     edit lane = @lanes[index]
-    reservations[at] = Reservation { lane: index, next_needed_at: lane.needed_at }
+    cost = task.cost_on(lane.offer)
+    reservations[at] = Reservation { lane: index, next_needed_at: lane.needed_at, cost }
     lane.needed_at = min(lane.needed_at, task.deadline) - lane.offer.time_needed(task.work_left)
+    @funds -= cost
   }
 
   reservations
@@ -130,6 +133,7 @@ pub fn Schedule.reserve(edit self, tasks: [Task], lanes: Map<Int, Size>) -> List
 // Ends the first of a lane's reservations, so that its job can be booked.
 pub fn Schedule.release(edit self, reservation: Reservation) {
   @lanes[reservation.lane].needed_at = reservation.next_needed_at
+  @funds += reservation.cost
 }
 
 // A tie goes to the one that costs less, and then to the first.
