@@ -68,7 +68,7 @@ fn Lines.expect_place(edit self, entry: Entry) {
   @placed.push(entry)
 }
 
-fn expect_right_places(queue: Queue) {
+pub fn expect_right_places(queue: Queue) {
   current = plan.make(queue.state, queue.now)
   var lines = Lines {
     offers: current.workers.map(name => queue.state.worker(name).offer),

@@ -2,18 +2,18 @@
 // books, from the README's words, and compares them with what the queue says.
 import ./helpers { Queue, field, queue_after }
 
-type Size100 = Int where 1 <= it <= 12  // in hundreds of units
-type Minutes = Int where 0 <= it <= 60
-type Pace = Int where 1 <= it <= 4    // in halves of a unit a second
-type Ticks = Int where 1 <= it <= 30  // of five seconds
-type Few = Int where 1 <= it <= 3
+pub type Size100 = Int where 1 <= it <= 12  // in hundreds of units
+pub type Minutes = Int where 0 <= it <= 60
+pub type Pace = Int where 1 <= it <= 4  // in halves of a unit a second
+type Ticks = Int where 1 <= it <= 30    // of five seconds
+pub type Few = Int where 1 <= it <= 3
 
-data Wish { size: Size100, due: Minutes }
-data Spot { pace: Pace, price: u8, arrives: Minutes, lasts: Minutes, saves_every: Ticks }
+pub data Wish { size: Size100, due: Minutes }
+pub data Spot { pace: Pace, price: u8, arrives: Minutes, lasts: Minutes, saves_every: Ticks }
 
-data Machine { terms: Text, speed: Int, price: Int, present: (Int, Int), saves_every: Int }
+pub data Machine { terms: Text, speed: Int, price: Int, present: (Int, Int), saves_every: Int }
 
-data Shift {
+pub data Shift {
   job: Text,
   ticket: Text,
   started: Int,
@@ -23,7 +23,7 @@ data Shift {
   charge: Int = 0,
 }
 
-data Fleet {
+pub data Fleet {
   queue: Queue,
   budget: Int,
   machines: List<Machine> = [],
@@ -35,7 +35,7 @@ data Fleet {
 
 fn number(reply: Str, key: Str) -> Int { field(reply, key).to_int() else panic("it's a number") }
 
-fn new_fleet(wishes: [Wish], spots: [Spot], reliable_paces: [Pace], budget: Int) -> Fleet {
+pub fn new_fleet(wishes: [Wish], spots: [Spot], reliable_paces: [Pace], budget: Int) -> Fleet {
   var fleet = Fleet { queue: queue_after(["BUDGET {budget}"]), budget }
   for i, pace in reliable_paces {
     terms = "r{i} reliable 900 {1_800 * pace}"
@@ -59,12 +59,14 @@ fn new_fleet(wishes: [Wish], spots: [Spot], reliable_paces: [Pace], budget: Int)
     })
   }
 
-  for i, wish in wishes.first_items(6) {
-    expect fleet.queue.ask("SUBMIT j{i} {100 * wish.size} {60 * wish.due} x") == "OK"
-    fleet.charged["j{i}"] = 0
-  }
-
+  for wish in wishes.first_items(6) { fleet.submit(wish) }
   fleet
+}
+
+pub fn Fleet.submit(edit self, wish: Wish) {
+  job = "j{@charged.size}"
+  expect @queue.ask("SUBMIT {job} {100 * wish.size} {@queue.now + 60 * wish.due} x") == "OK"
+  @charged[job] = 0
 }
 
 // Runs until every job is finished, or until `end`.
@@ -72,17 +74,22 @@ fn Fleet.run(edit self, end: Int, follows_advice: Bool = false) {
   for now in 0..end by 5 {
     @queue.now = now
     if follows_advice and now % 60 == 0 { @follow_advice() }
-    for i in 0..@machines.size {
-      (arrives, vanishes) = @machines[i].present
-      if now < arrives or now >= vanishes { continue }
-      was_busy = @shifts.has(i)
-      if was_busy { @report(i) }
-      if not @shifts.has(i) and (was_busy or now % 10 == 0) { @ask_for_work(i) }
-    }
-
+    for i in 0..@machines.size { @take_turn(i) }
     if now % 60 == 0 and @queue.ask("PLAN") == "OK 0" { break }
   }
 
+  @expect_books_agree()
+}
+
+pub fn Fleet.take_turn(edit self, i: Int) {
+  (arrives, vanishes) = @machines[i].present
+  if @queue.now < arrives or @queue.now >= vanishes { return }
+  was_busy = @shifts.has(i)
+  if was_busy { @report(i) }
+  if not @shifts.has(i) and (was_busy or @queue.now % 10 == 0) { @ask_for_work(i) }
+}
+
+pub fn Fleet.expect_books_agree(edit self) {
   spending = @queue.ask("SPENDING").lines().map(line => Text(line))
   expect Map.of(spending[1..], line => (field(line, "job"), number(line, "spent"))) == @charged
   expect number(@queue.ask("BUDGET"), "spent") == @charged.values().sum()
@@ -100,7 +107,7 @@ fn Fleet.follow_advice(edit self) {
   }
 }
 
-fn Fleet.ask_for_work(edit self, i: Int) {
+pub fn Fleet.ask_for_work(edit self, i: Int) {
   reply = @queue.ask("WORK {@machines[i].terms}")
   if reply == "OK idle" { return }
   job = field(reply, "job")
@@ -122,7 +129,7 @@ fn Fleet.ask_for_work(edit self, i: Int) {
   }
 }
 
-fn Fleet.report(edit self, i: Int) {
+pub fn Fleet.report(edit self, i: Int) {
   machine = @machines[i]
   shift = @shifts.swap_remove(i) else panic("the machine is busy")
   seconds = @queue.now - shift.started
@@ -145,10 +152,22 @@ fn Fleet.report(edit self, i: Int) {
 
   expect reply is "OK continue" | "OK stop" | "OK finished"
   if saves { @confirmed[shift.job] = done }
-  charge = (seconds * machine.price + 3_599) / 3_600
+  charged = @charge_for(shift, machine)
+  if reply == "OK continue" { @shifts[i] = charged }
+}
+
+pub fn Fleet.send_heartbeat(edit self, i: Int) {
+  shift = @shifts.get(i) else return
+  expect @queue.ask("HEARTBEAT {shift.ticket}") == "OK continue"
+  @shifts[i] = @charge_for(shift, @machines[i])
+}
+
+// Enters the shift's time so far in the books.
+fn Fleet.charge_for(edit self, shift: Shift, machine: Machine) -> Shift {
+  charge = ((@queue.now - shift.started) * machine.price + 3_599) / 3_600
   @charged.get_or_insert(shift.job, 0) += charge - shift.charge
   expect charge <= shift.max_charge and @charged.values().sum() <= @budget
-  if reply == "OK continue" { @shifts[i] = Shift { ..shift, charge } }
+  Shift { ..shift, charge }
 }
 
 fn Fleet.flags(edit self) -> List<Text> {

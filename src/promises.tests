@@ -1,0 +1,157 @@
+// Follows crowded queues over time, as jobs arrive and cheap machines vanish, and checks that what
+// the owner was told comes true. It goes by what PLAN says, and by when each job really finishes.
+import ./backups
+import ./fleet { Few, Fleet, Minutes, Pace, Size100, Spot, Wish, new_fleet }
+import ./helpers { Queue, field }
+
+const ample = 1_000_000
+
+type Patience = Int where 2 <= it <= 9  // the time until the deadline, in halves of a second a unit
+type Pause = Int where 0 <= it <= 6     // since the last arrival, in halves of a minute
+
+data Arrival { size: Size100, patience: Patience, pause: Pause }
+
+fn Arrival.wish(self) -> Wish {
+  Wish { size: @size, due: min((100 * @size * @patience).ceil_div(2 * 60), 60) }
+}
+
+// The reliable machines are the fleet's first ones.
+data Watch {
+  fleet: Fleet,
+  reliable_count: Int,
+  promised: Set<Text> = Set(),  // the jobs that have been ok, and not exposed since
+}
+
+// Returns each unfinished job's line in the queue's PLAN, and notes those that are exposed.
+fn Watch.read_plan(edit self, take queue: Queue) -> Map<Text, Text> {
+  listing = queue.ask("PLAN")
+  current = Map.of(listing.lines()[1..], line => (field(line, "job"), Text(line)))
+  for job, line in current {
+    if field(line, "flag") == "exposed" { @promised.swap_remove(job) }
+  }
+
+  current
+}
+
+fn is_due(line: Str, now: Int) -> Bool { field(line, "move").to_int() is some(at) and at <= now }
+
+// Has a reliable worker ask for work if it's idle, and returns whether it got any.
+fn Watch.try_move(edit self, i: Int) -> Bool {
+  if @fleet.shifts.has(i) { return false }
+  earlier = copy @fleet.queue
+  @fleet.ask_for_work(i)
+  moved = @fleet.shifts.get(i)?.job else return false
+  before = @read_plan(earlier)
+  after = @read_plan(copy @fleet.queue)
+
+  // Rule 5: the job's move time has come, unless it's late.
+  expect is_due(before[moved], @fleet.queue.now) or field(before[moved], "flag") == "late"
+
+  // Rule 8: the move takes neither the time nor the money of a job that has a place.
+  for job, line in before {
+    if field(line, "flag") == "ok" { expect field(after[job], "flag") != "late" }
+  }
+
+  true
+}
+
+// Runs five seconds, and returns whether any job is unfinished.
+fn Watch.tick(edit self) -> Bool {
+  for i in 0..@fleet.machines.size {
+    tickets = @fleet.queue.tickets
+    if i >= @reliable_count or @fleet.shifts.has(i) { @fleet.take_turn(i) }
+    if @fleet.queue.tickets > tickets { _ = @read_plan(copy @fleet.queue) }
+  }
+
+  // A line can be full to the second, so an idle reliable worker asks as soon as anything changes.
+  var next = 0
+  while next < @reliable_count {
+    next = if @try_move(next) { 0 } else { next + 1 }
+  }
+
+  // Rule 5: the reliable machines don't all stand idle once a move time has come.
+  current = @read_plan(copy @fleet.queue)
+  if @fleet.shifts.all((i, _) => i >= @reliable_count) {
+    expect not current.any((_, line) => is_due(line, @fleet.queue.now))
+  }
+
+  // A place counts from when a reliable worker is next heard from.
+  if @fleet.queue.now % 10 == 0 {
+    for i in 0..@reliable_count { @fleet.send_heartbeat(i) }
+    for job, line in current {
+      if field(line, "flag") == "ok" { @promised.add(job) }
+    }
+  }
+
+  if @fleet.queue.now % 60 == 0 { backups.expect_right_places(@fleet.queue) }
+  not current.is_empty()
+}
+
+fn follow(arrivals: [Arrival], spots: [Spot], paces: [Pace], budget: Int) -> Watch {
+  var watch = Watch { fleet: new_fleet([], spots, paces, budget), reliable_count: paces.size }
+  var next = 0, last_arrival = 0
+
+  // Every deadline is within an hour of the last arrival.
+  for now in 0..=180 * arrivals.size + 3_600 by 5 {
+    watch.fleet.queue.now = now
+    while arrivals.get(next) is some(arrival) and now >= last_arrival + 30 * arrival.pause {
+      watch.fleet.submit(arrival.wish())
+      next += 1
+      last_arrival = now
+    }
+
+    if not watch.tick() and next == arrivals.size { break }
+  }
+
+  watch.fleet.expect_books_agree()
+  watch
+}
+
+// Returns how many jobs were promised.
+fn expect_promises_kept(arrivals: [Arrival], spots: [Spot], paces: [Pace]) -> Size {
+  var watch = follow(arrivals, spots, paces, ample)
+  for job in copy watch.promised {
+    expect watch.fleet.queue.ask_for("STATUS {job}", "state flag") == "finished ok"
+  }
+
+  watch.promised.size
+}
+
+test "a job that's ok meets its deadline, unless it's flagged as exposed afterwards" (
+  arrivals: [Arrival; 6],
+  spots: [Spot; 3],
+  paces: [Pace; 3],
+  counts: (Few, Few),
+) {
+  set_time_limit(120s)
+  _ = expect_promises_kept(arrivals, spots[..counts.0], paces[..counts.1])
+}
+
+test "on a tight budget, a move doesn't make a job late that was ok" (
+  arrivals: [Arrival; 6],
+  spots: [Spot; 3],
+  paces: [Pace; 3],
+  counts: (Few, Few),
+  budget: u8,
+) {
+  set_time_limit(120s)
+  _ = follow(arrivals, spots[..counts.0], paces[..counts.1], 4 * Int(budget))
+}
+
+fn arrivals_of(triples: [(Size100, Patience, Pause)]) -> List<Arrival> {
+  triples.map(((size, patience, pause)) => Arrival { size, patience, pause })
+}
+
+fn spot(pace: Pace, arrives: Minutes, lasts: Minutes) -> Spot {
+  Spot { pace, price: 0, arrives, lasts, saves_every: 1 }
+}
+
+test "a backup's move doesn't hand the money of a job that must move to one that had no place" {
+  arrivals = arrivals_of([(9, 3, 0), (5, 7, 0), (7, 6, 0), (4, 7, 0), (6, 7, 0), (6, 7, 0)])
+  _ = follow(arrivals, [spot(4, 0, 7), spot(2, 25, 25)], [1, 1, 3], 276)
+}
+
+test "the first job that's promised the only reliable machine gets it" {
+  arrivals = arrivals_of([(9, 3, 0), (6, 4, 1), (7, 3, 1)])
+  expect expect_promises_kept(arrivals, [], [2]) == 1
+}
