@@ -28,6 +28,9 @@ pub fn Assignment.charge(self) -> Int { @offer.charge(@billed) }
 pub fn Assignment.max_charge(self) -> Int { @offer.charge(@allowed) }
 
 pub fn Assignment.has_lapsed(self, now: Time) -> Bool {
+  // It lasts for the time that's allowed, and through a minute of silence, but no longer.
+  claim result == (now - @started > min(@allowed, @billed + 60))
+
   now > @ends() or now > @started + @billed + silence_limit
 }
 
@@ -71,6 +74,12 @@ pub fn Job.assign(edit self, ticket: Name, worker: Name, offer: Offer, now: Time
   claim @checkpoint == old @checkpoint
   claim @held() == offer.max_charge(@work_left()) and @spent() == old @spent()
 
+  // Its time starts now, on the terms that the worker offered.
+  claim @status is :running(given)
+    and (given.ticket, given.worker, given.offer) == (ticket, worker, offer)
+    and (given.started, given.billed) == (now, 0)
+    and given.allowed == offer.time_allowed(@work_left())
+
   @status = :running(Assignment {
     ticket,
     worker,
@@ -97,8 +106,31 @@ pub fn Job.cancel(edit self) {
   @status = :canceled
 }
 
-spec fn Job.is_held_by(self, ticket: Name, now: Time) -> Bool {
+pub spec fn Job.is_held_by(self, ticket: Name, now: Time) -> Bool {
   @status is :running(assignment) and assignment.ticket == ticket and not assignment.has_lapsed(now)
+}
+
+// Since `earlier`, the job has been charged for its assignment's time up to `now`, to the tier of
+// its machine, and for nothing else. Time that was billed before the clock was set back stays
+// billed.
+pub spec fn Job.is_billed_until(self, now: Time, earlier: Job) -> Bool {
+  :running(assignment) = earlier.status else return false
+  seconds = max(now - assignment.started, assignment.billed)
+  cents = (assignment.offer.price * seconds + 3_599) / 3_600 - assignment.charge()
+  on_cheap = if assignment.offer.tier is :cheap { cents } else { 0 }
+  @spent_on_cheap == earlier.spent_on_cheap + on_cheap
+    and @spent_on_reliable == earlier.spent_on_reliable + cents - on_cheap
+    and if @status is :running(later) {
+      later.billed == seconds
+        and (later.ticket, later.worker, later.offer, later.started, later.allowed)
+          == (
+            assignment.ticket,
+            assignment.worker,
+            assignment.offer,
+            assignment.started,
+            assignment.allowed,
+          )
+    }
 }
 
 // Notes that the worker is still there, and charges for its time so far. Returns its assignment.
@@ -109,6 +141,11 @@ pub fn Job.hear_from(edit self, ticket: Name, now: Time) -> Assignment {
   // **Charges.** A charge comes out of what was held for it, and so can't pass the maximum.
   claim @spent() + @held() == old @spent() + old @held()
   claim @spent() >= old @spent() and @held() >= 0
+
+  // **Billing.** It's charged up to now, and its assignment goes on.
+  claim if succeeds {
+    @is_billed_until(now, old self) and @status == :running(result)
+  }
 
   :running(earlier) = @status else fail Rejection.ended
   if earlier.ticket != ticket or earlier.has_lapsed(now) { fail Rejection.ended }
@@ -134,6 +171,7 @@ pub fn Job.save_checkpoint(edit self, ticket: Name, checkpoint: Checkpoint, now:
     == ((old self).is_held_by(ticket, now) and (is_further or checkpoint == old @checkpoint))
   claim @checkpoint == if succeeds { checkpoint } else { old @checkpoint }
   claim @spent() + @held() <= old @spent() + old @held()
+  claim if succeeds { @is_billed_until(now, old self) }
 
   assignment = @hear_from(ticket, now)
   if checkpoint == @checkpoint { return }

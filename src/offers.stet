@@ -23,7 +23,8 @@ pub fn Offer.time_needed(self, work: Progress) -> Seconds {
 
 // A worker gets a tenth more time than it should need, and another minute.
 pub fn Offer.time_allowed(self, work: Progress) -> Seconds {
-  claim result >= @time_needed(work) + 60
+  // The tenth is rounded down to a whole second.
+  claim 0 <= 11 * @time_needed(work) - 10 * (result - 60) < 10
 
   needed = @time_needed(work)
   needed + needed / 10 + 60
@@ -37,7 +38,16 @@ pub fn Offer.charge(self, seconds: Seconds) -> Int {
   (@price * seconds).ceil_div(hour)
 }
 
-pub fn Offer.max_charge(self, work: Progress) -> Int { @charge(@time_allowed(work)) }
+pub fn Offer.max_charge(self, work: Progress) -> Int {
+  // **Maximum charge.** It pays for the work's own time, a tenth more, and from 64 to 67 seconds,
+  // rounded up to a cent. Both sides are multiplied by 36,000 times the speed, to keep them whole.
+  spec work_and_a_tenth = @price * work * 11 * 3_600
+
+  claim result * 36_000 * @speed >= work_and_a_tenth + @price * 640 * @speed
+  claim (result - 1) * 36_000 * @speed < work_and_a_tenth + @price * 670 * @speed
+
+  @charge(@time_allowed(work))
+}
 
 // The latest known terms for renting each kind of machine.
 pub data Quotes { cheap: Offer? = none, reliable: Offer? = none }

@@ -186,6 +186,18 @@ pub fn State.report(edit self, name: Name, ticket: Name, checkpoint: Checkpoint?
   // **Confirming.** A checkpoint that's accepted is the one that the job then has.
   claim if succeeds and checkpoint is some(saved) { @jobs.row(name)?.checkpoint == saved }
 
+  // **Billing.** Only the job's own worker is heard, and what's stored is its time up to now.
+  claim if succeeds {
+    (old @jobs).row(name) is some(earlier)
+      and earlier.is_held_by(ticket, now)
+      and @jobs.row(name) is some(later)
+      and later.is_billed_until(now, earlier)
+  }
+
+  claim every other: Name {
+    if other != name { @jobs.row(other) == (old @jobs).row(other) }
+  }
+
   var job = @job(name)
   assignment = job.hear_from(ticket, now)
   if checkpoint is some(saved) { job.save_checkpoint(ticket, saved, now) }
