@@ -21,14 +21,60 @@ pub fn project(
   tasks: [Task],
   reserved: Map<Int, Size> = Map(),
 ) -> List<Outlook> {
-  // **Flags.** A job is called late unless it has a slot that ends by its deadline.
+  // **Flags.** A job is called late exactly when it has no slot that ends by its deadline.
   claim result.size == tasks.size
   claim every i in 0..tasks.size { is_honest(tasks[i], result[i]) }
 
+  // **No false alarms.** A job isn't late if it's on course, or if a machine has the time and the
+  // money for it after the jobs ahead of it that are in time.
+  claim every i in 0..tasks.size {
+    if reserved.is_empty() and can_be_saved(old schedule, tasks[i], result[..i]) {
+      result[i] is not :late(_)
+    }
+  }
+
+  spec start = schedule
+  var outlooks = book_in_time(edit schedule, tasks, reserved)
+  spec first = outlooks
+  for at, task in tasks {
+    invariant outlooks.size == tasks.size
+    invariant every i in 0..tasks.size { is_honest(tasks[i], outlooks[i]) }
+    invariant every i in 0..tasks.size { first[i] is :late(_) or outlooks[i] == first[i] }
+
+    // It may be in time after all, with something that was reserved and then not needed.
+    if outlooks[at] is :late(_) and soonest_anywhere(schedule, task) is some(slot) {
+      schedule.book(slot)
+      outlooks[at] = outlook_on(task, slot)
+    }
+  }
+
+  prove every i in 0..tasks.size { cost_in_time(first[..i]) <= cost_in_time(outlooks[..i]) } by {
+    more_in_time_cost_more(first[..i], outlooks[..i])
+  }
+
+  outlooks
+}
+
+fn book_in_time(edit schedule: Schedule, tasks: [Task], reserved: Map<Int, Size>) -> List<Outlook> {
+  claim result.size == tasks.size
+  claim every i in 0..tasks.size { is_honest(tasks[i], result[i]) }
+  claim every i in 0..tasks.size {
+    if reserved.is_empty() and can_be_saved(old schedule, tasks[i], result[..i]) {
+      result[i] is not :late(_)
+    }
+  }
+
+  spec start = schedule
   reservations = schedule.reserve(tasks, reserved)
   var outlooks = List<Outlook>()
   for at, task in tasks {
     invariant outlooks.size == at and every i in 0..at { is_honest(tasks[i], outlooks[i]) }
+    invariant if reserved.is_empty() { has_only_booked(schedule, start, outlooks) }
+    invariant every i in 0..at {
+      if reserved.is_empty() and can_be_saved(start, tasks[i], outlooks[..i]) {
+        outlooks[i] is not :late(_)
+      }
+    }
 
     if reservations[at] is some(reservation) { schedule.release(reservation) }
     outlook = outlook_for(schedule, task)
@@ -36,27 +82,16 @@ pub fn project(
     outlooks.push(outlook)
   }
 
-  for at, task in tasks {
-    if outlooks[at] is :late(_) and soonest_anywhere(schedule, task) is some(slot) {
-      schedule.book(slot)
-      outlooks[at] = :late(slot)
-    }
-  }
-
   outlooks
 }
 
-spec fn is_honest(task: Task, outlook: Outlook) -> Bool {
-  match outlook {
-    :cheap(slot) | :reliable(slot) => slot.finish <= task.deadline
-    :late(_) => true
-  }
+fn outlook_on(task: Task, slot: Slot) -> Outlook {
+  if not task.is_in_time(slot) { return :late(slot) }
+  if slot.tier is :cheap { :cheap(slot) } else { :reliable(slot) }
 }
 
 fn outlook_for(schedule: Schedule, task: Task) -> Outlook {
-  if task.running is some(slot) and task.is_in_time(slot) {
-    return if slot.tier is :cheap { :cheap(slot) } else { :reliable(slot) }
-  }
+  if task.running is some(slot) and task.is_in_time(slot) { return outlook_on(task, slot) }
 
   // A job is never taken from a reliable machine.
   if task.is_on(:reliable) { return :late(none) }
@@ -68,4 +103,71 @@ fn outlook_for(schedule: Schedule, task: Task) -> Outlook {
 fn soonest_anywhere(schedule: Schedule, task: Task) -> Slot? {
   if task.is_on(:reliable) { return task.running }
   sooner(task.running, sooner(schedule.soonest(task, :cheap), schedule.soonest(task, :reliable)))
+}
+
+// ## Terms for the claims
+
+pub spec fn is_honest(task: Task, outlook: Outlook) -> Bool {
+  match outlook {
+    :cheap(slot) | :reliable(slot) => slot.finish <= task.deadline
+    :late(some(slot)) => slot.finish > task.deadline
+    :late(none) => true
+  }
+}
+
+spec fn Outlook.slot_in_time(self) -> Slot? {
+  match self {
+    :cheap(slot) | :reliable(slot) => slot
+    :late(_) => none
+  }
+}
+
+spec fn cost_in_time(outlooks: [Outlook]) -> Int {
+  outlooks.sum(it => it.slot_in_time()?.cost else 0)
+}
+
+// A job that's on a reliable machine stays there, and so can't use another.
+spec fn can_be_saved(start: Schedule, task: Task, ahead: [Outlook]) -> Bool {
+  (task.running is some(slot) and slot.finish <= task.deadline)
+    or (not task.is_on(:reliable)
+      and any lane in 0..start.lanes.size { can_take(start, lane, task, ahead) })
+}
+
+spec fn can_take(start: Schedule, index: Int, task: Task, ahead: [Outlook]) -> Bool {
+  lane = start.lanes.get(index) else return false
+  latest_start = min(task.deadline, lane.needed_at) - lane.offer.time_needed(task.work_left)
+  lane.free_at <= latest_start
+    and lane.offer.max_charge(task.work_left) - task.held <= start.funds - cost_in_time(ahead)
+    and 0 <= start.funds - cost_in_time(ahead)
+    and every k in 0..ahead.size {
+      if ahead[k].slot_in_time() is some(slot) and slot.lane == index {
+        slot.finish <= latest_start
+      }
+    }
+}
+
+// The schedule is `start`, with the time and the money taken for the outlooks that are in time.
+spec fn has_only_booked(schedule: Schedule, start: Schedule, outlooks: [Outlook]) -> Bool {
+  schedule.funds == start.funds - cost_in_time(outlooks)
+    and schedule.lanes.size == start.lanes.size
+    and every index in 0..start.lanes.size {
+      lane = schedule.lanes[index]
+      lane.offer == start.lanes[index].offer
+        and lane.needed_at == start.lanes[index].needed_at
+        and (lane.free_at == start.lanes[index].free_at or any k in 0..outlooks.size {
+          outlooks[k].slot_in_time() is some(slot)
+            and slot.lane == index
+            and slot.finish == lane.free_at
+        })
+    }
+}
+
+proof fn more_in_time_cost_more(fewer: [Outlook], more: [Outlook]) {
+  require fewer.size == more.size
+  require every i in 0..fewer.size { fewer[i] is :late(_) or more[i] == fewer[i] }
+  claim cost_in_time(fewer) <= cost_in_time(more)
+
+  if fewer.size > 0 {
+    more_in_time_cost_more(fewer[..fewer.size - 1], more[..more.size - 1])
+  }
 }

@@ -8,9 +8,14 @@ const steady = Lane { offer: Offer { tier: :reliable, price: 600, speed: 3_600 }
 
 fn due(deadline: Int) -> Task { Task { name: "job", deadline, work_left: 95 } }
 
-fn outlooks(lanes: List<Lane>, funds: Int, tasks: [Task]) -> List<Text> {
+fn outlooks(
+  lanes: List<Lane>,
+  funds: Int,
+  tasks: [Task],
+  reserved: Map<Int, Size> = Map(),
+) -> List<Text> {
   var schedule = Schedule { lanes, funds }
-  project(edit schedule, tasks).map(outlook => match outlook {
+  project(edit schedule, tasks, reserved).map(outlook => match outlook {
     :cheap(slot) => "cheap {slot.finish}"
     :reliable(slot) => "reliable {slot.finish}"
     :late(some(slot)) => "late {slot.finish}"
@@ -34,6 +39,13 @@ expect outlooks([spot], 5, [due(99), due(100)]) == ["never", "cheap 100"]
 // The same money isn't counted twice.
 expect outlooks([spot, steady], 31, [due(100), due(100)]) == ["cheap 100", "late 200"]
 expect outlooks([spot, steady], 32, [due(100), due(100)]) == ["cheap 100", "reliable 100"]
+
+test "a job can't take what's reserved, unless that turns out not to be needed" {
+  second = Map<Int, Size>.of_pairs([(1, 0)])
+  expect outlooks([steady], 999, [due(199), due(199)], second) == ["late 200", "reliable 100"]
+  expect outlooks([steady], 57, [due(200), due(200)], second) == ["never", "reliable 100"]
+  expect outlooks([steady, spot], 29, [due(200), due(200)], second) == ["cheap 200", "cheap 100"]
+}
 
 test "a job stays on its cheap machine unless that's too slow" {
   lanes: List<Lane> = [Lane { ..spot, free_at: 500 }, spot]

@@ -117,6 +117,11 @@ pub data Reservation { lane: Size, next_needed_at: Int, cost: Size }
 // reservation, if it has one. The tasks are in order of their deadlines, and `lanes` is by position
 // among them.
 pub fn Schedule.reserve(edit self, tasks: [Task], lanes: Map<Int, Size>) -> List<Reservation?> {
+  claim result.size == tasks.size
+  claim if lanes.is_empty() {
+    self == old self and every it in result { it is none }
+  }
+
   var reservations = List<Reservation?>.filled(tasks.size, none)
   for at, task in reverse tasks {
     index = lanes.get(at) else continue
