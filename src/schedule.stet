@@ -117,7 +117,11 @@ pub data Reservation { lane: Size, next_needed_at: Int, cost: Size }
 // reservation, if it has one. The tasks are in order of their deadlines, and `lanes` is by position
 // among them.
 pub fn Schedule.reserve(edit self, tasks: [Task], lanes: Map<Int, Size>) -> List<Reservation?> {
-  claim result.size == tasks.size
+  claim result.size == tasks.size and @lanes.size == old @lanes.size
+  claim every i in 0..@lanes.size {
+    @lanes[i].offer == (old @lanes)[i].offer and @lanes[i].free_at == (old @lanes)[i].free_at
+  }
+
   claim if lanes.is_empty() {
     self == old self and every it in result { it is none }
   }
