@@ -7,6 +7,22 @@ import ./units { Name, Time }
 // The worker has called in, and has no job. The one that's returned may be on a cheap machine now,
 // and is then to be taken from it.
 pub fn next_job(current: Plan, worker: Name, offer: Offer, now: Time) -> Entry? {
+  // **Staying cheap.** A reliable worker only gets a job whose move time has come, or a late one.
+  claim if offer.tier is :reliable and result is some(entry) {
+    entry.flag() is :late or (entry.move_at is some(move_at) and move_at <= now)
+  }
+
+  // **Moving.** Once any job in its line is due, it gets the first job in that line.
+  claim every due in current.entries {
+    if offer.tier is :reliable
+        and due.place is some(place)
+        and place.move_at <= now
+        and current.workers.find(worker) == place.lane {
+      result is not none
+        and result == current.entries.first_where(it => it.place?.lane == place.lane)
+    }
+  }
+
   lane = current.workers.find(worker) else panic("the worker has called in")
   match offer.tier {
     :cheap => for_cheap(current, lane, offer)
@@ -47,11 +63,6 @@ pub fn should_make_way(edit state: State, name: Name, now: Time) -> Bool {
 }
 
 fn for_reliable(current: Plan, lane: Size, offer: Offer, now: Time) -> Entry? {
-  // **Staying cheap.** A reliable worker only gets a job whose move time has come, or a late one.
-  claim if result is some(entry) {
-    entry.outlook is :late(_) or (entry.place is some(place) and place.move_at <= now)
-  }
-
   head = current.entries.first_where(entry => entry.place?.lane == lane)
   line_starts = head?.place?.move_at
   if line_starts is some(move_at) and move_at <= now { return head }

@@ -31,12 +31,34 @@ pub fn Entry.finish(self) -> Int? {
   @outlook.slot()?.finish
 }
 
-pub data Plan {
-  entries: List<Entry>,  // in order of their deadlines, and then of their names
-  workers: List<Name>,   // whose machine each lane is
-  spare_funds: Int,      // what's left once every job has been booked
-  present: Schedule,     // with only the running jobs booked
+spec fn Entry.is_truthful(self) -> Bool {
+  is_in_time = @finish() is some(finish) and finish <= @task.deadline
+  has_machine = @task.is_on(:reliable) or @place is not none
+  match @flag() {
+    :ok => is_in_time and has_machine
+    :exposed => is_in_time and not has_machine
+    :late => not is_in_time
+  }
 }
+
+pub type Plan {
+  pub readonly entries: List<Entry>,  // in order of their deadlines, and then of their names
+  pub readonly workers: List<Name>,   // whose machine each lane is
+  pub readonly spare_funds: Int,      // what's left once every job has been booked
+  present: Schedule,                  // with only the running jobs booked
+}
+  // **Flags.** A job is late exactly when the finish that's shown is none or after its deadline.
+  // Otherwise it's ok exactly when it's on a reliable machine, or has a place in the line of one.
+  claim every entry in @entries { entry.is_truthful() }
+
+  // The move time that's shown is the place's.
+  claim every entry in @entries {
+    if entry.place is some(place) {
+      moves.is_reliable(@present, place.lane) and entry.move_at == place.move_at
+    }
+  }
+
+  claim moves.are_in_order(@entries.map(entry => entry.place))
 
 // Whether a job is late only because others are ahead of it for the reliable machines or the money.
 pub fn Plan.crowds_out_a_job(self) -> Bool {
