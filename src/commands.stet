@@ -8,6 +8,28 @@ import ./units { Name, Time }
 
 // Returns the reply. `new_ticket` is used if the command makes an assignment.
 pub fn run(edit state: State, command: Command, now: Time, new_ticket: Name) -> Text {
+  // **Tickets.** A job's checkpoint or spending only changes by a report with its current ticket,
+  // and it's then billed for exactly its time so far.
+  claim every name: Name {
+    if succeeds
+        and (old state).jobs.row(name) is some(earlier)
+        and state.jobs.row(name) is some(later) {
+      (later.checkpoint == earlier.checkpoint and later.spent() == earlier.spent())
+        or (command is :report(ticket, _)
+          and earlier.is_held_by(ticket, now)
+          and later.is_billed_until(now, earlier))
+    }
+  }
+
+  // **Confirming.** If a checkpoint is accepted, the ticket's job has it.
+  claim if succeeds and command is :report(ticket, some(saved)) {
+    any name: Name {
+      (old state).jobs.row(name) is some(earlier)
+        and earlier.is_held_by(ticket, now)
+        and state.jobs.row(name)?.checkpoint == saved
+    }
+  }
+
   state.expire(now)
   match command {
     :submit(name, order, payload) => {

@@ -69,6 +69,14 @@ pub State is saved_state.Stored {
       tx.keeps_rule("a checkpoint only gives way to a later one", checkpoints_advance)
     proved require kept_checkpoints
 
+    charges_were_held = after.jobs.all_changes(before.jobs, (_, earlier, later) => {
+      charge = (later?.spent() else 0) - (earlier?.spent() else 0)
+      0 <= charge <= (earlier?.held() else 0)
+    })
+
+    kept_charges = tx.keeps_rule("a job is only charged what was held for it", charges_were_held)
+    proved require kept_charges
+
     spending_adds_up = after.jobs.total_change(before.jobs, job => job.spent())
       == i128(after.budget.spent) - before.budget.spent
     kept_spending = tx.keeps_rule("what's spent is what the jobs were charged", spending_adds_up)
@@ -103,10 +111,12 @@ pub fn State.submit(edit self, name: Name, order: Order, payload: Data) {
   @payloads.put(name, payload)
 }
 
+// Every job has the same order, checkpoint and spending.
 spec fn State.has_same_work_as(self, earlier: State) -> Bool {
   every name: Name {
     @jobs.row(name)?.order == earlier.jobs.row(name)?.order
       and @jobs.row(name)?.checkpoint == earlier.jobs.row(name)?.checkpoint
+      and @jobs.row(name)?.spent() == earlier.jobs.row(name)?.spent()
   }
 }
 
@@ -150,6 +160,8 @@ pub fn State.interrupt(edit self, name: Name) {
 }
 
 pub fn State.set_lines(edit self, lines: Map<Name, Line>) {
+  claim identical(@jobs, old @jobs) and @budget == old @budget
+
   for worker in @lines.all().keys() {
     if not lines.has(worker) { @lines.remove(worker) }
   }
@@ -167,6 +179,8 @@ pub fn State.worker(self, name: Name) -> Worker {
 
 // A worker that asks for work has given up any job that it had, perhaps because it was restarted.
 pub fn State.call_in(edit self, worker: Name, offer: Offer, now: Time) {
+  claim @has_same_work_as(old self) and @books_follow(old self)
+
   if not @workers.has(worker) {
     if @workers.size() >= max_workers { fail Rejection.full }
     @quotes.update(offer)
@@ -208,14 +222,30 @@ pub fn State.report(edit self, name: Name, ticket: Name, checkpoint: Checkpoint?
   @workers.put(assignment.worker, Worker { offer: assignment.offer, last_heard })
 }
 
+// Each job is as it was, unless its assignment has lapsed and it's waiting again, at no charge.
+spec fn State.has_only_lapses_since(self, earlier: State, now: Time) -> Bool {
+  every name: Name {
+    @jobs.row(name) == earlier.jobs.row(name)
+      or (earlier.jobs.row(name) is some(was)
+        and @jobs.row(name) is some(job)
+        and was.status is :running(assignment)
+        and assignment.has_lapsed(now)
+        and job.status is :waiting
+        and job.spent_on_cheap == was.spent_on_cheap
+        and job.spent_on_reliable == was.spent_on_reliable)
+  }
+}
+
 // Forgets the workers that have vanished, and takes back the jobs whose assignments have lapsed.
 // Every request begins with this, so there's no need for a timer.
 pub fn State.expire(edit self, now: Time) {
   // **Interruptions.** A job keeps its checkpoint when its worker vanishes.
   claim @has_same_work_as(old self) and @books_follow(old self)
+  claim @has_only_lapses_since(old self, now)
 
   for name in @jobs.all_by(it => it.worker).keys() {
     invariant @has_same_work_as(old self) and @books_follow(old self)
+    invariant @has_only_lapses_since(old self, now)
 
     if @job(name).status is :running(assignment) and assignment.has_lapsed(now) { @interrupt(name) }
   }

@@ -30,3 +30,10 @@ test "money can't be spent or held except for a job" {
   expect not is_allowed(state => state.budget.record(1, 0))
   expect not is_allowed(state => state.budget.record(0, 1))
 }
+
+test "a job can't be charged without an assignment that held the money" {
+  expect not is_allowed(state => {
+    state.assign("film", "t2", "bo", spot, 10)
+    state.report("film", "t2", none, 20)
+  })
+}
