@@ -5,8 +5,8 @@ import ./queries
 import ./state { State }
 import ./units { Time }
 
-// Its clock starts at 0, and its tickets are t1, t2 and so on.
-pub data Queue { state: State = State.new(), now: Time = 0, tickets: Int = 0 }
+// Its clock starts at 0, and its tickets are t1, t2 and so on, unless it's given another prefix.
+pub data Queue { state: State = State.new(), now: Time = 0, tickets: Int = 0, prefix: Text = "t" }
 
 pub fn queue_after(requests: [Str]) -> Queue {
   var queue = Queue {}
@@ -27,7 +27,7 @@ fn Queue.respond(edit self, request: Str) -> Text {
     :query(query) => queries.run(copy @state, query, @now)
     :command(command) => {
       var draft = copy @state
-      reply = commands.run(edit draft, command, @now, "t{@tickets + 1}")
+      reply = commands.run(edit draft, command, @now, "{@prefix}{@tickets + 1}")
       @state = draft
       if reply.contains(" ticket=") { @tickets += 1 }
       reply

@@ -1,0 +1,177 @@
+// Sends generated requests in any order, however unruly, and compares each reply with a plain model
+// that's written from README.md. The model leaves only the choice of job to the queue.
+import ./helpers { Queue, field }
+
+type Title = film | song
+type Hand = ann | bo | rex
+type Gap = Int where -1 <= it <= 7   // in tens of seconds, since the clock can be set back
+type Gain = Int where -1 <= it <= 3  // in twenties of units
+type Age = Int where 0 <= it <= 2    // how many tickets ago
+
+type Step =
+  | submit(Title)
+  | cancel(Title)
+  | set_budget(u8)
+  | work(Hand)
+  | heartbeat(Age)
+  | checkpoint(Age, Gain)
+
+data Turn { ticket: Int, hand: Hand, started: Int, heard: Int, until: Int }
+
+data Row {
+  done: Int = 0,
+  turn: Turn? = none,
+  is_canceled: Bool = false,
+  cheap: Int = 0,
+  reliable: Int = 0,
+}
+
+data Ledger { limit: Int = 0, rows: Map<Text, Row> = Map(), tickets: Int = 0 }
+
+// Each job has 60 units of work, and each worker does a unit a second.
+fn Hand.price(self) -> Int {
+  if self is :rex { 1_000 } else { 250 }
+}
+
+fn Hand.tier(self) -> Text {
+  if self is :rex { "reliable" } else { "cheap" }
+}
+
+fn Turn.cost_until(self, time: Int) -> Int { ((time - @started) * @hand.price()).ceil_div(3_600) }
+
+fn Row.held(self) -> Int {
+  turn = @turn else return 0
+  turn.cost_until(turn.until) - turn.cost_until(turn.heard)
+}
+
+fn Ledger.spent(self) -> Int { @rows.values().sum(row => row.cheap + row.reliable) }
+fn Ledger.held(self) -> Int { @rows.values().sum(row => row.held()) }
+
+fn Ledger.end_turns(edit self, is_over: fn(Turn) -> Bool) {
+  for name in @rows.keys() {
+    if @rows[name].turn is some(turn) and is_over(turn) { @rows[name].turn = none }
+  }
+}
+
+fn Ledger.holder(self, ticket: Int) -> Text? {
+  @rows.keys().first_where(name => @rows[name].turn?.ticket == ticket)
+}
+
+// What a checkpoint says is done.
+fn Ledger.done_after(self, age: Age, gain: Gain) -> Int {
+  name = @holder(@tickets - age) else return 20
+  max(@rows[name].done + 20 * gain, 0)
+}
+
+fn Ledger.request(self, step: Step, prefix: Str) -> Text {
+  match step {
+    :submit(title) => "SUBMIT {title.name} 60 {if title is :film { 1_200 } else { 1_400 }} x"
+    :cancel(title) => "CANCEL {title.name}"
+    :set_budget(limit) => "BUDGET {limit}"
+    :work(hand) => "WORK {hand.name} {hand.tier()} {hand.price()} 3600"
+    :heartbeat(age) => "HEARTBEAT {prefix}{@tickets - age}"
+    :checkpoint(age, gain) => {
+      done = @done_after(age, gain)
+      "CHECKPOINT {prefix}{@tickets - age} {done} {data_at(done)}"
+    }
+  }
+}
+
+fn data_at(done: Int) -> Text {
+  if done == 0 { "-" } else { "at-{done}" }
+}
+
+// Returns the reply that the step should get. `actual` only says what the planner chose.
+fn Ledger.take_step(edit self, step: Step, now: Int, actual: Str) -> Text {
+  match step {
+    :submit(title) => _ = @rows.get_or_insert(title.name, Row {})
+    :cancel(title) => {
+      edit row = @rows.get(title.name) else return "ERR missing"
+      if row.done == 60 { return "ERR finished" }
+      row = Row { ..row, turn: none, is_canceled: true }
+    }
+    :set_budget(limit) => {
+      if limit < @spent() + @held() { return "ERR budget" }
+      @limit = limit
+    }
+    :work(hand) => {
+      @end_turns(turn => turn.hand == hand)
+      return if actual == "OK idle" { actual } else { @assign(field(actual, "job"), hand, now) }
+    }
+    :heartbeat(age) => return @report(age, none, now, false)
+    :checkpoint(age, gain) => return @report(age, @done_after(age, gain), now, actual == "OK stop")
+  }
+
+  "OK"
+}
+
+fn Ledger.assign(edit self, name: Text, hand: Hand, now: Int) -> Text {
+  row = @rows.get(name) else return "a job that was submitted"
+  expect row.done < 60 and not row.is_canceled and row.turn?.hand != :rex
+
+  @tickets += 1
+  until = now + (60 - row.done + 5) * 11 / 10 + 60
+  turn = Turn { ticket: @tickets, hand, started: now, heard: now, until }
+  @rows[name].turn = turn
+  expect @spent() + @held() <= @limit
+
+  "OK job={name} ticket=t{@tickets} done={row.done} work=60 until={until} "
+    + "max_charge={turn.cost_until(until)} payload=x data={data_at(row.done)}"
+}
+
+fn Ledger.report(edit self, age: Age, done: Int?, now: Int, makes_way: Bool) -> Text {
+  name = @holder(@tickets - age) else return "ERR ended"
+  edit row = @rows[name]
+  turn = row.turn else panic("it has the ticket")
+  if done is some(saved) {
+    if saved < row.done { return "ERR stale" }
+    if saved > 60 { return "ERR over" }
+    row.done = saved
+  }
+
+  heard = max(turn.heard, now)
+  edit spent = if turn.hand is :rex { row.reliable } else { row.cheap }
+  spent += turn.cost_until(heard) - turn.cost_until(turn.heard)
+  row.turn = if row.done == 60 or makes_way { none } else { Turn { ..turn, heard } }
+  if row.done == 60 { "OK finished" } else if makes_way { "OK stop" } else { "OK continue" }
+}
+
+fn Ledger.expect_shown_by(self, edit queue: Queue) {
+  expect queue.ask("BUDGET")
+    == "OK limit={@limit} spent={@spent()} held={@held()} left={@limit - @spent() - @held()}"
+
+  var spending = "OK {@rows.size}"
+  for name in @rows.keys().sorted() {
+    row = @rows[name]
+    spending.add("\njob={name} spent={row.cheap + row.reliable} cheap={row.cheap} ")
+    spending.add("reliable={row.reliable} held={row.held()}")
+    expect queue.ask_for("STATUS {name}", "done data") == "{row.done} {data_at(row.done)}"
+  }
+
+  expect queue.ask("SPENDING") == spending
+}
+
+// A ticket is what lets a worker save and charge, so a second queue with other tickets has to give
+// the same replies, apart from the field that hands one out.
+test "replies agree with a plain ledger, and give no ticket away" (steps: [(Gap, Step); 30]) {
+  set_time_limit(120s)
+  var ledger = Ledger {}, queue = Queue { now: 1_000 }, twin = Queue { now: 1_000, prefix: "u" }
+  opening: List<(Gap, Step)> = [(0, :set_budget(100)), (0, :submit(:film)), (0, :work(:ann))]
+  for (gap, step) in opening + steps {
+    queue.now += 10 * gap
+    twin.now = queue.now
+    var draft = copy ledger
+    draft.end_turns(turn => queue.now > min(turn.until, turn.heard + 60))
+
+    reply = queue.ask(draft.request(step, "t"))
+    expect twin.ask(draft.request(step, "u")) == reply.replace(" ticket=t", " ticket=u")
+    expect reply == draft.take_step(step, queue.now, reply)
+    draft.expect_shown_by(edit queue)
+    for query in ["PLAN", "RENT", "BUDGET", "SPENDING", "STATUS film", "STATUS song"] {
+      expect twin.ask(query) == queue.ask(query)
+    }
+
+    // A request that's rejected saves nothing, not even a lapse.
+    if reply.starts_with("OK") { ledger = draft }
+  }
+}
