@@ -57,3 +57,19 @@ test "the count is the fewest machines that start every booking in time" (pairs:
     expect (started == bookings.size) == (count >= fewest_machines(bookings))
   }
 }
+
+test "with only a reliable quote, a job that can wait needs its money but no machine yet" {
+  var queue = queue_after(["BUDGET 100", "QUOTE reliable 600 3600", "SUBMIT film 995 90000 x"])
+  expect queue.ask("RENT") == "OK cheap=none reliable=0 standby=1 short=94"
+}
+
+test "with only a cheap quote, a job that's on course still counts as one that can be saved" {
+  var queue = queue_after([
+    "BUDGET 999",
+    "SUBMIT film 995 1000 x",
+    "WORK fay cheap 60 3600",
+    "QUOTE cheap 60 1800",
+    "SUBMIT song 995 2000 x",
+  ])
+  expect queue.ask("RENT") == "OK cheap=2 reliable=none standby=none short=0"
+}

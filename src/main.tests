@@ -139,3 +139,65 @@ test "a checkpoint that can't be saved isn't confirmed or shown" {
     expect as_worker("CHECKPOINT {ticket} 1 first") == "OK continue"
   })
 }
+
+// Ann costs 30 cents an hour, so two minutes of her time cost one cent, and any more costs two.
+test "whatever fails, a charge is saved together with its checkpoint, or neither is" {
+  with_server(() => {
+    ticket = start_film()
+    for _ in 0..2 {
+      wait(55s)
+      expect as_worker("HEARTBEAT {ticket}") == "OK continue"
+    }
+
+    wait(20s)
+    reply = simulate(() => as_worker("CHECKPOINT {ticket} 1 first"))
+
+    wait(62s)
+    is_saved = field(as_owner("STATUS film"), "done") == "1"
+    expect is_saved or reply != "OK continue"
+    spent = if is_saved { 2 } else { 1 }
+    expect as_owner("SPENDING") == "OK 1\njob=film spent={spent} cheap={spent} reliable=0 held=0"
+    expect as_owner("BUDGET") == "OK limit=500 spent={spent} held=0 left={500 - spent}"
+  })
+}
+
+test "a ticket from before a power failure isn't given out again" {
+  with_server(() => {
+    old_ticket = start_film()
+    power_loss()
+    start([])
+    expect field(as_worker("WORK ann cheap 30 100"), "job") == "film"
+    expect as_worker("CHECKPOINT {old_ticket} 1 first") == "ERR ended"
+  })
+}
+
+test "a checkpoint that races with a move is either handed to the new worker or refused" {
+  with_server(() => {
+    expect as_owner("BUDGET 500") == "OK"
+    expect as_owner("SUBMIT film 100 0 x") == "OK"
+    ticket = field(as_worker("WORK ann cheap 30 100"), "ticket")
+    requests: List<Text> = ["CHECKPOINT {ticket} 1 first", "WORK rex reliable 300 3600"]
+    replies = simulate(only: [], () => {
+      tasks.map_index(2, i => send("worker-{i}", worker_token, requests[i]))
+    })
+
+    outcome = "{replies[0]}, {field(replies[1], "done")} {field(replies[1], "data")}"
+    expect outcome is "OK continue, 1 first" | "ERR ended, 0 -"
+    expect field(as_owner("STATUS film"), "done") == field(replies[1], "done")
+  })
+}
+
+test "a job's place survives a power failure" {
+  with_server(() => {
+    now = Clock.now().seconds()
+    expect as_owner("BUDGET 500") == "OK"
+    expect as_owner("SUBMIT b 900 {now + 1_400} x") == "OK"
+    expect as_worker("WORK rex reliable 300 3600") == "OK idle"
+
+    power_loss()
+    start([])
+    expect as_owner("SUBMIT a 600 {now + 1_300} x") == "OK"
+    expect field(as_owner("STATUS a"), "flag") == "late"
+    expect field(as_owner("STATUS b"), "move") == "{now + 375}"
+  })
+}
