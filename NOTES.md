@@ -31,8 +31,8 @@ SPEC.md is a short brief. These are the choices that its owner is most likely to
 
 Rule 5 is for jobs that aren't late. It needs the reliable workers to be there, and the money for
 the move to be left. A job that a cheap machine is projected to finish can also lose its place, to
-rule 8 or to a job with an earlier deadline. In each case, the job's flag says so. Rule 9 holds from
-the time that a reliable worker is next heard from, which is when the place is stored.
+rule 8 or to a job with an earlier deadline. In each case, the job's flag says so. Rule 9 holds once
+the place is stored, which is by the time that each reliable worker has been heard from again.
 
 ## Other rules
 - Every job is expected to take five seconds more than its work, for starting up.

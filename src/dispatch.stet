@@ -30,12 +30,14 @@ pub fn next_job(current: Plan, worker: Name, offer: Offer, now: Time) -> Entry? 
   }
 }
 
-// A job's place is only protected once it's stored. A reliable worker stores the lines whenever it
-// asks for work, so while it has a job, its reports have to.
+// A job's place is only protected once it's stored. Any request for work stores the lines, but
+// every worker may be busy. So the first reliable worker's reports store them too. One is enough,
+// and planning for each worker's would take most of the server's time in a full queue.
 pub fn keep_places(edit state: State, name: Name, now: Time) {
-  if state.job(name).assignment()?.offer.tier == :reliable {
-    state.set_lines(plan.make(state, now).lines())
-  }
+  assignment = state.job(name).assignment() else panic("the job is running")
+  if assignment.offer.tier is :cheap { return }
+  first = state.workers.all().keys().first_where(it => state.worker(it).offer.tier is :reliable)
+  if first == assignment.worker { state.set_lines(plan.make(state, now).lines()) }
 }
 
 // Whether a running job's worker would be better used on another job. This is asked just after a

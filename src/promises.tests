@@ -75,7 +75,7 @@ fn Watch.tick(edit self) -> Bool {
     expect not current.any((_, line) => is_due(line, @fleet.queue.now))
   }
 
-  // A place counts from when a reliable worker is next heard from.
+  // A place counts from when each reliable worker has been heard from again.
   if @fleet.queue.now % 10 == 0 {
     for i in 0..@reliable_count { @fleet.send_heartbeat(i) }
     for job, line in current {

@@ -105,7 +105,29 @@ def check_crowded():
     assert all(job["flag"] == ("exposed" if "medium" in job["job"] else "ok") for job in plan)
 
 
-for run in (check, check_crowded):
+def check_promised():
+    """Each reliable worker is busy, and has a line that a later, more urgent job doesn't fit in."""
+    owner = Client()
+    now = int(time.time())
+    assert owner.ask(f"BUDGET {10**15}") == "OK"
+    overdue = [f"SUBMIT overdue-{i} 1000 0 x" for i in range(WORKERS)]
+    assert set(ask_together(overdue)) == {"OK"}
+    calls = [f"WORK r{i} reliable 300 3600" for i in range(WORKERS)]
+    beats = [f"HEARTBEAT {fields(reply)['ticket']}" for reply in ask_together(calls)]
+
+    submits = [f"SUBMIT small-{i} 100 {now + 100_000} x" for i in range(JOBS - 3 * WORKERS)]
+    submits += [f"SUBMIT big-{i} 900000 {now + 1_250_000} x" for i in range(WORKERS)]
+    assert set(ask_together(submits)) == {"OK"}
+    assert set(timed(f"{WORKERS} x HEARTBEAT", lambda: ask_together(beats))) == {"OK continue"}
+
+    urgent = [f"SUBMIT urgent-{i} 500000 {now + 1_200_000} x" for i in range(WORKERS)]
+    assert set(ask_together(urgent)) == {"OK"}
+    plan = timed("promised PLAN", lambda: owner.listing("PLAN"))
+    assert len(plan) == JOBS
+    assert all((job["flag"] == "ok") == job["job"].startswith(("small", "big")) for job in plan)
+
+
+for run in (check, check_crowded, check_promised):
     server = subprocess.Popen(
         [os.environ["PROGRAM"], "--listen", f"127.0.0.1:{PORT}", "--data", run.__name__],
         env={**os.environ, "TOKENS": f"owner:{TOKEN}"},
