@@ -21,6 +21,14 @@ pub fn run(edit state: State, command: Command, now: Time, new_ticket: Name) -> 
     }
   }
 
+  // **Keeping.** A job stays in the queue until its work is done, or it's canceled by name.
+  claim every name: Name {
+    if succeeds and (old state).jobs.row(name)?.is_open() == true {
+      state.jobs.row(name) is some(job)
+        and (job.is_open() or job.work_left() == 0 or command == :cancel(name))
+    }
+  }
+
   // **Confirming.** If a checkpoint is accepted, the ticket's job has it.
   claim if succeeds and command is :report(ticket, some(saved)) {
     any name: Name {

@@ -44,6 +44,11 @@ fn Row.held(self) -> Int {
   turn.cost_until(turn.until) - turn.cost_until(turn.heard)
 }
 
+fn Row.state(self) -> Text {
+  if @is_canceled { return "canceled" }
+  if @done == 60 { "finished" } else { @turn?.hand.tier() else "waiting" }
+}
+
 fn Ledger.spent(self) -> Int { @rows.values().sum(row => row.cheap + row.reliable) }
 fn Ledger.held(self) -> Int { @rows.values().sum(row => row.held()) }
 
@@ -145,7 +150,8 @@ fn Ledger.expect_shown_by(self, edit queue: Queue) {
     row = @rows[name]
     spending.add("\njob={name} spent={row.cheap + row.reliable} cheap={row.cheap} ")
     spending.add("reliable={row.reliable} held={row.held()}")
-    expect queue.ask_for("STATUS {name}", "done data") == "{row.done} {data_at(row.done)}"
+    expect queue.ask_for("STATUS {name}", "state done data")
+      == "{row.state()} {row.done} {data_at(row.done)}"
   }
 
   expect queue.ask("SPENDING") == spending

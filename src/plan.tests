@@ -198,6 +198,23 @@ test "a new job goes ahead of one that must move only if both are then in time" 
   expect queue.ask_for("STATUS b", "move flag") == if work == 490 { "-120 ok" } else { "375 ok" }
 }
 
+test "a backup still gives way to a job that must move, while another job's place is being kept" {
+  var queue = queue_after([
+    "BUDGET 100000",
+    "SUBMIT backed 900 3000 x",
+    "WORK c1 cheap 30 1800",
+    "SUBMIT b 900 1400 x",
+    r1_asks,
+  ])
+  expect queue.ask_for("STATUS backed", "state flag") == "cheap ok"
+  for request in ["SUBMIT a 600 1300 x", "SUBMIT c 2000 2950 x"] {
+    expect queue.ask(request) == "OK"
+  }
+
+  flags = ["a", "b", "c", "backed"].map(job => queue.ask_for("STATUS {job}", "flag"))
+  expect flags.join(" ") == "late ok ok exposed"
+}
+
 test "a job keeps a place that it got while the reliable worker was busy" {
   var queue =
     queue_after(["BUDGET 100000", "SUBMIT first 95 100 x", r1_asks, "SUBMIT b 900 1400 x"])

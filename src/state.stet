@@ -111,12 +111,13 @@ pub fn State.submit(edit self, name: Name, order: Order, payload: Data) {
   @payloads.put(name, payload)
 }
 
-// Every job has the same order, checkpoint and spending.
+// Every job has the same order, checkpoint and spending, and none has been closed or reopened.
 spec fn State.has_same_work_as(self, earlier: State) -> Bool {
   every name: Name {
     @jobs.row(name)?.order == earlier.jobs.row(name)?.order
       and @jobs.row(name)?.checkpoint == earlier.jobs.row(name)?.checkpoint
       and @jobs.row(name)?.spent() == earlier.jobs.row(name)?.spent()
+      and @jobs.row(name)?.is_open() == earlier.jobs.row(name)?.is_open()
   }
 }
 
