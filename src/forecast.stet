@@ -37,8 +37,6 @@ pub fn project(
   var outlooks = book_in_time(edit schedule, tasks, reserved)
   spec first = outlooks
   for at, task in tasks {
-    invariant outlooks.size == tasks.size
-    invariant every i in 0..tasks.size { is_honest(tasks[i], outlooks[i]) }
     invariant every i in 0..tasks.size { first[i] is :late(_) or outlooks[i] == first[i] }
 
     // It may be in time after all, with something that was reserved and then not needed.

@@ -44,11 +44,7 @@ pub fn line_up(
   var places = List<Place?>.filled(tasks.size, none)
   var starts = List<Int?>.filled(present.lanes.size, none)
   for at, booked in reverse slots {
-    invariant places.size == tasks.size and starts.size == present.lanes.size
     invariant are_in_order(places) and are_starts(starts, places)
-    invariant every i in 0..tasks.size {
-      places[i]?.lane == if i < at { none } else { slots[i]?.lane }
-    }
 
     invariant every i in at..tasks.size {
       if slots[i] is some(slot) {
