@@ -8,6 +8,8 @@ SPEC.md is a short brief. These are the choices that its owner is most likely to
   its own cheap machine vanished. For now rule 8 wins: the first job loses its move time and is
   flagged `exposed`, so it's late if its machine vanishes afterwards. The other choice is a backup
   that's never taken away, which would make the second job late for certain.
+- **Should a new job with an earlier deadline push out one that depends on its place?** For now, no
+  (rule 9). If there isn't the time or the money for both, the new one is flagged `late`.
 - **Is the money that a waiting job needs for a cheap machine free for other jobs' backups?** For
   now, not if the waiting job is ahead of one that only a reliable machine can save, since a move
   could then break rule 8. Otherwise it is, so on a tight budget a move can leave a waiting job late.
@@ -30,9 +32,10 @@ SPEC.md is a short brief. These are the choices that its owner is most likely to
 9. A job that has a place is never made late for the sake of one that has none.
 
 Rule 5 is for jobs that aren't late. It needs the reliable workers to be there, and the money for
-the move to be left. A job that a cheap machine is projected to finish can also lose its place, to
-rule 8 or to a job with an earlier deadline. In each case, the job's flag says so. Rule 9 holds once
-the place is stored, which is by the time that each reliable worker has been heard from again.
+the move to be left, and so does rule 9. A job that a cheap machine is projected to finish can also
+lose its place, to rule 8 or to a job with an earlier deadline. In each case, the job's flag says so.
+Rule 9 holds once the place is stored, which is by the time that each reliable worker has been heard
+from again.
 
 ## Other rules
 - Every job is expected to take five seconds more than its work, for starting up.
@@ -48,6 +51,8 @@ the place is stored, which is by the time that each reliable worker has been hea
   its place.
 - The reliable machines' time goes by deadline among the jobs that only they can save, unless that
   would make a job late that has a place. Then it's the job that has none that's late.
+- A job gets a place even with less than two minutes to spare. Its move time has then passed, and
+  its line can be late by as long as the reliable worker takes to ask for work.
 - The money that remains for backups leaves out what waiting jobs need for their cheap machines, if
   they're ahead of a job that only a reliable machine can save. A job's own share counts toward its
   move.

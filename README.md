@@ -77,32 +77,54 @@ src/rejection.stet explains the reasons, apart from `long` (the line) and `down`
   budget or in the reports.
 
 ## What's proved, and what's tested
-These are proved for every command:
+These are proved for every command that's accepted. A rejected one saves nothing.
 - What's spent, plus all that running assignments may still charge, never passes the budget. Those
-  two totals always change by exactly as much as the jobs' own figures.
-- No job is dropped, its work and deadline never change, and its checkpoint only ever gives way to
-  one with more work done.
+  two totals always change by exactly as much as the jobs' own figures, and a job is only charged
+  what was held for it.
+- No job is dropped, and its work and deadline never change. It stays in the queue until its work is
+  done or it's canceled. Its checkpoint only ever gives way to one with more work done.
+- A job's checkpoint and its spending only change by a report with its current ticket, before the
+  assignment lapses. It's then billed for exactly its time so far, rounded up to a cent, under its
+  machine's tier. A checkpoint that's accepted is the one that the job then has.
 
 These are proved of the functions that decide them:
-- No assignment is made if its maximum charge is more than what's left, counting what a takeover
-  frees. A charge never passes that maximum. The price of a length of time is rounded up by less
-  than a cent.
+- An assignment is allowed exactly the time that its work needs, plus a tenth and a minute. Its
+  maximum charge is the price of that, rounded up by less than a cent, and a charge never passes it.
+  No assignment is made if that's more than what's left, counting what a takeover frees.
 - A checkpoint is accepted exactly when it has the job's current ticket, the assignment hasn't lapsed,
-  and it either repeats the saved one or is further on without passing the end. It's then the job's
-  checkpoint, and interrupting or reassigning the job doesn't change it.
+  and it either repeats the saved one or is further on without passing the end. Interrupting or
+  reassigning the job doesn't change it.
+- In every plan, a job is `late` exactly when its `finish` is `none` or after its deadline. Otherwise
+  it's `ok` exactly when it's on a reliable machine or has a place in the line of one.
+- In the forecast by deadline, a job isn't late if it's on course, or if it can change machines and
+  one has the time and the money for it after the jobs ahead that are in time. That leaves out the
+  forecast that's made to keep a job's place, and the choice between forecasts.
 - Given what's booked and reserved on the machines, a job is given a slot exactly when one of them can
   finish it by its deadline, in time and with money that aren't reserved.
-- Given a reliable worker's line, each move time is the latest that leaves two minutes to spare for
-  that job and those behind it. A reliable worker only gets a job whose move time has come, or a
-  late one.
-- A job that's projected to finish after its deadline, or not at all, is called late.
+- Given who's in which line, each move time is the latest that leaves two minutes to spare for that
+  job and those behind it, going by their unconfirmed work. The finish of each place is in time, and
+  allows for the jobs ahead and the one that the machine has now.
+- Given a plan, the job that's chosen for a reliable worker is the first in its line as soon as any job
+  there is due. One that isn't due is only chosen if it's late. That the budget then allows the
+  assignment is only tested.
 
-The rest is only tested. That includes the projections themselves, what's reserved, who goes in which
-line, the advice, the time that's billed, the wording of replies, sign-in, and that confirmed
-checkpoints survive crashes and disk faults. Generated crowded queues test that every job that must
-move has its time and money, and that each other job has a place exactly if it fits. Generated fleets
-of vanishing workers test that jobs which all start out `ok` meet their deadlines, given ample money
-and reliable workers that keep their stated speed.
+The proofs trust the library that stores the rows. They don't cover a call that panics, which saves
+nothing. That a job which must move fits in the time and money reserved for it is checked on every
+plan, by such a panic.
+
+The rest is only tested. That includes how a plan's jobs and machines are read from the stored data,
+what's reserved, who goes in which line, which job a cheap worker gets, the advice, the wording of
+replies and sign-in. Nothing about what happens over time is proved.
+- Generated queues test that every job that must move has its time and money, and that each other job
+  has a place exactly if it fits.
+- Generated crowded queues are followed as jobs arrive and cheap machines vanish. With ample money, a
+  job that's `ok` once the reliable workers have called in meets its deadline, unless it's flagged
+  `exposed` afterwards. On any budget, a move never makes an `ok` job late. The reliable workers there
+  stay, keep their stated speed, and ask for work within the second.
+- Generated requests are compared with a plain ledger, and no reply may depend on a ticket but the one
+  that hands it out.
+- Confirmed checkpoints and their charges survive crashes and disk faults.
 
 The planner is greedy, so it can flag a job that a cleverer order would have saved. It plans afresh
-after each move, and if there isn't room for every job, it may then save a different one.
+after each move, and if there isn't room for every job, an `exposed` one may then become late for
+another's sake, even though no machine vanished.
