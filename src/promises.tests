@@ -55,31 +55,39 @@ fn Watch.try_move(edit self, i: Int) -> Bool {
   true
 }
 
-// Runs five seconds, and returns whether any job is unfinished.
-fn Watch.tick(edit self) -> Bool {
-  for i in 0..@fleet.machines.size {
-    tickets = @fleet.queue.tickets
-    if i >= @reliable_count or @fleet.shifts.has(i) { @fleet.take_turn(i) }
-    if @fleet.queue.tickets > tickets { _ = @read_plan(copy @fleet.queue) }
-  }
-
-  // A line can be full to the second, so an idle reliable worker asks as soon as anything changes.
+// A line can be full to the second, so the idle workers all ask again after each move.
+fn Watch.offer_reliable_machines(edit self) {
   var next = 0
   while next < @reliable_count {
     next = if @try_move(next) { 0 } else { next + 1 }
   }
+}
 
-  // Rule 5: the reliable machines don't all stand idle once a move time has come.
-  current = @read_plan(copy @fleet.queue)
-  if @fleet.shifts.all((i, _) => i >= @reliable_count) {
-    expect not current.any((_, line) => is_due(line, @fleet.queue.now))
+// Runs five seconds, and returns whether any job is unfinished.
+fn Watch.tick(edit self) -> Bool {
+  // A job may be exposed only from one request to the next, so the plan is read between them.
+  _ = @read_plan(copy @fleet.queue)
+  for i in 0..@fleet.machines.size {
+    was_busy = @fleet.shifts.has(i)
+    if was_busy or i >= @reliable_count { @fleet.take_turn(i) }
+    if was_busy or @fleet.shifts.has(i) { _ = @read_plan(copy @fleet.queue) }
   }
 
-  // A place counts from when each reliable worker has been heard from again.
+  @offer_reliable_machines()
+  current = @read_plan(copy @fleet.queue)
+
+  // What the owner has seen counts once each reliable worker has been heard from again.
   if @fleet.queue.now % 10 == 0 {
-    for i in 0..@reliable_count { @fleet.send_heartbeat(i) }
     for job, line in current {
       if field(line, "flag") == "ok" { @promised.add(job) }
+    }
+
+    for i in 0..@reliable_count { @fleet.send_heartbeat(i) }
+    @offer_reliable_machines()
+
+    // Rule 5: the reliable machines don't all stand idle once a move time has come.
+    if current.any((_, line) => is_due(line, @fleet.queue.now)) {
+      expect @fleet.shifts.any((i, _) => i < @reliable_count)
     }
   }
 
@@ -154,4 +162,17 @@ test "a backup's move doesn't hand the money of a job that must move to one that
 test "the first job that's promised the only reliable machine gets it" {
   arrivals = arrivals_of([(9, 3, 0), (6, 4, 1), (7, 3, 1)])
   expect expect_promises_kept(arrivals, [], [2]) == 1
+}
+
+// The first worker is told to idle, and the next one's request redraws its line with a job that's
+// due.
+test "a job that falls due while the workers are asking is moved at their next requests" {
+  arrivals = arrivals_of([(2, 2, 0), (5, 4, 3), (2, 5, 1), (4, 4, 3), (4, 2, 0)])
+  expect expect_promises_kept(arrivals, [], [2, 1, 2]) == 5
+}
+
+// Its backup goes to a new job, and in the same second its checkpoint shows that it's too slow.
+test "a job that's exposed only for a moment is no longer promised" {
+  arrivals = arrivals_of([(1, 5, 0), (2, 4, 1), (2, 2, 2)])
+  expect expect_promises_kept(arrivals, [spot(1, 0, 5)], [2]) == 2
 }
