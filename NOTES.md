@@ -1,21 +1,5 @@
 # Notes
 
-## Open questions
-SPEC.md is a short brief. These are the choices that its owner is most likely to want changed.
-
-- **When rules 5 and 8 can't both hold, which gives way?** A job on course on a cheap machine has a
-  backup, and then a job that only a reliable machine can save needs that time, because it's new or
-  its own cheap machine vanished. For now rule 8 wins: the first job loses its move time and is
-  flagged `exposed`, so it's late if its machine vanishes afterwards. The other choice is a backup
-  that's never taken away, which would make the second job late for certain.
-- **Should a new job with an earlier deadline push out one that depends on its place?** For now, no
-  (rule 9). If there isn't the time or the money for both, the new one is flagged `late`.
-- **Is the money that a waiting job needs for a cheap machine free for other jobs' backups?** For
-  now, not if the waiting job is ahead of one that only a reliable machine can save, since a move
-  could then break rule 8. Otherwise it is, so on a tight budget a move can leave a waiting job late.
-- **Should the move times from a quote put first the jobs that only a reliable machine could save?**
-  For now, no. With no reliable worker here those jobs are late, and all jobs go by deadline.
-
 ## Rules that must always hold
 1. I never spend more than my budget. No assignment is made if its maximum charge is more than
    what's left, counting what other assignments may still charge.
@@ -32,10 +16,11 @@ SPEC.md is a short brief. These are the choices that its owner is most likely to
 9. A job that has a place is never made late for the sake of one that has none.
 
 Rule 5 is for jobs that aren't late. It needs the reliable workers to be there, and the money for
-the move to be left, and so does rule 9. A job that a cheap machine is projected to finish can also
-lose its place, to rule 8 or to a job with an earlier deadline. In each case, the job's flag says so.
-Rule 9 holds once the place is stored, which is by the time that each reliable worker has been heard
-from again.
+the move to be left, and so does rule 9. In each case, the job's flag says so. Rule 9 holds once the
+place is stored, which is by the time that each reliable worker has been heard from again.
+
+Where rules 5 and 8 can't both hold, rule 8 wins. A job that a cheap machine is projected to finish
+can lose its place, to rule 8 or to a job with an earlier deadline, and is then flagged `exposed`.
 
 ## Other rules
 - Every job is expected to take five seconds more than its work, for starting up.
@@ -50,12 +35,13 @@ from again.
   with every job there still finishing by its deadline. A job that doesn't fit costs no other job
   its place.
 - The reliable machines' time goes by deadline among the jobs that only they can save, unless that
-  would make a job late that has a place. Then it's the job that has none that's late.
+  would make a job late that has a place. Then it's the job that has none that's late, even if it's
+  a new one with an earlier deadline.
 - A job gets a place even with less than two minutes to spare. Its move time has then passed, and
   its line can be late by as long as the reliable worker takes to ask for work.
 - The money that remains for backups leaves out what waiting jobs need for their cheap machines, if
   they're ahead of a job that only a reliable machine can save. A job's own share counts toward its
-  move.
+  move. Other waiting jobs' money is free for backups, so on a tight budget a move can leave one late.
 - A job that will be late anyway gets a reliable machine if that finishes it sooner, and takes neither
   the time nor the money that the other jobs are projected to need.
 - A machine costs nothing while it has no job. Only time on an assignment is charged.
@@ -63,7 +49,7 @@ from again.
 - `move` is `none` if the job is on a reliable worker already, or has no place in a line because
   there isn't the time or the money. `finish` is `none` if there's no worker or no money for it.
 - While no reliable worker is calling in, move times are for one machine at the latest quote, and no
-  unfinished job is `ok`.
+  unfinished job is `ok`. All jobs then go by deadline, even those that only that machine could save.
 - A job goes to the worker of its tier that would finish it soonest, and price only breaks ties.
 - A job that's on course on a reliable worker stays there. A late one stops at a checkpoint when
   another job is due to move.

@@ -240,7 +240,7 @@ test "if the budget is cut, the jobs that had a place get what's left by deadlin
   expect queue.ask_for("STATUS b", "move flag") == "none late"
 }
 
-// Rules 5 and 8 pull against each other here, and rule 8 wins. See the open questions in NOTES.md.
+// Rules 5 and 8 pull against each other here, and rule 8 wins.
 test "a backup gives way to a job that has lost its cheap machine, and its flag says so" {
   var queue = queue_after([
     "BUDGET 100000",
