@@ -73,3 +73,88 @@ test "with only a cheap quote, a job that's on course still counts as one that c
   ])
   expect queue.ask("RENT") == "OK cheap=2 reliable=none standby=none short=0"
 }
+
+// ## Pressing jobs
+
+const r1_asks = "WORK r1 reliable 300 3600"
+const r2_asks = "WORK r2 reliable 300 3600"
+
+// Batch has its place on r1 before rush comes. Their moves need 281 and 189 cents.
+fn rush_queue(
+  budget: Int = 100_000,
+  batch_due: Int = 5_000,
+  rush_due: Int = 2_500,
+  before_rush: List<Str> = [],
+) -> Queue {
+  var queue = queue_after(["BUDGET {budget}", "SUBMIT batch 3000 {batch_due} x", r1_asks])
+  for request in before_rush { expect queue.ask(request).starts_with("OK") }
+  expect queue.ask("SUBMIT rush 2000 {rush_due} x") == "OK"
+  queue
+}
+
+test "a pressing job that another's place makes late gets a machine of its own" {
+  var queue = rush_queue()
+  expect queue.ask("RENT") == "OK cheap=none reliable=2 standby=2 short=0"
+  expect queue.ask_for("STATUS batch", "move flag") == "1875 ok"
+  expect queue.ask_for("STATUS rush", "flag") == "late"
+}
+
+test "the extra machine is still recommended when it's here, until the pressing job has moved" {
+  var queue = rush_queue()
+  for now in 0..375 by 10 {
+    queue.now = now
+    expect queue.ask(r2_asks) == "OK idle"
+    expect queue.ask_for("STATUS rush", "move flag") == "375 ok"
+    expect queue.ask_for("RENT", "reliable") == "2"
+    expect queue.ask(r1_asks) == "OK idle"
+  }
+
+  queue.now = 375
+  expect [r1_asks, r2_asks].map(it => queue.ask_for(it, "job")).sorted() == ["OK idle", "rush"]
+  expect queue.ask_for("RENT", "reliable") == "1"
+}
+
+test "a place counts while its job is on a cheap machine that's too slow" {
+  var queue = rush_queue(before_rush: ["WORK c1 cheap 30 900"])
+  expect queue.ask_for("STATUS batch", "worker") == "c1"
+  expect queue.ask("RENT") == "OK cheap=1 reliable=2 standby=2 short=0"
+}
+
+test "a job isn't pressing if its move would take money that's kept for another" {
+  budget = each(469, 470)
+  var queue = rush_queue(budget)
+  expect queue.ask_for("RENT", "reliable short") == if budget == 470 { "2 0" } else { "1 1" }
+}
+
+test "a job is pressing from ten minutes before it needs a machine to itself" {
+  due = each(2_725, 2_726)
+  var queue = rush_queue(rush_due: due)
+  expect queue.ask_for("RENT", "reliable") == if due == 2_725 { "2" } else { "0" }
+}
+
+test "a job that isn't pressing counts if it's ahead of one that is" {
+  var queue = queue_after([
+    "BUDGET 100000",
+    "QUOTE reliable 300 3600",
+    "SUBMIT brief 1000 2200 x",
+    "SUBMIT long 3000 3500 x",
+  ])
+  expect queue.ask_for("RENT", "reliable") == "2"
+  for (request, flag) in [(r1_asks, "late"), (r2_asks, "ok")] {
+    expect queue.ask(request) == "OK idle"
+    expect queue.ask_for("RENT", "reliable") == "2"
+    expect queue.ask_for("STATUS brief", "flag") == "ok"
+    expect queue.ask_for("STATUS long", "flag") == flag
+  }
+}
+
+test "no machine is added for a pressing job that fits" {
+  var queue = rush_queue(batch_due: 9_000)
+  expect queue.ask("PLAN").count("flag=ok") == 2
+  expect queue.ask("RENT") == "OK cheap=none reliable=1 standby=1 short=0"
+}
+
+test "no machine is added for a job that none could save" {
+  var queue = rush_queue(rush_due: 2_004)
+  expect queue.ask("RENT") == "OK cheap=none reliable=1 standby=1 short=0"
+}
