@@ -71,11 +71,11 @@ pub fn Fleet.submit(edit self, wish: Wish) {
 
 // Runs until every job is finished, or until `end`.
 fn Fleet.run(edit self, end: Int, follows_advice: Bool = false) {
-  for now in 0..end by 5 {
-    @queue.now = now
-    if follows_advice and now % 60 == 0 { @follow_advice() }
+  while @queue.now < end {
+    if follows_advice and @queue.now % 60 == 0 { @follow_advice() }
     for i in 0..@machines.size { @take_turn(i) }
-    if now % 60 == 0 and @queue.ask("PLAN") == "OK 0" { break }
+    if @queue.now % 60 == 0 and @queue.ask("PLAN") == "OK 0" { break }
+    @queue.now += 5
   }
 
   @expect_books_agree()
@@ -271,4 +271,22 @@ test "a job that's kept waiting for a cheap worker gets the backup that allowed 
 
 test "jobs that wait for a cheap worker don't crowd another out of the reliable lines" {
   expect_advice_is_enough(wishes_of([(2, 18), (4, 11), (5, 23), (12, 23), (4, 11)]), 1, 2)
+}
+
+// A job arrives every few minutes, and has from three to twenty-four to spare.
+test "an owner who follows the advice as jobs arrive meets every deadline" (
+  arrivals: [(Size100, Size100, Few); 6],
+) {
+  set_time_limit(120s)
+  spot = Spot { pace: 1, price: 60, arrives: 0, lasts: 0, saves_every: 6 }
+  var fleet = new_fleet([], List.filled(6, spot), List.filled(6, 2), 1_000_000)
+  expect fleet.queue.ask("QUOTE cheap 60 1800") == "OK"
+  for (size, spare, pause) in arrivals {
+    fleet.submit(Wish { size, due: (100 * size).ceil_div(60) + max(2 * spare, 3) })
+    fleet.run(fleet.queue.now + 60 * pause, follows_advice: true)
+  }
+
+  fleet.run(fleet.queue.now + 3_700, follows_advice: true)
+  expect fleet.queue.ask("PLAN") == "OK 0"
+  expect fleet.flags().all(flag => flag == "ok")
 }

@@ -1,0 +1,144 @@
+// Draws queues, rents the reliable machines that RENT asks for, and checks the count against the
+// flags that PLAN then shows. Every reliable machine matches the quote, and does a unit a second.
+import ./helpers { Queue, field, queue_after }
+
+const terms = "reliable 300 3600"
+
+type Size100 = Int where 1 <= it <= 30   // in hundreds of units
+type Slack100 = Int where 0 <= it <= 24  // how long a job can wait, in hundreds of seconds
+
+// What follows a job's arrival.
+type Event = nothing | reliable_arrives | cheap_arrives | time_passes
+
+data Arrival { size: Size100, slack: Slack100, event: Event }
+
+fn queue_of(arrivals: [Arrival], budget: Int) -> Queue {
+  var queue = queue_after(["BUDGET {budget}", "QUOTE {terms}", "QUOTE cheap 30 900"])
+  for i, arrival in arrivals {
+    deadline = queue.now + 5 + 100 * (arrival.size + arrival.slack)
+    expect queue.ask("SUBMIT j{i} {100 * arrival.size} {deadline} x") == "OK"
+    match arrival.event {
+      :nothing => {}
+      :reliable_arrives => _ = queue.rent_one()
+      :cheap_arrives => expect queue.ask("WORK c{i} cheap 30 900").starts_with("OK")
+      :time_passes => queue.now += 25
+    }
+  }
+
+  // This has the workers that have vanished forgotten.
+  expect queue.ask("QUOTE {terms}") == "OK"
+  queue
+}
+
+fn number(reply: Str, key: Str) -> Int { field(reply, key).to_int() else panic("it's a number") }
+
+fn Queue.advised(edit self) -> Int { number(@ask("RENT"), "reliable") }
+
+fn Queue.reliable_names(self) -> List<Text> {
+  @state.workers.all().keys().filter(name => name.starts_with("r")).map(name => Text(name))
+}
+
+fn Queue.rented(self) -> Int { @reliable_names().size }
+
+// Returns whether the new machine was given a job.
+fn Queue.rent_one(edit self) -> Bool {
+  reply = @ask("WORK {@reliable_names().last() else ""}r {terms}")
+  expect reply.starts_with("OK")
+  reply != "OK idle"
+}
+
+fn Queue.rent_up_to(edit self, count: Int) {
+  while @rented() < count { _ = @rent_one() }
+}
+
+fn Queue.plan_lines(edit self) -> List<Text> {
+  listing = @ask("PLAN")
+  listing.lines()[1..].map(line => Text(line))
+}
+
+fn seconds(line: Str) -> Int { number(line, "work") + 5 }
+
+fn slack(line: Str, now: Int) -> Int { number(line, "deadline") - seconds(line) - now }
+
+fn move_cost(line: Str) -> Int { (seconds(line) * 11 / 10 + 60).ceil_div(12) }
+
+// Whether it's pressing, apart from the money, and has yet to move.
+fn is_near(line: Str, now: Int) -> Bool {
+  field(line, "state") != "reliable" and 0 <= slack(line, now) <= 720
+}
+
+// Returns those that the budget covers even if every job that isn't late has to move.
+fn Queue.pressing_and_late(edit self) -> List<Text> {
+  lines = @plan_lines()
+  kept = lines.filter(line => field(line, "flag") != "late").sum(line => move_cost(line))
+  funds = number(@ask("BUDGET"), "left") - kept
+  lines
+    .filter(
+      line => field(line, "flag") == "late" and is_near(line, @now) and move_cost(line) <= funds
+    )
+    .map(line => field(line, "job"))
+}
+
+// Whether more machines would save a pressing job.
+fn Queue.is_short(edit self) -> Bool {
+  late = @pressing_and_late()
+  if late.is_empty() { return false }
+  var richer = copy self
+  richer.rent_up_to(@rented() + @plan_lines().size)
+  late.any(job => richer.ask_for("STATUS {job}", "flag") != "late")
+}
+
+// How many machines the running and the pressing jobs would need if there were no others.
+fn Queue.count_alone(edit self) -> Int {
+  lines = @plan_lines()
+  running = lines.filter(line => field(line, "state") == "reliable")
+  for idle in 0..=lines.size {
+    var waits = running.map(line => max(number(line, "finish") - @now, 1)) + List.filled(idle, 0)
+    var all_start = true
+    for line in lines.filter(it => is_near(it, @now)) {
+      waits.sort()
+      all_start = waits.first() is some(wait) and wait <= max(slack(line, @now) - 120, 0)
+      if not all_start { break }
+      waits[0] += seconds(line)
+    }
+
+    if all_start { return waits.size }
+  }
+
+  panic("a machine each is enough")
+}
+
+test "on any budget, RENT asks for more machines while they'd save a pressing job" (
+  arrivals: [Arrival; 8],
+  tight_budget: u8,
+) {
+  set_time_limit(120s)
+  for budget in [1_000_000, 300 + 4 * Int(tight_budget)] {
+    for size in 2..=arrivals.size {
+      var queue = queue_of(arrivals[..size], budget)
+      advised = queue.advised()
+      if queue.is_short() { expect advised > queue.rented() }
+      queue.rent_up_to(advised)
+      expect not queue.is_short()
+    }
+  }
+}
+
+test "RENT asks for no machine that isn't needed, and doesn't take back one that's waiting" (
+  arrivals: [Arrival; 6],
+) {
+  set_time_limit(120s)
+  for size in 2..=arrivals.size {
+    var queue = queue_of(arrivals[..size], 1_000_000), has_started_a_job = false
+    advised = queue.advised()
+    least = queue.count_alone()
+    expect advised >= least
+    for count in queue.rented()..advised {
+      if count >= least { expect not queue.pressing_and_late().is_empty() }
+      has_started_a_job = queue.rent_one() or has_started_a_job
+      if not has_started_a_job { expect queue.advised() == advised }
+    }
+
+    expect queue.pressing_and_late() == []
+  }
+}
