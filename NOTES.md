@@ -1,5 +1,12 @@
 # Notes
 
+## Open questions
+- **When `RENT` could let a machine go only by taking another job's place, should it?** The count
+  mustn't fall when the extra machine arrives, and shouldn't rise where the old count was enough. But
+  once that machine is here, the queue doesn't know whether the pressing job or the other had its
+  place first. For now it supposes the other did. So it can keep a machine that's already here, though
+  the pressing job might have done without. It never asks for a new one on those grounds.
+
 ## Rules that must always hold
 1. I never spend more than my budget. No assignment is made if its maximum charge is more than
    what's left, counting what other assignments may still charge.
@@ -14,6 +21,10 @@
    reliable worker's line.
 8. A backup never takes the time or the money of a job that only a reliable machine can save.
 9. A job that has a place is never made late for the sake of one that has none.
+10. While a pressing job is flagged `late` and isn't on a reliable machine, `RENT` asks for more
+    reliable machines than I have, if more would save it.
+11. If my reliable machines match the quote and I have as many as `RENT` says, no pressing job is
+    flagged `late` for want of one.
 
 Rule 5 is for jobs that aren't late. It needs the reliable workers to be there, and the money for
 the move to be left, and so does rule 9. In each case, the job's flag says so. Rule 9 holds once the
@@ -21,6 +32,10 @@ place is stored, which is by the time that each reliable worker has been heard f
 
 Where rules 5 and 8 can't both hold, rule 8 wins. A job that a cheap machine is projected to finish
 can lose its place, to rule 8 or to a job with an earlier deadline, and is then flagged `exposed`.
+
+A job is pressing if a reliable machine at the quote could still finish it in time, it's within
+`RENT`'s ten minutes of needing one to itself, and the budget can pay for its move without taking
+money that's kept for another job.
 
 ## Other rules
 - Every job is expected to take five seconds more than its work, for starting up.
@@ -65,6 +80,10 @@ can lose its place, to rule 8 or to a job with an earlier deadline, and is then 
 - `RENT` counts the machines that are already here. It recommends a reliable one ten minutes before a
   job would need one to itself, none for a job that the budget can't pay for, and a single machine
   for all the jobs that can't be saved. A count is `none` until its tier has a quote.
+- The `reliable` count only goes beyond that for the sake of a pressing job, and doesn't fall just
+  because a machine that it asked for has arrived. It can fall as soon as a job has moved.
+- The money that's kept from a pressing job is that of the jobs that aren't late, and either have a
+  stored place or are ahead of it by deadline.
 - Any token but the one named `owner` is for workers, who are trusted to state their own name, price
   and speed.
 - The connection is closed after `ERR auth`, `busy`, `unknown`, `long` and `down`, and after five

@@ -2,7 +2,10 @@
 // quotes, and supposes that the advice will be followed, and asked for again every few minutes.
 import ./moves
 import ./offers { Offer, Quotes }
+import ./plan
+import ./pressing
 import ./schedule { Task }
+import ./state { State }
 import ./units { Time }
 
 // A reliable machine is recommended this many seconds before it's needed, to leave time to rent it.
@@ -19,14 +22,16 @@ pub data Advice {
 // Some work for one machine. Its times are in seconds from now.
 data Booking { latest_start: Size, seconds: Int }
 
-// The tasks are in order of their deadlines.
-pub fn recommend(tasks: [Task], quotes: Quotes, funds: Int, now: Time) -> Advice {
+pub fn recommend(state: State, now: Time) -> Advice {
+  tasks = plan.open_tasks(state, state.workers.all().keys(), now)
+  quotes = state.quotes
+  funds = state.budget.remaining()
   var cheap = List<Booking>(), reliable = already_moved(tasks, now), hopeless = List<Task>()
   var purse = Purse { funds }
   for task in tasks {
     if task.is_on(:reliable) { continue }
     rescue = rescue_for(task, quotes, now)
-    if rescue is some(offer) and spare_time(task, offer, now) <= lead_time {
+    if rescue is some(offer) and is_urgent(task, offer, now) {
       if purse.pay_for(task, offer) { reliable.push(reliable_booking(task, offer, now)) }
     } else if quotes.cheap is some(offer) and (rescue is not none or can_finish(task, offer, now)) {
       if purse.pay_for(task, offer) { cheap.push(cheap_booking(task, offer, rescue, now)) }
@@ -48,7 +53,11 @@ pub fn recommend(tasks: [Task], quotes: Quotes, funds: Int, now: Time) -> Advice
 
   Advice {
     cheap: quotes.cheap.map(_ => fewest_machines(cheap)),
-    reliable: quotes.reliable.map(_ => fewest_machines(reliable)),
+    reliable: quotes.reliable.map(offer => {
+      least = fewest_machines(reliable)
+      if not tasks.any(task => is_urgent(task, offer, now)) { return least }
+      pressing.machines_needed(state, offer, least, now)
+    }),
     standby: quotes.reliable.map(offer => standby(tasks, offer, now)),
     shortfall: max(purse.wanted - funds, 0),
   }
@@ -72,7 +81,14 @@ fn rescue_for(task: Task, quotes: Quotes, now: Time) -> Offer? {
   if can_finish(task, offer, now) { offer } else { none }
 }
 
-fn can_finish(task: Task, offer: Offer, now: Time) -> Bool {
+// Whether a job that has yet to move will soon need a machine at the reliable quote to itself.
+pub fn is_urgent(task: Task, quote: Offer, now: Time) -> Bool {
+  not task.is_on(:reliable)
+    and can_finish(task, quote, now)
+    and spare_time(task, quote, now) <= lead_time
+}
+
+pub fn can_finish(task: Task, offer: Offer, now: Time) -> Bool {
   is_on_course = task.running is some(slot) and slot.tier == offer.tier and task.is_in_time(slot)
   is_on_course or now + offer.time_needed(task.work_left) <= task.deadline
 }

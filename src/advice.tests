@@ -158,3 +158,30 @@ test "no machine is added for a job that none could save" {
   var queue = rush_queue(rush_due: 2_004)
   expect queue.ask("RENT") == "OK cheap=none reliable=1 standby=1 short=0"
 }
+
+test "a machine that comes back and finds its old line is counted with it" {
+  var queue = rush_queue()
+  queue.now = 61
+  expect queue.ask_for("RENT", "reliable") == "1"
+  expect queue.ask(r1_asks) == "OK idle"
+  expect queue.ask_for("STATUS rush", "flag") == "late"
+  expect queue.ask_for("RENT", "reliable") == "2"
+}
+
+// The plan keeps the whole price of a move for `last`, though it's projected to stay cheap.
+test "machines aren't added without end for a job that the plan won't put on them" {
+  var queue = queue_after([
+    "BUDGET 218",
+    "SUBMIT last 700 10780 x",
+    r1_asks,
+    "SUBMIT a 300 801 x",
+    "SUBMIT b 300 1195 x",
+    "WORK c1 cheap 30 1800",
+    "WORK c2 cheap 30 2700",
+    "SUBMIT c 1900 3997 x",
+    "SUBMIT rush 1900 2078 x",
+    r2_asks,
+  ])
+  expect queue.ask_for("STATUS rush", "flag") == "late"
+  expect queue.ask_for("RENT", "reliable") == "2"
+}

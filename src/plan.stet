@@ -45,7 +45,7 @@ pub type Plan {
   pub readonly entries: List<Entry>,  // in order of their deadlines, and then of their names
   pub readonly workers: List<Name>,   // whose machine each lane is
   pub readonly spare_funds: Int,      // what's left once every job has been booked
-  present: Schedule,                  // with only the running jobs booked
+  pub readonly present: Schedule,     // with only the running jobs booked
 }
   // **Flags.** A job is late exactly when the finish that's shown is none or after its deadline.
   // Otherwise it's ok exactly when it's on a reliable machine, or has a place in the line of one.

@@ -21,8 +21,7 @@ pub fn run(take state: State, query: Query, now: Time) -> Text {
       "{describe(entry.task.name, state.job(entry.task.name))} {describe_entry(entry)}"
     }))
     :rent => {
-      tasks = plan.open_tasks(state, state.workers.all().keys(), now)
-      rent = advice.recommend(tasks, state.quotes, state.budget.remaining(), now)
+      rent = advice.recommend(state, now)
       "OK cheap={or_none(rent.cheap)} reliable={or_none(rent.reliable)} "
         + "standby={or_none(rent.standby)} short={rent.shortfall}"
     }

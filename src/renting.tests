@@ -25,7 +25,7 @@ fn queue_of(arrivals: [Arrival], budget: Int) -> Queue {
     }
   }
 
-  // This has the workers that have vanished forgotten.
+  // A write makes the queue forget the workers that have vanished.
   expect queue.ask("QUOTE {terms}") == "OK"
   queue
 }
@@ -42,7 +42,7 @@ fn Queue.rented(self) -> Int { @reliable_names().size }
 
 // Returns whether the new machine was given a job.
 fn Queue.rent_one(edit self) -> Bool {
-  reply = @ask("WORK {@reliable_names().last() else ""}r {terms}")
+  reply = @ask("WORK r{@now.zero_pad(3)}-{@rented().zero_pad(3)} {terms}")
   expect reply.starts_with("OK")
   reply != "OK idle"
 }
@@ -124,21 +124,34 @@ test "on any budget, RENT asks for more machines while they'd save a pressing jo
   }
 }
 
+fn expect_steady_count(arrivals: [Arrival]) {
+  var queue = queue_of(arrivals, 1_000_000), has_started_a_job = false
+  advised = queue.advised()
+  least = queue.count_alone()
+  expect advised >= least
+  for count in queue.rented()..advised {
+    if count >= least { expect not queue.pressing_and_late().is_empty() }
+    has_started_a_job = queue.rent_one() or has_started_a_job
+    if not has_started_a_job { expect queue.advised() == advised }
+  }
+
+  expect queue.pressing_and_late() == []
+}
+
 test "RENT asks for no machine that isn't needed, and doesn't take back one that's waiting" (
   arrivals: [Arrival; 6],
 ) {
   set_time_limit(120s)
-  for size in 2..=arrivals.size {
-    var queue = queue_of(arrivals[..size], 1_000_000), has_started_a_job = false
-    advised = queue.advised()
-    least = queue.count_alone()
-    expect advised >= least
-    for count in queue.rented()..advised {
-      if count >= least { expect not queue.pressing_and_late().is_empty() }
-      has_started_a_job = queue.rent_one() or has_started_a_job
-      if not has_started_a_job { expect queue.advised() == advised }
-    }
+  for size in 2..=arrivals.size { expect_steady_count(arrivals[..size]) }
+}
 
-    expect queue.pressing_and_late() == []
-  }
+test "the count doesn't fall when the old lines held more than new ones would" {
+  expect_steady_count([
+    Arrival { size: 10, slack: 8, event: :time_passes },
+    Arrival { size: 8, slack: 10, event: :reliable_arrives },
+    Arrival { size: 8, slack: 10, event: :reliable_arrives },
+    Arrival { size: 3, slack: 8, event: :cheap_arrives },
+    Arrival { size: 2, slack: 1, event: :time_passes },
+    Arrival { size: 1, slack: 0, event: :cheap_arrives },
+  ])
 }

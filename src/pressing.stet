@@ -1,0 +1,237 @@
+// Counts the reliable machines that it takes for no pressing job to be late. A job is pressing if
+// it's urgent, and the budget can pay for its move without money that's kept for another. The plan
+// gives other jobs reliable time as well, so this goes by the plan.
+import ./advice { can_finish, is_urgent }
+import ./commands
+import ./moves
+import ./offers { Offer }
+import ./plan { Plan }
+import ./schedule { Lane, Schedule, Task }
+import ./state { State }
+import ./units { Name, Time }
+
+// The planning that one count may do, which is about a quarter of a second's worth.
+const max_effort = 6_000_000
+
+// Reading a job takes about as long as trying it on 60 machines.
+fn effort_to_plan(current: Plan) -> Int { current.entries.size * (current.workers.size + 60) }
+
+// `least` is how many there would be if the urgent jobs had the machines to themselves.
+pub fn machines_needed(
+  state: State,
+  quote: Offer,
+  least: Int,
+  now: Time,
+  effort: Int = max_effort,
+) -> Int {
+  claim result >= least
+
+  current = plan.make(state, now)
+  needed = rehearse(copy state, copy current, quote, least, now, effort)
+  if needed >= reliable_count(current) { return needed }
+  fewest_to_keep(current, quote, least, now)
+}
+
+fn reliable_count(current: Plan) -> Int {
+  current.present.lanes.count(lane => lane.offer.tier is :reliable)
+}
+
+// ## Renting more
+
+// Has new machines call in, and returns the count at which the last pressing job was saved, if
+// that's over `least`. They come one at a time, since the places that each gives out are then kept.
+fn rehearse(
+  take state: State,
+  take current: Plan,
+  quote: Offer,
+  least: Int,
+  now: Time,
+  effort: Int,
+) -> Int {
+  claim result >= least
+
+  var needed = least, effort_left = effort
+  loop {
+    count = reliable_count(current)
+    wanting = wanting_jobs(state, current, quote, now)
+    if count >= least and not wanting.any(job => job.is_pressing) { return needed }
+
+    effort_left -= effort_to_plan(current)
+
+    // allow(lost-edit): this only tries the machine out.
+    if effort_left < 0 or not call_in_another(edit state, quote, now) {
+      // With a machine to spare, it isn't for want of one that the jobs are late.
+      if has_unused_machine(current, quote) { return needed }
+      return max(needed, count + estimate(wanting))
+    }
+
+    current = plan.make(state, now)
+    if wanting.any(job => job.is_pressing and current.entries[job.at].flag() is not :late) {
+      needed = max(needed, count + 1)
+    }
+  }
+}
+
+// Returns false if it's refused, as it is when there's no room for another worker. Its name goes
+// after the usual ones.
+fn call_in_another(edit state: State, quote: Offer, now: Time) -> Bool {
+  var number: Int = state.workers.size()
+  while state.workers.has(stand_in(number)) { number += 1 }
+  name = stand_in(number)
+  _ = commands.run(edit state, :work(name, quote), now, name) catch _ { return false }
+  true
+}
+
+fn stand_in(number: Int) -> Name {
+  Name.of("~{number.zero_pad(3)}") else panic("a number is a short word")
+}
+
+// A late job, as it would run on a new machine. Its times are in seconds from now.
+data Wanting {
+  at: Size,  // among the plan's entries
+  is_pressing: Bool,
+  latest_start: Int,
+  seconds: Int,
+  cost: Int,
+  funds: Int,  // the money that isn't kept for other jobs
+}
+
+// Returns the late jobs that there's the time and the money for on a new machine each.
+fn wanting_jobs(state: State, current: Plan, quote: Offer, now: Time) -> List<Wanting> {
+  // A job that's in time keeps its money from those behind it, and with a stored place, from all.
+  tasks = plan.open_tasks(state, current.workers, now)
+  kept = current.entries.map(entry => match entry.outlook {
+    :cheap(slot) | :reliable(slot) => slot.cost
+    :late(_) => 0
+  })
+
+  var funds = current.present.funds
+  for at, task in tasks {
+    if task.backup is not none { funds -= kept[at] }
+  }
+
+  var wanting = List<Wanting>()
+  for at, task in tasks {
+    if task.backup is none { funds -= kept[at] }
+    if current.entries[at].flag() is not :late or task.is_on(:reliable) { continue }
+    cost = task.cost_on(quote)
+    if cost > funds or not can_finish(task, quote, now) { continue }
+    seconds = quote.time_needed(task.work_left)
+    latest_start = task.deadline - seconds - now
+    is_pressing = is_urgent(task, quote, now)
+    wanting.push(Wanting { at, is_pressing, latest_start, seconds, cost, funds })
+  }
+
+  wanting
+}
+
+fn has_unused_machine(current: Plan, quote: Offer) -> Bool {
+  var is_unused = current.present.lanes.map(lane => lane.offer == quote)
+  for entry in current.entries {
+    if entry.task.running is some(slot) { is_unused[slot.lane] = false }
+    if entry.outlook is :reliable(slot) { is_unused[slot.lane] = false }
+  }
+
+  is_unused.has(true)
+}
+
+// How many more machines it takes if each job in turn goes to the first that can fit it in, while
+// the money lasts. The plan may do better or worse, since it can also redraw the present lines.
+fn estimate(wanting: [Wanting]) -> Int {
+  // **Asking.** It's for more machines exactly when one of the jobs is pressing.
+  claim (result > 0) == any job in wanting { job.is_pressing }
+
+  var free_at = List<Int>(), spent = 0
+  var needed = if wanting.any(job => job.is_pressing) { 1 } else { 0 }
+  for job in wanting {
+    if spent + job.cost > job.funds { continue }
+    spent += job.cost
+    machine = free_at.find_where(time => time <= job.latest_start) else free_at.size
+    free_at.grow_to(machine + 1, 0)
+    free_at[machine] += job.seconds
+    if job.is_pressing { needed = max(needed, machine + 1) }
+  }
+
+  needed
+}
+
+// ## Giving some back
+
+// How many steps one count may spend on looking for a line that's in the way.
+const max_search = 500_000
+
+// Returns how many of the present machines have room for the pressing jobs, even if the other jobs
+// that must move got their places first, as they may have before the last machine came.
+fn fewest_to_keep(current: Plan, quote: Offer, least: Int, now: Time) -> Int {
+  claim result >= least
+
+  must_move = current.entries
+    .filter(entry => entry.outlook is :reliable(_) and entry.place is not none)
+    .map(entry => Task { ..entry.task, backup: none })
+  last_pressing = must_move.find_last_where(task => is_urgent(task, quote, now)) else return least
+
+  // Lines are drawn up greedily, so a smaller count can fit where a larger one doesn't. Trying one
+  // fewer first means that this never skips past the count that was just too few.
+  lanes = lanes_to_keep(current, quote, now)
+  var low = least, high: Int = lanes.size, count = high - 1
+  while low < high {
+    fewer = Schedule { lanes: copy lanes[..count], funds: current.present.funds }
+    if has_room(fewer, must_move, last_pressing + 1) { high = count } else { low = count + 1 }
+    count = (low + high) / 2
+  }
+
+  low
+}
+
+// The busy machines stay. Those at the quote go first, as they came last, and then the fastest.
+fn lanes_to_keep(current: Plan, quote: Offer, now: Time) -> List<Lane> {
+  reliable = current.present.lanes.filter(lane => lane.offer.tier is :reliable)
+  reliable.sorted_by(lane => (lane.free_at == now, lane.offer == quote, lane.offer.speed))
+}
+
+// Whether the first `front` tasks are sure of places. If the others don't all fit as well, any of
+// them might be the ones that have theirs.
+fn has_room(fewer: Schedule, tasks: [Task], front: Size) -> Bool {
+  places = moves.line_up(fewer, tasks, _ => true)
+  if places.all(place => place is not none) { return true }
+
+  var seconds_by_lane = Map<Size, Int>()
+  for at in 0..front {
+    lane = places[at]?.lane else return false
+    seconds_by_lane.get_or_insert(lane, 0) += fewer.lanes[lane].offer.time_needed(
+      tasks[at].work_left
+    )
+  }
+
+  seconds_by_lane.all((lane, seconds) => {
+    can_all_wait(tasks[front..], fewer.lanes[lane], seconds, max_search / seconds_by_lane.size)
+  })
+}
+
+// Whether every line of these tasks that the machine has time for could start `delay` seconds
+// later. It's false if there are too many to try in that many steps.
+fn can_all_wait(tasks: [Task], lane: Lane, delay: Int, steps: Int) -> Bool {
+  var latest_starts: List<Int> = [Int.max_value()], steps_left = steps
+  for task in reverse tasks {
+    seconds = lane.offer.time_needed(task.work_left)
+    with_task = latest_starts
+      .map(start => min(start, task.deadline) - seconds)
+      .filter(start => start >= lane.free_at)
+    steps_left -= latest_starts.size
+    if steps_left < 0 or with_task.any(start => start < lane.free_at + delay) { return false }
+    latest_starts = thinned(latest_starts + with_task, delay)
+  }
+
+  true
+}
+
+// Leaves out what times it can, so that every span of `width` that had one of them still has one.
+fn thinned(times: [Int], width: Int) -> List<Int> {
+  var kept = List<Int>()
+  for time in times.sorted() {
+    if kept.size >= 2 and time - kept[kept.size - 2] <= width { kept.truncate(kept.size - 1) }
+    kept.push(time)
+  }
+
+  kept
+}
