@@ -127,7 +127,36 @@ def check_promised():
     assert all((job["flag"] == "ok") == job["job"].startswith(("small", "big")) for job in plan)
 
 
-for run in (check, check_crowded, check_promised):
+def check_pressing():
+    """Each reliable worker's line is taken, so every pressing job needs a new machine."""
+    owner = Client()
+    now, here, rushes = int(time.time()), WORKERS - 10, 10
+    assert owner.ask(f"BUDGET {10**15}") == "OK"
+    calls = [f"WORK r{i:063} reliable 300 3600" for i in range(WORKERS)]
+    assert set(ask_together(calls[:here])) == {"OK idle"}
+    batches = [f"SUBMIT batch-{i} 3000 {now + 5_000} x" for i in range(JOBS - rushes)]
+    assert set(ask_together(batches)) == {"OK"}
+    assert owner.ask(calls[0]) == "OK idle"
+    submits = [f"SUBMIT rush-{i} 2000 {now + 2_500} x" for i in range(rushes)]
+    assert set(ask_together(submits)) == {"OK"}
+
+    def seconds_for_rent():
+        start = time.monotonic()
+        assert fields(owner.ask("RENT"))["reliable"] == str(WORKERS)
+        return time.monotonic() - start
+
+    # It's the best of three, since the other tests may be keeping this machine busy.
+    seconds = min(seconds_for_rent() for _ in range(3))
+    print(f"pressing RENT: {seconds:.3f} s")
+    assert seconds < 1
+
+    for call in calls[here:]:
+        assert owner.ask(call) == "OK idle"
+        seconds_for_rent()
+    assert all(job["flag"] == "ok" for job in owner.listing("PLAN") if "rush" in job["job"])
+
+
+for run in (check, check_crowded, check_promised, check_pressing):
     server = subprocess.Popen(
         [os.environ["PROGRAM"], "--listen", f"127.0.0.1:{PORT}", "--data", run.__name__],
         env={**os.environ, "TOKENS": f"owner:{TOKEN}"},
