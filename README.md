@@ -75,6 +75,25 @@ src/rejection.stet explains the reasons, apart from `long` (the line) and `down`
   plus a tenth and a minute, and the price of that time is held from the budget. It's charged until
   its worker was last heard from, rounded up to a cent. An idle machine's rent isn't counted, in the
   budget or in the reports.
+- **Renting.** A job is pressing if a reliable machine at the quote could still finish it in time,
+  it's within ten minutes of needing one to itself, and the budget can pay for its move without money
+  that's kept for another job. `RENT` starts from the reliable machines that those jobs and the running
+  ones would need alone. It then tries out new ones at the quote, calling in one at a time, until no
+  more would save a pressing job. It counts a machine that's already here unless the pressing jobs
+  would fit without it, even if the other jobs that must move had got their places first. Once a
+  pressing job has moved, the count can fall, so give back only idle machines.
+
+The `reliable` count has these limits. Ask again once the new machines have called in, since it's
+always more than you have while more would save a pressing job.
+- **Workers that differ from the quote** count at their own price and speed. When the count is fewer
+  than you have, it supposes that you give back idle ones at the quote first, and then the fastest.
+  Giving back another can make a pressing job late, and a mixed fleet's count can be more than it needs.
+- **Order.** It supposes that the new machines call in before anything else happens, with new names
+  that sort after the others. Names break the planner's ties, so others occasionally change the count.
+- **Large queues.** To answer within a second, it tries out from 3 new machines in a full queue up to
+  about 100 with 500 jobs, and none past the 250 workers. For the rest, it fits the late jobs on new
+  machines by deadline, which can be a little over or under. Other requests wait meanwhile.
+- **Rarely, an arrival lowers the count,** if the plan that's then drawn up fits on fewer machines.
 
 ## What's proved, and what's tested
 These are proved for every command that's accepted. A rejected one saves nothing.
@@ -107,20 +126,26 @@ These are proved of the functions that decide them:
 - Given a plan, the job that's chosen for a reliable worker is the first in its line as soon as any job
   there is due. One that isn't due is only chosen if it's late. That the budget then allows the
   assignment is only tested.
+- Allowing for other jobs never lowers the `reliable` count that `RENT` starts from. Given the late jobs
+  that it found, its estimate for a large queue adds a machine exactly when one of them is pressing.
+  Finding them, and that the count is enough, are only tested.
 
 The proofs trust the library that stores the rows. They don't cover a call that panics, which saves
 nothing. That a job which must move fits in the time and money reserved for it is checked on every
 plan, by such a panic.
 
 The rest is only tested. That includes how a plan's jobs and machines are read from the stored data,
-what's reserved, who goes in which line, which job a cheap worker gets, the advice, the wording of
-replies and sign-in. Nothing about what happens over time is proved.
+what's reserved, who goes in which line, which job a cheap worker gets, the rest of the advice, the
+wording of replies and sign-in. Nothing about what happens over time is proved.
 - Generated queues test that every job that must move has its time and money, and that each other job
   has a place exactly if it fits.
 - Generated crowded queues are followed as jobs arrive and cheap machines vanish. With ample money, a
   job that's `ok` once the reliable workers have called in meets its deadline, unless it's flagged
   `exposed` afterwards. On any budget, a move never makes an `ok` job late. The reliable workers there
   stay, keep their stated speed, and ask for work within the second.
+- Generated queues rent what `RENT` says. On any budget, no pressing job is then late for want of a
+  machine. With ample money, no machine is added needlessly, and the count holds as idle ones arrive.
+  An owner who follows it every minute as jobs arrive meets every deadline.
 - Generated requests are compared with a plain ledger, and no reply may depend on a ticket but the one
   that hands it out.
 - Confirmed checkpoints and their charges survive crashes and disk faults.
