@@ -261,3 +261,27 @@ test "a backup gives way to a job that has lost its cheap machine, and its flag 
   expect queue.ask_for("STATUS a", "flag") == if a_lasts { "exposed" } else { "ok" }
   expect queue.ask_for("STATUS b", "flag") == if a_lasts { "ok" } else { "late" }
 }
+
+// Keeping b's money from the new job is what would leave a without any.
+test "keeping one job's place doesn't make another job late that has one" {
+  var queue = queue_after([
+    "BUDGET 53",
+    "WORK c1 cheap 90 3600",
+    "SUBMIT a 700 1400 x",
+    "SUBMIT b 1100 2750 x",
+    "WORK rex reliable 150 7200",
+  ])
+  expect queue.ask("PLAN").count("flag=ok") == 2
+  expect queue.ask("SUBMIT new 600 1100 x") == "OK"
+  expect ["a", "b", "new"].map(job => queue.ask_for("STATUS {job}", "flag")) == ["ok", "ok", "late"]
+}
+
+test "a new job doesn't get the money of any of the jobs that have places, however many" {
+  count = each(1..=8)
+  var queue = queue_after(["BUDGET {count * 97}", "WORK c1 cheap 300 3600"])
+  for i in 0..count { expect queue.ask("SUBMIT j{i} 995 90000 x") == "OK" }
+  expect queue.ask(r1_asks) == "OK idle"
+  expect queue.ask("SUBMIT new 995 9000 x") == "OK"
+  expect queue.ask_for("STATUS new", "flag") == "late"
+  expect queue.ask("PLAN").count("flag=ok") == count
+}
