@@ -3,6 +3,7 @@
 import ./helpers { Queue, queue_after }
 import ./offers { Offer }
 import ./plan { Entry }
+import ./units { Name }
 
 type Pace = Int where 1 <= it <= 3      // in units a second, or halves of one on a cheap machine
 type Rate = Int where 1 <= it <= 3      // in hundreds of cents an hour, or tens on a cheap machine
@@ -149,6 +150,49 @@ test "jobs that must move get a place, and then each other job in turn gets one 
       if arrival.pause is :time_passes { queue.now += 50 }
       call_in(edit queue, workers)
       expect_right_places(queue)
+    }
+  }
+}
+
+// None of these takes a machine or money away. A new worker has yet to be given a job.
+type News = job(Arrival) | cheap_worker(Terms) | reliable_worker(Terms) | more_money(Few)
+
+fn hear(edit queue: Queue, name: Name, news: News) {
+  match news {
+    :job(arrival) => {
+      work = 100 * arrival.size
+      expect queue.ask("SUBMIT {name} {work} {work * arrival.patience} x") == "OK"
+    }
+    :cheap_worker(terms) => {
+      offer = Offer { tier: :cheap, price: 30 * terms.rate, speed: 1_800 * terms.pace }
+      queue.state.call_in(name, offer, queue.now)
+    }
+    :reliable_worker(terms) => {
+      offer = Offer { tier: :reliable, price: 100 * terms.rate, speed: 3_600 * terms.pace }
+      queue.state.call_in(name, offer, queue.now)
+    }
+    :more_money(cents) => queue.state.set_budget(queue.state.budget.limit + 5 * cents)
+  }
+}
+
+test "no new job, worker or money makes a job late whose place has just been stored" (
+  terms: (Terms, Terms),
+  arrivals: [Arrival; 5],
+  later: [News; 5],
+) {
+  set_time_limit(120s)
+  var history: List<News> = [:cheap_worker(terms.0), :reliable_worker(terms.1)]
+  for arrival in arrivals { history.push(:job(arrival)) }
+  history.extend(later)
+
+  for budget in 10..=200 by 10 {
+    var queue = queue_after(["BUDGET {budget}"]), placed = List<Entry>()
+    for i, news in history {
+      hear(edit queue, "n{i}", news)
+      current = plan.make(queue.state, queue.now)
+      for entry in placed { expect current.entry(entry.task.name).flag() is not :late }
+      queue.state.set_lines(current.lines())
+      placed = current.entries.filter(entry => entry.place is not none)
     }
   }
 }
