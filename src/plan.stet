@@ -6,6 +6,9 @@ import ./schedule { Lane, Schedule, Slot, Task }
 import ./state { Line, State }
 import ./units { Name, Time }
 
+// Each round of keeping promises plans for the whole queue, while other requests wait.
+const max_rounds = 3
+
 pub data Entry {
   task: Task,
   outlook: Outlook,
@@ -82,14 +85,7 @@ pub fn make(state: State, now: Time, asking: Name? = none) -> Plan {
 
   tasks = open_tasks(state, workers, now)
   present = present_schedule(state, workers, tasks, now)
-  var best = arrange(present, tasks, workers)
-
-  // Going by deadline alone can make a job late that was told it could move. It then keeps its
-  // time and its money, and the jobs that had no place make do with the rest.
-  if best.lost_places(tasks) > 0 {
-    kept = arrange(present, tasks, workers, best.promised_lanes())
-    if kept.risk(tasks) < best.risk(tasks) { best = kept }
-  }
+  var best = keep_promises(present, tasks, workers)
 
   // Lines that are drawn up afresh can be worse than the last ones. While one machine waits for its
   // move time, its jobs drift to the others, and crowd out jobs that fit nowhere else. So the last
@@ -107,6 +103,25 @@ pub fn make(state: State, now: Time, asking: Name? = none) -> Plan {
     for i, place in moves.line_up(rented, tasks, _ => true) {
       best.entries[i].move_at = place?.move_at
     }
+  }
+
+  best
+}
+
+// Going by deadline alone can make a job late that was told it could move. It then keeps its time
+// and its money, and the jobs that had no place make do with the rest. That can push out another
+// job that had a place, so there are several rounds, and the last reserves for all that could be.
+fn keep_promises(present: Schedule, tasks: [Task], workers: List<Name>) -> Plan {
+  var latest = arrange(present, tasks, workers)
+  var best = copy latest, reserved = Map<Int, Size>()
+  for round in 1..=max_rounds {
+    if latest.lost_places(tasks) == 0 { break }
+    promised = latest.promised_lanes(reserved, with_waiting: round == max_rounds)
+    if promised == reserved { break }
+
+    reserved = promised
+    latest = arrange(present, tasks, workers, reserved)
+    if latest.risk(tasks) < best.risk(tasks) { best = copy latest }
   }
 
   best
@@ -139,13 +154,21 @@ fn Plan.lost_places(self, tasks: [Task]) -> Size {
 }
 
 // Returns a lane for each job that had a place, and still fits now that no cheap machine can save
-// it. A backup isn't among them, since it gives way to any job that must move.
-fn Plan.promised_lanes(self) -> Map<Int, Size> {
+// it. Those that are `reserved` already come first. A backup gives way to any job that must move,
+// so it's only among them `with_waiting`, and while its job has yet to get its cheap machine.
+fn Plan.promised_lanes(self, reserved: Map<Int, Size>, with_waiting: Bool) -> Map<Int, Size> {
   tasks = @entries.map(entry => entry.task)
-  places = moves.line_up(@present, tasks, i => {
-    tasks[i].backup is not none and @entries[i].outlook is not :cheap(_)
+  is_promised = @entries.map(entry => {
+    entry.task.backup is not none and match entry.outlook {
+      :cheap(slot) => with_waiting and entry.task.running != slot
+      :reliable(_) | :late(_) => true
+    }
   })
 
+  lanes_of(moves.line_up(@present, tasks, i => is_promised[i], reserved))
+}
+
+fn lanes_of(places: [Place?]) -> Map<Int, Size> {
   var lanes = Map<Int, Size>()
   for i, place in places {
     if place is some(kept) { lanes[i] = kept.lane }

@@ -156,7 +156,25 @@ def check_pressing():
     assert all(job["flag"] == "ok" for job in owner.listing("PLAN") if "rush" in job["job"])
 
 
-for run in (check, check_crowded, check_promised, check_pressing):
+def check_tight():
+    """The jobs with places need all the money, so keeping one's pushes out the next."""
+    owner = Client()
+    now, placed, half = int(time.time()), JOBS - 1, WORKERS // 2
+    assert owner.ask(f"BUDGET {97 * placed}") == "OK"
+    calls = [f"WORK c{i} cheap 300 3600" for i in range(half)]
+    calls += [f"WORK r{i} reliable 300 3600" for i in range(half)]
+    assert set(ask_together(calls)) == {"OK idle"}
+    submits = [f"SUBMIT old-{i} 995 {now + 100_000} x" for i in range(placed)]
+    assert set(ask_together(submits)) == {"OK"}
+    assert owner.ask(calls[-1]) == "OK idle"
+
+    assert owner.ask(f"SUBMIT new 995 {now + 1_500} x") == "OK"
+    assert timed("tight WORK", lambda: owner.ask(calls[-1])) == "OK idle"
+    assert fields(timed("tight RENT", lambda: owner.ask("RENT")))["short"] == "97"
+    assert [job["job"] for job in owner.listing("PLAN") if job["flag"] != "ok"] == ["new"]
+
+
+for run in (check, check_crowded, check_promised, check_pressing, check_tight):
     server = subprocess.Popen(
         [os.environ["PROGRAM"], "--listen", f"127.0.0.1:{PORT}", "--data", run.__name__],
         env={**os.environ, "TOKENS": f"owner:{TOKEN}"},
