@@ -105,3 +105,20 @@ test "a late job gives its reliable worker up to one that's due to move" {
   expect queue.ask("CHECKPOINT t1 25 x") == "OK stop"
   expect queue.ask_for(rex_asks, "job") == "film"
 }
+
+// The move needs 194 cents. It can start as late as 500, and by then Ann has cost 9.
+test "a job that must move doesn't spend the money for that on a cheap machine" {
+  budget = each(194, 200, 202, 203)
+  var queue = queue_after(["BUDGET {budget}", "SUBMIT film 995 1500 x", rex_asks])
+  is_lent = queue.ask(ann_asks) != "OK idle"
+  for now in 10..380 by 10 {
+    queue.now = now
+    if is_lent { expect queue.ask("HEARTBEAT t1") == "OK continue" }
+    expect queue.ask(rex_asks) == "OK idle"
+    expect queue.ask_for("STATUS film", "move flag") == "380 ok"
+  }
+
+  queue.now = 380
+  expect queue.ask_for(rex_asks, "job") == "film"
+  expect is_lent == (budget == 203)
+}
