@@ -290,3 +290,30 @@ test "an owner who follows the advice as jobs arrive meets every deadline" (
   expect fleet.queue.ask("PLAN") == "OK 0"
   expect fleet.flags().all(flag => flag == "ok")
 }
+
+type Large = Int where 8 <= it <= 9  // too much for a slow cheap machine in 25 minutes
+
+test "a budget that covers the jobs that must move isn't spent on cheap machines or late jobs" (
+  sizes: [Large; 3],
+  count: Few,
+  overdue: List<Few>,
+  spots: [Spot; 3],
+  extra: u8,
+) {
+  set_time_limit(120s)
+  wishes = sizes[..count].map(size => Wish { size, due: 25 })
+  move_costs = wishes.sum(wish => ((50 * wish.size + 5) * 11 / 10 + 60).ceil_div(4))
+  var fleet = new_fleet(
+    wishes + overdue.map(size => Wish { size, due: 0 }),
+    spots.map(spot => Spot { ..spot, pace: 1 }),
+    [4],
+    move_costs + extra / 4,
+  )
+
+  // Some of the cheap machines never save anything short of the end.
+  for edit machine in fleet.machines[2..] { machine.saves_every = 1_000 }
+  fleet.run(1_505)
+  for i in 0..count {
+    expect fleet.queue.ask_for("STATUS j{i}", "state flag") == "finished ok"
+  }
+}
