@@ -70,6 +70,8 @@ money that's kept for another job.
   another job is due to move.
 - A job that must move anyway only keeps another from a cheap worker if no job is exposed, and none
   is late that a reliable worker could save by taking it next.
+- A job that must move only gets a cheap machine if what it could spend there first isn't needed by
+  any job that's in time, including itself. A late job can't have that money, but a new one can.
 - A faster cheap worker takes a job from a slower one only if the slower one would be late.
 - Money goes to the jobs that can be in time, by deadline unless that would make a job late that has
   a place, and then to the late ones.

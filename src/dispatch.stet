@@ -25,7 +25,7 @@ pub fn next_job(current: Plan, worker: Name, offer: Offer, now: Time) -> Entry? 
 
   lane = current.workers.find(worker) else panic("the worker has called in")
   match offer.tier {
-    :cheap => for_cheap(current, lane, offer)
+    :cheap => for_cheap(current, lane, offer, now)
     :reliable => for_reliable(current, lane, offer, now)
   }
 }
@@ -69,31 +69,35 @@ fn for_reliable(current: Plan, lane: Size, offer: Offer, now: Time) -> Entry? {
   line_starts = head?.place?.move_at
   if line_starts is some(move_at) and move_at <= now { return head }
 
+  funds = free_funds(current, now)
   current.entries.first_where(entry => {
     finish = now + offer.time_needed(entry.task.work_left)
     is_in_the_way = line_starts is some(move_at) and finish > move_at
-    is_late_on(entry, lane) and not is_in_the_way
+    is_late_on(entry, lane) and not is_in_the_way and entry.task.cost_on(offer) <= funds
   })
 }
 
 // A job that no cheap machine can finish in time still runs on one until it has to move, since that
 // leaves less to pay for. But it only delays other jobs to do so if they all have a backup, and
 // none is crowded out.
-fn for_cheap(current: Plan, lane: Size, offer: Offer) -> Entry? {
+fn for_cheap(current: Plan, lane: Size, offer: Offer, now: Time) -> Entry? {
+  funds = free_funds(current, now)
   is_safe =
     current.entries.all(entry => entry.flag() is not :exposed) and not current.crowds_out_a_job()
   on_time = current.entries.first_where(entry => match entry.outlook {
     :cheap(slot) => slot.lane == lane
-    :reliable(_) => is_safe and can_borrow(current, entry, offer)
+    :reliable(_) => is_safe and can_run_until_move(current, entry, offer, funds, now)
     :late(_) => false
   })
 
   on_time
     else current.entries.first_where(
-      it => it.outlook is :reliable(_) and can_borrow(current, it, offer)
+      it => it.outlook is :reliable(_) and can_run_until_move(current, it, offer, funds, now)
     )
     else current.entries.first_where(it => {
-      it.outlook is :late(_) and (is_late_on(it, lane) or can_borrow(current, it, offer))
+      it.outlook is :late(_)
+        and (is_late_on(it, lane) or can_borrow(current, it, offer))
+        and it.task.cost_on(offer) <= funds
     })
 }
 
@@ -105,4 +109,31 @@ fn is_late_on(entry: Entry, lane: Size) -> Bool {
 fn can_borrow(current: Plan, entry: Entry, offer: Offer) -> Bool {
   own_funds = entry.outlook.slot()?.cost else 0
   entry.task.running is none and entry.task.cost_on(offer) <= own_funds + current.spare_funds
+}
+
+// What a job spends on a cheap machine is gone even if it saves no checkpoint there, so that
+// mustn't be the money for its move.
+fn can_run_until_move(current: Plan, entry: Entry, offer: Offer, funds: Int, now: Time) -> Bool {
+  can_borrow(current, entry, offer) and charge_until_move(current, entry, offer, now) <= funds
+}
+
+// The most that a cheap machine would charge from now for a job that must move, before it does.
+fn charge_until_move(current: Plan, entry: Entry, offer: Offer, now: Time) -> Int {
+  place = entry.place else panic("a job that must move has a place")
+  work = entry.task.work_left
+  last_start = entry.task.deadline - current.present.lanes[place.lane].offer.time_needed(work)
+  offer.charge(min(last_start - now, offer.time_allowed(work)))
+}
+
+// The money that the jobs that are in time don't need, either for their slots or until they move.
+fn free_funds(current: Plan, now: Time) -> Int {
+  var funds = current.spare_funds
+  for entry in current.entries {
+    if entry.outlook is :late(some(slot)) { funds += slot.cost }
+    if entry.outlook is :reliable(_) and entry.task.running is some(slot) and slot.tier is :cheap {
+      funds -= charge_until_move(current, entry, current.present.lanes[slot.lane].offer, now)
+    }
+  }
+
+  max(funds, 0)
 }

@@ -31,7 +31,7 @@ test "a move can use the money that the cheap assignment held, but not a cent mo
 
 test "a cheap worker can't take the money that an earlier job needs for its move" {
   var queue =
-    queue_after([rex_asks, "BUDGET 200", "SUBMIT film 995 1500 x", "SUBMIT song 995 90000 x"])
+    queue_after([rex_asks, "BUDGET 203", "SUBMIT film 995 1500 x", "SUBMIT song 995 90000 x"])
   expect queue.ask_for(ann_asks, "job") == "film"
   expect queue.ask("WORK bo cheap 60 1800") == "OK idle"
 }
