@@ -122,3 +122,14 @@ test "a job that must move doesn't spend the money for that on a cheap machine" 
   expect queue.ask_for(rex_asks, "job") == "film"
   expect is_lent == (budget == 203)
 }
+
+test "a job that keeps its speed on a reliable machine isn't called late, or stopped" {
+  var queue =
+    queue_after(["BUDGET 999", "SUBMIT film 995 1003 x", "SUBMIT song 95 1110 x", rex_asks])
+  for done in 50..995 by 50 {
+    queue.now = 5 + done
+    expect queue.ask("CHECKPOINT t1 {done} x") == "OK continue"
+  }
+
+  expect queue.ask_for("STATUS film", "finish flag") == "1000 ok"
+}
