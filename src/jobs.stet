@@ -173,6 +173,12 @@ pub fn Job.save_checkpoint(edit self, ticket: Name, checkpoint: Checkpoint, now:
   claim @spent() + @held() <= old @spent() + old @held()
   claim if succeeds { @is_billed_until(now, old self) }
 
+  // **Projecting.** It's expected in the first second by which the stated speed would do the rest.
+  claim if succeeds and is_further and @status is :running(later) {
+    speed = later.offer.speed
+    0 <= (later.expected_finish - now) * speed - @work_left() * 3_600 < speed
+  }
+
   assignment = @hear_from(ticket, now)
   if checkpoint == @checkpoint { return }
   if checkpoint.done <= @checkpoint.done { fail Rejection.stale }
