@@ -38,7 +38,8 @@ A job is pressing if a reliable machine at the quote could still finish it in ti
 money that's kept for another job.
 
 ## Other rules
-- Every job is expected to take five seconds more than its work, for starting up.
+- Every assignment is expected to take five seconds more than its work, for starting up. A
+  checkpoint that's on schedule never puts its job's finish off.
 - Projections go by the speed that a worker states, counted from its latest checkpoint.
 - Jobs with the same deadline go in order of their names. A deadline that has passed is accepted.
 - Finishing exactly at the deadline is in time. A job that finished after it stays flagged as late.

@@ -173,10 +173,16 @@ pub fn Job.save_checkpoint(edit self, ticket: Name, checkpoint: Checkpoint, now:
   claim @spent() + @held() <= old @spent() + old @held()
   claim if succeeds { @is_billed_until(now, old self) }
 
-  // **Projecting.** It's expected in the first second by which the stated speed would do the rest.
-  claim if succeeds and is_further and @status is :running(later) {
+  // **Projecting.** The finish leaves time for the rest at the stated speed, and no more than a
+  // startup besides. It's only put off as far as that time needs.
+  claim if succeeds
+      and is_further
+      and (old @status) is :running(earlier)
+      and @status is :running(later) {
     speed = later.offer.speed
-    0 <= (later.expected_finish - now) * speed - @work_left() * 3_600 < speed
+    surplus = (later.expected_finish - now) * speed - @work_left() * 3_600
+    0 <= surplus < 6 * speed
+      and (later.expected_finish <= earlier.expected_finish or surplus < speed)
   }
 
   assignment = @hear_from(ticket, now)
@@ -184,8 +190,10 @@ pub fn Job.save_checkpoint(edit self, ticket: Name, checkpoint: Checkpoint, now:
   if checkpoint.done <= @checkpoint.done { fail Rejection.stale }
   if checkpoint.done > @order.work { fail Rejection.over }
 
+  // The assignment keeps what it hasn't used of its time for starting up, and gets no more.
   left = @order.work - checkpoint.done
-  expected_finish = now + assignment.offer.time_needed(left)
+  latest = now + assignment.offer.time_needed(left)
+  expected_finish = assignment.expected_finish.clamp(latest - offers.startup_seconds, latest)
   @status = if left == 0 {
     :finished(now)
   } else {

@@ -176,3 +176,9 @@ test "a job that's exposed only for a moment is no longer promised" {
   arrivals = arrivals_of([(1, 5, 0), (2, 4, 1), (2, 2, 2)])
   expect expect_promises_kept(arrivals, [spot(1, 0, 5)], [2]) == 2
 }
+
+// This worker needs none of its five seconds to start, but takes some of them to report the end.
+test "a worker's quick start isn't promised to the jobs in its line" {
+  arrivals = arrivals_of([(7, 2, 0), (1, 2, 0), (1, 2, 0), (1, 2, 1), (1, 2, 0), (1, 2, 2)])
+  expect expect_promises_kept(arrivals, [], [3]) > 0
+}
