@@ -133,3 +133,18 @@ test "a job that keeps its speed on a reliable machine isn't called late, or sto
 
   expect queue.ask_for("STATUS film", "finish flag") == "1000 ok"
 }
+
+test "a late job goes to an idle reliable worker if another's line is in its way" {
+  sue_asks = "WORK sue reliable 600 {each(3_600, 3_000)}"
+  var queue = queue_after([
+    "BUDGET 9999",
+    "SUBMIT film 995 3000 x",
+    ann_asks,
+    rex_asks,
+    sue_asks,
+    "SUBMIT overdue 2995 0 x",
+  ])
+  expect queue.ask(rex_asks) == "OK idle"
+  expect queue.ask_for(sue_asks, "job") == "overdue"
+  expect queue.ask_for("STATUS film", "move flag") == "1880 ok"
+}
