@@ -196,3 +196,32 @@ test "no new job, worker or money makes a job late whose place has just been sto
     }
   }
 }
+
+test "no late job waits for a reliable worker while one like it has no job and no line" (
+  reliable: Terms,
+  cheap: Terms,
+  arrivals: [Arrival; 8],
+) {
+  set_time_limit(120s)
+  var workers: List<(Text, Text)> = [("c", "cheap {10 * cheap.rate} {1_800 * cheap.pace}")]
+  for i in 0..3 {
+    workers.push(("r{i}", "reliable 100 {3_600 * reliable.pace}"))
+  }
+
+  var queue = queue_after(["BUDGET 1000000"])
+  for i, arrival in arrivals {
+    work = 100 * arrival.size
+    expect queue.ask("SUBMIT j{i} {work} {work * arrival.patience / 2} x") == "OK"
+    for _ in workers { call_in(edit queue, workers) }
+
+    current = plan.make(queue.state, queue.now)
+    is_waiting = current.entries.any(it => {
+      it.task.running is none and it.outlook is :late(some(slot)) and slot.tier is :reliable
+    })
+
+    for lane in 1..workers.size {
+      is_used = current.entries.any(it => it.task.running?.lane == lane or it.place?.lane == lane)
+      expect is_used or not is_waiting
+    }
+  }
+}
