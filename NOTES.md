@@ -59,7 +59,9 @@ money that's kept for another job.
   they're ahead of a job that only a reliable machine can save. A job's own share counts toward its
   move. Other waiting jobs' money is free for backups, so on a tight budget a move can leave one late.
 - A job that will be late anyway gets a reliable machine if that finishes it sooner, and takes neither
-  the time nor the money that the other jobs are projected to need.
+  the time nor the money that the other jobs are projected to need. If one machine's line is in its
+  way, it gets another that beats waiting for the first job in that line. Its `finish` doesn't allow
+  for such a wait.
 - A machine costs nothing while it has no job. Only time on an assignment is charged.
 - An assignment is for all of the work that's left, so a job that the budget can't cover in full waits.
 - `move` is `none` if the job is on a reliable worker already, or has no place in a line because

@@ -1,6 +1,7 @@
 // Decides which job a worker should have.
 import ./offers { Offer }
 import ./plan { Entry, Plan }
+import ./schedule { Slot, Task }
 import ./state { State }
 import ./units { Name, Time }
 
@@ -70,11 +71,45 @@ fn for_reliable(current: Plan, lane: Size, offer: Offer, now: Time) -> Entry? {
   if line_starts is some(move_at) and move_at <= now { return head }
 
   funds = free_funds(current, now)
+  heads = heads_of_lines(current)
   current.entries.first_where(entry => {
     finish = now + offer.time_needed(entry.task.work_left)
     is_in_the_way = line_starts is some(move_at) and finish > move_at
-    is_late_on(entry, lane) and not is_in_the_way and entry.task.cost_on(offer) <= funds
+    entry.outlook is :late(some(slot))
+      and (slot.lane == lane or beats_waiting(current, heads, entry.task, slot, finish))
+      and not is_in_the_way
+      and entry.task.cost_on(offer) <= funds
   })
+}
+
+// By lane.
+fn heads_of_lines(current: Plan) -> Map<Size, Entry> {
+  var heads = Map<Size, Entry>()
+  for entry in current.entries {
+    if entry.place is some(place) and not heads.has(place.lane) { heads[place.lane] = entry }
+  }
+
+  heads
+}
+
+// A late job can't have its slot while that machine's line is in the way. This is whether it would
+// do better to `finish` on another machine than to wait for the first job in that line.
+fn beats_waiting(
+  current: Plan,
+  heads: Map<Size, Entry>,
+  task: Task,
+  slot: Slot,
+  finish: Int,
+) -> Bool {
+  if task.running is some(running) and (running.tier is :reliable or running.finish <= finish) {
+    return false
+  }
+
+  head = heads.get(slot.lane) else return false
+  starts = head.move_at else panic("a job with a place has a move time")
+  ends = head.finish() else panic("a job with a place is in time")
+  slot.finish > starts
+    and finish < ends + current.present.lanes[slot.lane].offer.time_needed(task.work_left)
 }
 
 // A job that no cheap machine can finish in time still runs on one until it has to move, since that

@@ -148,3 +148,11 @@ test "a late job goes to an idle reliable worker if another's line is in its way
   expect queue.ask_for(sue_asks, "job") == "overdue"
   expect queue.ask_for("STATUS film", "move flag") == "1880 ok"
 }
+
+// Rex could start it when film is done, and finish at 4,995.
+test "a late job waits for a line rather than go to a machine that would take longer still" {
+  sue_asks = "WORK sue reliable 600 2000"
+  var queue = queue_after(["BUDGET 9999", "SUBMIT film 995 3000 x", ann_asks, rex_asks])
+  expect queue.ask("SUBMIT overdue 2995 0 x") == "OK"
+  expect queue.ask(sue_asks) == "OK idle"
+}
