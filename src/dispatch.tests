@@ -156,3 +156,16 @@ test "a late job waits for a line rather than go to a machine that would take lo
   expect queue.ask("SUBMIT overdue 2995 0 x") == "OK"
   expect queue.ask(sue_asks) == "OK idle"
 }
+
+// Fay has vanished, but won't be missed until 61. By then film would be late.
+test "a job that's on course doesn't make way for a less urgent one" {
+  var queue = queue_after([
+    "BUDGET 999",
+    "SUBMIT film 995 2010 x",
+    ann_asks,
+    fay_asks,
+    "SUBMIT song 95 90000 x",
+  ])
+  queue.now = 15
+  expect queue.ask("CHECKPOINT t1 5 x") == "OK continue"
+}
