@@ -1,4 +1,4 @@
-import ./helpers { queue_after }
+import ./helpers { field, queue_after }
 
 // With its startup, a job of 995 units takes Ann 1,995 seconds, and Rex or Fay 1,000.
 const ann_asks = "WORK ann cheap 60 1800"
@@ -168,4 +168,32 @@ test "a job that's on course doesn't make way for a less urgent one" {
   ])
   queue.now = 15
   expect queue.ask("CHECKPOINT t1 5 x") == "OK continue"
+}
+
+type Step = Int where 1 <= it <= 9
+
+test "a worker that stops a job that's on course next gets one that's at least as urgent" (
+  arrivals: [(Step, Step, Step?); 6],
+) {
+  var queue = queue_after(["BUDGET 99999"]), calls = List<Text>(), shifts = List<Text>()
+  for i, (size, patience, new_pace) in arrivals {
+    expect queue.ask("SUBMIT j{i} {100 * size} {100 * size * patience} x") == "OK"
+    for at, call in calls {
+      if shifts[at] == "OK idle" { continue }
+      status = queue.ask("STATUS {field(shifts[at], "job")}")
+      if queue.ask("CHECKPOINT {field(shifts[at], "ticket")} 0 -") != "OK stop" { continue }
+
+      shifts[at] = queue.ask(call)
+      next_due = queue.ask_for("STATUS {field(shifts[at], "job")}", "deadline").to_int()
+      expect next_due is some(next)
+        and field(status, "deadline").to_int() is some(own)
+        and next <= own
+    }
+
+    // Every worker is fast enough for any job that it starts at once.
+    if new_pace is some(pace) {
+      calls.push("WORK c{i} cheap 60 {3_600 * (1 + pace)}")
+      shifts.push(queue.ask(calls[calls.size - 1]))
+    }
+  }
 }
