@@ -61,8 +61,10 @@ pub fn should_make_way(edit state: State, name: Name, now: Time) -> Bool {
   if next.task.name == name and next.outlook is :reliable(_) { state.set_lines(trial.lines()) }
   if next.task.name == name or next.outlook is :late(_) { return false }
 
-  // A job that's on course only stops if it can still finish in time on a cheap machine.
-  is_too_slow or trial.entry(name).outlook is :cheap(_)
+  // A job that's on course only stops for one that's ahead of it, and if it can still finish in
+  // time on a cheap machine.
+  is_ahead = (next.task.deadline, next.task.name) < (job.order.deadline, name)
+  is_too_slow or (is_ahead and trial.entry(name).outlook is :cheap(_))
 }
 
 fn for_reliable(current: Plan, lane: Size, offer: Offer, now: Time) -> Entry? {
