@@ -112,6 +112,8 @@ pub fn make(state: State, now: Time, asking: Name? = none) -> Plan {
 // and its money, and the jobs that had no place make do with the rest. That can push out another
 // job that had a place, so there are several rounds, and the last reserves for all that could be.
 fn keep_promises(present: Schedule, tasks: [Task], workers: List<Name>) -> Plan {
+  claim result.present == present
+
   var latest = arrange(present, tasks, workers)
   var best = copy latest, reserved = Map<Int, Size>()
   for round in 1..=max_rounds {
