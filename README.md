@@ -99,7 +99,7 @@ always more than you have while more would save a pressing job.
 These are proved for every command that's accepted. A rejected one saves nothing.
 - What's spent, plus all that running assignments may still charge, never passes the budget. Those
   two totals always change by exactly as much as the jobs' own figures, and a job is only charged
-  what was held for it.
+  what was held for it. The budget itself only changes to what a `BUDGET` command says.
 - No job is dropped, and its work and deadline never change. It stays in the queue until its work is
   done or it's canceled. Its checkpoint only ever gives way to one with more work done.
 - A job's checkpoint and its spending only change by a report with its current ticket, before the

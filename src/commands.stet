@@ -38,6 +38,12 @@ pub fn run(edit state: State, command: Command, now: Time, new_ticket: Name) -> 
     }
   }
 
+  // **The owner's limit.** The budget only ever changes to what a BUDGET command says.
+  claim if succeeds {
+    state.budget.limit
+      == if command is :set_budget(limit) { limit } else { (old state).budget.limit }
+  }
+
   state.expire(now)
   match command {
     :submit(name, order, payload) => {

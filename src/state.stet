@@ -124,6 +124,7 @@ spec fn State.has_same_work_as(self, earlier: State) -> Bool {
 spec fn State.books_follow(self, earlier: State) -> Bool {
   @jobs.sum_change(earlier.jobs, job => job.spent()) == @budget.spent - earlier.budget.spent
     and @jobs.sum_change(earlier.jobs, job => job.held()) == @budget.held - earlier.budget.held
+    and @budget.limit == earlier.budget.limit
 }
 
 // Every edit of a job goes through here, so that the budget follows it.
