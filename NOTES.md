@@ -1,6 +1,33 @@
 # Notes
 
 ## Open questions
+Each example starts from an empty queue at time T.
+
+- **Should a job keep its place until it really has its cheap machine?** Send `BUDGET 97`,
+  `SUBMIT a 500 T+2450 x`, `WORK r1 reliable 300 3600`, `SUBMIT b 700 T+1550 x` and
+  `SUBMIT c 600 T+2000 x`. a is `ok`, but `WORK c1 cheap 60 1800` makes it `late`, against rule 9.
+  Once c1 could finish a, its place goes to b by deadline, and then nothing keeps its money from c.
+  For now rules 7 and 8 win. The alternative is to put such a job's place ahead of both.
+- **Should a backup's money be kept from late jobs?** Send `BUDGET 400`, `SUBMIT film 995 T+5000 x`,
+  `WORK c1 cheap 60 1800`, `WORK r1 reliable 600 3600` and `SUBMIT overdue 1495 T x`. r1 next gets
+  overdue, and film turns `exposed`. The alternative is that overdue waits until film is done.
+- **Should the plan keep what a job will spend on its cheap machine before it moves?** Send
+  `BUDGET 223`, `SUBMIT film 995 T+1500 x`, `WORK r1 reliable 600 3600`, `WORK c1 cheap 60 1800` and
+  `SUBMIT song 95 T+400 x`. Both are `ok`, but c1's first cent makes song `late`. Keeping that money
+  would make `ok` safer, but would flag jobs that a checkpoint would have saved.
+- **Should a late job that's running give its money up?** It only stops if its own worker would get
+  the other job. So a job can be late for want of that money beside another, idle reliable worker.
+- **Should some of the 250 workers' room be kept for reliable ones?** `RENT` can say `cheap=260`. Once
+  250 have called in, a reliable worker gets `ERR full`, even if a job is due to move.
+- **Should `short` count a move that's certain but not yet near?** A job on a cheap machine that's too
+  slow can be `late` for want of money, while `RENT` says `short=0` until the last ten minutes.
+- **Should a job that keeps overrunning be set aside?** If it saves no checkpoint before `until`, it's
+  charged and starts again, for as long as the budget lasts.
+- **Should a reliable worker that comes back get its old line?** It does, if no lines were stored
+  meanwhile. That keeps places through an outage, but a job that came in between can then be `late`,
+  and `RENT` only asks for its machine once the worker is back.
+- **May old jobs be removed?** Each stays in memory for good, with up to 32 KiB of payload and
+  checkpoint. The store refuses to grow once memory is short, which would stop checkpoints too.
 - **When `RENT` could let a machine go only by taking another job's place, should it?** The count
   mustn't fall when the extra machine arrives, and shouldn't rise where the old count was enough. But
   once that machine is here, the queue doesn't know whether the pressing job or the other had its
@@ -31,7 +58,8 @@ the move to be left, and so does rule 9. In each case, the job's flag says so. R
 place is stored, which is by the time that each reliable worker has been heard from again.
 
 Where rules 5 and 8 can't both hold, rule 8 wins. A job that a cheap machine is projected to finish
-can lose its place, to rule 8 or to a job with an earlier deadline, and is then flagged `exposed`.
+can lose its place: to rule 8, to a job with an earlier deadline, or because another assignment takes
+the money. It's then flagged `exposed`, and rule 9 no longer protects it.
 
 A job is pressing if a reliable machine at the quote could still finish it in time, it's within
 `RENT`'s ten minutes of needing one to itself, and the budget can pay for its move without taking

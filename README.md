@@ -68,6 +68,9 @@ src/rejection.stet explains the reasons, apart from `long` (the line) and `down`
   has no move time, and costs no other job its place. A job that has a place and depends on it keeps
   its time and money, even from a job with an earlier deadline. One that a cheap machine will finish
   can lose its place, and is then flagged `exposed`.
+- **A tight budget** can still turn an `ok` job `late`. It can lose its place and then its money when a
+  new machine arrives, and what cheap machines charge between checkpoints can leave a move short.
+  NOTES.md has examples.
 - **Flags.** A job is `late` if it's projected to miss its deadline on the workers and the money that
   there are now. It's `exposed` if it will be in time only if the cheap machines last, and otherwise
   `ok`. A late job is kept, and runs behind the ones that can be saved.
@@ -113,6 +116,8 @@ These are proved of the functions that decide them:
 - A checkpoint is accepted exactly when it has the job's current ticket, the assignment hasn't lapsed,
   and it either repeats the saved one or is further on without passing the end. Interrupting or
   reassigning the job doesn't change it.
+- After a checkpoint, an assignment's projected finish leaves time for the rest of the work at the
+  worker's stated speed, and is only put off as far as that needs.
 - In every plan, a job is `late` exactly when its `finish` is `none` or after its deadline. Otherwise
   it's `ok` exactly when it's on a reliable machine or has a place in the line of one.
 - In the forecast by deadline, a job isn't late if it's on course, or if it can change machines and
@@ -138,7 +143,10 @@ The rest is only tested. That includes how a plan's jobs and machines are read f
 what's reserved, who goes in which line, which job a cheap worker gets, the rest of the advice, the
 wording of replies and sign-in. Nothing about what happens over time is proved.
 - Generated queues test that every job that must move has its time and money, and that each other job
-  has a place exactly if it fits.
+  has a place exactly if it fits. The plan that follows a new job, worker or more money makes no job
+  late whose place had just been stored.
+- Generated fleets on a budget that just covers the jobs that must move finish them in time, without
+  spending that money on cheap machines or late jobs.
 - Generated crowded queues are followed as jobs arrive and cheap machines vanish. With ample money, a
   job that's `ok` once the reliable workers have called in meets its deadline, unless it's flagged
   `exposed` afterwards. On any budget, a move never makes an `ok` job late. The reliable workers there
