@@ -160,6 +160,7 @@ spec fn has_only_booked(schedule: Schedule, start: Schedule, outlooks: [Outlook]
     }
 }
 
+// A job that turns out to be in time after all can only leave less money for those behind it.
 proof fn more_in_time_cost_more(fewer: [Outlook], more: [Outlook]) {
   require fewer.size == more.size
   require every i in 0..fewer.size { fewer[i] is :late(_) or more[i] == fewer[i] }
