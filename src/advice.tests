@@ -185,3 +185,66 @@ test "machines aren't added without end for a job that the plan won't put on the
   expect queue.ask_for("STATUS rush", "flag") == "late"
   expect queue.ask_for("RENT", "reliable") == "2"
 }
+
+// ## Certain moves
+
+const c1_asks = "WORK c1 cheap 30 900"
+
+// Film holds 111 cents on c1, which needs 12,005 seconds for it. Its move needs 281 cents. If it's
+// due at 5,000 it can move as late as 1,995, and by then c1 has cost 17.
+fn film_queue(budget: Int = 200, due: Int = 5_000) -> Queue {
+  queue_after(["BUDGET {budget}", "SUBMIT film 3000 {due} x", r1_asks, c1_asks])
+}
+
+test "the budget is short of a certain move, and of the cheap machine's charges until then" {
+  var queue = film_queue()
+  expect queue.ask_for("STATUS film", "worker flag") == "c1 late"
+  expect queue.ask("RENT") == "OK cheap=1 reliable=0 standby=1 short=98"
+}
+
+test "adding what's short pays for the move, though the cheap machine saves nothing" {
+  var queue = film_queue()
+  for (budget, short) in [(297, "1"), (298, "0")] {
+    expect queue.ask("BUDGET {budget}") == "OK"
+    expect queue.ask_for("RENT", "short") == short
+  }
+
+  for now in 0..1_875 by 10 {
+    queue.now = now
+    expect queue.ask_for("RENT", "short") == "0"
+    expect queue.ask("HEARTBEAT t1") == "OK continue"
+    expect queue.ask(r1_asks) == "OK idle"
+    expect queue.ask_for("STATUS film", "move flag") == "1875 ok"
+    expect queue.ask_for("RENT", "short") == "0"
+  }
+
+  queue.now = 1_875
+  expect queue.ask_for(r1_asks, "job max_charge") == "film 281"
+}
+
+test "a certain move counts while its job is on no machine" {
+  var queue = queue_after([
+    "BUDGET 200",
+    "QUOTE reliable 300 3600",
+    "QUOTE cheap 30 900",
+    "SUBMIT film 3000 5000 x",
+  ])
+  expect queue.ask("RENT") == "OK cheap=1 reliable=0 standby=1 short=81"
+
+  // It counts for its cheap machine instead, if that costs more.
+  expect queue.ask("QUOTE cheap 90 900") == "OK"
+  expect queue.ask("RENT") == "OK cheap=0 reliable=0 standby=1 short=132"
+}
+
+test "a move isn't certain if the job's own cheap machine can finish it, whatever the quote" {
+  var queue = film_queue(due: each(12_005, 13_000))
+  expect queue.ask("QUOTE cheap 30 {each(900, 1)}") == "OK"
+  expect queue.ask_for("STATUS film", "flag") == "exposed"
+  expect queue.ask_for("RENT", "short") == "0"
+}
+
+test "a move isn't certain if a machine at the cheap quote could finish the job, or none could" {
+  var queue = film_queue()
+  expect queue.ask(each("QUOTE cheap 30 3600", "QUOTE reliable 300 1800")) == "OK"
+  expect queue.ask_for("RENT", "short") == "0"
+}
