@@ -19,8 +19,6 @@ Each example starts from an empty queue at time T.
   the other job. So a job can be late for want of that money beside another, idle reliable worker.
 - **Should some of the 250 workers' room be kept for reliable ones?** `RENT` can say `cheap=260`. Once
   250 have called in, a reliable worker gets `ERR full`, even if a job is due to move.
-- **Should `short` count a move that's certain but not yet near?** A job on a cheap machine that's too
-  slow can be `late` for want of money, while `RENT` says `short=0` until the last ten minutes.
 - **Should a job that keeps overrunning be set aside?** If it saves no checkpoint before `until`, it's
   charged and starts again, for as long as the budget lasts.
 - **Should a reliable worker that comes back get its old line?** It does, if no lines were stored
@@ -52,6 +50,7 @@ Each example starts from an empty queue at time T.
     reliable machines than I have, if more would save it.
 11. If my reliable machines match the quote and I have as many as `RENT` says, no pressing job is
     flagged `late` for want of one.
+12. `short` is never 0 while what's left of my budget can't cover all of the certain moves.
 
 Rule 5 is for jobs that aren't late. It needs the reliable workers to be there, and the money for
 the move to be left, and so does rule 9. In each case, the job's flag says so. Rule 9 holds once the
@@ -64,6 +63,9 @@ the money. It's then flagged `exposed`, and rule 9 no longer protects it.
 A job is pressing if a reliable machine at the quote could still finish it in time, it's within
 `RENT`'s ten minutes of needing one to itself, and the budget can pay for its move without taking
 money that's kept for another job.
+
+A job's move is certain if it isn't on a reliable machine, one at the quote could still finish it in
+time, and neither the cheap machine that it's on nor one at the cheap quote could.
 
 ## Other rules
 - Every assignment is expected to take five seconds more than its work, for starting up. A

@@ -85,6 +85,12 @@ src/rejection.stet explains the reasons, apart from `long` (the line) and `down`
   more would save a pressing job. It counts a machine that's already here unless the pressing jobs
   would fit without it, even if the other jobs that must move had got their places first. Once a
   pressing job has moved, the count can fall, so give back only idle machines.
+- **Money that's short.** `short` is what the jobs need beyond what's left. Each needs the maximum
+  charge of the kind of machine that `RENT` has in mind for it, less what it holds, unless it's on one.
+  A job's move is certain if it isn't on a reliable machine, one at the quote could still finish it in
+  time, and neither the cheap machine that it's on nor one at the cheap quote could. However far off
+  that move is, the job then needs at least its maximum charge, plus what its cheap machine would still
+  charge up to the last second at which it could move, less what it holds.
 
 The `reliable` count has these limits. Ask again once the new machines have called in, since it's
 always more than you have while more would save a pressing job.

@@ -16,7 +16,7 @@ pub data Advice {
   cheap: Size?,
   reliable: Size?,
   standby: Size?,   // how many reliable machines it would take if the cheap ones all vanished
-  shortfall: i128,  // how much more money it would take to assign every job
+  shortfall: i128,  // how much more it would take to assign every job and make the certain moves
 }
 
 // Some work for one machine. Its times are in seconds from now.
@@ -30,6 +30,7 @@ pub fn recommend(state: State, now: Time) -> Advice {
   var purse = Purse { funds }
   for task in tasks {
     if task.is_on(:reliable) { continue }
+    wanted_with_move = purse.wanted + cost_of_certain_move(state, task, now)
     rescue = rescue_for(task, quotes, now)
     if rescue is some(offer) and is_urgent(task, offer, now) {
       if purse.pay_for(task, offer) { reliable.push(reliable_booking(task, offer, now)) }
@@ -40,6 +41,9 @@ pub fn recommend(state: State, now: Time) -> Advice {
     } else {
       hopeless.push(task)
     }
+
+    // A certain move counts in the shortfall however far off it is, but costs no job its machine.
+    purse.wanted = max(purse.wanted, wanted_with_move)
   }
 
   // More machines wouldn't save these jobs, so they only need one, whenever it's free.
@@ -73,6 +77,19 @@ fn Purse.pay_for(edit self, task: Task, offer: Offer) -> Bool {
   if cost > @funds { return false }
   @funds -= cost
   true
+}
+
+// A move is certain if a machine at the reliable quote could save the job, and neither its own
+// machine nor one at the cheap quote could. Returns what the job then needs beyond what it holds,
+// if its cheap machine charges up to the last second and saves nothing. Otherwise it's 0.
+fn cost_of_certain_move(state: State, task: Task, now: Time) -> Int {
+  rescue = rescue_for(task, state.quotes, now) else return 0
+  if task.running is some(slot) and (slot.tier is :reliable or task.is_in_time(slot)) { return 0 }
+  if state.quotes.cheap is some(offer) and can_finish(task, offer, now) { return 0 }
+
+  last_start = task.deadline - rescue.time_needed(task.work_left)
+  until_then = state.job(task.name).assignment()?.extra_charge_until(last_start) else 0
+  max(rescue.max_charge(task.work_left) + until_then - task.held, 0)
 }
 
 // Returns the reliable quote, if a machine on those terms could still save the job.

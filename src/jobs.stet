@@ -27,6 +27,11 @@ pub fn Assignment.ends(self) -> Int { @started + @allowed }
 pub fn Assignment.charge(self) -> Int { @offer.charge(@billed) }
 pub fn Assignment.max_charge(self) -> Int { @offer.charge(@allowed) }
 
+// What it would charge on top of its charge so far, if its worker carried on until `time`.
+pub fn Assignment.extra_charge_until(self, time: Time) -> Int {
+  @offer.charge((time - @started).clamp(@billed, @allowed)) - @charge()
+}
+
 pub fn Assignment.has_lapsed(self, now: Time) -> Bool {
   // It lasts for the time that's allowed, and through a minute of silence, but no longer.
   claim result == (now - @started > min(@allowed, @billed + 60))
