@@ -50,6 +50,32 @@ test "a full fleet has room again once a worker has vanished" {
   expect queue.ask(ann_asks) == "OK idle"
 }
 
+fn Queue.fill_tier(edit self, prefix: Str, terms: Str) {
+  for i in 1..=250 { expect @ask("WORK {prefix}{i} {terms}") == "OK idle" }
+}
+
+test "a reliable worker gets a job that's due, when there's no room for another cheap one" {
+  var queue = queue_after(["BUDGET 100000"])
+  queue.fill_tier("c", "cheap 30 900")
+  expect queue.ask("SUBMIT film 1000 1100 x") == "OK"
+  expect queue.ask_for("WORK r1 reliable 300 3600", "job max_charge") == "film 98"
+  expect queue.ask("WORK c251 cheap 30 900") == "ERR full"
+}
+
+test "each tier has room for 250 workers, and one that can't change tiers stays as it was" {
+  var queue = queue_after(["BUDGET 100000"])
+  queue.fill_tier("c", "cheap 30 900")
+  queue.fill_tier("r", "reliable 300 3600")
+  expect queue.ask("WORK r251 reliable 300 3600") == "ERR full"
+  expect queue.ask("WORK c1 reliable 300 3600") == "ERR full"
+  expect queue.ask("WORK c1 cheap 30 900") == "OK idle"
+
+  expect queue.ask("SUBMIT film 1000 90000 x") == "OK"
+  expect queue.ask_for("WORK c1 cheap 30 900", "job") == "film"
+  expect queue.ask("WORK c1 reliable 300 3600") == "ERR full"
+  expect queue.ask("HEARTBEAT t1") == "OK continue"
+}
+
 test "an interrupted job resumes from its checkpoint, and its old worker is shut out" {
   var queue = queue_with_film()
   _ = queue.ask(ann_asks)
