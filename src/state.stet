@@ -183,6 +183,12 @@ pub fn State.worker(self, name: Name) -> Worker {
 pub fn State.call_in(edit self, worker: Name, offer: Offer, now: Time) {
   claim @has_same_work_as(old self) and @books_follow(old self)
 
+  // **Room.** A worker is refused as one too many exactly when it would join 250 of its own tier.
+  spec peers = (old @workers).entries().count(((_, it)) => it.offer.tier == offer.tier)
+  spec is_joining = (old @workers).row(worker)?.offer.tier != offer.tier
+
+  claim (fails Rejection.full) == (is_joining and peers >= 250)
+
   if not @workers.has(worker) {
     if @workers.size() >= max_workers { fail Rejection.full }
     @quotes.update(offer)
