@@ -17,8 +17,6 @@ Each example starts from an empty queue at time T.
   would make `ok` safer, but would flag jobs that a checkpoint would have saved.
 - **Should a late job that's running give its money up?** It only stops if its own worker would get
   the other job. So a job can be late for want of that money beside another, idle reliable worker.
-- **Should some of the 250 workers' room be kept for reliable ones?** `RENT` can say `cheap=260`. Once
-  250 have called in, a reliable worker gets `ERR full`, even if a job is due to move.
 - **Should a job that keeps overrunning be set aside?** If it saves no checkpoint before `until`, it's
   charged and starts again, for as long as the budget lasts.
 - **Should a reliable worker that comes back get its old line?** It does, if no lines were stored
@@ -51,6 +49,7 @@ Each example starts from an empty queue at time T.
 11. If my reliable machines match the quote and I have as many as `RENT` says, no pressing job is
     flagged `late` for want of one.
 12. `short` is never 0 while what's left of my budget can't cover all of the certain moves.
+13. However many cheap workers I have, they never keep a reliable one from calling in.
 
 Rule 5 is for jobs that aren't late. It needs the reliable workers to be there, and the money for
 the move to be left, and so does rule 9. In each case, the job's flag says so. Rule 9 holds once the

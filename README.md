@@ -30,7 +30,9 @@ and a listing is `OK n` followed by n lines. A write is on disk before it's conf
 Times are Unix seconds, and money is whole cents. Work is in units of your choosing, up to a
 billion. A `tier` is `cheap` or `reliable`, a `price` is cents an hour, up to a million, and a
 `speed` is units an hour. Names (64 bytes), payloads and checkpoint data (16 KiB) are single words of
-printable ASCII, such as a URL or base64. There's room for 5,000 unfinished jobs and 250 workers.
+printable ASCII, such as a URL or base64. There's room for 5,000 unfinished jobs, and 250 workers of
+each tier. A worker that asks to join or change to a full tier gets `ERR full`, and nothing changes.
+`RENT` may advise more machines than there's room for.
 
 | The owner sends | To |
 |-|-|
@@ -99,9 +101,9 @@ always more than you have while more would save a pressing job.
   Giving back another can make a pressing job late, and a mixed fleet's count can be more than it needs.
 - **Order.** It supposes that the new machines call in before anything else happens, with new names
   that sort after the others. Names break the planner's ties, so others occasionally change the count.
-- **Large queues.** To answer within a second, it tries out from 3 new machines in a full queue up to
-  about 100 with 500 jobs, and none past the 250 workers. For the rest, it fits the late jobs on new
-  machines by deadline, which can be a little over or under. Other requests wait meanwhile.
+- **Large queues.** To answer within a second, it tries out from 2 new machines in a full queue up to
+  about 100 with 500 jobs, and none past 250 reliable workers. For the rest, it fits the late jobs on
+  new machines by deadline, which can be a little over or under. Other requests wait meanwhile.
 - **Rarely, an arrival lowers the count,** if the plan that's then drawn up fits on fewer machines.
 
 ## What's proved, and what's tested
@@ -124,6 +126,7 @@ These are proved of the functions that decide them:
   reassigning the job doesn't change it.
 - After a checkpoint, an assignment's projected finish leaves time for the rest of the work at the
   worker's stated speed, and is only put off as far as that needs.
+- A worker is refused as one too many exactly when it would join 250 others of its own tier.
 - In every plan, a job is `late` exactly when its `finish` is `none` or after its deadline. Otherwise
   it's `ok` exactly when it's on a reliable machine or has a place in the line of one.
 - In the forecast by deadline, a job isn't late if it's on course, or if it can change machines and

@@ -72,8 +72,8 @@ fn rehearse(
   }
 }
 
-// Returns false if it's refused, as it is when there's no room for another worker. Its name goes
-// after the usual ones.
+// Returns false if it's refused, as it is when there's no room for another reliable worker. Its
+// name goes after the usual ones.
 fn call_in_another(edit state: State, quote: Offer, now: Time) -> Bool {
   var number: Int = state.workers.size()
   while state.workers.has(stand_in(number)) { number += 1 }

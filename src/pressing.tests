@@ -87,9 +87,10 @@ test "an estimate shares machines, and stops at the last pressing job" {
 }
 
 test "a machine is asked for even if there's no room for another worker" {
-  cheap = List.filled_by(249, i => "WORK c{i} cheap 30 900")
-  var queue = funded_queue(cheap + ["SUBMIT batch 3000 5000 x", asks("r1"), rush])
-  expect queue.count() == "2"
+  cheap = List.filled_by(250, i => "WORK c{i} cheap 30 900")
+  too_slow = List.filled_by(each(0, 249), i => asks("slow{i}", 1))
+  var queue = funded_queue(cheap + too_slow + ["SUBMIT batch 3000 5000 x", asks("r1"), rush])
+  expect queue.count() == "{too_slow.size + 2}"
 }
 
 test "can_all_wait agrees with trying every line" (jobs: [(u8, u8); 7], free_at: u8, delay: u8) {

@@ -8,7 +8,7 @@ pub type Rejection =
   | bad       // An argument is malformed or out of range.
   | missing   // There's no such job.
   | exists    // A different job already has that name.
-  | full      // The queue has as many unfinished jobs or workers as it can plan for.
+  | full      // There's no room for another unfinished job, or another worker of that tier.
   | budget    // More would be spent and held than the budget allows.
   | ended     // The ticket's assignment is over, or there never was one.
   | stale     // The checkpoint is no further on than the one that's saved.

@@ -7,9 +7,10 @@ import ./offers { Offer, Quotes }
 import ./rejection { Rejection }
 import ./units { Cents, Data, Name, Time }
 
-// Each request for work plans for every unfinished job and every worker, so both are limited.
+// Each request for work plans for every unfinished job and every worker, so both are limited. Each
+// tier has its own room, so that cheap workers can't keep a reliable one out.
 pub const max_open_jobs = 5_000
-pub const max_workers = 250
+pub const max_workers_per_tier = 250
 
 pub data Worker { offer: Offer, last_heard: Time }
 
@@ -189,11 +190,12 @@ pub fn State.call_in(edit self, worker: Name, offer: Offer, now: Time) {
 
   claim (fails Rejection.full) == (is_joining and peers >= 250)
 
-  if not @workers.has(worker) {
-    if @workers.size() >= max_workers { fail Rejection.full }
-    @quotes.update(offer)
+  if @workers.get(worker)?.offer.tier != offer.tier {
+    in_tier = @workers.all().to_list().count(((_, it)) => it.offer.tier == offer.tier)
+    if in_tier >= max_workers_per_tier { fail Rejection.full }
   }
 
+  if not @workers.has(worker) { @quotes.update(offer) }
   if @jobs.find(it => it.worker, worker) is some((name, _)) { @interrupt(name) }
   @workers.put(worker, Worker { offer, last_heard: now })
 }

@@ -7,7 +7,7 @@ import subprocess
 import time
 from concurrent.futures import ThreadPoolExecutor
 
-JOBS, WORKERS, CLIENTS = 5_000, 250, 50
+JOBS, PER_TIER, CLIENTS = 5_000, 250, 50
 DATA = "x" * 16_384
 PORT = int(os.environ["PORT"])
 TOKEN = "owner-token-for-tests"
@@ -57,15 +57,16 @@ def check():
     owner = Client()
     later = int(time.time()) + 1_000_000_000
     assert owner.ask(f"BUDGET {10**15}") == "OK"
+    calls = [ask_for_work(i) for i in range(2 * PER_TIER)]
+    assert set(ask_together(calls[::2])) == {"OK idle"}
     submits = [f"SUBMIT {i:064} {1_000 + i} {later + 60 * i} {DATA}" for i in range(JOBS)]
     assert set(timed(f"{JOBS} x SUBMIT", lambda: ask_together(submits))) == {"OK"}
     assert owner.ask("SUBMIT one-more 1 1 x") == "ERR full"
 
-    calls = [ask_for_work(i) for i in range(WORKERS)]
-    replies = timed(f"{WORKERS} x WORK", lambda: ask_together(calls))
+    replies = timed(f"{PER_TIER} x WORK", lambda: ask_together(calls[1::2]))
     given = [fields(reply) for reply in replies if reply != "OK idle"]
-    assert len({job["job"] for job in given}) == len(given) == WORKERS // 2
-    assert owner.ask(ask_for_work(WORKERS)) == "ERR full"
+    assert len({job["job"] for job in given}) == len(given) == PER_TIER
+    assert {owner.ask(ask_for_work(2 * PER_TIER + i)) for i in range(2)} == {"ERR full"}
     assert int(fields(owner.ask("BUDGET"))["held"]) == sum(int(job["max_charge"]) for job in given)
 
     beats = [f"HEARTBEAT {job['ticket']}" for job in given]
@@ -85,15 +86,15 @@ def check():
 def check_crowded():
     """Each reliable worker has the time for one big job and many small ones, but no medium one."""
     owner = Client()
-    now, half = int(time.time()), WORKERS // 2
+    now = int(time.time())
     assert owner.ask(f"BUDGET {10**15}") == "OK"
-    calls = [f"WORK c{i} cheap 30 1800" for i in range(half)]
-    calls += [f"WORK r{i} reliable 300 3600" for i in range(half)]
+    calls = [f"WORK c{i} cheap 30 1800" for i in range(PER_TIER)]
+    calls += [f"WORK r{i} reliable 300 3600" for i in range(PER_TIER)]
     assert set(ask_together(calls)) == {"OK idle"}
 
-    submits = [f"SUBMIT small-{i} 100 {now + 100_000} x" for i in range(JOBS - 2 * half)]
-    submits += [f"SUBMIT medium-{i} 500000 {now + 1_200_000} x" for i in range(half)]
-    submits += [f"SUBMIT big-{i} 900000 {now + 1_250_000} x" for i in range(half)]
+    submits = [f"SUBMIT small-{i} 100 {now + 100_000} x" for i in range(JOBS - 2 * PER_TIER)]
+    submits += [f"SUBMIT medium-{i} 500000 {now + 1_200_000} x" for i in range(PER_TIER)]
+    submits += [f"SUBMIT big-{i} 900000 {now + 1_250_000} x" for i in range(PER_TIER)]
     assert set(ask_together(submits)) == {"OK"}
 
     assert timed("crowded WORK", lambda: owner.ask(calls[-1])) == "OK idle"
@@ -110,17 +111,17 @@ def check_promised():
     owner = Client()
     now = int(time.time())
     assert owner.ask(f"BUDGET {10**15}") == "OK"
-    overdue = [f"SUBMIT overdue-{i} 1000 0 x" for i in range(WORKERS)]
+    overdue = [f"SUBMIT overdue-{i} 1000 0 x" for i in range(PER_TIER)]
     assert set(ask_together(overdue)) == {"OK"}
-    calls = [f"WORK r{i} reliable 300 3600" for i in range(WORKERS)]
+    calls = [f"WORK r{i} reliable 300 3600" for i in range(PER_TIER)]
     beats = [f"HEARTBEAT {fields(reply)['ticket']}" for reply in ask_together(calls)]
 
-    submits = [f"SUBMIT small-{i} 100 {now + 100_000} x" for i in range(JOBS - 3 * WORKERS)]
-    submits += [f"SUBMIT big-{i} 900000 {now + 1_250_000} x" for i in range(WORKERS)]
+    submits = [f"SUBMIT small-{i} 100 {now + 100_000} x" for i in range(JOBS - 3 * PER_TIER)]
+    submits += [f"SUBMIT big-{i} 900000 {now + 1_250_000} x" for i in range(PER_TIER)]
     assert set(ask_together(submits)) == {"OK"}
-    assert set(timed(f"{WORKERS} x HEARTBEAT", lambda: ask_together(beats))) == {"OK continue"}
+    assert set(timed(f"{PER_TIER} x HEARTBEAT", lambda: ask_together(beats))) == {"OK continue"}
 
-    urgent = [f"SUBMIT urgent-{i} 500000 {now + 1_200_000} x" for i in range(WORKERS)]
+    urgent = [f"SUBMIT urgent-{i} 500000 {now + 1_200_000} x" for i in range(PER_TIER)]
     assert set(ask_together(urgent)) == {"OK"}
     plan = timed("promised PLAN", lambda: owner.listing("PLAN"))
     assert len(plan) == JOBS
@@ -130,10 +131,11 @@ def check_promised():
 def check_pressing():
     """Each reliable worker's line is taken, so every pressing job needs a new machine."""
     owner = Client()
-    now, here, rushes = int(time.time()), WORKERS - 10, 10
+    now, here, rushes = int(time.time()), PER_TIER - 10, 10
     assert owner.ask(f"BUDGET {10**15}") == "OK"
-    calls = [f"WORK r{i:063} reliable 300 3600" for i in range(WORKERS)]
-    assert set(ask_together(calls[:here])) == {"OK idle"}
+    calls = [f"WORK r{i:063} reliable 300 3600" for i in range(PER_TIER)]
+    too_slow = [f"WORK c{i:063} cheap 30 900" for i in range(PER_TIER)]
+    assert set(ask_together(calls[:here] + too_slow)) == {"OK idle"}
     batches = [f"SUBMIT batch-{i} 3000 {now + 5_000} x" for i in range(JOBS - rushes)]
     assert set(ask_together(batches)) == {"OK"}
     assert owner.ask(calls[0]) == "OK idle"
@@ -142,7 +144,7 @@ def check_pressing():
 
     def seconds_for_rent():
         start = time.monotonic()
-        assert fields(owner.ask("RENT"))["reliable"] == str(WORKERS)
+        assert fields(owner.ask("RENT"))["reliable"] == str(PER_TIER)
         return time.monotonic() - start
 
     # It's the best of three, since the other tests may be keeping this machine busy.
@@ -159,10 +161,10 @@ def check_pressing():
 def check_tight():
     """The jobs with places need all the money, so keeping one's pushes out the next."""
     owner = Client()
-    now, placed, half = int(time.time()), JOBS - 1, WORKERS // 2
+    now, placed = int(time.time()), JOBS - 1
     assert owner.ask(f"BUDGET {97 * placed}") == "OK"
-    calls = [f"WORK c{i} cheap 300 3600" for i in range(half)]
-    calls += [f"WORK r{i} reliable 300 3600" for i in range(half)]
+    calls = [f"WORK c{i} cheap 300 3600" for i in range(PER_TIER)]
+    calls += [f"WORK r{i} reliable 300 3600" for i in range(PER_TIER)]
     assert set(ask_together(calls)) == {"OK idle"}
     submits = [f"SUBMIT old-{i} 995 {now + 100_000} x" for i in range(placed)]
     assert set(ask_together(submits)) == {"OK"}
