@@ -1,4 +1,4 @@
-import ./helpers { field, queue_after }
+import ./helpers { Queue, field, queue_after }
 
 // With its startup, a job of 995 units takes Ann 1,995 seconds, and Rex or Fay 1,000.
 const ann_asks = "WORK ann cheap 60 1800"
@@ -196,4 +196,60 @@ test "a worker that stops a job that's on course next gets one that's at least a
       shifts.push(queue.ask(calls[calls.size - 1]))
     }
   }
+}
+
+// ## Late jobs and the money for places
+
+// Film holds 38 cents on Ann's machine, and its move needs 156 more. Overdue needs 285 on Rex's.
+fn queue_with_overdue(budget: Int) -> Queue {
+  queue_after([
+    "BUDGET {budget}",
+    "SUBMIT film 995 5000 x",
+    ann_asks,
+    rex_asks,
+    "SUBMIT overdue 1495 0 x",
+  ])
+}
+
+test "a late job waits for the money that a backup needs, and starts once that's free" {
+  var queue = queue_with_overdue(400)
+  for now in 0..1_990 by 10 {
+    queue.now = now
+    expect queue.ask("HEARTBEAT t1") == "OK continue"
+    expect queue.ask(rex_asks) == "OK idle"
+    expect queue.ask_for("STATUS film", "move flag") == "3880 ok"
+    expect queue.ask_for("STATUS overdue", "state flag") == "waiting late"
+  }
+
+  queue.now = 1_990
+  expect queue.ask("CHECKPOINT t1 995 x") == "OK finished"
+  expect queue.ask_for(rex_asks, "job max_charge") == "overdue 285"
+}
+
+test "a late job gets a machine of either tier only if the money covers the backup as well" {
+  (asks, enough) = each((rex_asks, 479), (fay_asks, 223))
+  budget = each(enough - 1, enough)
+  var queue = queue_with_overdue(budget)
+  expect queue.ask_for(asks, "job") == if budget == enough { "overdue" } else { "OK idle" }
+  expect queue.ask_for("STATUS film", "move flag") == "3880 ok"
+}
+
+test "a late job that waits for money doesn't hold up one that needs less" {
+  var queue = queue_with_overdue(400)
+  expect queue.ask("SUBMIT smaller 495 1 x") == "OK"
+  expect queue.ask_for(rex_asks, "job") == "smaller"
+}
+
+test "a late job gets a slower machine if the money is only free for that" {
+  var queue = queue_with_overdue(400)
+  expect queue.ask_for("WORK sue reliable 200 1800", "job") == "overdue"
+  expect queue.ask_for("STATUS film", "flag") == "ok"
+}
+
+test "a late job that's running isn't stopped for a backup's money" {
+  var queue = queue_with_overdue(479)
+  expect queue.ask_for(rex_asks, "job") == "overdue"
+  expect queue.ask("BUDGET 400") == "OK"
+  expect queue.ask("CHECKPOINT t2 1 x") == "OK continue"
+  expect queue.ask_for("STATUS film", "flag") == "exposed"
 }
