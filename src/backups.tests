@@ -225,3 +225,41 @@ test "no late job waits for a reliable worker while one like it has no job and n
     }
   }
 }
+
+// Has an idle worker ask for work. What its arrival alone does to the places isn't counted.
+fn expect_late_job_spares_places(edit queue: Queue, worker: Name, offer: Offer) {
+  queue.state.call_in(worker, offer, queue.now)
+  before = plan.make(queue.state, queue.now, worker)
+  job = queue.ask_for("WORK {worker} {offer.tier.name} {offer.price} {offer.speed}", "job")
+  if job == "OK idle" or before.entry(job).flag() is not :late { return }
+
+  after = plan.make(queue.state, queue.now)
+  for entry in before.entries.filter(it => it.place is not none) {
+    expect after.entry(entry.task.name).flag() is :ok
+  }
+}
+
+test "on any budget, giving a late job a machine costs no other job its place" (
+  reliable: [Terms; 2],
+  cheap: [Terms; 3],
+  arrivals: [(Arrival, Size100); 4],
+) {
+  set_time_limit(120s)
+  offers = cheap.map(it => Offer { tier: :cheap, price: 30 * it.rate, speed: 1_800 * it.pace })
+    + reliable.map(it => Offer { tier: :reliable, price: 100 * it.rate, speed: 3_600 * it.pace })
+
+  for budget in 10..=200 by 10 {
+    var queue = queue_after(["BUDGET {budget}"])
+    for i, (arrival, overdue) in arrivals {
+      hear(edit queue, "j{i}", :job(arrival))
+      expect queue.ask("SUBMIT overdue{i} {100 * overdue} 0 x") == "OK"
+      if arrival.pause is :no_pause { continue }
+      for at, offer in offers {
+        worker: Name = "w{at}"
+        if queue.state.jobs.find(it => it.worker, worker) is none {
+          expect_late_job_spares_places(edit queue, worker, offer)
+        }
+      }
+    }
+  }
+}

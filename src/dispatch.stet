@@ -24,6 +24,13 @@ pub fn next_job(current: Plan, worker: Name, offer: Offer, now: Time) -> Entry? 
     }
   }
 
+  // **Places.** If a late job takes any money, what's left still pays for the move of every job that
+  // has a place.
+  claim if result is some(entry) and entry.flag() is :late {
+    cost = entry.task.cost_on(offer)
+    cost == 0 or current.present.funds - cost >= current.entries.sum(it => move_cost(current, it))
+  }
+
   lane = current.workers.find(worker) else panic("the worker has called in")
   match offer.tier {
     :cheap => for_cheap(current, lane, offer, now)
@@ -173,4 +180,10 @@ fn free_funds(current: Plan, now: Time) -> Int {
   }
 
   max(funds, 0)
+}
+
+// What a job would need, beyond what it holds, to move to the machine whose line it's in.
+spec fn move_cost(current: Plan, entry: Entry) -> Int {
+  place = entry.place else return 0
+  entry.task.cost_on(current.present.lanes[place.lane].offer)
 }
