@@ -8,9 +8,6 @@ Each example starts from an empty queue at time T.
   `SUBMIT c 600 T+2000 x`. a is `ok`, but `WORK c1 cheap 60 1800` makes it `late`, against rule 9.
   Once c1 could finish a, its place goes to b by deadline, and then nothing keeps its money from c.
   For now rules 7 and 8 win. The alternative is to put such a job's place ahead of both.
-- **Should a backup's money be kept from late jobs?** Send `BUDGET 400`, `SUBMIT film 995 T+5000 x`,
-  `WORK c1 cheap 60 1800`, `WORK r1 reliable 600 3600` and `SUBMIT overdue 1495 T x`. r1 next gets
-  overdue, and film turns `exposed`. The alternative is that overdue waits until film is done.
 - **Should the plan keep what a job will spend on its cheap machine before it moves?** Send
   `BUDGET 223`, `SUBMIT film 995 T+1500 x`, `WORK r1 reliable 600 3600`, `WORK c1 cheap 60 1800` and
   `SUBMIT song 95 T+400 x`. Both are `ok`, but c1's first cent makes song `late`. Keeping that money
@@ -50,6 +47,7 @@ Each example starts from an empty queue at time T.
     flagged `late` for want of one.
 12. `short` is never 0 while what's left of my budget can't cover all of the certain moves.
 13. However many cheap workers I have, they never keep a reliable one from calling in.
+14. Giving a late job a machine never takes the money for another job's place.
 
 Rule 5 is for jobs that aren't late. It needs the reliable workers to be there, and the money for
 the move to be left, and so does rule 9. In each case, the job's flag says so. Rule 9 holds once the
@@ -91,6 +89,9 @@ time, and neither the cheap machine that it's on nor one at the cheap quote coul
   the time nor the money that the other jobs are projected to need. If one machine's line is in its
   way, it gets another that beats waiting for the first job in that line. Its `finish` doesn't allow
   for such a wait.
+- A late job gets a machine of either tier only with money that no job's place needs, and starts once
+  that's free. Meanwhile it keeps no machine from a late job that needs less, and its `finish` doesn't
+  allow for the wait. An assignment that's already running isn't stopped for this.
 - A machine costs nothing while it has no job. Only time on an assignment is charged.
 - An assignment is for all of the work that's left, so a job that the budget can't cover in full waits.
 - `move` is `none` if the job is on a reliable worker already, or has no place in a line because

@@ -75,7 +75,8 @@ src/rejection.stet explains the reasons, apart from `long` (the line) and `down`
   NOTES.md has examples.
 - **Flags.** A job is `late` if it's projected to miss its deadline on the workers and the money that
   there are now. It's `exposed` if it will be in time only if the cheap machines last, and otherwise
-  `ok`. A late job is kept, and runs behind the ones that can be saved.
+  `ok`. A late job is kept, and runs behind the ones that can be saved. It only gets a machine with
+  money that no job's place needs, and waits until that's free. It isn't stopped for a place's money.
 - **Charges.** An assignment is for all the work that's left. It's allowed the time that should take,
   plus a tenth and a minute, and the price of that time is held from the budget. It's charged until
   its worker was last heard from, rounded up to a cent. An idle machine's rent isn't counted, in the

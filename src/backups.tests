@@ -234,8 +234,18 @@ fn expect_late_job_spares_places(edit queue: Queue, worker: Name, offer: Offer) 
   if job == "OK idle" or before.entry(job).flag() is not :late { return }
 
   after = plan.make(queue.state, queue.now)
-  for entry in before.entries.filter(it => it.place is not none) {
-    expect after.entry(entry.task.name).flag() is :ok
+  var funds = queue.state.budget.remaining()
+  for entry in before.entries {
+    place = entry.place else continue
+    funds -= cost_on(before.present.lanes[place.lane].offer, entry)
+    expect funds >= 0
+
+    // The place can still go to a job that's in time: one that fits now that a takeover has given
+    // money back, or one in lines that have been drawn up afresh.
+    kept = after.entry(entry.task.name)
+    if after.present.funds <= before.present.funds and kept.task.backup is not none {
+      expect kept.flag() is :ok
+    }
   }
 }
 

@@ -24,8 +24,8 @@ pub fn next_job(current: Plan, worker: Name, offer: Offer, now: Time) -> Entry? 
     }
   }
 
-  // **Places.** If a late job takes any money, what's left still pays for the move of every job that
-  // has a place.
+  // **Places.** If a late job takes any money, what's left still pays for the move of every job
+  // that has a place.
   claim if result is some(entry) and entry.flag() is :late {
     cost = entry.task.cost_on(offer)
     cost == 0 or current.present.funds - cost >= current.entries.sum(it => move_cost(current, it))
@@ -79,9 +79,9 @@ fn for_reliable(current: Plan, lane: Size, offer: Offer, now: Time) -> Entry? {
   line_starts = head?.place?.move_at
   if line_starts is some(move_at) and move_at <= now { return head }
 
-  funds = free_funds(current, now)
+  funds = funds_for_late_jobs(current, now)
   heads = heads_of_lines(current)
-  current.entries.first_where(entry => {
+  current.late_entries(funds).first_where(entry => {
     finish = now + offer.time_needed(entry.task.work_left)
     is_in_the_way = line_starts is some(move_at) and finish > move_at
     entry.outlook is :late(some(slot))
@@ -138,11 +138,16 @@ fn for_cheap(current: Plan, lane: Size, offer: Offer, now: Time) -> Entry? {
     else current.entries.first_where(
       it => it.outlook is :reliable(_) and can_run_until_move(current, it, offer, funds, now)
     )
-    else current.entries.first_where(it => {
-      it.outlook is :late(_)
-        and (is_late_on(it, lane) or can_borrow(current, it, offer))
-        and it.task.cost_on(offer) <= funds
-    })
+    else late_for_cheap(current, lane, offer, now)
+}
+
+fn late_for_cheap(current: Plan, lane: Size, offer: Offer, now: Time) -> Entry? {
+  funds = funds_for_late_jobs(current, now)
+  late = current.late_entries(funds)
+  spare_funds = funds - late.sum(it => it.outlook.cost())
+  late.first_where(it => {
+    (is_late_on(it, lane) or can_borrow(it, offer, spare_funds)) and it.task.cost_on(offer) <= funds
+  })
 }
 
 fn is_late_on(entry: Entry, lane: Size) -> Bool {
@@ -150,15 +155,15 @@ fn is_late_on(entry: Entry, lane: Size) -> Bool {
 }
 
 // Whether a waiting job can use a machine that it isn't booked on, with no other job's money.
-fn can_borrow(current: Plan, entry: Entry, offer: Offer) -> Bool {
-  own_funds = entry.outlook.slot()?.cost else 0
-  entry.task.running is none and entry.task.cost_on(offer) <= own_funds + current.spare_funds
+fn can_borrow(entry: Entry, offer: Offer, spare_funds: Int) -> Bool {
+  entry.task.running is none and entry.task.cost_on(offer) <= entry.outlook.cost() + spare_funds
 }
 
 // What a job spends on a cheap machine is gone even if it saves no checkpoint there, so that
 // mustn't be the money for its move.
 fn can_run_until_move(current: Plan, entry: Entry, offer: Offer, funds: Int, now: Time) -> Bool {
-  can_borrow(current, entry, offer) and charge_until_move(current, entry, offer, now) <= funds
+  can_borrow(entry, offer, current.spare_funds)
+    and charge_until_move(current, entry, offer, now) <= funds
 }
 
 // The most that a cheap machine would charge from now for a job that must move, before it does.
@@ -169,18 +174,38 @@ fn charge_until_move(current: Plan, entry: Entry, offer: Offer, now: Time) -> In
   offer.charge(min(last_start - now, offer.time_allowed(work)))
 }
 
+// The same for the cheap machine that a job is on, if it must move from one.
+fn running_charge(current: Plan, entry: Entry, now: Time) -> Int {
+  slot = entry.task.running else return 0
+  if entry.outlook is not :reliable(_) or slot.tier is :reliable { return 0 }
+  charge_until_move(current, entry, current.present.lanes[slot.lane].offer, now)
+}
+
 // The money that the jobs that are in time don't need, either for their slots or until they move.
 fn free_funds(current: Plan, now: Time) -> Int {
   var funds = current.spare_funds
   for entry in current.entries {
     if entry.outlook is :late(some(slot)) { funds += slot.cost }
-    if entry.outlook is :reliable(_) and entry.task.running is some(slot) and slot.tier is :cheap {
-      funds -= charge_until_move(current, entry, current.present.lanes[slot.lane].offer, now)
-    }
+    funds -= running_charge(current, entry, now)
   }
 
   max(funds, 0)
 }
+
+// The part of that which no place needs either. A move can use what its job holds for a cheap
+// machine, so a job needs the money for its slot or for its place, and not for both.
+fn funds_for_late_jobs(current: Plan, now: Time) -> Int {
+  var funds = current.present.funds
+  for entry in current.entries {
+    slot_cost = if entry.outlook is :late(_) { 0 } else { entry.outlook.cost() }
+    place_cost = entry.place.map(it => entry.task.cost_on(current.present.lanes[it.lane].offer))
+    funds -= max(slot_cost, place_cost else 0) + running_charge(current, entry, now)
+  }
+
+  max(funds, 0)
+}
+
+// ## Terms for the claims
 
 // What a job would need, beyond what it holds, to move to the machine whose line it's in.
 spec fn move_cost(current: Plan, entry: Entry) -> Int {

@@ -253,3 +253,17 @@ test "a late job that's running isn't stopped for a backup's money" {
   expect queue.ask("CHECKPOINT t2 1 x") == "OK continue"
   expect queue.ask_for("STATUS film", "flag") == "exposed"
 }
+
+// Overdue holds 24 cents on c2, and needs 18 on r1. Rush's move needs 24, and only 19 were left.
+test "money that a late job gives back can save a job, which then comes before a backup" {
+  var queue = queue_after([
+    "BUDGET 46",
+    "SUBMIT film 100 300 x",
+    "SUBMIT rush 600 600 x",
+    "SUBMIT overdue 400 0 x",
+    "WORK c1 cheap 30 1800",
+    "WORK c2 cheap 90 1800",
+  ])
+  expect queue.ask_for("WORK r1 reliable 300 10800", "job max_charge") == "overdue 18"
+  expect ["rush", "film"].map(job => queue.ask_for("STATUS {job}", "flag")) == ["ok", "exposed"]
+}

@@ -13,6 +13,8 @@ pub fn Outlook.slot(self) -> Slot? {
   }
 }
 
+pub fn Outlook.cost(self) -> Size { @slot()?.cost else 0 }
+
 // Books the tasks, which are in order of their deadlines, and returns an outlook for each. The late
 // ones are booked last, so that a job that can't be saved doesn't make others late too. `reserved`
 // has the lanes of any tasks whose time and money the ones ahead of them mustn't take.
@@ -98,7 +100,7 @@ fn outlook_for(schedule: Schedule, task: Task) -> Outlook {
   :late(none)
 }
 
-fn soonest_anywhere(schedule: Schedule, task: Task) -> Slot? {
+pub fn soonest_anywhere(schedule: Schedule, task: Task) -> Slot? {
   if task.is_on(:reliable) { return task.running }
   sooner(task.running, sooner(schedule.soonest(task, :cheap), schedule.soonest(task, :reliable)))
 }

@@ -72,6 +72,29 @@ pub fn Plan.crowds_out_a_job(self) -> Bool {
   })
 }
 
+// Returns the late jobs, as they'd be booked with only `funds` between them. So one that those
+// can't pay for keeps no machine or money from the next.
+pub fn Plan.late_entries(self, funds: Int) -> List<Entry> {
+  claim every entry in result { entry.outlook is :late(_) }
+
+  var late = @entries.filter(entry => entry.outlook is :late(_))
+  if late.sum(entry => entry.outlook.cost()) <= funds { return late }
+
+  var schedule = copy @present
+  for entry in @entries {
+    if entry.outlook is :cheap(slot) | :reliable(slot) { schedule.book(slot) }
+  }
+
+  schedule.funds = funds
+  for edit entry in late {
+    slot = forecast.soonest_anywhere(schedule, entry.task)
+    if slot is some(booked) { schedule.book(booked) }
+    entry.outlook = :late(slot)
+  }
+
+  late
+}
+
 pub fn Plan.entry(self, name: Name) -> Entry {
   @entries.first_where(entry => entry.task.name == name) else panic("every open job is planned")
 }
