@@ -141,6 +141,9 @@ These are proved of the functions that decide them:
 - Given a plan, the job that's chosen for a reliable worker is the first in its line as soon as any job
   there is due. One that isn't due is only chosen if it's late. That the budget then allows the
   assignment is only tested.
+- Given a plan, a late job is only chosen for a worker if it needs no more than it holds, or leaves the
+  money for the move of every job that has a place. That those jobs then keep their places is only
+  tested, as is that the late job starts once its money is free.
 - Allowing for other jobs never lowers the `reliable` count that `RENT` starts from. Given the late jobs
   that it found, its estimate for a large queue adds a machine exactly when one of them is pressing.
   Finding them, and that the count is enough, are only tested.

@@ -27,8 +27,7 @@ pub fn next_job(current: Plan, worker: Name, offer: Offer, now: Time) -> Entry? 
   // **Places.** If a late job takes any money, what's left still pays for the move of every job
   // that has a place.
   claim if result is some(entry) and entry.flag() is :late {
-    cost = entry.task.cost_on(offer)
-    cost == 0 or current.present.funds - cost >= current.entries.sum(it => move_cost(current, it))
+    spares_places(current, entry.task.cost_on(offer))
   }
 
   lane = current.workers.find(worker) else panic("the worker has called in")
@@ -195,8 +194,13 @@ fn free_funds(current: Plan, now: Time) -> Int {
 // The part of that which no place needs either. A move can use what its job holds for a cheap
 // machine, so a job needs the money for its slot or for its place, and not for both.
 fn funds_for_late_jobs(current: Plan, now: Time) -> Int {
+  claim result >= 0 and spares_places(current, result)
+
   var funds = current.present.funds
-  for entry in current.entries {
+  for at, entry in current.entries {
+    invariant current.present.funds - funds
+      >= current.entries[..at].sum(it => move_cost(current, it))
+
     slot_cost = if entry.outlook is :late(_) { 0 } else { entry.outlook.cost() }
     place_cost = entry.place.map(it => entry.task.cost_on(current.present.lanes[it.lane].offer))
     funds -= max(slot_cost, place_cost else 0) + running_charge(current, entry, now)
@@ -206,6 +210,10 @@ fn funds_for_late_jobs(current: Plan, now: Time) -> Int {
 }
 
 // ## Terms for the claims
+
+spec fn spares_places(current: Plan, cost: Int) -> Bool {
+  cost == 0 or current.present.funds - cost >= current.entries.sum(it => move_cost(current, it))
+}
 
 // What a job would need, beyond what it holds, to move to the machine whose line it's in.
 spec fn move_cost(current: Plan, entry: Entry) -> Int {

@@ -23,6 +23,7 @@ pub fn line_up(
   reserved: Map<Int, Size> = Map(),
 ) -> List<Place?> {
   claim result.size == tasks.size and are_in_order(result)
+  claim every i in 0..tasks.size { result[i] is none or is_wanted(i) or reserved.has(i) }
 
   // **Early enough, and no earlier.** If the machine starts on its line at a job's move time, that
   // job has the margin to spare after those ahead of it. The times are in order, so the jobs behind
@@ -76,6 +77,7 @@ fn book_lines(
 ) -> List<Slot?> {
   claim result.size == tasks.size
   claim every i in 0..tasks.size { is_booked(result, i, present, tasks) }
+  claim every i in 0..tasks.size { result[i] is none or is_wanted(i) or reserved.has(i) }
 
   var schedule = copy present, slots = List<Slot?>()
   reservations = schedule.reserve(tasks, reserved)

@@ -54,6 +54,9 @@ pub type Plan {
   // Otherwise it's ok exactly when it's on a reliable machine, or has a place in the line of one.
   claim every entry in @entries { entry.is_truthful() }
 
+  // A late job has no place.
+  claim every entry in @entries { entry.place is none or entry.outlook is not :late(_) }
+
   // The move time that's shown is the place's.
   claim every entry in @entries {
     if entry.place is some(place) {

@@ -122,6 +122,7 @@ pub fn Schedule.reserve(edit self, tasks: [Task], lanes: Map<Int, Size>) -> List
     @lanes[i].offer == (old @lanes)[i].offer and @lanes[i].free_at == (old @lanes)[i].free_at
   }
 
+  claim every i in 0..tasks.size { result[i] is none or lanes.has(i) }
   claim if lanes.is_empty() {
     self == old self and every it in result { it is none }
   }
