@@ -147,6 +147,8 @@ These are proved of the functions that decide them:
 - Allowing for other jobs never lowers the `reliable` count that `RENT` starts from. Given the late jobs
   that it found, its estimate for a large queue adds a machine exactly when one of them is pressing.
   Finding them, and that the count is enough, are only tested.
+- What's left of the budget, plus `short`, covers what all of the certain moves need. Which moves are
+  certain, what each needs, and that `short` is no more than it should be, are only tested.
 
 The proofs trust the library that stores the rows. They don't cover a call that panics, which saves
 nothing. That a job which must move fits in the time and money reserved for it is checked on every
@@ -167,6 +169,8 @@ wording of replies and sign-in. Nothing about what happens over time is proved.
 - Generated queues rent what `RENT` says. On any budget, no pressing job is then late for want of a
   machine. With ample money, no machine is added needlessly, and the count holds as idle ones arrive.
   An owner who follows it every minute as jobs arrive meets every deadline.
+- Generated queues compare `short` with each job's need, to the cent. They find what a cheap machine
+  would still charge by letting it run.
 - Generated requests are compared with a plain ledger, and no reply may depend on a ticket but the one
   that hands it out.
 - Confirmed checkpoints and their charges survive crashes and disk faults.

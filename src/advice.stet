@@ -23,12 +23,20 @@ pub data Advice {
 data Booking { latest_start: Size, seconds: Int }
 
 pub fn recommend(state: State, now: Time) -> Advice {
+  // **Short.** What's left and what's short cover all of the certain moves.
+  spec open = plan.open_tasks(state, state.workers.all().keys(), now)
+
+  claim state.budget.remaining() + result.shortfall
+    >= open.sum(it => cost_of_certain_move(state, it, now))
+
   tasks = plan.open_tasks(state, state.workers.all().keys(), now)
   quotes = state.quotes
   funds = state.budget.remaining()
   var cheap = List<Booking>(), reliable = already_moved(tasks, now), hopeless = List<Task>()
   var purse = Purse { funds }
-  for task in tasks {
+  for at, task in tasks {
+    invariant purse.wanted >= tasks[..at].sum(it => cost_of_certain_move(state, it, now))
+
     if task.is_on(:reliable) { continue }
     wanted_with_move = purse.wanted + cost_of_certain_move(state, task, now)
     rescue = rescue_for(task, quotes, now)
@@ -88,7 +96,8 @@ fn cost_of_certain_move(state: State, task: Task, now: Time) -> Int {
   if state.quotes.cheap is some(offer) and can_finish(task, offer, now) { return 0 }
 
   last_start = task.deadline - rescue.time_needed(task.work_left)
-  until_then = state.job(task.name).assignment()?.extra_charge_until(last_start) else 0
+  job = state.jobs.get(task.name) else panic("every task is a stored job")
+  until_then = job.assignment()?.extra_charge_until(last_start) else 0
   max(rescue.max_charge(task.work_left) + until_then - task.held, 0)
 }
 

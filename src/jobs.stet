@@ -29,6 +29,12 @@ pub fn Assignment.max_charge(self) -> Int { @offer.charge(@allowed) }
 
 // What it would charge on top of its charge so far, if its worker carried on until `time`.
 pub fn Assignment.extra_charge_until(self, time: Time) -> Int {
+  // It comes out of what's held, and covers any report that could come by then.
+  claim 0 <= result <= @max_charge() - @charge()
+  claim every seconds in 0..=@allowed {
+    if @started + seconds <= time { @offer.charge(seconds) <= @charge() + result }
+  }
+
   @offer.charge((time - @started).clamp(@billed, @allowed)) - @charge()
 }
 
