@@ -3,29 +3,13 @@
 ## Open questions
 Each example starts from an empty queue at time T.
 
-- **Should a job keep its place until it really has its cheap machine?** Send `BUDGET 97`,
-  `SUBMIT a 500 T+2450 x`, `WORK r1 reliable 300 3600`, `SUBMIT b 700 T+1550 x` and
-  `SUBMIT c 600 T+2000 x`. a is `ok`, but `WORK c1 cheap 60 1800` makes it `late`, against rule 9.
-  Once c1 could finish a, its place goes to b by deadline, and then nothing keeps its money from c.
-  For now rules 7 and 8 win. The alternative is to put such a job's place ahead of both.
-- **Should the plan keep what a job will spend on its cheap machine before it moves?** Send
-  `BUDGET 223`, `SUBMIT film 995 T+1500 x`, `WORK r1 reliable 600 3600`, `WORK c1 cheap 60 1800` and
-  `SUBMIT song 95 T+400 x`. Both are `ok`, but c1's first cent makes song `late`. Keeping that money
-  would make `ok` safer, but would flag jobs that a checkpoint would have saved.
-- **Should a late job that's running give its money up?** It only stops if its own worker would get
-  the other job. So a job can be late for want of that money beside another, idle reliable worker.
-- **Should a job that keeps overrunning be set aside?** If it saves no checkpoint before `until`, it's
-  charged and starts again, for as long as the budget lasts.
-- **Should a reliable worker that comes back get its old line?** It does, if no lines were stored
-  meanwhile. That keeps places through an outage, but a job that came in between can then be `late`,
-  and `RENT` only asks for its machine once the worker is back.
-- **May old jobs be removed?** Each stays in memory for good, with up to 32 KiB of payload and
-  checkpoint. The store refuses to grow once memory is short, which would stop checkpoints too.
-- **When `RENT` could let a machine go only by taking another job's place, should it?** The count
-  mustn't fall when the extra machine arrives, and shouldn't rise where the old count was enough. But
-  once that machine is here, the queue doesn't know whether the pressing job or the other had its
-  place first. For now it supposes the other did. So it can keep a machine that's already here, though
-  the pressing job might have done without. It never asks for a new one on those grounds.
+- **Should a late job also leave what a backup's cheap machine will still charge?** Send `BUDGET 479`,
+  `SUBMIT film 995 T+5000 x`, `WORK c1 cheap 60 1800`, `SUBMIT overdue 1495 T x` and
+  `WORK r1 reliable 600 3600`. r1 gets overdue, since that leaves just enough for film's move. But
+  c1's first cent then makes film `exposed`. The alternative is that overdue waits on this budget.
+- **Should rule 14 cover a move time that comes from the quote?** While no reliable worker is calling
+  in, no job has a place or is `ok`. So a late job can then get a cheap machine with the money for
+  such a move.
 
 ## Rules that must always hold
 1. I never spend more than my budget. No assignment is made if its maximum charge is more than
@@ -40,7 +24,8 @@ Each example starts from an empty queue at time T.
 7. A waiting or cheap job that isn't late never lacks a move time while it would fit in a present
    reliable worker's line.
 8. A backup never takes the time or the money of a job that only a reliable machine can save.
-9. A job that has a place is never made late for the sake of one that has none.
+9. A job that has a place is never made late for the sake of one that has none, except that rules 7
+   and 8 win when a new cheap machine could finish the job that had the place.
 10. While a pressing job is flagged `late` and isn't on a reliable machine, `RENT` asks for more
     reliable machines than I have, if more would save it.
 11. If my reliable machines match the quote and I have as many as `RENT` says, no pressing job is
@@ -55,7 +40,15 @@ place is stored, which is by the time that each reliable worker has been heard f
 
 Where rules 5 and 8 can't both hold, rule 8 wins. A job that a cheap machine is projected to finish
 can lose its place: to rule 8, to a job with an earlier deadline, or because another assignment takes
-the money. It's then flagged `exposed`, and rule 9 no longer protects it.
+the money. It's then flagged `exposed`, and rule 9 no longer protects it. That's so as soon as a new
+cheap machine could finish it, even before it has that machine. On a tight budget it can then lose its
+money as well, and go straight from `ok` to `late`.
+
+Rules 5 and 9 have two more limits on a tight budget:
+- The plan doesn't keep from a new job what another will spend on its cheap machine before it moves.
+  So those charges can leave a move short, and make an `ok` job `late`.
+- A late job that's running keeps its money, and only stops if its own worker would get the other
+  job. So a job can be late for want of that money beside another, idle reliable worker.
 
 A job is pressing if a reliable machine at the quote could still finish it in time, it's within
 `RENT`'s ten minutes of needing one to itself, and the budget can pay for its move without taking
@@ -94,10 +87,14 @@ time, and neither the cheap machine that it's on nor one at the cheap quote coul
   allow for the wait. An assignment that's already running isn't stopped for this.
 - A machine costs nothing while it has no job. Only time on an assignment is charged.
 - An assignment is for all of the work that's left, so a job that the budget can't cover in full waits.
+- A job that overruns isn't set aside. If it saves no checkpoint before `until`, it's charged and
+  starts again, for as long as the budget lasts.
 - `move` is `none` if the job is on a reliable worker already, or has no place in a line because
   there isn't the time or the money. `finish` is `none` if there's no worker or no money for it.
 - While no reliable worker is calling in, move times are for one machine at the latest quote, and no
   unfinished job is `ok`. All jobs then go by deadline, even those that only that machine could save.
+- A reliable worker that comes back gets its old line, if no lines were stored meanwhile. A job that
+  came in between can then be `late`, and `RENT` only asks for its machine once the worker is back.
 - A job goes to the worker of its tier that would finish it soonest, and price only breaks ties.
 - A job that's on course on a reliable worker stays there. A late one stops at a checkpoint when
   another job is due to move.
@@ -117,10 +114,15 @@ time, and neither the cheap machine that it's on nor one at the cheap quote coul
   for all the jobs that can't be saved. A count is `none` until its tier has a quote.
 - The `reliable` count only goes beyond that for the sake of a pressing job, and doesn't fall just
   because a machine that it asked for has arrived. It can fall as soon as a job has moved.
+- `RENT` doesn't let a machine go by taking another job's place, since it supposes that the other had
+  its place before the pressing job did. So it can keep a machine that the pressing job might have
+  done without, but never asks for a new one on those grounds.
 - The money that's kept from a pressing job is that of the jobs that aren't late, and either have a
   stored place or are ahead of it by deadline.
 - Any token but the one named `owner` is for workers, who are trusted to state their own name, price
   and speed.
 - The connection is closed after `ERR auth`, `busy`, `unknown`, `long` and `down`, and after five
   idle minutes.
-- Finished and canceled jobs are kept for good, and their names can't be used again.
+- Finished and canceled jobs are kept for good, and their names can't be used again. Each stays in
+  memory, with up to 32 KiB of payload and checkpoint. The store refuses to grow once memory is short,
+  which would stop checkpoints too.

@@ -72,7 +72,7 @@ src/rejection.stet explains the reasons, apart from `long` (the line) and `down`
   can lose its place, and is then flagged `exposed`.
 - **A tight budget** can still turn an `ok` job `late`. It can lose its place and then its money when a
   new machine arrives, and what cheap machines charge between checkpoints can leave a move short.
-  NOTES.md has examples.
+  NOTES.md gives these limits beside its rules.
 - **Flags.** A job is `late` if it's projected to miss its deadline on the workers and the money that
   there are now. It's `exposed` if it will be in time only if the cheap machines last, and otherwise
   `ok`. A late job is kept, and runs behind the ones that can be saved. It only gets a machine with

@@ -285,3 +285,17 @@ test "a new job doesn't get the money of any of the jobs that have places, howev
   expect queue.ask_for("STATUS new", "flag") == "late"
   expect queue.ask("PLAN").count("flag=ok") == count
 }
+
+// Rules 7 and 8 win over rule 9: a's place goes to b by deadline, and then its money goes to c.
+test "a job's place isn't protected once a new cheap machine could finish it" {
+  var queue = queue_after([
+    "BUDGET 97",
+    "SUBMIT a 500 2450 x",
+    r1_asks,
+    "SUBMIT b 700 1550 x",
+    "SUBMIT c 600 2000 x",
+  ])
+  expect queue.ask_for("STATUS a", "flag") == "ok"
+  expect queue.ask_for("WORK c1 cheap 60 1800", "job") == "b"
+  expect queue.ask_for("STATUS a", "flag") == "late"
+}
