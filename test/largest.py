@@ -176,7 +176,25 @@ def check_tight():
     assert [job["job"] for job in owner.listing("PLAN") if job["flag"] != "ok"] == ["new"]
 
 
-for run in (check, check_crowded, check_promised, check_pressing, check_tight):
+def check_late():
+    """The backups need all the money, so thousands of late jobs wait until there's more."""
+    owner = Client()
+    now, placed = int(time.time()), JOBS // 2
+    assert owner.ask(f"BUDGET {194 * placed}") == "OK"
+    calls = [f"WORK c{i} cheap 60 1800" for i in range(PER_TIER)]
+    calls += [f"WORK r{i} reliable 600 3600" for i in range(PER_TIER)]
+    assert set(ask_together(calls)) == {"OK idle"}
+    submits = [f"SUBMIT film-{i} 995 {now + 100_000} x" for i in range(placed)]
+    submits += [f"SUBMIT overdue-{i} 1495 0 x" for i in range(JOBS - placed)]
+    assert set(ask_together(submits)) == {"OK"}
+
+    assert timed("late WORK", lambda: owner.ask(calls[PER_TIER])) == "OK idle"
+    assert owner.ask(f"BUDGET {194 * placed + 285}") == "OK"
+    assert fields(owner.ask(calls[PER_TIER]))["job"] == "overdue-0"
+    assert all((job["flag"] == "ok") == ("film" in job["job"]) for job in owner.listing("PLAN"))
+
+
+for run in (check, check_crowded, check_promised, check_pressing, check_tight, check_late):
     server = subprocess.Popen(
         [os.environ["PROGRAM"], "--listen", f"127.0.0.1:{PORT}", "--data", run.__name__],
         env={**os.environ, "TOKENS": f"owner:{TOKEN}"},
