@@ -10,6 +10,10 @@ pub data Lane {
   needed_at: Int = Int.max_value(),  // when it has to start on the jobs that have reserved it
 }
 
+fn Lane.is_as_good_as(self, other: Lane) -> Bool {
+  @offer == other.offer and @free_at <= other.free_at and @needed_at >= other.needed_at
+}
+
 // `cost` is the money that's needed on top of what the job already holds.
 pub data Slot { lane: Size, tier: Tier, finish: Int, cost: Size }
 
@@ -46,6 +50,10 @@ pub fn Schedule.soonest(self, task: Task, tier: Tier) -> Slot? {
   var best: Slot? = none
   for index, lane in @lanes {
     if lane.offer.tier != tier or (best is some(slot) and lane.free_at >= slot.finish) { continue }
+
+    // Most of planning's time goes here, and most machines in a large fleet are alike.
+    if index > 0 and @lanes[index - 1].is_as_good_as(lane) { continue }
+
     finish = lane.free_at + lane.offer.time_needed(task.work_left)
     if finish > lane.needed_at or (best is some(slot) and finish > slot.finish) { continue }
 
