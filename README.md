@@ -102,9 +102,10 @@ always more than you have while more would save a pressing job.
   Giving back another can make a pressing job late, and a mixed fleet's count can be more than it needs.
 - **Order.** It supposes that the new machines call in before anything else happens, with new names
   that sort after the others. Names break the planner's ties, so others occasionally change the count.
-- **Large queues.** To answer within a second, it tries out from 2 new machines in a full queue up to
-  about 100 with 500 jobs, and none past 250 reliable workers. For the rest, it fits the late jobs on
-  new machines by deadline, which can be a little over or under. Other requests wait meanwhile.
+- **Large queues.** To answer within a second, it tries out from one new machine, when the queue and
+  both tiers are nearly full, up to about 100 with 500 jobs, and none past 250 reliable workers. For
+  the rest, it fits the late jobs on new machines by deadline, which can be a little over or under.
+  Other requests wait meanwhile.
 - **Rarely, an arrival lowers the count,** if the plan that's then drawn up fits on fewer machines.
 
 ## What's proved, and what's tested

@@ -7,14 +7,18 @@ import ./moves
 import ./offers { Offer }
 import ./plan { Plan }
 import ./schedule { Lane, Schedule, Task }
-import ./state { State }
+import ./state { State, max_workers_per_tier }
 import ./units { Name, Time }
 
 // The planning that one count may do, which is about a quarter of a second's worth.
 const max_effort = 6_000_000
 
-// Reading a job takes about as long as trying it on 60 machines.
-fn effort_to_plan(current: Plan) -> Int { current.entries.size * (current.workers.size + 60) }
+// Reading a job takes about as long as trying it on 60 machines. Those beyond one tier's worth
+// count double, since the largest plans can take a tenth of a second each on a tight budget.
+fn effort_to_plan(current: Plan) -> Int {
+  machines = current.workers.size
+  current.entries.size * (60 + machines + max(machines - max_workers_per_tier, 0))
+}
 
 // `least` is how many there would be if the urgent jobs had the machines to themselves.
 pub fn machines_needed(
