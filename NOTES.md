@@ -57,6 +57,11 @@ money that's kept for another job.
 A job's move is certain if it isn't on a reliable machine, one at the quote could still finish it in
 time, and neither the cheap machine that it's on nor one at the cheap quote could.
 
+Rule 13 needs the server to have a connection to spare, which only its files and memory limit.
+
+Rule 14 holds when the late job is given its machine. A backup can still lose its place in the ways
+above, or because its own cheap machine's charges use up the money.
+
 ## Other rules
 - Every assignment is expected to take five seconds more than its work, for starting up. A
   checkpoint that's on schedule never puts its job's finish off.

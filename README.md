@@ -161,6 +161,8 @@ wording of replies and sign-in. Nothing about what happens over time is proved.
 - Generated queues test that every job that must move has its time and money, and that each other job
   has a place exactly if it fits. The plan that follows a new job, worker or more money makes no job
   late whose place had just been stored.
+- Generated queues test that giving a late job a machine leaves the money for every place. No job loses
+  its place by it, unless a takeover gives money back or the lines are then drawn up afresh.
 - Generated fleets on a budget that just covers the jobs that must move finish them in time, without
   spending that money on cheap machines or late jobs.
 - Generated crowded queues are followed as jobs arrive and cheap machines vanish. With ample money, a
