@@ -162,7 +162,7 @@ wording of replies and sign-in. Nothing about what happens over time is proved.
   has a place exactly if it fits. The plan that follows a new job, worker or more money makes no job
   late whose place had just been stored.
 - Generated queues test that giving a late job a machine leaves the money for every place. No job loses
-  its place by it, unless a takeover gives money back or the lines are then drawn up afresh.
+  its place by it, unless the late job leaves a cheap machine or the lines are drawn up afresh.
 - Generated fleets on a budget that just covers the jobs that must move finish them in time, without
   spending that money on cheap machines or late jobs.
 - Generated crowded queues are followed as jobs arrive and cheap machines vanish. With ample money, a

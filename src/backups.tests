@@ -240,10 +240,10 @@ fn expect_late_job_spares_places(edit queue: Queue, worker: Name, offer: Offer) 
     funds -= cost_on(before.present.lanes[place.lane].offer, entry)
     expect funds >= 0
 
-    // The place can still go to a job that's in time: one that fits now that a takeover has given
-    // money back, or one in lines that have been drawn up afresh.
+    // The place can still go to a job that's in time, if the late one has left a cheap machine and
+    // its money free, or if the lines have been drawn up afresh.
     kept = after.entry(entry.task.name)
-    if after.present.funds <= before.present.funds and kept.task.backup is not none {
+    if before.entry(job).task.running is none and kept.task.backup is not none {
       expect kept.flag() is :ok
     }
   }

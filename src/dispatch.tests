@@ -267,3 +267,24 @@ test "money that a late job gives back can save a job, which then comes before a
   expect queue.ask_for("WORK r1 reliable 300 10800", "job max_charge") == "overdue 18"
   expect ["rush", "film"].map(job => queue.ask_for("STATUS {job}", "flag")) == ["ok", "exposed"]
 }
+
+// The 10 cents for c's move are still there. But once c3 could finish c, places go by name.
+test "a cheap machine that a late job leaves can cost a job its place, as a new one can" {
+  var queue = queue_after([
+    "BUDGET 50",
+    "SUBMIT a 500 500 x",
+    "WORK c1 cheap 60 5400",
+    "WORK r1 reliable 200 7200",
+    "SUBMIT old 300 0 x",
+    "WORK r2 reliable 100 7200",
+    "SUBMIT b 500 500 x",
+    "WORK c2 cheap 90 5400",
+    "SUBMIT overdue 300 0 x",
+    "WORK c3 cheap 90 5400",
+    "SUBMIT c 500 500 x",
+  ])
+  expect queue.ask_for("STATUS c", "flag") == "ok"
+  expect queue.ask_for("WORK r1 reliable 200 7200", "job") == "overdue"
+  expect queue.ask_for("BUDGET", "left") == "11"
+  expect ["a", "b", "c"].map(it => queue.ask_for("STATUS {it}", "flag")) == ["ok", "ok", "exposed"]
+}
