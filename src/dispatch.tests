@@ -288,3 +288,24 @@ test "a cheap machine that a late job leaves can cost a job its place, as a new 
   expect queue.ask_for("BUDGET", "left") == "11"
   expect ["a", "b", "c"].map(it => queue.ask_for("STATUS {it}", "flag")) == ["ok", "ok", "exposed"]
 }
+
+// Rush is late only while b has a stored place, and c3's request stores lines without one.
+test "a late job leaves the money for the places that follow from the lines that it stores" {
+  c3_asks = "WORK c3 cheap 90 1800"
+  r1_asks = "WORK r1 reliable 100 3600"
+  var queue = queue_after([
+    "BUDGET 70",
+    "SUBMIT a 700 2100 x",
+    "SUBMIT old 900 0 x",
+    "WORK c1 cheap 90 3600",
+    "WORK c2 cheap 30 3600",
+    r1_asks,
+    "SUBMIT b 800 2400 x",
+    "WORK r2 reliable 100 3600",
+    "SUBMIT rush 400 800 x",
+    "SUBMIT overdue 100 0 x",
+    "SUBMIT c 400 1600 x",
+  ])
+  expect queue.ask(c3_asks) == "OK idle"
+  expect ["a", "c", "rush"].map(it => queue.ask_for("STATUS {it}", "flag")) == ["ok", "ok", "ok"]
+}
