@@ -143,8 +143,8 @@ These are proved of the functions that decide them:
   there is due. One that isn't due is only chosen if it's late. That the budget then allows the
   assignment is only tested.
 - Given a plan, a late job is only chosen for a worker if it needs no more than it holds, or leaves the
-  money for the move of every job that has a place. That those jobs then keep their places is only
-  tested, as is that the late job starts once its money is free.
+  money for the move of every job that has a place. That the next plan keeps it for them is checked
+  before each such assignment. That the late job starts once its money is free is only tested.
 - Allowing for other jobs never lowers the `reliable` count that `RENT` starts from. Given the late jobs
   that it found, its estimate for a large queue adds a machine exactly when one of them is pressing.
   Finding them, and that the count is enough, are only tested.
@@ -161,8 +161,8 @@ wording of replies and sign-in. Nothing about what happens over time is proved.
 - Generated queues test that every job that must move has its time and money, and that each other job
   has a place exactly if it fits. The plan that follows a new job, worker or more money makes no job
   late whose place had just been stored.
-- Generated queues test that giving a late job a machine leaves the money for every place. No job loses
-  its place by it, unless the late job leaves a cheap machine or the lines are drawn up afresh.
+- Generated queues test that giving a late job a machine leaves the money for every place. If it takes any
+  money, no job then loses its place for want of money.
 - Generated fleets on a budget that just covers the jobs that must move finish them in time, without
   spending that money on cheap machines or late jobs.
 - Generated crowded queues are followed as jobs arrive and cheap machines vanish. With ample money, a

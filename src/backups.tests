@@ -235,21 +235,25 @@ fn expect_late_job_spares_places(edit queue: Queue, worker: Name, offer: Offer) 
 
   after = plan.make(queue.state, queue.now)
   var funds = queue.state.budget.remaining()
+  unneeded = funds - after.entries.sum(entry => {
+    entry.place.map(place => cost_on(after.present.lanes[place.lane].offer, entry)) else 0
+  })
+
   for entry in before.entries {
     place = entry.place else continue
-    funds -= cost_on(before.present.lanes[place.lane].offer, entry)
+    cost = cost_on(before.present.lanes[place.lane].offer, entry)
+    funds -= cost
     expect funds >= 0
 
-    // The place can still go to a job that's in time, if the late one has left a cheap machine and
-    // its money free, or if the lines have been drawn up afresh.
-    kept = after.entry(entry.task.name)
-    if before.entry(job).task.running is none and kept.task.backup is not none {
-      expect kept.flag() is :ok
+    // The place can still go for want of time, or to a job that fits now that the late one has
+    // given a cheap machine or money back.
+    if after.present.funds < before.present.funds and cost > unneeded {
+      expect after.entry(entry.task.name).flag() is :ok
     }
   }
 }
 
-test "on any budget, giving a late job a machine costs no other job its place" (
+test "on any budget, giving a late job a machine costs no job the money for its place" (
   reliable: [Terms; 2],
   cheap: [Terms; 3],
   arrivals: [(Arrival, Size100); 4],

@@ -67,6 +67,10 @@ pub fn run(edit state: State, command: Command, now: Time, new_ticket: Name) -> 
       current = plan.make(state, now, worker)
       state.set_lines(current.lines())
       name = dispatch.next_job(current, worker, offer, now)?.task.name else return "OK idle"
+      if dispatch.would_cost_a_place(state, current, name, new_ticket, worker, now) {
+        return "OK idle"
+      }
+
       state.assign(name, new_ticket, worker, offer, now)
       assignment_reply(state, name)
     }

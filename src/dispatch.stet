@@ -37,6 +37,35 @@ pub fn next_job(current: Plan, worker: Name, offer: Offer, now: Time) -> Entry? 
   }
 }
 
+// A late job leaves the money for the `current` plan's places, but the next plan can share out
+// what's left differently. So this tries the assignment, to see if a job would lose its place for
+// want of money.
+pub fn would_cost_a_place(
+  state: State,
+  current: Plan,
+  name: Name,
+  ticket: Name,
+  worker: Name,
+  now: Time,
+) -> Bool {
+  chosen = current.entry(name)
+  offer = state.worker(worker).offer
+  if chosen.flag() is not :late or chosen.task.cost_on(offer) == 0 { return false }
+  if current.entries.all(entry => entry.place is none) { return false }
+
+  var assigned = copy state
+
+  // allow(lost-edit): this only tries the assignment out.
+  assigned.assign(name, ticket, worker, offer, now)
+  trial = plan.make(assigned, now)
+  spare_funds = funds_for_late_jobs(trial, now)
+  for at, entry in current.entries {
+    if trial.entries[at].place is none and place_cost(current, entry) > spare_funds { return true }
+  }
+
+  false
+}
+
 // A job's place is only protected once it's stored. Any request for work stores the lines, but
 // every worker may be busy. So the first reliable worker's reports store them too. One is enough,
 // and planning for each worker's would take most of the server's time in a full queue.
@@ -202,11 +231,16 @@ fn funds_for_late_jobs(current: Plan, now: Time) -> Int {
       >= current.entries[..at].sum(it => move_cost(current, it))
 
     slot_cost = if entry.outlook is :late(_) { 0 } else { entry.outlook.cost() }
-    place_cost = entry.place.map(it => entry.task.cost_on(current.present.lanes[it.lane].offer))
-    funds -= max(slot_cost, place_cost else 0) + running_charge(current, entry, now)
+    funds -= max(slot_cost, place_cost(current, entry)) + running_charge(current, entry, now)
   }
 
   max(funds, 0)
+}
+
+// What a job would need, beyond what it holds, to move to the machine whose line it's in.
+fn place_cost(current: Plan, entry: Entry) -> Int {
+  place = entry.place else return 0
+  entry.task.cost_on(current.present.lanes[place.lane].offer)
 }
 
 // ## Terms for the claims
@@ -215,8 +249,7 @@ spec fn spares_places(current: Plan, cost: Int) -> Bool {
   cost == 0 or current.present.funds - cost >= current.entries.sum(it => move_cost(current, it))
 }
 
-// What a job would need, beyond what it holds, to move to the machine whose line it's in.
 spec fn move_cost(current: Plan, entry: Entry) -> Int {
   place = entry.place else return 0
-  entry.task.cost_on(current.present.lanes[place.lane].offer)
+  max(current.present.lanes[place.lane].offer.max_charge(entry.task.work_left) - entry.task.held, 0)
 }

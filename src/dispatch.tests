@@ -268,8 +268,8 @@ test "money that a late job gives back can save a job, which then comes before a
   expect ["rush", "film"].map(job => queue.ask_for("STATUS {job}", "flag")) == ["ok", "exposed"]
 }
 
-// The 10 cents for c's move are still there. But once c3 could finish c, places go by name.
-test "a cheap machine that a late job leaves can cost a job its place, as a new one can" {
+// That would leave the 10 cents for c's move. But once c3 could finish c, they'd go to a and b.
+test "a late job doesn't pay to change machines if another job's place would then lack money" {
   var queue = queue_after([
     "BUDGET 50",
     "SUBMIT a 500 500 x",
@@ -284,9 +284,8 @@ test "a cheap machine that a late job leaves can cost a job its place, as a new 
     "SUBMIT c 500 500 x",
   ])
   expect queue.ask_for("STATUS c", "flag") == "ok"
-  expect queue.ask_for("WORK r1 reliable 200 7200", "job") == "overdue"
-  expect queue.ask_for("BUDGET", "left") == "11"
-  expect ["a", "b", "c"].map(it => queue.ask_for("STATUS {it}", "flag")) == ["ok", "ok", "exposed"]
+  expect queue.ask("WORK r1 reliable 200 7200") == "OK idle"
+  expect queue.ask_for("STATUS c", "flag") == "ok"
 }
 
 // Rush is late only while b has a stored place, and c3's request stores lines without one.
@@ -308,4 +307,22 @@ test "a late job leaves the money for the places that follow from the lines that
   ])
   expect queue.ask(c3_asks) == "OK idle"
   expect ["a", "c", "rush"].map(it => queue.ask_for("STATUS {it}", "flag")) == ["ok", "ok", "ok"]
+}
+
+// With 3 cents less, big is out of reach. Nothing then keeps rush from the money for b's backup.
+test "a late job waits if the plan would share out a smaller sum differently" {
+  var queue = queue_after([
+    "BUDGET 40",
+    "SUBMIT a 100 300 x",
+    "WORK c1 cheap 90 5400",
+    "SUBMIT b 400 800 x",
+    "SUBMIT old 100 0 x",
+    "WORK r1 reliable 300 10800",
+    "SUBMIT rush 200 200 x",
+    "SUBMIT big 600 600 x",
+    "SUBMIT overdue 100 0 x",
+  ])
+  expect queue.ask_for("STATUS b", "flag") == "ok"
+  expect queue.ask("WORK c2 cheap 30 1800") == "OK idle"
+  expect queue.ask_for("STATUS b", "flag") == "ok"
 }
