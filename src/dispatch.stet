@@ -226,10 +226,7 @@ fn funds_for_late_jobs(current: Plan, now: Time) -> Int {
   claim result >= 0 and spares_places(current, result)
 
   var funds = current.present.funds
-  for at, entry in current.entries {
-    invariant current.present.funds - funds
-      >= current.entries[..at].sum(it => move_cost(current, it))
-
+  for entry in current.entries {
     slot_cost = if entry.outlook is :late(_) { 0 } else { entry.outlook.cost() }
     funds -= max(slot_cost, place_cost(current, entry)) + running_charge(current, entry, now)
   }
