@@ -60,7 +60,8 @@ time, and neither the cheap machine that it's on nor one at the cheap quote coul
 Rule 13 needs the server to have a connection to spare, which only its files and memory limit.
 
 Rule 14 holds when the late job is given its machine. A backup can still lose its place in the ways
-above, or because its own cheap machine's charges use up the money.
+above, as when a late job's move gives back money that saves another job. It can also lose it because
+its own cheap machine's charges use up the money.
 
 ## Other rules
 - Every assignment is expected to take five seconds more than its work, for starting up. A

@@ -69,11 +69,19 @@ fn rehearse(
       return max(needed, count + estimate(wanting))
     }
 
+    // Giving a machine a late job takes a third plan, on top of the usual two.
+    late_before = late_on_reliable(current)
     current = plan.make(state, now)
+    if late_on_reliable(current) > late_before { effort_left -= effort_to_plan(current) / 2 }
+
     if wanting.any(job => job.is_pressing and current.entries[job.at].flag() is not :late) {
       needed = max(needed, count + 1)
     }
   }
+}
+
+fn late_on_reliable(current: Plan) -> Int {
+  current.entries.count(entry => entry.flag() is :late and entry.task.is_on(:reliable))
 }
 
 // Returns false if it's refused, as it is when there's no room for another reliable worker. Its
