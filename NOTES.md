@@ -3,13 +3,14 @@
 ## Open questions
 Each example starts from an empty queue at time T.
 
-- **Should a late job also leave what a backup's cheap machine will still charge?** Send `BUDGET 479`,
-  `SUBMIT film 995 T+5000 x`, `WORK c1 cheap 60 1800`, `SUBMIT overdue 1495 T x` and
-  `WORK r1 reliable 600 3600`. r1 gets overdue, since that leaves just enough for film's move. But
-  c1's first cent then makes film `exposed`. The alternative is that overdue waits on this budget.
-- **Should rule 14 cover a move time that comes from the quote?** While no reliable worker is calling
-  in, no job has a place or is `ok`. So a late job can then get a cheap machine with the money for
-  such a move.
+- **Should a cap keep room for a move time that comes from the quote?** Send `BUDGET 1000`,
+  `SUBMIT film 3000 T+5000 x`, `CAP film 285`, `QUOTE reliable 300 3600` and `WORK c1 cheap 30 900`.
+  With no reliable worker, film is `late` and has no place, so c1 gets it, as it would on a budget of
+  285. c1's fifth cent then rules out the move. The alternative is that film waits for a machine that
+  may never be rented.
+- **Should `RENT` count a cheap machine that a job can't have as well as its move?** With
+  `WORK r1 reliable 300 3600` in place of that quote, c1 gets `OK idle`. But the cap doesn't rule out
+  the cheap quote itself, so `RENT` has `cheap=1`, as it would on a budget of 285.
 
 ## Rules that must always hold
 1. I never spend more than my budget. No assignment is made if its maximum charge is more than
@@ -33,6 +34,13 @@ Each example starts from an empty queue at time T.
 12. `short` is never 0 while what's left of my budget can't cover all of the certain moves.
 13. However many cheap workers I have, they never keep a reliable one from calling in.
 14. Giving a late job a machine never takes the money for another job's place.
+15. What a job has spent, plus what it holds, never passes its cap.
+16. A job is only paused by me or by its third failure, and then gets no machine until I resume it.
+17. No job is flagged `ok` on the strength of a machine that its cap rules out.
+
+A cap rules out any machine or quote whose maximum charge, plus what the job has spent, would pass it,
+but never an assignment that's running. In every rule here, a job doesn't fit on such a machine, and
+can't be finished or saved by one. A paused job has no place, and isn't pressing or certain to move.
 
 Rule 5 is for jobs that aren't late. It needs the reliable workers to be there, and the money for
 the move to be left, and so does rule 9. In each case, the job's flag says so. Rule 9 holds once the
@@ -61,7 +69,11 @@ Rule 13 needs the server to have a connection to spare, which only its files and
 
 Rule 14 holds when the late job is given its machine. A backup can still lose its place in the ways
 above, as when a late job's move gives back money that saves another job. It can also lose it because
-its own cheap machine's charges use up the money.
+its own cheap machine's charges use up the money. The rule has two more limits:
+- A late job needn't leave what a backup's cheap machine will still charge. If it leaves just enough
+  for the move, that machine's next cent makes the other job `exposed`.
+- While no reliable worker is calling in, no job has a place. So a late job can then get a cheap
+  machine with the money for a move time that comes from the quote.
 
 ## Other rules
 - Every assignment is expected to take five seconds more than its work, for starting up. A
@@ -69,8 +81,8 @@ its own cheap machine's charges use up the money.
 - Projections go by the speed that a worker states, counted from its latest checkpoint.
 - Jobs with the same deadline go in order of their names. A deadline that has passed is accepted.
 - Finishing exactly at the deadline is in time. A job that finished after it stays flagged as late.
-- `state` is `waiting`, `cheap`, `reliable`, `finished` or `canceled`. A running job also shows its
-  `worker`, and a canceled one has the flag `none`.
+- `state` is `waiting`, `cheap`, `reliable`, `paused`, `finished` or `canceled`. A running job also
+  shows its `worker`, and a canceled one has the flag `none`.
 - Jobs that only a reliable machine can save come first for its time and for money. Then each other
   job that isn't late, by deadline and then name, gets a place (a backup) if it fits. It fits if the
   money that remains covers its move, and some reliable worker's line can take it, in deadline order,
@@ -93,8 +105,17 @@ its own cheap machine's charges use up the money.
   allow for the wait. An assignment that's already running isn't stopped for this.
 - A machine costs nothing while it has no job. Only time on an assignment is charged.
 - An assignment is for all of the work that's left, so a job that the budget can't cover in full waits.
-- A job that overruns isn't set aside. If it saves no checkpoint before `until`, it's charged and
-  starts again, for as long as the budget lasts.
+- An assignment only fails by `FAIL`, or as an `overrun`: `until` passes, and its worker last reported
+  no more than 60 seconds before `until`. That's so even if the server was down as `until` passed.
+- Only a checkpoint with more work done, or resuming a paused job, clears its failures. Pausing or
+  canceling it keeps them, and a finished or canceled job still shows its cap.
+- A resumed job has no claim to its old place. Nor has a job while its cap rules out that machine, so
+  it can't take another job's place on a different one.
+- A running job's cap doesn't count against its own machine when it's asked to make way. One that's on
+  course only stops if its cap lets it finish in time on a cheap machine afterwards. A late one stops
+  as any late job does, even if its cap won't let it start again.
+- `RENT` still counts a job on a cheap machine if its cap rules out the cheap quote. A waiting job
+  then goes by the reliable quote, as if there were no cheap one.
 - `move` is `none` if the job is on a reliable worker already, or has no place in a line because
   there isn't the time or the money. `finish` is `none` if there's no worker or no money for it.
 - While no reliable worker is calling in, move times are for one machine at the latest quote, and no
@@ -107,7 +128,8 @@ its own cheap machine's charges use up the money.
 - A job that must move anyway only keeps another from a cheap worker if no job is exposed, and none
   is late that a reliable worker could save by taking it next.
 - A job that must move only gets a cheap machine if what it could spend there first isn't needed by
-  any job that's in time, including itself. A late job can't have that money, but a new one can.
+  any job that's in time, including itself. A late job can't have that money, but a new one can. Its
+  cap has to cover both that and the move to the machine whose line it's in.
 - A faster cheap worker takes a job from a slower one only if the slower one would be late.
 - Money goes to the jobs that can be in time, by deadline unless that would make a job late that has
   a place, and then to the late ones.
