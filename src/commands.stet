@@ -54,6 +54,14 @@ pub fn run(edit state: State, command: Command, now: Time, new_ticket: Name) -> 
       state.cancel(name)
       "OK"
     }
+    :pause(name) => {
+      state.pause(name)
+      "OK"
+    }
+    :resume(name) => {
+      state.resume(name)
+      "OK"
+    }
     :set_budget(limit) => {
       state.set_budget(limit)
       "OK"

@@ -45,7 +45,7 @@ pub fn Assignment.has_lapsed(self, now: Time) -> Bool {
   now > @ends() or now > @started + @billed + silence_limit
 }
 
-pub type Status = waiting | running(Assignment) | finished(at: Time) | canceled
+pub type Status = waiting | running(Assignment) | finished(at: Time) | canceled | paused
 
 pub type Job {
   pub readonly order: Order,
@@ -62,7 +62,10 @@ pub Job is store.Row
 
 pub fn Job.new(order: Order) -> Job { Job { order } }
 
-pub fn Job.is_open(self) -> Bool { @status is :waiting | :running(_) }
+pub fn Job.is_open(self) -> Bool { @status is :waiting | :running(_) | :paused }
+
+// Only these jobs are planned for.
+pub fn Job.is_active(self) -> Bool { @status is :waiting | :running(_) }
 
 pub fn Job.work_left(self) -> Progress { @order.work - @checkpoint.done }
 
@@ -79,7 +82,7 @@ pub fn Job.held(self) -> Int {
 
 // If another worker has the job, this takes it away from that worker.
 pub fn Job.assign(edit self, ticket: Name, worker: Name, offer: Offer, now: Time) {
-  require @is_open()
+  require @is_active()
 
   // **Resuming.** The worker starts from the latest checkpoint, and is charged only for the rest.
   claim @checkpoint == old @checkpoint
@@ -115,6 +118,17 @@ pub fn Job.cancel(edit self) {
 
   if @status is :finished(_) { fail Rejection.finished }
   @status = :canceled
+}
+
+// This ends any assignment. The job keeps its checkpoint and its spending.
+pub fn Job.pause(edit self) {
+  if not @is_open() { fail Rejection.finished }
+  @status = :paused
+}
+
+pub fn Job.resume(edit self) {
+  if not @is_open() { fail Rejection.finished }
+  if @status is :paused { @status = :waiting }
 }
 
 pub spec fn Job.is_held_by(self, ticket: Name, now: Time) -> Bool {

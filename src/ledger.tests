@@ -11,6 +11,8 @@ type Age = Int where 0 <= it <= 2    // how many tickets ago
 type Step =
   | submit(Title)
   | cancel(Title)
+  | pause(Title)
+  | resume(Title)
   | set_budget(u8)
   | work(Hand)
   | heartbeat(Age)
@@ -22,6 +24,7 @@ data Row {
   done: Int = 0,
   turn: Turn? = none,
   is_canceled: Bool = false,
+  is_paused: Bool = false,
   cheap: Int = 0,
   reliable: Int = 0,
 }
@@ -46,6 +49,7 @@ fn Row.held(self) -> Int {
 
 fn Row.state(self) -> Text {
   if @is_canceled { return "canceled" }
+  if @is_paused { return "paused" }
   if @done == 60 { "finished" } else { @turn?.hand.tier() else "waiting" }
 }
 
@@ -72,6 +76,8 @@ fn Ledger.request(self, step: Step, prefix: Str) -> Text {
   match step {
     :submit(title) => "SUBMIT {title.name} 60 {if title is :film { 1_200 } else { 1_400 }} x"
     :cancel(title) => "CANCEL {title.name}"
+    :pause(title) => "PAUSE {title.name}"
+    :resume(title) => "RESUME {title.name}"
     :set_budget(limit) => "BUDGET {limit}"
     :work(hand) => "WORK {hand.name} {hand.tier()} {hand.price()} 3600"
     :heartbeat(age) => "HEARTBEAT {prefix}{@tickets - age}"
@@ -95,6 +101,9 @@ fn Ledger.take_step(edit self, step: Step, now: Int, actual: Str) -> Text {
       if row.done == 60 { return "ERR finished" }
       row = Row { ..row, turn: none, is_canceled: true }
     }
+    :pause(title) =>
+      return @edit_unfinished(title, row => Row { ..row, turn: none, is_paused: true })
+    :resume(title) => return @edit_unfinished(title, row => Row { ..row, is_paused: false })
     :set_budget(limit) => {
       if limit < @spent() + @held() { return "ERR budget" }
       @limit = limit
@@ -110,9 +119,16 @@ fn Ledger.take_step(edit self, step: Step, now: Int, actual: Str) -> Text {
   "OK"
 }
 
+fn Ledger.edit_unfinished(edit self, title: Title, edited: fn(Row) -> Row) -> Text {
+  edit row = @rows.get(title.name) else return "ERR missing"
+  if row.done == 60 or row.is_canceled { return "ERR finished" }
+  row = edited(row)
+  "OK"
+}
+
 fn Ledger.assign(edit self, name: Text, hand: Hand, now: Int) -> Text {
   row = @rows.get(name) else return "a job that was submitted"
-  expect row.done < 60 and not row.is_canceled and row.turn?.hand != :rex
+  expect row.done < 60 and not row.is_canceled and not row.is_paused and row.turn?.hand != :rex
 
   @tickets += 1
   until = now + (60 - row.done + 5) * 11 / 10 + 60

@@ -56,6 +56,8 @@ test "a worker can't use the owner's commands" {
       "BUDGET 5",
       "QUOTE cheap 1 1",
       "CANCEL film",
+      "PAUSE film",
+      "RESUME film",
       "PLAN",
       "RENT",
       "BUDGET",

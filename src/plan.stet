@@ -1,5 +1,5 @@
-// The plan for all of the unfinished jobs. It's worked out from the State whenever it's needed, so
-// it can't go stale. All that's kept of it is which reliable worker's line each job was in.
+// The plan for the waiting and running jobs. It's worked out from the State whenever it's needed,
+// so it can't go stale. All that's kept of it is which reliable worker's line each job was in.
 import ./forecast { Outlook }
 import ./moves { Place }
 import ./schedule { Lane, Schedule, Slot, Task }
@@ -281,7 +281,7 @@ fn line_up_around(
 pub fn open_tasks(state: State, workers: [Name], now: Time) -> List<Task> {
   backups = backup_lanes(state, workers)
   var tasks = List<Task>()
-  for row in state.jobs.all_by(it => it.open) {
+  for row in state.jobs.all_by(it => it.active) {
     job = row.value()
     running = job.assignment().map(assignment => Slot {
       lane: workers.find(assignment.worker) else panic("a worker is known while it has a job"),

@@ -11,6 +11,8 @@ pub type Query = status(job: Name) | plan | rent | budget | spending(after: Name
 pub type Command =
   | submit(job: Name, order: Order, payload: Data)
   | cancel(job: Name)
+  | pause(job: Name)
+  | resume(job: Name)
   | set_budget(limit: Cents)
   | quote(offer: Offer)
   | work(worker: Name, offer: Offer)
@@ -22,6 +24,8 @@ pub fn parse(line: [u8]) -> Request {
     ["SUBMIT", job, work, deadline, payload] =>
       :command(:submit(parse_name(job), parse_order(work, deadline), parse_data(payload)))
     ["CANCEL", job] => :command(:cancel(parse_name(job)))
+    ["PAUSE", job] => :command(:pause(parse_name(job)))
+    ["RESUME", job] => :command(:resume(parse_name(job)))
     ["STATUS", job] => :query(:status(parse_name(job)))
     ["PLAN"] => :query(:plan)
     ["RENT"] => :query(:rent)
@@ -42,7 +46,7 @@ pub fn parse(line: [u8]) -> Request {
 
 fn is_command(word: Str) -> Bool {
   word is "SUBMIT" | "CANCEL" | "STATUS" | "PLAN" | "RENT" | "BUDGET" | "SPENDING" | "QUOTE"
-    | "WORK" | "HEARTBEAT" | "CHECKPOINT"
+    | "WORK" | "HEARTBEAT" | "CHECKPOINT" | "PAUSE" | "RESUME"
 }
 
 fn parse_order(work: Str, deadline: Str) -> Order {

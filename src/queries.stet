@@ -7,6 +7,7 @@ import ./state { State }
 import ./units { Name, Time }
 
 const page_size = 1_000
+const paused_prospects = "move=none finish=none flag=late"
 
 // Returns the reply, as it stands once the workers that have vanished are left out.
 pub fn run(take state: State, query: Query, now: Time) -> Text {
@@ -17,9 +18,7 @@ pub fn run(take state: State, query: Query, now: Time) -> Text {
       job = state.job(name)
       "OK {describe(name, job)} {prospects(state, name, job, now)} data={job.checkpoint.data}"
     }
-    :plan => listing(plan.make(state, now).entries.map(entry => {
-      "{describe(entry.task.name, state.job(entry.task.name))} {describe_entry(entry)}"
-    }))
+    :plan => listing(describe_open_jobs(state, now))
     :rent => {
       rent = advice.recommend(state, now)
       "OK cheap={or_none(rent.cheap)} reliable={or_none(rent.reliable)} "
@@ -42,6 +41,23 @@ fn listing(lines: [Text]) -> Text {
   reply
 }
 
+// The plan has these jobs in the same order, but leaves out the paused ones.
+fn describe_open_jobs(state: State, now: Time) -> List<Text> {
+  current = plan.make(state, now)
+  var lines = List<Text>(), planned = 0
+  for row in state.jobs.all_by(it => it.open) {
+    job = row.value()
+    if job.status is :paused {
+      lines.push("{describe(row.key(), job)} {paused_prospects}")
+    } else {
+      lines.push("{describe(row.key(), job)} {describe_entry(current.entries[planned])}")
+      planned += 1
+    }
+  }
+
+  lines
+}
+
 fn describe_spending(name: Name, job: Job) -> Text {
   "job={name} spent={job.spent()} cheap={job.spent_on_cheap} reliable={job.spent_on_reliable} "
     + "held={job.held()}"
@@ -51,6 +67,7 @@ fn describe(name: Name, job: Job) -> Text {
   status: Text = match job.status {
     :waiting => "waiting"
     :running(assignment) => "{assignment.offer.tier.name} worker={assignment.worker}"
+    :paused => "paused"
     :finished(_) => "finished"
     :canceled => "canceled"
   }
@@ -62,6 +79,7 @@ fn describe(name: Name, job: Job) -> Text {
 fn prospects(state: State, name: Name, job: Job, now: Time) -> Text {
   match job.status {
     :waiting | :running(_) => describe_entry(plan.make(state, now).entry(name))
+    :paused => paused_prospects
     :finished(at) =>
       "move=none finish={at} flag={if at <= job.order.deadline { "ok" } else { "late" }}"
     :canceled => "move=none finish=none flag=none"

@@ -13,4 +13,4 @@ pub type Rejection =
   | ended     // The ticket's assignment is over, or there never was one.
   | stale     // The checkpoint is no further on than the one that's saved.
   | over      // The checkpoint has more work done than the job has.
-  | finished  // The job can't be canceled, because it has finished.
+  | finished  // The job can't be changed, because it has finished or been canceled.

@@ -19,6 +19,7 @@ pub data Line { jobs: List<Name> = [] }
 
 pub data JobIndexes {
   open: store.Index<Time>,
+  active: store.Index<Time>,
   ticket: store.Index<Name>,
   worker: store.Index<Name>,
 }
@@ -26,6 +27,7 @@ pub data JobIndexes {
 pub JobIndexes is store.Indexes<Name, Job> {
   fn add_keys(edit self, _name: Name, job: Job) {
     if job.is_open() { @open.add(job.order.deadline) }
+    if job.is_active() { @active.add(job.order.deadline) }
     if job.status is :running(assignment) {
       @ticket.add_unique(assignment.ticket)
       @worker.add_unique(assignment.worker)
@@ -160,6 +162,29 @@ pub fn State.interrupt(edit self, name: Name) {
   var job = @job(name)
   job.interrupt()
   @replace_job(name, job)
+}
+
+pub fn State.pause(edit self, name: Name) {
+  var job = @job(name)
+  job.pause()
+  @replace_job(name, job)
+}
+
+pub fn State.resume(edit self, name: Name) {
+  var job = @job(name)
+
+  // The lines may not have been stored since the pause, and the job has no claim to its old place.
+  if job.status is :paused { @remove_from_lines(name) }
+  job.resume()
+  @replace_job(name, job)
+}
+
+fn State.remove_from_lines(edit self, name: Name) {
+  for (worker, line) in @lines.all().to_list() {
+    if line.jobs.has(name) {
+      @lines.put(worker, Line { jobs: line.jobs.filter(it => it != name) })
+    }
+  }
 }
 
 pub fn State.set_lines(edit self, lines: Map<Name, Line>) {

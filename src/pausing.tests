@@ -1,0 +1,93 @@
+// Jobs that are paused, and resumed.
+import ./helpers { Queue, queue_after }
+
+const c1_asks = "WORK c1 cheap 60 1800"
+const r1_asks = "WORK r1 reliable 300 3600"
+const submit_bad = "SUBMIT bad 1000 100000 x"
+
+fn queue_with_bad() -> Queue {
+  var queue = queue_after(["BUDGET 1000", submit_bad])
+  expect queue.ask_for(c1_asks, "job until max_charge") == "bad 2265 38"
+  queue
+}
+
+test "a pause ends the assignment, and submitting the job again doesn't resume it" {
+  var queue = queue_with_bad()
+  queue.now = 60
+  expect queue.ask("HEARTBEAT t1") == "OK continue"
+  for _ in 0..2 { expect queue.ask("PAUSE bad") == "OK" }
+  expect queue.ask("HEARTBEAT t1") == "ERR ended"
+  expect queue.ask_for("BUDGET", "spent held") == "1 0"
+  expect queue.ask(submit_bad) == "OK"
+  expect queue.ask(c1_asks) == "OK idle"
+  expect queue.ask(r1_asks) == "OK idle"
+  expect queue.ask("RENT") == "OK cheap=0 reliable=0 standby=0 short=0"
+
+  expect queue.ask("CANCEL bad") == "OK"
+  expect queue.ask("RESUME bad") == "ERR finished"
+}
+
+test "only an unfinished job can be paused or resumed" {
+  var queue = queue_with_bad()
+  command = each("PAUSE", "RESUME")
+  expect queue.ask("{command} other") == "ERR missing"
+  expect queue.ask(command) == "ERR args"
+  expect queue.ask(each("CANCEL bad", "CHECKPOINT t1 1000 x")).starts_with("OK")
+  expect queue.ask("{command} bad") == "ERR finished"
+}
+
+test "a paused job resumes from its checkpoint, and resuming a running one changes nothing" {
+  var queue = queue_with_bad()
+  expect queue.ask("RESUME bad") == "OK"
+  expect queue.ask("CHECKPOINT t1 25 a") == "OK continue"
+  for request in ["PAUSE bad", "RESUME bad"] { expect queue.ask(request) == "OK" }
+  expect queue.ask("HEARTBEAT t1") == "ERR ended"
+  expect queue.ask_for(c1_asks, "job done data") == "bad 25 a"
+}
+
+test "a paused job keeps its turn in the plan's listing" {
+  var queue = queue_after([
+    "BUDGET 1000",
+    r1_asks,
+    "SUBMIT c 95 2000 x",
+    "SUBMIT b 95 2000 x",
+    "SUBMIT a 95 2000 x",
+    "SUBMIT d 95 1000 x",
+    "PAUSE b",
+    "PAUSE d",
+  ])
+  expect queue.ask("PLAN") == """
+    OK 4
+    job=d state=paused done=0 work=95 deadline=1000 spent=0 move=none finish=none flag=late
+    job=a state=waiting done=0 work=95 deadline=2000 spent=0 move=1680 finish=1780 flag=ok
+    job=b state=paused done=0 work=95 deadline=2000 spent=0 move=none finish=none flag=late
+    job=c state=waiting done=0 work=95 deadline=2000 spent=0 move=1680 finish=1880 flag=ok
+    """
+}
+
+test "a paused job's place goes to another, which keeps it when the first is resumed" {
+  var queue = queue_after(["BUDGET 1000", "SUBMIT a 995 1500 x", r1_asks, "SUBMIT b 995 1600 x"])
+  expect queue.ask_for("STATUS a", "move flag") == "380 ok"
+  expect queue.ask_for("STATUS b", "flag") == "late"
+
+  expect queue.ask("PAUSE a") == "OK"
+  expect queue.ask(r1_asks) == "OK idle"
+  expect queue.ask_for("STATUS b", "move flag") == "480 ok"
+  expect queue.ask_for("RENT", "reliable standby") == "1 1"
+
+  expect queue.ask("RESUME a") == "OK"
+  expect queue.ask_for("STATUS b", "move flag") == "480 ok"
+  expect queue.ask_for("STATUS a", "move flag") == "none late"
+  expect queue.ask_for("RENT", "reliable standby") == "2 2"
+}
+
+test "only a paused job loses its place by being resumed, even if no worker called in between" {
+  var queue = queue_after(["BUDGET 1000", "SUBMIT b 995 1600 x", r1_asks, "SUBMIT a 995 1500 x"])
+  expect queue.ask("RESUME b") == "OK"
+  expect queue.ask_for("STATUS b", "flag") == "ok"
+
+  queue.now = each(0, 61)  // By 61 the worker has gone, though its line is still stored.
+  for request in ["PAUSE b", "RESUME b"] { expect queue.ask(request) == "OK" }
+  expect queue.ask(r1_asks) == "OK idle"
+  expect ["a", "b"].map(job => queue.ask_for("STATUS {job}", "flag")) == ["ok", "late"]
+}
