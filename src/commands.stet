@@ -15,7 +15,7 @@ pub fn run(edit state: State, command: Command, now: Time, new_ticket: Name) -> 
         and (old state).jobs.row(name) is some(earlier)
         and state.jobs.row(name) is some(later) {
       (later.checkpoint == earlier.checkpoint and later.spent() == earlier.spent())
-        or (command is :report(ticket, _)
+        or (command is :report(ticket, _) | :report_failure(ticket, _)
           and earlier.is_held_by(ticket, now)
           and later.is_billed_until(now, earlier))
     }
@@ -92,6 +92,13 @@ pub fn run(edit state: State, command: Command, now: Time, new_ticket: Name) -> 
       }
 
       state.interrupt(name)
+      "OK stop"
+    }
+    :report_failure(ticket, reason) => {
+      name = state.job_with_ticket(ticket)
+      state.report(name, ticket, none, now)
+      dispatch.keep_places(edit state, name, now)
+      state.record_failure(name, reason)
       "OK stop"
     }
   }

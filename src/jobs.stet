@@ -7,6 +7,9 @@ import ./units { Cents, Data, Name, Progress, Time, Work }
 // A worker that hasn't been heard from for this many seconds is taken to have vanished.
 pub const silence_limit = 60
 
+// A job is paused once it has this many failures.
+const max_failures = 3
+
 // What the owner asked for, which never changes.
 pub data Order { work: Work, deadline: Time }
 
@@ -45,6 +48,9 @@ pub fn Assignment.has_lapsed(self, now: Time) -> Bool {
   now > @ends() or now > @started + @billed + silence_limit
 }
 
+// The assignments that have failed since the job last saved more work, or was resumed.
+pub data Failures { count: Int, latest_reason: Name } where 1 <= count <= max_failures
+
 pub type Status = waiting | running(Assignment) | finished(at: Time) | canceled | paused
 
 pub type Job {
@@ -53,6 +59,7 @@ pub type Job {
   pub readonly status: Status = :waiting,
   pub readonly spent_on_cheap: Cents = 0,
   pub readonly spent_on_reliable: Cents = 0,
+  pub readonly failures: Failures? = none,
 }
   // A job is finished exactly when all of its work is in a checkpoint.
   claim @checkpoint.done <= @order.work
@@ -74,6 +81,8 @@ pub fn Job.assignment(self) -> read Assignment? {
 }
 
 pub fn Job.spent(self) -> Int { @spent_on_cheap + @spent_on_reliable }
+
+pub fn Job.failure_count(self) -> Int { @failures?.count else 0 }
 
 // What the job's assignment may still charge.
 pub fn Job.held(self) -> Int {
@@ -111,6 +120,15 @@ pub fn Job.interrupt(edit self) {
   if @status is :running(_) { @status = :waiting }
 }
 
+// Ends the assignment as an interruption does, but counts it against the job.
+pub fn Job.record_failure(edit self, reason: Name) {
+  require @status is :running(_)
+
+  count = @failure_count() + 1
+  @failures = Failures { count, latest_reason: reason }
+  @status = if count < max_failures { :waiting } else { :paused }
+}
+
 // The job keeps its checkpoint and its spending. Canceling it again does nothing.
 pub fn Job.cancel(edit self) {
   claim succeeds == (old @status is not :finished(_))
@@ -128,7 +146,9 @@ pub fn Job.pause(edit self) {
 
 pub fn Job.resume(edit self) {
   if not @is_open() { fail Rejection.finished }
-  if @status is :paused { @status = :waiting }
+  if @status is not :paused { return }
+  @status = :waiting
+  @failures = none
 }
 
 pub spec fn Job.is_held_by(self, ticket: Name, now: Time) -> Bool {
@@ -226,4 +246,5 @@ pub fn Job.save_checkpoint(edit self, ticket: Name, checkpoint: Checkpoint, now:
   }
 
   @checkpoint = checkpoint
+  @failures = none
 }

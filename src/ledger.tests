@@ -17,6 +17,7 @@ type Step =
   | work(Hand)
   | heartbeat(Age)
   | checkpoint(Age, Gain)
+  | crash(Age)
 
 data Turn { ticket: Int, hand: Hand, started: Int, heard: Int, until: Int }
 
@@ -25,6 +26,7 @@ data Row {
   turn: Turn? = none,
   is_canceled: Bool = false,
   is_paused: Bool = false,
+  reasons: List<Text> = [],  // one for each failure that counts
   cheap: Int = 0,
   reliable: Int = 0,
 }
@@ -51,6 +53,17 @@ fn Row.state(self) -> Text {
   if @is_canceled { return "canceled" }
   if @is_paused { return "paused" }
   if @done == 60 { "finished" } else { @turn?.hand.tier() else "waiting" }
+}
+
+fn Row.count_failure(edit self, reason: Str) {
+  @turn = none
+  @reasons.push(reason)
+  if @reasons.size == 3 { @is_paused = true }
+}
+
+// What STATUS shows between `spent` and `move`.
+fn Row.extras(self) -> Text {
+  if @reasons.last() is some(reason) { " failures={@reasons.size} reason={reason}" } else { "" }
 }
 
 fn Ledger.spent(self) -> Int { @rows.values().sum(row => row.cheap + row.reliable) }
@@ -81,6 +94,7 @@ fn Ledger.request(self, step: Step, prefix: Str) -> Text {
     :set_budget(limit) => "BUDGET {limit}"
     :work(hand) => "WORK {hand.name} {hand.tier()} {hand.price()} 3600"
     :heartbeat(age) => "HEARTBEAT {prefix}{@tickets - age}"
+    :crash(age) => "FAIL {prefix}{@tickets - age} crash-{@tickets}"
     :checkpoint(age, gain) => {
       done = @done_after(age, gain)
       "CHECKPOINT {prefix}{@tickets - age} {done} {data_at(done)}"
@@ -103,7 +117,9 @@ fn Ledger.take_step(edit self, step: Step, now: Int, actual: Str) -> Text {
     }
     :pause(title) =>
       return @edit_unfinished(title, row => Row { ..row, turn: none, is_paused: true })
-    :resume(title) => return @edit_unfinished(title, row => Row { ..row, is_paused: false })
+    :resume(title) => return @edit_unfinished(title, row => {
+      if row.is_paused { Row { ..row, is_paused: false, reasons: [] } } else { row }
+    })
     :set_budget(limit) => {
       if limit < @spent() + @held() { return "ERR budget" }
       @limit = limit
@@ -114,6 +130,12 @@ fn Ledger.take_step(edit self, step: Step, now: Int, actual: Str) -> Text {
     }
     :heartbeat(age) => return @report(age, none, now, false)
     :checkpoint(age, gain) => return @report(age, @done_after(age, gain), now, actual == "OK stop")
+    :crash(age) => {
+      name = @holder(@tickets - age) else return "ERR ended"
+      _ = @report(age, none, now, false)
+      @rows[name].count_failure("crash-{@tickets}")
+      return "OK stop"
+    }
   }
 
   "OK"
@@ -147,6 +169,7 @@ fn Ledger.report(edit self, age: Age, done: Int?, now: Int, makes_way: Bool) -> 
   if done is some(saved) {
     if saved < row.done { return "ERR stale" }
     if saved > 60 { return "ERR over" }
+    if saved > row.done { row.reasons = [] }
     row.done = saved
   }
 
@@ -168,6 +191,8 @@ fn Ledger.expect_shown_by(self, edit queue: Queue) {
     spending.add("reliable={row.reliable} held={row.held()}")
     expect queue.ask_for("STATUS {name}", "state done data")
       == "{row.state()} {row.done} {data_at(row.done)}"
+    status = queue.ask("STATUS {name}")
+    expect status.contains(" spent={row.cheap + row.reliable}{row.extras()} move=")
   }
 
   expect queue.ask("SPENDING") == spending

@@ -1,4 +1,4 @@
-// Jobs that are paused, and resumed.
+// Jobs that are paused, by hand or by their failures, and resumed.
 import ./helpers { Queue, queue_after }
 
 const c1_asks = "WORK c1 cheap 60 1800"
@@ -90,4 +90,60 @@ test "only a paused job loses its place by being resumed, even if no worker call
   for request in ["PAUSE b", "RESUME b"] { expect queue.ask(request) == "OK" }
   expect queue.ask(r1_asks) == "OK idle"
   expect ["a", "b"].map(job => queue.ask_for("STATUS {job}", "flag")) == ["ok", "late"]
+}
+
+// ## Failures
+
+// Returns the job's state, and its fields from `spent` up to `move`.
+fn Queue.standing(edit self) -> Text {
+  reply = @ask("STATUS bad")
+  from_spent = reply.cut_text(" spent=").1 else panic("a status has the job's spending")
+  "{helpers.field(reply, "state")} spent={from_spent.cut_text(" move=").0}"
+}
+
+// A minute later, the latest assignment fails, and its worker asks for work.
+fn Queue.fail_again(edit self, reason: Str) {
+  @now += 60
+  expect @ask("FAIL t{@tickets} {reason}") == "OK stop"
+  _ = @ask(c1_asks)
+}
+
+test "the third failure since a job last saved more work pauses it" {
+  var queue = queue_with_bad()
+  queue.now = 60
+  expect queue.ask("FAIL t1 oom") == "OK stop"
+  expect queue.ask("FAIL t1 oom") == "ERR ended"
+  expect queue.standing() == "waiting spent=1 failures=1 reason=oom"
+  _ = queue.ask(c1_asks)
+  queue.fail_again("oom")
+  expect queue.standing() == "cheap spent=2 failures=2 reason=oom"
+
+  queue.now = 180
+  expect queue.ask("CHECKPOINT t3 25 a") == "OK continue"
+  expect queue.standing() == "cheap spent=3"
+  for _ in 0..3 { queue.fail_again("disk") }
+  expect queue.standing() == "paused spent=6 failures=3 reason=disk"
+
+  expect queue.ask("RESUME bad") == "OK"
+  expect queue.standing() == "waiting spent=6"
+  expect queue.ask_for(c1_asks, "job done max_charge data") == "bad 25 37 a"
+}
+
+test "a repeated checkpoint, a needless resume, a pause and a cancel all keep the count" {
+  var queue = queue_with_bad()
+  expect queue.ask("CHECKPOINT t1 25 a") == "OK continue"
+  queue.fail_again("oom")
+  queue.fail_again("disk")
+  for request in ["CHECKPOINT t3 25 a", "RESUME bad", submit_bad, "PAUSE bad", "CANCEL bad"] {
+    expect queue.ask(request).starts_with("OK")
+    expect queue.ask_for("STATUS bad", "failures reason") == "2 disk"
+  }
+}
+
+test "a job that fails on a reliable machine doesn't take the place of the one behind it" {
+  var queue = queue_after(["BUDGET 1000", "SUBMIT a 995 1100 x", r1_asks, "SUBMIT b 995 2010 x"])
+  queue.now = 50
+  expect queue.ask("FAIL t1 oom") == "OK stop"
+  expect queue.ask(r1_asks) == "OK idle"
+  expect ["a", "b"].map(job => queue.ask_for("STATUS {job}", "flag")) == ["late", "ok"]
 }

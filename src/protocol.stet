@@ -17,6 +17,7 @@ pub type Command =
   | quote(offer: Offer)
   | work(worker: Name, offer: Offer)
   | report(ticket: Name, checkpoint: Checkpoint?)
+  | report_failure(ticket: Name, reason: Name)
 
 pub fn parse(line: [u8]) -> Request {
   text = line.utf8() else fail Rejection.unknown
@@ -39,6 +40,7 @@ pub fn parse(line: [u8]) -> Request {
     ["HEARTBEAT", ticket] => :command(:report(parse_name(ticket), none))
     ["CHECKPOINT", ticket, done, data] =>
       :command(:report(parse_name(ticket), parse_checkpoint(done, data)))
+    ["FAIL", ticket, reason] => :command(:report_failure(parse_name(ticket), parse_name(reason)))
     [word, ..] if is_command(word) => fail Rejection.args
     else => fail Rejection.unknown
   }
@@ -46,7 +48,7 @@ pub fn parse(line: [u8]) -> Request {
 
 fn is_command(word: Str) -> Bool {
   word is "SUBMIT" | "CANCEL" | "STATUS" | "PLAN" | "RENT" | "BUDGET" | "SPENDING" | "QUOTE"
-    | "WORK" | "HEARTBEAT" | "CHECKPOINT" | "PAUSE" | "RESUME"
+    | "WORK" | "HEARTBEAT" | "CHECKPOINT" | "FAIL" | "PAUSE" | "RESUME"
 }
 
 fn parse_order(work: Str, deadline: Str) -> Order {

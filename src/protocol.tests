@@ -2,6 +2,7 @@ expect parse("SUBMIT film 1000000000 253402300799 s3://in")
   == :command(:submit("film", Order { work: 1_000_000_000, deadline: 253_402_300_799 }, "s3://in"))
 
 expect parse("SUBMIT film 1") fails :args
+expect parse("FAIL t1 out of memory") fails :args
 expect parse("") fails :unknown
 expect parse([0xff]) fails :unknown
 
@@ -15,6 +16,8 @@ test "a number or a word that's out of range is rejected" {
     "SUBMIT film 1 5 {"x".repeat(16_385)}",
     "STATUS {"x".repeat(65)}",
     "STATUS café",
+    "FAIL t1 {"x".repeat(65)}",
+    "FAIL t1 café",
     "BUDGET 1.50",
     "WORK ann spot 1 1",
     "WORK ann cheap 1000001 1",

@@ -72,8 +72,13 @@ fn describe(name: Name, job: Job) -> Text {
     :canceled => "canceled"
   }
 
-  "job={name} state={status} done={job.checkpoint.done} work={job.order.work} "
+  var line = "job={name} state={status} done={job.checkpoint.done} work={job.order.work} "
     + "deadline={job.order.deadline} spent={job.spent()}"
+  if job.failures is some(failures) {
+    line.add(" failures={failures.count} reason={failures.latest_reason}")
+  }
+
+  line
 }
 
 fn prospects(state: State, name: Name, job: Job, now: Time) -> Text {

@@ -164,6 +164,12 @@ pub fn State.interrupt(edit self, name: Name) {
   @replace_job(name, job)
 }
 
+pub fn State.record_failure(edit self, name: Name, reason: Name) {
+  var job = @job(name)
+  job.record_failure(reason)
+  @replace_job(name, job)
+}
+
 pub fn State.pause(edit self, name: Name) {
   var job = @job(name)
   job.pause()
