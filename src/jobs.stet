@@ -48,6 +48,11 @@ pub fn Assignment.has_lapsed(self, now: Time) -> Bool {
   now > @ends() or now > @started + @billed + silence_limit
 }
 
+// Whether its time ran out while its worker was still there.
+pub fn Assignment.has_overrun(self, now: Time) -> Bool {
+  now > @ends() and @allowed - @billed <= silence_limit
+}
+
 // The assignments that have failed since the job last saved more work, or was resumed.
 pub data Failures { count: Int, latest_reason: Name } where 1 <= count <= max_failures
 

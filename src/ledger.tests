@@ -75,6 +75,14 @@ fn Ledger.end_turns(edit self, is_over: fn(Turn) -> Bool) {
   }
 }
 
+fn Ledger.count_overruns(edit self, now: Int) {
+  for name in @rows.keys() {
+    if @rows[name].turn is some(turn) and now > turn.until and turn.heard >= turn.until - 60 {
+      @rows[name].count_failure("overrun")
+    }
+  }
+}
+
 fn Ledger.holder(self, ticket: Int) -> Text? {
   @rows.keys().first_where(name => @rows[name].turn?.ticket == ticket)
 }
@@ -208,6 +216,7 @@ test "replies agree with a plain ledger, and give no ticket away" (steps: [(Gap,
     queue.now += 10 * gap
     twin.now = queue.now
     var draft = copy ledger
+    draft.count_overruns(queue.now)
     draft.end_turns(turn => queue.now > min(turn.until, turn.heard + 60))
 
     reply = queue.ask(draft.request(step, "t"))

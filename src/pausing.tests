@@ -147,3 +147,60 @@ test "a job that fails on a reliable machine doesn't take the place of the one b
   expect queue.ask(r1_asks) == "OK idle"
   expect ["a", "b"].map(job => queue.ask_for("STATUS {job}", "flag")) == ["late", "ok"]
 }
+
+// ## Overruns
+
+test "a job that never saves a checkpoint is paused by its third overrun" {
+  var queue = queue_with_bad(), answers = List<Text>()
+  for now in 10..=6_810 by 10 {
+    queue.now = now
+    if queue.ask("HEARTBEAT t{queue.tickets}") == "ERR ended" {
+      answers.push("{now} {queue.ask_for(c1_asks, "job")}")
+    }
+  }
+
+  expect answers == ["2270 bad", "4540 bad", "6810 OK idle"]
+  expect queue.ask("STATUS bad")
+    == "OK job=bad state=paused done=0 work=1000 deadline=100000 spent=114 failures=3 "
+      + "reason=overrun move=none finish=none flag=late data=-"
+  expect queue.ask_for("BUDGET", "spent held left") == "114 0 886"
+  expect queue.ask_for("RENT", "cheap short") == "0 0"
+}
+
+fn queue_last_heard_at(last: Int) -> Queue {
+  var queue = queue_with_bad()
+  while queue.now < last {
+    queue.now = min(queue.now + 10, last)
+    expect queue.ask("HEARTBEAT t1") == "OK continue"
+  }
+
+  queue
+}
+
+test "it's an overrun if the worker reported in the last minute, however late that's noticed" {
+  (last, failures) = each((2_205, " failures=1 reason=overrun"), (2_204, ""))
+  var queue = queue_last_heard_at(last)
+  queue.now = each(2_266, 90_000)
+  expect queue.standing() == "waiting spent=37{failures}"
+
+  // It only counts once, whatever is sent next.
+  expect queue.ask("FAIL t1 oom") == "ERR ended"
+  expect queue.ask("BUDGET 1000") == "OK"
+  expect queue.standing() == "waiting spent=37{failures}"
+}
+
+test "a worker that gives up in the last second hasn't overrun" {
+  var queue = queue_last_heard_at(2_265)
+  expect queue.ask_for(c1_asks, "job") == "bad"
+  expect queue.standing() == "cheap spent=38"
+}
+
+test "a worker that vanishes or asks again isn't the job's failure" {
+  var queue = queue_with_bad()
+  silence = each(0, 61)
+  for _ in 0..5 {
+    queue.now += silence
+    expect queue.ask_for(c1_asks, "job") == "bad"
+    expect queue.standing() == "cheap spent=0"
+  }
+}

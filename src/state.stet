@@ -263,7 +263,7 @@ pub fn State.report(edit self, name: Name, ticket: Name, checkpoint: Checkpoint?
   @workers.put(assignment.worker, Worker { offer: assignment.offer, last_heard })
 }
 
-// Each job is as it was, unless its assignment has lapsed and it's waiting again, at no charge.
+// Each job is as it was, unless its assignment has lapsed and been ended, at no charge.
 spec fn State.has_only_lapses_since(self, earlier: State, now: Time) -> Bool {
   every name: Name {
     @jobs.row(name) == earlier.jobs.row(name)
@@ -271,7 +271,7 @@ spec fn State.has_only_lapses_since(self, earlier: State, now: Time) -> Bool {
         and @jobs.row(name) is some(job)
         and was.status is :running(assignment)
         and assignment.has_lapsed(now)
-        and job.status is :waiting
+        and (job.status is :waiting or (job.status is :paused and assignment.has_overrun(now)))
         and job.spent_on_cheap == was.spent_on_cheap
         and job.spent_on_reliable == was.spent_on_reliable)
   }
@@ -288,7 +288,9 @@ pub fn State.expire(edit self, now: Time) {
     invariant @has_same_work_as(old self) and @books_follow(old self)
     invariant @has_only_lapses_since(old self, now)
 
-    if @job(name).status is :running(assignment) and assignment.has_lapsed(now) { @interrupt(name) }
+    if @job(name).status is :running(assignment) and assignment.has_lapsed(now) {
+      if assignment.has_overrun(now) { @record_failure(name, "overrun") } else { @interrupt(name) }
+    }
   }
 
   for (name, worker) in @workers.all().to_list() {
