@@ -24,7 +24,7 @@ pub fn Role.allows(self, request: Request) -> Bool { self is :owner or is_for_wo
 fn is_for_workers(request: Request) -> Bool {
   match request {
     :query(_) | :command(:submit(_, _, _) | :cancel(_) | :set_budget(_) | :quote(_)) => false
-    :command(:pause(_) | :resume(_)) => false
+    :command(:pause(_) | :resume(_) | :set_cap(_, _)) => false
     :command(:work(_, _) | :report(_, _) | :report_failure(_, _)) => true
   }
 }

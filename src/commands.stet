@@ -62,6 +62,10 @@ pub fn run(edit state: State, command: Command, now: Time, new_ticket: Name) -> 
       state.resume(name)
       "OK"
     }
+    :set_cap(name, cap) => {
+      state.set_cap(name, cap)
+      "OK"
+    }
     :set_budget(limit) => {
       state.set_budget(limit)
       "OK"

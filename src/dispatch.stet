@@ -116,6 +116,7 @@ fn for_reliable(current: Plan, lane: Size, offer: Offer, now: Time) -> Entry? {
       and (slot.lane == lane or beats_waiting(current, heads, entry.task, slot, finish))
       and not is_in_the_way
       and entry.task.cost_on(offer) <= funds
+      and entry.task.cap_allows(offer)
   })
 }
 
@@ -184,7 +185,9 @@ fn is_late_on(entry: Entry, lane: Size) -> Bool {
 
 // Whether a waiting job can use a machine that it isn't booked on, with no other job's money.
 fn can_borrow(entry: Entry, offer: Offer, spare_funds: Int) -> Bool {
-  entry.task.running is none and entry.task.cost_on(offer) <= entry.outlook.cost() + spare_funds
+  entry.task.running is none
+    and entry.task.cost_on(offer) <= entry.outlook.cost() + spare_funds
+    and entry.task.cap_allows(offer)
 }
 
 // What a job spends on a cheap machine is gone even if it saves no checkpoint there, so that

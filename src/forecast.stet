@@ -27,8 +27,8 @@ pub fn project(
   claim result.size == tasks.size
   claim every i in 0..tasks.size { is_honest(tasks[i], result[i]) }
 
-  // **No false alarms.** A job isn't late if it's on course, or if a machine has the time and the
-  // money for it after the jobs ahead of it that are in time.
+  // **No false alarms.** A job isn't late if it's on course, or if a machine that its cap allows
+  // has the time and the money for it after the jobs ahead of it that are in time.
   claim every i in 0..tasks.size {
     if reserved.is_empty() and can_be_saved(old schedule, tasks[i], result[..i]) {
       result[i] is not :late(_)
@@ -138,6 +138,7 @@ spec fn can_take(start: Schedule, index: Int, task: Task, ahead: [Outlook]) -> B
   latest_start = min(task.deadline, lane.needed_at) - lane.offer.time_needed(task.work_left)
   lane.free_at <= latest_start
     and lane.offer.max_charge(task.work_left) - task.held <= start.funds - cost_in_time(ahead)
+    and task.cap_allows(lane.offer)
     and 0 <= start.funds - cost_in_time(ahead)
     and every k in 0..ahead.size {
       if ahead[k].slot_in_time() is some(slot) and slot.lane == index {

@@ -65,6 +65,7 @@ pub type Job {
   pub readonly spent_on_cheap: Cents = 0,
   pub readonly spent_on_reliable: Cents = 0,
   pub readonly failures: Failures? = none,
+  pub readonly cap: Cents? = none,  // the most that it may ever spend
 }
   // A job is finished exactly when all of its work is in a checkpoint.
   claim @checkpoint.done <= @order.work
@@ -108,6 +109,7 @@ pub fn Job.assign(edit self, ticket: Name, worker: Name, offer: Offer, now: Time
     and (given.started, given.billed) == (now, 0)
     and given.allowed == offer.time_allowed(@work_left())
 
+  if @cap is some(cap) and @spent() + offer.max_charge(@work_left()) > cap { fail Rejection.budget }
   @status = :running(Assignment {
     ticket,
     worker,
@@ -154,6 +156,12 @@ pub fn Job.resume(edit self) {
   if @status is not :paused { return }
   @status = :waiting
   @failures = none
+}
+
+pub fn Job.set_cap(edit self, cap: Cents?) {
+  if not @is_open() { fail Rejection.finished }
+  if cap is some(cents) and cents < @spent() + @held() { fail Rejection.budget }
+  @cap = cap
 }
 
 pub spec fn Job.is_held_by(self, ticket: Name, now: Time) -> Bool {

@@ -7,12 +7,14 @@ type Hand = ann | bo | rex
 type Gap = Int where -1 <= it <= 7   // in tens of seconds, since the clock can be set back
 type Gain = Int where -1 <= it <= 3  // in twenties of units
 type Age = Int where 0 <= it <= 2    // how many tickets ago
+type Cap = Int where 0 <= it <= 50   // A job's maximum charge is 10 cents at most, or 37 with Rex.
 
 type Step =
   | submit(Title)
   | cancel(Title)
   | pause(Title)
   | resume(Title)
+  | set_cap(Title, Cap?)
   | set_budget(u8)
   | work(Hand)
   | heartbeat(Age)
@@ -26,6 +28,7 @@ data Row {
   turn: Turn? = none,
   is_canceled: Bool = false,
   is_paused: Bool = false,
+  cap: Cap? = none,
   reasons: List<Text> = [],  // one for each failure that counts
   cheap: Int = 0,
   reliable: Int = 0,
@@ -49,6 +52,10 @@ fn Row.held(self) -> Int {
   turn.cost_until(turn.until) - turn.cost_until(turn.heard)
 }
 
+fn Row.passes(self, cap: Cap?) -> Bool {
+  cap is some(cents) and @cheap + @reliable + @held() > cents
+}
+
 fn Row.state(self) -> Text {
   if @is_canceled { return "canceled" }
   if @is_paused { return "paused" }
@@ -63,7 +70,10 @@ fn Row.count_failure(edit self, reason: Str) {
 
 // What STATUS shows between `spent` and `move`.
 fn Row.extras(self) -> Text {
-  if @reasons.last() is some(reason) { " failures={@reasons.size} reason={reason}" } else { "" }
+  var extras = ""
+  if @cap is some(cap) { extras.add(" cap={cap}") }
+  if @reasons.last() is some(reason) { extras.add(" failures={@reasons.size} reason={reason}") }
+  extras
 }
 
 fn Ledger.spent(self) -> Int { @rows.values().sum(row => row.cheap + row.reliable) }
@@ -99,6 +109,8 @@ fn Ledger.request(self, step: Step, prefix: Str) -> Text {
     :cancel(title) => "CANCEL {title.name}"
     :pause(title) => "PAUSE {title.name}"
     :resume(title) => "RESUME {title.name}"
+    :set_cap(title, some(cents)) => "CAP {title.name} {cents}"
+    :set_cap(title, none) => "CAP {title.name} none"
     :set_budget(limit) => "BUDGET {limit}"
     :work(hand) => "WORK {hand.name} {hand.tier()} {hand.price()} 3600"
     :heartbeat(age) => "HEARTBEAT {prefix}{@tickets - age}"
@@ -123,11 +135,21 @@ fn Ledger.take_step(edit self, step: Step, now: Int, actual: Str) -> Text {
       if row.done == 60 { return "ERR finished" }
       row = Row { ..row, turn: none, is_canceled: true }
     }
-    :pause(title) =>
-      return @edit_unfinished(title, row => Row { ..row, turn: none, is_paused: true })
-    :resume(title) => return @edit_unfinished(title, row => {
-      if row.is_paused { Row { ..row, is_paused: false, reasons: [] } } else { row }
-    })
+    :pause(title) => {
+      if @refusal(title) is some(reply) { return reply }
+      edit row = @rows[title.name]
+      row = Row { ..row, turn: none, is_paused: true }
+    }
+    :resume(title) => {
+      if @refusal(title) is some(reply) { return reply }
+      edit row = @rows[title.name]
+      if row.is_paused { row = Row { ..row, is_paused: false, reasons: [] } }
+    }
+    :set_cap(title, cap) => {
+      if @refusal(title) is some(reply) { return reply }
+      if @rows[title.name].passes(cap) { return "ERR budget" }
+      @rows[title.name].cap = cap
+    }
     :set_budget(limit) => {
       if limit < @spent() + @held() { return "ERR budget" }
       @limit = limit
@@ -149,11 +171,10 @@ fn Ledger.take_step(edit self, step: Step, now: Int, actual: Str) -> Text {
   "OK"
 }
 
-fn Ledger.edit_unfinished(edit self, title: Title, edited: fn(Row) -> Row) -> Text {
-  edit row = @rows.get(title.name) else return "ERR missing"
-  if row.done == 60 or row.is_canceled { return "ERR finished" }
-  row = edited(row)
-  "OK"
+// Only an unfinished job can be paused, resumed or capped.
+fn Ledger.refusal(self, title: Title) -> Text? {
+  row = @rows.get(title.name) else return "ERR missing"
+  if row.done == 60 or row.is_canceled { "ERR finished" } else { none }
 }
 
 fn Ledger.assign(edit self, name: Text, hand: Hand, now: Int) -> Text {
@@ -164,7 +185,7 @@ fn Ledger.assign(edit self, name: Text, hand: Hand, now: Int) -> Text {
   until = now + (60 - row.done + 5) * 11 / 10 + 60
   turn = Turn { ticket: @tickets, hand, started: now, heard: now, until }
   @rows[name].turn = turn
-  expect @spent() + @held() <= @limit
+  expect @spent() + @held() <= @limit and not @rows[name].passes(row.cap)
 
   "OK job={name} ticket=t{@tickets} done={row.done} work=60 until={until} "
     + "max_charge={turn.cost_until(until)} payload=x data={data_at(row.done)}"

@@ -58,6 +58,7 @@ test "a worker can't use the owner's commands" {
       "CANCEL film",
       "PAUSE film",
       "RESUME film",
+      "CAP film 50",
       "PLAN",
       "RENT",
       "BUDGET",

@@ -2,6 +2,7 @@
 // so it can't go stale. All that's kept of it is which reliable worker's line each job was in.
 import ./forecast { Outlook }
 import ./moves { Place }
+import ./offers { Offer }
 import ./schedule { Lane, Schedule, Slot, Task }
 import ./state { Line, State }
 import ./units { Name, Time }
@@ -290,25 +291,33 @@ pub fn open_tasks(state: State, workers: [Name], now: Time) -> List<Task> {
       cost: 0,
     })
 
-    tasks.push(Task {
+    var task = Task {
       name: row.key(),
       deadline: job.order.deadline,
       work_left: job.work_left(),
       held: job.held(),
       running,
-      backup: backups.get(row.key()),
-    })
+      allowance: job.cap.map(cap => cap - job.spent()),
+    }
+
+    // A place that the cap now rules out gives the job no claim on any machine.
+    if backups.get(task.name) is some((lane, offer)) and task.cap_allows(offer) {
+      task.backup = lane
+    }
+
+    tasks.push(task)
   }
 
   tasks
 }
 
-// Returns the lane whose line each job was last in.
-fn backup_lanes(state: State, workers: [Name]) -> Map<Name, Size> {
-  var lanes = Map<Name, Size>()
+// Returns the lane whose line each job was last in, and that machine's terms.
+fn backup_lanes(state: State, workers: [Name]) -> Map<Name, (Size, Offer)> {
+  var lanes = Map<Name, (Size, Offer)>()
   for lane, worker in workers {
-    if state.worker(worker).offer.tier is :reliable and state.lines.get(worker) is some(line) {
-      for job in line.jobs { lanes[job] = lane }
+    offer = state.worker(worker).offer
+    if offer.tier is :reliable and state.lines.get(worker) is some(line) {
+      for job in line.jobs { lanes[job] = (lane, offer) }
     }
   }
 

@@ -13,6 +13,7 @@ pub type Command =
   | cancel(job: Name)
   | pause(job: Name)
   | resume(job: Name)
+  | set_cap(job: Name, cap: Cents?)
   | set_budget(limit: Cents)
   | quote(offer: Offer)
   | work(worker: Name, offer: Offer)
@@ -27,6 +28,8 @@ pub fn parse(line: [u8]) -> Request {
     ["CANCEL", job] => :command(:cancel(parse_name(job)))
     ["PAUSE", job] => :command(:pause(parse_name(job)))
     ["RESUME", job] => :command(:resume(parse_name(job)))
+    ["CAP", job, "none"] => :command(:set_cap(parse_name(job), none))
+    ["CAP", job, cap] => :command(:set_cap(parse_name(job), parse_cents(cap)))
     ["STATUS", job] => :query(:status(parse_name(job)))
     ["PLAN"] => :query(:plan)
     ["RENT"] => :query(:rent)
@@ -48,7 +51,7 @@ pub fn parse(line: [u8]) -> Request {
 
 fn is_command(word: Str) -> Bool {
   word is "SUBMIT" | "CANCEL" | "STATUS" | "PLAN" | "RENT" | "BUDGET" | "SPENDING" | "QUOTE"
-    | "WORK" | "HEARTBEAT" | "CHECKPOINT" | "FAIL" | "PAUSE" | "RESUME"
+    | "WORK" | "HEARTBEAT" | "CHECKPOINT" | "FAIL" | "PAUSE" | "RESUME" | "CAP"
 }
 
 fn parse_order(work: Str, deadline: Str) -> Order {

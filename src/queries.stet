@@ -74,6 +74,7 @@ fn describe(name: Name, job: Job) -> Text {
 
   var line = "job={name} state={status} done={job.checkpoint.done} work={job.order.work} "
     + "deadline={job.order.deadline} spent={job.spent()}"
+  if job.cap is some(cap) { line.add(" cap={cap}") }
   if job.failures is some(failures) {
     line.add(" failures={failures.count} reason={failures.latest_reason}")
   }

@@ -9,7 +9,7 @@ pub type Rejection =
   | missing   // There's no such job.
   | exists    // A different job already has that name.
   | full      // There's no room for another unfinished job, or another worker of that tier.
-  | budget    // More would be spent and held than the budget allows.
+  | budget    // More would be spent and held than the budget or the job's cap allows.
   | ended     // The ticket's assignment is over, or there never was one.
   | stale     // The checkpoint is no further on than the one that's saved.
   | over      // The checkpoint has more work done than the job has.

@@ -23,8 +23,9 @@ pub data Task {
   deadline: Time,
   work_left: Progress,
   held: Int = 0,
-  running: Slot? = none,  // where it is now, and when it would finish there
-  backup: Size? = none,   // the reliable machine whose line it was last in
+  running: Slot? = none,   // where it is now, and when it would finish there
+  backup: Size? = none,    // the reliable machine whose line it was last in
+  allowance: Int? = none,  // its cap, less what it has spent
 }
 
 pub fn Task.is_on(self, tier: Tier) -> Bool { @running?.tier == tier }
@@ -34,6 +35,12 @@ pub fn Task.is_in_time(self, slot: Slot) -> Bool { slot.finish <= @deadline }
 // If the job holds more than it would need, the rest can't be counted on until the job has moved.
 pub fn Task.cost_on(self, offer: Offer) -> Size { max(offer.max_charge(@work_left) - @held, 0) }
 
+// Whether the job's cap lets it start an assignment on these terms.
+pub fn Task.cap_allows(self, offer: Offer) -> Bool {
+  allowance = @allowance else return true
+  offer.max_charge(@work_left) <= allowance
+}
+
 pub data Schedule { lanes: List<Lane>, funds: Int }
 
 fn Schedule.slot_on(self, task: Task, index: Size) -> Slot {
@@ -42,8 +49,8 @@ fn Schedule.slot_on(self, task: Task, index: Size) -> Slot {
   Slot { lane: index, tier: lane.offer.tier, finish, cost: task.cost_on(lane.offer) }
 }
 
-// Returns the slot that finishes first, of those that the funds can pay for and that leave the
-// reserved time alone. A tie goes to the one that costs less, and then to the first lane.
+// Returns the slot that finishes first, of those that the funds and the job's cap allow, and that
+// leave the reserved time alone. A tie goes to the one that costs less, and then to the first lane.
 pub fn Schedule.soonest(self, task: Task, tier: Tier) -> Slot? {
   claim @is_soonest(result, task, tier, @lanes.size)
 
@@ -58,7 +65,7 @@ pub fn Schedule.soonest(self, task: Task, tier: Tier) -> Slot? {
     if finish > lane.needed_at or (best is some(slot) and finish > slot.finish) { continue }
 
     cost = task.cost_on(lane.offer)
-    if cost <= @funds {
+    if cost <= @funds and task.cap_allows(lane.offer) {
       best = sooner(best, Slot { lane: index, tier, finish, cost })
     }
   }
@@ -75,6 +82,7 @@ spec fn Schedule.has_room(self, task: Task, tier: Tier, index: Int) -> Bool {
     and @lanes[index].offer.tier == tier
     and @finish_on(task, index) <= @lanes[index].needed_at
     and task.cost_on(@lanes[index].offer) <= @funds
+    and task.cap_allows(@lanes[index].offer)
 }
 
 spec fn Schedule.is_open(self, slot: Slot, task: Task, tier: Tier) -> Bool {
@@ -104,7 +112,8 @@ pub fn Schedule.in_time(self, task: Task, tier: Tier) -> Slot? {
   if task.backup is some(index) and @lanes[index].offer.tier == tier {
     kept = @slot_on(task, index)
     is_free = kept.finish <= @lanes[index].needed_at
-    if is_free and task.is_in_time(kept) and kept.cost <= @funds { return kept }
+    can_pay = kept.cost <= @funds and task.cap_allows(@lanes[index].offer)
+    if is_free and task.is_in_time(kept) and can_pay { return kept }
   }
 
   slot = try @soonest(task, tier)

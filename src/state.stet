@@ -170,6 +170,12 @@ pub fn State.record_failure(edit self, name: Name, reason: Name) {
   @replace_job(name, job)
 }
 
+pub fn State.set_cap(edit self, name: Name, cap: Cents?) {
+  var job = @job(name)
+  job.set_cap(cap)
+  @replace_job(name, job)
+}
+
 pub fn State.pause(edit self, name: Name) {
   var job = @job(name)
   job.pause()

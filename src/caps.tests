@@ -1,0 +1,89 @@
+// Jobs whose spending is capped.
+import ./helpers { Queue, queue_after }
+
+// A job of 995 units needs 38 cents on c1, 194 on r1 and 97 on r2.
+const c1_asks = "WORK c1 cheap 60 1800"
+const r1_asks = "WORK r1 reliable 600 3600"
+const r2_asks = "WORK r2 reliable 300 3600"
+
+test "only an unfinished job can be capped" {
+  var queue = queue_after(["BUDGET 1000", "SUBMIT film 995 5000 x", c1_asks, "CAP film 50"])
+  expect queue.ask("CAP other 50") == "ERR missing"
+  expect queue.ask("CAP film") == "ERR args"
+  expect queue.ask(each("CANCEL film", "CHECKPOINT t1 995 x")).starts_with("OK")
+  expect queue.ask("CAP film {each("0", "none")}") == "ERR finished"
+  expect queue.ask_for("STATUS film", "cap") == "50"
+}
+
+test "a job whose spending rules out its machine goes to a slower one that costs less" {
+  var queue = queue_after(["BUDGET 1000", "SUBMIT bad 1000 100000 x", c1_asks, "CAP bad 40"])
+  for answer in ["bad", "bad", "OK idle"] {
+    queue.now += 60
+    expect queue.ask("HEARTBEAT t{queue.tickets}") == "OK continue"
+    expect queue.ask_for(c1_asks, "job") == answer
+  }
+
+  expect queue.ask("STATUS bad")
+    == "OK job=bad state=waiting done=0 work=1000 deadline=100000 spent=3 cap=40 "
+      + "move=none finish=none flag=late data=-"
+  expect queue.ask_for("WORK c2 cheap 20 900", "job max_charge") == "bad 25"
+}
+
+test "a job only has a backup if its cap covers the move" {
+  var queue = queue_after(["BUDGET 1000", "SUBMIT film 995 5000 x", c1_asks, r1_asks])
+  expect queue.ask("CAP film 37") == "ERR budget"
+  expect queue.ask("CAP film {each(38, 193)}") == "OK"
+  expect queue.ask_for("STATUS film", "move flag") == "none exposed"
+
+  expect queue.ask("CAP film {each("194", "none")}") == "OK"
+  expect queue.ask_for("STATUS film", "move flag") == "3880 ok"
+  expect queue.ask("BUDGET") == "OK limit=1000 spent=0 held=38 left=962"
+}
+
+test "a job that no machine is cheap enough for keeps no time or money from another" {
+  var queue = queue_after(["BUDGET 194", "SUBMIT a 995 1500 x", r1_asks, "SUBMIT b 995 1600 x"])
+  expect queue.ask("CAP a 193") == "OK"
+  expect queue.ask_for("STATUS a", "move finish flag") == "none none late"
+  expect queue.ask_for("STATUS b", "move flag") == "480 ok"
+}
+
+test "a job whose place is ruled out gets another, but not one that's taken" {
+  var queue =
+    queue_after(["BUDGET 1000", "SUBMIT a 995 1500 x", r1_asks, "SUBMIT b 995 1600 x", r2_asks])
+  for job in ["a", "b"] { expect queue.ask("CAP {job} 97") == "OK" }
+  expect ["a", "b"].map(job => queue.ask_for("STATUS {job}", "flag")) == ["late", "ok"]
+
+  expect queue.ask("CANCEL b") == "OK"
+  queue.now = 380
+  expect queue.ask(r1_asks) == "OK idle"
+  expect queue.ask_for(r2_asks, "job max_charge") == "a 97"
+}
+
+test "a quote that's ruled out gives no move time" {
+  var queue = queue_after(["BUDGET 1000", "QUOTE reliable 600 3600", "SUBMIT film 995 5000 x"])
+  for (cap, move_at) in [(193, "none"), (194, "3880")] {
+    expect queue.ask("CAP film {cap}") == "OK"
+    expect queue.ask_for("STATUS film", "move") == move_at
+  }
+}
+
+// Film's line is in its way on r2, and it needs 560 cents on r1.
+test "a late job only goes to another idle reliable worker if its cap allows that" {
+  cap = each(559, 560)
+  var queue = queue_after([
+    "BUDGET 9999",
+    "SUBMIT film 995 3000 x",
+    r2_asks,
+    "SUBMIT overdue 2995 0 x",
+    "CAP overdue {cap}",
+  ])
+  expect queue.ask_for(r1_asks, "job") == if cap == 560 { "overdue" } else { "OK idle" }
+}
+
+test "a job stays ok on a reliable machine that its cap wouldn't let it start on again" {
+  var queue = queue_after(["BUDGET 1000", "SUBMIT film 995 1100 x", "CAP film 194", r1_asks])
+  queue.now = 60
+  expect queue.ask("CHECKPOINT t1 1 x") == "OK continue"
+  expect queue.ask_for("STATUS film", "state spent flag") == "reliable 10 ok"
+  expect queue.ask("RENT") == "OK cheap=none reliable=1 standby=1 short=0"
+}
