@@ -87,3 +87,65 @@ test "a job stays ok on a reliable machine that its cap wouldn't let it start on
   expect queue.ask_for("STATUS film", "state spent flag") == "reliable 10 ok"
   expect queue.ask("RENT") == "OK cheap=none reliable=1 standby=1 short=0"
 }
+
+// ## Jobs that must move
+
+const slow_asks = "WORK c1 cheap 30 900"
+
+// Film's move needs 281 cents. Its maximum charge on c1 is 111, of which it could spend 17 first.
+fn film_queue(cap: Int) -> Queue {
+  queue_after(["BUDGET 1000", "SUBMIT film 3000 5000 x", "CAP film {cap}", r2_asks])
+}
+
+test "a job that must move only gets a cheap machine if its cap covers both" {
+  cap = each(297, 298)
+  var queue = film_queue(cap)
+  expect queue.ask_for(slow_asks, "job") == if cap == 298 { "film" } else { "OK idle" }
+  for now in 0..1_875 by 10 {
+    queue.now = now
+    if cap == 298 { expect queue.ask("HEARTBEAT t1") == "OK continue" }
+    expect queue.ask(r2_asks) == "OK idle"
+    expect queue.ask_for("STATUS film", "move flag") == "1875 ok"
+  }
+
+  queue.now = 1_875
+  expect queue.ask_for(r2_asks, "job max_charge") == "film 281"
+}
+
+test "a job whose move is ruled out runs late on a cheap machine" {
+  var queue = film_queue(280)
+  expect queue.ask_for(slow_asks, "job max_charge") == "film 111"
+  expect queue.ask_for("STATUS film", "move flag") == "none late"
+}
+
+test "cheap charges can use up the room for a move, if the cap came after the assignment" {
+  var queue = film_queue(298)
+  expect queue.ask_for(slow_asks, "job") == "film"
+  expect queue.ask("CAP film 281") == "OK"
+  expect queue.ask_for("STATUS film", "flag") == "ok"
+  queue.now = 10
+  expect queue.ask("HEARTBEAT t1") == "OK continue"
+  expect queue.ask_for("STATUS film", "move flag") == "none late"
+}
+
+// Starting again would round its charges up twice, and pass the cap by a cent.
+test "a cap doesn't make a job give up the cheap machine that it's on" {
+  var queue = film_queue(298)
+  expect queue.ask("SUBMIT song 95 90000 x") == "OK"
+  expect queue.ask_for(slow_asks, "job") == "film"
+  queue.now = 10
+  expect queue.ask("CHECKPOINT t1 1 x") == "OK continue"
+}
+
+test "a job that's on course only makes way if its cap would let it start again" {
+  cap = each(38, 39)
+  var queue = queue_after([
+    "BUDGET 1000",
+    "SUBMIT film 995 90000 x",
+    "CAP film {cap}",
+    c1_asks,
+    "SUBMIT urgent 95 500 x",
+  ])
+  queue.now = 10
+  expect queue.ask("CHECKPOINT t1 1 x") == if cap == 39 { "OK stop" } else { "OK continue" }
+}

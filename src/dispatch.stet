@@ -88,7 +88,10 @@ pub fn should_make_way(edit state: State, name: Name, now: Time) -> Bool {
 
   // allow(lost-edit): this only tries the stop out.
   stopped.interrupt(name)
-  trial = plan.make(stopped, now, assignment.worker)
+  var trial = plan.make(stopped, now, assignment.worker)
+
+  // The cap limits where the job could start again, but it needn't start again to keep its worker.
+  trial.lift_cap(name)
   next = next_job(trial, assignment.worker, assignment.offer, now) else return false
 
   // A job that has to move anyway may be keeping its worker only because the trial has backups for
@@ -191,10 +194,18 @@ fn can_borrow(entry: Entry, offer: Offer, spare_funds: Int) -> Bool {
 }
 
 // What a job spends on a cheap machine is gone even if it saves no checkpoint there, so that
-// mustn't be the money for its move.
+// mustn't be the money for its move, or the room that its cap has for that.
 fn can_run_until_move(current: Plan, entry: Entry, offer: Offer, funds: Int, now: Time) -> Bool {
   can_borrow(entry, offer, current.spare_funds)
     and charge_until_move(current, entry, offer, now) <= funds
+    and cap_covers_both(current, entry, offer, now)
+}
+
+fn cap_covers_both(current: Plan, entry: Entry, offer: Offer, now: Time) -> Bool {
+  allowance = entry.task.allowance else return true
+  place = entry.place else panic("a job that must move has a place")
+  move_charge = current.present.lanes[place.lane].offer.max_charge(entry.task.work_left)
+  charge_until_move(current, entry, offer, now) + move_charge <= allowance
 }
 
 // The most that a cheap machine would charge from now for a job that must move, before it does.

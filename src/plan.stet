@@ -100,7 +100,13 @@ pub fn Plan.late_entries(self, funds: Int) -> List<Entry> {
 }
 
 pub fn Plan.entry(self, name: Name) -> Entry {
-  @entries.first_where(entry => entry.task.name == name) else panic("every open job is planned")
+  @entries.first_where(entry => entry.task.name == name) else panic("the job is in the plan")
+}
+
+// The job's outlook and its place stay as they were planned, within its cap.
+pub fn Plan.lift_cap(edit self, name: Name) {
+  at = @entries.find_where(entry => entry.task.name == name) else panic("the job is in the plan")
+  @entries[at].task.allowance = none
 }
 
 pub fn make(state: State, now: Time, asking: Name? = none) -> Plan {
