@@ -42,7 +42,8 @@ pub fn recommend(state: State, now: Time) -> Advice {
     rescue = rescue_for(task, quotes, now)
     if rescue is some(offer) and is_urgent(task, offer, now) {
       if purse.pay_for(task, offer) { reliable.push(reliable_booking(task, offer, now)) }
-    } else if quotes.cheap is some(offer) and (rescue is not none or can_finish(task, offer, now)) {
+    } else if usable_by(task, quotes.cheap) is some(offer)
+        and (rescue is not none or can_finish(task, offer, now)) {
       if purse.pay_for(task, offer) { cheap.push(cheap_booking(task, offer, rescue, now)) }
     } else if rescue is some(offer) {
       _ = purse.pay_for(task, offer)  // It will need the money, but no machine yet.
@@ -56,7 +57,7 @@ pub fn recommend(state: State, now: Time) -> Advice {
 
   // More machines wouldn't save these jobs, so they only need one, whenever it's free.
   for task in hopeless {
-    offer = quotes.cheap else quotes.reliable else break
+    offer = usable_by(task, quotes.cheap) else usable_by(task, quotes.reliable) else continue
     edit bookings = if offer.tier is :cheap { cheap } else { reliable }
     if purse.pay_for(task, offer) and bookings.is_empty() {
       bookings.push(Booking { latest_start: 0, seconds: offer.time_needed(task.work_left) })
@@ -73,6 +74,12 @@ pub fn recommend(state: State, now: Time) -> Advice {
     standby: quotes.reliable.map(offer => standby(tasks, offer, now)),
     shortfall: max(purse.wanted - funds, 0),
   }
+}
+
+// Returns the quote, unless the job would need a new machine there and its cap rules that out.
+fn usable_by(task: Task, quote: Offer?) -> Offer? {
+  offer = try quote
+  if task.is_on(offer.tier) or task.cap_allows(offer) { offer } else { none }
 }
 
 data Purse { funds: Int, wanted: i128 = 0 }
@@ -116,7 +123,8 @@ pub fn is_urgent(task: Task, quote: Offer, now: Time) -> Bool {
 
 pub fn can_finish(task: Task, offer: Offer, now: Time) -> Bool {
   is_on_course = task.running is some(slot) and slot.tier == offer.tier and task.is_in_time(slot)
-  is_on_course or now + offer.time_needed(task.work_left) <= task.deadline
+  is_on_course
+    or (now + offer.time_needed(task.work_left) <= task.deadline and task.cap_allows(offer))
 }
 
 // How long a job can wait for a machine of its own, and still have the margin to spare.

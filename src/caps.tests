@@ -26,6 +26,7 @@ test "a job whose spending rules out its machine goes to a slower one that costs
   expect queue.ask("STATUS bad")
     == "OK job=bad state=waiting done=0 work=1000 deadline=100000 spent=3 cap=40 "
       + "move=none finish=none flag=late data=-"
+  expect queue.ask_for("RENT", "cheap short") == "0 0"
   expect queue.ask_for("WORK c2 cheap 20 900", "job max_charge") == "bad 25"
 }
 
@@ -34,9 +35,11 @@ test "a job only has a backup if its cap covers the move" {
   expect queue.ask("CAP film 37") == "ERR budget"
   expect queue.ask("CAP film {each(38, 193)}") == "OK"
   expect queue.ask_for("STATUS film", "move flag") == "none exposed"
+  expect queue.ask("RENT") == "OK cheap=1 reliable=0 standby=0 short=0"
 
   expect queue.ask("CAP film {each("194", "none")}") == "OK"
   expect queue.ask_for("STATUS film", "move flag") == "3880 ok"
+  expect queue.ask_for("RENT", "standby") == "1"
   expect queue.ask("BUDGET") == "OK limit=1000 spent=0 held=38 left=962"
 }
 
@@ -116,6 +119,7 @@ test "a job whose move is ruled out runs late on a cheap machine" {
   var queue = film_queue(280)
   expect queue.ask_for(slow_asks, "job max_charge") == "film 111"
   expect queue.ask_for("STATUS film", "move flag") == "none late"
+  expect queue.ask("RENT") == "OK cheap=1 reliable=0 standby=0 short=0"
 }
 
 test "cheap charges can use up the room for a move, if the cap came after the assignment" {
@@ -148,4 +152,54 @@ test "a job that's on course only makes way if its cap would let it start again"
   ])
   queue.now = 10
   expect queue.ask("CHECKPOINT t1 1 x") == if cap == 39 { "OK stop" } else { "OK continue" }
+}
+
+// ## Renting
+
+test "a job still counts its cheap machine once its cap rules out another like it" {
+  var queue =
+    queue_after(["BUDGET 38", "SUBMIT film 995 {each(0, 5_000)} x", c1_asks, "CAP film 38"])
+  queue.now = 60
+  expect queue.ask("HEARTBEAT t1") == "OK continue"
+  expect queue.ask_for("RENT", "cheap short") == "1 0"
+}
+
+test "a job isn't pressing if its cap rules out the reliable quote" {
+  var queue =
+    queue_after(["BUDGET 1000", "SUBMIT batch 3000 5000 x", r2_asks, "SUBMIT rush 2000 2500 x"])
+  for (cap, counts) in [(189, "2 2"), (188, "0 1")] {
+    expect queue.ask("CAP rush {cap}") == "OK"
+    expect queue.ask_for("RENT", "reliable standby") == counts
+  }
+}
+
+test "a pressing job gets a machine at the quote if the one that's here is ruled out" {
+  var queue = queue_after(["BUDGET 1000", "SUBMIT film 995 1500 x", "CAP film 97", r1_asks])
+  for (request, flag) in [("QUOTE reliable 300 3600", "late"), (r2_asks, "ok")] {
+    expect queue.ask(request).starts_with("OK")
+    expect queue.ask_for("STATUS film", "flag") == flag
+    expect queue.ask_for("RENT", "reliable") == "2"
+  }
+}
+
+test "a job whose cap only rules out the cheap quote goes by the reliable one" {
+  (deadline, counts) = each((0, "0 1"), (1_500, "0 1"), (90_000, "0 0"))
+  var queue = queue_after([
+    "QUOTE cheap 300 1800",
+    "QUOTE reliable 300 3600",
+    "SUBMIT film 995 {deadline} x",
+    "CAP film 97",
+  ])
+  expect queue.ask_for("RENT", "short") == "97"
+  expect queue.ask("BUDGET 97") == "OK"
+  expect queue.ask_for("RENT", "cheap reliable") == counts
+}
+
+test "a move is certain if the only cheap machine that's fast enough is ruled out" {
+  var queue = film_queue(298)
+  for request in [slow_asks, "BUDGET 200", "QUOTE cheap 600 3600"] {
+    expect queue.ask(request).starts_with("OK")
+  }
+
+  expect queue.ask_for("RENT", "short") == "98"
 }

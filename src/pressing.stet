@@ -225,6 +225,7 @@ fn has_room(fewer: Schedule, tasks: [Task], front: Size) -> Bool {
 fn can_all_wait(tasks: [Task], lane: Lane, delay: Int, steps: Int) -> Bool {
   var latest_starts: List<Int> = [Int.max_value()], steps_left = steps
   for task in reverse tasks {
+    if not task.cap_allows(lane.offer) { continue }
     seconds = lane.offer.time_needed(task.work_left)
     with_task = latest_starts
       .map(start => min(start, task.deadline) - seconds)

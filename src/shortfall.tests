@@ -67,11 +67,21 @@ fn Queue.need_of(self, line: Str, cheap: Terms, reliable: Terms) -> Int {
   if running?.offer.tier == :reliable { return 0 }
 
   (work, deadline) = (job.work_left(), job.order.deadline)
+  room = job.cap.map(cap => cap - job.spent()) else Int.max_value()
+  (allows_cheap, allows_move) = (cheap.max_charge(work) <= room, reliable.max_charge(work) <= room)
+  if not allows_move {
+    return if running is none and allows_cheap { cheap.max_charge(work) } else { 0 }
+  }
+
+  if running is none and not allows_cheap { return reliable.max_charge(work) }
+
   last_second = deadline - reliable.seconds(work)
   move_cost = reliable.max_charge(work) - number(line, "held")
   cheap_cost = if running is none { cheap.max_charge(work) } else { 0 }
   for_now = if 0 <= last_second - @now <= 720 { max(move_cost, 0) } else { cheap_cost }
-  if @now > last_second or @now + cheap.seconds(work) <= deadline { return for_now }
+  if @now > last_second or (allows_cheap and @now + cheap.seconds(work) <= deadline) {
+    return for_now
+  }
 
   assignment = running else return max(for_now, move_cost)
   if assignment.expected_finish <= deadline { return for_now }
@@ -79,13 +89,7 @@ fn Queue.need_of(self, line: Str, cheap: Terms, reliable: Terms) -> Int {
   max(for_now, move_cost + spending_until(copy self, assignment.ticket, end))
 }
 
-test "`short` is exactly what the jobs need, certain moves included, beyond what's left" (
-  arrivals: [Arrival; 8],
-  cheap: Terms,
-  reliable: Terms,
-) {
-  set_time_limit(120s)
-  var queue = queue_of(arrivals)
+fn expect_exact_short(take queue: Queue, cheap: Terms, reliable: Terms) {
   expect queue.ask("QUOTE cheap {cheap.words()}") == "OK"
   expect queue.ask("QUOTE reliable {reliable.words()}") == "OK"
 
@@ -96,4 +100,29 @@ test "`short` is exactly what the jobs need, certain moves included, beyond what
     expect queue.ask("BUDGET {number(budget, "spent") + number(budget, "held") + left}") == "OK"
     expect number(queue.ask("RENT"), "short") == max(needed - left, 0)
   }
+}
+
+test "`short` is exactly what the jobs need, certain moves included, beyond what's left" (
+  arrivals: [Arrival; 8],
+  cheap: Terms,
+  reliable: Terms,
+) {
+  set_time_limit(120s)
+  expect_exact_short(queue_of(arrivals), cheap, reliable)
+}
+
+test "`short` has nothing for a quote that a job's cap rules out" (
+  arrivals: [Arrival; 8],
+  extras: [u8; 8],
+  cheap: Terms,
+  reliable: Terms,
+) {
+  set_time_limit(120s)
+  var queue = queue_of(arrivals)
+  for i, extra in extras {
+    job = queue.state.job("j{i}")
+    expect queue.ask("CAP j{i} {job.spent() + job.held() + extra / 2}") == "OK"
+  }
+
+  expect_exact_short(queue, cheap, reliable)
 }
