@@ -114,8 +114,9 @@ its own cheap machine's charges use up the money. The rule has two more limits:
 - A running job's cap doesn't count against its own machine when it's asked to make way. One that's on
   course only stops if its cap lets it finish in time on a cheap machine afterwards. A late one stops
   as any late job does, even if its cap won't let it start again.
-- `RENT` still counts a job on a cheap machine if its cap rules out the cheap quote. A waiting job
-  then goes by the reliable quote, as if there were no cheap one.
+- If a job's cap rules out the cheap quote, `RENT` goes by the reliable one, unless the job is on a
+  cheap machine already. If it's on course there and couldn't start again, no other job is counted on
+  that machine until it's done.
 - `move` is `none` if the job is on a reliable worker already, or has no place in a line because
   there isn't the time or the money. `finish` is `none` if there's no worker or no money for it.
 - While no reliable worker is calling in, move times are for one machine at the latest quote, and no

@@ -4,7 +4,7 @@ import ./moves
 import ./offers { Offer, Quotes }
 import ./plan
 import ./pressing
-import ./schedule { Task }
+import ./schedule { Slot, Task }
 import ./state { State }
 import ./units { Time }
 
@@ -42,6 +42,8 @@ pub fn recommend(state: State, now: Time) -> Advice {
     rescue = rescue_for(task, quotes, now)
     if rescue is some(offer) and is_urgent(task, offer, now) {
       if purse.pay_for(task, offer) { reliable.push(reliable_booking(task, offer, now)) }
+    } else if irreplaceable_slot(state, task) is some(slot) {
+      cheap.insert(0, running_booking(slot, now))
     } else if usable_by(task, quotes.cheap) is some(offer)
         and (rescue is not none or can_finish(task, offer, now)) {
       if purse.pay_for(task, offer) { cheap.push(cheap_booking(task, offer, rescue, now)) }
@@ -80,6 +82,15 @@ pub fn recommend(state: State, now: Time) -> Advice {
 fn usable_by(task: Task, quote: Offer?) -> Offer? {
   offer = try quote
   if task.is_on(offer.tier) or task.cap_allows(offer) { offer } else { none }
+}
+
+// Returns the slot of a job that's on course, if its cap rules out starting again there or at the
+// cheap quote. It won't make way, so no other job can count on its machine until it's done.
+fn irreplaceable_slot(state: State, task: Task) -> Slot? {
+  slot = try task.running
+  if not task.is_in_time(slot) or task.cap_allows(try state.quotes.cheap) { return none }
+  own = state.jobs.get(task.name)?.assignment()?.offer else panic("the job is running")
+  if task.cap_allows(own) { none } else { slot }
 }
 
 data Purse { funds: Int, wanted: i128 = 0 }
@@ -151,7 +162,11 @@ fn cheap_booking(task: Task, offer: Offer, rescue: Offer?, now: Time) -> Booking
 
 fn already_moved(tasks: [Task], now: Time) -> List<Booking> {
   slots = tasks.filter_map(task => task.running).filter(slot => slot.tier is :reliable)
-  slots.map(slot => Booking { latest_start: 0, seconds: max(slot.finish - now, 1) })
+  slots.map(slot => running_booking(slot, now))
+}
+
+fn running_booking(slot: Slot, now: Time) -> Booking {
+  Booking { latest_start: 0, seconds: max(slot.finish - now, 1) }
 }
 
 fn standby(tasks: [Task], offer: Offer, now: Time) -> Size {

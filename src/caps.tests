@@ -152,6 +152,7 @@ test "a job that's on course only makes way if its cap would let it start again"
   ])
   queue.now = 10
   expect queue.ask("CHECKPOINT t1 1 x") == if cap == 39 { "OK stop" } else { "OK continue" }
+  expect queue.ask_for("RENT", "cheap") == if cap == 39 { "1" } else { "2" }
 }
 
 // ## Renting
