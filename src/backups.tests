@@ -25,10 +25,12 @@ fn seconds_on(offer: Offer, entry: Entry) -> Int {
   5 + (entry.task.work_left * 3_600).ceil_div(offer.speed)
 }
 
-fn cost_on(offer: Offer, entry: Entry) -> Int {
+fn charge_on(offer: Offer, entry: Entry) -> Int {
   allowed = seconds_on(offer, entry) * 11 / 10 + 60
-  max((allowed * offer.price).ceil_div(3_600) - entry.task.held, 0)
+  (allowed * offer.price).ceil_div(3_600)
 }
+
+fn cost_on(offer: Offer, entry: Entry) -> Int { max(charge_on(offer, entry) - entry.task.held, 0) }
 
 fn Lines.cost_of_move(self, entry: Entry) -> Int {
   cost_on(@offers[entry.place?.lane else panic("the job has a place")], entry)
@@ -50,6 +52,7 @@ fn turn(entry: Entry) -> (Int, Text) { (entry.task.deadline, entry.task.name) }
 fn Lines.fits(self, entry: Entry, lane: Size) -> Bool {
   offer = @offers[lane]
   if offer.tier is :cheap or cost_on(offer, entry) > @funds + @set_aside(entry) { return false }
+  if entry.task.allowance is some(cents) and charge_on(offer, entry) > cents { return false }
 
   running = @entries.first_where(it => it.task.running?.lane == lane)
   var time = running?.task.running?.finish else @now
@@ -274,6 +277,91 @@ test "on any budget, giving a late job a machine costs no job the money for its 
           expect_late_job_spares_places(edit queue, worker, offer)
         }
       }
+    }
+  }
+}
+
+// ## Caps, pauses and failures
+
+type Which = Int where 0 <= it <= 5
+type Extra = Int where 0 <= it <= 40  // what a cap has beyond what's spent and held
+
+type Upset = cap(Extra) | uncap | pause | resume | crash | save
+
+fn Upset.request(self, queue: Queue, name: Name) -> Text {
+  job = queue.state.job(name)
+  ticket = job.assignment()?.ticket else "none"
+  match self {
+    :cap(extra) => "CAP {name} {job.spent() + job.held() + extra}"
+    :uncap => "CAP {name} none"
+    :pause => "PAUSE {name}"
+    :resume => "RESUME {name}"
+    :crash => "FAIL {ticket} oom"
+    :save => "CHECKPOINT {ticket} {job.checkpoint.done + 5} x"
+  }
+}
+
+// Goes by the stored jobs, and not by what the plan read of their caps.
+fn expect_plan_within_caps(queue: Queue) {
+  current = plan.make(queue.state, queue.now)
+  for entry in current.entries {
+    job = queue.state.job(entry.task.name)
+    expect job.status is not :paused
+    cap = job.cap else continue
+    expect job.spent() + job.held() <= cap
+
+    next_lane = if entry.outlook.slot() == entry.task.running {
+      none
+    } else {
+      entry.outlook.slot()?.lane
+    }
+
+    for lane in [entry.place?.lane, next_lane].filter_map(it => it) {
+      expect job.spent() + charge_on(current.present.lanes[lane].offer, entry) <= cap
+    }
+  }
+}
+
+// A job that can't spend a cent is the most urgent of all, and changes nothing for the others.
+fn expect_penniless_job_ignored(take queue: Queue) {
+  (listing, advice) = (queue.ask("PLAN"), queue.ask("RENT"))
+  expect queue.ask("SUBMIT penniless 100 {queue.now + 110} x") == "OK"
+  expect queue.ask("CAP penniless 0") == "OK"
+  longer = queue.ask("PLAN")
+  expect longer.lines()[1..].filter(it => not it.contains("penniless")) == listing.lines()[1..]
+  expect queue.ask("RENT") == advice
+}
+
+test "places and assignments keep within the caps, as jobs are capped, paused and fail" (
+  reliable: [Terms; 2],
+  cheap: [Terms; 2],
+  jobs: [(Arrival, Extra); 6],
+  upsets: [(Which, Upset, Pause); 12],
+  tight_budget: u8,
+) {
+  set_time_limit(120s)
+  var workers = List<(Text, Text)>()
+  for i in 0..2 {
+    workers.push(("r{i}", "reliable {100 * reliable[i].rate} {3_600 * reliable[i].pace}"))
+    workers.push(("c{i}", "cheap {30 * cheap[i].rate} {1_800 * cheap[i].pace}"))
+  }
+
+  for budget in [1_000_000, Int(tight_budget)] {
+    var queue = queue_after(["BUDGET {budget}"])
+    for i, (arrival, cap) in jobs {
+      hear(edit queue, "j{i}", :job(arrival))
+      expect queue.ask("CAP j{i} {cap}") == "OK"
+    }
+
+    call_in(edit queue, workers)
+    for (which, upset, pause) in upsets {
+      reply = queue.ask(upset.request(queue, "j{which}"))
+      expect reply is "OK" | "OK stop" | "OK continue" | "ERR ended"
+      if pause is :time_passes { queue.now += 50 }
+      if pause is not :no_pause { call_in(edit queue, workers) }
+      expect_right_places(queue)
+      expect_plan_within_caps(queue)
+      expect_penniless_job_ignored(copy queue)
     }
   }
 }

@@ -229,8 +229,7 @@ fn Ledger.expect_shown_by(self, edit queue: Queue) {
 
 // A ticket is what lets a worker save and charge, so a second queue with other tickets has to give
 // the same replies, apart from the field that hands one out.
-test "replies agree with a plain ledger, and give no ticket away" (steps: [(Gap, Step); 30]) {
-  set_time_limit(120s)
+fn expect_agreement(steps: [(Gap, Step)]) {
   var ledger = Ledger {}, queue = Queue { now: 1_000 }, twin = Queue { now: 1_000, prefix: "u" }
   opening: List<(Gap, Step)> = [(0, :set_budget(100)), (0, :submit(:film)), (0, :work(:ann))]
   for (gap, step) in opening + steps {
@@ -251,4 +250,23 @@ test "replies agree with a plain ledger, and give no ticket away" (steps: [(Gap,
     // A request that's rejected saves nothing, not even a lapse.
     if reply.starts_with("OK") { ledger = draft }
   }
+}
+
+test "replies agree with a plain ledger, and give no ticket away" (steps: [(Gap, Step); 30]) {
+  set_time_limit(120s)
+  expect_agreement(steps)
+}
+
+// Each round starts an assignment and may overrun it, which steps in any order seldom do.
+test "replies agree with the ledger when assignments keep failing" (
+  rounds: [(Gap, Gap, Step?); 8],
+) {
+  set_time_limit(120s)
+  var steps = List<(Gap, Step)>()
+  for (first_gap, second_gap, ending) in rounds {
+    steps.extend([(6, :heartbeat(0)), (first_gap, :heartbeat(0))])
+    steps.extend([(second_gap, ending else :crash(0)), (3, :work(:ann))])
+  }
+
+  expect_agreement(steps)
 }

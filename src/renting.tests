@@ -108,19 +108,30 @@ fn Queue.count_alone(edit self) -> Int {
   panic("a machine each is enough")
 }
 
+fn expect_enough_advised(take queue: Queue) {
+  advised = queue.advised()
+  if queue.is_short() { expect advised > queue.rented() }
+  queue.rent_up_to(advised)
+  expect not queue.is_short()
+}
+
 test "on any budget, RENT asks for more machines while they'd save a pressing job" (
   arrivals: [Arrival; 8],
   tight_budget: u8,
 ) {
   set_time_limit(120s)
   for budget in [1_000_000, 300 + 4 * Int(tight_budget)] {
-    for size in 2..=arrivals.size {
-      var queue = queue_of(arrivals[..size], budget)
-      advised = queue.advised()
-      if queue.is_short() { expect advised > queue.rented() }
-      queue.rent_up_to(advised)
-      expect not queue.is_short()
-    }
+    for size in 2..=arrivals.size { expect_enough_advised(queue_of(arrivals[..size], budget)) }
+  }
+}
+
+test "RENT asks for enough machines when jobs have caps" (arrivals: [Arrival; 8], extras: [u8; 8]) {
+  set_time_limit(120s)
+  var queue = queue_of(arrivals, 1_000_000)
+  for i, extra in extras {
+    job = queue.state.job("j{i}")
+    expect queue.ask("CAP j{i} {job.held() + extra}") == "OK"
+    expect_enough_advised(copy queue)
   }
 }
 
