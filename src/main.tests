@@ -204,3 +204,71 @@ test "a job's place survives a power failure" {
     expect field(as_owner("STATUS b"), "move") == "{now + 375}"
   })
 }
+
+// Returns the ticket of a worker whose job has failed twice.
+fn start_failing_film() -> Text {
+  var ticket = start_film()
+  for _ in 0..2 {
+    expect as_worker("FAIL {ticket} oom") == "OK stop"
+    ticket = field(as_worker("WORK ann cheap 30 100"), "ticket")
+  }
+
+  ticket
+}
+
+fn film_status(keys: Str) -> Text {
+  status = as_owner("STATUS film")
+  keys.words().map(key => field(status, key)).join(" ")
+}
+
+test "a count, a pause and a cap survive a power failure" {
+  with_server(() => {
+    ticket = start_failing_film()
+    expect as_owner("CAP film 50") == "OK"
+    (request, failures) = each(("PAUSE film", "2 oom"), ("FAIL ticket disk", "3 disk"))
+    expect as_owner(request.replace("ticket", ticket)).starts_with("OK")
+
+    power_loss()
+    start([])
+    expect film_status("state cap failures reason") == "paused 50 {failures}"
+    expect as_worker("WORK ann cheap 30 100") == "OK idle"
+  })
+}
+
+test "whatever fails, a third failure is saved with its charge and its pause, or none of them is" {
+  with_server(() => {
+    ticket = start_failing_film()
+    wait(20s)
+    reply = simulate(() => as_worker("FAIL {ticket} disk"))
+
+    wait(62s)
+    saved = film_status("state spent failures")
+    expect saved == "paused 1 3" or (saved == "waiting 0 2" and reply != "OK stop")
+  })
+}
+
+// Sends the requests at the same time, and returns their replies.
+fn race(requests: [Text]) -> List<Text> {
+  simulate(only: [], () => {
+    tasks.map_index(requests.size, i => send("client-{i}", owner_token, requests[i]))
+  })
+}
+
+test "a failure that's sent twice as the owner pauses the job counts once at most" {
+  with_server(() => {
+    ticket = start_failing_film()
+    replies = race(["FAIL {ticket} disk", "FAIL {ticket} disk", "PAUSE film"])
+    outcome = "{replies.sorted().join(", ")}, {film_status("state failures")}"
+    expect outcome is "ERR ended, OK, OK stop, paused 3" | "ERR ended, ERR ended, OK, paused 2"
+  })
+}
+
+test "a cap that races with an assignment either prevents it or is refused" {
+  with_server(() => {
+    expect as_owner("BUDGET 500") == "OK"
+    expect as_owner("SUBMIT film 100 4000000000 x") == "OK"
+    replies = race(["CAP film 33", "WORK ann cheap 30 100"])
+    outcome = "{replies[0]}, {field(replies[1], "max_charge")}"
+    expect outcome is "OK, OK idle" | "ERR budget, 34"
+  })
+}

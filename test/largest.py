@@ -194,7 +194,37 @@ def check_late():
     assert all((job["flag"] == "ok") == ("film" in job["job"]) for job in owner.listing("PLAN"))
 
 
-for run in (check, check_crowded, check_promised, check_pressing, check_tight, check_late):
+def check_capped():
+    """Every worker differs and every job has a cap. Half can't afford any, and then all are paused."""
+    owner = Client()
+    later = int(time.time()) + 1_000_000_000
+    assert owner.ask(f"BUDGET {10**15}") == "OK"
+    calls = [ask_for_work(i) for i in range(2 * PER_TIER)]
+    assert set(ask_together(calls)) == {"OK idle"}
+    names = [f"{i:064}" for i in range(JOBS)]
+    assert set(ask_together([f"SUBMIT {name} 1000 {later} x" for name in names])) == {"OK"}
+    caps = [f"CAP {name} {1 if i % 2 else 10**15}" for i, name in enumerate(names)]
+    assert set(timed(f"{JOBS} x CAP", lambda: ask_together(caps))) == {"OK"}
+
+    plan = timed("capped PLAN", lambda: owner.listing("PLAN"))
+    assert [job["flag"] for job in plan] == ["ok", "late"] * (JOBS // 2)
+    assert fields(timed("capped RENT", lambda: owner.ask("RENT")))["short"] == "0"
+    for _ in range(3):
+        ticket = fields(timed("capped WORK", lambda: owner.ask(calls[-1])))["ticket"]
+        assert timed("FAIL", lambda: owner.ask(f"FAIL {ticket} {'r' * 64}")) == "OK stop"
+    assert fields(owner.ask(f"STATUS {names[0]}"))["state"] == "paused"
+    assert timed("RESUME", lambda: owner.ask(f"RESUME {names[0]}")) == "OK"
+
+    pauses = [f"PAUSE {name}" for name in names]
+    assert set(timed(f"{JOBS} x PAUSE", lambda: ask_together(pauses))) == {"OK"}
+    assert [job["state"] for job in owner.listing("PLAN")] == ["paused"] * JOBS
+    assert owner.ask("SUBMIT one-more 1 1 x") == "ERR full"
+    assert owner.ask(calls[-1]) == "OK idle"
+
+
+for run in (
+    check, check_crowded, check_promised, check_pressing, check_tight, check_late, check_capped
+):
     server = subprocess.Popen(
         [os.environ["PROGRAM"], "--listen", f"127.0.0.1:{PORT}", "--data", run.__name__],
         env={**os.environ, "TOKENS": f"owner:{TOKEN}"},
