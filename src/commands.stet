@@ -44,6 +44,31 @@ pub fn run(edit state: State, command: Command, now: Time, new_ticket: Name) -> 
       == if command is :set_budget(limit) { limit } else { (old state).budget.limit }
   }
 
+  // **Pausing.** A job is only paused by name or by its third failure. It then stays paused, and so
+  // has no machine, until it's resumed or canceled by name.
+  claim every name: Name {
+    if succeeds
+        and (old state).jobs.row(name) is some(earlier)
+        and state.jobs.row(name) is some(later) {
+      if earlier.status is :paused {
+        later.status is :paused or command == :resume(name) or command == :cancel(name)
+      } else {
+        later.status is not :paused
+          or command == :pause(name)
+          or later.is_third_failure_since(earlier)
+      }
+    }
+  }
+
+  // **The owner's caps.** A job's cap only ever changes to what a CAP command says.
+  claim every name: Name {
+    if succeeds
+        and (old state).jobs.row(name) is some(earlier)
+        and state.jobs.row(name) is some(later) {
+      later.cap == if command is :set_cap(job, cap) and job == name { cap } else { earlier.cap }
+    }
+  }
+
   state.expire(now)
   match command {
     :submit(name, order, payload) => {

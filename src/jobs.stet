@@ -50,6 +50,14 @@ pub fn Assignment.has_lapsed(self, now: Time) -> Bool {
 
 // Whether its time ran out while its worker was still there.
 pub fn Assignment.has_overrun(self, now: Time) -> Bool {
+  spec until = @started + @allowed
+  spec last_report = @started + @billed
+
+  claim result == (now > until and last_report >= until - 60)
+
+  // A worker that had vanished by then never counts against the job.
+  claim if result { until <= last_report + silence_limit and @has_lapsed(now) }
+
   now > @ends() and @allowed - @billed <= silence_limit
 }
 
@@ -57,6 +65,10 @@ pub fn Assignment.has_overrun(self, now: Time) -> Bool {
 pub data Failures { count: Int, latest_reason: Name } where 1 <= count <= max_failures
 
 pub type Status = waiting | running(Assignment) | finished(at: Time) | canceled | paused
+
+fn Status.held(self) -> Int {
+  if self is :running(assignment) { assignment.max_charge() - assignment.charge() } else { 0 }
+}
 
 pub type Job {
   pub readonly order: Order,
@@ -70,6 +82,9 @@ pub type Job {
   // A job is finished exactly when all of its work is in a checkpoint.
   claim @checkpoint.done <= @order.work
   claim (@status is :finished(_)) == (@checkpoint.done == @order.work)
+
+  // **Caps.** Even if its assignment charges its maximum, the job doesn't pass its cap.
+  claim if @cap is some(cap) { @spent_on_cheap + @spent_on_reliable + @status.held() <= cap }
 
 pub Job is store.Row
 
@@ -91,23 +106,26 @@ pub fn Job.spent(self) -> Int { @spent_on_cheap + @spent_on_reliable }
 pub fn Job.failure_count(self) -> Int { @failures?.count else 0 }
 
 // What the job's assignment may still charge.
-pub fn Job.held(self) -> Int {
-  if @status is :running(assignment) { assignment.max_charge() - assignment.charge() } else { 0 }
-}
+pub fn Job.held(self) -> Int { @status.held() }
 
 // If another worker has the job, this takes it away from that worker.
 pub fn Job.assign(edit self, ticket: Name, worker: Name, offer: Offer, now: Time) {
   require @is_active()
 
   // **Resuming.** The worker starts from the latest checkpoint, and is charged only for the rest.
-  claim @checkpoint == old @checkpoint
-  claim @held() == offer.max_charge(@work_left()) and @spent() == old @spent()
+  claim @checkpoint == old @checkpoint and @spent() == old @spent()
+  claim if succeeds { @held() == offer.max_charge(@work_left()) }
+
+  // It's only refused if it could pass the cap.
+  claim fails == (@cap is some(cap) and @spent() + offer.max_charge(@work_left()) > cap)
 
   // Its time starts now, on the terms that the worker offered.
-  claim @status is :running(given)
-    and (given.ticket, given.worker, given.offer) == (ticket, worker, offer)
-    and (given.started, given.billed) == (now, 0)
-    and given.allowed == offer.time_allowed(@work_left())
+  claim if succeeds {
+    @status is :running(given)
+      and (given.ticket, given.worker, given.offer) == (ticket, worker, offer)
+      and (given.started, given.billed) == (now, 0)
+      and given.allowed == offer.time_allowed(@work_left())
+  }
 
   if @cap is some(cap) and @spent() + offer.max_charge(@work_left()) > cap { fail Rejection.budget }
   @status = :running(Assignment {
@@ -130,6 +148,10 @@ pub fn Job.interrupt(edit self) {
 // Ends the assignment as an interruption does, but counts it against the job.
 pub fn Job.record_failure(edit self, reason: Name) {
   require @status is :running(_)
+
+  // **Failures.** The third pauses the job, and no earlier one does.
+  claim @failure_count() == old @failure_count() + 1 and @failures?.latest_reason == reason
+  claim @status == if @failure_count() == 3 { :paused } else { :waiting }
 
   count = @failure_count() + 1
   @failures = Failures { count, latest_reason: reason }
@@ -159,9 +181,18 @@ pub fn Job.resume(edit self) {
 }
 
 pub fn Job.set_cap(edit self, cap: Cents?) {
+  spec is_too_low = cap is some(cents) and cents < old @spent() + old @held()
+
+  claim succeeds == (old @is_open() and not is_too_low)
+  claim @cap == if succeeds { cap } else { old @cap }
+
   if not @is_open() { fail Rejection.finished }
   if cap is some(cents) and cents < @spent() + @held() { fail Rejection.budget }
   @cap = cap
+}
+
+pub spec fn Job.is_third_failure_since(self, earlier: Job) -> Bool {
+  earlier.status is :running(_) and earlier.failure_count() == 2 and @failure_count() == 3
 }
 
 pub spec fn Job.is_held_by(self, ticket: Name, now: Time) -> Bool {
@@ -230,6 +261,9 @@ pub fn Job.save_checkpoint(edit self, ticket: Name, checkpoint: Checkpoint, now:
   claim @checkpoint == if succeeds { checkpoint } else { old @checkpoint }
   claim @spent() + @held() <= old @spent() + old @held()
   claim if succeeds { @is_billed_until(now, old self) }
+
+  // Only further progress clears the failures.
+  claim @failures == if succeeds and is_further { none } else { old @failures }
 
   // **Projecting.** The finish leaves time for the rest at the stated speed, and no more than a
   // startup besides. It's only put off as far as that time needs.

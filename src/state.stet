@@ -124,6 +124,23 @@ spec fn State.has_same_work_as(self, earlier: State) -> Bool {
   }
 }
 
+spec fn State.has_same_caps_as(self, earlier: State, except: Name?) -> Bool {
+  every name: Name {
+    name == except or @jobs.row(name)?.cap == earlier.jobs.row(name)?.cap
+  }
+}
+
+// No other job has been paused or resumed, or had its count changed while it's paused.
+spec fn State.has_same_pauses_as(self, earlier: State, except: Name?) -> Bool {
+  every name: Name {
+    name == except or @count_if_paused(name) == earlier.count_if_paused(name)
+  }
+}
+
+spec fn State.count_if_paused(self, name: Name) -> Int? {
+  if @jobs.row(name) is some(job) and job.status is :paused { job.failure_count() } else { none }
+}
+
 spec fn State.books_follow(self, earlier: State) -> Bool {
   @jobs.sum_change(earlier.jobs, job => job.spent()) == @budget.spent - earlier.budget.spent
     and @jobs.sum_change(earlier.jobs, job => job.held()) == @budget.held - earlier.budget.held
@@ -146,6 +163,7 @@ pub fn State.assign(edit self, name: Name, ticket: Name, worker: Name, offer: Of
   }
 
   claim @has_same_work_as(old self) and @books_follow(old self)
+  claim @has_same_caps_as(old self, except: none) and @has_same_pauses_as(old self, except: none)
 
   var job = @job(name)
   job.assign(ticket, worker, offer, now)
@@ -165,24 +183,41 @@ pub fn State.interrupt(edit self, name: Name) {
 }
 
 pub fn State.record_failure(edit self, name: Name, reason: Name) {
+  claim @has_same_work_as(old self) and @books_follow(old self)
+  claim @has_same_caps_as(old self, except: none) and @has_same_pauses_as(old self, except: name)
+  claim if succeeds and @jobs.row(name) is some(later) and later.status is :paused {
+    (old @jobs).row(name) is some(earlier) and later.is_third_failure_since(earlier)
+  }
+
   var job = @job(name)
   job.record_failure(reason)
   @replace_job(name, job)
 }
 
 pub fn State.set_cap(edit self, name: Name, cap: Cents?) {
+  claim @has_same_work_as(old self) and @books_follow(old self)
+  claim @has_same_caps_as(old self, except: name) and @has_same_pauses_as(old self, except: none)
+  claim if succeeds { @jobs.row(name)?.cap == cap }
+
   var job = @job(name)
   job.set_cap(cap)
   @replace_job(name, job)
 }
 
 pub fn State.pause(edit self, name: Name) {
+  claim @has_same_work_as(old self) and @books_follow(old self)
+  claim @has_same_caps_as(old self, except: none) and @has_same_pauses_as(old self, except: name)
+
   var job = @job(name)
   job.pause()
   @replace_job(name, job)
 }
 
 pub fn State.resume(edit self, name: Name) {
+  claim @has_same_work_as(old self) and @books_follow(old self)
+  claim @has_same_caps_as(old self, except: none) and @has_same_pauses_as(old self, except: name)
+  claim if succeeds { @count_if_paused(name) is none }
+
   var job = @job(name)
 
   // The lines may not have been stored since the pause, and the job has no claim to its old place.
@@ -192,6 +227,8 @@ pub fn State.resume(edit self, name: Name) {
 }
 
 fn State.remove_from_lines(edit self, name: Name) {
+  claim identical(@jobs, old @jobs) and @budget == old @budget
+
   for (worker, line) in @lines.all().to_list() {
     if line.jobs.has(name) {
       @lines.put(worker, Line { jobs: line.jobs.filter(it => it != name) })
@@ -220,6 +257,7 @@ pub fn State.worker(self, name: Name) -> Worker {
 // A worker that asks for work has given up any job that it had, perhaps because it was restarted.
 pub fn State.call_in(edit self, worker: Name, offer: Offer, now: Time) {
   claim @has_same_work_as(old self) and @books_follow(old self)
+  claim @has_same_caps_as(old self, except: none) and @has_same_pauses_as(old self, except: none)
 
   // **Room.** A worker is refused as one too many exactly when it would join 250 of its own tier.
   spec peers = (old @workers).entries().count(((_, it)) => it.offer.tier == offer.tier)
@@ -255,6 +293,11 @@ pub fn State.report(edit self, name: Name, ticket: Name, checkpoint: Checkpoint?
       and later.is_billed_until(now, earlier)
   }
 
+  claim if checkpoint is none {
+    @jobs.row(name)?.failure_count() == (old @jobs).row(name)?.failure_count()
+  }
+
+  claim @has_same_caps_as(old self, except: none) and @has_same_pauses_as(old self, except: none)
   claim every other: Name {
     if other != name { @jobs.row(other) == (old @jobs).row(other) }
   }
@@ -277,7 +320,10 @@ spec fn State.has_only_lapses_since(self, earlier: State, now: Time) -> Bool {
         and @jobs.row(name) is some(job)
         and was.status is :running(assignment)
         and assignment.has_lapsed(now)
-        and (job.status is :waiting or (job.status is :paused and assignment.has_overrun(now)))
+        and job.failure_count()
+          == was.failure_count() + if assignment.has_overrun(now) { 1 } else { 0 }
+        and (job.status is :waiting or (job.status is :paused and job.is_third_failure_since(was)))
+        and job.cap == was.cap
         and job.spent_on_cheap == was.spent_on_cheap
         and job.spent_on_reliable == was.spent_on_reliable)
   }
