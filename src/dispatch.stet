@@ -30,6 +30,11 @@ pub fn next_job(current: Plan, worker: Name, offer: Offer, now: Time) -> Entry? 
     spares_places(current, entry.task.cost_on(offer))
   }
 
+  // **Caps.** A job that must move can spend all that it might on a cheap machine, and still move.
+  claim if offer.tier is :cheap and result is some(entry) and entry.outlook is :reliable(_) {
+    leaves_room_to_move(current, entry, offer, now)
+  }
+
   lane = current.workers.find(worker) else panic("the worker has called in")
   match offer.tier {
     :cheap => for_cheap(current, lane, offer, now)
@@ -263,4 +268,13 @@ spec fn spares_places(current: Plan, cost: Int) -> Bool {
 spec fn move_cost(current: Plan, entry: Entry) -> Int {
   place = entry.place else return 0
   max(current.present.lanes[place.lane].offer.max_charge(entry.task.work_left) - entry.task.held, 0)
+}
+
+spec fn leaves_room_to_move(current: Plan, entry: Entry, cheap: Offer, now: Time) -> Bool {
+  allowance = entry.task.allowance else return true
+  place = entry.place else return false
+  reliable = current.present.lanes[place.lane].offer
+  work = entry.task.work_left
+  seconds = min(entry.task.deadline - reliable.time_needed(work) - now, cheap.time_allowed(work))
+  cheap.price * seconds <= (allowance - reliable.max_charge(work)) * 3_600
 }

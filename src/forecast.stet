@@ -35,11 +35,16 @@ pub fn project(
     }
   }
 
+  // **Caps.** A job is only booked where it's running, or where its cap allows.
+  claim every i in 0..tasks.size { keeps_cap(old schedule, tasks[i], result[i]) }
+
   spec start = schedule
   var outlooks = book_in_time(edit schedule, tasks, reserved)
   spec first = outlooks
   for at, task in tasks {
     invariant every i in 0..tasks.size { first[i] is :late(_) or outlooks[i] == first[i] }
+    invariant has_same_machines(schedule, start)
+    invariant every i in 0..tasks.size { keeps_cap(start, tasks[i], outlooks[i]) }
 
     // It may be in time after all, with something that was reserved and then not needed.
     if outlooks[at] is :late(_) and soonest_anywhere(schedule, task) is some(slot) {
@@ -64,11 +69,16 @@ fn book_in_time(edit schedule: Schedule, tasks: [Task], reserved: Map<Int, Size>
     }
   }
 
+  claim has_same_machines(schedule, old schedule)
+  claim every i in 0..tasks.size { keeps_cap(old schedule, tasks[i], result[i]) }
+
   spec start = schedule
   reservations = schedule.reserve(tasks, reserved)
   var outlooks = List<Outlook>()
   for at, task in tasks {
     invariant outlooks.size == at and every i in 0..at { is_honest(tasks[i], outlooks[i]) }
+    invariant has_same_machines(schedule, start)
+    invariant every i in 0..at { keeps_cap(start, tasks[i], outlooks[i]) }
     invariant if reserved.is_empty() { has_only_booked(schedule, start, outlooks) }
     invariant every i in 0..at {
       if reserved.is_empty() and can_be_saved(start, tasks[i], outlooks[..i]) {
@@ -115,6 +125,15 @@ pub spec fn is_honest(task: Task, outlook: Outlook) -> Bool {
   }
 }
 
+pub spec fn keeps_cap(start: Schedule, task: Task, outlook: Outlook) -> Bool {
+  if outlook.slot() is some(slot) { task.running == slot or start.is_within_cap(task, slot.lane) }
+}
+
+spec fn has_same_machines(schedule: Schedule, start: Schedule) -> Bool {
+  schedule.lanes.size == start.lanes.size
+    and every i in 0..start.lanes.size { schedule.lanes[i].offer == start.lanes[i].offer }
+}
+
 spec fn Outlook.slot_in_time(self) -> Slot? {
   match self {
     :cheap(slot) | :reliable(slot) => slot
@@ -138,7 +157,7 @@ spec fn can_take(start: Schedule, index: Int, task: Task, ahead: [Outlook]) -> B
   latest_start = min(task.deadline, lane.needed_at) - lane.offer.time_needed(task.work_left)
   lane.free_at <= latest_start
     and lane.offer.max_charge(task.work_left) - task.held <= start.funds - cost_in_time(ahead)
-    and task.cap_allows(lane.offer)
+    and start.is_within_cap(task, index)
     and 0 <= start.funds - cost_in_time(ahead)
     and every k in 0..ahead.size {
       if ahead[k].slot_in_time() is some(slot) and slot.lane == index {

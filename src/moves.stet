@@ -33,6 +33,7 @@ pub fn line_up(
     if result[i] is some(place) {
       seconds = line_seconds(present, tasks, result.map(it => it?.lane)[..i + 1], place.lane)
       is_reliable(present, place.lane)
+        and present.is_within_cap(tasks[i], place.lane)
         and place.finish <= tasks[i].deadline
         and is_timed(result, i, present, seconds, tasks[i].deadline)
     }
@@ -163,6 +164,7 @@ spec fn is_booked(slots: [Slot?], i: Int, present: Schedule, tasks: [Task]) -> B
   slot = slots[i] else return true
   seconds = line_seconds(present, tasks, slots.map(it => it?.lane)[..i + 1], slot.lane)
   is_reliable(present, slot.lane)
+    and present.is_within_cap(tasks[i], slot.lane)
     and slot.finish == present.lanes[slot.lane].free_at + seconds
     and slot.finish <= tasks[i].deadline
 }

@@ -58,6 +58,12 @@ pub type Plan {
   // A late job has no place.
   claim every entry in @entries { entry.place is none or entry.outlook is not :late(_) }
 
+  // **Caps.** Neither a job's place nor its outlook is on a machine that its cap rules out.
+  claim every entry in @entries {
+    forecast.keeps_cap(@present, entry.task, entry.outlook)
+      and if entry.place is some(place) { @present.is_within_cap(entry.task, place.lane) }
+  }
+
   // The move time that's shown is the place's.
   claim every entry in @entries {
     if entry.place is some(place) {

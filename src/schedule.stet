@@ -77,12 +77,17 @@ spec fn Schedule.finish_on(self, task: Task, index: Int) -> Int {
   @lanes[index].free_at + @lanes[index].offer.time_needed(task.work_left)
 }
 
+pub spec fn Schedule.is_within_cap(self, task: Task, index: Int) -> Bool {
+  lane = @lanes.get(index) else return false
+  if task.allowance is some(cents) { lane.offer.max_charge(task.work_left) <= cents }
+}
+
 spec fn Schedule.has_room(self, task: Task, tier: Tier, index: Int) -> Bool {
   0 <= index < @lanes.size
     and @lanes[index].offer.tier == tier
     and @finish_on(task, index) <= @lanes[index].needed_at
     and task.cost_on(@lanes[index].offer) <= @funds
-    and task.cap_allows(@lanes[index].offer)
+    and @is_within_cap(task, index)
 }
 
 spec fn Schedule.is_open(self, slot: Slot, task: Task, tier: Tier) -> Bool {
