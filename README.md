@@ -40,6 +40,9 @@ each tier. A worker that asks to join or change to a full tier gets `ERR full`, 
 | `BUDGET` | see its `limit`, what's `spent`, what's `held` for running jobs and what's `left` |
 | `SUBMIT job work deadline payload` | add a job. Sending the same one again is harmless |
 | `CANCEL job` | stop a job. Its checkpoint and its spending are kept |
+| `PAUSE job` | set a job aside, ending any assignment |
+| `RESUME job` | clear a paused job's failures, and make it wait again as a new job would |
+| `CAP job cents` | set the most that a job may ever spend, or remove that with `none`. It can't be below what the job has spent and holds |
 | `STATUS job` | see its `state`, progress, `move` time, projected `finish`, `flag` and checkpoint `data` |
 | `PLAN` | list the same, less the data, for the unfinished jobs by deadline |
 | `SPENDING [after-job]` | list what each job has cost on each tier, by name, 1,000 at a time |
@@ -51,10 +54,14 @@ each tier. A worker that asks to join or change to a full tier gets `ERR full`, 
 | `WORK name tier price speed` | `OK idle`, or `OK job= ticket= done= work= until= max_charge= payload= data=` |
 | `HEARTBEAT ticket` | `OK continue` |
 | `CHECKPOINT ticket done data` | `OK continue`, `OK finished` once `done` is all the work, or `OK stop` if a more urgent job needs the machine |
+| `FAIL ticket reason` | `OK stop`. It's charged as a heartbeat is, and the `reason` has the form of a name |
 
 A worker should send something every 10 seconds, and is taken to have vanished after 60. It resumes
 from `done` and `data` (`-` for a new job), and has the job until `until` at most. After `OK finished`,
 `OK stop` or `ERR ended`, it drops the job and sends `WORK` at once. Each worker needs its own name.
+
+In `STATUS` and `PLAN`, `spent=` is followed by `cap=` if the job has one, and then by `failures=` and
+the latest `reason=` if it has any.
 
 src/rejection.stet explains the reasons, apart from `long` (the line) and `down` (the disk). After
 `ERR down` or no reply, a write may or may not have been saved, and it's safe to send it again.
@@ -81,6 +88,19 @@ src/rejection.stet explains the reasons, apart from `long` (the line) and `down`
   plus a tenth and a minute, and the price of that time is held from the budget. It's charged until
   its worker was last heard from, rounded up to a cent. An idle machine's rent isn't counted, in the
   budget or in the reports.
+- **Failures.** An assignment fails by `FAIL`, or with the reason `overrun` if `until` passes and its
+  worker reported in the 60 seconds up to then. A vanished machine isn't a failure. The third failure
+  pauses the job, and a checkpoint with more work done clears the count. Workers aren't judged, so **a
+  broken worker can pause good jobs,** one after another.
+- **A paused job** keeps its checkpoint and spending, and counts among the 5,000. It stays in `PLAN`,
+  flagged `late`, but gets no machine, place or money, and `RENT` ignores it.
+- **Caps.** A cap sets no money aside. It rules out any machine or quote whose maximum charge, plus what
+  the job has spent, would pass it, but never an assignment that's running. The job's assignments,
+  place and flag go by the other machines, and `RENT` counts no new machine or money for it at such a
+  quote. A job that must move only gets a cheap machine if its cap covers both the move and what it
+  could spend there first. Even so, **cheap charges can use up a cap's room for a move,** and leave an
+  `ok` job `exposed` or `late`. That can happen if the cap was set after it started, or if it wasn't
+  then planned to move, as no job is until a reliable worker calls in.
 - **Renting.** A job is pressing if a reliable machine at the quote could still finish it in time,
   it's within ten minutes of needing one to itself, and the budget can pay for its move without money
   that's kept for another job. `RENT` starts from the reliable machines that those jobs and the running
@@ -118,6 +138,10 @@ These are proved for every command that's accepted. A rejected one saves nothing
 - A job's checkpoint and its spending only change by a report with its current ticket, before the
   assignment lapses. It's then billed for exactly its time so far, rounded up to a cent, under its
   machine's tier. A checkpoint that's accepted is the one that the job then has.
+- What a job has spent, plus what it holds, never passes its cap, which only a `CAP` command changes.
+- A job is only paused by `PAUSE`, or as its count of failures goes from two to three. It then stays
+  paused, with no machine, until it's resumed or canceled. That only `FAIL` and an overrun add to the
+  count is only tested.
 
 These are proved of the functions that decide them:
 - An assignment is allowed exactly the time that its work needs, plus a tenth and a minute. Its
@@ -128,14 +152,19 @@ These are proved of the functions that decide them:
   reassigning the job doesn't change it.
 - After a checkpoint, an assignment's projected finish leaves time for the rest of the work at the
   worker's stated speed, and is only put off as far as that needs.
+- A lapsed assignment counts as a failure exactly when it has overrun. The third failure pauses the job,
+  and a checkpoint clears the count exactly when it has more work done.
+- Given what each job's cap has left, no plan gives it a place or a finish on a machine that's ruled out,
+  unless it's running there. A job that must move is only chosen for a cheap worker if its cap covers
+  both. What caps do to `RENT`, and to move times that come from the quote, is only tested.
 - A worker is refused as one too many exactly when it would join 250 others of its own tier.
 - In every plan, a job is `late` exactly when its `finish` is `none` or after its deadline. Otherwise
   it's `ok` exactly when it's on a reliable machine or has a place in the line of one.
 - In the forecast by deadline, a job isn't late if it's on course, or if it can change machines and
-  one has the time and the money for it after the jobs ahead that are in time. That leaves out the
-  forecast that's made to keep a job's place, and the choice between forecasts.
+  one that its cap allows has the time and the money for it after the jobs ahead that are in time. That
+  leaves out the forecast that's made to keep a job's place, and the choice between forecasts.
 - Given what's booked and reserved on the machines, a job is given a slot exactly when one of them can
-  finish it by its deadline, in time and with money that aren't reserved.
+  finish it by its deadline and within its cap, in time and with money that aren't reserved.
 - Given who's in which line, each move time is the latest that leaves two minutes to spare for that
   job and those behind it, going by their unconfirmed work. The finish of each place is in time, and
   allows for the jobs ahead and the one that the machine has now.
@@ -176,7 +205,10 @@ wording of replies and sign-in. Nothing about what happens over time is proved.
   would still charge by letting it run.
 - Generated requests are compared with a plain ledger, and no reply may depend on a ticket but the one
   that hands it out.
-- Confirmed checkpoints and their charges survive crashes and disk faults.
+- Generated queues are capped, paused, resumed and made to fail. Every plan keeps within the stored caps,
+  and a job that can afford no machine changes nothing in `RENT`, or in the others' plans.
+- Confirmed checkpoints, failures and their charges survive crashes and disk faults. Pauses and caps
+  survive a power failure.
 
 The planner is greedy, so it can flag a job that a cleverer order would have saved. It plans afresh
 after each move, and if there isn't room for every job, an `exposed` one may then become late for
