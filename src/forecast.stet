@@ -78,7 +78,6 @@ fn book_in_time(edit schedule: Schedule, tasks: [Task], reserved: Map<Int, Size>
   for at, task in tasks {
     invariant outlooks.size == at and every i in 0..at { is_honest(tasks[i], outlooks[i]) }
     invariant has_same_machines(schedule, start)
-    invariant every i in 0..at { keeps_cap(start, tasks[i], outlooks[i]) }
     invariant if reserved.is_empty() { has_only_booked(schedule, start, outlooks) }
     invariant every i in 0..at {
       if reserved.is_empty() and can_be_saved(start, tasks[i], outlooks[..i]) {
