@@ -195,7 +195,7 @@ def check_late():
 
 
 def check_capped():
-    """Every worker differs and every job has a cap. Half can't afford any, and then all are paused."""
+    """Every worker differs, and half of the caps rule them all out. Then every job is paused."""
     owner = Client()
     later = int(time.time()) + 1_000_000_000
     assert owner.ask(f"BUDGET {10**15}") == "OK"
