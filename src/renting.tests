@@ -62,8 +62,12 @@ fn slack(line: Str, now: Int) -> Int { number(line, "deadline") - seconds(line) 
 
 fn move_cost(line: Str) -> Int { (seconds(line) * 11 / 10 + 60).ceil_div(12) }
 
-// Whether it's pressing, apart from the money, and has yet to move.
+// Whether it's pressing, apart from the budget, and has yet to move.
 fn is_near(line: Str, now: Int) -> Bool {
+  if field(line, "cap").to_int() is some(cap) and number(line, "spent") + move_cost(line) > cap {
+    return false
+  }
+
   field(line, "state") != "reliable" and 0 <= slack(line, now) <= 720
 }
 
@@ -133,6 +137,24 @@ test "RENT asks for enough machines when jobs have caps" (arrivals: [Arrival; 8]
     expect queue.ask("CAP j{i} {job.held() + extra}") == "OK"
     expect_enough_advised(copy queue)
   }
+}
+
+// A third machine would take j1 from its cheap one, which could then finish j0.
+test "no machine is asked for a job whose cap rules it out, even if it would free a cheap one" {
+  events: List<(Slack100, Event)> = [
+    (4, :nothing),
+    (0, :cheap_arrives),
+    (1, :time_passes),
+    (0, :cheap_arrives),
+    (0, :cheap_arrives),
+    (0, :time_passes),
+    (0, :time_passes),
+    (0, :reliable_arrives),
+  ]
+  var queue = queue_of(events.map(((slack, event)) => Arrival { size: 1, slack, event }), 1_000_000)
+  expect queue.ask("CAP j0 5") == "OK"
+  expect queue.advised() == 2
+  expect_enough_advised(queue)
 }
 
 fn expect_steady_count(arrivals: [Arrival]) {
