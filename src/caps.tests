@@ -132,6 +132,22 @@ test "cheap charges can use up the room for a move, if the cap came after the as
   expect queue.ask_for("STATUS film", "move flag") == "none late"
 }
 
+test "a cap keeps no room for a move time that only comes from the quote" {
+  var queue = queue_after([
+    "BUDGET 1000",
+    "SUBMIT film 3000 5000 x",
+    "CAP film 285",
+    "QUOTE reliable 300 3600",
+  ])
+  expect queue.ask_for(slow_asks, "job") == "film"
+  for now in 60..=540 by 60 {
+    queue.now = now
+    expect queue.ask("HEARTBEAT t1") == "OK continue"
+    expect queue.ask_for("STATUS film", "move flag")
+      == if now < 540 { "1875 late" } else { "none late" }
+  }
+}
+
 // Starting again would round its charges up twice, and pass the cap by a cent.
 test "a cap doesn't make a job give up the cheap machine that it's on" {
   var queue = film_queue(298)
@@ -163,6 +179,12 @@ test "a job still counts its cheap machine once its cap rules out another like i
   queue.now = 60
   expect queue.ask("HEARTBEAT t1") == "OK continue"
   expect queue.ask_for("RENT", "cheap short") == "1 0"
+}
+
+test "a cheap machine is counted for a job whose cap covers it, but not its move as well" {
+  var queue = film_queue(285)
+  expect queue.ask(slow_asks) == "OK idle"
+  expect queue.ask_for("RENT", "cheap") == "1"
 }
 
 test "a job isn't pressing if its cap rules out the reliable quote" {
