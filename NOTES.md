@@ -3,14 +3,14 @@
 ## Open questions
 Each example starts from an empty queue at time T.
 
-- **Should a cap keep room for a move time that comes from the quote?** Send `BUDGET 1000`,
-  `SUBMIT film 3000 T+5000 x`, `CAP film 285`, `QUOTE reliable 300 3600` and `WORK c1 cheap 30 900`.
-  With no reliable worker, film is `late` and has no place, so c1 gets it, as it would on a budget of
-  285. c1's fifth cent then rules out the move. The alternative is that film waits for a machine that
-  may never be rented.
-- **Should `RENT` count a cheap machine that a job can't have as well as its move?** With
-  `WORK r1 reliable 300 3600` in place of that quote, c1 gets `OK idle`. But the cap doesn't rule out
-  the cheap quote itself, so `RENT` has `cheap=1`, as it would on a budget of 285.
+- **Should an extension that can't be had in full be cut short, or refused?** Send `BUDGET 39`,
+  `SUBMIT slow 1000 T+100000 x` and `WORK c1 cheap 60 1800`. `EXTEND ticket T+2400` would take 40 cents,
+  so it gets `OK until=T+2340 max_charge=39`. That still counts as a heartbeat, which a refusal wouldn't,
+  but the extra cent is wasted if the job needs until T+2353.
+- **Should other jobs be planned around a reliable machine's extension?** Send `BUDGET 1000`,
+  `SUBMIT rush 995 T+1100 x`, `WORK r1 reliable 300 3600`, `EXTEND ticket T+2000` and then
+  `SUBMIT next 995 T+2500 x`. rush still has `finish=T+1000`, but next is `late` until r1 really is free,
+  or another machine comes. Going by that finish would give next a move time that r1 may not keep.
 
 ## Rules that must always hold
 1. I never spend more than my budget. No assignment is made if its maximum charge is more than
@@ -37,10 +37,17 @@ Each example starts from an empty queue at time T.
 15. What a job has spent, plus what it holds, never passes its cap.
 16. A job is only paused by me or by its third failure, and then gets no machine until I resume it.
 17. No job is flagged `ok` on the strength of a machine that its cap rules out.
+18. No assignment lasts more than twice the time that it was first allowed.
+19. Only the worker that has a job now can extend it.
 
 A cap rules out any machine or quote whose maximum charge, plus what the job has spent, would pass it,
 but never an assignment that's running. In every rule here, a job doesn't fit on such a machine, and
 can't be finished or saved by one. A paused job has no place, and isn't pressing or certain to move.
+Caps have two limits:
+- A cap keeps no room for a move time that only comes from the quote. So while no reliable worker is
+  calling in, a job can get a cheap machine whose charges then rule out its move.
+- `RENT` counts a cheap machine for a job whose cap covers the cheap quote, even if it doesn't cover the
+  move as well, so that the machine gets `OK idle`.
 
 Rule 5 is for jobs that aren't late. It needs the reliable workers to be there, and the money for
 the move to be left, and so does rule 9. In each case, the job's flag says so. Rule 9 holds once the
@@ -75,10 +82,23 @@ its own cheap machine's charges use up the money. The rule has two more limits:
 - While no reliable worker is calling in, no job has a place. So a late job can then get a cheap
   machine with the money for a move time that comes from the quote.
 
+An extension gives way to rules 1, 5, 8, 9, 14 and 15, and gets the time that they leave, if any:
+- Its maximum charge has to fit in what's left of the budget, and in the job's cap.
+- It never makes a job that has a place late. One that must move keeps its money, including what its
+  cheap machine will charge first, and what it has of its two minutes to spare. So a reliable machine's
+  extension stops at that job's move time, unless another machine can take its line.
+- A late job's extension leaves every backup its time and money too. Any other can take them, and the
+  job that loses its place is flagged `exposed`.
+- A job that has no place isn't protected, and no job has one while no reliable worker is calling in.
+
 ## Other rules
 - Every assignment is expected to take five seconds more than its work, for starting up. A
   checkpoint that's on schedule never puts its job's finish off.
 - Projections go by the speed that a worker states, counted from its latest checkpoint.
+- A reliable machine whose assignment has been extended counts as busy until its `until`, in the other
+  jobs' plans and in `RENT`. A cheap one is still expected to be free at its job's `finish`.
+- An extension that was cut short can be asked for again. A time after the year 9999 is `ERR bad`.
+- An extended assignment can still be taken over or told to stop, as any other can.
 - Jobs with the same deadline go in order of their names. A deadline that has passed is accepted.
 - Finishing exactly at the deadline is in time. A job that finished after it stays flagged as late.
 - `state` is `waiting`, `cheap`, `reliable`, `paused`, `finished` or `canceled`. A running job also
