@@ -21,6 +21,14 @@ type Step =
   | checkpoint(Age, Gain)
   | crash(Age)
 
+type BasicStep = Step
+  where it is :submit(_)
+    | :cancel(_)
+    | :set_budget(_)
+    | :work(_)
+    | :heartbeat(_)
+    | :checkpoint(_, _)
+
 data Turn { ticket: Int, hand: Hand, started: Int, heard: Int, until: Int }
 
 data Row {
@@ -255,6 +263,16 @@ fn expect_agreement(steps: [(Gap, Step)]) {
 test "replies agree with a plain ledger, and give no ticket away" (steps: [(Gap, Step); 30]) {
   set_time_limit(120s)
   expect_agreement(steps)
+}
+
+// Each new kind of step makes the others rarer in that test, so these six get one of their own.
+test "replies agree with the ledger when only the basic requests are sent" (
+  steps: [(Gap, BasicStep); 30],
+) {
+  set_time_limit(120s)
+  var widened = List<(Gap, Step)>()
+  for (gap, step) in steps { widened.push((gap, step)) }
+  expect_agreement(widened)
 }
 
 // Each round starts an assignment and may overrun it, which steps in any order seldom do.
