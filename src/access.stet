@@ -25,6 +25,6 @@ fn is_for_workers(request: Request) -> Bool {
   match request {
     :query(_) | :command(:submit(_, _, _) | :cancel(_) | :set_budget(_) | :quote(_)) => false
     :command(:pause(_) | :resume(_) | :set_cap(_, _)) => false
-    :command(:work(_, _) | :report(_, _) | :report_failure(_, _)) => true
+    :command(:work(_, _) | :report(_, _) | :report_failure(_, _) | :extend(_, _)) => true
   }
 }

@@ -1,6 +1,7 @@
 // The commands that write. Each one edits a draft of the State, which is discarded if the command
 // is rejected.
 import ./dispatch
+import ./jobs { Assignment }
 import ./plan
 import ./protocol { Command }
 import ./state { State }
@@ -130,6 +131,13 @@ pub fn run(edit state: State, command: Command, now: Time, new_ticket: Name) -> 
       state.record_failure(name, reason)
       "OK stop"
     }
+    :extend(ticket, until) => {
+      name = state.job_with_ticket(ticket)
+      state.report(name, ticket, none, now)
+      dispatch.keep_places(edit state, name, now)
+      state.extend(name, ticket, until, now)
+      "OK {describe_limits(state.job(name).assignment() else panic("the job is running"))}"
+    }
   }
 }
 
@@ -137,6 +145,9 @@ fn assignment_reply(state: State, name: Name) -> Text {
   job = state.job(name)
   assignment = job.assignment() else panic("the job has just been assigned")
   "OK job={name} ticket={assignment.ticket} done={job.checkpoint.done} work={job.order.work} "
-    + "until={assignment.ends()} max_charge={assignment.max_charge()} "
-    + "payload={state.payload(name)} data={job.checkpoint.data}"
+    + "{describe_limits(assignment)} payload={state.payload(name)} data={job.checkpoint.data}"
+}
+
+fn describe_limits(assignment: Assignment) -> Text {
+  "until={assignment.ends()} max_charge={assignment.max_charge()}"
 }

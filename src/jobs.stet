@@ -24,8 +24,10 @@ pub data Assignment {
   allowed: Seconds,
   billed: Seconds = 0,   // from the start until the worker was last heard from
   expected_finish: Int,  // going by the latest checkpoint
-} where billed <= allowed
+  added: Seconds = 0,    // how much of what's allowed came from extensions
+} where billed <= allowed and added <= allowed - added
 
+pub fn Assignment.first_allowed(self) -> Int { @allowed - @added }
 pub fn Assignment.ends(self) -> Int { @started + @allowed }
 pub fn Assignment.charge(self) -> Int { @offer.charge(@billed) }
 pub fn Assignment.max_charge(self) -> Int { @offer.charge(@allowed) }
@@ -249,6 +251,24 @@ pub fn Job.hear_from(edit self, ticket: Name, now: Time) -> Assignment {
 
   @status = :running(assignment)
   assignment
+}
+
+// When the assignment would end if it were extended to `until`, holding at most `funds` more.
+pub fn Job.extended_end(self, until: Time, funds: Size) -> Int {
+  assignment = @assignment() else panic("the job is running")
+  room = if @cap is some(cap) { min(funds, cap - @spent() - @held()) } else { funds }
+  wanted = (until - assignment.started).clamp(assignment.allowed, 2 * assignment.first_allowed())
+  assignment.started + assignment.offer.time_paid_for(wanted, assignment.max_charge() + room)
+}
+
+// Gives the worker as much of the time up to `until` as the rules and the `funds` allow.
+pub fn Job.extend(edit self, ticket: Name, until: Time, funds: Size, now: Time) {
+  :running(earlier) = @status else fail Rejection.ended
+  if earlier.ticket != ticket or earlier.has_lapsed(now) { fail Rejection.ended }
+
+  more = @extended_end(until, funds) - earlier.ends()
+  @status =
+    :running(Assignment { ..earlier, allowed: earlier.allowed + more, added: earlier.added + more })
 }
 
 // Repeating the latest checkpoint is accepted, so a worker can retry after a lost reply.

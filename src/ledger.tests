@@ -4,10 +4,11 @@ import ./helpers { Queue, field }
 
 type Title = film | song
 type Hand = ann | bo | rex
-type Gap = Int where -1 <= it <= 7   // in tens of seconds, since the clock can be set back
+type Gap = Int where -1 <= it <= 7  // in tens of seconds, since the clock can be set back
 type Gain = Int where -1 <= it <= 3  // in twenties of units
-type Age = Int where 0 <= it <= 2    // how many tickets ago
-type Cap = Int where 0 <= it <= 50   // A job's maximum charge is 10 cents at most, or 37 with Rex.
+type Age = Int where 0 <= it <= 2  // how many tickets ago
+type Cap = Int where 0 <= it <= 50  // A job's maximum charge is 10 cents at most, or 37 with Rex.
+type Reach = Int where -1 <= it <= 28  // in tens of seconds from now. A job is first allowed 131.
 
 type Step =
   | submit(Title)
@@ -20,6 +21,7 @@ type Step =
   | heartbeat(Age)
   | checkpoint(Age, Gain)
   | crash(Age)
+  | extend(Age, Reach)
 
 type BasicStep = Step
   where it is :submit(_)
@@ -29,7 +31,7 @@ type BasicStep = Step
     | :heartbeat(_)
     | :checkpoint(_, _)
 
-data Turn { ticket: Int, hand: Hand, started: Int, heard: Int, until: Int }
+data Turn { ticket: Int, hand: Hand, started: Int, heard: Int, until: Int, first_until: Int }
 
 data Row {
   done: Int = 0,
@@ -111,7 +113,7 @@ fn Ledger.done_after(self, age: Age, gain: Gain) -> Int {
   max(@rows[name].done + 20 * gain, 0)
 }
 
-fn Ledger.request(self, step: Step, prefix: Str) -> Text {
+fn Ledger.request(self, step: Step, prefix: Str, now: Int) -> Text {
   match step {
     :submit(title) => "SUBMIT {title.name} 60 {if title is :film { 1_200 } else { 1_400 }} x"
     :cancel(title) => "CANCEL {title.name}"
@@ -123,6 +125,7 @@ fn Ledger.request(self, step: Step, prefix: Str) -> Text {
     :work(hand) => "WORK {hand.name} {hand.tier()} {hand.price()} 3600"
     :heartbeat(age) => "HEARTBEAT {prefix}{@tickets - age}"
     :crash(age) => "FAIL {prefix}{@tickets - age} crash-{@tickets}"
+    :extend(age, reach) => "EXTEND {prefix}{@tickets - age} {now + 10 * reach}"
     :checkpoint(age, gain) => {
       done = @done_after(age, gain)
       "CHECKPOINT {prefix}{@tickets - age} {done} {data_at(done)}"
@@ -174,6 +177,11 @@ fn Ledger.take_step(edit self, step: Step, now: Int, actual: Str) -> Text {
       @rows[name].count_failure("crash-{@tickets}")
       return "OK stop"
     }
+    :extend(age, reach) => {
+      name = @holder(@tickets - age) else return "ERR ended"
+      _ = @report(age, none, now, false)
+      return @extend(name, now + 10 * reach)
+    }
   }
 
   "OK"
@@ -191,7 +199,7 @@ fn Ledger.assign(edit self, name: Text, hand: Hand, now: Int) -> Text {
 
   @tickets += 1
   until = now + (60 - row.done + 5) * 11 / 10 + 60
-  turn = Turn { ticket: @tickets, hand, started: now, heard: now, until }
+  turn = Turn { ticket: @tickets, hand, started: now, heard: now, until, first_until: until }
   @rows[name].turn = turn
   expect @spent() + @held() <= @limit and not @rows[name].passes(row.cap)
 
@@ -215,6 +223,19 @@ fn Ledger.report(edit self, age: Age, done: Int?, now: Int, makes_way: Bool) -> 
   spent += turn.cost_until(heard) - turn.cost_until(turn.heard)
   row.turn = if row.done == 60 or makes_way { none } else { Turn { ..turn, heard } }
   if row.done == 60 { "OK finished" } else if makes_way { "OK stop" } else { "OK continue" }
+}
+
+// Adds a second at a time, for as long as that breaks no limit.
+fn Ledger.extend(edit self, name: Text, asked: Int) -> Text {
+  var turn = @rows[name].turn else panic("it has the ticket")
+  while turn.until < min(asked, turn.started + 2 * (turn.first_until - turn.started)) {
+    @rows[name].turn = Turn { ..turn, until: turn.until + 1 }
+    if @spent() + @held() > @limit or @rows[name].passes(@rows[name].cap) { break }
+    turn.until += 1
+  }
+
+  @rows[name].turn = turn
+  "OK until={turn.until} max_charge={turn.cost_until(turn.until)}"
 }
 
 fn Ledger.expect_shown_by(self, edit queue: Queue) {
@@ -247,8 +268,8 @@ fn expect_agreement(steps: [(Gap, Step)]) {
     draft.count_overruns(queue.now)
     draft.end_turns(turn => queue.now > min(turn.until, turn.heard + 60))
 
-    reply = queue.ask(draft.request(step, "t"))
-    expect twin.ask(draft.request(step, "u")) == reply.replace(" ticket=t", " ticket=u")
+    reply = queue.ask(draft.request(step, "t", queue.now))
+    expect twin.ask(draft.request(step, "u", queue.now)) == reply.replace(" ticket=t", " ticket=u")
     expect reply == draft.take_step(step, queue.now, reply)
     draft.expect_shown_by(edit queue)
     for query in ["PLAN", "RENT", "BUDGET", "SPENDING", "STATUS film", "STATUS song"] {
@@ -260,7 +281,7 @@ fn expect_agreement(steps: [(Gap, Step)]) {
   }
 }
 
-test "replies agree with a plain ledger, and give no ticket away" (steps: [(Gap, Step); 30]) {
+test "replies agree with a plain ledger, and give no ticket away" (steps: [(Gap, Step); 33]) {
   set_time_limit(120s)
   expect_agreement(steps)
 }
@@ -284,6 +305,21 @@ test "replies agree with the ledger when assignments keep failing" (
   for (first_gap, second_gap, ending) in rounds {
     steps.extend([(6, :heartbeat(0)), (first_gap, :heartbeat(0))])
     steps.extend([(second_gap, ending else :crash(0)), (3, :work(:ann))])
+  }
+
+  expect_agreement(steps)
+}
+
+// Each round has an assignment to extend, with little to spare in the budget or the cap.
+test "replies agree with the ledger when assignments keep being extended" (
+  rounds: [(Cap, Reach, Reach, Gap, Step); 4],
+) {
+  set_time_limit(120s)
+  var steps = List<(Gap, Step)>()
+  for i, (cents, first, second, gap, ending) in rounds {
+    limit: Step = if i % 2 == 0 { :set_budget(u8(cents)) } else { :set_cap(:film, cents) }
+    steps.extend([(0, limit), (6, :extend(0, first)), (6, :extend(0, second))])
+    steps.extend([(gap, :heartbeat(0)), (gap, ending), (0, :set_budget(100)), (0, :work(:ann))])
   }
 
   expect_agreement(steps)

@@ -38,6 +38,11 @@ pub fn Offer.charge(self, seconds: Seconds) -> Int {
   (@price * seconds).ceil_div(hour)
 }
 
+// Returns as many of the `wanted` seconds as the `cents` cover.
+pub fn Offer.time_paid_for(self, wanted: Seconds, cents: Size) -> Seconds {
+  if @charge(wanted) <= cents { wanted } else { cents * hour / @price }
+}
+
 pub fn Offer.max_charge(self, work: Progress) -> Int {
   // **Maximum charge.** It pays for the work's own time, a tenth more, and from 64 to 67 seconds,
   // rounded up to a cent. Both sides are multiplied by 36,000 times the speed, to keep them whole.

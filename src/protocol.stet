@@ -19,6 +19,7 @@ pub type Command =
   | work(worker: Name, offer: Offer)
   | report(ticket: Name, checkpoint: Checkpoint?)
   | report_failure(ticket: Name, reason: Name)
+  | extend(ticket: Name, until: Time)
 
 pub fn parse(line: [u8]) -> Request {
   text = line.utf8() else fail Rejection.unknown
@@ -44,6 +45,7 @@ pub fn parse(line: [u8]) -> Request {
     ["CHECKPOINT", ticket, done, data] =>
       :command(:report(parse_name(ticket), parse_checkpoint(done, data)))
     ["FAIL", ticket, reason] => :command(:report_failure(parse_name(ticket), parse_name(reason)))
+    ["EXTEND", ticket, until] => :command(:extend(parse_name(ticket), parse_time(until)))
     [word, ..] if is_command(word) => fail Rejection.args
     else => fail Rejection.unknown
   }
@@ -51,13 +53,13 @@ pub fn parse(line: [u8]) -> Request {
 
 fn is_command(word: Str) -> Bool {
   word is "SUBMIT" | "CANCEL" | "STATUS" | "PLAN" | "RENT" | "BUDGET" | "SPENDING" | "QUOTE"
-    | "WORK" | "HEARTBEAT" | "CHECKPOINT" | "FAIL" | "PAUSE" | "RESUME" | "CAP"
+    | "WORK" | "HEARTBEAT" | "CHECKPOINT" | "FAIL" | "PAUSE" | "RESUME" | "CAP" | "EXTEND"
 }
 
 fn parse_order(work: Str, deadline: Str) -> Order {
   Order {
     work: Work.of(parse_number(work)) else fail Rejection.bad,
-    deadline: Time.of(parse_number(deadline)) else fail Rejection.bad,
+    deadline: parse_time(deadline),
   }
 }
 
@@ -78,5 +80,6 @@ fn parse_checkpoint(done: Str, data: Str) -> Checkpoint {
 
 fn parse_number(word: Str) -> Int { word.parse_digits(10) else fail Rejection.bad }
 fn parse_cents(word: Str) -> Cents { Cents.of(parse_number(word)) else fail Rejection.bad }
+fn parse_time(word: Str) -> Time { Time.of(parse_number(word)) else fail Rejection.bad }
 fn parse_name(word: Str) -> Name { Name.of(word) else fail Rejection.bad }
 fn parse_data(word: Str) -> Data { Data.of(word) else fail Rejection.bad }

@@ -18,6 +18,8 @@ test "a number or a word that's out of range is rejected" {
     "STATUS café",
     "FAIL t1 {"x".repeat(65)}",
     "FAIL t1 café",
+    "EXTEND t1 -1",
+    "EXTEND t1 253402300800",
     "CAP bad -1",
     "CAP bad 1000000000000001",
     "BUDGET 1.50",

@@ -312,6 +312,13 @@ pub fn State.report(edit self, name: Name, ticket: Name, checkpoint: Checkpoint?
   @workers.put(assignment.worker, Worker { offer: assignment.offer, last_heard })
 }
 
+// Holds the money for a longer assignment. It's charged by `report`.
+pub fn State.extend(edit self, name: Name, ticket: Name, until: Time, now: Time) {
+  var job = @job(name)
+  job.extend(ticket, until, @budget.remaining(), now)
+  @replace_job(name, job)
+}
+
 // Each job is as it was, unless its assignment has lapsed and been ended, at no charge.
 spec fn State.has_only_lapses_since(self, earlier: State, now: Time) -> Bool {
   every name: Name {

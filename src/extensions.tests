@@ -1,0 +1,141 @@
+// Workers that ask for more time.
+import ./helpers { Queue, queue_after }
+
+const c1_asks = "WORK c1 cheap 60 1800"
+const r1_asks = "WORK r1 reliable 300 3600"
+
+fn queue_with_slow() -> Queue {
+  var queue = queue_after(["BUDGET 1000", "SUBMIT slow 1000 100000 x"])
+  expect queue.ask_for(c1_asks, "job until max_charge") == "slow 2265 38"
+  queue
+}
+
+// The first assignment's worker sends a heartbeat every ten seconds, and the last at `time`.
+fn Queue.beat_until(edit self, time: Int) {
+  while @now < time {
+    @now = min(@now + 10, time)
+    expect @ask("HEARTBEAT t1") == "OK continue"
+  }
+}
+
+fn queue_extended_at_2200() -> Queue {
+  var queue = queue_with_slow()
+  queue.beat_until(2_190)
+  queue.now = 2_200
+  for _ in 0..2 {
+    expect queue.ask("EXTEND t1 2400") == "OK until=2400 max_charge=40"
+  }
+
+  expect queue.ask_for("BUDGET", "spent held left") == "37 3 960"
+  queue
+}
+
+test "a slow worker finishes in its extra time" {
+  var queue = queue_extended_at_2200()
+  queue.beat_until(2_350)
+  queue.now = 2_353
+  expect queue.ask("CHECKPOINT t1 1000 a") == "OK finished"
+  expect queue.ask_for("BUDGET", "spent held") == "40 0"
+  expect queue.ask("EXTEND t1 2500") == "ERR ended"
+}
+
+test "an overrun goes by the new time, and the next assignment starts afresh" {
+  var queue = queue_extended_at_2200()
+  queue.beat_until(2_400)
+  expect queue.ask_for("STATUS slow", "state") == "cheap"
+
+  queue.now = 2_401
+  expect queue.ask("EXTEND t1 2500") == "ERR ended"
+  expect queue.ask_for("STATUS slow", "state spent failures reason") == "waiting 40 1 overrun"
+  expect queue.ask_for(c1_asks, "job until max_charge") == "slow 4666 38"
+  expect queue.ask("EXTEND t2 9999") == "OK until=6931 max_charge=76"
+}
+
+test "a worker that goes silent after extending has vanished, and not overrun" {
+  var queue = queue_extended_at_2200()
+  queue.now = each(2_261, 2_401)
+  expect queue.ask_for("STATUS slow", "state spent") == "waiting 37"
+  expect not queue.ask("STATUS slow").contains("failures=")
+  expect queue.ask_for("BUDGET", "held") == "0"
+  expect queue.ask("EXTEND t1 2400") == "ERR ended"
+}
+
+test "an assignment gets at most twice its first time, however often it's extended" {
+  var queue = queue_with_slow()
+  expect queue.ask("EXTEND t1 3000") == "OK until=3000 max_charge=50"
+  for until in [9_999, 9_999, 3_000] {
+    expect queue.ask("EXTEND t1 {until}") == "OK until=4530 max_charge=76"
+  }
+
+  expect queue.ask_for("BUDGET", "spent held left") == "0 76 924"
+  expect queue.ask("PAUSE slow") == "OK"
+  expect queue.ask_for("BUDGET", "held") == "0"
+  expect queue.ask("EXTEND t1 3000") == "ERR ended"
+}
+
+test "asking for an earlier time is only a heartbeat" {
+  var queue = queue_with_slow()
+  queue.now = 60
+  expect queue.ask("EXTEND t1 100") == "OK until=2265 max_charge=38"
+  expect queue.ask_for("BUDGET", "spent held") == "1 37"
+
+  queue.now = 120
+  expect queue.ask_for("STATUS slow", "state") == "cheap"
+  expect queue.ask("EXTEND other 2400") == "ERR ended"
+  expect queue.ask("EXTEND t1 soon") == "ERR bad"
+  expect queue.ask("EXTEND t1") == "ERR args"
+}
+
+test "only the current ticket extends, and that keeps the job's failures and its finish" {
+  var queue = queue_with_slow()
+  queue.now = 60
+  expect queue.ask("FAIL t1 oom") == "OK stop"
+  expect queue.ask_for(c1_asks, "job until") == "slow 2325"
+  expect queue.ask("EXTEND t1 2460") == "ERR ended"
+  expect queue.ask("EXTEND t2 2460") == "OK until=2460 max_charge=40"
+  expect queue.ask_for("STATUS slow", "spent failures reason move finish flag")
+    == "1 1 oom none 2065 exposed"
+}
+
+fn queue_with_rush() -> Queue {
+  var queue = queue_after(["BUDGET 1000", "SUBMIT rush 995 1100 x"])
+  expect queue.ask_for(r1_asks, "job until max_charge") == "rush 1160 97"
+  queue
+}
+
+test "a reliable worker can extend too" {
+  var queue = queue_with_rush()
+  expect queue.ask("EXTEND t1 1200") == "OK until=1200 max_charge=100"
+  expect queue.ask_for("BUDGET", "held") == "100"
+  expect queue.ask_for("STATUS rush", "move finish flag") == "none 1000 ok"
+}
+
+test "an extension stops where the budget or the cap does, and is still a heartbeat" {
+  limit = each("BUDGET", "CAP slow")
+  (cents, until) = each((38, 2_280), (39, 2_340), (40, 2_400))
+  var queue = queue_with_slow()
+  expect queue.ask("{limit} {cents}") == "OK"
+  queue.now = 60
+  expect queue.ask("EXTEND t1 2400") == "OK until={until} max_charge={cents}"
+  expect queue.ask_for("BUDGET", "spent held") == "1 {cents - 1}"
+  expect queue.ask("{limit} {cents - 1}") == "ERR budget"
+
+  queue.now = 120
+  expect queue.ask("{limit} 50") == "OK"
+  expect queue.ask("EXTEND t1 2500") == "OK until=2500 max_charge=42"
+}
+
+test "a free machine can be extended with no money" {
+  var queue = queue_after(["SUBMIT slow 1000 100000 x", "CAP slow 0", "WORK c1 cheap 0 1800"])
+  expect queue.ask("EXTEND t1 9999") == "OK until=4530 max_charge=0"
+}
+
+test "the dearest and the longest assignments can ask for the last second there is" {
+  (terms, reply) = each(
+    ("900000 1", "OK until=3960000000065 max_charge=990000000016250"),
+    ("1000000 20", "OK until=253402300799 max_charge=70389527999723"),
+  )
+  var queue = queue_after(["BUDGET 1000000000000000", "SUBMIT big 1000000000 0 x"])
+  expect queue.ask_for("WORK c1 cheap {terms}", "job") == "big"
+  expect queue.ask("EXTEND t1 253402300799") == reply
+}
