@@ -43,7 +43,7 @@ pub fn recommend(state: State, now: Time) -> Advice {
     if rescue is some(offer) and is_urgent(task, offer, now) {
       if purse.pay_for(task, offer) { reliable.push(reliable_booking(task, offer, now)) }
     } else if irreplaceable_slot(state, task) is some(slot) {
-      cheap.insert(0, running_booking(slot, now))
+      cheap.insert(0, running_booking(slot.finish, now))
     } else if usable_by(task, quotes.cheap) is some(offer)
         and (rescue is not none or can_finish(task, offer, now)) {
       if purse.pay_for(task, offer) { cheap.push(cheap_booking(task, offer, rescue, now)) }
@@ -161,12 +161,12 @@ fn cheap_booking(task: Task, offer: Offer, rescue: Offer?, now: Time) -> Booking
 }
 
 fn already_moved(tasks: [Task], now: Time) -> List<Booking> {
-  slots = tasks.filter_map(task => task.running).filter(slot => slot.tier is :reliable)
-  slots.map(slot => running_booking(slot, now))
+  moved = tasks.filter(task => task.is_on(:reliable))
+  moved.map(task => running_booking(task.frees_machine_at(), now))
 }
 
-fn running_booking(slot: Slot, now: Time) -> Booking {
-  Booking { latest_start: 0, seconds: max(slot.finish - now, 1) }
+fn running_booking(finish: Int, now: Time) -> Booking {
+  Booking { latest_start: 0, seconds: max(finish - now, 1) }
 }
 
 fn standby(tasks: [Task], offer: Offer, now: Time) -> Size {

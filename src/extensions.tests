@@ -139,3 +139,42 @@ test "the dearest and the longest assignments can ask for the last second there 
   expect queue.ask_for("WORK c1 cheap {terms}", "job") == "big"
   expect queue.ask("EXTEND t1 253402300799") == reply
 }
+
+// ## Planning around an extension
+
+const r2_asks = "WORK r2 reliable 300 3600"
+
+test "a new job gets no place in the time that a reliable machine has been promised" {
+  var queue = queue_with_rush()
+  expect queue.ask("EXTEND t1 2000") == "OK until=2000 max_charge=167"
+  expect queue.ask("SUBMIT next 995 2500 x") == "OK"
+  expect queue.ask_for("STATUS rush", "finish flag") == "1000 ok"
+  expect queue.ask_for("STATUS next", "move finish flag") == "none 3000 late"
+  expect queue.ask_for("RENT", "reliable standby") == "1 2"
+
+  // It has a place once the machine is free, or another has come.
+  expect queue.ask(each("CHECKPOINT t1 995 a", r2_asks)) is "OK finished" | "OK idle"
+  expect queue.ask_for("STATUS next", "move flag") == "1380 ok"
+}
+
+test "RENT asks for a machine for a pressing job that an extension keeps waiting" {
+  var queue = queue_with_rush()
+  expect queue.ask("EXTEND t1 2000") == "OK until=2000 max_charge=167"
+  expect queue.ask("SUBMIT next 995 2500 x") == "OK"
+  queue.beat_until(1_100)
+  expect queue.ask_for("RENT", "reliable") == "2"
+  expect queue.ask(r2_asks) == "OK idle"
+  expect queue.ask_for("STATUS next", "move flag") == "1380 ok"
+  expect queue.ask_for("RENT", "reliable") == "2"
+}
+
+test "a cheap machine's extension, or one that adds no time, changes no job's plan" {
+  (start, request) =
+    each((queue_with_slow(), "EXTEND t1 4000"), (queue_with_rush(), "EXTEND t1 1160"))
+  var queue = copy start
+  expect queue.ask("SUBMIT next 95 100000 x") == "OK"
+  expect queue.ask("SUBMIT overdue 95 0 x") == "OK"
+  before = (queue.ask("PLAN"), queue.ask("RENT"))
+  expect queue.ask(request).starts_with("OK")
+  expect (queue.ask("PLAN"), queue.ask("RENT")) == before
+}

@@ -312,6 +312,10 @@ pub fn open_tasks(state: State, workers: [Name], now: Time) -> List<Task> {
       allowance: job.cap.map(cap => cap - job.spent()),
     }
 
+    if job.assignment() is some(assignment) and assignment.added > 0 {
+      task.extended_to = assignment.ends()
+    }
+
     // A place that the cap now rules out gives the job no claim on any machine.
     if backups.get(task.name) is some((lane, offer)) and task.cap_allows(offer) {
       task.backup = lane
@@ -341,7 +345,9 @@ fn present_schedule(state: State, workers: [Name], tasks: [Task], now: Time) -> 
   lanes = workers.map(name => Lane { offer: state.worker(name).offer, free_at: now })
   var schedule = Schedule { lanes, funds: state.budget.remaining() }
   for task in tasks {
-    if task.running is some(slot) { schedule.book(slot) }
+    if task.running is some(slot) {
+      schedule.book(Slot { ..slot, finish: task.frees_machine_at() })
+    }
   }
 
   schedule

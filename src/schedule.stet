@@ -26,6 +26,14 @@ pub data Task {
   running: Slot? = none,   // where it is now, and when it would finish there
   backup: Size? = none,    // the reliable machine whose line it was last in
   allowance: Int? = none,  // its cap, less what it has spent
+  extended_to: Int = 0,    // when its assignment ends, if that has been extended
+}
+
+// When the machine of a running job can be counted on for another. A reliable one is only free
+// after any extension, or a place in its line would have a move time that it might not keep.
+pub fn Task.frees_machine_at(self) -> Int {
+  slot = @running else panic("the job is running")
+  if slot.tier is :reliable { max(slot.finish, @extended_to) } else { slot.finish }
 }
 
 pub fn Task.is_on(self, tier: Tier) -> Bool { @running?.tier == tier }
