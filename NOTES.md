@@ -89,6 +89,8 @@ An extension gives way to rules 1, 5, 8, 9, 14 and 15, and gets the time that th
   extension stops at that job's move time, unless another machine can take its line.
 - A late job's extension leaves every backup its time and money too. Any other can take them, and the
   job that loses its place is flagged `exposed`.
+- If the next plan would still do such harm, by sharing out what's left differently, it gets no time.
+  Asking for less may then work.
 - A job that has no place isn't protected, and no job has one while no reliable worker is calling in.
 
 ## Other rules

@@ -55,7 +55,7 @@ fn Lines.fits(self, entry: Entry, lane: Size) -> Bool {
   if entry.task.allowance is some(cents) and charge_on(offer, entry) > cents { return false }
 
   running = @entries.first_where(it => it.task.running?.lane == lane)
-  var time = running?.task.running?.finish else @now
+  var time = max(running?.task.running?.finish else @now, running?.task.extended_to else @now)
   line = @placed.filter(it => it.place?.lane == lane) + [entry]
   for member in line.sorted_by(turn) {
     time += seconds_on(offer, member)
@@ -362,6 +362,63 @@ test "places and assignments keep within the caps, as jobs are capped, paused an
       expect_right_places(queue)
       expect_plan_within_caps(queue)
       expect_penniless_job_ignored(copy queue)
+    }
+  }
+}
+
+// ## Extensions
+
+// Returns how many seconds the job was denied for the sake of the places.
+fn expect_extension_spares_places(edit queue: Queue, name: Name, until: Int) -> Int {
+  assignment = queue.state.job(name).assignment() else return 0
+  expect queue.ask("HEARTBEAT {assignment.ticket}") == "OK continue"
+  before = plan.make(queue.state, queue.now)
+  most = queue.state.job(name).extended_end(until, queue.state.budget.remaining())
+  granted =
+    queue.ask_for("EXTEND {assignment.ticket} {until}", "until").to_int() else panic("it's a time")
+  expect assignment.ends() <= granted <= most
+  if granted == assignment.ends() { return most - granted }
+
+  after = plan.make(queue.state, queue.now)
+  for entry in before.entries.filter(it => it.place is not none) {
+    later = after.entry(entry.task.name)
+    expect later.flag() is not :late
+    if must_move(entry) or before.entry(name).flag() is :late {
+      finish = later.place?.finish else panic("the job has lost its place")
+      expect finish <= entry.task.deadline - 120 or finish <= (entry.place?.finish else 0)
+    }
+  }
+
+  most - granted
+}
+
+test "on any budget, an extension makes no job with a place late, and a late job's takes no place" (
+  reliable: [Terms; 2],
+  cheap: [Terms; 2],
+  arrivals: [(Arrival, Which, Size100); 6],
+) {
+  set_time_limit(120s)
+  var workers = List<(Text, Text)>()
+  for i in 0..2 {
+    workers.push(("r{i}", "reliable {100 * reliable[i].rate} {3_600 * reliable[i].pace}"))
+    workers.push(("c{i}", "cheap {30 * cheap[i].rate} {1_800 * cheap[i].pace}"))
+  }
+
+  for budget in [20, 40, 60, 90, 130, 180, 1_000_000] {
+    var queue = queue_after(["BUDGET {budget}"])
+    for i, (arrival, which, more) in arrivals {
+      work = 100 * arrival.size
+      expect queue.ask("SUBMIT j{i} {work} {queue.now + work * arrival.patience / 2} x") == "OK"
+      if arrival.pause is :time_passes { queue.now += 25 }
+      if arrival.pause is not :no_pause { call_in(edit queue, workers) }
+
+      name: Name = "j{which % (i + 1)}"
+      assignment = queue.state.job(name).assignment() else continue
+      denied = expect_extension_spares_places(edit queue, name, assignment.ends() + 100 * more)
+      expect_right_places(queue)
+
+      // With ample money, a cheap machine's time is in nobody's way.
+      if budget == 1_000_000 and assignment.offer.tier is :cheap { expect denied == 0 }
     }
   }
 }

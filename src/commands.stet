@@ -1,6 +1,7 @@
 // The commands that write. Each one edits a draft of the State, which is discarded if the command
 // is rejected.
 import ./dispatch
+import ./extensions
 import ./jobs { Assignment }
 import ./plan
 import ./protocol { Command }
@@ -135,7 +136,8 @@ pub fn run(edit state: State, command: Command, now: Time, new_ticket: Name) -> 
       name = state.job_with_ticket(ticket)
       state.report(name, ticket, none, now)
       dispatch.keep_places(edit state, name, now)
-      state.extend(name, ticket, until, now)
+      granted = extensions.limit_for_places(edit state, name, ticket, until, now)
+      state.extend(name, ticket, granted, now)
       "OK {describe_limits(state.job(name).assignment() else panic("the job is running"))}"
     }
   }

@@ -222,7 +222,7 @@ fn charge_until_move(current: Plan, entry: Entry, offer: Offer, now: Time) -> In
 }
 
 // The same for the cheap machine that a job is on, if it must move from one.
-fn running_charge(current: Plan, entry: Entry, now: Time) -> Int {
+pub fn running_charge(current: Plan, entry: Entry, now: Time) -> Int {
   slot = entry.task.running else return 0
   if entry.outlook is not :reliable(_) or slot.tier is :reliable { return 0 }
   charge_until_move(current, entry, current.present.lanes[slot.lane].offer, now)
@@ -254,7 +254,7 @@ fn funds_for_late_jobs(current: Plan, now: Time) -> Int {
 }
 
 // What a job would need, beyond what it holds, to move to the machine whose line it's in.
-fn place_cost(current: Plan, entry: Entry) -> Int {
+pub fn place_cost(current: Plan, entry: Entry) -> Int {
   place = entry.place else return 0
   entry.task.cost_on(current.present.lanes[place.lane].offer)
 }

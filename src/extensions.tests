@@ -178,3 +178,111 @@ test "a cheap machine's extension, or one that adds no time, changes no job's pl
   expect queue.ask(request).starts_with("OK")
   expect (queue.ask("PLAN"), queue.ask("RENT")) == before
 }
+
+// ## Other jobs' places
+
+test "a reliable machine's extension stops at its line's move time, and the next job is in time" {
+  var queue = queue_with_rush()
+  expect queue.ask("SUBMIT next 995 2500 x") == "OK"
+  expect queue.ask("EXTEND t1 1300") == "OK until=1300 max_charge=109"
+  for until in [1_381, 1_500, 9_999] {
+    expect queue.ask("EXTEND t1 {until}") == "OK until=1380 max_charge=115"
+  }
+
+  queue.beat_until(1_380)
+  expect queue.ask_for("STATUS next", "move finish flag") == "1380 2380 ok"
+  queue.now = 1_390
+  expect queue.ask("HEARTBEAT t1") == "ERR ended"
+  expect queue.ask_for(r1_asks, "job") == "next"
+  expect queue.ask_for("STATUS next", "finish flag") == "2390 ok"
+}
+
+test "a line that's due before the assignment ends leaves it as it is" {
+  var queue = queue_with_rush()
+  expect queue.ask("SUBMIT next 995 2200 x") == "OK"
+  expect queue.ask("EXTEND t1 1200") == "OK until=1160 max_charge=97"
+}
+
+test "an extension isn't cut short if another machine can take the line" {
+  var queue = queue_with_rush()
+  for request in ["SUBMIT next 995 2500 x", "HEARTBEAT t1", r2_asks] {
+    expect queue.ask(request).starts_with("OK")
+  }
+
+  (until, charge) = each((1_450, 121), (2_000, 167))
+  expect queue.ask("EXTEND t1 {until}") == "OK until={until} max_charge={charge}"
+  queue.beat_until(1_380)
+  expect queue.ask_for(r2_asks, "job") == "next"
+}
+
+test "a backup gives up its time to a job that's on course, but not to a late one" {
+  (deadline, outcome) = each((1_100, "2000 exposed"), (900, "1380 ok"))
+  var queue = queue_after([
+    "BUDGET 1000",
+    "SUBMIT rush 995 {deadline} x",
+    r1_asks,
+    "SUBMIT next 995 2500 x",
+    c1_asks,
+  ])
+  until = queue.ask_for("EXTEND t1 2000", "until")
+  expect "{until} {queue.ask_for("STATUS next", "flag")}" == outcome
+}
+
+test "an extension leaves the money for a job that must move" {
+  var queue = queue_after([
+    "BUDGET 136",
+    "SUBMIT slow 1000 {each(0, 100_000)} x",
+    c1_asks,
+    "SUBMIT next 995 1500 x",
+    r1_asks,
+  ])
+  expect queue.ask("EXTEND t1 9999") == "OK until=2340 max_charge=39"
+  expect queue.ask_for("STATUS next", "move flag") == "380 ok"
+}
+
+test "an extension leaves what a job's cheap machine will charge before it has to move" {
+  var queue = queue_with_slow()
+  for request in ["SUBMIT next 995 1500 x", r1_asks, "WORK c2 cheap 60 1800", "BUDGET 145"] {
+    expect queue.ask(request).starts_with("OK")
+  }
+
+  // The move takes 97 cents, and c2 can charge 9 before it.
+  expect queue.ask("EXTEND t1 9999") == "OK until=2340 max_charge=39"
+}
+
+test "a backup gives up its money to a job that's on course, but not to a late one" {
+  (deadline, outcome) = each((200_000, "4530 exposed"), (0, "2340 ok"))
+  var queue = queue_after([
+    "BUDGET 136",
+    "SUBMIT slow 1000 {deadline} x",
+    c1_asks,
+    "SUBMIT film 995 100000 x",
+    "WORK c2 cheap 60 1800",
+    r1_asks,
+  ])
+  expect queue.ask_for("STATUS film", "state flag") == "cheap ok"
+  until = queue.ask_for("EXTEND t1 9999", "until")
+  expect "{until} {queue.ask_for("STATUS film", "flag")}" == outcome
+}
+
+test "a waiting job's cheap machine is only kept its money if the job has a place" {
+  (call, outcome) = each(
+    ("WORK r1 reliable 100 3600", "2340 ok"),
+    ("WORK r1 reliable 100 1", "4530 late"),
+    ("QUOTE reliable 100 3600", "4530 late"),
+  )
+  var queue = queue_with_slow()
+  for request in ["SUBMIT film 995 90000 x", "BUDGET 77", call] {
+    expect queue.ask(request).starts_with("OK")
+  }
+
+  until = queue.ask_for("EXTEND t1 9999", "until")
+  expect "{until} {queue.ask_for("STATUS film", "flag")}" == outcome
+}
+
+test "a job's own place doesn't keep money from its extension" {
+  var queue = queue_with_slow()
+  for request in [r1_asks, "BUDGET 98"] { expect queue.ask(request).starts_with("OK") }
+  expect queue.ask("EXTEND t1 9999") == "OK until=4530 max_charge=76"
+  expect queue.ask_for("STATUS slow", "flag") == "ok"
+}

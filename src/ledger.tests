@@ -1,5 +1,5 @@
 // Sends generated requests in any order, however unruly, and compares each reply with a plain model
-// that's written from README.md. The model leaves only the choice of job to the queue.
+// that's written from README.md. The model leaves only the planner's choices to the queue.
 import ./helpers { Queue, field }
 
 type Title = film | song
@@ -44,7 +44,12 @@ data Row {
   reliable: Int = 0,
 }
 
-data Ledger { limit: Int = 0, rows: Map<Text, Row> = Map(), tickets: Int = 0 }
+data Ledger {
+  limit: Int = 0,
+  rows: Map<Text, Row> = Map(),
+  tickets: Int = 0,
+  has_seen_rex: Bool = false,
+}
 
 // Each job has 60 units of work, and each worker does a unit a second.
 fn Hand.price(self) -> Int {
@@ -167,6 +172,7 @@ fn Ledger.take_step(edit self, step: Step, now: Int, actual: Str) -> Text {
     }
     :work(hand) => {
       @end_turns(turn => turn.hand == hand)
+      if hand is :rex { @has_seen_rex = true }
       return if actual == "OK idle" { actual } else { @assign(field(actual, "job"), hand, now) }
     }
     :heartbeat(age) => return @report(age, none, now, false)
@@ -180,7 +186,13 @@ fn Ledger.take_step(edit self, step: Step, now: Int, actual: Str) -> Text {
     :extend(age, reach) => {
       name = @holder(@tickets - age) else return "ERR ended"
       _ = @report(age, none, now, false)
-      return @extend(name, now + 10 * reach)
+
+      // The planner may cut it short, but only if another job could have a place.
+      asked = now + 10 * reach
+      has_rival = @has_seen_rex
+        and @rows.any((other, row) => other != name and row.state() is "waiting" | "cheap")
+      granted = field(actual, "until").to_int() else return "a time"
+      return @extend(name, if has_rival { min(asked, granted) } else { asked })
     }
   }
 

@@ -1,0 +1,80 @@
+// Decides how far an assignment can be extended without harming the jobs that have places.
+import ./dispatch { place_cost, running_charge }
+import ./moves
+import ./plan { Entry, Plan }
+import ./state { State }
+import ./units { Name, Time }
+
+// Returns `until`, or an earlier time if the places need the money or the machine. All that it may
+// change is the stored lines.
+pub fn limit_for_places(
+  edit state: State,
+  name: Name,
+  ticket: Name,
+  until: Time,
+  now: Time,
+) -> Time {
+  job = state.job(name)
+  ends = job.assignment()?.ends() else panic("the job is running")
+  if job.extended_end(until, state.budget.remaining()) == ends { return until }
+  if state.workers.all().to_list().all(((_, it)) => it.offer.tier is :cheap) { return until }
+
+  current = plan.make(state, now)
+  if current.entries.all(entry => entry.place is none) { return until }
+
+  // The trial plans only protect the places that are stored.
+  state.set_lines(current.lines())
+  asker = current.entry(name)
+  affordable = job.extended_end(until, spare_funds(current, asker, now))
+
+  // The machine's line may fit on another. If it doesn't, it has to start at its move time.
+  head = current.entries.first_where(entry => {
+    entry.place?.lane == asker.task.running?.lane and outranks(entry, asker)
+  })
+
+  var choices: List<Int> = [affordable]
+  if head?.move_at is some(move_at) and move_at < affordable { choices.push(move_at) }
+  for end in choices {
+    if end <= ends { break }
+    var extended = copy state
+
+    // allow(lost-edit): this only tries the extension out.
+    extended.extend(name, ticket, end, now)
+    if spares_places(current, plan.make(extended, now), asker) { return end }
+  }
+
+  ends
+}
+
+// Whether the job's place comes before the extension. A backup's only does if the asker is late.
+fn outranks(entry: Entry, asker: Entry) -> Bool {
+  entry.place is not none and (entry.outlook is :reliable(_) or asker.flag() is :late)
+}
+
+// The money that no other job with a place needs. What the asker holds counts toward its own move.
+fn spare_funds(current: Plan, asker: Entry, now: Time) -> Size {
+  var funds = current.present.funds
+  for entry in current.entries {
+    if entry.place is none or entry.task.name == asker.task.name { continue }
+    move_cost = if outranks(entry, asker) { place_cost(current, entry) } else { 0 }
+    funds -= max(entry.outlook.cost(), move_cost) + running_charge(current, entry, now)
+  }
+
+  max(funds, 0)
+}
+
+// The plan is greedy, so leaving the places enough doesn't ensure that the next one keeps them.
+fn spares_places(current: Plan, trial: Plan, asker: Entry) -> Bool {
+  for at, entry in current.entries {
+    place = entry.place else continue
+    later = trial.entries[at]
+    if later.flag() is :late { return false }
+    if not outranks(entry, asker) { continue }
+
+    // It also keeps as much of the margin as it had.
+    finish = later.place?.finish else return false
+    if finish > max(place.finish, entry.task.deadline - moves.margin) { return false }
+  }
+
+  true
+}
