@@ -272,3 +272,70 @@ test "a cap that races with an assignment either prevents it or is refused" {
     expect outcome is "OK, OK idle" | "ERR budget, 34"
   })
 }
+
+test "a worker's extension survives a power failure, and so does its limit" {
+  with_server(() => {
+    expect as_owner("BUDGET 1000") == "OK"
+    expect as_owner("SUBMIT slow 1000 4000000000 x") == "OK"
+    first = field(as_worker("WORK c1 cheap 60 1800"), "ticket")
+    wait(30s)
+    expect as_worker("FAIL {first} oom") == "OK stop"
+
+    given = as_worker("WORK c1 cheap 60 1800")
+    ticket = field(given, "ticket")
+    started = (field(given, "until").to_int() else panic("it's a time")) - 2_265
+    expect as_worker("EXTEND {first} {started + 2_400}") == "ERR ended"
+    expect as_worker("EXTEND {ticket} {started + 2_400}")
+      == "OK until={started + 2_400} max_charge=40"
+
+    power_loss()
+    start([])
+    expect as_owner("BUDGET") == "OK limit=1000 spent=1 held=40 left=959"
+    expect as_worker("EXTEND {ticket} {started + 9_999}")
+      == "OK until={started + 4_530} max_charge=76"
+  })
+}
+
+// Recovering can outlast the worker's minute, so this looks at how the assignment ended. It's
+// allowed 66 seconds at a cent each, and the silence that follows is an overrun unless it was
+// extended.
+test "whatever fails, an extension is saved together with its charge, or neither is" {
+  with_server(() => {
+    expect as_owner("BUDGET 500") == "OK"
+    expect as_owner("SUBMIT film 1 4000000000 x") == "OK"
+    ticket = field(as_worker("WORK ann cheap 3600 3600"), "ticket")
+    wait(10s)
+    expect as_worker("HEARTBEAT {ticket}") == "OK continue"
+    spent_before = film_status("spent")
+
+    wait(10s)
+    reply = simulate(() => as_worker("EXTEND {ticket} 4000000000"))
+
+    wait(140s)
+    is_saved = not as_owner("STATUS film").contains("reason=overrun")
+    expect is_saved or not reply.starts_with("OK")
+    expect is_saved == (film_status("spent") != spent_before)
+    expect field(as_owner("BUDGET"), "held") == "0"
+  })
+}
+
+test "workers that extend at once can't share the same money" {
+  with_server(() => {
+    first = start_film()
+    expect as_owner("SUBMIT song 100 4000000000 x") == "OK"
+    second = field(as_worker("WORK bo cheap 30 100"), "ticket")
+    expect as_owner("BUDGET 110") == "OK"
+    replies = race(["EXTEND {first} 4000000000", "EXTEND {second} 4000000000"])
+    expect replies.map(reply => field(reply, "max_charge")).sorted() == ["42", "68"]
+    expect field(as_owner("BUDGET"), "left") == "0"
+  })
+}
+
+test "a cap that races with an extension either cuts it short or is refused" {
+  with_server(() => {
+    ticket = start_film()
+    replies = race(["EXTEND {ticket} 4000000000", "CAP film 50"])
+    outcome = "{field(replies[0], "max_charge")}, {replies[1]}"
+    expect outcome is "50, OK" | "68, ERR budget"
+  })
+}

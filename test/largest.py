@@ -75,6 +75,9 @@ def check():
     first = min(given, key=lambda job: job["job"])
     save = f"CHECKPOINT {first['ticket']} 1 {DATA}"
     assert timed("CHECKPOINT", lambda: owner.ask(save)) in ("OK continue", "OK stop")
+    last = max(given, key=lambda job: job["job"])
+    extended = fields(timed("EXTEND", lambda: owner.ask(f"EXTEND {last['ticket']} {later}")))
+    assert 2 * int(last["max_charge"]) - int(extended["max_charge"]) in (0, 1)
     assert fields(timed("STATUS", lambda: owner.ask(f"STATUS {first['job']}")))["data"] == DATA
     assert [job["flag"] for job in timed("PLAN", lambda: owner.listing("PLAN"))] == ["ok"] * JOBS
     assert len(timed("SPENDING", lambda: owner.listing("SPENDING"))) == 1_000
@@ -194,6 +197,26 @@ def check_late():
     assert all((job["flag"] == "ok") == ("film" in job["job"]) for job in owner.listing("PLAN"))
 
 
+def check_extended():
+    """Each reliable worker is busy, and has a line that's due before its time could be doubled."""
+    owner = Client()
+    now = int(time.time())
+    assert owner.ask(f"BUDGET {10**15}") == "OK"
+    overdue = [f"SUBMIT overdue-{i} 1000 0 x" for i in range(PER_TIER)]
+    assert set(ask_together(overdue)) == {"OK"}
+    calls = [f"WORK r{i} reliable 300 3600" for i in range(PER_TIER)]
+    tickets = [fields(reply)["ticket"] for reply in ask_together(calls)]
+    assert set(ask_together([f"WORK c{i} cheap 30 1" for i in range(PER_TIER)])) == {"OK idle"}
+
+    submits = [f"SUBMIT next-{i} 995 {now + 2_900} x" for i in range(PER_TIER)]
+    submits += [f"SUBMIT small-{i} 100 {now + 100_000} x" for i in range(JOBS - 2 * PER_TIER)]
+    assert set(ask_together(submits)) == {"OK"}
+    for ticket in tickets[:3]:
+        reply = timed("EXTEND cut short", lambda: owner.ask(f"EXTEND {ticket} {now + 9_999}"))
+        assert int(fields(reply)["until"]) == now + 1_780
+    assert all((job["flag"] == "late") == ("overdue" in job["job"]) for job in owner.listing("PLAN"))
+
+
 def check_capped():
     """Every worker differs, and half of the caps rule them all out. Then every job is paused."""
     owner = Client()
@@ -223,7 +246,8 @@ def check_capped():
 
 
 for run in (
-    check, check_crowded, check_promised, check_pressing, check_tight, check_late, check_capped
+    check, check_crowded, check_promised, check_pressing, check_tight, check_late, check_extended,
+    check_capped,
 ):
     server = subprocess.Popen(
         [os.environ["PROGRAM"], "--listen", f"127.0.0.1:{PORT}", "--data", run.__name__],
