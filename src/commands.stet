@@ -17,7 +17,7 @@ pub fn run(edit state: State, command: Command, now: Time, new_ticket: Name) -> 
         and (old state).jobs.row(name) is some(earlier)
         and state.jobs.row(name) is some(later) {
       (later.checkpoint == earlier.checkpoint and later.spent() == earlier.spent())
-        or (command is :report(ticket, _) | :report_failure(ticket, _)
+        or (command is :report(ticket, _) | :report_failure(ticket, _) | :extend(ticket, _)
           and earlier.is_held_by(ticket, now)
           and later.is_billed_until(now, earlier))
     }
@@ -70,6 +70,23 @@ pub fn run(edit state: State, command: Command, now: Time, new_ticket: Name) -> 
       later.cap == if command is :set_cap(job, cap) and job == name { cap } else { earlier.cap }
     }
   }
+
+  // **Extending.** An assignment keeps the time that it has, unless the worker that has it now asks
+  // for more. It then gets no more than it asked for, or than twice what it was first allowed.
+  claim every name: Name {
+    if succeeds and state.jobs.row(name) is some(later) {
+      later.has_no_more_time_than((old state).jobs.row(name))
+        or (command is :work(_, _) and later.is_newly_assigned(new_ticket, now))
+        or (command is :extend(ticket, until)
+          and (old state).jobs.row(name) is some(earlier)
+          and earlier.is_held_by(ticket, now)
+          and later.is_extended_since(earlier, until))
+    }
+  }
+
+  // The rules that are checked on every save rest on these.
+  claim if succeeds { state.has_only_charges_since(old state) }
+  claim if succeeds { state.totals_follow(old state) }
 
   state.expire(now)
   match command {

@@ -75,6 +75,8 @@ pub fn would_cost_a_place(
 // every worker may be busy. So the first reliable worker's reports store them too. One is enough,
 // and planning for each worker's would take most of the server's time in a full queue.
 pub fn keep_places(edit state: State, name: Name, now: Time) {
+  claim identical(state.jobs, old state.jobs) and state.budget == old state.budget
+
   assignment = state.job(name).assignment() else panic("the job is running")
   if assignment.offer.tier is :cheap { return }
   first = state.workers.all().keys().first_where(it => state.worker(it).offer.tier is :reliable)
@@ -84,6 +86,8 @@ pub fn keep_places(edit state: State, name: Name, now: Time) {
 // Whether a running job's worker would be better used on another job. This is asked just after a
 // checkpoint, when stopping loses no work. All that it may change is the stored lines.
 pub fn should_make_way(edit state: State, name: Name, now: Time) -> Bool {
+  claim identical(state.jobs, old state.jobs) and state.budget == old state.budget
+
   job = state.job(name)
   assignment = job.assignment() else panic("the job is running")
   is_too_slow = assignment.expected_finish > job.order.deadline

@@ -14,6 +14,9 @@ pub fn limit_for_places(
   until: Time,
   now: Time,
 ) -> Time {
+  claim if succeeds { result <= until }
+  claim identical(state.jobs, old state.jobs) and state.budget == old state.budget
+
   job = state.job(name)
   ends = job.assignment()?.ends() else panic("the job is running")
   if job.extended_end(until, state.budget.remaining()) == ends { return until }

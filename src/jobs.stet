@@ -127,6 +127,7 @@ pub fn Job.assign(edit self, ticket: Name, worker: Name, offer: Offer, now: Time
       and (given.ticket, given.worker, given.offer) == (ticket, worker, offer)
       and (given.started, given.billed) == (now, 0)
       and given.allowed == offer.time_allowed(@work_left())
+      and given.first_allowed() == given.allowed
   }
 
   if @cap is some(cap) and @spent() + offer.max_charge(@work_left()) > cap { fail Rejection.budget }
@@ -201,6 +202,21 @@ pub spec fn Job.is_held_by(self, ticket: Name, now: Time) -> Bool {
   @status is :running(assignment) and assignment.ticket == ticket and not assignment.has_lapsed(now)
 }
 
+pub spec fn Job.is_newly_assigned(self, ticket: Name, now: Time) -> Bool {
+  @status is :running(given)
+    and (given.ticket, given.started) == (ticket, now)
+    and given.allowed == given.offer.time_allowed(@work_left())
+    and given.first_allowed() == given.allowed
+}
+
+// If the job is running, it already was, with the same ticket, start and time allowed.
+pub spec fn Job.has_no_more_time_than(self, earlier: Job?) -> Bool {
+  :running(later) = @status else return true
+  earlier?.status is some(:running(was))
+    and (later.ticket, later.started, later.allowed, later.added)
+      == (was.ticket, was.started, was.allowed, was.added)
+}
+
 // Since `earlier`, the job has been charged for its assignment's time up to `now`, to the tier of
 // its machine, and for nothing else. Time that was billed before the clock was set back stays
 // billed.
@@ -213,13 +229,13 @@ pub spec fn Job.is_billed_until(self, now: Time, earlier: Job) -> Bool {
     and @spent_on_reliable == earlier.spent_on_reliable + cents - on_cheap
     and if @status is :running(later) {
       later.billed == seconds
-        and (later.ticket, later.worker, later.offer, later.started, later.allowed)
+        and (later.ticket, later.worker, later.offer, later.started, later.first_allowed())
           == (
             assignment.ticket,
             assignment.worker,
             assignment.offer,
             assignment.started,
-            assignment.allowed,
+            assignment.first_allowed(),
           )
     }
 }
@@ -237,6 +253,8 @@ pub fn Job.hear_from(edit self, ticket: Name, now: Time) -> Assignment {
   claim if succeeds {
     @is_billed_until(now, old self) and @status == :running(result)
   }
+
+  claim @has_no_more_time_than(old self)
 
   :running(earlier) = @status else fail Rejection.ended
   if earlier.ticket != ticket or earlier.has_lapsed(now) { fail Rejection.ended }
@@ -261,8 +279,46 @@ pub fn Job.extended_end(self, until: Time, funds: Size) -> Int {
   assignment.started + assignment.offer.time_paid_for(wanted, assignment.max_charge() + room)
 }
 
+// It has the same assignment, which ends no sooner than it did, and no later than it had to for
+// `until`.
+pub spec fn Job.is_extended_since(self, earlier: Job, until: Time) -> Bool {
+  :running(was) = earlier.status else return false
+  :running(later) = @status else return false
+  (later.ticket, later.worker, later.offer, later.started)
+      == (was.ticket, was.worker, was.offer, was.started)
+    and later.first_allowed() == was.first_allowed()
+    and was.ends() <= later.ends() <= max(was.ends(), until)
+    and later.allowed <= 2 * was.first_allowed()
+}
+
+pub spec fn Job.differs_only_in_time_from(self, earlier: Job) -> Bool {
+  :running(was) = earlier.status else return false
+  :running(later) = @status else return false
+  (later.billed, later.expected_finish) == (was.billed, was.expected_finish)
+    and (@order, @checkpoint) == (earlier.order, earlier.checkpoint)
+    and (@failures, @cap) == (earlier.failures, earlier.cap)
+    and (@spent_on_cheap, @spent_on_reliable) == (earlier.spent_on_cheap, earlier.spent_on_reliable)
+}
+
 // Gives the worker as much of the time up to `until` as the rules and the `funds` allow.
 pub fn Job.extend(edit self, ticket: Name, until: Time, funds: Size, now: Time) {
+  claim succeeds == (old self).is_held_by(ticket, now)
+  claim if fails { self == old self }
+
+  claim if succeeds { @differs_only_in_time_from(old self) }
+  claim if succeeds {
+    @is_extended_since(old self, until) and @held() <= old @held() + funds
+  }
+
+  // **Extending.** It only gets less than it asked for if it has twice its first time, or another
+  // second would pass the funds or the cap.
+  claim if succeeds and @status is :running(later) and later.ends() < until {
+    more = (later.offer.price * (later.allowed + 1) + 3_599) / 3_600 - later.max_charge()
+    later.allowed == 2 * later.first_allowed()
+      or @held() + more > old @held() + funds
+      or (@cap is some(cap) and @spent() + @held() + more > cap)
+  }
+
   :running(earlier) = @status else fail Rejection.ended
   if earlier.ticket != ticket or earlier.has_lapsed(now) { fail Rejection.ended }
 
@@ -281,6 +337,7 @@ pub fn Job.save_checkpoint(edit self, ticket: Name, checkpoint: Checkpoint, now:
   claim @checkpoint == if succeeds { checkpoint } else { old @checkpoint }
   claim @spent() + @held() <= old @spent() + old @held()
   claim if succeeds { @is_billed_until(now, old self) }
+  claim @has_no_more_time_than(old self)
 
   // Only further progress clears the failures.
   claim @failures == if succeeds and is_further { none } else { old @failures }

@@ -40,6 +40,9 @@ pub fn Offer.charge(self, seconds: Seconds) -> Int {
 
 // Returns as many of the `wanted` seconds as the `cents` cover.
 pub fn Offer.time_paid_for(self, wanted: Seconds, cents: Size) -> Seconds {
+  claim result <= wanted and @price * result <= cents * 3_600
+  claim result == wanted or @price * (result + 1) > cents * 3_600
+
   if @charge(wanted) <= cents { wanted } else { cents * hour / @price }
 }
 

@@ -104,6 +104,10 @@ pub fn State.payload(self, name: Name) -> Data {
 
 // Submitting the same job again does nothing, so a client can retry after a lost reply.
 pub fn State.submit(edit self, name: Name, order: Order, payload: Data) {
+  claim if succeeds {
+    @has_only_charges_since(old self) and @books_follow(old self)
+  }
+
   if @jobs.get(name) is some(job) {
     if job.order != order or @payload(name) != payload { fail Rejection.exists }
     return
@@ -137,14 +141,35 @@ spec fn State.has_same_pauses_as(self, earlier: State, except: Name?) -> Bool {
   }
 }
 
+// No other job has been given an assignment, or had one extended.
+spec fn State.has_no_more_time_than(self, earlier: State, except: Name?) -> Bool {
+  every name: Name {
+    if name != except and @jobs.row(name) is some(job) {
+      job.has_no_more_time_than(earlier.jobs.row(name))
+    }
+  }
+}
+
 spec fn State.count_if_paused(self, name: Name) -> Int? {
   if @jobs.row(name) is some(job) and job.status is :paused { job.failure_count() } else { none }
 }
 
 spec fn State.books_follow(self, earlier: State) -> Bool {
+  @totals_follow(earlier) and @budget.limit == earlier.budget.limit
+}
+
+pub spec fn State.totals_follow(self, earlier: State) -> Bool {
   @jobs.sum_change(earlier.jobs, job => job.spent()) == @budget.spent - earlier.budget.spent
     and @jobs.sum_change(earlier.jobs, job => job.held()) == @budget.held - earlier.budget.held
-    and @budget.limit == earlier.budget.limit
+}
+
+// Every job has the same order, and has only been charged what it held.
+pub spec fn State.has_only_charges_since(self, earlier: State) -> Bool {
+  every name: Name {
+    was = earlier.jobs.row(name)
+    charge = (@jobs.row(name)?.spent() else 0) - (was?.spent() else 0)
+    (was is none or @jobs.row(name)?.order == was?.order) and 0 <= charge <= (was?.held() else 0)
+  }
 }
 
 // Every edit of a job goes through here, so that the budget follows it.
@@ -164,6 +189,8 @@ pub fn State.assign(edit self, name: Name, ticket: Name, worker: Name, offer: Of
 
   claim @has_same_work_as(old self) and @books_follow(old self)
   claim @has_same_caps_as(old self, except: none) and @has_same_pauses_as(old self, except: none)
+  claim @has_no_more_time_than(old self, except: name)
+  claim if succeeds { @jobs.row(name)?.is_newly_assigned(ticket, now) == true }
 
   var job = @job(name)
   job.assign(ticket, worker, offer, now)
@@ -171,12 +198,20 @@ pub fn State.assign(edit self, name: Name, ticket: Name, worker: Name, offer: Of
 }
 
 pub fn State.cancel(edit self, name: Name) {
+  claim if succeeds {
+    @has_only_charges_since(old self) and @books_follow(old self)
+  }
+
   var job = @job(name)
   job.cancel()
   @replace_job(name, job)
 }
 
 pub fn State.interrupt(edit self, name: Name) {
+  claim if succeeds {
+    @has_only_charges_since(old self) and @books_follow(old self)
+  }
+
   var job = @job(name)
   job.interrupt()
   @replace_job(name, job)
@@ -185,6 +220,7 @@ pub fn State.interrupt(edit self, name: Name) {
 pub fn State.record_failure(edit self, name: Name, reason: Name) {
   claim @has_same_work_as(old self) and @books_follow(old self)
   claim @has_same_caps_as(old self, except: none) and @has_same_pauses_as(old self, except: name)
+  claim @has_no_more_time_than(old self, except: none)
   claim if succeeds and @jobs.row(name) is some(later) and later.status is :paused {
     (old @jobs).row(name) is some(earlier) and later.is_third_failure_since(earlier)
   }
@@ -197,6 +233,7 @@ pub fn State.record_failure(edit self, name: Name, reason: Name) {
 pub fn State.set_cap(edit self, name: Name, cap: Cents?) {
   claim @has_same_work_as(old self) and @books_follow(old self)
   claim @has_same_caps_as(old self, except: name) and @has_same_pauses_as(old self, except: none)
+  claim @has_no_more_time_than(old self, except: none)
   claim if succeeds { @jobs.row(name)?.cap == cap }
 
   var job = @job(name)
@@ -207,6 +244,7 @@ pub fn State.set_cap(edit self, name: Name, cap: Cents?) {
 pub fn State.pause(edit self, name: Name) {
   claim @has_same_work_as(old self) and @books_follow(old self)
   claim @has_same_caps_as(old self, except: none) and @has_same_pauses_as(old self, except: name)
+  claim @has_no_more_time_than(old self, except: none)
 
   var job = @job(name)
   job.pause()
@@ -216,6 +254,7 @@ pub fn State.pause(edit self, name: Name) {
 pub fn State.resume(edit self, name: Name) {
   claim @has_same_work_as(old self) and @books_follow(old self)
   claim @has_same_caps_as(old self, except: none) and @has_same_pauses_as(old self, except: name)
+  claim @has_no_more_time_than(old self, except: none)
   claim if succeeds { @count_if_paused(name) is none }
 
   var job = @job(name)
@@ -258,6 +297,7 @@ pub fn State.worker(self, name: Name) -> Worker {
 pub fn State.call_in(edit self, worker: Name, offer: Offer, now: Time) {
   claim @has_same_work_as(old self) and @books_follow(old self)
   claim @has_same_caps_as(old self, except: none) and @has_same_pauses_as(old self, except: none)
+  claim @has_no_more_time_than(old self, except: none)
 
   // **Room.** A worker is refused as one too many exactly when it would join 250 of its own tier.
   spec peers = (old @workers).entries().count(((_, it)) => it.offer.tier == offer.tier)
@@ -293,11 +333,16 @@ pub fn State.report(edit self, name: Name, ticket: Name, checkpoint: Checkpoint?
       and later.is_billed_until(now, earlier)
   }
 
+  claim if succeeds {
+    @has_only_charges_since(old self) and @books_follow(old self)
+  }
+
   claim if checkpoint is none {
     @jobs.row(name)?.failure_count() == (old @jobs).row(name)?.failure_count()
   }
 
   claim @has_same_caps_as(old self, except: none) and @has_same_pauses_as(old self, except: none)
+  claim @has_no_more_time_than(old self, except: none)
   claim every other: Name {
     if other != name { @jobs.row(other) == (old @jobs).row(other) }
   }
@@ -314,6 +359,20 @@ pub fn State.report(edit self, name: Name, ticket: Name, checkpoint: Checkpoint?
 
 // Holds the money for a longer assignment. It's charged by `report`.
 pub fn State.extend(edit self, name: Name, ticket: Name, until: Time, now: Time) {
+  claim if succeeds {
+    (old @jobs).row(name) is some(earlier)
+      and earlier.is_held_by(ticket, now)
+      and @jobs.row(name) is some(later)
+      and later.is_extended_since(earlier, until)
+      and later.differs_only_in_time_from(earlier)
+  }
+
+  claim @has_same_work_as(old self) and @books_follow(old self)
+  claim @has_same_caps_as(old self, except: none) and @has_same_pauses_as(old self, except: none)
+  claim every other: Name {
+    if other != name { @jobs.row(other) == (old @jobs).row(other) }
+  }
+
   var job = @job(name)
   job.extend(ticket, until, @budget.remaining(), now)
   @replace_job(name, job)
