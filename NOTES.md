@@ -99,7 +99,7 @@ An extension gives way to rules 1, 5, 8, 9, 14 and 15, and gets the time that th
 - Projections go by the speed that a worker states, counted from its latest checkpoint.
 - A reliable machine whose assignment has been extended counts as busy until its `until`, in the other
   jobs' plans and in `RENT`. A cheap one is still expected to be free at its job's `finish`.
-- An extension that was cut short can be asked for again. A time after the year 9999 is `ERR bad`.
+- An extension that was cut short can be asked for again. One to a time after the year 9999 is `ERR bad`.
 - An extended assignment can still be taken over or told to stop, as any other can.
 - Jobs with the same deadline go in order of their names. A deadline that has passed is accepted.
 - Finishing exactly at the deadline is in time. A job that finished after it stays flagged as late.

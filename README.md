@@ -55,10 +55,12 @@ each tier. A worker that asks to join or change to a full tier gets `ERR full`, 
 | `HEARTBEAT ticket` | `OK continue` |
 | `CHECKPOINT ticket done data` | `OK continue`, `OK finished` once `done` is all the work, or `OK stop` if a more urgent job needs the machine |
 | `FAIL ticket reason` | `OK stop`. It's charged as a heartbeat is, and the `reason` has the form of a name |
+| `EXTEND ticket until` | `OK until= max_charge=`, as they now stand. It counts as a heartbeat, and **may get less time than it asked for** |
 
 A worker should send something every 10 seconds, and is taken to have vanished after 60. It resumes
-from `done` and `data` (`-` for a new job), and has the job until `until` at most. After `OK finished`,
-`OK stop` or `ERR ended`, it drops the job and sends `WORK` at once. Each worker needs its own name.
+from `done` and `data` (`-` for a new job), and has the job until the latest `until` that it was given, at
+most. After `OK finished`, `OK stop` or `ERR ended`, it drops the job and sends `WORK` at once. Each worker
+needs its own name.
 
 In `STATUS` and `PLAN`, `spent=` is followed by `cap=` if the job has one, and then by `failures=` and
 the latest `reason=` if it has any.
@@ -88,6 +90,12 @@ src/rejection.stet explains the reasons, apart from `long` (the line) and `down`
   plus a tenth and a minute, and the price of that time is held from the budget. It's charged until
   its worker was last heard from, rounded up to a cent. An idle machine's rent isn't counted, in the
   budget or in the reports.
+- **Extensions.** `EXTEND` moves `until` later, up to twice the time that the assignment was first allowed,
+  and the maximum charge becomes the price of the whole time. It stops short where the budget or the
+  job's cap runs out, or where it would make a job that has a place late. A late job's extension takes no
+  place at all, but any other can leave a backed-up job `exposed`, and **any can take the money of a job
+  that has no place.** The job's own failures and `finish` stay as they were, but other jobs don't count
+  on a reliable machine until its extension ends. So ask for no more time than you need.
 - **Failures.** An assignment fails by `FAIL`, or with the reason `overrun` if `until` passes and its
   worker reported in the 60 seconds up to then. A vanished machine isn't a failure. The third failure
   pauses the job, and a checkpoint with more work done clears the count. Workers aren't judged, so **a
@@ -100,7 +108,7 @@ src/rejection.stet explains the reasons, apart from `long` (the line) and `down`
   quote. A job that must move only gets a cheap machine if its cap covers both the move and what it
   could spend there first. Even so, **cheap charges can use up a cap's room for a move,** and leave an
   `ok` job `exposed` or `late`. That can happen if the cap was set after it started, or if it wasn't
-  then planned to move, as no job is until a reliable worker calls in.
+  then planned to move, as no job is until a reliable worker calls in. An extension keeps no such room.
 - **Renting.** A job is pressing if a reliable machine at the quote could still finish it in time,
   it's within ten minutes of needing one to itself, and the budget can pay for its move without money
   that's kept for another job. `RENT` starts from the reliable machines that those jobs and the running
@@ -138,15 +146,21 @@ These are proved for every command that's accepted. A rejected one saves nothing
 - A job's checkpoint and its spending only change by a report with its current ticket, before the
   assignment lapses. It's then billed for exactly its time so far, rounded up to a cent, under its
   machine's tier. A checkpoint that's accepted is the one that the job then has.
+- An assignment's time only changes by an `EXTEND` with its current ticket, before it lapses. It never
+  gets shorter, and is never extended past the time that was asked for, or twice what it was first allowed.
 - What a job has spent, plus what it holds, never passes its cap, which only a `CAP` command changes.
 - A job is only paused by `PAUSE`, or as its count of failures goes from two to three. It then stays
   paused, with no machine, until it's resumed or canceled. That only `FAIL` and an overrun add to the
   count is only tested.
 
 These are proved of the functions that decide them:
-- An assignment is allowed exactly the time that its work needs, plus a tenth and a minute. Its
+- A new assignment is allowed exactly the time that its work needs, plus a tenth and a minute. Its
   maximum charge is the price of that, rounded up by less than a cent, and a charge never passes it.
   No assignment is made if that's more than what's left, counting what a takeover frees.
+- Given the time and the money that it may have, an extension only gets less if it has twice its first time,
+  or another second would pass that money or the cap. It leaves the job's failures and projected finish
+  alone. That it spares the other jobs' places is checked on a trial plan before each one, and that it
+  isn't cut short for them needlessly is only tested, on examples.
 - A checkpoint is accepted exactly when it has the job's current ticket, the assignment hasn't lapsed,
   and it either repeats the saved one or is further on without passing the end. Interrupting or
   reassigning the job doesn't change it.
@@ -207,8 +221,10 @@ wording of replies and sign-in. Nothing about what happens over time is proved.
   that hands it out.
 - Generated queues are capped, paused, resumed and made to fail. Every plan keeps within the stored caps,
   and a job that can afford no machine changes nothing in `RENT`, or in the others' plans.
-- Confirmed checkpoints, failures and their charges survive crashes and disk faults. Pauses and caps
-  survive a power failure.
+- Generated queues extend their assignments. On any budget, the next plan has no job late that had a
+  place, and a late job's extension takes no place.
+- Confirmed checkpoints, failures, extensions and their charges survive crashes and disk faults. Pauses
+  and caps survive a power failure.
 
 The planner is greedy, so it can flag a job that a cleverer order would have saved. It plans afresh
 after each move, and if there isn't room for every job, an `exposed` one may then become late for
