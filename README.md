@@ -137,17 +137,19 @@ always more than you have while more would save a pressing job.
 - **Rarely, an arrival lowers the count,** if the plan that's then drawn up fits on fewer machines.
 
 ## What's proved, and what's tested
-These are proved for every command that's accepted. A rejected one saves nothing.
+These are proved for every command that's accepted. A rejected one saves nothing. That the right commands
+are accepted is only tested, except where the next list says so.
 - What's spent, plus all that running assignments may still charge, never passes the budget. Those
   two totals always change by exactly as much as the jobs' own figures, and a job is only charged
   what was held for it. The budget itself only changes to what a `BUDGET` command says.
 - No job is dropped, and its work and deadline never change. It stays in the queue until its work is
   done or it's canceled. Its checkpoint only ever gives way to one with more work done.
 - A job's checkpoint and its spending only change by a report with its current ticket, before the
-  assignment lapses. It's then billed for exactly its time so far, rounded up to a cent, under its
-  machine's tier. A checkpoint that's accepted is the one that the job then has.
-- An assignment's time only changes by an `EXTEND` with its current ticket, before it lapses. It never
-  gets shorter, and is never extended past the time that was asked for, or twice what it was first allowed.
+  assignment lapses, which it does after `until` or 60 silent seconds. The job is then billed for exactly
+  its time so far, rounded up to a cent, under its machine's tier. A checkpoint that's accepted is the
+  one that the job then has.
+- An assignment's `until` only changes by an `EXTEND` with its current ticket, before it lapses. It never
+  moves earlier, or past the time that was asked for. No assignment gets more than twice its first time.
 - What a job has spent, plus what it holds, never passes its cap, which only a `CAP` command changes.
 - A job is only paused by `PAUSE`, or as its count of failures goes from two to three. It then stays
   paused, with no machine, until it's resumed or canceled. That only `FAIL` and an overrun add to the
@@ -157,40 +159,43 @@ These are proved of the functions that decide them:
 - A new assignment is allowed exactly the time that its work needs, plus a tenth and a minute. Its
   maximum charge is the price of that, rounded up by less than a cent, and a charge never passes it.
   No assignment is made if that's more than what's left, counting what a takeover frees.
-- Given the time and the money that it may have, an extension only gets less if it has twice its first time,
-  or another second would pass that money or the cap. It leaves the job's failures and projected finish
-  alone. That it spares the other jobs' places is checked on a trial plan before each one, and that it
-  isn't cut short for them needlessly is only tested, on examples.
+- Given the time and the money that it may have, an extension only gets less at twice its first time, or
+  where that money or the job's cap runs out. How much it may have isn't proved. A trial plan checks that
+  the other jobs' places are spared at that moment, and only examples test that it isn't cut short needlessly.
+- An extension doesn't change the job's failures, or when it's expected to finish on the machine that it's
+  on. The `finish` that's shown can be for another machine, and isn't proved to stay the same.
 - A checkpoint is accepted exactly when it has the job's current ticket, the assignment hasn't lapsed,
   and it either repeats the saved one or is further on without passing the end. Interrupting or
   reassigning the job doesn't change it.
 - After a checkpoint, an assignment's projected finish leaves time for the rest of the work at the
   worker's stated speed, and is only put off as far as that needs.
-- A lapsed assignment counts as a failure exactly when it has overrun. The third failure pauses the job,
-  and a checkpoint clears the count exactly when it has more work done.
+- When a job is taken back because its assignment lapsed, that's a failure exactly if it overran. That
+  every such job is taken back, and its held money freed, is only tested.
+- The third failure pauses the job, and a checkpoint clears the count exactly when it has more work done.
 - Given what each job's cap has left, no plan gives it a place or a finish on a machine that's ruled out,
   unless it's running there. A job that must move is only chosen for a cheap worker if its cap covers
-  both. What caps do to `RENT`, and to move times that come from the quote, is only tested.
+  the move and what it could spend first. What caps do to `RENT`, and to move times that come from the
+  quote, is only tested.
 - A worker is refused as one too many exactly when it would join 250 others of its own tier.
 - In every plan, a job is `late` exactly when its `finish` is `none` or after its deadline. Otherwise
   it's `ok` exactly when it's on a reliable machine or has a place in the line of one.
-- In the forecast by deadline, a job isn't late if it's on course, or if it can change machines and
-  one that its cap allows has the time and the money for it after the jobs ahead that are in time. That
-  leaves out the forecast that's made to keep a job's place, and the choice between forecasts.
-- Given what's booked and reserved on the machines, a job is given a slot exactly when one of them can
-  finish it by its deadline and within its cap, in time and with money that aren't reserved.
+- When jobs are planned by deadline alone, none is called late needlessly. It isn't if it's on course, or if
+  it's free to change machines, and the jobs ahead that are in time leave it the time and the money for
+  one that its cap allows. That isn't proved of a plan that's redrawn to keep a job's place.
+- Asked to fit a job on a tier, the planner finds a machine exactly when one can finish it by its deadline
+  and within its cap, without the time or the money that's been set aside for other jobs.
 - Given who's in which line, each move time is the latest that leaves two minutes to spare for that
   job and those behind it, going by their unconfirmed work. The finish of each place is in time, and
-  allows for the jobs ahead and the one that the machine has now.
+  allows for the jobs ahead and the one that the machine has now, if it keeps its stated speed.
 - Given a plan, the job that's chosen for a reliable worker is the first in its line as soon as any job
   there is due. One that isn't due is only chosen if it's late. That the budget then allows the
   assignment is only tested.
 - Given a plan, a late job is only chosen for a worker if it needs no more than it holds, or leaves the
   money for the move of every job that has a place. That the next plan keeps it for them is checked
   before each such assignment. That the late job starts once its money is free is only tested.
-- Allowing for other jobs never lowers the `reliable` count that `RENT` starts from. Given the late jobs
-  that it found, its estimate for a large queue adds a machine exactly when one of them is pressing.
-  Finding them, and that the count is enough, are only tested.
+- `RENT`'s `reliable` count is never below the one that it starts from (see Renting). In a large queue, its
+  estimate adds machines exactly when one of the late jobs that it found is pressing. Finding those jobs,
+  and that the count is enough, are only tested.
 - What's left of the budget, plus `short`, covers what all of the certain moves need. Which moves are
   certain, what each needs, and that `short` is no more than it should be, are only tested.
 
@@ -200,7 +205,9 @@ plan, by such a panic.
 
 The rest is only tested. That includes how a plan's jobs and machines are read from the stored data,
 what's reserved, who goes in which line, which job a cheap worker gets, the rest of the advice, the
-wording of replies and sign-in. Nothing about what happens over time is proved.
+wording of replies and sign-in. Nothing about what happens over time is proved, so **it isn't proved that
+an `ok` job keeps its place or meets its deadline.** No worker extends in the generated tests of deadlines
+or of `RENT`.
 - Generated queues test that every job that must move has its time and money, and that each other job
   has a place exactly if it fits. The plan that follows a new job, worker or more money makes no job
   late whose place had just been stored.
