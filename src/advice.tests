@@ -248,3 +248,28 @@ test "a move isn't certain if a machine at the cheap quote could finish the job,
   expect queue.ask(each("QUOTE cheap 30 3600", "QUOTE reliable 300 1800")) == "OK"
   expect queue.ask_for("RENT", "short") == "0"
 }
+
+// ## Busy cheap machines
+
+// Long keeps c1 until 10,005, and soon needs 2,005 seconds on a machine like it.
+fn queue_with_long(soon_due: Int) -> Queue {
+  queue_after([
+    "BUDGET 1000",
+    "SUBMIT long 5000 100000 x",
+    "WORK c1 cheap 60 1800",
+    "SUBMIT soon 1000 {soon_due} x",
+  ])
+}
+
+test "a job that can't wait for a busy cheap machine gets another" {
+  var queue = queue_with_long(5_000)
+  expect queue.ask("RENT") == "OK cheap=2 reliable=none standby=none short=0"
+  expect queue.ask_for("WORK c2 cheap 60 1800", "job") == "soon"
+  expect queue.ask_for("STATUS soon", "finish") == "2005"
+  expect queue.ask("RENT") == "OK cheap=2 reliable=none standby=none short=0"
+}
+
+test "a job that can safely wait shares a busy cheap machine" {
+  var queue = queue_with_long(20_000)
+  expect queue.ask_for("RENT", "cheap") == "1"
+}
