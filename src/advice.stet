@@ -29,6 +29,9 @@ pub fn recommend(state: State, now: Time) -> Advice {
   claim state.budget.remaining() + result.shortfall
     >= open.sum(it => cost_of_certain_move(state, it, now))
 
+  // **Busy machines.** No cheap machine that has a job is given back.
+  claim (result.cheap else 0) >= open.count(it => it.is_on(:cheap))
+
   tasks = plan.open_tasks(state, state.workers.all().keys(), now)
   quotes = state.quotes
   funds = state.budget.remaining()

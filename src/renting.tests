@@ -1,5 +1,5 @@
-// Draws queues, rents the reliable machines that RENT asks for, and checks the count against the
-// flags that PLAN then shows. Every reliable machine matches the quote, and does a unit a second.
+// Draws queues, rents the machines that RENT asks for, and checks the count against the flags that
+// PLAN then shows. Every reliable machine matches the quote, and does a unit a second.
 import ./helpers { Queue, field, queue_after }
 
 const terms = "reliable 300 3600"
@@ -187,4 +187,30 @@ test "the count doesn't fall when the old lines held more than new ones would" {
     Arrival { size: 2, slack: 1, event: :time_passes },
     Arrival { size: 1, slack: 0, event: :cheap_arrives },
   ])
+}
+
+// ## Cheap machines
+
+const spot_terms = "cheap 60 3600"
+
+fn Queue.cheap_rented(self) -> Int {
+  @state.workers.all().values().count(worker => worker.offer.tier is :cheap)
+}
+
+fn Queue.rent_cheap_as_advised(edit self) {
+  for i in @cheap_rented()..number(@ask("RENT"), "cheap") {
+    expect @ask("WORK c{i} {spot_terms}").starts_with("OK")
+  }
+}
+
+// No checkpoint is sent, so no job makes way.
+test "with the cheap machines that RENT asks for, no job is late for want of one" (
+  arrivals: [(Size100, Slack100); 8],
+) {
+  var queue = queue_after(["BUDGET 1000000", "QUOTE {spot_terms}"])
+  for i, (size, slack) in arrivals {
+    expect queue.ask("SUBMIT j{i} {100 * size} {5 + 100 * size + 400 * slack} x") == "OK"
+    queue.rent_cheap_as_advised()
+    expect queue.ask("PLAN").count("flag=late") == 0
+  }
 }
