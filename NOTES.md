@@ -39,6 +39,7 @@ Each example starts from an empty queue at time T.
 17. No job is flagged `ok` on the strength of a machine that its cap rules out.
 18. No assignment lasts more than twice the time that it was first allowed.
 19. Only the worker that has a job now can extend it.
+20. `RENT`'s `cheap` count is never below the number of cheap machines that have jobs.
 
 A cap rules out any machine or quote whose maximum charge, plus what the job has spent, would pass it,
 but never an assignment that's running. In every rule here, a job doesn't fit on such a machine, and
@@ -137,8 +138,7 @@ An extension gives way to rules 1, 5, 8, 9, 14 and 15, and gets the time that th
   course only stops if its cap lets it finish in time on a cheap machine afterwards. A late one stops
   as any late job does, even if its cap won't let it start again.
 - If a job's cap rules out the cheap quote, `RENT` goes by the reliable one, unless the job is on a
-  cheap machine already. If it's on course there and couldn't start again, no other job is counted on
-  that machine until it's done.
+  cheap machine already.
 - `move` is `none` if the job is on a reliable worker already, or has no place in a line because
   there isn't the time or the money. `finish` is `none` if there's no worker or no money for it.
 - While no reliable worker is calling in, move times are for one machine at the latest quote, and no
@@ -162,7 +162,8 @@ An extension gives way to rules 1, 5, 8, 9, 14 and 15, and gets the time that th
 - Time that the server is down counts as its workers' silence.
 - `RENT` counts the machines that are already here. It recommends a reliable one ten minutes before a
   job would need one to itself, none for a job that the budget can't pay for, and a single machine
-  for all the jobs that can't be saved. A count is `none` until its tier has a quote.
+  for all the jobs that can't be saved. A count is `none` until its tier has a quote, except that
+  cheap machines with jobs always count.
 - The `reliable` count only goes beyond that for the sake of a pressing job, and doesn't fall just
   because a machine that it asked for has arrived. It can fall as soon as a job has moved.
 - `RENT` doesn't let a machine go by taking another job's place, since it supposes that the other had

@@ -116,6 +116,9 @@ src/rejection.stet explains the reasons, apart from `long` (the line) and `down`
   more would save a pressing job. It counts a machine that's already here unless the pressing jobs
   would fit without it, even if the other jobs that must move had got their places first. Once a
   pressing job has moved, the count can fall, so give back only idle machines.
+- **Renting cheap machines.** `RENT` counts every cheap machine that has a job, as busy for as long as the
+  plan takes it to be. A job that can safely wait shares it. The queue can't know when a job will next
+  save, so **`RENT` can advise a machine that a checkpoint would have made needless.**
 - **Money that's short.** `short` is what the jobs need beyond what's left. Each needs the maximum
   charge of the kind of machine that `RENT` has in mind for it, less what it holds, unless it's on one.
   A job's move is certain if it isn't on a reliable machine, one at the quote could still finish it in
@@ -193,6 +196,8 @@ These are proved of the functions that decide them:
 - Given a plan, a late job is only chosen for a worker if it needs no more than it holds, or leaves the
   money for the move of every job that has a place. That the next plan keeps it for them is checked
   before each such assignment. That the late job starts once its money is free is only tested.
+- Given the jobs as the plan reads them, `RENT`'s `cheap` count is never below the number that are on
+  cheap machines.
 - `RENT`'s `reliable` count is never below the one that it starts from (see Renting). In a large queue, its
   estimate adds machines exactly when one of the late jobs that it found is pressing. Finding those jobs,
   and that the count is enough, are only tested.
@@ -221,7 +226,8 @@ or of `RENT`.
   stay, keep their stated speed, and ask for work within the second.
 - Generated queues rent what `RENT` says. On any budget, no pressing job is then late for want of a
   machine. With ample money, no machine is added needlessly, and the count holds as idle ones arrive.
-  An owner who follows it every minute as jobs arrive meets every deadline.
+  An owner who follows it every minute as jobs arrive meets every deadline. With ample money and the
+  cheap machines that it asks for, no job is flagged late, though none makes way at a checkpoint.
 - Generated queues compare `short` with each job's need, to the cent. They find what a cheap machine
   would still charge by letting it run.
 - Generated requests are compared with a plain ledger, and no reply may depend on a ticket but the one

@@ -1,17 +1,17 @@
 // Recommends how many machines to have, counting those that are already here. It goes by the latest
 // quotes, and supposes that the advice will be followed, and asked for again every few minutes.
 import ./moves
-import ./offers { Offer, Quotes }
+import ./offers { Offer, Quotes, Tier }
 import ./plan
 import ./pressing
-import ./schedule { Slot, Task }
+import ./schedule { Task }
 import ./state { State }
 import ./units { Time }
 
 // A reliable machine is recommended this many seconds before it's needed, to leave time to rent it.
 const lead_time = 600
 
-// A count is none if there's no quote for that kind of machine.
+// A count is none if there's no quote for that kind of machine, but busy cheap ones always count.
 pub data Advice {
   cheap: Size?,
   reliable: Size?,
@@ -35,8 +35,9 @@ pub fn recommend(state: State, now: Time) -> Advice {
   tasks = plan.open_tasks(state, state.workers.all().keys(), now)
   quotes = state.quotes
   funds = state.budget.remaining()
-  var cheap = List<Booking>(), reliable = already_moved(tasks, now), hopeless = List<Task>()
-  var purse = Purse { funds }
+  var cheap = busy_machines(tasks, :cheap, now), reliable = busy_machines(tasks, :reliable, now)
+  var purse = Purse { funds }, hopeless = List<Task>()
+  busy = cheap.size
   for at, task in tasks {
     invariant purse.wanted >= tasks[..at].sum(it => cost_of_certain_move(state, it, now))
 
@@ -45,11 +46,11 @@ pub fn recommend(state: State, now: Time) -> Advice {
     rescue = rescue_for(task, quotes, now)
     if rescue is some(offer) and is_urgent(task, offer, now) {
       if purse.pay_for(task, offer) { reliable.push(reliable_booking(task, offer, now)) }
-    } else if irreplaceable_slot(state, task) is some(slot) {
-      cheap.insert(0, running_booking(slot.finish, now))
     } else if usable_by(task, quotes.cheap) is some(offer)
         and (rescue is not none or can_finish(task, offer, now)) {
-      if purse.pay_for(task, offer) { cheap.push(cheap_booking(task, offer, rescue, now)) }
+      if task.running is none and purse.pay_for(task, offer) {
+        cheap.push(cheap_booking(task, offer, rescue, now))
+      }
     } else if rescue is some(offer) {
       _ = purse.pay_for(task, offer)  // It will need the money, but no machine yet.
     } else {
@@ -70,7 +71,7 @@ pub fn recommend(state: State, now: Time) -> Advice {
   }
 
   Advice {
-    cheap: quotes.cheap.map(_ => fewest_machines(cheap)),
+    cheap: if quotes.cheap is none and busy == 0 { none } else { fewest_machines(cheap, busy) },
     reliable: quotes.reliable.map(offer => {
       least = fewest_machines(reliable)
       if not tasks.any(task => is_urgent(task, offer, now)) { return least }
@@ -85,15 +86,6 @@ pub fn recommend(state: State, now: Time) -> Advice {
 fn usable_by(task: Task, quote: Offer?) -> Offer? {
   offer = try quote
   if task.is_on(offer.tier) or task.cap_allows(offer) { offer } else { none }
-}
-
-// Returns the slot of a job that's on course, if its cap rules out starting again there or at the
-// cheap quote. It won't make way, so no other job can count on its machine until it's done.
-fn irreplaceable_slot(state: State, task: Task) -> Slot? {
-  slot = try task.running
-  if not task.is_in_time(slot) or task.cap_allows(try state.quotes.cheap) { return none }
-  own = state.jobs.get(task.name)?.assignment()?.offer else panic("the job is running")
-  if task.cap_allows(own) { none } else { slot }
 }
 
 data Purse { funds: Int, wanted: i128 = 0 }
@@ -163,25 +155,23 @@ fn cheap_booking(task: Task, offer: Offer, rescue: Offer?, now: Time) -> Booking
   }
 }
 
-fn already_moved(tasks: [Task], now: Time) -> List<Booking> {
-  moved = tasks.filter(task => task.is_on(:reliable))
-  moved.map(task => running_booking(task.frees_machine_at(), now))
-}
-
-fn running_booking(finish: Int, now: Time) -> Booking {
-  Booking { latest_start: 0, seconds: max(finish - now, 1) }
+// A job may make way at a checkpoint, but there's no knowing when it will next save one.
+fn busy_machines(tasks: [Task], tier: Tier, now: Time) -> List<Booking> {
+  running = tasks.filter(task => task.is_on(tier))
+  running.map(task => Booking { latest_start: 0, seconds: max(task.frees_machine_at() - now, 1) })
 }
 
 fn standby(tasks: [Task], offer: Offer, now: Time) -> Size {
   savable = tasks.filter(task => not task.is_on(:reliable) and can_finish(task, offer, now))
-  fewest_machines(
-    already_moved(tasks, now) + savable.map(task => reliable_booking(task, offer, now))
-  )
+  bookings = savable.map(task => reliable_booking(task, offer, now))
+  fewest_machines(busy_machines(tasks, :reliable, now) + bookings)
 }
 
 // Another machine never makes a booking start later, so this can search by halves.
-fn fewest_machines(bookings: [Booking]) -> Size {
-  var low = 0, high = bookings.size
+fn fewest_machines(bookings: [Booking], least: Size = 0) -> Size {
+  claim result >= least
+
+  var low = least, high = bookings.size
   while low < high {
     middle = (low + high) / 2
     if is_enough(middle, bookings) { high = middle } else { low = middle + 1 }

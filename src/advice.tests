@@ -273,3 +273,16 @@ test "a job that can safely wait shares a busy cheap machine" {
   var queue = queue_with_long(20_000)
   expect queue.ask_for("RENT", "cheap") == "1"
 }
+
+test "a cheap machine that has a job counts even if the job is about to move" {
+  var queue = queue_with([1_500])
+  expect queue.ask_for("WORK c1 cheap 60 1800", "job") == "j0"
+  expect queue.ask_for("RENT", "cheap reliable") == "1 1"
+}
+
+// A worker that changes tier gives its new tier no quote.
+test "a cheap machine that has a job counts even without a quote" {
+  var queue = queue_after(["BUDGET 99", "WORK w reliable 300 3600", "SUBMIT film 995 9000 x"])
+  expect queue.ask_for("WORK w cheap 60 1800", "job") == "film"
+  expect queue.ask_for("RENT", "cheap") == "1"
+}
