@@ -286,3 +286,35 @@ test "a cheap machine that has a job counts even without a quote" {
   expect queue.ask_for("WORK w cheap 60 1800", "job") == "film"
   expect queue.ask_for("RENT", "cheap") == "1"
 }
+
+// ## Moves that the budget can't pay for
+
+// The job takes 1,000 seconds on either machine. Its move needs 97 cents, and a cheap machine 20.
+fn queue_near_deadline(budget: Int, more: List<Str> = []) -> Queue {
+  var queue = queue_after([
+    "BUDGET {budget}",
+    "QUOTE reliable 300 3600",
+    "QUOTE cheap 60 3600",
+    "SUBMIT a 995 1600 x",
+  ])
+  for request in more { expect queue.ask(request).starts_with("OK") }
+  queue
+}
+
+test "a job whose move can't be paid for gets a cheap machine that would finish it in time" {
+  var queue = queue_near_deadline(60)
+  expect queue.ask("RENT") == "OK cheap=1 reliable=0 standby=1 short=37"
+  expect queue.ask_for("WORK c1 cheap 60 3600", "job max_charge") == "a 20"
+  expect queue.ask("RENT") == "OK cheap=1 reliable=0 standby=1 short=37"
+}
+
+test "it gets that machine only if the budget covers it, and doesn't cover the move" {
+  (budget, counts) = each((19, "0 0"), (20, "1 0"), (96, "1 0"), (97, "0 1"))
+  var queue = queue_near_deadline(budget)
+  expect queue.ask_for("RENT", "cheap reliable") == counts
+}
+
+test "it gets no cheap machine that's too slow, or that its cap rules out" {
+  var queue = queue_near_deadline(60, [each("QUOTE cheap 60 1800", "CAP a 19")])
+  expect queue.ask_for("RENT", "cheap reliable") == "0 0"
+}
