@@ -214,3 +214,31 @@ test "with the cheap machines that RENT asks for, no job is late for want of one
     expect queue.ask("PLAN").count("flag=late") == 0
   }
 }
+
+fn spot_cost(line: Str) -> Int { (seconds(line) * 11 / 10 + 60).ceil_div(60) }
+
+// A cheap machine is as fast as a reliable one here, so no move is certain.
+test "on any budget, RENT leaves no job late that a cheap machine could save with spare money" (
+  arrivals: [(Size100, Slack100); 5],
+) {
+  set_time_limit(120s)
+  for budget in 0..=250 by 5 {
+    var queue = queue_after(["BUDGET {budget}", "QUOTE {terms}", "QUOTE {spot_terms}"])
+    for i, (size, slack) in arrivals {
+      expect queue.ask("SUBMIT j{i} {100 * size} {5 + 100 * (size + slack)} x") == "OK"
+      if queue.advised() > 0 { break }
+
+      queue.rent_cheap_as_advised()
+      (late, in_time) = (queue.lines_with("flag=late"), queue.lines_with("flag=exposed"))
+      spare = number(queue.ask("BUDGET"), "left")
+        - in_time.filter(line => line.contains("state=waiting")).sum(line => spot_cost(line))
+      for line in late { expect spot_cost(line) > spare }
+    }
+  }
+}
+
+fn Queue.lines_with(edit self, word: Str) -> List<Text> {
+  @plan_lines().filter(line => line.contains(word))
+}
+
+// so that a machine of half the speed is 700 s slower at most
