@@ -164,6 +164,9 @@ An extension gives way to rules 1, 5, 8, 9, 14 and 15, and gets the time that th
   job would need one to itself, none for a job that the budget can't pay for, and a single machine
   for all the jobs that can't be saved. A count is `none` until its tier has a quote, except that
   cheap machines with jobs always count.
+- A job falls back on a cheap machine in `RENT` if it's within those ten minutes, or on a cheap machine
+  that's too slow. The moves whose money it leaves are those of other such jobs and the certain ones,
+  if they can be paid for: first the jobs with stored places, and then by deadline.
 - The `reliable` count only goes beyond that for the sake of a pressing job, and doesn't fall just
   because a machine that it asked for has arrived. It can fall as soon as a job has moved.
 - `RENT` doesn't let a machine go by taking another job's place, since it supposes that the other had

@@ -118,7 +118,9 @@ src/rejection.stet explains the reasons, apart from `long` (the line) and `down`
   pressing job has moved, the count can fall, so give back only idle machines.
 - **Renting cheap machines.** `RENT` counts every cheap machine that has a job, as busy for as long as the
   plan takes it to be. A job that can safely wait shares it. The queue can't know when a job will next
-  save, so **`RENT` can advise a machine that a checkpoint would have made needless.**
+  save, so **`RENT` can advise a machine that a checkpoint would have made needless.** If the budget
+  can't pay for a job's move, `RENT` counts a machine at the cheap quote that would finish it in time, so
+  long as the money for that isn't needed for another job's move. `standby` and `short` still go by the move.
 - **Money that's short.** `short` is what the jobs need beyond what's left. Each needs the maximum
   charge of the kind of machine that `RENT` has in mind for it, less what it holds, unless it's on one.
   A job's move is certain if it isn't on a reliable machine, one at the quote could still finish it in
@@ -227,7 +229,8 @@ or of `RENT`.
 - Generated queues rent what `RENT` says. On any budget, no pressing job is then late for want of a
   machine. With ample money, no machine is added needlessly, and the count holds as idle ones arrive.
   An owner who follows it every minute as jobs arrive meets every deadline. With ample money and the
-  cheap machines that it asks for, no job is flagged late, though none makes way at a checkpoint.
+  cheap machines that it asks for, no job is flagged late, though none makes way at a checkpoint. On a
+  budget that pays for no reliable machine, none is left late that the spare money could save.
 - Generated queues compare `short` with each job's need, to the cent. They find what a cheap machine
   would still charge by letting it run.
 - Generated requests are compared with a plain ledger, and no reply may depend on a ticket but the one

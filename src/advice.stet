@@ -6,7 +6,7 @@ import ./plan
 import ./pressing
 import ./schedule { Task }
 import ./state { State }
-import ./units { Time }
+import ./units { Name, Time }
 
 // A reliable machine is recommended this many seconds before it's needed, to leave time to rent it.
 const lead_time = 600
@@ -38,6 +38,7 @@ pub fn recommend(state: State, now: Time) -> Advice {
   var cheap = busy_machines(tasks, :cheap, now), reliable = busy_machines(tasks, :reliable, now)
   var purse = Purse { funds }, hopeless = List<Task>()
   busy = cheap.size
+  fallbacks = cheap_fallbacks(state, tasks, now)
   for at, task in tasks {
     invariant purse.wanted >= tasks[..at].sum(it => cost_of_certain_move(state, it, now))
 
@@ -55,6 +56,12 @@ pub fn recommend(state: State, now: Time) -> Advice {
       _ = purse.pay_for(task, offer)  // It will need the money, but no machine yet.
     } else {
       hopeless.push(task)
+    }
+
+    // The shortfall is for the job's move, so this machine adds nothing to it.
+    if fallbacks.has(task.name) and quotes.cheap is some(offer) {
+      _ = purse.spend(task.cost_on(offer))
+      cheap.push(cheap_booking(task, offer, none, now))
     }
 
     // A certain move counts in the shortfall however far off it is, but costs no job its machine.
@@ -88,6 +95,50 @@ fn usable_by(task: Task, quote: Offer?) -> Offer? {
   if task.is_on(offer.tier) or task.cap_allows(offer) { offer } else { none }
 }
 
+// Returns the jobs that get a new cheap machine, because the budget can't pay for their moves.
+// Their money is what the other jobs' moves leave. As in the plan, the jobs with stored places are
+// paid for first, and then the rest by deadline.
+fn cheap_fallbacks(state: State, tasks: [Task], now: Time) -> Set<Name> {
+  cheap = state.quotes.cheap else return Set()
+  lanes = state.workers.all().values().map(worker => worker.offer)
+  var funds = state.budget.remaining(), after_moves = funds, stranded = List<(Task, Int)>()
+  for task in tasks.sorted_by(task => task.backup is none) {
+    if task.is_on(:reliable) { continue }
+    target = task.backup.map(lane => lanes[lane]) else state.quotes.reliable
+    needs_move = needs_move_money(task, state.quotes, now)
+    if needs_move
+        and target is some(offer)
+        and can_finish(task, offer, now)
+        and task.cost_on(offer) <= funds {
+      funds -= cost_of_move(state, task, offer)
+      after_moves = funds
+    } else if can_finish(task, cheap, now) and not task.is_on_course() {
+      cost = task.cost_on(cheap)
+      if needs_move { stranded.push((task, funds)) } else if cost <= funds { funds -= cost }
+    }
+  }
+
+  var names = Set<Name>(), spent = 0
+  for (task, funds_at_turn) in stranded {
+    cost = task.cost_on(cheap)
+    if spent + cost > max(min(funds_at_turn, after_moves), 0) { continue }
+    spent += cost
+    names.add(task.name)
+  }
+
+  names
+}
+
+// Whether the advice is for the job to move, either soon or because it can't be in time otherwise.
+fn needs_move_money(task: Task, quotes: Quotes, now: Time) -> Bool {
+  if quotes.reliable is some(offer) and is_urgent(task, offer, now) { return true }
+  if task.running is not none {
+    return not task.is_on_course() and quotes.reliable is not none
+  }
+
+  not (quotes.cheap is some(offer) and can_finish(task, offer, now))
+}
+
 data Purse { funds: Int, wanted: i128 = 0 }
 
 // Returns false if the funds can't pay for the job, which then gets no machine.
@@ -95,19 +146,27 @@ fn Purse.pay_for(edit self, task: Task, offer: Offer) -> Bool {
   if task.is_on(offer.tier) { return true }
   cost = task.cost_on(offer)
   @wanted += cost
+  @spend(cost)
+}
+
+fn Purse.spend(edit self, cost: Size) -> Bool {
   if cost > @funds { return false }
   @funds -= cost
   true
 }
 
 // A move is certain if a machine at the reliable quote could save the job, and neither its own
-// machine nor one at the cheap quote could. Returns what the job then needs beyond what it holds,
-// if its cheap machine charges up to the last second and saves nothing. Otherwise it's 0.
+// machine nor one at the cheap quote could. For any other job, this is 0.
 fn cost_of_certain_move(state: State, task: Task, now: Time) -> Int {
   rescue = rescue_for(task, state.quotes, now) else return 0
   if task.running is some(slot) and (slot.tier is :reliable or task.is_in_time(slot)) { return 0 }
   if state.quotes.cheap is some(offer) and can_finish(task, offer, now) { return 0 }
+  cost_of_move(state, task, rescue)
+}
 
+// What a job needs beyond what it holds, if its cheap machine charges up to the last second and
+// saves nothing.
+fn cost_of_move(state: State, task: Task, rescue: Offer) -> Int {
   last_start = task.deadline - rescue.time_needed(task.work_left)
   job = state.jobs.get(task.name) else panic("every task is a stored job")
   until_then = job.assignment()?.extra_charge_until(last_start) else 0
@@ -128,8 +187,7 @@ pub fn is_urgent(task: Task, quote: Offer, now: Time) -> Bool {
 }
 
 pub fn can_finish(task: Task, offer: Offer, now: Time) -> Bool {
-  is_on_course = task.running is some(slot) and slot.tier == offer.tier and task.is_in_time(slot)
-  is_on_course
+  (task.is_on(offer.tier) and task.is_on_course())
     or (now + offer.time_needed(task.work_left) <= task.deadline and task.cap_allows(offer))
 }
 

@@ -318,3 +318,54 @@ test "it gets no cheap machine that's too slow, or that its cap rules out" {
   var queue = queue_near_deadline(60, [each("QUOTE cheap 60 1800", "CAP a 19")])
   expect queue.ask_for("RENT", "cheap reliable") == "0 0"
 }
+
+// On c1 it would take 3,985 seconds, and it holds 13 cents there.
+test "a job on a slow cheap machine gets a faster one only if it can't afford to move" {
+  (budget, count) = each((19, "1"), (20, "2"), (96, "2"), (97, "1"))
+  var queue = queue_after([
+    "BUDGET {budget}",
+    "SUBMIT a 995 {each(1_600, 3_000)} x",
+    "WORK c1 cheap 10 900",
+    "QUOTE reliable 300 3600",
+    "QUOTE cheap 60 3600",
+  ])
+  expect queue.ask_for("RENT", "cheap") == count
+}
+
+test "such jobs get the money by deadline, and no cent is counted twice" {
+  (budget, count) = each((39, "1"), (40, "2"), (59, "2"))
+  var queue =
+    queue_near_deadline(budget, ["SUBMIT b 995 1600 x", "SUBMIT c 995 {each(1_800, 90_000)} x"])
+  expect queue.ask_for("RENT", "cheap") == count
+}
+
+// Near needs 33 cents to move, or 12 for a cheap machine. First's move needs 51.
+test "a cheap machine isn't counted on the money for an earlier job's move" {
+  (budget, counts) = each((62, "0 1"), (63, "1 1"))
+  var queue = queue_after([
+    "BUDGET {budget}",
+    "QUOTE reliable 300 3600",
+    "QUOTE cheap 60 1800",
+    "SUBMIT first 495 800 x",
+    "SUBMIT near 295 900 x",
+  ])
+  expect queue.ask_for("RENT", "cheap reliable") == counts
+}
+
+// The move of b needs 88 cents, and its cheap machine 18.
+test "nor on the money for a later job's move, if that can be paid for" {
+  (budget, counts) = each((87, "2 0"), (88, "0 1"), (96, "0 1"))
+  var queue = queue_near_deadline(budget, ["SUBMIT b 895 1610 x"])
+  expect queue.ask_for("RENT", "cheap reliable") == counts
+}
+
+// Film needs 298 cents in all, which leaves too little for near's move, though near is due first.
+test "nor on the money for a stored place, or for what its job will spend before it moves" {
+  (budget, count) = each((309, "1"), (310, "2"))
+  var queue = film_queue(budget)
+  for request in ["QUOTE cheap 60 1800", "SUBMIT near 295 900 x"] {
+    expect queue.ask(request) == "OK"
+  }
+
+  expect queue.ask_for("RENT", "cheap") == count
+}

@@ -40,6 +40,8 @@ pub fn Task.is_on(self, tier: Tier) -> Bool { @running?.tier == tier }
 
 pub fn Task.is_in_time(self, slot: Slot) -> Bool { slot.finish <= @deadline }
 
+pub fn Task.is_on_course(self) -> Bool { @running is some(slot) and @is_in_time(slot) }
+
 // If the job holds more than it would need, the rest can't be counted on until the job has moved.
 pub fn Task.cost_on(self, offer: Offer) -> Size { max(offer.max_charge(@work_left) - @held, 0) }
 
