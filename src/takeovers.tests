@@ -1,4 +1,7 @@
+import ./dispatch
 import ./helpers { Queue, queue_after }
+import ./offers
+import ./plan
 
 const slow_asks = "WORK slow reliable 100 900"
 const r2_asks = "WORK r2 reliable 300 3600"
@@ -38,4 +41,96 @@ test "a takeover has to fit in the job's cap, and in the budget with what it fre
   cents = each(193, 194)
   var queue = queue_on_slow(more: ["{each("BUDGET", "CAP a")} {cents}"])
   expect queue.ask_for(dear_asks, "max_charge") == if cents == 194 { "194" } else { "OK idle" }
+}
+
+// ## Drawn queues
+
+type Size100 = Int where 1 <= it <= 9   // in hundreds of units
+type Patience = Int where 1 <= it <= 9  // the time until the deadline, in halves of a second a unit
+type Few = Int where 1 <= it <= 3
+
+type Event = nothing | slow_arrives(Few) | cheap_arrives(Few) | capped(u8)
+
+fn drawn_queue(arrivals: [(Size100, Patience, Event)]) -> Queue {
+  var queue = queue_after(["BUDGET 1000000"])
+  for i, (size, patience, event) in arrivals {
+    expect queue.ask("SUBMIT j{i} {100 * size} {50 * size * patience} x") == "OK"
+    request: Text = match event {
+      :nothing => continue
+      :slow_arrives(pace) => "WORK r{i} reliable 100 {600 * pace}"
+      :cheap_arrives(pace) => "WORK c{i} cheap 30 {1_200 * pace}"
+      :capped(cents) => "CAP j{i} {cents}"
+    }
+
+    expect queue.ask(request).starts_with("OK")
+  }
+
+  queue
+}
+
+// Whether a job is later flagged worse than it was, or has less of its two minutes to spare.
+fn is_worse(before: plan.Plan, after: plan.Plan) -> Bool {
+  before.entries.any(was => {
+    later = after.entry(was.task.name)
+    place = was.place else return was.flag() is not :late and later.flag() is :late
+    finish = later.place?.finish else return true
+    finish > place.finish and finish > was.task.deadline - 120
+  })
+}
+
+// Moves each job by hand, and returns those that it saves at no other job's expense. The worker has
+// called in, and its line has room for each job that's returned.
+fn savable_jobs(queue: Queue, before: plan.Plan, offer: offers.Offer) -> List<Text> {
+  lane = before.workers.find("fast")
+  places = before.entries.filter_map(entry => entry.place)
+  kept = before.entries.filter(entry => entry.flag() is not :late).sum(entry => {
+    max(entry.outlook.cost(), dispatch.place_cost(before, entry))
+      + dispatch.running_charge(before, entry, 0)
+  })
+
+  var names = List<Text>()
+  for entry in before.entries {
+    if entry.flag() is not :late or not entry.task.is_on(:reliable) { continue }
+    var moved = copy queue.state
+    moved.set_lines(before.lines())
+    moved.assign(entry.task.name, "by-hand", "fast", offer, 0) catch _ { continue }
+    after = plan.make(moved, 0)
+    finish = after.entry(entry.task.name).finish() else panic("the job is running")
+    if finish <= entry.task.deadline
+        and places.all(place => place.lane != lane or finish <= place.move_at)
+        and moved.budget.remaining() >= min(kept, queue.state.budget.remaining())
+        and not is_worse(before, after) {
+      names.push(entry.task.name)
+    }
+  }
+
+  names
+}
+
+test "a reliable worker saves the first job that it can from another, and harms no job to do so" (
+  arrivals: [(Size100, Patience, Event); 6],
+  rate: Few,
+  pace: Few,
+) {
+  set_time_limit(120s)
+  offer = offers.Offer { tier: :reliable, price: 600 * rate, speed: 1_800 * pace }
+  for left in [0, 20, 50, 100, 200, 400, 900_000] {
+    var queue = drawn_queue(arrivals)
+    expect queue.ask("BUDGET {queue.state.budget.held + left}") == "OK"
+    queue.state.call_in("fast", offer, 0)
+    before = plan.make(queue.state, 0)
+    savable = savable_jobs(queue, before, offer)
+
+    job = queue.ask_for("WORK fast reliable {offer.price} {offer.speed}", "job")
+    if job == "OK idle" or not before.entry(job).task.is_on(:reliable) {
+      expect savable == []
+      continue
+    }
+
+    expect before.entry(job).flag() is :late and queue.ask_for("STATUS {job}", "flag") == "ok"
+    expect not is_worse(before, plan.make(queue.state, 0))
+    for other in savable {
+      expect (before.entry(job).task.deadline, job) <= (before.entry(other).task.deadline, other)
+    }
+  }
 }
