@@ -3,14 +3,9 @@
 ## Open questions
 Each example starts from an empty queue at time T.
 
-- **Should an extension that can't be had in full be cut short, or refused?** Send `BUDGET 39`,
-  `SUBMIT slow 1000 T+100000 x` and `WORK c1 cheap 60 1800`. `EXTEND ticket T+2400` would take 40 cents,
-  so it gets `OK until=T+2340 max_charge=39`. That still counts as a heartbeat, which a refusal wouldn't,
-  but the extra cent is wasted if the job needs until T+2353.
-- **Should other jobs be planned around a reliable machine's extension?** Send `BUDGET 1000`,
-  `SUBMIT rush 995 T+1100 x`, `WORK r1 reliable 300 3600`, `EXTEND ticket T+2000` and then
-  `SUBMIT next 995 T+2500 x`. rush still has `finish=T+1000`, but next is `late` until r1 really is free,
-  or another machine comes. Going by that finish would give next a move time that r1 may not keep.
+- **May a takeover use another job's two minutes to spare?** Send `BUDGET 1000`, `SUBMIT a 995 T+1500 x`,
+  `WORK slow reliable 100 900` and `SUBMIT b 995 T+2100 x`. `WORK r2 reliable 300 3600` gets `OK idle`, since
+  a would keep it past b's `move=T+980`, and so a stays late. A takeover would leave b only 100 seconds to spare.
 
 ## Rules that must always hold
 1. I never spend more than my budget. No assignment is made if its maximum charge is more than
@@ -100,7 +95,8 @@ An extension gives way to rules 1, 5, 8, 9, 14 and 15, and gets the time that th
 - Projections go by the speed that a worker states, counted from its latest checkpoint.
 - A reliable machine whose assignment has been extended counts as busy until its `until`, in the other
   jobs' plans and in `RENT`. A cheap one is still expected to be free at its job's `finish`.
-- An extension that was cut short can be asked for again. One to a time after the year 9999 is `ERR bad`.
+- An extension that can't be had in full is cut short, not refused, and can be asked for again. One to a
+  time after the year 9999 is `ERR bad`.
 - An extended assignment can still be taken over or told to stop, as any other can.
 - Jobs with the same deadline go in order of their names. A deadline that has passed is accepted.
 - Finishing exactly at the deadline is in time. A job that finished after it stays flagged as late.
@@ -148,6 +144,8 @@ An extension gives way to rules 1, 5, 8, 9, 14 and 15, and gets the time that th
 - A job goes to the worker of its tier that would finish it soonest, and price only breaks ties.
 - A job that's on course on a reliable worker stays there. A late one stops at a checkpoint when
   another job is due to move.
+- A takeover comes after a line that's due, and before any job that's late anyway. A job stays flagged
+  `late` until it has been taken over.
 - A job that must move anyway only keeps another from a cheap worker if no job is exposed, and none
   is late that a reliable worker could save by taking it next.
 - A job that must move only gets a cheap machine if what it could spend there first isn't needed by

@@ -86,6 +86,12 @@ src/rejection.stet explains the reasons, apart from `long` (the line) and `down`
   there are now. It's `exposed` if it will be in time only if the cheap machines last, and otherwise
   `ok`. A late job is kept, and runs behind the ones that can be saved. It only gets a machine with
   money that no job's place needs, and waits until that's free. It isn't stopped for a place's money.
+- **Takeovers.** A reliable worker that asks for work at once takes over a job that's projected to be late on
+  another reliable machine, if it would finish it in time from its checkpoint. Among several, it goes by
+  deadline and then name. The budget, counting what that frees, and the job's cap have to allow it. Every
+  other job that's in time has to stay so, and keep any place, with what it has of its two minutes. The old
+  ticket ends, which isn't a failure. One request tries out three jobs at most, and `RENT` asks for no
+  machine for a takeover.
 - **Charges.** An assignment is for all the work that's left. It's allowed the time that should take,
   plus a tenth and a minute, and the price of that time is held from the budget. It's charged until
   its worker was last heard from, rounded up to a cent. An idle machine's rent isn't counted, in the
@@ -198,6 +204,9 @@ These are proved of the functions that decide them:
 - Given a plan, a late job is only chosen for a worker if it needs no more than it holds, or leaves the
   money for the move of every job that has a place. That the next plan keeps it for them is checked
   before each such assignment. That the late job starts once its money is free is only tested.
+- Given a plan, a job is only chosen for a takeover if it's late on a reliable machine, and a reliable
+  worker would finish it in time and within its cap. That the other jobs are spared is checked by a trial
+  plan before each takeover. That one is made when it can be, and in the right order, is only tested.
 - Given the jobs as the plan reads them, `RENT`'s `cheap` count is never below the number that are on
   cheap machines.
 - `RENT`'s `reliable` count is never below the one that it starts from (see Renting). In a large queue, its

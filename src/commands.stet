@@ -3,9 +3,10 @@
 import ./dispatch
 import ./extensions
 import ./jobs { Assignment }
-import ./plan
+import ./plan { Plan }
 import ./protocol { Command }
 import ./state { State }
+import ./takeovers
 import ./units { Name, Time }
 
 // Returns the reply. `new_ticket` is used if the command makes an assignment.
@@ -122,11 +123,7 @@ pub fn run(edit state: State, command: Command, now: Time, new_ticket: Name) -> 
       state.call_in(worker, offer, now)
       current = plan.make(state, now, worker)
       state.set_lines(current.lines())
-      name = dispatch.next_job(current, worker, offer, now)?.task.name else return "OK idle"
-      if dispatch.would_cost_a_place(state, current, name, new_ticket, worker, now) {
-        return "OK idle"
-      }
-
+      name = choose_job(state, current, new_ticket, worker, now) else return "OK idle"
       state.assign(name, new_ticket, worker, offer, now)
       assignment_reply(state, name)
     }
@@ -158,6 +155,12 @@ pub fn run(edit state: State, command: Command, now: Time, new_ticket: Name) -> 
       "OK {describe_limits(state.job(name).assignment() else panic("the job is running"))}"
     }
   }
+}
+
+fn choose_job(state: State, current: Plan, ticket: Name, worker: Name, now: Time) -> Name? {
+  if takeovers.choose(state, current, ticket, worker, now) is some(entry) { return entry.task.name }
+  name = try dispatch.next_job(current, worker, state.worker(worker).offer, now)?.task.name
+  if dispatch.would_cost_a_place(state, current, name, ticket, worker, now) { none } else { name }
 }
 
 fn assignment_reply(state: State, name: Name) -> Text {

@@ -265,7 +265,7 @@ pub fn place_cost(current: Plan, entry: Entry) -> Int {
 
 // ## Terms for the claims
 
-spec fn spares_places(current: Plan, cost: Int) -> Bool {
+pub spec fn spares_places(current: Plan, cost: Int) -> Bool {
   cost == 0 or current.present.funds - cost >= current.entries.sum(it => move_cost(current, it))
 }
 

@@ -1,6 +1,5 @@
 // Decides how far an assignment can be extended without harming the jobs that have places.
 import ./dispatch { place_cost, running_charge }
-import ./moves
 import ./plan { Entry, Plan }
 import ./state { State }
 import ./units { Name, Time }
@@ -69,14 +68,10 @@ fn spare_funds(current: Plan, asker: Entry, now: Time) -> Size {
 // The plan is greedy, so leaving the places enough doesn't ensure that the next one keeps them.
 fn spares_places(current: Plan, trial: Plan, asker: Entry) -> Bool {
   for at, entry in current.entries {
-    place = entry.place else continue
+    if entry.place is none { continue }
     later = trial.entries[at]
     if later.flag() is :late { return false }
-    if not outranks(entry, asker) { continue }
-
-    // It also keeps as much of the margin as it had.
-    finish = later.place?.finish else return false
-    if finish > max(place.finish, entry.task.deadline - moves.margin) { return false }
+    if outranks(entry, asker) and not later.keeps_place_of(entry) { return false }
   }
 
   true

@@ -157,9 +157,11 @@ pub fn Fleet.report(edit self, i: Int) {
 }
 
 pub fn Fleet.send_heartbeat(edit self, i: Int) {
-  shift = @shifts.get(i) else return
-  expect @queue.ask("HEARTBEAT {shift.ticket}") == "OK continue"
-  @shifts[i] = @charge_for(shift, @machines[i])
+  shift = @shifts.swap_remove(i) else return
+  is_taken_over = @tickets.get(shift.job) != shift.ticket
+  reply = @queue.ask("HEARTBEAT {shift.ticket}")
+  expect reply == if is_taken_over { "ERR ended" } else { "OK continue" }
+  if not is_taken_over { @shifts[i] = @charge_for(shift, @machines[i]) }
 }
 
 // Enters the shift's time so far in the books.

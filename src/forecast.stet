@@ -102,7 +102,7 @@ fn outlook_on(task: Task, slot: Slot) -> Outlook {
 fn outlook_for(schedule: Schedule, task: Task) -> Outlook {
   if task.running is some(slot) and task.is_in_time(slot) { return outlook_on(task, slot) }
 
-  // A job is never taken from a reliable machine.
+  // No plan counts on a takeover from a reliable machine.
   if task.is_on(:reliable) { return :late(none) }
   if schedule.in_time(task, :cheap) is some(slot) { return :cheap(slot) }
   if schedule.in_time(task, :reliable) is some(slot) { return :reliable(slot) }

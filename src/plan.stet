@@ -35,6 +35,12 @@ pub fn Entry.finish(self) -> Int? {
   @outlook.slot()?.finish
 }
 
+// If the job had a place, it still has one, with as much of the margin as it had.
+pub fn Entry.keeps_place_of(self, earlier: Entry) -> Bool {
+  place = earlier.place else return true
+  @place?.finish is some(finish) and finish <= max(place.finish, @task.deadline - moves.margin)
+}
+
 spec fn Entry.is_truthful(self) -> Bool {
   is_in_time = @finish() is some(finish) and finish <= @task.deadline
   has_machine = @task.is_on(:reliable) or @place is not none

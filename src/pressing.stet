@@ -8,6 +8,7 @@ import ./offers { Offer }
 import ./plan { Plan }
 import ./schedule { Lane, Schedule, Task }
 import ./state { State, max_workers_per_tier }
+import ./takeovers
 import ./units { Name, Time }
 
 // The planning that one count may do, which is about a quarter of a second's worth.
@@ -69,7 +70,9 @@ fn rehearse(
       return max(needed, count + estimate(wanting))
     }
 
-    // Giving a machine a late job takes a third plan, on top of the usual two.
+    // On top of the usual two plans, it takes one to try each takeover, or to give out a late job.
+    savable = current.entries.count(entry => takeovers.would_save(entry, quote, now))
+    effort_left -= min(savable, takeovers.max_trials) * effort_to_plan(current) / 2
     late_before = late_on_reliable(current)
     current = plan.make(state, now)
     if late_on_reliable(current) > late_before { effort_left -= effort_to_plan(current) / 2 }

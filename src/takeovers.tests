@@ -1,7 +1,4 @@
-import ./dispatch
 import ./helpers { Queue, queue_after }
-import ./offers
-import ./plan
 
 const slow_asks = "WORK slow reliable 100 900"
 const r2_asks = "WORK r2 reliable 300 3600"
@@ -43,6 +40,56 @@ test "a takeover has to fit in the job's cap, and in the budget with what it fre
   expect queue.ask_for(dear_asks, "max_charge") == if cents == 194 { "194" } else { "OK idle" }
 }
 
+test "nor the two minutes that another job has to spare" {
+  due = each(2_119, 2_120)
+  var queue = queue_on_slow(more: ["SUBMIT b 995 {due} x"])
+  expect queue.ask_for(r2_asks, "job") == if due == 2_120 { "a" } else { "OK idle" }
+  expect queue.ask_for("STATUS b", "move flag") == "{due - 1_120} ok"
+}
+
+test "a line isn't in the way if it fits on the machine that the takeover frees" {
+  var queue = queue_on_slow(more: ["SUBMIT b 95 800 x"])
+  expect queue.ask_for(r2_asks, "job") == "a"
+  expect queue.ask_for("STATUS b", "move flag") == "295 ok"
+}
+
+// Film holds 38 cents on c1, and its backup on dear needs 156 more.
+test "a takeover leaves the money for a backup" {
+  budget = each(387, 388)
+  var queue =
+    queue_on_slow(more: ["SUBMIT film 995 4000 x", "WORK c1 cheap 60 1800", "BUDGET {budget}"])
+  expect queue.ask_for(dear_asks, "job") == if budget == 388 { "a" } else { "OK idle" }
+  expect queue.ask_for("STATUS film", "flag") == "ok"
+}
+
+test "takeovers go by deadline and then name, and before a job that's late anyway" {
+  var queue = queue_on_slow(more: [
+    "SUBMIT c 995 1400 x",
+    "WORK slow2 reliable 100 900",
+    "SUBMIT b 995 1400 x",
+    "WORK slow3 reliable 100 900",
+    "SUBMIT overdue 995 0 x",
+  ])
+  jobs = List.filled_by(4, i => queue.ask_for("WORK r{i} reliable 300 3600", "job"))
+  expect jobs == ["b", "c", "a", "overdue"]
+}
+
+test "jobs that a line is in the way of don't keep a shorter one from being saved" {
+  var queue = queue_after(["BUDGET 9999"])
+  for i, work in [995, 995, 995, 995, 395] {
+    expect queue.ask("SUBMIT j{i} {work} 1500 x") == "OK"
+    expect queue.ask_for("WORK slow{i} reliable 100 900", "job") == "j{i}"
+  }
+
+  expect queue.ask("SUBMIT b 995 1600 x") == "OK"
+  expect queue.ask_for(r2_asks, "job") == "j4"
+}
+
+test "a cheap worker takes nothing from a reliable one" {
+  var queue = queue_on_slow()
+  expect queue.ask("WORK c1 cheap 60 3600") == "OK idle"
+}
+
 // ## Drawn queues
 
 type Size100 = Int where 1 <= it <= 9   // in hundreds of units
@@ -69,7 +116,7 @@ fn drawn_queue(arrivals: [(Size100, Patience, Event)]) -> Queue {
 }
 
 // Whether a job is later flagged worse than it was, or has less of its two minutes to spare.
-fn is_worse(before: plan.Plan, after: plan.Plan) -> Bool {
+fn is_worse(before: Plan, after: Plan) -> Bool {
   before.entries.any(was => {
     later = after.entry(was.task.name)
     place = was.place else return was.flag() is not :late and later.flag() is :late
@@ -80,7 +127,7 @@ fn is_worse(before: plan.Plan, after: plan.Plan) -> Bool {
 
 // Moves each job by hand, and returns those that it saves at no other job's expense. The worker has
 // called in, and its line has room for each job that's returned.
-fn savable_jobs(queue: Queue, before: plan.Plan, offer: offers.Offer) -> List<Text> {
+fn savable_jobs(queue: Queue, before: Plan, offer: Offer) -> List<Text> {
   lane = before.workers.find("fast")
   places = before.entries.filter_map(entry => entry.place)
   kept = before.entries.filter(entry => entry.flag() is not :late).sum(entry => {
@@ -113,7 +160,7 @@ test "a reliable worker saves the first job that it can from another, and harms 
   pace: Few,
 ) {
   set_time_limit(120s)
-  offer = offers.Offer { tier: :reliable, price: 600 * rate, speed: 1_800 * pace }
+  offer = Offer { tier: :reliable, price: 600 * rate, speed: 1_800 * pace }
   for left in [0, 20, 50, 100, 200, 400, 900_000] {
     var queue = drawn_queue(arrivals)
     expect queue.ask("BUDGET {queue.state.budget.held + left}") == "OK"
