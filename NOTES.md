@@ -35,6 +35,8 @@ Each example starts from an empty queue at time T.
 18. No assignment lasts more than twice the time that it was first allowed.
 19. Only the worker that has a job now can extend it.
 20. `RENT`'s `cheap` count is never below the number of cheap machines that have jobs.
+21. Neither a new reliable worker nor a checkpoint makes a job with a stored place late for the sake of
+    one that has none.
 
 A cap rules out any machine or quote whose maximum charge, plus what the job has spent, would pass it,
 but never an assignment that's running. In every rule here, a job doesn't fit on such a machine, and
@@ -53,7 +55,8 @@ Where rules 5 and 8 can't both hold, rule 8 wins. A job that a cheap machine is 
 can lose its place: to rule 8, to a job with an earlier deadline, or because another assignment takes
 the money. It's then flagged `exposed`, and rule 9 no longer protects it. That's so as soon as a new
 cheap machine could finish it, even before it has that machine. On a tight budget it can then lose its
-money as well, and go straight from `ok` to `late`.
+money as well, and go straight from `ok` to `late`. Unless a cheap worker has just arrived, a job
+that could be late in the next plan without its place keeps that place, and counts as one that must move.
 
 Rules 5 and 9 have two more limits on a tight budget:
 - The plan doesn't keep from a new job what another will spend on its cheap machine before it moves.

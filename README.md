@@ -80,7 +80,7 @@ src/rejection.stet explains the reasons, apart from `long` (the line) and `down`
   its time and money, even from a job with an earlier deadline. One that a cheap machine will finish
   can lose its place, and is then flagged `exposed`.
 - **A tight budget** can still turn an `ok` job `late`. It can lose its place and then its money when a
-  new machine arrives, and what cheap machines charge between checkpoints can leave a move short.
+  new cheap machine arrives, and what cheap machines charge between checkpoints can leave a move short.
   NOTES.md gives these limits beside its rules.
 - **Flags.** A job is `late` if it's projected to miss its deadline on the workers and the money that
   there are now. It's `exposed` if it will be in time only if the cheap machines last, and otherwise
@@ -226,7 +226,8 @@ an `ok` job keeps its place or meets its deadline.** No worker extends in the ge
 or of `RENT`.
 - Generated queues test that every job that must move has its time and money, and that each other job
   has a place exactly if it fits. The plan that follows a new job, worker or more money makes no job
-  late whose place had just been stored.
+  late whose place had just been stored. Nor does a new reliable worker's whole request, or a checkpoint
+  that brings no charge.
 - Generated queues test that giving a late job a machine leaves the money for every place. If it takes any
   money, no job then loses its place for want of money.
 - Generated fleets on a budget that just covers the jobs that must move finish them in time, without

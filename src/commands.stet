@@ -3,6 +3,7 @@
 import ./dispatch
 import ./extensions
 import ./jobs { Assignment }
+import ./places
 import ./plan { Plan }
 import ./protocol { Command }
 import ./state { State }
@@ -120,8 +121,17 @@ pub fn run(edit state: State, command: Command, now: Time, new_ticket: Name) -> 
       "OK"
     }
     :work(worker, offer) => {
+      is_new = state.workers.get(worker)?.offer.tier != offer.tier
+      if is_new and offer.tier is :reliable { places.forget_lost(edit state, now) }
       state.call_in(worker, offer, now)
-      current = plan.make(state, now, worker)
+
+      // No job is pinned to its place against a new cheap machine, by the exception in rule 9.
+      current = if is_new and offer.tier is :cheap {
+        plan.draft(state, now, worker)
+      } else {
+        plan.make(state, now, worker)
+      }
+
       state.set_lines(current.lines())
       name = choose_job(state, current, new_ticket, worker, now) else return "OK idle"
       state.assign(name, new_ticket, worker, offer, now)
@@ -129,6 +139,7 @@ pub fn run(edit state: State, command: Command, now: Time, new_ticket: Name) -> 
     }
     :report(ticket, checkpoint) => {
       name = state.job_with_ticket(ticket)
+      if checkpoint is not none { places.forget_lost(edit state, now) }
       state.report(name, ticket, checkpoint, now)
       if not state.job(name).is_open() { return "OK finished" }
       dispatch.keep_places(edit state, name, now)

@@ -1,5 +1,6 @@
 // Decides which job a worker should have.
 import ./offers { Offer }
+import ./places
 import ./plan { Entry, Plan }
 import ./schedule { Slot, Task }
 import ./state { State }
@@ -105,7 +106,10 @@ pub fn should_make_way(edit state: State, name: Name, now: Time) -> Bool {
 
   // A job that has to move anyway may be keeping its worker only because the trial has backups for
   // the jobs that it delays. So those lines are the ones to keep.
-  if next.task.name == name and next.outlook is :reliable(_) { state.set_lines(trial.lines()) }
+  if next.task.name == name and next.outlook is :reliable(_) {
+    places.store_if_safe(edit state, trial, now)
+  }
+
   if next.task.name == name or next.outlook is :late(_) { return false }
 
   // A job that's on course only stops for one that's ahead of it, and if it can still finish in

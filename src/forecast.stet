@@ -86,7 +86,8 @@ fn book_in_time(edit schedule: Schedule, tasks: [Task], reserved: Map<Int, Size>
     }
 
     if reservations[at] is some(reservation) { schedule.release(reservation) }
-    outlook = outlook_for(schedule, task)
+    outlook =
+      outlook_for(schedule, task, must_move: task.is_pinned and reservations[at] is not none)
     if outlook.slot() is some(slot) { schedule.book(slot) }
     outlooks.push(outlook)
   }
@@ -99,12 +100,12 @@ fn outlook_on(task: Task, slot: Slot) -> Outlook {
   if slot.tier is :cheap { :cheap(slot) } else { :reliable(slot) }
 }
 
-fn outlook_for(schedule: Schedule, task: Task) -> Outlook {
+fn outlook_for(schedule: Schedule, task: Task, must_move: Bool) -> Outlook {
   if task.running is some(slot) and task.is_in_time(slot) { return outlook_on(task, slot) }
 
   // No plan counts on a takeover from a reliable machine.
   if task.is_on(:reliable) { return :late(none) }
-  if schedule.in_time(task, :cheap) is some(slot) { return :cheap(slot) }
+  if not must_move and schedule.in_time(task, :cheap) is some(slot) { return :cheap(slot) }
   if schedule.in_time(task, :reliable) is some(slot) { return :reliable(slot) }
   :late(none)
 }

@@ -58,3 +58,77 @@ test "on any budget, no new reliable worker or checkpoint makes a job with a sto
   set_time_limit(120s)
   for budget in 100..=700 by 20 { expect_places_kept(arrivals, budget) }
 }
+
+// ## Rare queues
+
+// The requests are separated by commas, and the last is the one that's checked.
+fn expect_last_keeps_places(history: Str) {
+  requests = history.split(',').map(request => request.trim())
+  var queue = queue_after(requests[..requests.size - 1])
+  queue.expect_places_kept(requests[requests.size - 1])
+}
+
+test "a job keeps its place if the new worker's first move would leave it late" {
+  expect_last_keeps_places("""
+    BUDGET 236, SUBMIT a 295 750 x, WORK c1 cheap 60 1800, SUBMIT b 1195 4800 x,
+    SUBMIT c 595 900 x, WORK c2 cheap 60 1800, SUBMIT film 695 1750 x, SUBMIT d 395 1600 x,
+    WORK r1 reliable 300 3600, SUBMIT e 195 300 x, WORK r2 reliable 300 3600
+    """)
+}
+
+test "a job keeps its place if just one of the moves that are due would leave it late" {
+  expect_last_keeps_places("""
+    BUDGET 755, SUBMIT a 495 730 x, SUBMIT b 1395 2080 x, SUBMIT c 995 1480 x,
+    SUBMIT d 1395 4880 x, SUBMIT e 395 1200 x, SUBMIT f 695 3850 x, CAP f 49,
+    SUBMIT g 1095 5500 x, WORK c1 cheap 60 1800, SUBMIT h 1195 3600 x, SUBMIT film 1495 6750 x,
+    WORK r2 reliable 300 3600, SUBMIT i 95 300 x, CHECKPOINT t1 1 x, SUBMIT j 595 2100 x,
+    WORK r1 reliable 300 3600
+    """)
+}
+
+test "a job keeps its place if pinning another in the next plan would leave it late" {
+  expect_last_keeps_places("""
+    BUDGET 282, SUBMIT film 1195 6000 x, SUBMIT a 95 350 x, WORK r1 reliable 300 3600,
+    SUBMIT b 1395 6300 x, WORK c1 cheap 60 1800, SUBMIT c 595 900 x, SUBMIT d 1195 4200 x,
+    WORK r2 reliable 300 3600
+    """)
+}
+
+test "a job that has just lost its place doesn't take another's when a new worker comes" {
+  expect_last_keeps_places("""
+    BUDGET 237, SUBMIT a 1195 3000 x, SUBMIT b 1195 3000 x, SUBMIT c 1495 6750 x,
+    WORK r1 reliable 300 7200, SUBMIT d 1295 6500 x, SUBMIT e 95 300 x, SUBMIT film 1095 3300 x,
+    WORK c1 cheap 30 1800, SUBMIT f 995 1500 x, WORK r2 reliable 450 7200
+    """)
+}
+
+test "a checkpoint gives out no places with money that its job still holds" {
+  expect_last_keeps_places("""
+    BUDGET 251, SUBMIT a 595 2100 x, WORK r1 reliable 300 7200, SUBMIT b 695 1050 x,
+    WORK c1 cheap 90 900, SUBMIT film 1195 5400 x, CHECKPOINT t1 1 x, SUBMIT c 1295 1950 x,
+    CHECKPOINT t1 2 x, SUBMIT d 295 1350 x, CHECKPOINT t1 418 x
+    """)
+}
+
+test "a job that has just lost its place doesn't take another's by stopping" {
+  expect_last_keeps_places("""
+    BUDGET 144, SUBMIT a 295 1200 x, SUBMIT film 995 1500 x, WORK r1 reliable 300 3600,
+    SUBMIT b 895 4950 x, WORK c1 cheap 60 1800, SUBMIT c 1395 4900 x, WORK c2 cheap 60 1800,
+    SUBMIT d 795 2800 x, CHECKPOINT t1 1 x, CHECKPOINT t2 1 x, SUBMIT e 195 700 x,
+    CHECKPOINT t1 2 x
+    """)
+}
+
+// By 20, r1 no longer has the time for both. The checkpoint shows that c1 is too slow for a.
+test "a job that has just lost its place doesn't take another's by falling behind" {
+  var queue = queue_after([
+    "BUDGET 900",
+    "SUBMIT film 795 1200 x",
+    "WORK r1 reliable 150 3600",
+    "SUBMIT a 395 800 x",
+    "WORK c1 cheap 90 1800",
+  ])
+  queue.now = 20
+  queue.expect_places_kept("CHECKPOINT t1 1 x")
+  expect ["film", "a"].map(job => queue.ask_for("STATUS {job}", "flag")) == ["ok", "late"]
+}

@@ -3,6 +3,7 @@
 import ./forecast { Outlook }
 import ./moves { Place }
 import ./offers { Offer }
+import ./places { dependent_jobs, endangered_jobs, let_down }
 import ./schedule { Lane, Schedule, Slot, Task }
 import ./state { Line, State }
 import ./units { Name, Time }
@@ -121,14 +122,37 @@ pub fn Plan.lift_cap(edit self, name: Name) {
   @entries[at].task.allowance = none
 }
 
+// A draft can take a job's place because a cheap machine has room for it. But there may only be
+// that room while its stored place keeps other jobs away. The job is then pinned to its place.
 pub fn make(state: State, now: Time, asking: Name? = none) -> Plan {
+  var best = draft(state, now, asking), pinned = Set<Name>()
+  for round in 1..=max_rounds {
+    endangered = endangered_jobs(state, best, asking, now)
+    if endangered.is_empty() { break }
+
+    // That can push another job out of its place, so the last round pins them all.
+    pinned.add_all(if round < max_rounds { endangered } else { dependent_jobs(state, best) })
+    redrawn = draft(state, now, asking, pinned)
+    if not let_down(state, best).has_all(let_down(state, redrawn)) { break }
+    best = redrawn
+  }
+
+  best
+}
+
+// The `pinned` jobs must move, even if a cheap machine has room for them.
+pub fn draft(state: State, now: Time, asking: Name? = none, pinned: Set<Name> = Set()) -> Plan {
   // A cheap worker that's asking goes first, and so wins any tie. The reliable ones keep their
   // order, or each would be shown the same line, and the other lines would never start.
   workers = state.workers.all().keys().sorted_by(name => {
     not (name == asking and state.worker(name).offer.tier is :cheap)
   })
 
-  tasks = open_tasks(state, workers, now)
+  var tasks = open_tasks(state, workers, now)
+  for edit task in tasks {
+    task.is_pinned = task.backup is not none and pinned.has(task.name)
+  }
+
   present = present_schedule(state, workers, tasks, now)
   var best = keep_promises(present, tasks, workers)
 
@@ -136,7 +160,7 @@ pub fn make(state: State, now: Time, asking: Name? = none) -> Plan {
   // move time, its jobs drift to the others, and crowd out jobs that fit nowhere else. So the last
   // lines stand unless new ones are better.
   reliable_count = present.lanes.count(lane => lane.offer.tier is :reliable)
-  if reliable_count > 1 {
+  if reliable_count > 1 and pinned.is_empty() {
     fresh = arrange(present, tasks.map(task => Task { ..task, backup: none }), workers)
     if fresh.risk(tasks) < best.risk(tasks) { best = fresh }
   }
@@ -159,8 +183,9 @@ pub fn make(state: State, now: Time, asking: Name? = none) -> Plan {
 fn keep_promises(present: Schedule, tasks: [Task], workers: List<Name>) -> Plan {
   claim result.present == present
 
-  var latest = arrange(present, tasks, workers)
-  var best = copy latest, reserved = Map<Int, Size>()
+  var reserved = lanes_of(moves.line_up(present, tasks, i => tasks[i].is_pinned))
+  var latest = arrange(present, tasks, workers, reserved)
+  var best = copy latest
   for round in 1..=max_rounds {
     if latest.lost_places(tasks) == 0 { break }
     promised = latest.promised_lanes(reserved, with_waiting: round == max_rounds)
@@ -296,6 +321,19 @@ fn line_up_around(
   moves.line_up(present, tasks, i => outlooks[i] is not :late(_), reserved)
 }
 
+// Whether there's still the time and the money for every stored place, each in its own line.
+pub fn stored_places_fit(state: State, now: Time) -> Bool {
+  if state.lines.size() == 0 { return true }
+  workers = state.workers.all().keys()
+  tasks = open_tasks(state, workers, now)
+  present = present_schedule(state, workers, tasks, now)
+  for i, place in moves.line_up(present, tasks, at => tasks[at].backup is not none) {
+    if place?.lane != tasks[i].backup and not tasks[i].is_on(:reliable) { return false }
+  }
+
+  true
+}
+
 // A running task's lane is its worker's position in `workers`.
 pub fn open_tasks(state: State, workers: [Name], now: Time) -> List<Task> {
   backups = backup_lanes(state, workers)
@@ -334,7 +372,7 @@ pub fn open_tasks(state: State, workers: [Name], now: Time) -> List<Task> {
 }
 
 // Returns the lane whose line each job was last in, and that machine's terms.
-fn backup_lanes(state: State, workers: [Name]) -> Map<Name, (Size, Offer)> {
+pub fn backup_lanes(state: State, workers: [Name]) -> Map<Name, (Size, Offer)> {
   var lanes = Map<Name, (Size, Offer)>()
   for lane, worker in workers {
     offer = state.worker(worker).offer

@@ -23,10 +23,11 @@ pub data Task {
   deadline: Time,
   work_left: Progress,
   held: Int = 0,
-  running: Slot? = none,   // where it is now, and when it would finish there
-  backup: Size? = none,    // the reliable machine whose line it was last in
-  allowance: Int? = none,  // its cap, less what it has spent
-  extended_to: Int = 0,    // when its assignment ends, if that has been extended
+  running: Slot? = none,    // where it is now, and when it would finish there
+  backup: Size? = none,     // the reliable machine whose line it was last in
+  allowance: Int? = none,   // its cap, less what it has spent
+  extended_to: Int = 0,     // when its assignment ends, if that has been extended
+  is_pinned: Bool = false,  // whether it uses a reservation even if a cheap machine has room
 }
 
 // When the machine of a running job can be counted on for another. A reliable one is only free
