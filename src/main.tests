@@ -339,3 +339,23 @@ test "a cap that races with an extension either cuts it short or is refused" {
     expect outcome is "50, OK" | "68, ERR budget"
   })
 }
+
+// ## A server that keeps its workers waiting
+
+// Each connection stays open, and waits for as long as the server takes.
+fn sign_in(connection: Str) {
+  expect write_bytes(connection, "AUTH {owner_token}\n", 1h).bytes() == "OK owner\n"
+}
+
+fn ask_on(connection: Str, request: Str) -> Text {
+  write_bytes(connection, "{request}\n", 1h).bytes().utf8_lossy().trim_end()
+}
+
+test "a worker keeps its job though each reply takes over a minute" {
+  with_server(() => {
+    ticket = start_film()
+    sign_in("ann")
+    set_disk_fault(:slow(70s))
+    for _ in 0..2 { expect ask_on("ann", "HEARTBEAT {ticket}") == "OK continue" }
+  })
+}
