@@ -1,6 +1,8 @@
 // These tests run the real main on a simulated network, disk and clock.
 import tasks
-import server/scenarios { close, power_loss, set_disk_fault, start, wait, write_bytes }
+import server/scenarios {
+  close, kill, main_host, power_loss, set_disk_fault, start, wait, write_bytes,
+}
 import ./helpers { field }
 
 with scenarios
@@ -357,5 +359,72 @@ test "a worker keeps its job though each reply takes over a minute" {
     sign_in("ann")
     set_disk_fault(:slow(70s))
     for _ in 0..2 { expect ask_on("ann", "HEARTBEAT {ticket}") == "OK continue" }
+  })
+}
+
+type Delay = Int where 0 <= it <= 9  // in tens of seconds
+type Gap = Int where 1 <= it <= 59   // from a reply to the next call, in seconds
+
+// A frozen process is what a long computation looks like from outside.
+type Holdup = frozen(Delay) | slow_disk(Delay) | flooded(Delay)
+
+fn hold_up(holdup: Holdup) {
+  match holdup {
+    :frozen(delay) => main_host().pause(10s * delay)
+    :slow_disk(delay) => set_disk_fault(:slow(10s * delay), optional: true)
+    :flooded(delay) => {
+      set_disk_fault(:slow(5s), optional: true)
+      _ = write_bytes("boss", "BUDGET 600\nBUDGET 500\n".repeat(delay), 1s)
+    }
+  }
+
+  wait(100s)
+}
+
+test "however the server is held up, only the worker that stops calling vanishes" (
+  holdups: [Holdup; 2],
+  gaps: [Gap; 3],
+) {
+  set_time_limit(120s)
+  with_server(() => {
+    expect as_owner("BUDGET 500") == "OK"
+    sign_in("boss")
+    var calls: List<Text> = ["WORK rex reliable 30 100"]
+    for job in ["a", "b", "silent"] {
+      expect as_owner("SUBMIT {job} 100 4000000000 x") == "OK"
+      calls.push("HEARTBEAT {field(as_worker("WORK on-{job} cheap 30 100"), "ticket")}")
+    }
+
+    for i in 0..3 { sign_in("worker-{i}") }
+    end = Clock.now() + 500s
+    _ = tasks.all(
+      () => {
+        for holdup in holdups { hold_up(holdup) }
+        set_disk_fault(:ok)
+        wait(200s)
+        listing = as_owner("PLAN")
+        shown = listing.lines()[1..].map(line => "{field(line, "state")} {field(line, "flag")}")
+        expect shown == ["cheap ok", "cheap ok", "waiting ok"]
+      },
+      () => tasks.each_index(3, i => {
+        while Clock.now() < end {
+          expect ask_on("worker-{i}", calls[i]) == if i == 0 { "OK idle" } else { "OK continue" }
+          _ = tasks.sleep(1s * gaps[i])
+        }
+      }),
+    )
+  })
+}
+
+test "a worker vanishes after 60 silent seconds, even if the server was down for them" {
+  with_server(() => {
+    _ = start_film()
+    is_down = each(false, true)
+    if is_down { kill() }
+    wait(58s)
+    if is_down { start([]) }
+    expect film_status("state") == "cheap"
+    wait(3s)
+    expect film_status("state") == "waiting"
   })
 }
