@@ -20,7 +20,7 @@ pub fn run(edit state: State, command: Command, now: Time, new_ticket: Name) -> 
         and state.jobs.row(name) is some(later) {
       (later.checkpoint == earlier.checkpoint and later.spent() == earlier.spent())
         or (command is :report(ticket, _) | :report_failure(ticket, _) | :extend(ticket, _)
-          and earlier.is_held_by(ticket, now)
+          and earlier.is_held_by(ticket, now, (old state).grace)
           and later.is_billed_until(now, earlier))
     }
   }
@@ -37,7 +37,7 @@ pub fn run(edit state: State, command: Command, now: Time, new_ticket: Name) -> 
   claim if succeeds and command is :report(ticket, some(saved)) {
     any name: Name {
       (old state).jobs.row(name) is some(earlier)
-        and earlier.is_held_by(ticket, now)
+        and earlier.is_held_by(ticket, now, (old state).grace)
         and state.jobs.row(name)?.checkpoint == saved
     }
   }
@@ -81,7 +81,7 @@ pub fn run(edit state: State, command: Command, now: Time, new_ticket: Name) -> 
         or (command is :work(_, _) and later.is_newly_assigned(new_ticket, now))
         or (command is :extend(ticket, until)
           and (old state).jobs.row(name) is some(earlier)
-          and earlier.is_held_by(ticket, now)
+          and earlier.is_held_by(ticket, now, (old state).grace)
           and later.is_extended_since(earlier, until))
     }
   }

@@ -34,6 +34,18 @@ test "a silent worker loses its job after a minute, and the money is free again"
   expect queue.ask_for(bo_asks, "job") == "film"
 }
 
+test "a grace puts off the end of a silence, but not of the time that's allowed" {
+  var queue = queue_with_film()
+  _ = queue.ask(ann_asks)
+  (grace, last) = each((30, 90), (9_999, 725))
+  queue.state.grace = grace
+  queue.now = each(last, last + 1)
+  expect queue.ask_for("STATUS film", "state")
+    == if queue.now == last { "cheap" } else { "waiting" }
+  reply = queue.ask(each("HEARTBEAT t1", "CHECKPOINT t1 1 x", "FAIL t1 oom", "EXTEND t1 800"))
+  expect reply.starts_with(if queue.now == last { "OK" } else { "ERR ended" })
+}
+
 test "a worker that asks again gives up the job that it had" {
   var queue = queue_with_film()
   _ = queue.ask(ann_asks)

@@ -4,7 +4,8 @@ import ./offers { Offer, Seconds }
 import ./rejection { Rejection }
 import ./units { Cents, Data, Name, Progress, Time, Work }
 
-// A worker that hasn't been heard from for this many seconds is taken to have vanished.
+// A worker that hasn't been heard from for this many seconds is taken to have vanished. A `grace`
+// adds to that, for the seconds that the server may have kept it waiting.
 pub const silence_limit = 60
 
 // A job is paused once it has this many failures.
@@ -43,11 +44,11 @@ pub fn Assignment.extra_charge_until(self, time: Time) -> Int {
   @offer.charge((time - @started).clamp(@billed, @allowed)) - @charge()
 }
 
-pub fn Assignment.has_lapsed(self, now: Time) -> Bool {
+pub fn Assignment.has_lapsed(self, now: Time, grace: Size) -> Bool {
   // It lasts for the time that's allowed, and through a minute of silence, but no longer.
-  claim result == (now - @started > min(@allowed, @billed + 60))
+  claim result == (now - @started > min(@allowed, @billed + 60 + grace))
 
-  now > @ends() or now > @started + @billed + silence_limit
+  now > @ends() or now > @started + @billed + silence_limit + grace
 }
 
 // Whether its time ran out while its worker was still there.
@@ -58,7 +59,7 @@ pub fn Assignment.has_overrun(self, now: Time) -> Bool {
   claim result == (now > until and last_report >= until - 60)
 
   // A worker that had vanished by then never counts against the job.
-  claim if result { until <= last_report + silence_limit and @has_lapsed(now) }
+  claim if result { until <= last_report + silence_limit and @has_lapsed(now, 0) }
 
   now > @ends() and @allowed - @billed <= silence_limit
 }
@@ -198,8 +199,10 @@ pub spec fn Job.is_third_failure_since(self, earlier: Job) -> Bool {
   earlier.status is :running(_) and earlier.failure_count() == 2 and @failure_count() == 3
 }
 
-pub spec fn Job.is_held_by(self, ticket: Name, now: Time) -> Bool {
-  @status is :running(assignment) and assignment.ticket == ticket and not assignment.has_lapsed(now)
+pub spec fn Job.is_held_by(self, ticket: Name, now: Time, grace: Size) -> Bool {
+  @status is :running(assignment)
+    and assignment.ticket == ticket
+    and not assignment.has_lapsed(now, grace)
 }
 
 pub spec fn Job.is_newly_assigned(self, ticket: Name, now: Time) -> Bool {
@@ -241,8 +244,8 @@ pub spec fn Job.is_billed_until(self, now: Time, earlier: Job) -> Bool {
 }
 
 // Notes that the worker is still there, and charges for its time so far. Returns its assignment.
-pub fn Job.hear_from(edit self, ticket: Name, now: Time) -> Assignment {
-  claim succeeds == (old self).is_held_by(ticket, now)
+pub fn Job.hear_from(edit self, ticket: Name, now: Time, grace: Size) -> Assignment {
+  claim succeeds == (old self).is_held_by(ticket, now, grace)
   claim if fails { self == old self }
 
   // **Charges.** A charge comes out of what was held for it, and so can't pass the maximum.
@@ -257,7 +260,7 @@ pub fn Job.hear_from(edit self, ticket: Name, now: Time) -> Assignment {
   claim @has_no_more_time_than(old self)
 
   :running(earlier) = @status else fail Rejection.ended
-  if earlier.ticket != ticket or earlier.has_lapsed(now) { fail Rejection.ended }
+  if earlier.ticket != ticket or earlier.has_lapsed(now, grace) { fail Rejection.ended }
 
   // If the clock has been set back, the time that was already billed stays billed.
   assignment = Assignment { ..earlier, billed: max(earlier.billed, now - earlier.started) }
@@ -301,8 +304,8 @@ pub spec fn Job.differs_only_in_time_from(self, earlier: Job) -> Bool {
 }
 
 // Gives the worker as much of the time up to `until` as the rules and the `funds` allow.
-pub fn Job.extend(edit self, ticket: Name, until: Time, funds: Size, now: Time) {
-  claim succeeds == (old self).is_held_by(ticket, now)
+pub fn Job.extend(edit self, ticket: Name, until: Time, funds: Size, now: Time, grace: Size) {
+  claim succeeds == (old self).is_held_by(ticket, now, grace)
   claim if fails { self == old self }
 
   claim if succeeds { @differs_only_in_time_from(old self) }
@@ -320,7 +323,7 @@ pub fn Job.extend(edit self, ticket: Name, until: Time, funds: Size, now: Time) 
   }
 
   :running(earlier) = @status else fail Rejection.ended
-  if earlier.ticket != ticket or earlier.has_lapsed(now) { fail Rejection.ended }
+  if earlier.ticket != ticket or earlier.has_lapsed(now, grace) { fail Rejection.ended }
 
   more = @extended_end(until, funds) - earlier.ends()
   @status =
@@ -328,12 +331,18 @@ pub fn Job.extend(edit self, ticket: Name, until: Time, funds: Size, now: Time) 
 }
 
 // Repeating the latest checkpoint is accepted, so a worker can retry after a lost reply.
-pub fn Job.save_checkpoint(edit self, ticket: Name, checkpoint: Checkpoint, now: Time) {
+pub fn Job.save_checkpoint(
+  edit self,
+  ticket: Name,
+  checkpoint: Checkpoint,
+  now: Time,
+  grace: Size,
+) {
   // **Checkpoints.** Only the job's worker can save one, and it can always save further progress.
   spec is_further = old @checkpoint.done < checkpoint.done <= old @order.work
 
   claim succeeds
-    == ((old self).is_held_by(ticket, now) and (is_further or checkpoint == old @checkpoint))
+    == ((old self).is_held_by(ticket, now, grace) and (is_further or checkpoint == old @checkpoint))
   claim @checkpoint == if succeeds { checkpoint } else { old @checkpoint }
   claim @spent() + @held() <= old @spent() + old @held()
   claim if succeeds { @is_billed_until(now, old self) }
@@ -354,7 +363,7 @@ pub fn Job.save_checkpoint(edit self, ticket: Name, checkpoint: Checkpoint, now:
       and (later.expected_finish <= earlier.expected_finish or surplus < speed)
   }
 
-  assignment = @hear_from(ticket, now)
+  assignment = @hear_from(ticket, now, grace)
   if checkpoint == @checkpoint { return }
   if checkpoint.done <= @checkpoint.done { fail Rejection.stale }
   if checkpoint.done > @order.work { fail Rejection.over }

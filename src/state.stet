@@ -43,6 +43,7 @@ pub type State {
   pub readonly lines: store.Table<Name, Line> = store.Table(),  // by reliable worker
   pub readonly budget: Budget = Budget.new(),
   pub quotes: Quotes = Quotes {},
+  pub grace: Size = 0,  // how many seconds of a worker's silence may be the server's own doing
 }
 
 pub State is store.Tables
@@ -328,7 +329,7 @@ pub fn State.report(edit self, name: Name, ticket: Name, checkpoint: Checkpoint?
   // **Billing.** Only the job's own worker is heard, and what's stored is its time up to now.
   claim if succeeds {
     (old @jobs).row(name) is some(earlier)
-      and earlier.is_held_by(ticket, now)
+      and earlier.is_held_by(ticket, now, old @grace)
       and @jobs.row(name) is some(later)
       and later.is_billed_until(now, earlier)
   }
@@ -348,8 +349,8 @@ pub fn State.report(edit self, name: Name, ticket: Name, checkpoint: Checkpoint?
   }
 
   var job = @job(name)
-  assignment = job.hear_from(ticket, now)
-  if checkpoint is some(saved) { job.save_checkpoint(ticket, saved, now) }
+  assignment = job.hear_from(ticket, now, @grace)
+  if checkpoint is some(saved) { job.save_checkpoint(ticket, saved, now, @grace) }
   @replace_job(name, job)
 
   // The clock may have been set back, and a worker mustn't be forgotten while it has a job.
@@ -361,7 +362,7 @@ pub fn State.report(edit self, name: Name, ticket: Name, checkpoint: Checkpoint?
 pub fn State.extend(edit self, name: Name, ticket: Name, until: Time, now: Time) {
   claim if succeeds {
     (old @jobs).row(name) is some(earlier)
-      and earlier.is_held_by(ticket, now)
+      and earlier.is_held_by(ticket, now, old @grace)
       and @jobs.row(name) is some(later)
       and later.is_extended_since(earlier, until)
       and later.differs_only_in_time_from(earlier)
@@ -374,7 +375,7 @@ pub fn State.extend(edit self, name: Name, ticket: Name, until: Time, now: Time)
   }
 
   var job = @job(name)
-  job.extend(ticket, until, @budget.remaining(), now)
+  job.extend(ticket, until, @budget.remaining(), now, @grace)
   @replace_job(name, job)
 }
 
@@ -385,7 +386,7 @@ spec fn State.has_only_lapses_since(self, earlier: State, now: Time) -> Bool {
       or (earlier.jobs.row(name) is some(was)
         and @jobs.row(name) is some(job)
         and was.status is :running(assignment)
-        and assignment.has_lapsed(now)
+        and assignment.has_lapsed(now, earlier.grace)
         and job.failure_count()
           == was.failure_count() + if assignment.has_overrun(now) { 1 } else { 0 }
         and (job.status is :waiting or (job.status is :paused and job.is_third_failure_since(was)))
@@ -406,12 +407,12 @@ pub fn State.expire(edit self, now: Time) {
     invariant @has_same_work_as(old self) and @books_follow(old self)
     invariant @has_only_lapses_since(old self, now)
 
-    if @job(name).status is :running(assignment) and assignment.has_lapsed(now) {
+    if @job(name).status is :running(assignment) and assignment.has_lapsed(now, @grace) {
       if assignment.has_overrun(now) { @record_failure(name, "overrun") } else { @interrupt(name) }
     }
   }
 
   for (name, worker) in @workers.all().to_list() {
-    if now > worker.last_heard + jobs.silence_limit { @workers.remove(name) }
+    if now > worker.last_heard + jobs.silence_limit + @grace { @workers.remove(name) }
   }
 }
