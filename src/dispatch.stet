@@ -98,7 +98,10 @@ pub fn should_make_way(edit state: State, name: Name, now: Time) -> Bool {
 
   // allow(lost-edit): this only tries the stop out.
   stopped.interrupt(name)
-  var trial = plan.make(stopped, now, assignment.worker)
+
+  // In a full queue most stops would displace some job, and it's too slow to look further each
+  // time.
+  var trial = plan.draft(stopped, now, assignment.worker)
 
   // The cap limits where the job could start again, but it needn't start again to keep its worker.
   trial.lift_cap(name)
