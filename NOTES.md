@@ -37,6 +37,7 @@ Each example starts from an empty queue at time T.
 20. `RENT`'s `cheap` count is never below the number of cheap machines that have jobs.
 21. Neither a new reliable worker nor a checkpoint makes a job with a stored place late for the sake of
     one that has none.
+22. No worker is taken to have vanished because the running server kept it waiting.
 
 A cap rules out any machine or quote whose maximum charge, plus what the job has spent, would pass it,
 but never an assignment that's running. In every rule here, a job doesn't fit on such a machine, and
@@ -160,7 +161,9 @@ An extension gives way to rules 1, 5, 8, 9, 14 and 15, and gets the time that th
 - The budget can't be set below what's spent and held.
 - A worker that sends `WORK` gives up any job that it had, and its old ticket stops working. So
   repeating a checkpoint that got `OK finished` or `OK stop` gets `ERR ended`.
-- Time that the server is down counts as its workers' silence.
+- Time that the server is down counts as its workers' silence, but a wait from before that doesn't, up to
+  its last saved change. A server that's frozen, or waiting for its disk, isn't down.
+- Waiting for the server doesn't put `until` off, and is charged like any other time on an assignment.
 - `RENT` counts the machines that are already here. It recommends a reliable one ten minutes before a
   job would need one to itself, none for a job that the budget can't pay for, and a single machine
   for all the jobs that can't be saved. A count is `none` until its tier has a quote, except that

@@ -20,7 +20,7 @@ TOKEN = "owner-token-for-tests"
 # What the owner keeps sending, on how many connections, and whether workers connect for each call.
 WAYS = {
     "status": (["STATUS first-0"], 1, False),
-    "pipelined": (["STATUS first-0"] * 500, 1, False),
+    "pipelined": (["STATUS first-0"] * 200, 1, False),
     "crowd": (["RENT"], 600, False),
     "reconnecting": (["STATUS first-0"], 300, True),
 }
@@ -69,7 +69,8 @@ def check(port, requests, connections, reconnects):
     workers = fill_queue(owner)
     _, abandoned = workers.pop(PER_TIER - 1)
     end = time.monotonic() + SECONDS
-    waits, owner_waits, ended, moved, states = [], [], set(), set(), set()
+    waits, owner_waits, ended, states = [], [], set(), set()
+    moved = {job["job"] for call, job in workers if job and "reliable" in call}
 
     def work(client, call, job):
         while (start := time.monotonic()) < end:

@@ -4,11 +4,13 @@
 // describes the protocol.
 import cli
 import net
+import semaphore
 import system
 import tasks
 import server/config
 import server/listener
 import server/saved_state
+import ./backlog { Backlog, Waits }
 import ./state { database }
 import ./talk
 
@@ -25,16 +27,20 @@ fn main() {
   tokens = config.tokens_from_env("TOKENS")
   folder: Path = data?.path() else "data"
   with saved_state.Store = database.open_in(folder) {
-    database.upkeep().run(() => {
-      has_listened = listener.serve(
-        address.host,
-        address.port,
-        talk.options,
-        port => Console.line("listening on {address.line_with_port(port)}"),
-        connection => talk.handle_connection(edit connection, tokens),
-        talk.send_goodbye,
-      )
-      if not has_listened { tasks.quit(1) }
-    })
+    waits = Waits.new(Clock.monotonic(), database.state().grace)
+    with Backlog = take waits, talk.QueryTurn = semaphore.Semaphore.new(1) {
+      database.upkeep().run(() => {
+        has_listened = listener.serve(
+          address.host,
+          address.port,
+          talk.options,
+          port => Console.line("listening on {address.line_with_port(port)}"),
+          connection => talk.handle_connection(edit connection, tokens),
+          talk.send_goodbye,
+          background: backlog.keep_ticking,
+        )
+        if not has_listened { tasks.quit(1) }
+      })
+    }
   }
 }

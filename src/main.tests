@@ -1,7 +1,7 @@
 // These tests run the real main on a simulated network, disk and clock.
 import tasks
 import server/scenarios {
-  close, kill, main_host, power_loss, set_disk_fault, start, wait, write_bytes,
+  close, kill, main_host, power_loss, set_disk_fault, start, wait, write_bytes, write_bytes_until,
 }
 import ./helpers { field }
 
@@ -346,19 +346,25 @@ test "a cap that races with an extension either cuts it short or is refused" {
 
 // Each connection stays open, and waits for as long as the server takes.
 fn sign_in(connection: Str) {
-  expect write_bytes(connection, "AUTH {owner_token}\n", 1h).bytes() == "OK owner\n"
+  expect write_bytes(connection, "AUTH {owner_token}\n", 9m).bytes() == "OK owner\n"
 }
 
 fn ask_on(connection: Str, request: Str) -> Text {
-  write_bytes(connection, "{request}\n", 1h).bytes().utf8_lossy().trim_end()
+  write_bytes(connection, "{request}\n", 9m).bytes().utf8_lossy().trim_end()
 }
 
-test "a worker keeps its job though each reply takes over a minute" {
+test "a worker keeps its job while it waits for a reply, or for its request to be read" {
   with_server(() => {
     ticket = start_film()
     sign_in("ann")
-    set_disk_fault(:slow(70s))
-    for _ in 0..2 { expect ask_on("ann", "HEARTBEAT {ticket}") == "OK continue" }
+    set_disk_fault(:slow(20s))
+    expect ask_on("ann", "HEARTBEAT {ticket}") == "OK continue"
+    set_disk_fault(:ok)
+    wait(50s)
+    expect ask_on("ann", "HEARTBEAT {ticket}") == "OK continue"
+
+    main_host().pause(70s)
+    expect ask_on("ann", "HEARTBEAT {ticket}") == "OK continue"
   })
 }
 
@@ -385,9 +391,12 @@ test "however the server is held up, only the worker that stops calling vanishes
   holdups: [Holdup; 2],
   gaps: [Gap; 3],
 ) {
-  set_time_limit(120s)
+  set_time_limit(300s)
   with_server(() => {
     expect as_owner("BUDGET 500") == "OK"
+
+    // A minute after it starts, the store syncs in a way that would stop the simulated workers too.
+    wait(70s)
     sign_in("boss")
     var calls: List<Text> = ["WORK rex reliable 30 100"]
     for job in ["a", "b", "silent"] {
@@ -426,5 +435,34 @@ test "a worker vanishes after 60 silent seconds, even if the server was down for
     expect film_status("state") == "cheap"
     wait(3s)
     expect film_status("state") == "waiting"
+  })
+}
+
+test "a restart doesn't turn the time that a worker was kept waiting into silence" {
+  with_server(() => {
+    ticket = start_film()
+    sign_in("boss")
+    main_host().pause(90s)
+    expect ask_on("boss", "BUDGET 600") == "OK"
+
+    kill()
+    start([])
+    expect as_worker("HEARTBEAT {ticket}") == "OK continue"
+  })
+}
+
+test "a heartbeat isn't late for waiting behind other requests on its own connection" {
+  with_server(() => {
+    ticket = start_film()
+    sign_in("shared")
+    wait(5s)
+    set_disk_fault(:slow(2s))
+    _ = write_bytes("shared", "BUDGET 600\n", 1s)
+    main_host().pause(70s)
+    replies = write_bytes_until("shared", "BUDGET 700\nHEARTBEAT {ticket}\n", 9m, reply => {
+      reply.bytes().count(byte => byte == '\n') == 3
+    })
+
+    expect replies.bytes() == "OK\nOK\nOK continue\n"
   })
 }

@@ -2,18 +2,22 @@
 // only what's on disk.
 import error
 import net
+import semaphore
+import tasks
 import server/config
 import server/listener
 import server/rules
 import ./access { Role }
+import ./backlog { Backlog, Waiting }
 import ./commands
-import ./protocol { Command }
+import ./protocol { Command, Query }
 import ./queries
 import ./rejection { Rejection }
 import ./state { database }
 import ./units { Name }
 
 const max_line_size = units.max_data_size + 256
+const never_woken = tasks.Notify.new()
 
 pub const options: listener.Options = listener.Options {
   idle_timeout: 5m,
@@ -21,7 +25,14 @@ pub const options: listener.Options = listener.Options {
   shutdown_timeout: 4s,
   files_per_connection: 0,
   memory_per_connection: 8 * max_line_size,
+
+  // The backlog couldn't see a client that the listener was holding back.
+  queues_new_callers: false,
+  limits: tasks.Limits { ..tasks.request_limits, queues_new_callers: false },
 }
+
+// Queries take turns, so that however many there are, the workers' requests are read between them.
+pub shared port QueryTurn = semaphore.Semaphore
 
 pub fn handle_connection(edit connection: listener.Connection, tokens: config.Tokens) {
   connection.mark_idle()
@@ -31,14 +42,17 @@ pub fn handle_connection(edit connection: listener.Connection, tokens: config.To
   }
 
   connection.send("OK {role.name}\n")
+  var waiting: Waiting? = none
   loop {
     connection.mark_idle()  // A shutdown doesn't wait for a connection that is between requests.
     line = connection.read_line(max_line_size)
+    if waiting is none { waiting = backlog.begin_wait() }
     reply = respond(role, line) catch e {
       match e {
         // The client may be speaking another protocol, so its later lines mustn't run as commands.
         Rejection(:unknown) => return connection.send("ERR unknown\n")
         Rejection(reason) => "ERR {reason.name}"
+        tasks.CancelReason(_) => fail listener.EndReason.draining
         error.Error(failure) => {
           Log.line("can't save a change: {failure}")
           return connection.send("ERR down\n")
@@ -46,8 +60,16 @@ pub fn handle_connection(edit connection: listener.Connection, tokens: config.To
       }
     }
 
+    // A request that has arrived behind this one may have waited just as long.
+    is_still_waiting = has_sent_more(edit connection)
     connection.send("{reply}\n")
+    if not is_still_waiting { waiting = none }
   }
+}
+
+fn has_sent_more(edit connection: listener.Connection) -> Bool {
+  // If the connection has ended, the next read finds that out.
+  (connection.wait_for_input_or(never_woken, 0s, () => false) is :input) catch _ { false }
 }
 
 pub fn send_goodbye(socket: net.Conn, reason: listener.EndReason) {
@@ -62,13 +84,24 @@ fn respond(role: Role, line: [u8]) -> Text {
   request = protocol.parse(line)
   if not role.allows(request) { fail Rejection.denied }
   match request {
-    :query(query) => queries.run(copy database.state().value, query, units.time_of(Clock.now()))
+    :query(query) => look_up(query)
     :command(command) => save(command)
   }
 }
 
+fn look_up(query: Query) -> Text {
+  semaphore.with_permit(QueryTurn, () => {
+    _ = tasks.sleep(0s)
+    var state = copy database.state().value
+    state.grace = backlog.grace(Backlog.cutoff(), Clock.monotonic())
+    queries.run(state, query, units.time_of(Clock.now()))
+  })
+}
+
 fn save(command: Command) -> Text {
+  cutoff = Backlog.cutoff()
   database.change(rules.no_caller(), (state, tx) => {
+    state.grace = backlog.grace(cutoff, Clock.monotonic())
     ticket = Name.of(tx.new_id()) else panic("an id is a short word")
     commands.run(edit state, command, units.time_of(tx.now), ticket)
   })
