@@ -59,6 +59,9 @@ cheap machine could finish it, even before it has that machine. On a tight budge
 money as well, and go straight from `ok` to `late`. Unless a cheap worker has just arrived, a job
 that could be late in the next plan without its place keeps that place, and counts as one that must move.
 
+Rule 21 is kept by trying out the next three plans. With over 100 jobs only the next one is tried, and
+only if some job is already in time thanks to its stored place. So there a job can, rarely, still be made late.
+
 Rules 5 and 9 have two more limits on a tight budget:
 - The plan doesn't keep from a new job what another will spend on its cheap machine before it moves.
   So those charges can leave a move short, and make an `ok` job `late`.

@@ -33,19 +33,20 @@ pub fn let_down(state: State, current: Plan) -> Set<Name> {
   placed_jobs(state, current, entry => entry.flag() is :late and not entry.task.is_on(:reliable))
 }
 
-// Returns the jobs that have a stored place, and no machine that will finish them in time.
-pub fn dependent_jobs(state: State, current: Plan) -> Set<Name> {
-  placed_jobs(state, current, entry => not entry.task.is_on_course())
-}
-
-// Returns those of them that the plan leaves in time, but without a place.
+// Returns the jobs that lose a stored place, and depend on a cheap machine that they've yet to get.
 fn displaced_jobs(state: State, current: Plan) -> Set<Name> {
   placed_jobs(state, current, entry => entry.flag() is :exposed and not entry.task.is_on_course())
 }
 
-// Returns the displaced jobs that could be late once the draft's lines had been stored, or the
-// moves that are due had been made.
-pub fn endangered_jobs(state: State, draft: Plan, asking: Name?, now: Time) -> Set<Name> {
+// Returns the displaced jobs that would be late once the draft's lines had been stored, or the
+// moves that are due had been made. The plans that follow look `ahead` in their turn.
+pub fn endangered_jobs(
+  state: State,
+  draft: Plan,
+  asking: Name?,
+  now: Time,
+  ahead: Int,
+) -> Set<Name> {
   displaced = displaced_jobs(state, draft)
   if displaced.is_empty() { return displaced }
 
@@ -53,25 +54,21 @@ pub fn endangered_jobs(state: State, draft: Plan, asking: Name?, now: Time) -> S
 
   // allow(lost-edit): this only tries the lines out.
   next.set_lines(draft.lines())
-  var endangered = could_be_late(displaced, next, now)
+  var endangered = late_among(displaced, plan.make(next, now, none, ahead))
 
   // The worker that's asking moves first.
   for movers in [draft.workers.filter(name => name == asking), draft.workers] {
     // allow(lost-edit): this only tries the moves out.
     if endangered.is_empty() and make_due_moves(edit next, draft, movers, now) {
-      endangered = could_be_late(displaced, next, now)
+      endangered = late_among(displaced, plan.make(next, now, none, ahead))
     }
   }
 
   endangered
 }
 
-fn could_be_late(names: Set<Name>, state: State, now: Time) -> Set<Name> {
-  draft = plan.draft(state, now)
-  late = draft.entries.filter(entry => entry.flag() is :late and names.has(entry.task.name))
-
-  // If this draft displaces more jobs, pinning those could be at the expense of any of these.
-  if late.is_empty() and not displaced_jobs(state, draft).is_empty() { return names }
+fn late_among(names: Set<Name>, current: Plan) -> Set<Name> {
+  late = current.entries.filter(entry => entry.flag() is :late and names.has(entry.task.name))
   Set.of(late.map(entry => entry.task.name))
 }
 

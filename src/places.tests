@@ -132,3 +132,20 @@ test "a job that has just lost its place doesn't take another's by falling behin
   queue.expect_places_kept("CHECKPOINT t1 1 x")
   expect ["film", "a"].map(job => queue.ask_for("STATUS {job}", "flag")) == ["ok", "late"]
 }
+
+// The lines are redrawn at each request, and some backups are displaced each time.
+test "no job is pinned in a crowded queue that cheap machines can finish" {
+  var queue = queue_after(["BUDGET 1000000"])
+  for i in 0..each(90, 300) {
+    expect queue.ask("SUBMIT j{i} {500 + i * 7_919 % 2_500} {20_000 + i * 104_729 % 9_000} x")
+      == "OK"
+    if i % 3 == 0 {
+      expect queue.ask("WORK c{i} cheap 60 1800").starts_with("OK job")
+    }
+  }
+
+  for i in 0..12 {
+    expect queue.ask("WORK r{i % 4} reliable 300 {3_600 + i % 4}").starts_with("OK")
+    expect plan.make(queue.state, 0).entries.all(entry => not entry.task.is_pinned)
+  }
+}

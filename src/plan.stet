@@ -3,13 +3,19 @@
 import ./forecast { Outlook }
 import ./moves { Place }
 import ./offers { Offer }
-import ./places { dependent_jobs, endangered_jobs, let_down }
+import ./places { endangered_jobs, let_down }
 import ./schedule { Lane, Schedule, Slot, Task }
 import ./state { Line, State }
 import ./units { Name, Time }
 
 // Each round of keeping promises plans for the whole queue, while other requests wait.
 const max_rounds = 3
+
+// Looking ahead takes several drafts. So a queue with more jobs than this looks only one plan
+// ahead, for one round, and only if its draft depends on the stored places.
+const large_queue = 100
+const max_plans_ahead = 3
+const max_pinning_rounds = 5
 
 pub data Entry {
   task: Task,
@@ -53,10 +59,11 @@ spec fn Entry.is_truthful(self) -> Bool {
 }
 
 pub type Plan {
-  pub readonly entries: List<Entry>,  // in order of their deadlines, and then of their names
-  pub readonly workers: List<Name>,   // whose machine each lane is
-  pub readonly spare_funds: Int,      // what's left once every job has been booked
-  pub readonly present: Schedule,     // with only the running jobs booked
+  pub readonly entries: List<Entry>,    // in order of their deadlines, and then of their names
+  pub readonly workers: List<Name>,     // whose machine each lane is
+  pub readonly spare_funds: Int,        // what's left once every job has been booked
+  pub readonly present: Schedule,       // with only the running jobs booked
+  pub readonly has_reservations: Bool,  // whether any job came first for its stored place
 }
   // **Flags.** A job is late exactly when the finish that's shown is none or after its deadline.
   // Otherwise it's ok exactly when it's on a reliable machine, or has a place in the line of one.
@@ -124,14 +131,18 @@ pub fn Plan.lift_cap(edit self, name: Name) {
 
 // A draft can take a job's place because a cheap machine has room for it. But there may only be
 // that room while its stored place keeps other jobs away. The job is then pinned to its place.
-pub fn make(state: State, now: Time, asking: Name? = none) -> Plan {
+pub fn make(state: State, now: Time, asking: Name? = none, ahead: Int = max_plans_ahead) -> Plan {
   var best = draft(state, now, asking), pinned = Set<Name>()
-  for round in 1..=max_rounds {
-    endangered = endangered_jobs(state, best, asking, now)
-    if endangered.is_empty() { break }
+  is_large = best.entries.size > large_queue
+  if ahead == 0 or (is_large and not best.has_reservations) { return best }
 
-    // That can push another job out of its place, so the last round pins them all.
-    pinned.add_all(if round < max_rounds { endangered } else { dependent_jobs(state, best) })
+  // Pinning one job can push another out of its place.
+  (rounds, further) = if is_large { (1, 0) } else { (max_pinning_rounds, ahead - 1) }
+  for _ in 0..rounds {
+    endangered = endangered_jobs(state, best, asking, now, further)
+    if pinned.has_all(endangered) { break }
+
+    pinned.add_all(endangered)
     redrawn = draft(state, now, asking, pinned)
     if not let_down(state, best).has_all(let_down(state, redrawn)) { break }
     best = redrawn
@@ -215,7 +226,13 @@ fn arrange(
     move_at: places[i]?.move_at,
   })
 
-  Plan { entries, workers, spare_funds: projected.funds, present }
+  Plan {
+    entries,
+    workers,
+    spare_funds: projected.funds,
+    present,
+    has_reservations: not reserved.is_empty(),
+  }
 }
 
 // Counts the late jobs that had a place in the stored lines, which `tasks` has.

@@ -319,6 +319,12 @@ test "a job that must move keeps its time and money when another reliable worker
     r1_asks,
     r1_asks,
   ])
+
+  // A large queue looks less far ahead. These jobs get no machine or money.
+  for i in 0..each(0, 200) {
+    for request in ["SUBMIT j{i} 995 9000 x", "CAP j{i} 0"] { expect queue.ask(request) == "OK" }
+  }
+
   expect queue.flags("a film b c") == "ok ok late exposed"
   for request in [r2_asks, r1_asks, r2_asks] {
     expect queue.ask(request) == "OK idle"
