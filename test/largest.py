@@ -245,9 +245,30 @@ def check_capped():
     assert owner.ask(calls[-1]) == "OK idle"
 
 
+def check_takeovers():
+    """Each reliable worker is too slow for its job, and new ones save as many as there's room for."""
+    owner = Client()
+    now, fast = int(time.time()), 5
+    assert owner.ask(f"BUDGET {10**15}") == "OK"
+    slow = range(PER_TIER - fast)
+    assert set(ask_together([f"SUBMIT stuck-{i:03} 995 {now + 1_500} x" for i in slow])) == {"OK"}
+    assert "OK idle" not in ask_together([f"WORK slow{i} reliable 100 900" for i in slow])
+    assert set(ask_together([f"WORK c{i} cheap 30 1" for i in range(PER_TIER)])) == {"OK idle"}
+    submits = [f"SUBMIT small-{i} 100 {now + 900_000} x" for i in range(JOBS - PER_TIER)]
+    assert set(ask_together(submits + [f"SUBMIT rush 995 {now + 1_400} x"])) == {"OK"}
+
+    assert owner.ask("QUOTE reliable 300 3600") == "OK"
+    rent = fields(timed("takeover RENT", lambda: owner.ask("RENT")))
+    assert rent["reliable"] == str(len(slow) + 1)
+    calls = [f"WORK fast{i} reliable 300 3600" for i in range(fast)]
+    assert timed("takeovers refused", lambda: owner.ask(calls[0])) == "OK idle"
+    for i, call in enumerate(calls[1:]):
+        assert fields(timed("takeover", lambda: owner.ask(call)))["job"] == f"stuck-{i:03}"
+
+
 for run in (
     check, check_crowded, check_promised, check_pressing, check_tight, check_late, check_extended,
-    check_capped,
+    check_capped, check_takeovers,
 ):
     server = subprocess.Popen(
         [os.environ["PROGRAM"], "--listen", f"127.0.0.1:{PORT}", "--data", run.__name__],
