@@ -45,7 +45,7 @@ pub fn endangered_jobs(
   draft: Plan,
   asking: Name?,
   now: Time,
-  ahead: Int,
+  ahead: Size,
 ) -> Set<Name> {
   displaced = displaced_jobs(state, draft)
   if displaced.is_empty() { return displaced }
@@ -54,6 +54,8 @@ pub fn endangered_jobs(
 
   // allow(lost-edit): this only tries the lines out.
   next.set_lines(draft.lines())
+
+  // allow(may-not-terminate): each plan looks one fewer ahead.
   var endangered = late_among(displaced, plan.make(next, now, none, ahead))
 
   // The worker that's asking moves first.

@@ -131,7 +131,7 @@ pub fn Plan.lift_cap(edit self, name: Name) {
 
 // A draft can take a job's place because a cheap machine has room for it. But there may only be
 // that room while its stored place keeps other jobs away. The job is then pinned to its place.
-pub fn make(state: State, now: Time, asking: Name? = none, ahead: Int = max_plans_ahead) -> Plan {
+pub fn make(state: State, now: Time, asking: Name? = none, ahead: Size = max_plans_ahead) -> Plan {
   var best = draft(state, now, asking), pinned = Set<Name>()
   is_large = best.entries.size > large_queue
   if ahead == 0 or (is_large and not best.has_reservations) { return best }
