@@ -6,6 +6,10 @@ Each example starts from an empty queue at time T.
 - **May a takeover use another job's two minutes to spare?** Send `BUDGET 1000`, `SUBMIT a 995 T+1500 x`,
   `WORK slow reliable 100 900` and `SUBMIT b 995 T+2100 x`. `WORK r2 reliable 300 3600` gets `OK idle`, since
   a would keep it past b's `move=T+980`, and so a stays late. A takeover would leave b only 100 seconds to spare.
+- **May `RENT` count a cheap machine on a backup's money?** It does, for a job that can't afford its own move,
+  and leaves only the money for moves that are near or certain. The backed-up job is then `exposed`.
+- **Is rule 21 worth slower replies in a large queue?** With over 100 jobs it has the limit that's given
+  below. Looking further ahead made each request in a crowded queue of 5,000 take six times as long.
 
 ## Rules that must always hold
 1. I never spend more than my budget. No assignment is made if its maximum charge is more than
@@ -62,10 +66,12 @@ that could be late in the next plan without its place keeps that place, and coun
 Rule 21 is kept by trying out the next three plans. With over 100 jobs only the next one is tried, and
 only if some job is already in time thanks to its stored place. So there a job can, rarely, still be made late.
 
-Rules 5 and 9 have two more limits on a tight budget:
+Rules 5 and 9 have three more limits on a tight budget:
 - The plan doesn't keep from a new job what another will spend on its cheap machine before it moves.
   So those charges can leave a move short, and make an `ok` job `late`.
-- A late job that's running keeps its money, and only stops if its own worker would get the other
+- A job that must move can borrow the cheap machine that another was to finish on. That one then has to
+  move too, and is late if the first one's charges leave too little for it.
+ and only stops if its own worker would get the other
   job. So a job can be late for want of that money beside another, idle reliable worker.
 
 A job is pressing if a reliable machine at the quote could still finish it in time, it's within
@@ -95,6 +101,9 @@ An extension gives way to rules 1, 5, 8, 9, 14 and 15, and gets the time that th
 - If the next plan would still do such harm, by sharing out what's left differently, it gets no time.
   Asking for less may then work.
 - A job that has no place isn't protected, and no job has one while no reliable worker is calling in.
+- It leaves the money for those cheap charges even if the job that must move already holds it.
+- A job that it leaves `exposed` keeps its stored place until the lines are next stored. If its cheap
+  machine vanishes first, it can take the place of a job that must move.
 
 ## Other rules
 - Every assignment is expected to take five seconds more than its work, for starting up. A
@@ -125,7 +134,7 @@ An extension gives way to rules 1, 5, 8, 9, 14 and 15, and gets the time that th
 - A job that will be late anyway gets a reliable machine if that finishes it sooner, and takes neither
   the time nor the money that the other jobs are projected to need. If one machine's line is in its
   way, it gets another that beats waiting for the first job in that line. Its `finish` doesn't allow
-  for such a wait.
+  for such a wait. While it waits, it can keep that idle machine from a later late job that would fit.
 - A late job gets a machine of either tier only with money that no job's place needs, and starts once
   that's free. Meanwhile it keeps no machine from a late job that needs less, and its `finish` doesn't
   allow for the wait. An assignment that's already running isn't stopped for this.
@@ -161,6 +170,8 @@ An extension gives way to rules 1, 5, 8, 9, 14 and 15, and gets the time that th
 - A faster cheap worker takes a job from a slower one only if the slower one would be late.
 - Money goes to the jobs that can be in time, by deadline unless that would make a job late that has
   a place, and then to the late ones.
+- A refused checkpoint isn't a heartbeat.
+- Each new worker replaces its tier's quote, even the owner's. One that only changes tier doesn't.
 - The budget can't be set below what's spent and held.
 - A worker that sends `WORK` gives up any job that it had, and its old ticket stops working. So
   repeating a checkpoint that got `OK finished` or `OK stop` gets `ERR ended`.

@@ -62,6 +62,16 @@ from `done` and `data` (`-` for a new job), and has the job until the latest `un
 most. After `OK finished`, `OK stop` or `ERR ended`, it drops the job and sends `WORK` at once. Each worker
 needs its own name.
 
+Time that the server keeps a worker waiting isn't silence, to within a second or two. So wait for each
+reply, however long it takes, and keep the connection open. While the server is behind, a worker that
+has really gone takes up to about three of those waits longer to vanish. Time that it's down still counts.
+
+**In a full queue, replies wait for minutes.** Most requests plan for the whole queue, which takes about a
+tenth of a second with 5,000 jobs and 500 workers on a tight budget. When each worker sent `WORK` or
+`CHECKPOINT` every ten seconds, beside one `STATUS` after another, half of the workers' replies waited over
+90 seconds, and the longest 130. The `STATUS` replies took under a second. A wait doesn't put `until` off,
+and can outlast the two minutes that a move has to spare. Heartbeats cost far less than checkpoints.
+
 In `STATUS` and `PLAN`, `spent=` is followed by `cap=` if the job has one, and then by `failures=` and
 the latest `reason=` if it has any.
 
@@ -100,8 +110,8 @@ src/rejection.stet explains the reasons, apart from `long` (the line) and `down`
   and the maximum charge becomes the price of the whole time. It stops short where the budget or the
   job's cap runs out, or where it would make a job that has a place late. A late job's extension takes no
   place at all, but any other can leave a backed-up job `exposed`, and **any can take the money of a job
-  that has no place.** The job's own failures and `finish` stay as they were, but other jobs don't count
-  on a reliable machine until its extension ends. So ask for no more time than you need.
+  that has no place.** The job's own failures stay as they were, and so does its `finish`, unless that's
+  for another machine. Other jobs don't count on a reliable machine until its extension ends. So ask for no more time than you need.
 - **Failures.** An assignment fails by `FAIL`, or with the reason `overrun` if `until` passes and its
   worker reported in the 60 seconds up to then. A vanished machine isn't a failure. The third failure
   pauses the job, and a checkpoint with more work done clears the count. Workers aren't judged, so **a
@@ -134,6 +144,9 @@ src/rejection.stet explains the reasons, apart from `long` (the line) and `down`
   that move is, the job then needs at least its maximum charge, plus what its cheap machine would still
   charge up to the last second at which it could move, less what it holds.
 
+The `cheap` count takes every machine that's free to match the quote. It adds no faster one for a job
+that's on a slow one, unless the budget can't pay for that job's move.
+
 The `reliable` count has these limits. Ask again once the new machines have called in, since it's
 always more than you have while more would save a pressing job.
 - **Workers that differ from the quote** count at their own price and speed. When the count is fewer
@@ -156,7 +169,8 @@ are accepted is only tested, except where the next list says so.
 - No job is dropped, and its work and deadline never change. It stays in the queue until its work is
   done or it's canceled. Its checkpoint only ever gives way to one with more work done.
 - A job's checkpoint and its spending only change by a report with its current ticket, before the
-  assignment lapses, which it does after `until` or 60 silent seconds. The job is then billed for exactly
+  assignment lapses, which it does after `until`, or after 60 silent seconds and a grace for the server's
+  delays. The length of that grace is only tested. The job is then billed for exactly
   its time so far, rounded up to a cent, under its machine's tier. A checkpoint that's accepted is the
   one that the job then has.
 - An assignment's `until` only changes by an `EXTEND` with its current ticket, before it lapses. It never
@@ -249,6 +263,9 @@ or of `RENT`.
   and a job that can afford no machine changes nothing in `RENT`, or in the others' plans.
 - Generated queues extend their assignments. On any budget, the next plan has no job late that had a
   place, and a late job's extension takes no place.
+- Generated queues compare takeovers with moving each late job by hand.
+- Workers that keep calling a server that's frozen, flooded or on a slow disk keep their jobs, and a silent
+  one vanishes. slow/overload.py tries that on the built server with a full queue, and prints the waits.
 - Confirmed checkpoints, failures, extensions and their charges survive crashes and disk faults. Pauses
   and caps survive a power failure.
 
