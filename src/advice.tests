@@ -87,7 +87,7 @@ fn rush_queue(
   before_rush: List<Str> = [],
 ) -> Queue {
   var queue = queue_after(["BUDGET {budget}", "SUBMIT batch 3000 {batch_due} x", r1_asks])
-  for request in before_rush { expect queue.ask(request).starts_with("OK") }
+  queue.send(before_rush)
   expect queue.ask("SUBMIT rush 2000 {rush_due} x") == "OK"
   queue
 }
@@ -297,7 +297,7 @@ fn queue_near_deadline(budget: Int, more: List<Str> = []) -> Queue {
     "QUOTE cheap 60 3600",
     "SUBMIT a 995 1600 x",
   ])
-  for request in more { expect queue.ask(request).starts_with("OK") }
+  queue.send(more)
   queue
 }
 
@@ -363,9 +363,6 @@ test "nor on the money for a later job's move, if that can be paid for" {
 test "nor on the money for a stored place, or for what its job will spend before it moves" {
   (budget, count) = each((309, "1"), (310, "2"))
   var queue = film_queue(budget)
-  for request in ["QUOTE cheap 60 1800", "SUBMIT near 295 900 x"] {
-    expect queue.ask(request) == "OK"
-  }
-
+  queue.send(["QUOTE cheap 60 1800", "SUBMIT near 295 900 x"])
   expect queue.ask_for("RENT", "cheap") == count
 }

@@ -1,6 +1,6 @@
 // Draws crowded queues, and checks who has a place in the reliable workers' lines against the rules
 // in NOTES.md. The outlooks come from the plan, and the times and costs are worked out here.
-import ./helpers { Queue, queue_after }
+import ./helpers { Queue, number, queue_after }
 import ./offers { Offer }
 import ./plan { Entry }
 import ./units { Name }
@@ -324,11 +324,10 @@ fn expect_plan_within_caps(queue: Queue) {
 
 // A job that can't spend a cent is the most urgent of all, and changes nothing for the others.
 fn expect_penniless_job_ignored(take queue: Queue) {
-  (listing, advice) = (queue.ask("PLAN"), queue.ask("RENT"))
+  (listing, advice) = (queue.plan_lines(), queue.ask("RENT"))
   expect queue.ask("SUBMIT penniless 100 {queue.now + 110} x") == "OK"
   expect queue.ask("CAP penniless 0") == "OK"
-  longer = queue.ask("PLAN")
-  expect longer.lines()[1..].filter(it => not it.contains("penniless")) == listing.lines()[1..]
+  expect queue.plan_lines().filter(it => not it.contains("penniless")) == listing
   expect queue.ask("RENT") == advice
 }
 
@@ -374,8 +373,7 @@ fn expect_extension_spares_places(edit queue: Queue, name: Name, until: Int) -> 
   expect queue.ask("HEARTBEAT {assignment.ticket}") == "OK continue"
   before = plan.make(queue.state, queue.now)
   most = queue.state.job(name).extended_end(until, queue.state.budget.remaining())
-  granted =
-    queue.ask_for("EXTEND {assignment.ticket} {until}", "until").to_int() else panic("it's a time")
+  granted = number(queue.ask("EXTEND {assignment.ticket} {until}"), "until")
   expect assignment.ends() <= granted <= most
   if granted == assignment.ends() { return most - granted }
 

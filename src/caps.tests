@@ -53,8 +53,8 @@ test "a job that no machine is cheap enough for keeps no time or money from anot
 test "a job whose place is ruled out gets another, but not one that's taken" {
   var queue =
     queue_after(["BUDGET 1000", "SUBMIT a 995 1500 x", r1_asks, "SUBMIT b 995 1600 x", r2_asks])
-  for job in ["a", "b"] { expect queue.ask("CAP {job} 97") == "OK" }
-  expect ["a", "b"].map(job => queue.ask_for("STATUS {job}", "flag")) == ["late", "ok"]
+  queue.send(["CAP a 97", "CAP b 97"])
+  expect queue.flags("a b") == "late ok"
 
   expect queue.ask("CANCEL b") == "OK"
   queue.now = 380
@@ -220,9 +220,6 @@ test "a job whose cap only rules out the cheap quote goes by the reliable one" {
 
 test "a move is certain if the only cheap machine that's fast enough is ruled out" {
   var queue = film_queue(298)
-  for request in [slow_asks, "BUDGET 200", "QUOTE cheap 600 3600"] {
-    expect queue.ask(request).starts_with("OK")
-  }
-
+  queue.send([slow_asks, "BUDGET 200", "QUOTE cheap 600 3600"])
   expect queue.ask_for("RENT", "short") == "98"
 }

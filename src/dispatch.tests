@@ -265,7 +265,7 @@ test "money that a late job gives back can save a job, which then comes before a
     "WORK c2 cheap 90 1800",
   ])
   expect queue.ask_for("WORK r1 reliable 300 10800", "job max_charge") == "overdue 18"
-  expect ["rush", "film"].map(job => queue.ask_for("STATUS {job}", "flag")) == ["ok", "exposed"]
+  expect queue.flags("rush film") == "ok exposed"
 }
 
 // That would leave the 10 cents for c's move. But once c3 could finish c, they'd go to a and b.
@@ -306,7 +306,7 @@ test "a late job leaves the money for the places that follow from the lines that
     "SUBMIT c 400 1600 x",
   ])
   expect queue.ask(c3_asks) == "OK idle"
-  expect ["a", "c", "rush"].map(it => queue.ask_for("STATUS {it}", "flag")) == ["ok", "ok", "ok"]
+  expect queue.flags("a c rush") == "ok ok ok"
 }
 
 // With 3 cents less, big is out of reach. Nothing then keeps rush from the money for b's backup.

@@ -205,10 +205,7 @@ test "a line that's due before the assignment ends leaves it as it is" {
 
 test "an extension isn't cut short if another machine can take the line" {
   var queue = queue_with_rush()
-  for request in ["SUBMIT next 995 2500 x", "HEARTBEAT t1", r2_asks] {
-    expect queue.ask(request).starts_with("OK")
-  }
-
+  queue.send(["SUBMIT next 995 2500 x", "HEARTBEAT t1", r2_asks])
   (until, charge) = each((1_450, 121), (2_000, 167))
   expect queue.ask("EXTEND t1 {until}") == "OK until={until} max_charge={charge}"
   queue.beat_until(1_380)
@@ -242,9 +239,7 @@ test "an extension leaves the money for a job that must move" {
 
 test "an extension leaves what a job's cheap machine will charge before it has to move" {
   var queue = queue_with_slow()
-  for request in ["SUBMIT next 995 1500 x", r1_asks, "WORK c2 cheap 60 1800", "BUDGET 145"] {
-    expect queue.ask(request).starts_with("OK")
-  }
+  queue.send(["SUBMIT next 995 1500 x", r1_asks, "WORK c2 cheap 60 1800", "BUDGET 145"])
 
   // The move takes 97 cents, and c2 can charge 9 before it.
   expect queue.ask("EXTEND t1 9999") == "OK until=2340 max_charge=39"
@@ -272,17 +267,14 @@ test "a waiting job's cheap machine is only kept its money if the job has a plac
     ("QUOTE reliable 100 3600", "4530 late"),
   )
   var queue = queue_with_slow()
-  for request in ["SUBMIT film 995 90000 x", "BUDGET 77", call] {
-    expect queue.ask(request).starts_with("OK")
-  }
-
+  queue.send(["SUBMIT film 995 90000 x", "BUDGET 77", call])
   until = queue.ask_for("EXTEND t1 9999", "until")
   expect "{until} {queue.ask_for("STATUS film", "flag")}" == outcome
 }
 
 test "a job's own place doesn't keep money from its extension" {
   var queue = queue_with_slow()
-  for request in [r1_asks, "BUDGET 98"] { expect queue.ask(request).starts_with("OK") }
+  queue.send([r1_asks, "BUDGET 98"])
   expect queue.ask("EXTEND t1 9999") == "OK until=4530 max_charge=76"
   expect queue.ask_for("STATUS slow", "flag") == "ok"
 }

@@ -1,6 +1,6 @@
 // Runs generated jobs on a fleet of pretend workers, some of which vanish. The fleet keeps its own
 // books, from the README's words, and compares them with what the queue says.
-import ./helpers { Queue, field, queue_after }
+import ./helpers { Queue, field, listed, number, queue_after }
 
 pub type Size100 = Int where 1 <= it <= 12  // in hundreds of units
 pub type Minutes = Int where 0 <= it <= 60
@@ -32,8 +32,6 @@ pub data Fleet {
   confirmed: Map<Text, Int> = Map(),
   charged: Map<Text, Int> = Map(),
 }
-
-fn number(reply: Str, key: Str) -> Int { field(reply, key).to_int() else panic("it's a number") }
 
 pub fn new_fleet(wishes: [Wish], spots: [Spot], reliable_paces: [Pace], budget: Int) -> Fleet {
   var fleet = Fleet { queue: queue_after(["BUDGET {budget}"]), budget }
@@ -90,8 +88,8 @@ pub fn Fleet.take_turn(edit self, i: Int) {
 }
 
 pub fn Fleet.expect_books_agree(edit self) {
-  spending = @queue.ask("SPENDING").lines().map(line => Text(line))
-  expect Map.of(spending[1..], line => (field(line, "job"), number(line, "spent"))) == @charged
+  spending = listed(@queue.ask("SPENDING"))
+  expect Map.of(spending, line => (field(line, "job"), number(line, "spent"))) == @charged
   expect number(@queue.ask("BUDGET"), "spent") == @charged.values().sum()
 }
 

@@ -10,12 +10,17 @@ pub data Queue { state: State = State.new(), now: Time = 0, tickets: Int = 0, pr
 
 pub fn queue_after(requests: [Str]) -> Queue {
   var queue = Queue {}
-  for request in requests {
-    reply = queue.ask(request)
-    if not reply.starts_with("OK") { panic("a test's setup was rejected") }
-  }
-
+  queue.send(requests)
   queue
+}
+
+// Each request has to be accepted. Only a worker's reply has more to it than "OK".
+pub fn Queue.send(edit self, requests: [Str]) {
+  for request in requests {
+    reply = @ask(request)
+    is_from_worker = request.cut(' ').0 is "WORK" | "HEARTBEAT" | "CHECKPOINT" | "FAIL" | "EXTEND"
+    expect if is_from_worker { reply.starts_with("OK ") } else { reply == "OK" }
+  }
 }
 
 pub fn Queue.ask(edit self, request: Str) -> Text {
@@ -41,6 +46,16 @@ pub fn Queue.ask_for(edit self, request: Str, keys: Str) -> Text {
   keys.words().map(key => field(reply, key)).join(" ")
 }
 
+// Returns the flags of these jobs. Both are separated by spaces.
+pub fn Queue.flags(edit self, jobs: Str) -> Text {
+  jobs.words().map(job => @ask_for("STATUS {job}", "flag")).join(" ")
+}
+
+pub fn Queue.plan_lines(edit self) -> List<Text> { listed(@ask("PLAN")) }
+
+// Returns the lines that follow a listing's count.
+pub fn listed(reply: Str) -> List<Text> { reply.lines()[1..].map(line => Text(line)) }
+
 // Returns the value in a reply's "key=value", or the whole reply if it has no such field.
 pub fn field(reply: Str, key: Str) -> Text {
   for word in reply.words() {
@@ -48,4 +63,8 @@ pub fn field(reply: Str, key: Str) -> Text {
   }
 
   reply
+}
+
+pub fn number(reply: Str, key: Str) -> Int {
+  field(reply, key).to_int() else panic("it's a number")
 }

@@ -3,7 +3,7 @@ import tasks
 import server/scenarios {
   close, kill, main_host, power_loss, set_disk_fault, start, wait, write_bytes, write_bytes_until,
 }
-import ./helpers { field }
+import ./helpers { field, listed, number }
 
 with scenarios
 
@@ -285,7 +285,7 @@ test "a worker's extension survives a power failure, and so does its limit" {
 
     given = as_worker("WORK c1 cheap 60 1800")
     ticket = field(given, "ticket")
-    started = (field(given, "until").to_int() else panic("it's a time")) - 2_265
+    started = number(given, "until") - 2_265
     expect as_worker("EXTEND {first} {started + 2_400}") == "ERR ended"
     expect as_worker("EXTEND {ticket} {started + 2_400}")
       == "OK until={started + 2_400} max_charge=40"
@@ -411,8 +411,7 @@ test "however the server is held up, only the worker that stops calling vanishes
         for holdup in holdups { hold_up(holdup) }
         set_disk_fault(:ok)
         wait(200s)
-        listing = as_owner("PLAN")
-        shown = listing.lines()[1..].map(line => "{field(line, "state")} {field(line, "flag")}")
+        shown = listed(as_owner("PLAN")).map(line => "{field(line, "state")} {field(line, "flag")}")
         expect shown == ["cheap ok", "cheap ok", "waiting ok"]
       },
       () => tasks.each_index(3, i => {

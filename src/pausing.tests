@@ -40,7 +40,7 @@ test "a paused job resumes from its checkpoint, and resuming a running one chang
   var queue = queue_with_bad()
   expect queue.ask("RESUME bad") == "OK"
   expect queue.ask("CHECKPOINT t1 25 a") == "OK continue"
-  for request in ["PAUSE bad", "RESUME bad"] { expect queue.ask(request) == "OK" }
+  queue.send(["PAUSE bad", "RESUME bad"])
   expect queue.ask("HEARTBEAT t1") == "ERR ended"
   expect queue.ask_for(c1_asks, "job done data") == "bad 25 a"
 }
@@ -87,9 +87,9 @@ test "only a paused job loses its place by being resumed, even if no worker call
   expect queue.ask_for("STATUS b", "flag") == "ok"
 
   queue.now = each(0, 61)  // By 61 the worker has gone, though its line is still stored.
-  for request in ["PAUSE b", "RESUME b"] { expect queue.ask(request) == "OK" }
+  queue.send(["PAUSE b", "RESUME b"])
   expect queue.ask(r1_asks) == "OK idle"
-  expect ["a", "b"].map(job => queue.ask_for("STATUS {job}", "flag")) == ["ok", "late"]
+  expect queue.flags("a b") == "ok late"
 }
 
 // ## Failures
@@ -145,7 +145,7 @@ test "a job that fails on a reliable machine doesn't take the place of the one b
   queue.now = 50
   expect queue.ask("FAIL t1 oom") == "OK stop"
   expect queue.ask(r1_asks) == "OK idle"
-  expect ["a", "b"].map(job => queue.ask_for("STATUS {job}", "flag")) == ["late", "ok"]
+  expect queue.flags("a b") == "late ok"
 }
 
 // ## Overruns

@@ -15,8 +15,7 @@ type Event = nothing | cheap_arrives(Terms) | reliable_arrives(Terms) | all_save
 data Arrival { size: Size100, patience: Patience, event: Event }
 
 fn Queue.jobs_where(edit self, test: fn(Str) -> Bool) -> List<Text> {
-  listing = @ask("PLAN")
-  listing.lines()[1..].filter(line => test(line)).map(line => field(line, "job"))
+  @plan_lines().filter(line => test(line)).map(line => field(line, "job"))
 }
 
 fn Queue.has_stored_place(self, job: Str) -> Bool {
@@ -130,7 +129,7 @@ test "a job that has just lost its place doesn't take another's by falling behin
   ])
   queue.now = 20
   queue.expect_places_kept("CHECKPOINT t1 1 x")
-  expect ["film", "a"].map(job => queue.ask_for("STATUS {job}", "flag")) == ["ok", "late"]
+  expect queue.flags("film a") == "ok late"
 }
 
 // The lines are redrawn at each request, and some backups are displaced each time.

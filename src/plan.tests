@@ -60,7 +60,7 @@ fn crowded_queue(budget: Int, before_big: List<Str> = []) -> Queue {
     "WORK c1 cheap 30 1800",
     "WORK c2 cheap 30 1800",
   ])
-  for request in before_big { expect queue.ask(request).starts_with("OK") }
+  queue.send(before_big)
   expect queue.ask_for("STATUS small", "move flag") == "425 ok"
   expect queue.ask("SUBMIT big 9000 12500 x") == "OK"
   queue
@@ -207,12 +207,8 @@ test "a backup still gives way to a job that must move, while another job's plac
     r1_asks,
   ])
   expect queue.ask_for("STATUS backed", "state flag") == "cheap ok"
-  for request in ["SUBMIT a 600 1300 x", "SUBMIT c 2000 2950 x"] {
-    expect queue.ask(request) == "OK"
-  }
-
-  flags = ["a", "b", "c", "backed"].map(job => queue.ask_for("STATUS {job}", "flag"))
-  expect flags.join(" ") == "late ok ok exposed"
+  queue.send(["SUBMIT a 600 1300 x", "SUBMIT c 2000 2950 x"])
+  expect queue.flags("a b c backed") == "late ok ok exposed"
 }
 
 test "a job keeps a place that it got while the reliable worker was busy" {
@@ -273,7 +269,7 @@ test "keeping one job's place doesn't make another job late that has one" {
   ])
   expect queue.ask("PLAN").count("flag=ok") == 2
   expect queue.ask("SUBMIT new 600 1100 x") == "OK"
-  expect ["a", "b", "new"].map(job => queue.ask_for("STATUS {job}", "flag")) == ["ok", "ok", "late"]
+  expect queue.flags("a b new") == "ok ok late"
 }
 
 test "a new job doesn't get the money of any of the jobs that have places, however many" {
@@ -304,10 +300,6 @@ test "a job's place isn't protected once a new cheap machine could finish it" {
 
 const r2_asks = "WORK r2 reliable 300 3600"
 
-fn Queue.flags(edit self, jobs: Str) -> Text {
-  jobs.words().map(job => @ask_for("STATUS {job}", "flag")).join(" ")
-}
-
 test "a job that must move keeps its time and money when another reliable worker calls in" {
   var queue = queue_after([
     "BUDGET 290",
@@ -321,9 +313,7 @@ test "a job that must move keeps its time and money when another reliable worker
   ])
 
   // A large queue looks less far ahead. These jobs get no machine or money.
-  for i in 0..each(0, 200) {
-    for request in ["SUBMIT j{i} 995 9000 x", "CAP j{i} 0"] { expect queue.ask(request) == "OK" }
-  }
+  for i in 0..each(0, 200) { queue.send(["SUBMIT j{i} 995 9000 x", "CAP j{i} 0"]) }
 
   expect queue.flags("a film b c") == "ok ok late exposed"
   for request in [r2_asks, r1_asks, r2_asks] {

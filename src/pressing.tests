@@ -7,7 +7,7 @@ fn asks(name: Str, speed: Int = 3_600) -> Text { "WORK {name} reliable 300 {spee
 
 fn funded_queue(requests: [Text], budget: Int = 1_000_000) -> Queue {
   var queue = queue_after(["BUDGET {budget}"])
-  for request in requests { expect queue.ask(request).starts_with("OK") }
+  queue.send(requests)
   expect queue.ask("QUOTE reliable 300 3600") == "OK"
   queue
 }

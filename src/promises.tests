@@ -24,8 +24,7 @@ data Watch {
 
 // Returns each unfinished job's line in the queue's PLAN, and notes those that are exposed.
 fn Watch.read_plan(edit self, take queue: Queue) -> Map<Text, Text> {
-  listing = queue.ask("PLAN")
-  current = Map.of(listing.lines()[1..], line => (field(line, "job"), Text(line)))
+  current = Map.of(queue.plan_lines(), line => (field(line, "job"), line))
   for job, line in current {
     if field(line, "flag") == "exposed" { @promised.swap_remove(job) }
   }

@@ -1,6 +1,6 @@
 // Draws queues, rents the machines that RENT asks for, and checks the count against the flags that
 // PLAN then shows. Every reliable machine matches the quote, and does a unit a second.
-import ./helpers { Queue, field, queue_after }
+import ./helpers { Queue, field, number, queue_after }
 
 const terms = "reliable 300 3600"
 
@@ -30,8 +30,6 @@ fn queue_of(arrivals: [Arrival], budget: Int) -> Queue {
   queue
 }
 
-fn number(reply: Str, key: Str) -> Int { field(reply, key).to_int() else panic("it's a number") }
-
 fn Queue.advised(edit self) -> Int { number(@ask("RENT"), "reliable") }
 
 fn Queue.reliable_names(self) -> List<Text> {
@@ -49,11 +47,6 @@ fn Queue.rent_one(edit self) -> Bool {
 
 fn Queue.rent_up_to(edit self, count: Int) {
   while @rented() < count { _ = @rent_one() }
-}
-
-fn Queue.plan_lines(edit self) -> List<Text> {
-  listing = @ask("PLAN")
-  listing.lines()[1..].map(line => Text(line))
 }
 
 fn seconds(line: Str) -> Int { number(line, "work") + 5 }
@@ -240,5 +233,3 @@ test "on any budget, RENT leaves no job late that a cheap machine could save wit
 fn Queue.lines_with(edit self, word: Str) -> List<Text> {
   @plan_lines().filter(line => line.contains(word))
 }
-
-// so that a machine of half the speed is 700 s slower at most

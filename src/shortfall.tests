@@ -1,6 +1,6 @@
 // Draws queues, and checks RENT's `short` against what README.md says that each job needs. It goes
 // by the replies, and finds what a cheap machine would still charge by letting it run.
-import ./helpers { Queue, field, queue_after }
+import ./helpers { Queue, field, listed, number, queue_after }
 
 type Size100 = Int where 1 <= it <= 12  // in hundreds of units
 type Patience = Int where 1 <= it <= 9  // the time until the deadline, in halves of a second a unit
@@ -20,8 +20,6 @@ fn Terms.max_charge(self, work: Int) -> Int {
 type Event = nothing | cheap_arrives(Terms) | reliable_arrives | workers_save(Pace)
 
 data Arrival { size: Size100, patience: Patience, event: Event, pause: Pause }
-
-fn number(reply: Str, key: Str) -> Int { field(reply, key).to_int() else panic("it's a number") }
 
 fn queue_of(arrivals: [Arrival]) -> Queue {
   var queue = queue_after(["BUDGET 1000000"])
@@ -93,8 +91,7 @@ fn expect_exact_short(take queue: Queue, cheap: Terms, reliable: Terms) {
   expect queue.ask("QUOTE cheap {cheap.words()}") == "OK"
   expect queue.ask("QUOTE reliable {reliable.words()}") == "OK"
 
-  spending = queue.ask("SPENDING")
-  needed = spending.lines()[1..].sum(line => queue.need_of(line, cheap, reliable))
+  needed = listed(queue.ask("SPENDING")).sum(line => queue.need_of(line, cheap, reliable))
   budget = queue.ask("BUDGET")
   for left in [0, max(needed - 1, 0), needed, needed + 1] {
     expect queue.ask("BUDGET {number(budget, "spent") + number(budget, "held") + left}") == "OK"

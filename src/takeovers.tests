@@ -5,10 +5,10 @@ const r2_asks = "WORK r2 reliable 300 3600"
 const dear_asks = "WORK dear reliable 600 3600"
 
 // The job takes 3,985 seconds on slow, and 1,000 on r2 or dear.
-fn queue_on_slow(due: Int = 1_500, more: List<Text> = []) -> Queue {
+fn queue_on_slow(due: Int = 1_500, more: List<Str> = []) -> Queue {
   var queue = queue_after(["BUDGET 1000", "SUBMIT a 995 {due} x"])
   expect queue.ask_for(slow_asks, "job max_charge") == "a 124"
-  for request in more { expect queue.ask(request).starts_with("OK") }
+  queue.send(more)
   queue
 }
 
