@@ -1,4 +1,4 @@
-import ./helpers { Queue, queue_after }
+import ./helpers { Queue, queue_after, r1_asks, r2_asks, slow_c1_asks }
 
 // With its startup, a job of 995 units takes 1,995 seconds on a cheap machine, for 38 cents at
 // most. On a reliable one it takes 1,000 seconds, for 194 cents at most.
@@ -75,9 +75,6 @@ test "with only a cheap quote, a job that's on course still counts as one that c
 }
 
 // ## Pressing jobs
-
-const r1_asks = "WORK r1 reliable 300 3600"
-const r2_asks = "WORK r2 reliable 300 3600"
 
 // Batch has its place on r1 before rush comes. Their moves need 281 and 189 cents.
 fn rush_queue(
@@ -188,22 +185,20 @@ test "machines aren't added without end for a job that the plan won't put on the
 
 // ## Certain moves
 
-const c1_asks = "WORK c1 cheap 30 900"
-
 // Film holds 111 cents on c1, which needs 12,005 seconds for it. Its move needs 281 cents. If it's
 // due at 5,000 it can move as late as 1,995, and by then c1 has cost 17.
-fn film_queue(budget: Int = 200, due: Int = 5_000) -> Queue {
-  queue_after(["BUDGET {budget}", "SUBMIT film 3000 {due} x", r1_asks, c1_asks])
+fn queue_with_slow_film(budget: Int = 200, due: Int = 5_000) -> Queue {
+  queue_after(["BUDGET {budget}", "SUBMIT film 3000 {due} x", r1_asks, slow_c1_asks])
 }
 
 test "the budget is short of a certain move, and of the cheap machine's charges until then" {
-  var queue = film_queue()
+  var queue = queue_with_slow_film()
   expect queue.ask_for("STATUS film", "worker flag") == "c1 late"
   expect queue.ask("RENT") == "OK cheap=1 reliable=0 standby=1 short=98"
 }
 
 test "adding what's short pays for the move, though the cheap machine saves nothing" {
-  var queue = film_queue()
+  var queue = queue_with_slow_film()
   for (budget, short) in [(297, "1"), (298, "0")] {
     expect queue.ask("BUDGET {budget}") == "OK"
     expect queue.ask_for("RENT", "short") == short
@@ -237,14 +232,14 @@ test "a certain move counts while its job is on no machine" {
 }
 
 test "a move isn't certain if the job's own cheap machine can finish it, whatever the quote" {
-  var queue = film_queue(due: each(12_005, 13_000))
+  var queue = queue_with_slow_film(due: each(12_005, 13_000))
   expect queue.ask("QUOTE cheap 30 {each(900, 1)}") == "OK"
   expect queue.ask_for("STATUS film", "flag") == "exposed"
   expect queue.ask_for("RENT", "short") == "0"
 }
 
 test "a move isn't certain if a machine at the cheap quote could finish the job, or none could" {
-  var queue = film_queue()
+  var queue = queue_with_slow_film()
   expect queue.ask(each("QUOTE cheap 30 3600", "QUOTE reliable 300 1800")) == "OK"
   expect queue.ask_for("RENT", "short") == "0"
 }
@@ -308,13 +303,13 @@ test "a job whose move can't be paid for gets a cheap machine that would finish 
   expect queue.ask("RENT") == "OK cheap=1 reliable=0 standby=1 short=37"
 }
 
-test "it gets that machine only if the budget covers it, and doesn't cover the move" {
+test "a job falls back on a cheap machine only if the budget covers that, and not its move" {
   (budget, counts) = each((19, "0 0"), (20, "1 0"), (96, "1 0"), (97, "0 1"))
   var queue = queue_near_deadline(budget)
   expect queue.ask_for("RENT", "cheap reliable") == counts
 }
 
-test "it gets no cheap machine that's too slow, or that its cap rules out" {
+test "a job falls back on no cheap machine that's too slow, or that its cap rules out" {
   var queue = queue_near_deadline(60, [each("QUOTE cheap 60 1800", "CAP a 19")])
   expect queue.ask_for("RENT", "cheap reliable") == "0 0"
 }
@@ -332,7 +327,7 @@ test "a job on a slow cheap machine gets a faster one only if it can't afford to
   expect queue.ask_for("RENT", "cheap") == count
 }
 
-test "such jobs get the money by deadline, and no cent is counted twice" {
+test "jobs that fall back get the money by deadline, and no cent is counted twice" {
   (budget, count) = each((39, "1"), (40, "2"), (59, "2"))
   var queue =
     queue_near_deadline(budget, ["SUBMIT b 995 1600 x", "SUBMIT c 995 {each(1_800, 90_000)} x"])
@@ -353,16 +348,16 @@ test "a cheap machine isn't counted on the money for an earlier job's move" {
 }
 
 // The move of b needs 88 cents, and its cheap machine 18.
-test "nor on the money for a later job's move, if that can be paid for" {
+test "a cheap machine isn't counted on the money for a later job's move, if that can be paid for" {
   (budget, counts) = each((87, "2 0"), (88, "0 1"), (96, "0 1"))
   var queue = queue_near_deadline(budget, ["SUBMIT b 895 1610 x"])
   expect queue.ask_for("RENT", "cheap reliable") == counts
 }
 
 // Film needs 298 cents in all, which leaves too little for near's move, though near is due first.
-test "nor on the money for a stored place, or for what its job will spend before it moves" {
+test "a cheap machine isn't counted on what a job with a stored place needs, or spends first" {
   (budget, count) = each((309, "1"), (310, "2"))
-  var queue = film_queue(budget)
+  var queue = queue_with_slow_film(budget)
   queue.send(["QUOTE cheap 60 1800", "SUBMIT near 295 900 x"])
   expect queue.ask_for("RENT", "cheap") == count
 }

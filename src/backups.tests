@@ -1,6 +1,6 @@
 // Draws crowded queues, and checks who has a place in the reliable workers' lines against the rules
 // in NOTES.md. The outlooks come from the plan, and the times and costs are worked out here.
-import ./helpers { Queue, number, queue_after }
+import ./helpers { Few, Queue, number, queue_after }
 import ./offers { Offer }
 import ./plan { Entry }
 import ./units { Name }
@@ -9,14 +9,13 @@ type Pace = Int where 1 <= it <= 3      // in units a second, or halves of one o
 type Rate = Int where 1 <= it <= 3      // in hundreds of cents an hour, or tens on a cheap machine
 type Size100 = Int where 1 <= it <= 9   // in hundreds of units
 type Patience = Int where 1 <= it <= 9  // the time until the deadline, in halves of a second a unit
-type Few = Int where 1 <= it <= 3
 
 data Terms { pace: Pace, rate: Rate }
 
 // What follows a job's arrival.
-type Pause = no_pause | workers_call_in | time_passes
+type Event = nothing | workers_call_in | time_passes
 
-data Arrival { size: Size100, patience: Patience, pause: Pause }
+data Arrival { size: Size100, patience: Patience, event: Event }
 
 // The plan's reliable lines, rebuilt one job at a time.
 data Lines { offers: List<Offer>, now: Int, entries: List<Entry>, placed: List<Entry>, funds: Int }
@@ -149,8 +148,8 @@ test "jobs that must move get a place, and then each other job in turn gets one 
       work = 100 * arrival.size
       expect queue.ask("SUBMIT j{i} {work} {queue.now + work * arrival.patience / 2} x") == "OK"
       expect_right_places(queue)
-      if arrival.pause is :no_pause { continue }
-      if arrival.pause is :time_passes { queue.now += 50 }
+      if arrival.event is :nothing { continue }
+      if arrival.event is :time_passes { queue.now += 50 }
       call_in(edit queue, workers)
       expect_right_places(queue)
     }
@@ -270,7 +269,7 @@ test "on any budget, giving a late job a machine costs no job the money for its 
     for i, (arrival, overdue) in arrivals {
       hear(edit queue, "j{i}", :job(arrival))
       expect queue.ask("SUBMIT overdue{i} {100 * overdue} 0 x") == "OK"
-      if arrival.pause is :no_pause { continue }
+      if arrival.event is :nothing { continue }
       for at, offer in offers {
         worker: Name = "w{at}"
         if queue.state.jobs.find(it => it.worker, worker) is none {
@@ -335,7 +334,7 @@ test "places and assignments keep within the caps, as jobs are capped, paused an
   reliable: [Terms; 2],
   cheap: [Terms; 2],
   jobs: [(Arrival, Extra); 6],
-  upsets: [(Which, Upset, Pause); 12],
+  upsets: [(Which, Upset, Event); 12],
   tight_budget: u8,
 ) {
   set_time_limit(120s)
@@ -353,11 +352,11 @@ test "places and assignments keep within the caps, as jobs are capped, paused an
     }
 
     call_in(edit queue, workers)
-    for (which, upset, pause) in upsets {
+    for (which, upset, event) in upsets {
       reply = queue.ask(upset.request(queue, "j{which}"))
       expect reply is "OK" | "OK stop" | "OK continue" | "ERR ended"
-      if pause is :time_passes { queue.now += 50 }
-      if pause is not :no_pause { call_in(edit queue, workers) }
+      if event is :time_passes { queue.now += 50 }
+      if event is not :nothing { call_in(edit queue, workers) }
       expect_right_places(queue)
       expect_plan_within_caps(queue)
       expect_penniless_job_ignored(copy queue)
@@ -407,8 +406,8 @@ test "on any budget, an extension makes no job with a place late, and a late job
     for i, (arrival, which, more) in arrivals {
       work = 100 * arrival.size
       expect queue.ask("SUBMIT j{i} {work} {queue.now + work * arrival.patience / 2} x") == "OK"
-      if arrival.pause is :time_passes { queue.now += 25 }
-      if arrival.pause is not :no_pause { call_in(edit queue, workers) }
+      if arrival.event is :time_passes { queue.now += 25 }
+      if arrival.event is not :nothing { call_in(edit queue, workers) }
 
       name: Name = "j{which % (i + 1)}"
       assignment = queue.state.job(name).assignment() else continue

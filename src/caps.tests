@@ -1,10 +1,8 @@
 // Jobs whose spending is capped.
-import ./helpers { Queue, queue_after }
+import ./helpers { Queue, c1_asks, queue_after, r2_asks, slow_c1_asks }
 
-// A job of 995 units needs 38 cents on c1, 194 on r1 and 97 on r2.
-const c1_asks = "WORK c1 cheap 60 1800"
-const r1_asks = "WORK r1 reliable 600 3600"
-const r2_asks = "WORK r2 reliable 300 3600"
+// A job of 995 units needs 194 cents on r1 here, which is twice what it needs on r2.
+const dear_r1_asks = "WORK r1 reliable 600 3600"
 
 test "only an unfinished job can be capped" {
   var queue = queue_after(["BUDGET 1000", "SUBMIT film 995 5000 x", c1_asks, "CAP film 50"])
@@ -31,7 +29,7 @@ test "a job whose spending rules out its machine goes to a slower one that costs
 }
 
 test "a job only has a backup if its cap covers the move" {
-  var queue = queue_after(["BUDGET 1000", "SUBMIT film 995 5000 x", c1_asks, r1_asks])
+  var queue = queue_after(["BUDGET 1000", "SUBMIT film 995 5000 x", c1_asks, dear_r1_asks])
   expect queue.ask("CAP film 37") == "ERR budget"
   expect queue.ask("CAP film {each(38, 193)}") == "OK"
   expect queue.ask_for("STATUS film", "move flag") == "none exposed"
@@ -44,21 +42,27 @@ test "a job only has a backup if its cap covers the move" {
 }
 
 test "a job that no machine is cheap enough for keeps no time or money from another" {
-  var queue = queue_after(["BUDGET 194", "SUBMIT a 995 1500 x", r1_asks, "SUBMIT b 995 1600 x"])
+  var queue =
+    queue_after(["BUDGET 194", "SUBMIT a 995 1500 x", dear_r1_asks, "SUBMIT b 995 1600 x"])
   expect queue.ask("CAP a 193") == "OK"
   expect queue.ask_for("STATUS a", "move finish flag") == "none none late"
   expect queue.ask_for("STATUS b", "move flag") == "480 ok"
 }
 
 test "a job whose place is ruled out gets another, but not one that's taken" {
-  var queue =
-    queue_after(["BUDGET 1000", "SUBMIT a 995 1500 x", r1_asks, "SUBMIT b 995 1600 x", r2_asks])
+  var queue = queue_after([
+    "BUDGET 1000",
+    "SUBMIT a 995 1500 x",
+    dear_r1_asks,
+    "SUBMIT b 995 1600 x",
+    r2_asks,
+  ])
   queue.send(["CAP a 97", "CAP b 97"])
   expect queue.flags("a b") == "late ok"
 
   expect queue.ask("CANCEL b") == "OK"
   queue.now = 380
-  expect queue.ask(r1_asks) == "OK idle"
+  expect queue.ask(dear_r1_asks) == "OK idle"
   expect queue.ask_for(r2_asks, "job max_charge") == "a 97"
 }
 
@@ -80,11 +84,11 @@ test "a late job only goes to another idle reliable worker if its cap allows tha
     "SUBMIT overdue 2995 0 x",
     "CAP overdue {cap}",
   ])
-  expect queue.ask_for(r1_asks, "job") == if cap == 560 { "overdue" } else { "OK idle" }
+  expect queue.ask_for(dear_r1_asks, "job") == if cap == 560 { "overdue" } else { "OK idle" }
 }
 
 test "a job stays ok on a reliable machine that its cap wouldn't let it start on again" {
-  var queue = queue_after(["BUDGET 1000", "SUBMIT film 995 1100 x", "CAP film 194", r1_asks])
+  var queue = queue_after(["BUDGET 1000", "SUBMIT film 995 1100 x", "CAP film 194", dear_r1_asks])
   queue.now = 60
   expect queue.ask("CHECKPOINT t1 1 x") == "OK continue"
   expect queue.ask_for("STATUS film", "state spent flag") == "reliable 10 ok"
@@ -93,17 +97,15 @@ test "a job stays ok on a reliable machine that its cap wouldn't let it start on
 
 // ## Jobs that must move
 
-const slow_asks = "WORK c1 cheap 30 900"
-
 // Film's move needs 281 cents. Its maximum charge on c1 is 111, of which it could spend 17 first.
-fn film_queue(cap: Int) -> Queue {
+fn queue_with_capped_film(cap: Int) -> Queue {
   queue_after(["BUDGET 1000", "SUBMIT film 3000 5000 x", "CAP film {cap}", r2_asks])
 }
 
 test "a job that must move only gets a cheap machine if its cap covers both" {
   cap = each(297, 298)
-  var queue = film_queue(cap)
-  expect queue.ask_for(slow_asks, "job") == if cap == 298 { "film" } else { "OK idle" }
+  var queue = queue_with_capped_film(cap)
+  expect queue.ask_for(slow_c1_asks, "job") == if cap == 298 { "film" } else { "OK idle" }
   for now in 0..1_875 by 10 {
     queue.now = now
     if cap == 298 { expect queue.ask("HEARTBEAT t1") == "OK continue" }
@@ -116,15 +118,15 @@ test "a job that must move only gets a cheap machine if its cap covers both" {
 }
 
 test "a job whose move is ruled out runs late on a cheap machine" {
-  var queue = film_queue(280)
-  expect queue.ask_for(slow_asks, "job max_charge") == "film 111"
+  var queue = queue_with_capped_film(280)
+  expect queue.ask_for(slow_c1_asks, "job max_charge") == "film 111"
   expect queue.ask_for("STATUS film", "move flag") == "none late"
   expect queue.ask("RENT") == "OK cheap=1 reliable=0 standby=0 short=0"
 }
 
 test "cheap charges can use up the room for a move, if the cap came after the assignment" {
-  var queue = film_queue(298)
-  expect queue.ask_for(slow_asks, "job") == "film"
+  var queue = queue_with_capped_film(298)
+  expect queue.ask_for(slow_c1_asks, "job") == "film"
   expect queue.ask("CAP film 281") == "OK"
   expect queue.ask_for("STATUS film", "flag") == "ok"
   queue.now = 10
@@ -139,7 +141,7 @@ test "a cap keeps no room for a move time that only comes from the quote" {
     "CAP film 285",
     "QUOTE reliable 300 3600",
   ])
-  expect queue.ask_for(slow_asks, "job") == "film"
+  expect queue.ask_for(slow_c1_asks, "job") == "film"
   for now in 60..=540 by 60 {
     queue.now = now
     expect queue.ask("HEARTBEAT t1") == "OK continue"
@@ -150,9 +152,9 @@ test "a cap keeps no room for a move time that only comes from the quote" {
 
 // Starting again would round its charges up twice, and pass the cap by a cent.
 test "a cap doesn't make a job give up the cheap machine that it's on" {
-  var queue = film_queue(298)
+  var queue = queue_with_capped_film(298)
   expect queue.ask("SUBMIT song 95 90000 x") == "OK"
-  expect queue.ask_for(slow_asks, "job") == "film"
+  expect queue.ask_for(slow_c1_asks, "job") == "film"
   queue.now = 10
   expect queue.ask("CHECKPOINT t1 1 x") == "OK continue"
 }
@@ -182,8 +184,8 @@ test "a job still counts its cheap machine once its cap rules out another like i
 }
 
 test "a cheap machine is counted for a job whose cap covers it, but not its move as well" {
-  var queue = film_queue(285)
-  expect queue.ask(slow_asks) == "OK idle"
+  var queue = queue_with_capped_film(285)
+  expect queue.ask(slow_c1_asks) == "OK idle"
   expect queue.ask_for("RENT", "cheap") == "1"
 }
 
@@ -197,7 +199,7 @@ test "a job isn't pressing if its cap rules out the reliable quote" {
 }
 
 test "a pressing job gets a machine at the quote if the one that's here is ruled out" {
-  var queue = queue_after(["BUDGET 1000", "SUBMIT film 995 1500 x", "CAP film 97", r1_asks])
+  var queue = queue_after(["BUDGET 1000", "SUBMIT film 995 1500 x", "CAP film 97", dear_r1_asks])
   for (request, flag) in [("QUOTE reliable 300 3600", "late"), (r2_asks, "ok")] {
     expect queue.ask(request).starts_with("OK")
     expect queue.ask_for("STATUS film", "flag") == flag
@@ -219,7 +221,7 @@ test "a job whose cap only rules out the cheap quote goes by the reliable one" {
 }
 
 test "a move is certain if the only cheap machine that's fast enough is ruled out" {
-  var queue = film_queue(298)
-  queue.send([slow_asks, "BUDGET 200", "QUOTE cheap 600 3600"])
+  var queue = queue_with_capped_film(298)
+  queue.send([slow_c1_asks, "BUDGET 200", "QUOTE cheap 600 3600"])
   expect queue.ask_for("RENT", "short") == "98"
 }

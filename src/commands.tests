@@ -1,14 +1,13 @@
-import ./helpers { Queue, queue_after }
+import ./helpers { Queue, fay_asks, queue_after }
 
-// The worker does a unit a second for a cent a minute, so the job's maximum charge is 13 cents.
-const ann_asks = "WORK ann cheap 60 3600"
+// Each worker does a unit a second for a cent a minute, so the job's maximum charge is 13 cents.
 const bo_asks = "WORK bo cheap 60 3600"
 
 fn queue_with_film() -> Queue { queue_after(["BUDGET 100", "SUBMIT film 600 9000 scene"]) }
 
 test "an assignment holds its maximum charge" {
   var queue = queue_with_film()
-  expect queue.ask(ann_asks)
+  expect queue.ask(fay_asks)
     == "OK job=film ticket=t1 done=0 work=600 until=725 max_charge=13 payload=scene data=-"
   expect queue.ask("BUDGET") == "OK limit=100 spent=0 held=13 left=87"
   expect queue.ask("BUDGET 12") == "ERR budget"
@@ -18,16 +17,16 @@ test "an assignment holds its maximum charge" {
 test "a job waits until the budget covers its maximum charge, to the cent" {
   var queue = queue_with_film()
   expect queue.ask("BUDGET 12") == "OK"
-  expect queue.ask(ann_asks) == "OK idle"
+  expect queue.ask(fay_asks) == "OK idle"
   expect queue.ask("BUDGET 13") == "OK"
-  expect queue.ask_for(ann_asks, "job") == "film"
+  expect queue.ask_for(fay_asks, "job") == "film"
 }
 
 test "a silent worker loses its job after a minute, and the money is free again" {
   var queue = queue_with_film()
-  _ = queue.ask(ann_asks)
+  _ = queue.ask(fay_asks)
   queue.now = 60
-  expect queue.ask_for("STATUS film", "state worker") == "cheap ann"
+  expect queue.ask_for("STATUS film", "state worker") == "cheap fay"
   queue.now = 61
   expect queue.ask_for("STATUS film", "state") == "waiting"
   expect queue.ask_for("BUDGET", "left") == "100"
@@ -36,7 +35,7 @@ test "a silent worker loses its job after a minute, and the money is free again"
 
 test "a grace puts off the end of a silence, but not of the time that's allowed" {
   var queue = queue_with_film()
-  _ = queue.ask(ann_asks)
+  _ = queue.ask(fay_asks)
   (grace, last) = each((30, 90), (9_999, 725))
   queue.state.grace = grace
   queue.now = each(last, last + 1)
@@ -48,18 +47,18 @@ test "a grace puts off the end of a silence, but not of the time that's allowed"
 
 test "a worker that asks again gives up the job that it had" {
   var queue = queue_with_film()
-  _ = queue.ask(ann_asks)
-  expect queue.ask_for(ann_asks, "job ticket") == "film t2"
+  _ = queue.ask(fay_asks)
+  expect queue.ask_for(fay_asks, "job ticket") == "film t2"
   expect queue.ask_for("BUDGET", "held") == "13"
 }
 
 test "a full fleet has room again once a worker has vanished" {
   var queue = Queue {}
   for i in 0..250 { expect queue.ask("WORK w{i} cheap 1 1") == "OK idle" }
-  expect queue.ask(ann_asks) == "ERR full"
+  expect queue.ask(fay_asks) == "ERR full"
   expect queue.ask("WORK w0 cheap 1 1") == "OK idle"
   queue.now = 61
-  expect queue.ask(ann_asks) == "OK idle"
+  expect queue.ask(fay_asks) == "OK idle"
 }
 
 fn Queue.fill_tier(edit self, prefix: Str, terms: Str) {
@@ -90,7 +89,7 @@ test "each tier has room for 250 workers, and one that can't change tiers stays 
 
 test "an interrupted job resumes from its checkpoint, and its old worker is shut out" {
   var queue = queue_with_film()
-  _ = queue.ask(ann_asks)
+  _ = queue.ask(fay_asks)
   queue.now = 50
   expect queue.ask("CHECKPOINT t1 50 at-50") == "OK continue"
   queue.now = 100
@@ -112,28 +111,28 @@ test "an interrupted job resumes from its checkpoint, and its old worker is shut
 test "a worker keeps its job when the clock is set back" {
   var queue = queue_with_film()
   queue.now = 1_000
-  _ = queue.ask(ann_asks)
+  _ = queue.ask(fay_asks)
   queue.now = 0
   expect queue.ask("HEARTBEAT t1") == "OK continue"
   queue.now = 1_000
-  expect queue.ask_for("STATUS film", "state worker") == "cheap ann"
+  expect queue.ask_for("STATUS film", "state worker") == "cheap fay"
 }
 
 test "a canceled job stops costing money, and keeps its checkpoint and its spending" {
   var queue = queue_with_film()
-  _ = queue.ask(ann_asks)
+  _ = queue.ask(fay_asks)
   queue.now = 50
   expect queue.ask("CHECKPOINT t1 50 at-50") == "OK continue"
   for _ in 0..2 { expect queue.ask("CANCEL film") == "OK" }
 
   expect queue.ask("HEARTBEAT t1") == "ERR ended"
-  expect queue.ask(ann_asks) == "OK idle"
+  expect queue.ask(fay_asks) == "OK idle"
   expect queue.ask_for("STATUS film", "state spent flag data") == "canceled 1 none at-50"
   expect queue.ask("BUDGET") == "OK limit=100 spent=1 held=0 left=99"
 }
 
 test "a finished job can't be canceled" {
-  var queue = queue_after(["BUDGET 100", "SUBMIT film 1 9000 x", ann_asks, "CHECKPOINT t1 1 x"])
+  var queue = queue_after(["BUDGET 100", "SUBMIT film 1 9000 x", fay_asks, "CHECKPOINT t1 1 x"])
   expect queue.ask("CANCEL film") == "ERR finished"
   expect queue.ask("CANCEL song") == "ERR missing"
 }

@@ -1,9 +1,7 @@
-import ./helpers { Queue, field, queue_after }
+import ./helpers { Queue, fay_asks, field, queue_after, rex_asks }
 
-// With its startup, a job of 995 units takes Ann 1,995 seconds, and Rex or Fay 1,000.
+// With its startup, a job of 995 units takes Ann 1,995 seconds.
 const ann_asks = "WORK ann cheap 60 1800"
-const fay_asks = "WORK fay cheap 60 3600"
-const rex_asks = "WORK rex reliable 600 3600"
 
 test "a job stays on a cheap machine until its move time, and then moves with its checkpoint" {
   var queue = queue_after([rex_asks, "BUDGET 999", "SUBMIT film 995 1150 x"])
@@ -170,10 +168,10 @@ test "a job that's on course doesn't make way for a less urgent one" {
   expect queue.ask("CHECKPOINT t1 5 x") == "OK continue"
 }
 
-type Step = Int where 1 <= it <= 9
+type Digit = Int where 1 <= it <= 9
 
 test "a worker that stops a job that's on course next gets one that's at least as urgent" (
-  arrivals: [(Step, Step, Step?); 6],
+  arrivals: [(Digit, Digit, Digit?); 6],
 ) {
   var queue = queue_after(["BUDGET 99999"]), calls = List<Text>(), shifts = List<Text>()
   for i, (size, patience, new_pace) in arrivals {
@@ -291,14 +289,13 @@ test "a late job doesn't pay to change machines if another job's place would the
 // Rush is late only while b has a stored place, and c3's request stores lines without one.
 test "a late job leaves the money for the places that follow from the lines that it stores" {
   c3_asks = "WORK c3 cheap 90 1800"
-  r1_asks = "WORK r1 reliable 100 3600"
   var queue = queue_after([
     "BUDGET 70",
     "SUBMIT a 700 2100 x",
     "SUBMIT old 900 0 x",
     "WORK c1 cheap 90 3600",
     "WORK c2 cheap 30 3600",
-    r1_asks,
+    "WORK r1 reliable 100 3600",
     "SUBMIT b 800 2400 x",
     "WORK r2 reliable 100 3600",
     "SUBMIT rush 400 800 x",

@@ -1,8 +1,5 @@
 // Workers that ask for more time.
-import ./helpers { Queue, queue_after }
-
-const c1_asks = "WORK c1 cheap 60 1800"
-const r1_asks = "WORK r1 reliable 300 3600"
+import ./helpers { Queue, c1_asks, queue_after, r1_asks, r2_asks }
 
 fn queue_with_slow() -> Queue {
   var queue = queue_after(["BUDGET 1000", "SUBMIT slow 1000 100000 x"])
@@ -141,8 +138,6 @@ test "the dearest and the longest assignments can ask for the last second there 
 }
 
 // ## Planning around an extension
-
-const r2_asks = "WORK r2 reliable 300 3600"
 
 test "a new job gets no place in the time that a reliable machine has been promised" {
   var queue = queue_with_rush()

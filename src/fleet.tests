@@ -1,12 +1,11 @@
 // Runs generated jobs on a fleet of pretend workers, some of which vanish. The fleet keeps its own
 // books, from the README's words, and compares them with what the queue says.
-import ./helpers { Queue, field, listed, number, queue_after }
+import ./helpers { Few, Queue, field, listed, number, queue_after }
 
 pub type Size100 = Int where 1 <= it <= 12  // in hundreds of units
 pub type Minutes = Int where 0 <= it <= 60
 pub type Pace = Int where 1 <= it <= 4  // in halves of a unit a second
 type Ticks = Int where 1 <= it <= 30    // of five seconds
-pub type Few = Int where 1 <= it <= 3
 
 pub data Wish { size: Size100, due: Minutes }
 pub data Spot { pace: Pace, price: u8, arrives: Minutes, lasts: Minutes, saves_every: Ticks }

@@ -5,6 +5,17 @@ import ./queries
 import ./state { State }
 import ./units { Time }
 
+// With its startup, a job of 995 units takes each worker this long, at this maximum charge.
+pub const c1_asks = "WORK c1 cheap 60 1800"         // 1,995 seconds and 38 cents
+pub const slow_c1_asks = "WORK c1 cheap 30 900"     // 3,985 and 38
+pub const fay_asks = "WORK fay cheap 60 3600"       // 1,000 and 20
+pub const r1_asks = "WORK r1 reliable 300 3600"     // 1,000 and 97
+pub const r2_asks = "WORK r2 reliable 300 3600"     // 1,000 and 97
+pub const rex_asks = "WORK rex reliable 600 3600"   // 1,000 and 194
+pub const slow_asks = "WORK slow reliable 100 900"  // 3,985 and 124
+
+pub type Few = Int where 1 <= it <= 3
+
 // Its clock starts at 0, and its tickets are t1, t2 and so on, unless it's given another prefix.
 pub data Queue { state: State = State.new(), now: Time = 0, tickets: Int = 0, prefix: Text = "t" }
 

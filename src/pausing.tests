@@ -1,8 +1,6 @@
 // Jobs that are paused, by hand or by their failures, and resumed.
-import ./helpers { Queue, queue_after }
+import ./helpers { Queue, c1_asks, queue_after, r1_asks }
 
-const c1_asks = "WORK c1 cheap 60 1800"
-const r1_asks = "WORK r1 reliable 300 3600"
 const submit_bad = "SUBMIT bad 1000 100000 x"
 
 fn queue_with_bad() -> Queue {

@@ -1,12 +1,11 @@
 // Draws queues on tight budgets, and checks rule 21 of NOTES.md by what PLAN says before and after
 // whole requests, each of which may plan and store the lines more than once.
-import ./helpers { Queue, field, queue_after }
+import ./helpers { Few, Queue, field, queue_after }
 
 type Size100 = Int where 1 <= it <= 15  // in hundreds of units
 
 // the time until the deadline, in halves of a second a unit
 type Patience = Int where 3 <= it <= 10
-type Few = Int where 1 <= it <= 3
 
 data Terms { pace: Few, rate: Few }
 
@@ -30,7 +29,7 @@ fn Queue.expect_places_kept(edit self, request: Str) {
 }
 
 // No time passes, so no checkpoint brings a charge or is behind its schedule.
-fn expect_places_kept(arrivals: [Arrival], budget: Int) {
+fn expect_arrivals_keep_places(arrivals: [Arrival], budget: Int) {
   var queue = queue_after(["BUDGET {budget}"])
   for i, arrival in arrivals {
     work = 100 * arrival.size
@@ -55,7 +54,7 @@ test "on any budget, no new reliable worker or checkpoint makes a job with a sto
   arrivals: [Arrival; 9],
 ) {
   set_time_limit(120s)
-  for budget in 100..=700 by 20 { expect_places_kept(arrivals, budget) }
+  for budget in 100..=700 by 20 { expect_arrivals_keep_places(arrivals, budget) }
 }
 
 // ## Rare queues

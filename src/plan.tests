@@ -1,7 +1,4 @@
-import ./helpers { Queue, queue_after }
-
-// At 3,600 units an hour, and with its startup, a job of 995 units takes 1,000 seconds.
-const rex_asks = "WORK rex reliable 600 3600"
+import ./helpers { Queue, queue_after, r1_asks, r2_asks, rex_asks }
 
 test "a checkpoint puts the move off, for its job and the one behind it" {
   var queue = queue_after([
@@ -47,8 +44,6 @@ test "a job that only a reliable machine can save isn't crowded out by one that 
   expect queue.ask_for("STATUS long", "move finish flag") == "80 4080 ok"
   expect queue.ask_for("STATUS later", "move flag") == "84880 ok"
 }
-
-const r1_asks = "WORK r1 reliable 300 3600"
 
 // Only r1 can save big. It has the time for small too, but not for medium.
 fn crowded_queue(budget: Int, before_big: List<Str> = []) -> Queue {
@@ -297,8 +292,6 @@ test "a job's place isn't protected once a new cheap machine could finish it" {
 }
 
 // ## Places on a tight budget
-
-const r2_asks = "WORK r2 reliable 300 3600"
 
 test "a job that must move keeps its time and money when another reliable worker calls in" {
   var queue = queue_after([

@@ -1,6 +1,6 @@
 import ./helpers { Queue, queue_after }
 
-const terms = Offer { tier: :reliable, price: 300, speed: 3_600 }
+const quote = Offer { tier: :reliable, price: 300, speed: 3_600 }
 const rush = "SUBMIT rush 2000 2500 x"
 
 fn asks(name: Str, speed: Int = 3_600) -> Text { "WORK {name} reliable 300 {speed}" }
@@ -77,13 +77,13 @@ test "machines aren't kept for jobs that could each wait for the pressing one" {
 test "only the pressing jobs that the money covers get machines, even in an estimate" {
   rushes = List.filled_by(4, i => "SUBMIT rush{i} 2000 2500 x")
   queue = funded_queue(["SUBMIT batch 3000 5000 x", asks("r1")] + rushes, 281 + 2 * 189)
-  expect machines_needed(queue.state, terms, 0, 0, effort: each(0, 400, max_effort)) == 3
+  expect machines_needed(queue.state, quote, 0, 0, effort: each(0, 400, max_effort)) == 3
 }
 
 test "an estimate shares machines, and stops at the last pressing job" {
   briefs = List.filled_by(5, i => "SUBMIT brief{i} 600 3400 x")
   queue = funded_queue(briefs + ["SUBMIT long 3000 3500 x", "SUBMIT batch 3000 5000 x"])
-  expect machines_needed(queue.state, terms, 1, 0, effort: 0) == 2
+  expect machines_needed(queue.state, quote, 1, 0, effort: 0) == 2
 }
 
 test "a machine is asked for even if there's no room for another worker" {
@@ -110,7 +110,7 @@ test "can_all_wait agrees with trying every line" (jobs: [(u8, u8); 7], free_at:
     if 0 <= spare < delay { can_wait = false }
   }
 
-  lane = Lane { offer: terms, free_at }
+  lane = Lane { offer: quote, free_at }
   expect can_all_wait(tasks, lane, delay, max_search) == can_wait
   expect not can_all_wait(tasks, lane, delay, 0)
 }

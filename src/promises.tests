@@ -1,8 +1,8 @@
 // Follows crowded queues over time, as jobs arrive and cheap machines vanish, and checks that what
 // the owner was told comes true. It goes by what PLAN says, and by when each job really finishes.
 import ./backups
-import ./fleet { Few, Fleet, Minutes, Pace, Size100, Spot, Wish, new_fleet }
-import ./helpers { Queue, field }
+import ./fleet { Fleet, Minutes, Pace, Size100, Spot, Wish, new_fleet }
+import ./helpers { Few, Queue, field }
 
 const ample = 1_000_000
 
@@ -149,13 +149,13 @@ fn arrivals_of(triples: [(Size100, Patience, Pause)]) -> List<Arrival> {
   triples.map(((size, patience, pause)) => Arrival { size, patience, pause })
 }
 
-fn spot(pace: Pace, arrives: Minutes, lasts: Minutes) -> Spot {
+fn free_spot(pace: Pace, arrives: Minutes, lasts: Minutes) -> Spot {
   Spot { pace, price: 0, arrives, lasts, saves_every: 1 }
 }
 
 test "a backup's move doesn't hand the money of a job that must move to one that had no place" {
   arrivals = arrivals_of([(9, 3, 0), (5, 7, 0), (7, 6, 0), (4, 7, 0), (6, 7, 0), (6, 7, 0)])
-  _ = follow(arrivals, [spot(4, 0, 7), spot(2, 25, 25)], [1, 1, 3], 276)
+  _ = follow(arrivals, [free_spot(4, 0, 7), free_spot(2, 25, 25)], [1, 1, 3], 276)
 }
 
 test "the first job that's promised the only reliable machine gets it" {
@@ -173,7 +173,7 @@ test "a job that falls due while the workers are asking is moved at their next r
 // Its backup goes to a new job, and in the same second its checkpoint shows that it's too slow.
 test "a job that's exposed only for a moment is no longer promised" {
   arrivals = arrivals_of([(1, 5, 0), (2, 4, 1), (2, 2, 2)])
-  expect expect_promises_kept(arrivals, [spot(1, 0, 5)], [2]) == 2
+  expect expect_promises_kept(arrivals, [free_spot(1, 0, 5)], [2]) == 2
 }
 
 // This worker needs none of its five seconds to start, but takes some of them to report the end.

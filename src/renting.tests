@@ -2,7 +2,7 @@
 // PLAN then shows. Every reliable machine matches the quote, and does a unit a second.
 import ./helpers { Queue, field, number, queue_after }
 
-const terms = "reliable 300 3600"
+const reliable_terms = "reliable 300 3600"
 
 type Size100 = Int where 1 <= it <= 30   // in hundreds of units
 type Slack100 = Int where 0 <= it <= 24  // how long a job can wait, in hundreds of seconds
@@ -13,7 +13,7 @@ type Event = nothing | reliable_arrives | cheap_arrives | time_passes
 data Arrival { size: Size100, slack: Slack100, event: Event }
 
 fn queue_of(arrivals: [Arrival], budget: Int) -> Queue {
-  var queue = queue_after(["BUDGET {budget}", "QUOTE {terms}", "QUOTE cheap 30 900"])
+  var queue = queue_after(["BUDGET {budget}", "QUOTE {reliable_terms}", "QUOTE cheap 30 900"])
   for i, arrival in arrivals {
     deadline = queue.now + 5 + 100 * (arrival.size + arrival.slack)
     expect queue.ask("SUBMIT j{i} {100 * arrival.size} {deadline} x") == "OK"
@@ -26,7 +26,7 @@ fn queue_of(arrivals: [Arrival], budget: Int) -> Queue {
   }
 
   // A write makes the queue forget the workers that have vanished.
-  expect queue.ask("QUOTE {terms}") == "OK"
+  expect queue.ask("QUOTE {reliable_terms}") == "OK"
   queue
 }
 
@@ -40,7 +40,7 @@ fn Queue.rented(self) -> Int { @reliable_names().size }
 
 // Returns whether the new machine was given a job.
 fn Queue.rent_one(edit self) -> Bool {
-  reply = @ask("WORK r{@now.zero_pad(3)}-{@rented().zero_pad(3)} {terms}")
+  reply = @ask("WORK r{@now.zero_pad(3)}-{@rented().zero_pad(3)} {reliable_terms}")
   expect reply.starts_with("OK")
   reply != "OK idle"
 }
@@ -216,7 +216,7 @@ test "on any budget, RENT leaves no job late that a cheap machine could save wit
 ) {
   set_time_limit(120s)
   for budget in 0..=250 by 5 {
-    var queue = queue_after(["BUDGET {budget}", "QUOTE {terms}", "QUOTE {spot_terms}"])
+    var queue = queue_after(["BUDGET {budget}", "QUOTE {reliable_terms}", "QUOTE {spot_terms}"])
     for i, (size, slack) in arrivals {
       expect queue.ask("SUBMIT j{i} {100 * size} {5 + 100 * (size + slack)} x") == "OK"
       if queue.advised() > 0 { break }

@@ -1,7 +1,5 @@
-import ./helpers { Queue, queue_after }
+import ./helpers { Few, Queue, queue_after, r2_asks, slow_asks }
 
-const slow_asks = "WORK slow reliable 100 900"
-const r2_asks = "WORK r2 reliable 300 3600"
 const dear_asks = "WORK dear reliable 600 3600"
 
 // The job takes 3,985 seconds on slow, and 1,000 on r2 or dear.
@@ -34,17 +32,17 @@ test "a takeover doesn't take the time that another job needs" {
   expect queue.ask_for("STATUS b", "move flag") == "280 ok"
 }
 
-test "a takeover has to fit in the job's cap, and in the budget with what it frees" {
-  cents = each(193, 194)
-  var queue = queue_on_slow(more: ["{each("BUDGET", "CAP a")} {cents}"])
-  expect queue.ask_for(dear_asks, "max_charge") == if cents == 194 { "194" } else { "OK idle" }
-}
-
-test "nor the two minutes that another job has to spare" {
+test "a takeover doesn't take the two minutes that another job has to spare" {
   due = each(2_119, 2_120)
   var queue = queue_on_slow(more: ["SUBMIT b 995 {due} x"])
   expect queue.ask_for(r2_asks, "job") == if due == 2_120 { "a" } else { "OK idle" }
   expect queue.ask_for("STATUS b", "move flag") == "{due - 1_120} ok"
+}
+
+test "a takeover has to fit in the job's cap, and in the budget with what it frees" {
+  cents = each(193, 194)
+  var queue = queue_on_slow(more: ["{each("BUDGET", "CAP a")} {cents}"])
+  expect queue.ask_for(dear_asks, "max_charge") == if cents == 194 { "194" } else { "OK idle" }
 }
 
 test "a line isn't in the way if it fits on the machine that the takeover frees" {
@@ -94,7 +92,6 @@ test "a cheap worker takes nothing from a reliable one" {
 
 type Size100 = Int where 1 <= it <= 9   // in hundreds of units
 type Patience = Int where 1 <= it <= 9  // the time until the deadline, in halves of a second a unit
-type Few = Int where 1 <= it <= 3
 
 type Event = nothing | slow_arrives(Few) | cheap_arrives(Few) | capped(u8)
 
