@@ -1,21 +1,10 @@
 // Draws crowded queues, and checks who has a place in the reliable workers' lines against the rules
 // in NOTES.md. The outlooks come from the plan, and the times and costs are worked out here.
-import ./helpers { Few, Queue, number, queue_after }
+import ./crowds { Arrival, Size100, Terms, call_in }
+import ./helpers { Few, Queue, queue_after }
 import ./offers { Offer }
 import ./plan { Entry }
 import ./units { Name }
-
-type Pace = Int where 1 <= it <= 3      // in units a second, or halves of one on a cheap machine
-type Rate = Int where 1 <= it <= 3      // in hundreds of cents an hour, or tens on a cheap machine
-type Size100 = Int where 1 <= it <= 9   // in hundreds of units
-type Patience = Int where 1 <= it <= 9  // the time until the deadline, in halves of a second a unit
-
-data Terms { pace: Pace, rate: Rate }
-
-// What follows a job's arrival.
-type Event = nothing | workers_call_in | time_passes
-
-data Arrival { size: Size100, patience: Patience, event: Event }
 
 // The plan's reliable lines, rebuilt one job at a time.
 data Lines { offers: List<Offer>, now: Int, entries: List<Entry>, placed: List<Entry>, funds: Int }
@@ -24,7 +13,7 @@ fn seconds_on(offer: Offer, entry: Entry) -> Int {
   5 + (entry.task.work_left * 3_600).ceil_div(offer.speed)
 }
 
-fn charge_on(offer: Offer, entry: Entry) -> Int {
+pub fn charge_on(offer: Offer, entry: Entry) -> Int {
   allowed = seconds_on(offer, entry) * 11 / 10 + 60
   (allowed * offer.price).ceil_div(3_600)
 }
@@ -35,7 +24,7 @@ fn Lines.cost_of_move(self, entry: Entry) -> Int {
   cost_on(@offers[entry.place?.lane else panic("the job has a place")], entry)
 }
 
-fn must_move(entry: Entry) -> Bool {
+pub fn must_move(entry: Entry) -> Bool {
   entry.outlook is :reliable(_) and not entry.task.is_on(:reliable)
 }
 
@@ -110,16 +99,6 @@ fn expect_money_for_rescues(lines: Lines, remaining: Int) {
     if must_move(entry) {
       funds -= lines.cost_of_move(entry)
       expect funds >= 0
-    }
-  }
-}
-
-// Each worker says that it's still there, and asks for work if it has none.
-fn call_in(edit queue: Queue, workers: [(Text, Text)]) {
-  for (name, terms) in workers {
-    ticket = queue.state.jobs.find(it => it.worker, name)?.1.assignment()?.ticket
-    if ticket is none or queue.ask("HEARTBEAT {ticket else ""}") == "ERR ended" {
-      expect queue.ask("WORK {name} {terms}").starts_with("OK")
     }
   }
 }
@@ -276,146 +255,6 @@ test "on any budget, giving a late job a machine costs no job the money for its 
           expect_late_job_spares_places(edit queue, worker, offer)
         }
       }
-    }
-  }
-}
-
-// ## Caps, pauses and failures
-
-type Which = Int where 0 <= it <= 5
-type Extra = Int where 0 <= it <= 40  // what a cap has beyond what's spent and held
-
-type Upset = cap(Extra) | uncap | pause | resume | crash | save
-
-fn Upset.request(self, queue: Queue, name: Name) -> Text {
-  job = queue.state.job(name)
-  ticket = job.assignment()?.ticket else "none"
-  match self {
-    :cap(extra) => "CAP {name} {job.spent() + job.held() + extra}"
-    :uncap => "CAP {name} none"
-    :pause => "PAUSE {name}"
-    :resume => "RESUME {name}"
-    :crash => "FAIL {ticket} oom"
-    :save => "CHECKPOINT {ticket} {job.checkpoint.done + 5} x"
-  }
-}
-
-// Goes by the stored jobs, and not by what the plan read of their caps.
-fn expect_plan_within_caps(queue: Queue) {
-  current = plan.make(queue.state, queue.now)
-  for entry in current.entries {
-    job = queue.state.job(entry.task.name)
-    expect job.status is not :paused
-    cap = job.cap else continue
-    expect job.spent() + job.held() <= cap
-
-    next_lane = if entry.outlook.slot() == entry.task.running {
-      none
-    } else {
-      entry.outlook.slot()?.lane
-    }
-
-    for lane in [entry.place?.lane, next_lane].filter_map(it => it) {
-      expect job.spent() + charge_on(current.present.lanes[lane].offer, entry) <= cap
-    }
-  }
-}
-
-// A job that can't spend a cent is the most urgent of all, and changes nothing for the others.
-fn expect_penniless_job_ignored(take queue: Queue) {
-  (listing, advice) = (queue.plan_lines(), queue.ask("RENT"))
-  expect queue.ask("SUBMIT penniless 100 {queue.now + 110} x") == "OK"
-  expect queue.ask("CAP penniless 0") == "OK"
-  expect queue.plan_lines().filter(it => not it.contains("penniless")) == listing
-  expect queue.ask("RENT") == advice
-}
-
-test "places and assignments keep within the caps, as jobs are capped, paused and fail" (
-  reliable: [Terms; 2],
-  cheap: [Terms; 2],
-  jobs: [(Arrival, Extra); 6],
-  upsets: [(Which, Upset, Event); 12],
-  tight_budget: u8,
-) {
-  set_time_limit(120s)
-  var workers = List<(Text, Text)>()
-  for i in 0..2 {
-    workers.push(("r{i}", "reliable {100 * reliable[i].rate} {3_600 * reliable[i].pace}"))
-    workers.push(("c{i}", "cheap {30 * cheap[i].rate} {1_800 * cheap[i].pace}"))
-  }
-
-  for budget in [1_000_000, Int(tight_budget)] {
-    var queue = queue_after(["BUDGET {budget}"])
-    for i, (arrival, cap) in jobs {
-      hear(edit queue, "j{i}", :job(arrival))
-      expect queue.ask("CAP j{i} {cap}") == "OK"
-    }
-
-    call_in(edit queue, workers)
-    for (which, upset, event) in upsets {
-      reply = queue.ask(upset.request(queue, "j{which}"))
-      expect reply is "OK" | "OK stop" | "OK continue" | "ERR ended"
-      if event is :time_passes { queue.now += 50 }
-      if event is not :nothing { call_in(edit queue, workers) }
-      expect_right_places(queue)
-      expect_plan_within_caps(queue)
-      expect_penniless_job_ignored(copy queue)
-    }
-  }
-}
-
-// ## Extensions
-
-// Returns how many seconds the job was denied for the sake of the places.
-fn expect_extension_spares_places(edit queue: Queue, name: Name, until: Int) -> Int {
-  assignment = queue.state.job(name).assignment() else return 0
-  expect queue.ask("HEARTBEAT {assignment.ticket}") == "OK continue"
-  before = plan.make(queue.state, queue.now)
-  most = queue.state.job(name).extended_end(until, queue.state.budget.remaining())
-  granted = number(queue.ask("EXTEND {assignment.ticket} {until}"), "until")
-  expect assignment.ends() <= granted <= most
-  if granted == assignment.ends() { return most - granted }
-
-  after = plan.make(queue.state, queue.now)
-  for entry in before.entries.filter(it => it.place is not none) {
-    later = after.entry(entry.task.name)
-    expect later.flag() is not :late
-    if must_move(entry) or before.entry(name).flag() is :late {
-      finish = later.place?.finish else panic("the job has lost its place")
-      expect finish <= entry.task.deadline - 120 or finish <= (entry.place?.finish else 0)
-    }
-  }
-
-  most - granted
-}
-
-test "on any budget, an extension makes no job with a place late, and a late job's takes no place" (
-  reliable: [Terms; 2],
-  cheap: [Terms; 2],
-  arrivals: [(Arrival, Which, Size100); 6],
-) {
-  set_time_limit(120s)
-  var workers = List<(Text, Text)>()
-  for i in 0..2 {
-    workers.push(("r{i}", "reliable {100 * reliable[i].rate} {3_600 * reliable[i].pace}"))
-    workers.push(("c{i}", "cheap {30 * cheap[i].rate} {1_800 * cheap[i].pace}"))
-  }
-
-  for budget in [20, 40, 60, 90, 130, 180, 1_000_000] {
-    var queue = queue_after(["BUDGET {budget}"])
-    for i, (arrival, which, more) in arrivals {
-      work = 100 * arrival.size
-      expect queue.ask("SUBMIT j{i} {work} {queue.now + work * arrival.patience / 2} x") == "OK"
-      if arrival.event is :time_passes { queue.now += 25 }
-      if arrival.event is not :nothing { call_in(edit queue, workers) }
-
-      name: Name = "j{which % (i + 1)}"
-      assignment = queue.state.job(name).assignment() else continue
-      denied = expect_extension_spares_places(edit queue, name, assignment.ends() + 100 * more)
-      expect_right_places(queue)
-
-      // With ample money, a cheap machine's time is in nobody's way.
-      if budget == 1_000_000 and assignment.offer.tier is :cheap { expect denied == 0 }
     }
   }
 }

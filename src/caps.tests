@@ -1,5 +1,9 @@
 // Jobs whose spending is capped.
+import ./backups { charge_on, expect_right_places }
+import ./crowds { Arrival, Event, Terms, Which, call_in, two_of_each }
 import ./helpers { Queue, c1_asks, queue_after, r2_asks, slow_c1_asks }
+import ./plan
+import ./units { Name }
 
 // A job of 995 units needs 194 cents on r1 here, which is twice what it needs on r2.
 const dear_r1_asks = "WORK r1 reliable 600 3600"
@@ -224,4 +228,82 @@ test "a move is certain if the only cheap machine that's fast enough is ruled ou
   var queue = queue_with_capped_film(298)
   queue.send([slow_c1_asks, "BUDGET 200", "QUOTE cheap 600 3600"])
   expect queue.ask_for("RENT", "short") == "98"
+}
+
+// ## Drawn queues, with pauses and failures
+
+type Extra = Int where 0 <= it <= 40  // what a cap has beyond what's spent and held
+
+type Upset = cap(Extra) | uncap | pause | resume | crash | save
+
+fn Upset.request(self, queue: Queue, name: Name) -> Text {
+  job = queue.state.job(name)
+  ticket = job.assignment()?.ticket else "none"
+  match self {
+    :cap(extra) => "CAP {name} {job.spent() + job.held() + extra}"
+    :uncap => "CAP {name} none"
+    :pause => "PAUSE {name}"
+    :resume => "RESUME {name}"
+    :crash => "FAIL {ticket} oom"
+    :save => "CHECKPOINT {ticket} {job.checkpoint.done + 5} x"
+  }
+}
+
+// Goes by the stored jobs, and not by what the plan read of their caps.
+fn expect_plan_within_caps(queue: Queue) {
+  current = plan.make(queue.state, queue.now)
+  for entry in current.entries {
+    job = queue.state.job(entry.task.name)
+    expect job.status is not :paused
+    cap = job.cap else continue
+    expect job.spent() + job.held() <= cap
+
+    next_lane = if entry.outlook.slot() == entry.task.running {
+      none
+    } else {
+      entry.outlook.slot()?.lane
+    }
+
+    for lane in [entry.place?.lane, next_lane].filter_map(it => it) {
+      expect job.spent() + charge_on(current.present.lanes[lane].offer, entry) <= cap
+    }
+  }
+}
+
+// A job that can't spend a cent is the most urgent of all, and changes nothing for the others.
+fn expect_penniless_job_ignored(take queue: Queue) {
+  (listing, advice) = (queue.plan_lines(), queue.ask("RENT"))
+  expect queue.ask("SUBMIT penniless 100 {queue.now + 110} x") == "OK"
+  expect queue.ask("CAP penniless 0") == "OK"
+  expect queue.plan_lines().filter(it => not it.contains("penniless")) == listing
+  expect queue.ask("RENT") == advice
+}
+
+test "places and assignments keep within the caps, as jobs are capped, paused and fail" (
+  reliable: [Terms; 2],
+  cheap: [Terms; 2],
+  jobs: [(Arrival, Extra); 6],
+  upsets: [(Which, Upset, Event); 12],
+  tight_budget: u8,
+) {
+  set_time_limit(120s)
+  workers = two_of_each(reliable, cheap)
+  for budget in [1_000_000, Int(tight_budget)] {
+    var queue = queue_after(["BUDGET {budget}"])
+    for i, (arrival, cap) in jobs {
+      work = 100 * arrival.size
+      queue.send(["SUBMIT j{i} {work} {work * arrival.patience} x", "CAP j{i} {cap}"])
+    }
+
+    call_in(edit queue, workers)
+    for (which, upset, event) in upsets {
+      reply = queue.ask(upset.request(queue, "j{which}"))
+      expect reply is "OK" | "OK stop" | "OK continue" | "ERR ended"
+      if event is :time_passes { queue.now += 50 }
+      if event is not :nothing { call_in(edit queue, workers) }
+      expect_right_places(queue)
+      expect_plan_within_caps(queue)
+      expect_penniless_job_ignored(copy queue)
+    }
+  }
 }

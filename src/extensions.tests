@@ -1,5 +1,7 @@
 // Workers that ask for more time.
-import ./helpers { Queue, c1_asks, queue_after, r1_asks, r2_asks }
+import ./backups { expect_right_places, must_move }
+import ./crowds { Arrival, Size100, Terms, Which, call_in, two_of_each }
+import ./helpers { Queue, c1_asks, number, queue_after, r1_asks, r2_asks }
 
 fn queue_with_slow() -> Queue {
   var queue = queue_after(["BUDGET 1000", "SUBMIT slow 1000 100000 x"])
@@ -272,4 +274,55 @@ test "a job's own place doesn't keep money from its extension" {
   queue.send([r1_asks, "BUDGET 98"])
   expect queue.ask("EXTEND t1 9999") == "OK until=4530 max_charge=76"
   expect queue.ask_for("STATUS slow", "flag") == "ok"
+}
+
+// ## Drawn queues
+
+// Returns how many seconds the job was denied for the sake of the places.
+fn expect_extension_spares_places(edit queue: Queue, name: Name, until: Int) -> Int {
+  assignment = queue.state.job(name).assignment() else return 0
+  expect queue.ask("HEARTBEAT {assignment.ticket}") == "OK continue"
+  before = plan.make(queue.state, queue.now)
+  most = queue.state.job(name).extended_end(until, queue.state.budget.remaining())
+  granted = number(queue.ask("EXTEND {assignment.ticket} {until}"), "until")
+  expect assignment.ends() <= granted <= most
+  if granted == assignment.ends() { return most - granted }
+
+  after = plan.make(queue.state, queue.now)
+  for entry in before.entries.filter(it => it.place is not none) {
+    later = after.entry(entry.task.name)
+    expect later.flag() is not :late
+    if must_move(entry) or before.entry(name).flag() is :late {
+      finish = later.place?.finish else panic("the job has lost its place")
+      expect finish <= entry.task.deadline - 120 or finish <= (entry.place?.finish else 0)
+    }
+  }
+
+  most - granted
+}
+
+test "on any budget, an extension makes no job with a place late, and a late job's takes no place" (
+  reliable: [Terms; 2],
+  cheap: [Terms; 2],
+  arrivals: [(Arrival, Which, Size100); 6],
+) {
+  set_time_limit(120s)
+  workers = two_of_each(reliable, cheap)
+  for budget in [20, 40, 60, 90, 130, 180, 1_000_000] {
+    var queue = queue_after(["BUDGET {budget}"])
+    for i, (arrival, which, more) in arrivals {
+      work = 100 * arrival.size
+      expect queue.ask("SUBMIT j{i} {work} {queue.now + work * arrival.patience / 2} x") == "OK"
+      if arrival.event is :time_passes { queue.now += 25 }
+      if arrival.event is not :nothing { call_in(edit queue, workers) }
+
+      name: Name = "j{which % (i + 1)}"
+      assignment = queue.state.job(name).assignment() else continue
+      denied = expect_extension_spares_places(edit queue, name, assignment.ends() + 100 * more)
+      expect_right_places(queue)
+
+      // With ample money, a cheap machine's time is in nobody's way.
+      if budget == 1_000_000 and assignment.offer.tier is :cheap { expect denied == 0 }
+    }
+  }
 }

@@ -1,6 +1,6 @@
 // Draws queues on tight budgets, and checks rule 21 of NOTES.md by what PLAN says before and after
 // whole requests, each of which may plan and store the lines more than once.
-import ./helpers { Few, Queue, field, queue_after }
+import ./helpers { Few, Queue, field, queue_after, r1_asks, r2_asks }
 
 type Size100 = Int where 1 <= it <= 15  // in hundreds of units
 
@@ -55,6 +55,52 @@ test "on any budget, no new reliable worker or checkpoint makes a job with a sto
 ) {
   set_time_limit(120s)
   for budget in 100..=700 by 20 { expect_arrivals_keep_places(arrivals, budget) }
+}
+
+// ## Examples
+
+test "a job that must move keeps its time and money when another reliable worker calls in" {
+  var queue = queue_after([
+    "BUDGET 290",
+    "SUBMIT a 695 1100 x",
+    "WORK c1 cheap 60 1800",
+    "SUBMIT b 595 1200 x",
+    "SUBMIT film 1495 4500 x",
+    "SUBMIT c 995 4000 x",
+    r1_asks,
+    r1_asks,
+  ])
+
+  // A large queue looks less far ahead. These jobs get no machine or money.
+  for i in 0..each(0, 200) { queue.send(["SUBMIT j{i} 995 9000 x", "CAP j{i} 0"]) }
+
+  expect queue.flags("a film b c") == "ok ok late exposed"
+  for request in [r2_asks, r1_asks, r2_asks] {
+    expect queue.ask(request) == "OK idle"
+    expect queue.flags("a film") == "ok ok"
+  }
+}
+
+test "a job that must move keeps its time and money when another saves a checkpoint" {
+  var queue = queue_after([
+    "BUDGET 440",
+    "WORK c0 cheap 60 1800",
+    "SUBMIT a 1295 2500 x",
+    "SUBMIT film 1295 6200 x",
+    "WORK c1 cheap 60 600",
+    "SUBMIT b 795 2200 x",
+    "SUBMIT c 1395 4500 x",
+    "SUBMIT d 1495 2600 x",
+    r1_asks,
+    r2_asks,
+    r1_asks,
+    r2_asks,
+  ])
+  expect queue.flags("a b film d") == "ok ok ok late"
+  for request in ["CHECKPOINT t1 1 x", r1_asks, r2_asks] {
+    expect queue.ask(request).starts_with("OK")
+    expect queue.flags("a b film") == "ok ok ok"
+  }
 }
 
 // ## Rare queues
