@@ -1,4 +1,4 @@
-import ./helpers { Queue, queue_after, r1_asks, r2_asks, slow_c1_asks }
+import ./helpers { Queue, c1_asks, queue_after, r1_asks, r2_asks, slow_asks, slow_c1_asks }
 
 // With its startup, a job of 995 units takes 1,995 seconds on a cheap machine, for 38 cents at
 // most. On a reliable one it takes 1,000 seconds, for 194 cents at most.
@@ -34,6 +34,16 @@ test "a count is unknown until there's a quote" {
   expect queue.ask("RENT") == "OK cheap=none reliable=none standby=none short=0"
   expect queue.ask("QUOTE reliable 600 3600") == "OK"
   expect queue.ask("RENT") == "OK cheap=none reliable=1 standby=0 short=0"
+}
+
+test "only a new worker replaces the owner's quote" {
+  quote = "QUOTE reliable 300 3600"
+  var queue = queue_after(["BUDGET 1000", quote, "SUBMIT a 995 1500 x", "SUBMIT b 995 1500 x"])
+  expect queue.ask_for("RENT", "reliable") == "2"
+  for (request, count) in [(slow_asks, "1"), (quote, "2"), (slow_asks, "2")] {
+    queue.send([request])
+    expect queue.ask_for("RENT", "reliable") == count
+  }
 }
 
 test "a machine with a job is still recommended, and its job isn't paid for twice" {
@@ -251,7 +261,7 @@ fn queue_with_long(soon_due: Int) -> Queue {
   queue_after([
     "BUDGET 1000",
     "SUBMIT long 5000 100000 x",
-    "WORK c1 cheap 60 1800",
+    c1_asks,
     "SUBMIT soon 1000 {soon_due} x",
   ])
 }
@@ -271,7 +281,7 @@ test "a job that can safely wait shares a busy cheap machine" {
 
 test "a cheap machine that has a job counts even if the job is about to move" {
   var queue = queue_with([1_500])
-  expect queue.ask_for("WORK c1 cheap 60 1800", "job") == "j0"
+  expect queue.ask_for(c1_asks, "job") == "j0"
   expect queue.ask_for("RENT", "cheap reliable") == "1 1"
 }
 
@@ -360,4 +370,20 @@ test "a cheap machine isn't counted on what a job with a stored place needs, or 
   var queue = queue_with_slow_film(budget)
   queue.send(["QUOTE cheap 60 1800", "SUBMIT near 295 900 x"])
   expect queue.ask_for("RENT", "cheap") == count
+}
+
+test "a cheap machine may be counted on a backup's money" {
+  var queue = queue_after([
+    "BUDGET 97",
+    "SUBMIT film 995 9000 x",
+    c1_asks,
+    r1_asks,
+    "QUOTE cheap 60 3600",
+    "SUBMIT a 995 1600 x",
+  ])
+  expect queue.ask_for("STATUS film", "move") == "7880"
+  expect queue.flags("film a") == "ok late"
+  expect queue.ask("RENT") == "OK cheap=2 reliable=0 standby=1 short=38"
+  expect queue.ask_for("WORK c2 cheap 60 3600", "job max_charge") == "a 20"
+  expect queue.flags("film a") == "exposed exposed"
 }

@@ -1,4 +1,4 @@
-import ./helpers { Queue, fay_asks, queue_after }
+import ./helpers { Queue, c1_asks, fay_asks, queue_after }
 
 // Each worker does a unit a second for a cent a minute, so the job's maximum charge is 13 cents.
 const bo_asks = "WORK bo cheap 60 3600"
@@ -31,6 +31,21 @@ test "a silent worker loses its job after a minute, and the money is free again"
   expect queue.ask_for("STATUS film", "state") == "waiting"
   expect queue.ask_for("BUDGET", "left") == "100"
   expect queue.ask_for(bo_asks, "job") == "film"
+}
+
+test "a refused checkpoint isn't a heartbeat" {
+  var queue = queue_after(["BUDGET 1000", "SUBMIT a 995 9000 x", c1_asks])
+  queue.now = 30
+  expect queue.ask("CHECKPOINT t1 0 y") == "ERR stale"
+  queue.now = 50
+  expect queue.ask("CHECKPOINT t1 996 y") == "ERR over"
+  queue.now = 60
+  expect queue.ask_for("STATUS a", "state spent") == "cheap 0"
+
+  queue.now = 61
+  expect queue.ask_for("STATUS a", "state") == "waiting"
+  expect queue.ask("HEARTBEAT t1") == "ERR ended"
+  expect queue.ask_for("BUDGET", "spent held left") == "0 0 1000"
 }
 
 test "a grace puts off the end of a silence, but not of the time that's allowed" {
@@ -135,4 +150,15 @@ test "a finished job can't be canceled" {
   var queue = queue_after(["BUDGET 100", "SUBMIT film 1 9000 x", fay_asks, "CHECKPOINT t1 1 x"])
   expect queue.ask("CANCEL film") == "ERR finished"
   expect queue.ask("CANCEL song") == "ERR missing"
+}
+
+test "a finished job's name can't be used again" {
+  var queue = queue_after(["BUDGET 1000", "SUBMIT a 10 9000 x", c1_asks])
+  queue.now = 25
+  expect queue.ask("CHECKPOINT t1 10 out") == "OK finished"
+  expect queue.ask("SUBMIT a 10 9000 x") == "OK"
+  expect queue.ask("SUBMIT a 10 9001 x") == "ERR exists"
+  expect queue.ask(c1_asks) == "OK idle"
+  expect queue.ask_for("STATUS a", "state spent move finish flag data")
+    == "finished 1 none 25 ok out"
 }

@@ -96,6 +96,16 @@ test "only the current ticket extends, and that keeps the job's failures and its
     == "1 1 oom none 2065 exposed"
 }
 
+test "an extended assignment can be told to stop" {
+  var queue = queue_after(["BUDGET 1000", "SUBMIT film 995 90000 x", c1_asks])
+  expect queue.ask_for("EXTEND t1 4000", "max_charge") == "67"
+  expect queue.ask("SUBMIT urgent 95 500 x") == "OK"
+  queue.now = 10
+  expect queue.ask("CHECKPOINT t1 5 p") == "OK stop"
+  expect queue.ask_for("BUDGET", "spent held left") == "1 0 999"
+  expect queue.ask_for(c1_asks, "job max_charge") == "urgent 5"
+}
+
 fn queue_with_rush() -> Queue {
   var queue = queue_after(["BUDGET 1000", "SUBMIT rush 995 1100 x"])
   expect queue.ask_for(r1_asks, "job until max_charge") == "rush 1160 97"

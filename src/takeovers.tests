@@ -1,4 +1,4 @@
-import ./helpers { Few, Queue, queue_after, r2_asks, slow_asks }
+import ./helpers { Few, Queue, queue_after, r1_asks, r2_asks, slow_asks }
 
 const dear_asks = "WORK dear reliable 600 3600"
 
@@ -81,6 +81,27 @@ test "jobs that a line is in the way of don't keep a shorter one from being save
 
   expect queue.ask("SUBMIT b 995 1600 x") == "OK"
   expect queue.ask_for(r2_asks, "job") == "j4"
+}
+
+test "a takeover ends an extension, and keeps the job's failures" {
+  var queue = queue_on_slow(more: ["FAIL t1 oom", slow_asks])
+  expect queue.ask("EXTEND t2 6000") == "OK until=6000 max_charge=167"
+  queue.now = 60
+  expect queue.ask("HEARTBEAT t2") == "OK continue"
+  expect queue.ask_for(r2_asks, "job until max_charge") == "a 1220 97"
+  expect queue.ask("EXTEND t2 9999") == "ERR ended"
+  expect queue.ask_for("STATUS a", "spent failures reason move finish flag")
+    == "2 1 oom none 1060 ok"
+  expect queue.ask_for("BUDGET", "spent held left") == "2 97 901"
+  expect queue.ask("EXTEND t3 9999") == "OK until=2380 max_charge=194"
+}
+
+test "a line that's due comes before a takeover" {
+  var queue = queue_on_slow(more: ["SUBMIT b 295 400 x"])
+  expect queue.ask_for(r2_asks, "job max_charge") == "b 33"
+  expect queue.ask_for("STATUS a", "worker finish flag") == "slow 3985 late"
+  expect queue.ask_for(r1_asks, "job") == "a"
+  expect queue.ask_for("STATUS a", "finish flag") == "1000 ok"
 }
 
 test "a cheap worker takes nothing from a reliable one" {
