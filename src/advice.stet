@@ -102,9 +102,9 @@ fn cheap_fallbacks(state: State, tasks: [Task], now: Time) -> Set<Name> {
   cheap = state.quotes.cheap else return Set()
   lanes = state.workers.all().values().map(worker => worker.offer)
   var funds = state.budget.remaining(), after_moves = funds, stranded = List<(Task, Int)>()
-  for task in tasks.sorted_by(task => task.backup is none) {
+  for task in tasks.sorted_by(task => task.stored_lane is none) {
     if task.is_on(:reliable) { continue }
-    target = task.backup.map(lane => lanes[lane]) else state.quotes.reliable
+    target = task.stored_lane.map(lane => lanes[lane]) else state.quotes.reliable
     needs_move = needs_move_money(task, state.quotes, now)
     if needs_move
         and target is some(offer)

@@ -3,6 +3,7 @@
 import ./crowds { Arrival, Size100, Terms, call_in }
 import ./helpers { Few, Queue, queue_after }
 import ./offers { Offer }
+import ./places
 import ./plan { Entry }
 import ./units { Name }
 
@@ -61,7 +62,7 @@ fn Lines.expect_place(edit self, entry: Entry) {
 }
 
 pub fn expect_right_places(queue: Queue) {
-  current = plan.make(queue.state, queue.now)
+  current = places.make_plan(queue.state, queue.now)
   var lines = Lines {
     offers: current.workers.map(name => queue.state.worker(name).offer),
     now: queue.now,
@@ -170,7 +171,7 @@ test "no new job, worker or money makes a job late whose place has just been sto
     var queue = queue_after(["BUDGET {budget}"]), placed = List<Entry>()
     for i, news in history {
       hear(edit queue, "n{i}", news)
-      current = plan.make(queue.state, queue.now)
+      current = places.make_plan(queue.state, queue.now)
       for entry in placed { expect current.entry(entry.task.name).flag() is not :late }
       queue.state.set_lines(current.lines())
       placed = current.entries.filter(entry => entry.place is not none)
@@ -195,7 +196,7 @@ test "no late job waits for a reliable worker while one like it has no job and n
     expect queue.ask("SUBMIT j{i} {work} {work * arrival.patience / 2} x") == "OK"
     for _ in workers { call_in(edit queue, workers) }
 
-    current = plan.make(queue.state, queue.now)
+    current = places.make_plan(queue.state, queue.now)
     is_waiting = current.entries.any(it => {
       it.task.running is none and it.outlook is :late(some(slot)) and slot.tier is :reliable
     })
@@ -210,11 +211,11 @@ test "no late job waits for a reliable worker while one like it has no job and n
 // Has an idle worker ask for work. What its arrival alone does to the places isn't counted.
 fn expect_late_job_spares_places(edit queue: Queue, worker: Name, offer: Offer) {
   queue.state.call_in(worker, offer, queue.now)
-  before = plan.make(queue.state, queue.now, worker)
+  before = places.make_plan(queue.state, queue.now, worker)
   job = queue.ask_for("WORK {worker} {offer.tier.name} {offer.price} {offer.speed}", "job")
   if job == "OK idle" or before.entry(job).flag() is not :late { return }
 
-  after = plan.make(queue.state, queue.now)
+  after = places.make_plan(queue.state, queue.now)
   var funds = queue.state.budget.remaining()
   unneeded = funds - after.entries.sum(entry => {
     entry.place.map(place => cost_on(after.present.lanes[place.lane].offer, entry)) else 0

@@ -2,7 +2,7 @@
 import ./backups { charge_on, expect_right_places }
 import ./crowds { Arrival, Event, Terms, Which, call_in, two_of_each }
 import ./helpers { Queue, c1_asks, queue_after, r2_asks, slow_c1_asks }
-import ./plan
+import ./places
 import ./units { Name }
 
 // A job of 995 units needs 194 cents on r1 here, which is twice what it needs on r2.
@@ -251,7 +251,7 @@ fn Upset.request(self, queue: Queue, name: Name) -> Text {
 
 // Goes by the stored jobs, and not by what the plan read of their caps.
 fn expect_plan_within_caps(queue: Queue) {
-  current = plan.make(queue.state, queue.now)
+  current = places.make_plan(queue.state, queue.now)
   for entry in current.entries {
     job = queue.state.job(entry.task.name)
     expect job.status is not :paused

@@ -122,27 +122,27 @@ pub fn run(edit state: State, command: Command, now: Time, new_ticket: Name) -> 
     }
     :work(worker, offer) => {
       is_new = state.workers.get(worker)?.offer.tier != offer.tier
-      if is_new and offer.tier is :reliable { places.forget_lost(edit state, now) }
+      if is_new and offer.tier is :reliable { places.store_if_any_is_lost(edit state, now) }
       state.call_in(worker, offer, now)
 
       // No job is pinned to its place against a new cheap machine, by the exception in rule 9.
       current = if is_new and offer.tier is :cheap {
-        plan.draft(state, now, worker)
+        places.draft_plan(state, now, worker)
       } else {
-        plan.make(state, now, worker)
+        places.make_plan(state, now, worker)
       }
 
-      state.set_lines(current.lines())
+      places.store(edit state, current)
       name = choose_job(state, current, new_ticket, worker, now) else return "OK idle"
       state.assign(name, new_ticket, worker, offer, now)
       assignment_reply(state, name)
     }
     :report(ticket, checkpoint) => {
       name = state.job_with_ticket(ticket)
-      if checkpoint is not none { places.forget_lost(edit state, now) }
+      if checkpoint is not none { places.store_if_any_is_lost(edit state, now) }
       state.report(name, ticket, checkpoint, now)
       if not state.job(name).is_open() { return "OK finished" }
-      dispatch.keep_places(edit state, name, now)
+      places.store_on_report(edit state, name, now)
       if checkpoint is none or not dispatch.should_make_way(edit state, name, now) {
         return "OK continue"
       }
@@ -153,14 +153,14 @@ pub fn run(edit state: State, command: Command, now: Time, new_ticket: Name) -> 
     :report_failure(ticket, reason) => {
       name = state.job_with_ticket(ticket)
       state.report(name, ticket, none, now)
-      dispatch.keep_places(edit state, name, now)
+      places.store_on_report(edit state, name, now)
       state.record_failure(name, reason)
       "OK stop"
     }
     :extend(ticket, until) => {
       name = state.job_with_ticket(ticket)
       state.report(name, ticket, none, now)
-      dispatch.keep_places(edit state, name, now)
+      places.store_on_report(edit state, name, now)
       granted = extensions.limit_for_places(edit state, name, ticket, until, now)
       state.extend(name, ticket, granted, now)
       "OK {describe_limits(state.job(name).assignment() else panic("the job is running"))}"

@@ -63,25 +63,13 @@ pub fn would_cost_a_place(
 
   // allow(lost-edit): this only tries the assignment out.
   assigned.assign(name, ticket, worker, offer, now)
-  trial = plan.make(assigned, now)
+  trial = places.make_plan(assigned, now)
   spare_funds = funds_for_late_jobs(trial, now)
   for at, entry in current.entries {
     if trial.entries[at].place is none and place_cost(current, entry) > spare_funds { return true }
   }
 
   false
-}
-
-// A job's place is only protected once it's stored. Any request for work stores the lines, but
-// every worker may be busy. So the first reliable worker's reports store them too. One is enough,
-// and planning for each worker's would take most of the server's time in a full queue.
-pub fn keep_places(edit state: State, name: Name, now: Time) {
-  claim identical(state.jobs, old state.jobs) and state.budget == old state.budget
-
-  assignment = state.job(name).assignment() else panic("the job is running")
-  if assignment.offer.tier is :cheap { return }
-  first = state.workers.all().keys().first_where(it => state.worker(it).offer.tier is :reliable)
-  if first == assignment.worker { state.set_lines(plan.make(state, now).lines()) }
 }
 
 // Whether a running job's worker would be better used on another job. This is asked just after a
@@ -101,7 +89,7 @@ pub fn should_make_way(edit state: State, name: Name, now: Time) -> Bool {
 
   // In a full queue most stops would displace some job, and it's too slow to look further each
   // time.
-  var trial = plan.draft(stopped, now, assignment.worker)
+  var trial = places.draft_plan(stopped, now, assignment.worker)
 
   // The cap limits where the job could start again, but it needn't start again to keep its worker.
   trial.lift_cap(name)

@@ -1,5 +1,6 @@
 // Decides how far an assignment can be extended without harming the jobs that have places.
 import ./dispatch { place_cost, running_charge }
+import ./places
 import ./plan { Entry, Plan }
 import ./state { State }
 import ./units { Name, Time }
@@ -21,11 +22,11 @@ pub fn limit_for_places(
   if job.extended_end(until, state.budget.remaining()) == ends { return until }
   if state.workers.all().to_list().all(((_, it)) => it.offer.tier is :cheap) { return until }
 
-  current = plan.make(state, now)
+  current = places.make_plan(state, now)
   if current.entries.all(entry => entry.place is none) { return until }
 
   // The trial plans only protect the places that are stored.
-  state.set_lines(current.lines())
+  places.store(edit state, current)
   asker = current.entry(name)
   affordable = job.extended_end(until, spare_funds(current, asker, now))
 
@@ -42,7 +43,7 @@ pub fn limit_for_places(
 
     // allow(lost-edit): this only tries the extension out.
     extended.extend(name, ticket, end, now)
-    if spares_places(current, plan.make(extended, now), asker) { return end }
+    if spares_places(current, places.make_plan(extended, now), asker) { return end }
   }
 
   ends

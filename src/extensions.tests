@@ -292,13 +292,13 @@ test "a job's own place doesn't keep money from its extension" {
 fn expect_extension_spares_places(edit queue: Queue, name: Name, until: Int) -> Int {
   assignment = queue.state.job(name).assignment() else return 0
   expect queue.ask("HEARTBEAT {assignment.ticket}") == "OK continue"
-  before = plan.make(queue.state, queue.now)
+  before = places.make_plan(queue.state, queue.now)
   most = queue.state.job(name).extended_end(until, queue.state.budget.remaining())
   granted = number(queue.ask("EXTEND {assignment.ticket} {until}"), "until")
   expect assignment.ends() <= granted <= most
   if granted == assignment.ends() { return most - granted }
 
-  after = plan.make(queue.state, queue.now)
+  after = places.make_plan(queue.state, queue.now)
   for entry in before.entries.filter(it => it.place is not none) {
     later = after.entry(entry.task.name)
     expect later.flag() is not :late

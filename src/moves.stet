@@ -93,8 +93,9 @@ fn book_lines(
 
     var slot: Slot? = none
     if reservations[at] is some(reservation) {
+      // The reserved machine is tried first, as that of a stored place would be.
       schedule.release(reservation)
-      slot = schedule.in_time(Task { ..task, backup: reservation.lane }, :reliable)
+      slot = schedule.in_time(Task { ..task, stored_lane: reservation.lane }, :reliable)
       if slot is none { panic("a reserved job fits") }
     } else if is_wanted(at) and not task.is_on(:reliable) {
       slot = schedule.in_time(task, :reliable)

@@ -190,6 +190,6 @@ test "no job is pinned in a crowded queue that cheap machines can finish" {
 
   for i in 0..12 {
     expect queue.ask("WORK r{i % 4} reliable 300 {3_600 + i % 4}").starts_with("OK")
-    expect plan.make(queue.state, 0).entries.all(entry => not entry.task.is_pinned)
+    expect make_plan(queue.state, 0).entries.all(entry => not entry.task.is_pinned)
   }
 }

@@ -1,21 +1,12 @@
-// The plan for the waiting and running jobs. It's worked out from the State whenever it's needed,
-// so it can't go stale. All that's kept of it is which reliable worker's line each job was in.
+// The plan for the waiting and running jobs: where each will finish, and its place in a reliable
+// worker's line. It's worked out from the State whenever it's needed, so it can't go stale. This
+// module arranges the jobs once. `places.make_plan` does so until the stored places are kept too.
 import ./forecast { Outlook }
 import ./moves { Place }
 import ./offers { Offer }
-import ./places { endangered_jobs, let_down }
 import ./schedule { Lane, Schedule, Slot, Task }
 import ./state { Line, State }
 import ./units { Name, Time }
-
-// Each round of keeping promises plans for the whole queue, while other requests wait.
-const max_rounds = 3
-
-// Looking ahead takes several drafts. So a queue with more jobs than this looks only one plan
-// ahead, for one round, and only if its draft depends on the stored places.
-const large_queue = 100
-const max_plans_ahead = 3
-const max_pinning_rounds = 5
 
 pub data Entry {
   task: Task,
@@ -63,7 +54,7 @@ pub type Plan {
   pub readonly workers: List<Name>,     // whose machine each lane is
   pub readonly spare_funds: Int,        // what's left once every job has been booked
   pub readonly present: Schedule,       // with only the running jobs booked
-  pub readonly has_reservations: Bool,  // whether any job came first for its stored place
+  pub readonly has_reservations: Bool,  // whether any job's stored place was reserved
 }
   // **Flags.** A job is late exactly when the finish that's shown is none or after its deadline.
   // Otherwise it's ok exactly when it's on a reliable machine, or has a place in the line of one.
@@ -129,88 +120,33 @@ pub fn Plan.lift_cap(edit self, name: Name) {
   @entries[at].task.allowance = none
 }
 
-// A draft can take a job's place because a cheap machine has room for it. But there may only be
-// that room while its stored place keeps other jobs away. The job is then pinned to its place.
-pub fn make(state: State, now: Time, asking: Name? = none, ahead: Size = max_plans_ahead) -> Plan {
-  var best = draft(state, now, asking), pinned = Set<Name>()
-  is_large = best.entries.size > large_queue
-  if ahead == 0 or (is_large and not best.has_reservations) { return best }
-
-  // Pinning one job can push another out of its place.
-  (rounds, further) = if is_large { (1, 0) } else { (max_pinning_rounds, ahead - 1) }
-  for _ in 0..rounds {
-    endangered = endangered_jobs(state, best, asking, now, further)
-    if pinned.has_all(endangered) { break }
-
-    pinned.add_all(endangered)
-    redrawn = draft(state, now, asking, pinned)
-    if not let_down(state, best).has_all(let_down(state, redrawn)) { break }
-    best = redrawn
-  }
-
-  best
-}
-
-// The `pinned` jobs must move, even if a cheap machine has room for them.
-pub fn draft(state: State, now: Time, asking: Name? = none, pinned: Set<Name> = Set()) -> Plan {
-  // A cheap worker that's asking goes first, and so wins any tie. The reliable ones keep their
-  // order, or each would be shown the same line, and the other lines would never start.
-  workers = state.workers.all().keys().sorted_by(name => {
-    not (name == asking and state.worker(name).offer.tier is :cheap)
-  })
-
-  var tasks = open_tasks(state, workers, now)
-  for edit task in tasks {
-    task.is_pinned = task.backup is not none and pinned.has(task.name)
-  }
-
-  present = present_schedule(state, workers, tasks, now)
-  var best = keep_promises(present, tasks, workers)
-
-  // Lines that are drawn up afresh can be worse than the last ones. While one machine waits for its
-  // move time, its jobs drift to the others, and crowd out jobs that fit nowhere else. So the last
-  // lines stand unless new ones are better.
-  reliable_count = present.lanes.count(lane => lane.offer.tier is :reliable)
-  if reliable_count > 1 and pinned.is_empty() {
-    fresh = arrange(present, tasks.map(task => Task { ..task, backup: none }), workers)
-    if fresh.risk(tasks) < best.risk(tasks) { best = fresh }
-  }
-
-  // The owner needs the move times before renting a reliable machine. So while there's none,
-  // they're worked out for a single one at the latest quote.
-  if reliable_count == 0 and state.quotes.reliable is some(offer) {
-    rented = Schedule { lanes: [Lane { offer, free_at: now }], funds: present.funds }
-    for i, place in moves.line_up(rented, tasks, _ => true) {
-      best.entries[i].move_at = place?.move_at
+pub fn Plan.lines(self) -> Map<Name, Line> {
+  var lines = Map<Name, Line>()
+  for entry in @entries {
+    if entry.place is some(place) {
+      lines.get_or_insert(@workers[place.lane], Line {}).jobs.push(entry.task.name)
     }
   }
 
-  best
+  lines
 }
 
-// Going by deadline alone can make a job late that was told it could move. It then keeps its time
-// and its money, and the jobs that had no place make do with the rest. That can push out another
-// job that had a place, so there are several rounds, and the last reserves for all that could be.
-fn keep_promises(present: Schedule, tasks: [Task], workers: List<Name>) -> Plan {
-  claim result.present == present
-
-  var reserved = lanes_of(moves.line_up(present, tasks, i => tasks[i].is_pinned))
-  var latest = arrange(present, tasks, workers, reserved)
-  var best = copy latest
-  for round in 1..=max_rounds {
-    if latest.lost_places(tasks) == 0 { break }
-    promised = latest.promised_lanes(reserved, with_waiting: round == max_rounds)
-    if promised == reserved { break }
-
-    reserved = promised
-    latest = arrange(present, tasks, workers, reserved)
-    if latest.risk(tasks) < best.risk(tasks) { best = copy latest }
-  }
-
-  best
+pub fn Plan.reliable_count(self) -> Size {
+  @present.lanes.count(lane => lane.offer.tier is :reliable)
 }
 
-fn arrange(
+// The owner needs the move times before renting a reliable machine. So while there's none, they're
+// worked out for a single one at the latest quote.
+pub fn Plan.time_moves_by_quote(edit self, quote: Offer, tasks: [Task], now: Time) {
+  if @reliable_count() > 0 { return }
+  rented = Schedule { lanes: [Lane { offer: quote, free_at: now }], funds: @present.funds }
+  for i, place in moves.line_up(rented, tasks, _ => true) { @entries[i].move_at = place?.move_at }
+}
+
+// ## Arranging the jobs
+
+// `reserved` has the lanes of any tasks whose time and money the ones ahead of them mustn't take.
+pub fn arrange(
   present: Schedule,
   tasks: [Task],
   workers: List<Name>,
@@ -218,7 +154,7 @@ fn arrange(
 ) -> Plan {
   var projected = copy present
   outlooks = forecast.project(edit projected, tasks, reserved)
-  places = reserve_places(present, tasks, outlooks)
+  places = give_places(present, tasks, outlooks)
   entries = List.filled_by(tasks.size, i => Entry {
     task: tasks[i],
     outlook: outlooks[i],
@@ -235,65 +171,9 @@ fn arrange(
   }
 }
 
-// Counts the late jobs that had a place in the stored lines, which `tasks` has.
-fn Plan.lost_places(self, tasks: [Task]) -> Size {
-  List.filled_by(tasks.size, i => i).count(i => {
-    tasks[i].backup is not none and not tasks[i].is_on(:reliable) and @entries[i].flag() is :late
-  })
-}
-
-// Returns a lane for each job that had a place, and still fits now that no cheap machine can save
-// it. Those that are `reserved` already come first. A backup gives way to any job that must move,
-// so it's only among them `with_waiting`, and while its job has yet to get its cheap machine.
-fn Plan.promised_lanes(self, reserved: Map<Int, Size>, with_waiting: Bool) -> Map<Int, Size> {
-  tasks = @entries.map(entry => entry.task)
-  is_promised = @entries.map(entry => {
-    entry.task.backup is not none and match entry.outlook {
-      :cheap(slot) => with_waiting and entry.task.running != slot
-      :reliable(_) | :late(_) => true
-    }
-  })
-
-  lanes_of(moves.line_up(@present, tasks, i => is_promised[i], reserved))
-}
-
-fn lanes_of(places: [Place?]) -> Map<Int, Size> {
-  var lanes = Map<Int, Size>()
-  for i, place in places {
-    if place is some(kept) { lanes[i] = kept.lane }
-  }
-
-  lanes
-}
-
-// Plans are compared by their late jobs that had a place, then all their late jobs, then their
-// exposed ones, and then their tightest line.
-fn Plan.risk(self, tasks: [Task]) -> (Int, Int, Int, Int) {
-  overruns = @entries
-    .filter_map(entry => entry.place)
-    .map(place => { @present.lanes[place.lane].free_at - place.move_at })
-  (
-    @lost_places(tasks),
-    @entries.count(entry => entry.flag() is :late),
-    @entries.count(entry => entry.flag() is :exposed),
-    overruns.max() else Int.min_value(),
-  )
-}
-
-pub fn Plan.lines(self) -> Map<Name, Line> {
-  var lines = Map<Name, Line>()
-  for entry in @entries {
-    if entry.place is some(place) {
-      lines.get_or_insert(@workers[place.lane], Line {}).jobs.push(entry.task.name)
-    }
-  }
-
-  lines
-}
-
 // The jobs that no cheap machine can save always get a place. Each of the others that isn't late
 // gets one, in turn, if it fits in what's left.
-fn reserve_places(present: Schedule, tasks: [Task], outlooks: [Outlook]) -> List<Place?> {
+fn give_places(present: Schedule, tasks: [Task], outlooks: [Outlook]) -> List<Place?> {
   must_move = List.filled_by(tasks.size, i => i).filter(i => {
     outlooks[i] is :reliable(_) and not tasks[i].is_on(:reliable)
   })
@@ -321,10 +201,10 @@ fn line_up_around(
   places = moves.line_up(present, tasks, i => outlooks[i] is not :late(_))
   if must_move.all(i => places[i] is not none) { return places }
 
-  // Failing that, they choose around just the backups that there were before, so that a job that
+  // Failing that, they choose around just the backups that were stored, so that a job that
   // doesn't fit has no say. Their forecast's lanes are the last resort, and always fit.
   kept = moves.line_up(present, tasks, i => match outlooks[i] {
-    :cheap(_) => tasks[i].backup is not none
+    :cheap(_) => tasks[i].stored_lane is not none
     :reliable(_) => true
     :late(_) => false
   })
@@ -338,22 +218,11 @@ fn line_up_around(
   moves.line_up(present, tasks, i => outlooks[i] is not :late(_), reserved)
 }
 
-// Whether there's still the time and the money for every stored place, each in its own line.
-pub fn stored_places_fit(state: State, now: Time) -> Bool {
-  if state.lines.size() == 0 { return true }
-  workers = state.workers.all().keys()
-  tasks = open_tasks(state, workers, now)
-  present = present_schedule(state, workers, tasks, now)
-  for i, place in moves.line_up(present, tasks, at => tasks[at].backup is not none) {
-    if place?.lane != tasks[i].backup and not tasks[i].is_on(:reliable) { return false }
-  }
-
-  true
-}
+// ## Reading the State
 
 // A running task's lane is its worker's position in `workers`.
 pub fn open_tasks(state: State, workers: [Name], now: Time) -> List<Task> {
-  backups = backup_lanes(state, workers)
+  stored = stored_lanes(state, workers)
   var tasks = List<Task>()
   for row in state.jobs.all_by(it => it.active) {
     job = row.value()
@@ -378,8 +247,8 @@ pub fn open_tasks(state: State, workers: [Name], now: Time) -> List<Task> {
     }
 
     // A place that the cap now rules out gives the job no claim on any machine.
-    if backups.get(task.name) is some((lane, offer)) and task.cap_allows(offer) {
-      task.backup = lane
+    if stored.get(task.name) is some((lane, offer)) and task.cap_allows(offer) {
+      task.stored_lane = lane
     }
 
     tasks.push(task)
@@ -388,8 +257,8 @@ pub fn open_tasks(state: State, workers: [Name], now: Time) -> List<Task> {
   tasks
 }
 
-// Returns the lane whose line each job was last in, and that machine's terms.
-pub fn backup_lanes(state: State, workers: [Name]) -> Map<Name, (Size, Offer)> {
+// Returns the lane whose stored line each job is in, and that machine's terms.
+pub fn stored_lanes(state: State, workers: [Name]) -> Map<Name, (Size, Offer)> {
   var lanes = Map<Name, (Size, Offer)>()
   for lane, worker in workers {
     offer = state.worker(worker).offer
@@ -402,7 +271,7 @@ pub fn backup_lanes(state: State, workers: [Name]) -> Map<Name, (Size, Offer)> {
 }
 
 // Returns a lane for each worker, with only the running jobs booked.
-fn present_schedule(state: State, workers: [Name], tasks: [Task], now: Time) -> Schedule {
+pub fn present_schedule(state: State, workers: [Name], tasks: [Task], now: Time) -> Schedule {
   lanes = workers.map(name => Lane { offer: state.worker(name).offer, free_at: now })
   var schedule = Schedule { lanes, funds: state.budget.remaining() }
   for task in tasks {

@@ -5,6 +5,7 @@ import ./advice { can_finish, is_urgent }
 import ./commands
 import ./moves
 import ./offers { Offer }
+import ./places
 import ./plan { Plan }
 import ./schedule { Lane, Schedule, Task }
 import ./state { State, max_workers_per_tier }
@@ -31,14 +32,10 @@ pub fn machines_needed(
 ) -> Int {
   claim result >= least
 
-  current = plan.make(state, now)
+  current = places.make_plan(state, now)
   needed = rehearse(copy state, copy current, quote, least, now, effort)
-  if needed >= reliable_count(current) { return needed }
+  if needed >= current.reliable_count() { return needed }
   fewest_to_keep(current, quote, least, now)
-}
-
-fn reliable_count(current: Plan) -> Int {
-  current.present.lanes.count(lane => lane.offer.tier is :reliable)
 }
 
 // ## Renting more
@@ -57,7 +54,7 @@ fn rehearse(
 
   var needed = least, effort_left = effort
   loop {
-    count = reliable_count(current)
+    count = current.reliable_count()
     wanting = wanting_jobs(state, current, quote, now)
     if count >= least and not wanting.any(job => job.is_pressing) { return needed }
 
@@ -74,7 +71,7 @@ fn rehearse(
     savable = current.entries.count(entry => takeovers.would_save(entry, quote, now))
     effort_left -= min(savable, takeovers.max_trials) * effort_to_plan(current) / 2
     late_before = late_on_reliable(current)
-    current = plan.make(state, now)
+    current = places.make_plan(state, now)
     if late_on_reliable(current) > late_before { effort_left -= effort_to_plan(current) / 2 }
 
     if wanting.any(job => job.is_pressing and current.entries[job.at].flag() is not :late) {
@@ -122,12 +119,12 @@ fn wanting_jobs(state: State, current: Plan, quote: Offer, now: Time) -> List<Wa
 
   var funds = current.present.funds
   for at, task in tasks {
-    if task.backup is not none { funds -= kept[at] }
+    if task.stored_lane is not none { funds -= kept[at] }
   }
 
   var wanting = List<Wanting>()
   for at, task in tasks {
-    if task.backup is none { funds -= kept[at] }
+    if task.stored_lane is none { funds -= kept[at] }
     if current.entries[at].flag() is not :late or task.is_on(:reliable) { continue }
     cost = task.cost_on(quote)
     if cost > funds or not can_finish(task, quote, now) { continue }
@@ -182,7 +179,7 @@ fn fewest_to_keep(current: Plan, quote: Offer, least: Int, now: Time) -> Int {
 
   must_move = current.entries
     .filter(entry => entry.outlook is :reliable(_) and entry.place is not none)
-    .map(entry => Task { ..entry.task, backup: none })
+    .map(entry => Task { ..entry.task, stored_lane: none })
   last_pressing = must_move.find_last_where(task => is_urgent(task, quote, now)) else return least
 
   // Lines are drawn up greedily, so a smaller count can fit where a larger one doesn't. Trying one
@@ -207,12 +204,12 @@ fn lanes_to_keep(current: Plan, quote: Offer, now: Time) -> List<Lane> {
 // Whether the first `front` tasks are sure of places. If the others don't all fit as well, any of
 // them might be the ones that have theirs.
 fn has_room(fewer: Schedule, tasks: [Task], front: Size) -> Bool {
-  places = moves.line_up(fewer, tasks, _ => true)
-  if places.all(place => place is not none) { return true }
+  lined_up = moves.line_up(fewer, tasks, _ => true)
+  if lined_up.all(place => place is not none) { return true }
 
   var seconds_by_lane = Map<Size, Int>()
   for at in 0..front {
-    lane = places[at]?.lane else return false
+    lane = lined_up[at]?.lane else return false
     seconds_by_lane.get_or_insert(lane, 0) += fewer.lanes[lane].offer.time_needed(
       tasks[at].work_left
     )

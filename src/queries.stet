@@ -1,6 +1,7 @@
 // The commands that only read.
 import ./advice
 import ./jobs { Job }
+import ./places
 import ./plan { Entry }
 import ./protocol { Query }
 import ./state { State }
@@ -43,7 +44,7 @@ fn listing(lines: [Text]) -> Text {
 
 // The plan has these jobs in the same order, but leaves out the paused ones.
 fn describe_open_jobs(state: State, now: Time) -> List<Text> {
-  current = plan.make(state, now)
+  current = places.make_plan(state, now)
   var lines = List<Text>(), planned = 0
   for row in state.jobs.all_by(it => it.open) {
     job = row.value()
@@ -84,7 +85,7 @@ fn describe(name: Name, job: Job) -> Text {
 
 fn prospects(state: State, name: Name, job: Job, now: Time) -> Text {
   match job.status {
-    :waiting | :running(_) => describe_entry(plan.make(state, now).entry(name))
+    :waiting | :running(_) => describe_entry(places.make_plan(state, now).entry(name))
     :paused => paused_prospects
     :finished(at) =>
       "move=none finish={at} flag={if at <= job.order.deadline { "ok" } else { "late" }}"

@@ -23,11 +23,11 @@ pub data Task {
   deadline: Time,
   work_left: Progress,
   held: Int = 0,
-  running: Slot? = none,    // where it is now, and when it would finish there
-  backup: Size? = none,     // the reliable machine whose line it was last in
-  allowance: Int? = none,   // its cap, less what it has spent
-  extended_to: Int = 0,     // when its assignment ends, if that has been extended
-  is_pinned: Bool = false,  // whether it uses a reservation even if a cheap machine has room
+  running: Slot? = none,      // where it is now, and when it would finish there
+  stored_lane: Size? = none,  // the machine whose stored line it's in, if its cap allows that one
+  allowance: Int? = none,     // its cap, less what it has spent
+  extended_to: Int = 0,       // when its assignment ends, if that has been extended
+  is_pinned: Bool = false,    // whether it must move even if a cheap machine has room for it
 }
 
 // When the machine of a running job can be counted on for another. A reliable one is only free
@@ -114,8 +114,8 @@ spec fn Schedule.is_soonest(self, best: Slot?, task: Task, tier: Tier, count: In
   }
 }
 
-// Returns a slot that meets the job's deadline: on its backup machine if that still suits, and
-// otherwise the soonest.
+// Returns a slot that meets the job's deadline: on the machine of its stored place if that still
+// suits, and otherwise the soonest.
 pub fn Schedule.in_time(self, task: Task, tier: Tier) -> Slot? {
   // **Fitting.** A slot takes no reserved time or money, and there's one if any lane has room.
   claim if result is some(slot) { @is_open(slot, task, tier) and slot.finish <= task.deadline }
@@ -125,7 +125,7 @@ pub fn Schedule.in_time(self, task: Task, tier: Tier) -> Slot? {
     }
   }
 
-  if task.backup is some(index) and @lanes[index].offer.tier == tier {
+  if task.stored_lane is some(index) and @lanes[index].offer.tier == tier {
     kept = @slot_on(task, index)
     is_free = kept.finish <= @lanes[index].needed_at
     can_pay = kept.cost <= @funds and task.cap_allows(@lanes[index].offer)

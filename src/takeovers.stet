@@ -1,6 +1,7 @@
 // Decides whether a reliable worker saves a job that would be late on another reliable machine.
 import ./dispatch { running_charge }
 import ./offers { Offer }
+import ./places
 import ./plan { Entry, Plan }
 import ./state { State }
 import ./units { Name, Time }
@@ -51,7 +52,7 @@ pub fn choose(state: State, current: Plan, ticket: Name, worker: Name, now: Time
 
     // allow(lost-edit): this only tries the takeover out.
     taken.assign(entry.task.name, ticket, worker, offer, now)
-    if spares_others(current, plan.make(taken, now)) { return entry }
+    if spares_others(current, places.make_plan(taken, now)) { return entry }
     trials_left -= 1
     if trials_left == 0 { break }
   }

@@ -147,7 +147,7 @@ fn is_worse(before: Plan, after: Plan) -> Bool {
 // called in, and its line has room for each job that's returned.
 fn savable_jobs(queue: Queue, before: Plan, offer: Offer) -> List<Text> {
   lane = before.workers.find("fast")
-  places = before.entries.filter_map(entry => entry.place)
+  given = before.entries.filter_map(entry => entry.place)
   kept = before.entries.filter(entry => entry.flag() is not :late).sum(entry => {
     max(entry.outlook.cost(), dispatch.place_cost(before, entry))
       + dispatch.running_charge(before, entry, 0)
@@ -159,10 +159,10 @@ fn savable_jobs(queue: Queue, before: Plan, offer: Offer) -> List<Text> {
     var moved = copy queue.state
     moved.set_lines(before.lines())
     moved.assign(entry.task.name, "by-hand", "fast", offer, 0) catch _ { continue }
-    after = plan.make(moved, 0)
+    after = places.make_plan(moved, 0)
     finish = after.entry(entry.task.name).finish() else panic("the job is running")
     if finish <= entry.task.deadline
-        and places.all(place => place.lane != lane or finish <= place.move_at)
+        and given.all(place => place.lane != lane or finish <= place.move_at)
         and moved.budget.remaining() >= min(kept, queue.state.budget.remaining())
         and not is_worse(before, after) {
       names.push(entry.task.name)
@@ -183,7 +183,7 @@ test "a reliable worker saves the first job that it can from another, and harms 
     var queue = drawn_queue(arrivals)
     expect queue.ask("BUDGET {queue.state.budget.held + left}") == "OK"
     queue.state.call_in("fast", offer, 0)
-    before = plan.make(queue.state, 0)
+    before = places.make_plan(queue.state, 0)
     savable = savable_jobs(queue, before, offer)
 
     job = queue.ask_for("WORK fast reliable {offer.price} {offer.speed}", "job")
@@ -193,7 +193,7 @@ test "a reliable worker saves the first job that it can from another, and harms 
     }
 
     expect before.entry(job).flag() is :late and queue.ask_for("STATUS {job}", "flag") == "ok"
-    expect not is_worse(before, plan.make(queue.state, 0))
+    expect not is_worse(before, places.make_plan(queue.state, 0))
     for other in savable {
       expect (before.entry(job).task.deadline, job) <= (before.entry(other).task.deadline, other)
     }
