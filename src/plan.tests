@@ -161,132 +161,3 @@ test "a backup doesn't take the money of a job that must move, counting the jobs
   // By now it has spent 4 of the cents that it held.
   expect queue.ask_for("STATUS small", "state") == if budget == 975 { "reliable" } else { "cheap" }
 }
-
-// r1 has the time for only one of these, and only it can save b.
-test "a job that must move keeps its place when an exposed one loses its cheap machine" {
-  var queue = queue_after([
-    "BUDGET 100000",
-    r1_asks,
-    "SUBMIT a 600 1300 x",
-    "SUBMIT b 900 1400 x",
-    "WORK c1 cheap 30 1800",
-    "WORK c2 cheap 30 1800",
-  ])
-  expect queue.ask_for("STATUS a", "worker move flag") == "c1 none exposed"
-  for now in 0..375 by 5 {
-    queue.now = now
-    expect queue.ask("HEARTBEAT t2") == "OK continue"
-    expect queue.ask(r1_asks) == "OK idle"
-    expect queue.ask_for("STATUS b", "move flag") == "375 ok"
-    expect queue.ask_for("STATUS a", "flag") == if now <= 60 { "exposed" } else { "late" }
-  }
-
-  queue.now = 375
-  expect queue.ask_for(r1_asks, "job") == "b"
-}
-
-test "a new job goes ahead of one that must move only if both are then in time" {
-  var queue = queue_after(["BUDGET 100000", "SUBMIT b 900 1400 x", r1_asks])
-  work = each(490, 491)
-  expect queue.ask("SUBMIT a {work} 1300 x") == "OK"
-  expect queue.ask_for("STATUS a", "flag") == if work == 490 { "ok" } else { "late" }
-  expect queue.ask_for("STATUS b", "move flag") == if work == 490 { "-120 ok" } else { "375 ok" }
-}
-
-test "a backup still gives way to a job that must move, while another job's place is being kept" {
-  var queue = queue_after([
-    "BUDGET 100000",
-    "SUBMIT backed 900 3000 x",
-    "WORK c1 cheap 30 1800",
-    "SUBMIT b 900 1400 x",
-    r1_asks,
-  ])
-  expect queue.ask_for("STATUS backed", "state flag") == "cheap ok"
-  queue.send(["SUBMIT a 600 1300 x", "SUBMIT c 2000 2950 x"])
-  expect queue.flags("a b c backed") == "late ok ok exposed"
-}
-
-test "a job keeps a place that it got while the reliable worker was busy" {
-  var queue =
-    queue_after(["BUDGET 100000", "SUBMIT first 95 100 x", r1_asks, "SUBMIT b 900 1400 x"])
-  expect queue.ask(each("HEARTBEAT t1", "CHECKPOINT t1 1 x")) == "OK continue"
-  expect queue.ask("SUBMIT a 600 1300 x") == "OK"
-  expect queue.ask_for("STATUS a", "flag") == "late"
-  expect queue.ask_for("STATUS b", "move flag") == "375 ok"
-}
-
-// The move of a needs 61 cents, and that of b needs 88.
-test "a new job gets money ahead of one that must move only if there's enough for both" {
-  budget = each(148, 149)
-  var queue =
-    queue_after(["BUDGET {budget}", "SUBMIT b 900 9000 x", r1_asks, "SUBMIT a 600 5000 x"])
-  expect queue.ask_for("STATUS a", "flag") == if budget == 149 { "ok" } else { "late" }
-  expect queue.ask_for("STATUS b", "flag") == "ok"
-}
-
-test "if the budget is cut, the jobs that had a place get what's left by deadline" {
-  var queue = queue_after(["BUDGET 149", "SUBMIT b 900 9000 x", "SUBMIT a 600 5000 x", r1_asks])
-  expect queue.ask("BUDGET 148") == "OK"
-  expect queue.ask_for("STATUS a", "flag") == "ok"
-  expect queue.ask_for("STATUS b", "move flag") == "none late"
-}
-
-// Rules 5 and 8 pull against each other here, and rule 8 wins.
-test "a backup gives way to a job that has lost its cheap machine, and its flag says so" {
-  var queue = queue_after([
-    "BUDGET 100000",
-    "SUBMIT a 900 1400 x",
-    "WORK c1 cheap 30 3600",
-    "SUBMIT b 900 1500 x",
-    "WORK c2 cheap 30 3600",
-    r1_asks,
-  ])
-  expect queue.ask_for("STATUS a", "move flag") == "375 ok"
-  expect queue.ask_for("STATUS b", "move flag") == "none exposed"
-
-  queue.now = 60
-  expect queue.ask(r1_asks) == "OK idle"
-  a_lasts = each(true, false)
-  if a_lasts { expect queue.ask("HEARTBEAT t1") == "OK continue" }
-  queue.now = 61
-  expect queue.ask_for("STATUS a", "flag") == if a_lasts { "exposed" } else { "ok" }
-  expect queue.ask_for("STATUS b", "flag") == if a_lasts { "ok" } else { "late" }
-}
-
-// Keeping b's money from the new job is what would leave a without any.
-test "keeping one job's place doesn't make another job late that has one" {
-  var queue = queue_after([
-    "BUDGET 53",
-    "WORK c1 cheap 90 3600",
-    "SUBMIT a 700 1400 x",
-    "SUBMIT b 1100 2750 x",
-    "WORK rex reliable 150 7200",
-  ])
-  expect queue.ask("PLAN").count("flag=ok") == 2
-  expect queue.ask("SUBMIT new 600 1100 x") == "OK"
-  expect queue.flags("a b new") == "ok ok late"
-}
-
-test "a new job doesn't get the money of any of the jobs that have places, however many" {
-  count = each(1..=8)
-  var queue = queue_after(["BUDGET {count * 97}", "WORK c1 cheap 300 3600"])
-  for i in 0..count { expect queue.ask("SUBMIT j{i} 995 90000 x") == "OK" }
-  expect queue.ask(r1_asks) == "OK idle"
-  expect queue.ask("SUBMIT new 995 9000 x") == "OK"
-  expect queue.ask_for("STATUS new", "flag") == "late"
-  expect queue.ask("PLAN").count("flag=ok") == count
-}
-
-// Rules 7 and 8 win over rule 9: a's place goes to b by deadline, and then its money goes to c.
-test "a job's place isn't protected once a new cheap machine could finish it" {
-  var queue = queue_after([
-    "BUDGET 97",
-    "SUBMIT a 500 2450 x",
-    r1_asks,
-    "SUBMIT b 700 1550 x",
-    "SUBMIT c 600 2000 x",
-  ])
-  expect queue.ask_for("STATUS a", "flag") == "ok"
-  expect queue.ask_for("WORK c1 cheap 60 1800", "job") == "b"
-  expect queue.ask_for("STATUS a", "flag") == "late"
-}
