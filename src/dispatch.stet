@@ -110,12 +110,12 @@ pub fn should_make_way(edit state: State, name: Name, now: Time) -> Bool {
 }
 
 fn for_reliable(current: Plan, lane: Size, offer: Offer, now: Time) -> Entry? {
-  head = current.entries.first_where(entry => entry.place?.lane == lane)
+  head = current.head_of_line(lane)
   line_starts = head?.place?.move_at
   if line_starts is some(move_at) and move_at <= now { return head }
 
   funds = funds_for_late_jobs(current, now)
-  heads = heads_of_lines(current)
+  heads = current.heads_of_lines()
   current.late_entries(funds).first_where(entry => {
     finish = now + offer.time_needed(entry.task.work_left)
     is_in_the_way = line_starts is some(move_at) and finish > move_at
@@ -125,16 +125,6 @@ fn for_reliable(current: Plan, lane: Size, offer: Offer, now: Time) -> Entry? {
       and entry.task.cost_on(offer) <= funds
       and entry.task.cap_allows(offer)
   })
-}
-
-// By lane.
-fn heads_of_lines(current: Plan) -> Map<Size, Entry> {
-  var heads = Map<Size, Entry>()
-  for entry in current.entries {
-    if entry.place is some(place) and not heads.has(place.lane) { heads[place.lane] = entry }
-  }
-
-  heads
 }
 
 // A late job can't have its slot while that machine's line is in the way. This is whether it would

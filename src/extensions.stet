@@ -31,10 +31,8 @@ pub fn limit_for_places(
   affordable = job.extended_end(until, spare_funds(current, asker, now))
 
   // The machine's line may fit on another. If it doesn't, it has to start at its move time.
-  head = current.entries.first_where(entry => {
-    entry.place?.lane == asker.task.running?.lane and outranks(entry, asker)
-  })
-
+  lane = asker.task.running?.lane else panic("the job is running")
+  head = current.first_in_line(lane, entry => outranks(entry, asker))
   var choices: List<Int> = [affordable]
   if head?.move_at is some(move_at) and move_at < affordable { choices.push(move_at) }
   for end in choices {

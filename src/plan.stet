@@ -120,6 +120,23 @@ pub fn Plan.lift_cap(edit self, name: Name) {
   @entries[at].task.allowance = none
 }
 
+// Returns the first job in a machine's line, of those that count.
+pub fn Plan.first_in_line(self, lane: Size, counts: fn(Entry) -> Bool) -> read Entry? {
+  @entries.first_where(entry => entry.place?.lane == lane and counts(entry))
+}
+
+pub fn Plan.head_of_line(self, lane: Size) -> read Entry? { @first_in_line(lane, _ => true) }
+
+// The same for every lane at once.
+pub fn Plan.heads_of_lines(self) -> Map<Size, Entry> {
+  var heads = Map<Size, Entry>()
+  for entry in @entries {
+    if entry.place is some(place) and not heads.has(place.lane) { heads[place.lane] = entry }
+  }
+
+  heads
+}
+
 pub fn Plan.lines(self) -> Map<Name, Line> {
   var lines = Map<Name, Line>()
   for entry in @entries {

@@ -36,7 +36,7 @@ pub fn choose(state: State, current: Plan, ticket: Name, worker: Name, now: Time
   offer = state.worker(worker).offer
   if offer.tier is :cheap { return none }
   lane = current.workers.find(worker) else panic("the worker has called in")
-  line_starts = current.entries.first_where(entry => entry.place?.lane == lane)?.move_at
+  line_starts = current.head_of_line(lane)?.move_at
   if line_starts is some(move_at) and move_at <= now { return none }
 
   funds = spare_funds(current, now)
