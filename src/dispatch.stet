@@ -1,4 +1,8 @@
 // Decides which job a worker should have.
+import ./harm {
+  FundsUntilMove, charge_until_move, funds_for_late_jobs, funds_until_move, late_job_harms,
+  plan_if_assigned,
+}
 import ./offers { Offer }
 import ./places
 import ./plan { Entry, Plan }
@@ -28,7 +32,7 @@ pub fn next_job(current: Plan, worker: Name, offer: Offer, now: Time) -> Entry? 
   // **Places.** If a late job takes any money, what's left still pays for the move of every job
   // that has a place.
   claim if result is some(entry) and entry.flag() is :late {
-    spares_places(current, entry.task.cost_on(offer))
+    harm.leaves_money_for_places(current, entry.task.cost_on(offer))
   }
 
   // **Caps.** A job that must move can spend all that it might on a cheap machine, and still move.
@@ -43,9 +47,7 @@ pub fn next_job(current: Plan, worker: Name, offer: Offer, now: Time) -> Entry? 
   }
 }
 
-// A late job leaves the money for the `current` plan's places, but the next plan can share out
-// what's left differently. So this tries the assignment, to see if a job would lose its place for
-// want of money.
+// Whether the job that was chosen is late, and would leave another without the money for its place.
 pub fn would_cost_a_place(
   state: State,
   current: Plan,
@@ -59,17 +61,7 @@ pub fn would_cost_a_place(
   if chosen.flag() is not :late or chosen.task.cost_on(offer) == 0 { return false }
   if current.entries.all(entry => entry.place is none) { return false }
 
-  var assigned = copy state
-
-  // allow(lost-edit): this only tries the assignment out.
-  assigned.assign(name, ticket, worker, offer, now)
-  trial = places.make_plan(assigned, now)
-  spare_funds = funds_for_late_jobs(trial, now)
-  for at, entry in current.entries {
-    if trial.entries[at].place is none and place_cost(current, entry) > spare_funds { return true }
-  }
-
-  false
+  late_job_harms(current, plan_if_assigned(state, name, ticket, worker, now), now)
 }
 
 // Whether a running job's worker would be better used on another job. This is asked just after a
@@ -151,7 +143,7 @@ fn beats_waiting(
 // leaves less to pay for. But it only delays other jobs to do so if they all have a backup, and
 // none is crowded out.
 fn for_cheap(current: Plan, lane: Size, offer: Offer, now: Time) -> Entry? {
-  funds = free_funds(current, now)
+  funds = funds_until_move(current, now)
   is_safe =
     current.entries.all(entry => entry.flag() is not :exposed) and not current.crowds_out_a_job()
   on_time = current.entries.first_where(entry => match entry.outlook {
@@ -170,9 +162,9 @@ fn for_cheap(current: Plan, lane: Size, offer: Offer, now: Time) -> Entry? {
 fn late_for_cheap(current: Plan, lane: Size, offer: Offer, now: Time) -> Entry? {
   funds = funds_for_late_jobs(current, now)
   late = current.late_entries(funds)
-  spare_funds = funds - late.sum(it => it.outlook.cost())
+  unbooked = funds - late.sum(it => it.outlook.cost())
   late.first_where(it => {
-    (is_late_on(it, lane) or can_borrow(it, offer, spare_funds)) and it.task.cost_on(offer) <= funds
+    (is_late_on(it, lane) or can_borrow(it, offer, unbooked)) and it.task.cost_on(offer) <= funds
   })
 }
 
@@ -181,17 +173,23 @@ fn is_late_on(entry: Entry, lane: Size) -> Bool {
 }
 
 // Whether a waiting job can use a machine that it isn't booked on, with no other job's money.
-fn can_borrow(entry: Entry, offer: Offer, spare_funds: Int) -> Bool {
+fn can_borrow(entry: Entry, offer: Offer, unbooked: Int) -> Bool {
   entry.task.running is none
-    and entry.task.cost_on(offer) <= entry.outlook.cost() + spare_funds
+    and entry.task.cost_on(offer) <= entry.outlook.cost() + unbooked
     and entry.task.cap_allows(offer)
 }
 
 // What a job spends on a cheap machine is gone even if it saves no checkpoint there, so that
 // mustn't be the money for its move, or the room that its cap has for that.
-fn can_run_until_move(current: Plan, entry: Entry, offer: Offer, funds: Int, now: Time) -> Bool {
-  can_borrow(entry, offer, current.spare_funds)
-    and charge_until_move(current, entry, offer, now) <= funds
+fn can_run_until_move(
+  current: Plan,
+  entry: Entry,
+  offer: Offer,
+  funds: FundsUntilMove,
+  now: Time,
+) -> Bool {
+  can_borrow(entry, offer, funds.to_hold)
+    and charge_until_move(current, entry, offer, now) <= funds.to_spend
     and cap_covers_both(current, entry, offer, now)
 }
 
@@ -202,62 +200,7 @@ fn cap_covers_both(current: Plan, entry: Entry, offer: Offer, now: Time) -> Bool
   charge_until_move(current, entry, offer, now) + move_charge <= allowance
 }
 
-// The most that a cheap machine would charge from now for a job that must move, before it does.
-fn charge_until_move(current: Plan, entry: Entry, offer: Offer, now: Time) -> Int {
-  place = entry.place else panic("a job that must move has a place")
-  work = entry.task.work_left
-  last_start = entry.task.deadline - current.present.lanes[place.lane].offer.time_needed(work)
-  offer.charge(min(last_start - now, offer.time_allowed(work)))
-}
-
-// The same for the cheap machine that a job is on, if it must move from one.
-pub fn running_charge(current: Plan, entry: Entry, now: Time) -> Int {
-  slot = entry.task.running else return 0
-  if entry.outlook is not :reliable(_) or slot.tier is :reliable { return 0 }
-  charge_until_move(current, entry, current.present.lanes[slot.lane].offer, now)
-}
-
-// The money that the jobs that are in time don't need, either for their slots or until they move.
-fn free_funds(current: Plan, now: Time) -> Int {
-  var funds = current.spare_funds
-  for entry in current.entries {
-    if entry.outlook is :late(some(slot)) { funds += slot.cost }
-    funds -= running_charge(current, entry, now)
-  }
-
-  max(funds, 0)
-}
-
-// The part of that which no place needs either. A move can use what its job holds for a cheap
-// machine, so a job needs the money for its slot or for its place, and not for both.
-fn funds_for_late_jobs(current: Plan, now: Time) -> Int {
-  claim result >= 0 and spares_places(current, result)
-
-  var funds = current.present.funds
-  for entry in current.entries {
-    slot_cost = if entry.outlook is :late(_) { 0 } else { entry.outlook.cost() }
-    funds -= max(slot_cost, place_cost(current, entry)) + running_charge(current, entry, now)
-  }
-
-  max(funds, 0)
-}
-
-// What a job would need, beyond what it holds, to move to the machine whose line it's in.
-pub fn place_cost(current: Plan, entry: Entry) -> Int {
-  place = entry.place else return 0
-  entry.task.cost_on(current.present.lanes[place.lane].offer)
-}
-
 // ## Terms for the claims
-
-pub spec fn spares_places(current: Plan, cost: Int) -> Bool {
-  cost == 0 or current.present.funds - cost >= current.entries.sum(it => move_cost(current, it))
-}
-
-spec fn move_cost(current: Plan, entry: Entry) -> Int {
-  place = entry.place else return 0
-  max(current.present.lanes[place.lane].offer.max_charge(entry.task.work_left) - entry.task.held, 0)
-}
 
 spec fn leaves_room_to_move(current: Plan, entry: Entry, cheap: Offer, now: Time) -> Bool {
   allowance = entry.task.allowance else return true

@@ -1,7 +1,6 @@
 // Decides how far an assignment can be extended without harming the jobs that have places.
-import ./dispatch { place_cost, running_charge }
+import ./harm { extension_harms, funds_for_extension, outranks }
 import ./places
-import ./plan { Entry, Plan }
 import ./state { State }
 import ./units { Name, Time }
 
@@ -28,7 +27,7 @@ pub fn limit_for_places(
   // The trial plans only protect the places that are stored.
   places.store(edit state, current)
   asker = current.entry(name)
-  affordable = job.extended_end(until, spare_funds(current, asker, now))
+  affordable = job.extended_end(until, funds_for_extension(current, asker, now))
 
   // The machine's line may fit on another. If it doesn't, it has to start at its move time.
   lane = asker.task.running?.lane else panic("the job is running")
@@ -41,37 +40,8 @@ pub fn limit_for_places(
 
     // allow(lost-edit): this only tries the extension out.
     extended.extend(name, ticket, end, now)
-    if spares_places(current, places.make_plan(extended, now), asker) { return end }
+    if not extension_harms(current, places.make_plan(extended, now), asker) { return end }
   }
 
   ends
-}
-
-// Whether the job's place comes before the extension. A backup's only does if the asker is late.
-fn outranks(entry: Entry, asker: Entry) -> Bool {
-  entry.place is not none and (entry.outlook is :reliable(_) or asker.flag() is :late)
-}
-
-// The money that no other job with a place needs. What the asker holds counts toward its own move.
-fn spare_funds(current: Plan, asker: Entry, now: Time) -> Size {
-  var funds = current.present.funds
-  for entry in current.entries {
-    if entry.place is none or entry.task.name == asker.task.name { continue }
-    move_cost = if outranks(entry, asker) { place_cost(current, entry) } else { 0 }
-    funds -= max(entry.outlook.cost(), move_cost) + running_charge(current, entry, now)
-  }
-
-  max(funds, 0)
-}
-
-// The plan is greedy, so leaving the places enough doesn't ensure that the next one keeps them.
-fn spares_places(current: Plan, trial: Plan, asker: Entry) -> Bool {
-  for at, entry in current.entries {
-    if entry.place is none { continue }
-    later = trial.entries[at]
-    if later.flag() is :late { return false }
-    if outranks(entry, asker) and not later.keeps_place_of(entry) { return false }
-  }
-
-  true
 }

@@ -33,12 +33,6 @@ pub fn Entry.finish(self) -> Int? {
   @outlook.slot()?.finish
 }
 
-// If the job had a place, it still has one, with as much of the margin as it had.
-pub fn Entry.keeps_place_of(self, earlier: Entry) -> Bool {
-  place = earlier.place else return true
-  @place?.finish is some(finish) and finish <= max(place.finish, @task.deadline - moves.margin)
-}
-
 spec fn Entry.is_truthful(self) -> Bool {
   is_in_time = @finish() is some(finish) and finish <= @task.deadline
   has_machine = @task.is_on(:reliable) or @place is not none
@@ -52,7 +46,6 @@ spec fn Entry.is_truthful(self) -> Bool {
 pub type Plan {
   pub readonly entries: List<Entry>,    // in order of their deadlines, and then of their names
   pub readonly workers: List<Name>,     // whose machine each lane is
-  pub readonly spare_funds: Int,        // what's left once every job has been booked
   pub readonly present: Schedule,       // with only the running jobs booked
   pub readonly has_reservations: Bool,  // whether any job's stored place was reserved
 }
@@ -179,13 +172,7 @@ pub fn arrange(
     move_at: places[i]?.move_at,
   })
 
-  Plan {
-    entries,
-    workers,
-    spare_funds: projected.funds,
-    present,
-    has_reservations: not reserved.is_empty(),
-  }
+  Plan { entries, workers, present, has_reservations: not reserved.is_empty() }
 }
 
 // The jobs that no cheap machine can save always get a place. Each of the others that isn't late

@@ -1,7 +1,6 @@
 // Decides whether a reliable worker saves a job that would be late on another reliable machine.
-import ./dispatch { running_charge }
+import ./harm { funds_for_takeover, plan_if_assigned, takeover_harms }
 import ./offers { Offer }
-import ./places
 import ./plan { Entry, Plan }
 import ./state { State }
 import ./units { Name, Time }
@@ -30,7 +29,7 @@ pub fn choose(state: State, current: Plan, ticket: Name, worker: Name, now: Time
 
   // **Places.** If it takes any money, what's left still pays for every place.
   claim if succeeds and result is some(entry) and state.workers.row(worker) is some(asker) {
-    dispatch.spares_places(current, entry.task.cost_on(asker.offer))
+    harm.leaves_money_for_places(current, entry.task.cost_on(asker.offer))
   }
 
   offer = state.worker(worker).offer
@@ -39,7 +38,7 @@ pub fn choose(state: State, current: Plan, ticket: Name, worker: Name, now: Time
   line_starts = current.head_of_line(lane)?.move_at
   if line_starts is some(move_at) and move_at <= now { return none }
 
-  funds = spare_funds(current, now)
+  funds = funds_for_takeover(current, now)
   var trials_left = max_trials
   for entry in current.entries {
     if not would_save(entry, offer, now) or entry.task.cost_on(offer) > funds { continue }
@@ -48,11 +47,8 @@ pub fn choose(state: State, current: Plan, ticket: Name, worker: Name, now: Time
     finish = now + offer.time_needed(entry.task.work_left)
     if trials_left == 1 and line_starts is some(move_at) and finish > move_at { continue }
 
-    var taken = copy state
-
-    // allow(lost-edit): this only tries the takeover out.
-    taken.assign(entry.task.name, ticket, worker, offer, now)
-    if spares_others(current, places.make_plan(taken, now)) { return entry }
+    trial = plan_if_assigned(state, entry.task.name, ticket, worker, now)
+    if not takeover_harms(current, trial) { return entry }
     trials_left -= 1
     if trials_left == 0 { break }
   }
@@ -65,34 +61,6 @@ pub fn would_save(entry: Entry, offer: Offer, now: Time) -> Bool {
     and entry.task.is_on(:reliable)
     and now + offer.time_needed(entry.task.work_left) <= entry.task.deadline
     and entry.task.cap_allows(offer)
-}
-
-// The money that no job needs to be in time, or for its place.
-fn spare_funds(current: Plan, now: Time) -> Size {
-  claim dispatch.spares_places(current, result)
-
-  var funds = current.present.funds
-  for entry in current.entries {
-    if entry.outlook is :late(_) { continue }
-    move_cost = entry.place.map(place => {
-      charge = current.present.lanes[place.lane].offer.max_charge(entry.task.work_left)
-      charge + running_charge(current, entry, now) - entry.task.held
-    })
-
-    funds -= max(entry.outlook.cost(), move_cost else 0)
-  }
-
-  max(funds, 0)
-}
-
-fn spares_others(current: Plan, trial: Plan) -> Bool {
-  for at, entry in current.entries {
-    later = trial.entries[at]
-    if entry.flag() is not :late and later.flag() is :late { return false }
-    if not later.keeps_place_of(entry) { return false }
-  }
-
-  true
 }
 
 // ## Terms for the claims

@@ -1,4 +1,5 @@
 import ./helpers { Few, Queue, queue_after, r1_asks, r2_asks, slow_asks }
+import ./places
 
 const dear_asks = "WORK dear reliable 600 3600"
 
@@ -149,8 +150,8 @@ fn savable_jobs(queue: Queue, before: Plan, offer: Offer) -> List<Text> {
   lane = before.workers.find("fast")
   given = before.entries.filter_map(entry => entry.place)
   kept = before.entries.filter(entry => entry.flag() is not :late).sum(entry => {
-    max(entry.outlook.cost(), dispatch.place_cost(before, entry))
-      + dispatch.running_charge(before, entry, 0)
+    max(entry.outlook.cost(), harm.place_cost(before, entry))
+      + harm.running_charge(before, entry, 0)
   })
 
   var names = List<Text>()
