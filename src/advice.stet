@@ -1,15 +1,15 @@
 // Recommends how many machines to have, counting those that are already here. It goes by the latest
 // quotes, and supposes that the advice will be followed, and asked for again every few minutes.
-import ./moves
+import ./needs {
+  can_finish, cost_of_certain_move, cost_of_move, is_urgent, lead_time, need_of, rescue_for,
+  spare_time,
+}
 import ./offers { Offer, Quotes, Tier }
 import ./plan
 import ./pressing
 import ./schedule { Task }
 import ./state { State }
 import ./units { Name, Time }
-
-// A reliable machine is recommended this many seconds before it's needed, to leave time to rent it.
-const lead_time = 600
 
 // A count is none if there's no quote for that kind of machine, but busy cheap ones always count.
 pub data Advice {
@@ -34,65 +34,74 @@ pub fn recommend(state: State, now: Time) -> Advice {
 
   tasks = plan.open_tasks(state, state.workers.all().keys(), now)
   quotes = state.quotes
-  funds = state.budget.remaining()
-  var cheap = busy_machines(tasks, :cheap, now), reliable = busy_machines(tasks, :reliable, now)
-  var purse = Purse { funds }, hopeless = List<Task>()
-  busy = cheap.size
-  fallbacks = cheap_fallbacks(state, tasks, now)
-  for at, task in tasks {
-    invariant purse.wanted >= tasks[..at].sum(it => cost_of_certain_move(state, it, now))
-
-    if task.is_on(:reliable) { continue }
-    wanted_with_move = purse.wanted + cost_of_certain_move(state, task, now)
-    rescue = rescue_for(task, quotes, now)
-    if rescue is some(offer) and is_urgent(task, offer, now) {
-      if purse.pay_for(task, offer) { reliable.push(reliable_booking(task, offer, now)) }
-    } else if usable_by(task, quotes.cheap) is some(offer)
-        and (rescue is not none or can_finish(task, offer, now)) {
-      if task.running is none and purse.pay_for(task, offer) {
-        cheap.push(cheap_booking(task, offer, rescue, now))
-      }
-    } else if rescue is some(offer) {
-      _ = purse.pay_for(task, offer)  // It will need the money, but no machine yet.
-    } else {
-      hopeless.push(task)
-    }
-
-    // The shortfall is for the job's move, so this machine adds nothing to it.
-    if fallbacks.has(task.name) and quotes.cheap is some(offer) {
-      _ = purse.spend(task.cost_on(offer))
-      cheap.push(cheap_booking(task, offer, none, now))
-    }
-
-    // A certain move counts in the shortfall however far off it is, but costs no job its machine.
-    purse.wanted = max(purse.wanted, wanted_with_move)
-  }
-
-  // More machines wouldn't save these jobs, so they only need one, whenever it's free.
-  for task in hopeless {
-    offer = usable_by(task, quotes.cheap) else usable_by(task, quotes.reliable) else continue
-    edit bookings = if offer.tier is :cheap { cheap } else { reliable }
-    if purse.pay_for(task, offer) and bookings.is_empty() {
-      bookings.push(Booking { latest_start: 0, seconds: offer.time_needed(task.work_left) })
-    }
-  }
-
+  busy = tasks.count(task => task.is_on(:cheap))
+  bookings = book_machines(state, tasks, now)
   Advice {
-    cheap: if quotes.cheap is none and busy == 0 { none } else { fewest_machines(cheap, busy) },
+    cheap: if quotes.cheap is none and busy == 0 {
+      none
+    } else {
+      fewest_machines(bookings.cheap, busy)
+    },
     reliable: quotes.reliable.map(offer => {
-      least = fewest_machines(reliable)
+      least = fewest_machines(bookings.reliable)
       if not tasks.any(task => is_urgent(task, offer, now)) { return least }
       pressing.machines_needed(state, offer, least, now)
     }),
     standby: quotes.reliable.map(offer => standby(tasks, offer, now)),
-    shortfall: max(purse.wanted - funds, 0),
+    shortfall: needs.shortfall(state, tasks, now),
   }
 }
 
-// Returns the quote, unless the job would need a new machine there and its cap rules that out.
-fn usable_by(task: Task, quote: Offer?) -> Offer? {
-  offer = try quote
-  if task.is_on(offer.tier) or task.cap_allows(offer) { offer } else { none }
+data Bookings { cheap: List<Booking>, reliable: List<Booking> }
+
+// The jobs are paid for by deadline, and one that the money doesn't cover gets no machine.
+fn book_machines(state: State, tasks: [Task], now: Time) -> Bookings {
+  quotes = state.quotes
+  fallbacks = cheap_fallbacks(state, tasks, now)
+  var cheap = busy_machines(tasks, :cheap, now), reliable = busy_machines(tasks, :reliable, now)
+  var purse = Purse { funds: state.budget.remaining() }
+  for task in tasks {
+    need = need_of(task, quotes, now)
+    match need {
+      :move_soon(offer) => {
+        if purse.spend(need.cost(task)) { reliable.push(reliable_booking(task, offer, now)) }
+      }
+      :stay_cheap(offer) => {
+        if task.running is none and purse.spend(need.cost(task)) {
+          cheap.push(cheap_booking(task, offer, rescue_for(task, quotes, now), now))
+        }
+      }
+      :move_later(_) => _ = purse.spend(need.cost(task))
+      :run_late(_) | :nothing => {}
+    }
+
+    // Its money has been found already, so it gets its machine whatever this purse has left.
+    if fallbacks.has(task.name) and quotes.cheap is some(offer) {
+      _ = purse.spend(task.cost_on(offer))
+      cheap.push(cheap_booking(task, offer, none, now))
+    }
+  }
+
+  // More machines wouldn't save the late jobs, so they only need one, whenever it's free.
+  for task in tasks {
+    need = need_of(task, quotes, now)
+    :run_late(offer) = need else continue
+    edit bookings = if offer.tier is :cheap { cheap } else { reliable }
+    if purse.spend(need.cost(task)) and bookings.is_empty() {
+      bookings.push(Booking { latest_start: 0, seconds: offer.time_needed(task.work_left) })
+    }
+  }
+
+  Bookings { cheap, reliable }
+}
+
+data Purse { funds: Int }
+
+// Returns false, and spends nothing, if the funds don't cover the cost.
+fn Purse.spend(edit self, cost: Size) -> Bool {
+  if cost > @funds { return false }
+  @funds -= cost
+  true
 }
 
 // Returns the jobs that get a new cheap machine, because the budget can't pay for their moves.
@@ -137,63 +146,6 @@ fn needs_move_money(task: Task, quotes: Quotes, now: Time) -> Bool {
   }
 
   not (quotes.cheap is some(offer) and can_finish(task, offer, now))
-}
-
-data Purse { funds: Int, wanted: i128 = 0 }
-
-// Returns false if the funds can't pay for the job, which then gets no machine.
-fn Purse.pay_for(edit self, task: Task, offer: Offer) -> Bool {
-  if task.is_on(offer.tier) { return true }
-  cost = task.cost_on(offer)
-  @wanted += cost
-  @spend(cost)
-}
-
-fn Purse.spend(edit self, cost: Size) -> Bool {
-  if cost > @funds { return false }
-  @funds -= cost
-  true
-}
-
-// A move is certain if a machine at the reliable quote could save the job, and neither its own
-// machine nor one at the cheap quote could. For any other job, this is 0.
-fn cost_of_certain_move(state: State, task: Task, now: Time) -> Int {
-  rescue = rescue_for(task, state.quotes, now) else return 0
-  if task.running is some(slot) and (slot.tier is :reliable or task.is_in_time(slot)) { return 0 }
-  if state.quotes.cheap is some(offer) and can_finish(task, offer, now) { return 0 }
-  cost_of_move(state, task, rescue)
-}
-
-// What a job needs beyond what it holds, if its cheap machine charges up to the last second and
-// saves nothing.
-fn cost_of_move(state: State, task: Task, rescue: Offer) -> Int {
-  last_start = task.deadline - rescue.time_needed(task.work_left)
-  job = state.jobs.get(task.name) else panic("every task is a stored job")
-  until_then = job.assignment()?.extra_charge_until(last_start) else 0
-  max(rescue.max_charge(task.work_left) + until_then - task.held, 0)
-}
-
-// Returns the reliable quote, if a machine on those terms could still save the job.
-fn rescue_for(task: Task, quotes: Quotes, now: Time) -> Offer? {
-  offer = try quotes.reliable
-  if can_finish(task, offer, now) { offer } else { none }
-}
-
-// Whether a job that has yet to move will soon need a machine at the reliable quote to itself.
-pub fn is_urgent(task: Task, quote: Offer, now: Time) -> Bool {
-  not task.is_on(:reliable)
-    and can_finish(task, quote, now)
-    and spare_time(task, quote, now) <= lead_time
-}
-
-pub fn can_finish(task: Task, offer: Offer, now: Time) -> Bool {
-  (task.is_on(offer.tier) and task.is_on_course())
-    or (now + offer.time_needed(task.work_left) <= task.deadline and task.cap_allows(offer))
-}
-
-// How long a job can wait for a machine of its own, and still have the margin to spare.
-fn spare_time(task: Task, offer: Offer, now: Time) -> Int {
-  task.deadline - moves.margin - offer.time_needed(task.work_left) - now
 }
 
 fn reliable_booking(task: Task, offer: Offer, now: Time) -> Booking {

@@ -1,9 +1,9 @@
 // Counts the reliable machines that it takes for no pressing job to be late. A job is pressing if
 // it's urgent, and the budget can pay for its move without money that's kept for another. The plan
 // gives other jobs reliable time as well, so this goes by the plan.
-import ./advice { can_finish, is_urgent }
 import ./commands
 import ./moves
+import ./needs { can_finish, is_urgent }
 import ./offers { Offer }
 import ./places
 import ./plan { Plan }
