@@ -1,15 +1,15 @@
 // Recommends how many machines to have, counting those that are already here. It goes by the latest
 // quotes, and supposes that the advice will be followed, and asked for again every few minutes.
+import ./fallbacks
 import ./needs {
-  can_finish, cost_of_certain_move, cost_of_move, is_urgent, lead_time, need_of, rescue_for,
-  spare_time,
+  can_finish, cost_of_certain_move, is_urgent, lead_time, need_of, rescue_for, spare_time,
 }
-import ./offers { Offer, Quotes, Tier }
+import ./offers { Offer, Tier }
 import ./plan
 import ./pressing
 import ./schedule { Task }
 import ./state { State }
-import ./units { Name, Time }
+import ./units { Time }
 
 // A count is none if there's no quote for that kind of machine, but busy cheap ones always count.
 pub data Advice {
@@ -57,7 +57,7 @@ data Bookings { cheap: List<Booking>, reliable: List<Booking> }
 // The jobs are paid for by deadline, and one that the money doesn't cover gets no machine.
 fn book_machines(state: State, tasks: [Task], now: Time) -> Bookings {
   quotes = state.quotes
-  fallbacks = cheap_fallbacks(state, tasks, now)
+  falling_back = fallbacks.choose(state, tasks, now)
   var cheap = busy_machines(tasks, :cheap, now), reliable = busy_machines(tasks, :reliable, now)
   var purse = Purse { funds: state.budget.remaining() }
   for task in tasks {
@@ -76,7 +76,7 @@ fn book_machines(state: State, tasks: [Task], now: Time) -> Bookings {
     }
 
     // Its money has been found already, so it gets its machine whatever this purse has left.
-    if fallbacks.has(task.name) and quotes.cheap is some(offer) {
+    if falling_back.has(task.name) and quotes.cheap is some(offer) {
       _ = purse.spend(task.cost_on(offer))
       cheap.push(cheap_booking(task, offer, none, now))
     }
@@ -102,50 +102,6 @@ fn Purse.spend(edit self, cost: Size) -> Bool {
   if cost > @funds { return false }
   @funds -= cost
   true
-}
-
-// Returns the jobs that get a new cheap machine, because the budget can't pay for their moves.
-// Their money is what the other jobs' moves leave. As in the plan, the jobs with stored places are
-// paid for first, and then the rest by deadline.
-fn cheap_fallbacks(state: State, tasks: [Task], now: Time) -> Set<Name> {
-  cheap = state.quotes.cheap else return Set()
-  lanes = state.workers.all().values().map(worker => worker.offer)
-  var funds = state.budget.remaining(), after_moves = funds, stranded = List<(Task, Int)>()
-  for task in tasks.sorted_by(task => task.stored_lane is none) {
-    if task.is_on(:reliable) { continue }
-    target = task.stored_lane.map(lane => lanes[lane]) else state.quotes.reliable
-    needs_move = needs_move_money(task, state.quotes, now)
-    if needs_move
-        and target is some(offer)
-        and can_finish(task, offer, now)
-        and task.cost_on(offer) <= funds {
-      funds -= cost_of_move(state, task, offer)
-      after_moves = funds
-    } else if can_finish(task, cheap, now) and not task.is_on_course() {
-      cost = task.cost_on(cheap)
-      if needs_move { stranded.push((task, funds)) } else if cost <= funds { funds -= cost }
-    }
-  }
-
-  var names = Set<Name>(), spent = 0
-  for (task, funds_at_turn) in stranded {
-    cost = task.cost_on(cheap)
-    if spent + cost > max(min(funds_at_turn, after_moves), 0) { continue }
-    spent += cost
-    names.add(task.name)
-  }
-
-  names
-}
-
-// Whether the advice is for the job to move, either soon or because it can't be in time otherwise.
-fn needs_move_money(task: Task, quotes: Quotes, now: Time) -> Bool {
-  if quotes.reliable is some(offer) and is_urgent(task, offer, now) { return true }
-  if task.running is not none {
-    return not task.is_on_course() and quotes.reliable is not none
-  }
-
-  not (quotes.cheap is some(offer) and can_finish(task, offer, now))
 }
 
 fn reliable_booking(task: Task, offer: Offer, now: Time) -> Booking {

@@ -22,6 +22,20 @@ fn effort_to_plan(current: Plan) -> Int {
   current.entries.size * (60 + machines + max(machines - max_workers_per_tier, 0))
 }
 
+// What it took to try out one more machine, which led from one plan to the next. That's the usual
+// two plans, and one more to try each takeover, or to give out a late job.
+fn effort_of_arrival(before: Plan, after: Plan, quote: Offer, now: Time) -> Int {
+  savable = before.entries.count(entry => takeovers.would_save(entry, quote, now))
+  for_takeovers = min(savable, takeovers.max_trials) * effort_to_plan(before) / 2
+  has_given_late_job = late_on_reliable(after) > late_on_reliable(before)
+  for_late_job = if has_given_late_job { effort_to_plan(after) / 2 } else { 0 }
+  effort_to_plan(before) + for_takeovers + for_late_job
+}
+
+fn late_on_reliable(current: Plan) -> Int {
+  current.entries.count(entry => entry.flag() is :late and entry.task.is_on(:reliable))
+}
+
 // `least` is how many there would be if the urgent jobs had the machines to themselves.
 pub fn machines_needed(
   state: State,
@@ -58,30 +72,20 @@ fn rehearse(
     wanting = wanting_jobs(state, current, quote, now)
     if count >= least and not wanting.any(job => job.is_pressing) { return needed }
 
-    effort_left -= effort_to_plan(current)
-
     // allow(lost-edit): this only tries the machine out.
-    if effort_left < 0 or not call_in_another(edit state, quote, now) {
+    if effort_left < effort_to_plan(current) or not call_in_another(edit state, quote, now) {
       // With a machine to spare, it isn't for want of one that the jobs are late.
       if has_unused_machine(current, quote) { return needed }
       return max(needed, count + estimate(wanting))
     }
 
-    // On top of the usual two plans, it takes one to try each takeover, or to give out a late job.
-    savable = current.entries.count(entry => takeovers.would_save(entry, quote, now))
-    effort_left -= min(savable, takeovers.max_trials) * effort_to_plan(current) / 2
-    late_before = late_on_reliable(current)
-    current = places.make_plan(state, now)
-    if late_on_reliable(current) > late_before { effort_left -= effort_to_plan(current) / 2 }
-
+    next = places.make_plan(state, now)
+    effort_left -= effort_of_arrival(current, next, quote, now)
+    current = next
     if wanting.any(job => job.is_pressing and current.entries[job.at].flag() is not :late) {
       needed = max(needed, count + 1)
     }
   }
-}
-
-fn late_on_reliable(current: Plan) -> Int {
-  current.entries.count(entry => entry.flag() is :late and entry.task.is_on(:reliable))
 }
 
 // Returns false if it's refused, as it is when there's no room for another reliable worker. Its
