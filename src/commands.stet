@@ -121,28 +121,14 @@ pub fn run(edit state: State, command: Command, now: Time, new_ticket: Name) -> 
       "OK"
     }
     :work(worker, offer) => {
-      is_new = state.workers.get(worker)?.offer.tier != offer.tier
-      if is_new and offer.tier is :reliable { places.store_if_any_is_lost(edit state, now) }
-      state.call_in(worker, offer, now)
-
-      // No job is pinned to its place against a new cheap machine, by the exception in rule 9.
-      current = if is_new and offer.tier is :cheap {
-        places.draft_plan(state, now, worker)
-      } else {
-        places.make_plan(state, now, worker)
-      }
-
-      places.store(edit state, current)
+      current = places.call_in(edit state, worker, offer, now)
       name = choose_job(state, current, new_ticket, worker, now) else return "OK idle"
       state.assign(name, new_ticket, worker, offer, now)
       assignment_reply(state, name)
     }
     :report(ticket, checkpoint) => {
-      name = state.job_with_ticket(ticket)
-      if checkpoint is not none { places.store_if_any_is_lost(edit state, now) }
-      state.report(name, ticket, checkpoint, now)
+      name = places.hear_from(edit state, ticket, checkpoint, now)
       if not state.job(name).is_open() { return "OK finished" }
-      places.store_on_report(edit state, name, now)
       if checkpoint is none or not dispatch.should_make_way(edit state, name, now) {
         return "OK continue"
       }
@@ -151,16 +137,12 @@ pub fn run(edit state: State, command: Command, now: Time, new_ticket: Name) -> 
       "OK stop"
     }
     :report_failure(ticket, reason) => {
-      name = state.job_with_ticket(ticket)
-      state.report(name, ticket, none, now)
-      places.store_on_report(edit state, name, now)
+      name = places.hear_from(edit state, ticket, none, now)
       state.record_failure(name, reason)
       "OK stop"
     }
     :extend(ticket, until) => {
-      name = state.job_with_ticket(ticket)
-      state.report(name, ticket, none, now)
-      places.store_on_report(edit state, name, now)
+      name = places.hear_from(edit state, ticket, none, now)
       granted = extensions.limit_for_places(edit state, name, ticket, until, now)
       state.extend(name, ticket, granted, now)
       "OK {describe_limits(state.job(name).assignment() else panic("the job is running"))}"

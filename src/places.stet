@@ -18,7 +18,9 @@
 // - after a checkpoint, if a job that must move keeps its worker (`store_if_safe`)
 //
 // The owner's requests store none, though resuming a job takes it out of its line.
+import ./jobs { Checkpoint }
 import ./moves { Place }
+import ./offers { Offer }
 import ./plan { Plan }
 import ./schedule { Schedule, Task }
 import ./state { State }
@@ -245,6 +247,32 @@ fn risk(current: Plan, placed: Set<Name>) -> (Int, Int, Int, Int) {
 
 // ## Storing
 
+// Records a worker's request for work, and returns the plan that answers it.
+pub fn call_in(edit state: State, worker: Name, offer: Offer, now: Time) -> Plan {
+  is_new = state.workers.get(worker)?.offer.tier != offer.tier
+  if is_new and offer.tier is :reliable { store_if_any_is_lost(edit state, now) }
+  state.call_in(worker, offer, now)
+
+  // No job is pinned to its place against a new cheap machine, by the exception in rule 9.
+  current = if is_new and offer.tier is :cheap {
+    draft_plan(state, now, worker)
+  } else {
+    make_plan(state, now, worker)
+  }
+
+  store(edit state, current)
+  current
+}
+
+// Records any report that comes with a ticket, and returns its job.
+pub fn hear_from(edit state: State, ticket: Name, checkpoint: Checkpoint?, now: Time) -> Name {
+  name = state.job_with_ticket(ticket)
+  if checkpoint is not none { store_if_any_is_lost(edit state, now) }
+  state.report(name, ticket, checkpoint, now)
+  if state.job(name).is_open() { store_on_report(edit state, name, now) }
+  name
+}
+
 pub fn store(edit state: State, current: Plan) {
   claim identical(state.jobs, old state.jobs) and state.budget == old state.budget
 
@@ -253,7 +281,7 @@ pub fn store(edit state: State, current: Plan) {
 
 // Every worker may be too busy to ask for work, so reports store the lines too. One worker's are
 // enough, and planning for each would take most of the server's time in a full queue.
-pub fn store_on_report(edit state: State, name: Name, now: Time) {
+fn store_on_report(edit state: State, name: Name, now: Time) {
   claim identical(state.jobs, old state.jobs) and state.budget == old state.budget
 
   assignment = state.job(name).assignment() else panic("the job is running")
@@ -264,7 +292,7 @@ pub fn store_on_report(edit state: State, name: Name, now: Time) {
 
 // If the stored places no longer all fit, some job has lost its own. This records which, so that it
 // can't win it back from another.
-pub fn store_if_any_is_lost(edit state: State, now: Time) {
+fn store_if_any_is_lost(edit state: State, now: Time) {
   claim identical(state.jobs, old state.jobs) and state.budget == old state.budget
 
   if not stored_places_fit(state, now) { store(edit state, make_plan(state, now)) }
