@@ -10,8 +10,9 @@ import ./state { State }
 import ./takeovers
 import ./units { Name, Time }
 
-// Returns the reply. `new_ticket` is used if the command makes an assignment.
-pub fn run(edit state: State, command: Command, now: Time, new_ticket: Name) -> Text {
+// Returns the reply. `grace` is how many seconds of a worker's silence may be the server's own
+// doing, and `new_ticket` is used if the command makes an assignment.
+pub fn run(edit state: State, command: Command, now: Time, grace: Size, new_ticket: Name) -> Text {
   // **Tickets.** A job's checkpoint or spending only changes by a report with its current ticket,
   // and it's then billed for exactly its time so far.
   claim every name: Name {
@@ -20,7 +21,7 @@ pub fn run(edit state: State, command: Command, now: Time, new_ticket: Name) -> 
         and state.jobs.row(name) is some(later) {
       (later.checkpoint == earlier.checkpoint and later.spent() == earlier.spent())
         or (command is :report(ticket, _) | :report_failure(ticket, _) | :extend(ticket, _)
-          and earlier.is_held_by(ticket, now, (old state).grace)
+          and earlier.is_held_by(ticket, now, grace)
           and later.is_billed_until(now, earlier))
     }
   }
@@ -37,7 +38,7 @@ pub fn run(edit state: State, command: Command, now: Time, new_ticket: Name) -> 
   claim if succeeds and command is :report(ticket, some(saved)) {
     any name: Name {
       (old state).jobs.row(name) is some(earlier)
-        and earlier.is_held_by(ticket, now, (old state).grace)
+        and earlier.is_held_by(ticket, now, grace)
         and state.jobs.row(name)?.checkpoint == saved
     }
   }
@@ -81,7 +82,7 @@ pub fn run(edit state: State, command: Command, now: Time, new_ticket: Name) -> 
         or (command is :work(_, _) and later.is_newly_assigned(new_ticket, now))
         or (command is :extend(ticket, until)
           and (old state).jobs.row(name) is some(earlier)
-          and earlier.is_held_by(ticket, now, (old state).grace)
+          and earlier.is_held_by(ticket, now, grace)
           and later.is_extended_since(earlier, until))
     }
   }
@@ -90,7 +91,7 @@ pub fn run(edit state: State, command: Command, now: Time, new_ticket: Name) -> 
   claim if succeeds { state.has_only_charges_since(old state) }
   claim if succeeds { state.totals_follow(old state) }
 
-  state.expire(now)
+  state.expire(now, grace)
   match command {
     :submit(name, order, payload) => {
       state.submit(name, order, payload)

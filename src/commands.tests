@@ -52,7 +52,7 @@ test "a grace puts off the end of a silence, but not of the time that's allowed"
   var queue = queue_with_film()
   _ = queue.ask(fay_asks)
   (grace, last) = each((30, 90), (9_999, 725))
-  queue.state.grace = grace
+  queue.grace = grace
   queue.now = each(last, last + 1)
   expect queue.ask_for("STATUS film", "state")
     == if queue.now == last { "cheap" } else { "waiting" }

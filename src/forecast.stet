@@ -145,7 +145,7 @@ spec fn cost_in_time(outlooks: [Outlook]) -> Int {
   outlooks.sum(it => it.slot_in_time()?.cost else 0)
 }
 
-// A job that's on a reliable machine stays there, and so can't use another.
+// No plan counts on a takeover, so a job that's on a reliable machine can only be saved there.
 spec fn can_be_saved(start: Schedule, task: Task, ahead: [Outlook]) -> Bool {
   (task.running is some(slot) and slot.finish <= task.deadline)
     or (not task.is_on(:reliable)

@@ -17,7 +17,13 @@ pub const slow_asks = "WORK slow reliable 100 900"  // 3,985 and 124
 pub type Few = Int where 1 <= it <= 3
 
 // Its clock starts at 0, and its tickets are t1, t2 and so on, unless it's given another prefix.
-pub data Queue { state: State = State.new(), now: Time = 0, tickets: Int = 0, prefix: Text = "t" }
+pub data Queue {
+  state: State = State.new(),
+  now: Time = 0,
+  grace: Size = 0,
+  tickets: Int = 0,
+  prefix: Text = "t",
+}
 
 pub fn queue_after(requests: [Str]) -> Queue {
   var queue = Queue {}
@@ -40,10 +46,10 @@ pub fn Queue.ask(edit self, request: Str) -> Text {
 
 fn Queue.respond(edit self, request: Str) -> Text {
   match protocol.parse(request) {
-    :query(query) => queries.run(copy @state, query, @now)
+    :query(query) => queries.run(copy @state, query, @now, @grace)
     :command(command) => {
       var draft = copy @state
-      reply = commands.run(edit draft, command, @now, "{@prefix}{@tickets + 1}")
+      reply = commands.run(edit draft, command, @now, @grace, "{@prefix}{@tickets + 1}")
       @state = draft
       if reply.contains(" ticket=") { @tickets += 1 }
       reply

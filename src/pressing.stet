@@ -94,7 +94,7 @@ fn call_in_another(edit state: State, quote: Offer, now: Time) -> Bool {
   var number: Int = state.workers.size()
   while state.workers.has(stand_in(number)) { number += 1 }
   name = stand_in(number)
-  _ = commands.run(edit state, :work(name, quote), now, name) catch _ { return false }
+  _ = commands.run(edit state, :work(name, quote), now, state.grace, name) catch _ { return false }
   true
 }
 

@@ -11,9 +11,9 @@ const page_size = 1_000
 const paused_prospects = "move=none finish=none flag=late"
 
 // Returns the reply, as it stands once the workers that have vanished are left out.
-pub fn run(take state: State, query: Query, now: Time) -> Text {
+pub fn run(take state: State, query: Query, now: Time, grace: Size) -> Text {
   // allow(lost-edit): the next command makes the same changes, and saves them.
-  state.expire(now)
+  state.expire(now, grace)
   match query {
     :status(name) => {
       job = state.job(name)

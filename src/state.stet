@@ -43,7 +43,9 @@ pub type State {
   pub readonly lines: store.Table<Name, Line> = store.Table(),  // by reliable worker
   pub readonly budget: Budget = Budget.new(),
   pub quotes: Quotes = Quotes {},
-  pub grace: Size = 0,  // how many seconds of a worker's silence may be the server's own doing
+  // How many seconds of a worker's silence may be the server's own doing, as of the latest request.
+  // It's saved so that a restart doesn't turn those seconds into silence.
+  pub readonly grace: Size = 0,
 }
 
 pub State is store.Tables
@@ -380,13 +382,13 @@ pub fn State.extend(edit self, name: Name, ticket: Name, until: Time, now: Time)
 }
 
 // Each job is as it was, unless its assignment has lapsed and been ended, at no charge.
-spec fn State.has_only_lapses_since(self, earlier: State, now: Time) -> Bool {
+spec fn State.has_only_lapses_since(self, earlier: State, now: Time, grace: Size) -> Bool {
   every name: Name {
     @jobs.row(name) == earlier.jobs.row(name)
       or (earlier.jobs.row(name) is some(was)
         and @jobs.row(name) is some(job)
         and was.status is :running(assignment)
-        and assignment.has_lapsed(now, earlier.grace)
+        and assignment.has_lapsed(now, grace)
         and job.failure_count()
           == was.failure_count() + if assignment.has_overrun(now) { 1 } else { 0 }
         and (job.status is :waiting or (job.status is :paused and job.is_third_failure_since(was)))
@@ -397,22 +399,25 @@ spec fn State.has_only_lapses_since(self, earlier: State, now: Time) -> Bool {
 }
 
 // Forgets the workers that have vanished, and takes back the jobs whose assignments have lapsed.
-// Every request begins with this, so there's no need for a timer.
-pub fn State.expire(edit self, now: Time) {
+// Every request begins with this, so there's no need for a timer. The `grace` holds for the rest of
+// the request.
+pub fn State.expire(edit self, now: Time, grace: Size) {
   // **Interruptions.** A job keeps its checkpoint when its worker vanishes.
   claim @has_same_work_as(old self) and @books_follow(old self)
-  claim @has_only_lapses_since(old self, now)
+  claim @has_only_lapses_since(old self, now, grace)
+  claim @grace == grace
 
+  @grace = grace
   for name in @jobs.all_by(it => it.worker).keys() {
     invariant @has_same_work_as(old self) and @books_follow(old self)
-    invariant @has_only_lapses_since(old self, now)
+    invariant @has_only_lapses_since(old self, now, grace)
 
-    if @job(name).status is :running(assignment) and assignment.has_lapsed(now, @grace) {
+    if @job(name).status is :running(assignment) and assignment.has_lapsed(now, grace) {
       if assignment.has_overrun(now) { @record_failure(name, "overrun") } else { @interrupt(name) }
     }
   }
 
   for (name, worker) in @workers.all().to_list() {
-    if now > worker.last_heard + jobs.silence_limit + @grace { @workers.remove(name) }
+    if now > worker.last_heard + jobs.silence_limit + grace { @workers.remove(name) }
   }
 }

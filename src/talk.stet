@@ -17,7 +17,6 @@ import ./state { database }
 import ./units { Name }
 
 const max_line_size = units.max_data_size + 256
-const never_woken = tasks.Notify.new()
 
 pub const options: listener.Options = listener.Options {
   idle_timeout: 5m,
@@ -67,6 +66,10 @@ pub fn handle_connection(edit connection: listener.Connection, tokens: config.To
   }
 }
 
+// The listener can only look for input without reading it as part of a wait for some other event.
+// So this is an event that never comes, for a wait that takes no time.
+const never_woken = tasks.Notify.new()
+
 fn has_sent_more(edit connection: listener.Connection) -> Bool {
   // If the connection has ended, the next read finds that out.
   (connection.wait_for_input_or(never_woken, 0s, () => false) is :input) catch _ { false }
@@ -91,18 +94,19 @@ fn respond(role: Role, line: [u8]) -> Text {
 
 fn look_up(query: Query) -> Text {
   semaphore.with_permit(QueryTurn, () => {
+    // A query never waits, so queries that had arrived together would otherwise run back to back.
+    // This lets the other connections run first, while any other query waits for its turn.
     _ = tasks.sleep(0s)
-    var state = copy database.state().value
-    state.grace = backlog.grace(Backlog.cutoff(), Clock.monotonic())
-    queries.run(state, query, units.time_of(Clock.now()))
+    grace = backlog.grace(Backlog.cutoff(), Clock.monotonic())
+    queries.run(copy database.state().value, query, units.time_of(Clock.now()), grace)
   })
 }
 
 fn save(command: Command) -> Text {
   cutoff = Backlog.cutoff()
   database.change(rules.no_caller(), (state, tx) => {
-    state.grace = backlog.grace(cutoff, Clock.monotonic())
+    grace = backlog.grace(cutoff, Clock.monotonic())
     ticket = Name.of(tx.new_id()) else panic("an id is a short word")
-    commands.run(edit state, command, units.time_of(tx.now), ticket)
+    commands.run(edit state, command, units.time_of(tx.now), grace, ticket)
   })
 }
