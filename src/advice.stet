@@ -2,7 +2,7 @@
 // quotes, and supposes that the advice will be followed, and asked for again every few minutes.
 import ./fallbacks
 import ./needs {
-  can_finish, cost_of_certain_move, is_urgent, lead_time, need_of, rescue_for, spare_time,
+  Need, can_finish, cost_of_certain_move, is_urgent, lead_time, need_of, rescue_for, spare_time,
 }
 import ./offers { Offer, Tier }
 import ./plan
@@ -35,7 +35,8 @@ pub fn recommend(state: State, now: Time) -> Advice {
   tasks = plan.open_tasks(state, state.workers.all().keys(), now)
   quotes = state.quotes
   busy = tasks.count(task => task.is_on(:cheap))
-  bookings = book_machines(state, tasks, now)
+  job_needs = tasks.map(task => need_of(task, quotes, now))
+  bookings = book_machines(state, tasks, job_needs, now)
   Advice {
     cheap: if quotes.cheap is none and busy == 0 {
       none
@@ -48,20 +49,20 @@ pub fn recommend(state: State, now: Time) -> Advice {
       pressing.machines_needed(state, offer, least, now)
     }),
     standby: quotes.reliable.map(offer => standby(tasks, offer, now)),
-    shortfall: needs.shortfall(state, tasks, now),
+    shortfall: needs.shortfall(state, tasks, job_needs, now),
   }
 }
 
 data Bookings { cheap: List<Booking>, reliable: List<Booking> }
 
 // The jobs are paid for by deadline, and one that the money doesn't cover gets no machine.
-fn book_machines(state: State, tasks: [Task], now: Time) -> Bookings {
+fn book_machines(state: State, tasks: [Task], job_needs: [Need], now: Time) -> Bookings {
   quotes = state.quotes
   falling_back = fallbacks.choose(state, tasks, now)
   var cheap = busy_machines(tasks, :cheap, now), reliable = busy_machines(tasks, :reliable, now)
   var purse = Purse { funds: state.budget.remaining() }
-  for task in tasks {
-    need = need_of(task, quotes, now)
+  for at, need in job_needs {
+    task = tasks[at]
     match need {
       :move_soon(offer) => {
         if purse.spend(need.cost(task)) { reliable.push(reliable_booking(task, offer, now)) }
@@ -83,9 +84,9 @@ fn book_machines(state: State, tasks: [Task], now: Time) -> Bookings {
   }
 
   // More machines wouldn't save the late jobs, so they only need one, whenever it's free.
-  for task in tasks {
-    need = need_of(task, quotes, now)
+  for at, need in job_needs {
     :run_late(offer) = need else continue
+    task = tasks[at]
     edit bookings = if offer.tier is :cheap { cheap } else { reliable }
     if purse.spend(need.cost(task)) and bookings.is_empty() {
       bookings.push(Booking { latest_start: 0, seconds: offer.time_needed(task.work_left) })
@@ -128,9 +129,14 @@ fn busy_machines(tasks: [Task], tier: Tier, now: Time) -> List<Booking> {
 }
 
 fn standby(tasks: [Task], offer: Offer, now: Time) -> Size {
-  savable = tasks.filter(task => not task.is_on(:reliable) and can_finish(task, offer, now))
-  bookings = savable.map(task => reliable_booking(task, offer, now))
-  fewest_machines(busy_machines(tasks, :reliable, now) + bookings)
+  var bookings = busy_machines(tasks, :reliable, now)
+  for task in tasks {
+    if not task.is_on(:reliable) and can_finish(task, offer, now) {
+      bookings.push(reliable_booking(task, offer, now))
+    }
+  }
+
+  fewest_machines(bookings)
 }
 
 // Another machine never makes a booking start later, so this can search by halves.

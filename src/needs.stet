@@ -77,13 +77,12 @@ pub fn Need.cost(self, task: Task) -> Size {
 }
 
 // How much more it would take to meet every need, and to make the certain moves however far off.
-pub fn shortfall(state: State, tasks: [Task], now: Time) -> i128 {
+pub fn shortfall(state: State, tasks: [Task], job_needs: [Need], now: Time) -> i128 {
   var wanted: i128 = 0
   for at, task in tasks {
     invariant wanted >= tasks[..at].sum(it => cost_of_certain_move(state, it, now))
 
-    cost = need_of(task, state.quotes, now).cost(task)
-    wanted += max(cost, cost_of_certain_move(state, task, now))
+    wanted += max(job_needs[at].cost(task), cost_of_certain_move(state, task, now))
   }
 
   max(wanted - state.budget.remaining(), 0)

@@ -35,11 +35,12 @@ const large_queue = 100
 const max_plans_ahead = 3
 const max_pinning_rounds = 5
 
-// Returns the `placed` jobs that are late in the plan, and have yet to move.
-fn let_down(current: Plan, placed: Set<Name>) -> Set<Name> {
+// Returns the jobs that had a place, but are late in the plan and have yet to move. Every plan here
+// has the same jobs in the same order, so `had_place` goes by position.
+fn let_down(current: Plan, had_place: [Bool]) -> Set<Name> {
   var names = Set<Name>()
-  for entry in current.entries {
-    if entry.flag() is :late and not entry.task.is_on(:reliable) and placed.has(entry.task.name) {
+  for at, entry in current.entries {
+    if had_place[at] and entry.flag() is :late and not entry.task.is_on(:reliable) {
       names.add(entry.task.name)
     }
   }
@@ -47,9 +48,11 @@ fn let_down(current: Plan, placed: Set<Name>) -> Set<Name> {
   names
 }
 
-// Unlike `Task.stored_lane`, this includes a job whose cap now rules its place out.
-fn jobs_in_stored_lines(state: State) -> Set<Name> {
-  Set.of(plan.stored_lanes(state, state.workers.all().keys()).keys())
+// Whether each job is in a stored line. Unlike `Task.stored_lane`, that's so even if its cap now
+// rules the machine out.
+fn in_stored_lines(state: State, current: Plan) -> List<Bool> {
+  lanes = plan.stored_lanes(state, current.workers)
+  current.entries.map(entry => lanes.has(entry.task.name))
 }
 
 // ## Pinning
@@ -74,8 +77,8 @@ pub fn make_plan(
 
     pinned.add_all(endangered)
     redrawn = draft_plan(state, now, asking, pinned)
-    placed = jobs_in_stored_lines(state)
-    if not let_down(best, placed).has_all(let_down(redrawn, placed)) { break }
+    had_place = in_stored_lines(state, best)
+    if not let_down(best, had_place).has_all(let_down(redrawn, had_place)) { break }
     best = redrawn
   }
 
@@ -86,7 +89,7 @@ pub fn make_plan(
 // moves that are due had been made. The plans that follow look `ahead` in their turn.
 fn endangered_jobs(state: State, draft: Plan, asking: Name?, now: Time, ahead: Size) -> Set<Name> {
   displaced = displaced_jobs(state, draft)
-  if displaced.is_empty() { return displaced }
+  if not displaced.has(true) { return Set() }
 
   var next = copy state
 
@@ -107,14 +110,12 @@ fn endangered_jobs(state: State, draft: Plan, asking: Name?, now: Time, ahead: S
   endangered
 }
 
-// Returns the jobs that lose a stored place, and depend on a cheap machine that they've yet to get.
-fn displaced_jobs(state: State, draft: Plan) -> Set<Name> {
-  var names = Set<Name>()
-  for entry in draft.entries {
-    if entry.flag() is :exposed and not entry.task.is_on_course() { names.add(entry.task.name) }
-  }
-
-  if names.is_empty() { names } else { names.intersection(jobs_in_stored_lines(state)) }
+// Whether each job loses a stored place, and depends on a cheap machine that it has yet to get.
+fn displaced_jobs(state: State, draft: Plan) -> List<Bool> {
+  is_at_risk = draft.entries.map(it => it.flag() is :exposed and not it.task.is_on_course())
+  if not is_at_risk.has(true) { return is_at_risk }
+  had_place = in_stored_lines(state, draft)
+  List.filled_by(is_at_risk.size, at => is_at_risk[at] and had_place[at])
 }
 
 // Returns whether there were any. Each worker's name serves as its ticket.
@@ -152,42 +153,41 @@ pub fn draft_plan(
     not (name == asking and state.worker(name).offer.tier is :cheap)
   })
 
-  var tasks = plan.open_tasks(state, workers, now), placed = Set<Name>()
+  var tasks = plan.open_tasks(state, workers, now)
   for edit task in tasks {
-    if task.stored_lane is none { continue }
-    placed.add(task.name)
-    task.is_pinned = pinned.has(task.name)
+    task.is_pinned = task.stored_lane is not none and pinned.has(task.name)
   }
 
+  had_place = tasks.map(task => task.stored_lane is not none)
   present = plan.present_schedule(state, workers, tasks, now)
-  var best = reserve_as_needed(present, tasks, workers, placed)
+  var best = reserve_as_needed(present, tasks, workers, had_place)
 
   // Lines that are drawn up afresh can be worse than the last ones. While one machine waits for its
   // move time, its jobs drift to the others, and crowd out jobs that fit nowhere else. So the last
   // lines stand unless new ones are better.
   if best.reliable_count() > 1 and pinned.is_empty() {
     fresh = plan.arrange(present, tasks.map(task => Task { ..task, stored_lane: none }), workers)
-    if risk(fresh, placed) < risk(best, placed) { best = fresh }
+    if risk(fresh, had_place) < risk(best, had_place) { best = fresh }
   }
 
   if state.quotes.reliable is some(quote) { best.time_moves_by_quote(quote, tasks, now) }
   best
 }
 
-// If a `placed` job is let down, the stored places are reserved, and the jobs that had none make do
+// If a job is let down, the stored places are reserved, and the jobs that had none make do
 // with the rest. That can push out another job that had a place, so there are several rounds, and
 // the last reserves for all that could be.
 fn reserve_as_needed(
   present: Schedule,
   tasks: [Task],
   workers: List<Name>,
-  placed: Set<Name>,
+  had_place: [Bool],
 ) -> Plan {
   claim result.present == present
 
   var reserved = lanes_of(moves.line_up(present, tasks, i => tasks[i].is_pinned))
   var best = plan.arrange(present, tasks, workers, reserved)
-  if let_down(best, placed).is_empty() { return best }
+  if let_down(best, had_place).is_empty() { return best }
 
   var latest = copy best
   for round in 1..=max_reserving_rounds {
@@ -196,8 +196,8 @@ fn reserve_as_needed(
 
     reserved = wanted
     latest = plan.arrange(present, tasks, workers, reserved)
-    if risk(latest, placed) < risk(best, placed) { best = copy latest }
-    if let_down(latest, placed).is_empty() { break }
+    if risk(latest, had_place) < risk(best, had_place) { best = copy latest }
+    if let_down(latest, had_place).is_empty() { break }
   }
 
   best
@@ -231,14 +231,14 @@ fn lanes_of(places: [Place?]) -> Map<Int, Size> {
   lanes
 }
 
-// Plans are compared by the `placed` jobs that they let down, then all their late jobs, then their
+// Plans are compared by the jobs that they let down, then all their late jobs, then their
 // exposed ones, and then their tightest line.
-fn risk(current: Plan, placed: Set<Name>) -> (Int, Int, Int, Int) {
+fn risk(current: Plan, had_place: [Bool]) -> (Int, Int, Int, Int) {
   overruns = current.entries
     .filter_map(entry => entry.place)
     .map(place => current.present.lanes[place.lane].free_at - place.move_at)
   (
-    let_down(current, placed).size,
+    let_down(current, had_place).size,
     current.entries.count(entry => entry.flag() is :late),
     current.entries.count(entry => entry.flag() is :exposed),
     overruns.max() else Int.min_value(),
@@ -321,9 +321,9 @@ pub fn store_if_safe(edit state: State, trial: Plan, now: Time) {
 
   // allow(lost-edit): this only tries the lines out.
   relined.set_lines(lines)
-  placed = jobs_in_stored_lines(state)
-  late = let_down(make_plan(relined, now), placed)
-  if late.is_empty() or let_down(make_plan(state, now), placed).has_all(late) {
+  had_place = in_stored_lines(state, trial)
+  late = let_down(make_plan(relined, now), had_place)
+  if late.is_empty() or let_down(make_plan(state, now), had_place).has_all(late) {
     state.set_lines(lines)
   }
 }
