@@ -266,6 +266,29 @@ pub fn call_in(edit state: State, worker: Name, offer: Offer, now: Time) -> Plan
 
 // Records any report that comes with a ticket, and returns its job.
 pub fn hear_from(edit state: State, ticket: Name, checkpoint: Checkpoint?, now: Time) -> Name {
+  // To the jobs and the budget, it's just `State.report`.
+  claim if succeeds {
+    (old state).jobs.row(result) is some(earlier)
+      and earlier.is_held_by(ticket, now, (old state).grace)
+      and state.jobs.row(result) is some(later)
+      and later.is_billed_until(now, earlier)
+      and later.checkpoint == (checkpoint else earlier.checkpoint)
+      and (later.is_open() or later.work_left() == 0)
+      and if checkpoint is none { later.failure_count() == earlier.failure_count() }
+  }
+
+  claim every other: Name {
+    if succeeds and other != result { state.jobs.row(other) == (old state).jobs.row(other) }
+  }
+
+  claim if succeeds {
+    state.has_only_charges_since(old state)
+      and state.books_follow(old state)
+      and state.has_same_caps_as(old state, except: none)
+      and state.has_same_pauses_as(old state, except: none)
+      and state.has_no_more_time_than(old state, except: none)
+  }
+
   name = state.job_with_ticket(ticket)
   if checkpoint is not none { store_if_any_is_lost(edit state, now) }
   state.report(name, ticket, checkpoint, now)

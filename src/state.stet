@@ -131,21 +131,21 @@ spec fn State.has_same_work_as(self, earlier: State) -> Bool {
   }
 }
 
-spec fn State.has_same_caps_as(self, earlier: State, except: Name?) -> Bool {
+pub spec fn State.has_same_caps_as(self, earlier: State, except: Name?) -> Bool {
   every name: Name {
     name == except or @jobs.row(name)?.cap == earlier.jobs.row(name)?.cap
   }
 }
 
 // No other job has been paused or resumed, or had its count changed while it's paused.
-spec fn State.has_same_pauses_as(self, earlier: State, except: Name?) -> Bool {
+pub spec fn State.has_same_pauses_as(self, earlier: State, except: Name?) -> Bool {
   every name: Name {
     name == except or @count_if_paused(name) == earlier.count_if_paused(name)
   }
 }
 
 // No other job has been given an assignment, or had one extended.
-spec fn State.has_no_more_time_than(self, earlier: State, except: Name?) -> Bool {
+pub spec fn State.has_no_more_time_than(self, earlier: State, except: Name?) -> Bool {
   every name: Name {
     if name != except and @jobs.row(name) is some(job) {
       job.has_no_more_time_than(earlier.jobs.row(name))
@@ -157,7 +157,7 @@ spec fn State.count_if_paused(self, name: Name) -> Int? {
   if @jobs.row(name) is some(job) and job.status is :paused { job.failure_count() } else { none }
 }
 
-spec fn State.books_follow(self, earlier: State) -> Bool {
+pub spec fn State.books_follow(self, earlier: State) -> Bool {
   @totals_follow(earlier) and @budget.limit == earlier.budget.limit
 }
 
