@@ -1,38 +1,93 @@
 # Cheap Worker Deadline Queue
-A TCP job queue that keeps work on cheap, interruptible machines for as long as deadlines allow. It
-stores checkpoints, works out when each job must move to a reliable machine, recommends how many
-machines to rent, and keeps spending within a budget.
+This is a TCP job queue for an owner who can rent cheap machines that vanish without warning, or reliable
+ones that cost much more. It keeps each job on cheap machines for as long as its deadline allows, and
+resumes an interrupted job from its latest checkpoint. It also recommends how many machines to rent,
+reports what each job has cost, and keeps spending within a budget.
 
 ## Running it
-Build it with `stet build`, and start it with a secret token for the owner and one for the workers:
+Build it, and start it with a secret token for the owner and another for the workers:
 
+    stet build
     export TOKENS=owner:change-me-owner-token,workers:change-me-worker-token
     tmp/main --listen 127.0.0.1:7000 --data data
 
-The protocol isn't encrypted, so keep it on a private network. To try it, in bash:
+Then paste this into bash in another terminal. It plays both the owner and the workers of an empty queue,
+and takes about a minute. Each reply is shown after `#>`, though your tickets and times will differ.
 
-    exec 3<> /dev/tcp/127.0.0.1/7000
-    ask() { echo "$1" >&3; read -r reply <&3; echo "$reply"; }
-    ask 'AUTH change-me-owner-token'
-    ask 'BUDGET 5000'
-    ask 'QUOTE reliable 300 100'
-    ask "SUBMIT film 200 $(($(date +%s) + 6 * 3600)) s3://scenes/1"
-    ask 'WORK spot-1 cheap 30 100'
-    ticket=$(grep -o 'ticket=[^ ]*' <<< "$reply" | cut -d= -f2)
-    ask "CHECKPOINT $ticket 1 s3://frames/1"
-    ask 'STATUS film'
-    ask 'RENT'
+```bash
+exec 3<> /dev/tcp/127.0.0.1/7000
+receive() { read -r reply <&3; echo "$reply"; }
+ask() { echo "$1" >&3; receive; }
+ticket() { grep -o 'ticket=[^ ]*' <<< "$reply" | cut -d= -f2; }
+
+# Allow 500 cents, and submit 100 units of work that are due in six hours.
+ask 'AUTH change-me-owner-token'
+#> OK owner
+ask 'BUDGET 500'
+#> OK
+ask "SUBMIT film 100 $(($(date +%s) + 6 * 3600)) scene-1"
+#> OK
+
+# A cheap machine, at 30 cents and 100 units an hour, gets the job and saves part of it.
+ask 'WORK spot-1 cheap 30 100'
+#> OK job=film ticket=06648ec4201b206451230e1b159638c6 done=0 work=100 until=1799418223 max_charge=34 payload=scene-1 data=-
+sleep 2; ask "CHECKPOINT $(ticket) 40 frame-40"
+#> OK continue
+
+# It vanishes. After a minute of silence, the job is waiting again, and is late while there's no worker.
+sleep 62; ask 'STATUS film'
+#> OK job=film state=waiting done=40 work=100 deadline=1799435798 spent=1 move=none finish=none flag=late data=frame-40
+
+# Another machine resumes it from the checkpoint, and finishes it.
+ask 'WORK spot-2 cheap 30 100'
+#> OK job=film ticket=06648ec7f0f558ff7c1c78171d518413 done=40 work=100 until=1799416703 max_charge=21 payload=scene-1 data=frame-40
+sleep 2; ask "CHECKPOINT $(ticket) 100 film.mp4"
+#> OK finished
+
+# Each machine's few seconds were rounded up to a cent.
+ask 'SPENDING'; receive
+#> OK 1
+#> job=film spent=2 cheap=2 reliable=0 held=0
+```
+
+## How it decides
+**Assignments.** A worker is given all the work that a job has left, and a ticket to report with. It's
+allowed the time that the work should take, plus a tenth and a minute. The price of that time is its
+maximum charge, which is held from the budget, so a job that the budget can't cover in full waits. The
+job is charged until its worker was last heard from, rounded up to a cent.
+
+**Lines, places and backups.** Each reliable worker has a *line*, which is the jobs that it would run, by
+deadline, if every cheap machine vanished. A job in a line has a *place*, which means that there's the time
+and the money to finish it there. The jobs that only a reliable machine can save *must move*, and get their
+places first. Each other job that isn't late then gets one if it fits. Its place is a *backup*, since a
+cheap machine is expected to finish it.
+
+**Moving.** A job's move time is its deadline, less the reliable machine's time for its unsaved work and
+that of the jobs ahead of it, less two minutes to spare. It's earlier if a job behind it needs that, and each
+checkpoint puts it off. Once it comes, the reliable worker starts on its line, taking jobs from cheap
+workers if they have them. A reliable worker also takes over a job that would be late on another reliable
+machine, if that saves the job and harms no other.
+
+**Flags.** A job is `late` if it's projected to miss its deadline on the workers and the money that there
+are now. It's kept, and runs behind the jobs that can be saved. Any other job is `ok` if it has a place or
+is on a reliable machine, and otherwise `exposed`, since it will be in time only if the cheap machines last.
+
+**Failures.** An assignment fails if its worker sends `FAIL`, or is still reporting when its time runs out.
+A vanished machine isn't a failure. The third failure pauses the job, and saving more work clears the count.
+
+**Renting.** `RENT` goes by the latest quote for each tier, and counts the machines that you already have.
+It recommends a reliable one ten minutes before a job would need one to itself, and none for a job that the
+budget can't pay for. Ask again every minute or so, and give back only idle machines.
+
+NOTES.md has the numbered rules that must always hold, and the finer points of all this.
 
 ## The protocol
-A request is one line of words, and the first is `AUTH token`. The reply is `OK …` or `ERR reason`,
-and a listing is `OK n` followed by n lines. A write is on disk before it's confirmed.
+A request is one line of words, and a connection's first is `AUTH token`. The reply is `OK …` or
+`ERR reason`, and a listing is `OK n` followed by n lines. A write is on disk before it's confirmed.
 
-Times are Unix seconds, and money is whole cents. Work is in units of your choosing, up to a
-billion. A `tier` is `cheap` or `reliable`, a `price` is cents an hour, up to a million, and a
-`speed` is units an hour. Names (64 bytes), payloads and checkpoint data (16 KiB) are single words of
-printable ASCII, such as a URL or base64. There's room for 5,000 unfinished jobs, and 250 workers of
-each tier. A worker that asks to join or change to a full tier gets `ERR full`, and nothing changes.
-`RENT` may advise more machines than there's room for.
+Times are Unix seconds, money is whole cents, and work is in units of your choosing. A `tier` is `cheap` or
+`reliable`, a `price` is cents an hour, and a `speed` is units an hour. Names, payloads and checkpoint data
+are single words of printable ASCII, such as a URL or base64.
 
 | The owner sends | To |
 |-|-|
@@ -40,13 +95,13 @@ each tier. A worker that asks to join or change to a full tier gets `ERR full`, 
 | `BUDGET` | see its `limit`, what's `spent`, what's `held` for running jobs and what's `left` |
 | `SUBMIT job work deadline payload` | add a job. Sending the same one again is harmless |
 | `CANCEL job` | stop a job. Its checkpoint and its spending are kept |
-| `PAUSE job` | set a job aside, ending any assignment |
+| `PAUSE job` | set a job aside, ending any assignment. Its checkpoint and its spending are kept |
 | `RESUME job` | clear a paused job's failures, and make it wait again as a new job would |
-| `CAP job cents` | set the most that a job may ever spend, or remove that with `none`. It can't be below what the job has spent and holds |
-| `STATUS job` | see its `state`, progress, `move` time, projected `finish`, `flag` and checkpoint `data` |
+| `CAP job cents` | set the most that a job may ever spend, or remove that with `none` |
+| `STATUS job` | see its `state`, progress, spending, `move` time, projected `finish`, `flag` and checkpoint `data` |
 | `PLAN` | list the same, less the data, for the unfinished jobs by deadline |
 | `SPENDING [after-job]` | list what each job has cost on each tier, by name, 1,000 at a time |
-| `QUOTE tier price speed` | say what can be rented. Each new worker updates its tier's quote too |
+| `QUOTE tier price speed` | say what can be rented |
 | `RENT` | see how many `cheap` and `reliable` machines to have now, how many reliable ones it would take if the cheap ones vanished (`standby`), and how many cents the budget is `short` |
 
 | A worker (or the owner) sends | And gets |
@@ -55,220 +110,114 @@ each tier. A worker that asks to join or change to a full tier gets `ERR full`, 
 | `HEARTBEAT ticket` | `OK continue` |
 | `CHECKPOINT ticket done data` | `OK continue`, `OK finished` once `done` is all the work, or `OK stop` if a more urgent job needs the machine |
 | `FAIL ticket reason` | `OK stop`. It's charged as a heartbeat is, and the `reason` has the form of a name |
-| `EXTEND ticket until` | `OK until= max_charge=`, as they now stand. It counts as a heartbeat, and **may get less time than it asked for** |
+| `EXTEND ticket until` | `OK until= max_charge=`, as they now stand. It counts as a heartbeat, and may get less time than it asked for |
 
-A worker should send something every 10 seconds, and is taken to have vanished after 60. It resumes
-from `done` and `data` (`-` for a new job), and has the job until the latest `until` that it was given, at
-most. After `OK finished`, `OK stop` or `ERR ended`, it drops the job and sends `WORK` at once. Each worker
-needs its own name.
+Each worker needs its own name. It should call every 10 seconds, and is taken to have vanished after 60
+silent ones. Time that the server keeps it waiting isn't silence, so it should wait for each reply, however
+long that takes, and keep its connection open. It resumes from `done` and `data` (`-` for a new job), and
+has the job until the latest `until` that it was given, at most. After `OK finished`, `OK stop` or
+`ERR ended`, it drops the job and sends `WORK` at once.
 
-Time that the server keeps a worker waiting isn't silence, to within a second or two. So wait for each
-reply, however long it takes, and keep the connection open. While the server is behind, a worker that
-has really gone takes up to about three of those waits longer to vanish. Time that it's down still counts.
+| `ERR` | Means |
+|-|-|
+| `auth` | The first line wasn't `AUTH` with a valid token. |
+| `busy` | The server can't take this client now. |
+| `unknown` | There's no such command. |
+| `long` | The line is too long. |
+| `down` | The change couldn't be confirmed on disk. |
+| `denied` | Only the owner may do that. |
+| `args` | The command has the wrong number of arguments. |
+| `bad` | An argument is malformed or out of range. |
+| `missing` | There's no such job. |
+| `exists` | A different job has that name, even if it has finished or been canceled. |
+| `finished` | The job can't be changed, because it has finished or been canceled. |
+| `full` | There's no room for another unfinished job, or for another worker of that tier. |
+| `budget` | The budget or the cap would be less than what's already spent and held. |
+| `ended` | The ticket's assignment is over, or there never was one. |
+| `stale` | The checkpoint is no further on than the saved one, and isn't a repeat of it. |
+| `over` | The checkpoint has more work done than the job has. |
 
-**In a full queue, replies wait for minutes.** Most requests plan for the whole queue, which takes about a
-tenth of a second with 5,000 jobs and 500 workers on a tight budget. When each worker sent `WORK` or
-`CHECKPOINT` every ten seconds, beside one `STATUS` after another, half of the workers' replies waited over
-90 seconds, and the longest 130. The `STATUS` replies took under a second. A wait doesn't put `until` off,
-and can outlast the two minutes that a move has to spare. Heartbeats cost far less than checkpoints.
+The first five close the connection, as do five idle minutes. After `ERR down` or no reply, a write may or
+may not have been saved, and it's safe to send it again. Any other refused request changes nothing.
 
-In `STATUS` and `PLAN`, `spent=` is followed by `cap=` if the job has one, and then by `failures=` and
-the latest `reason=` if it has any.
+## Limits
+**The server**
+- The protocol isn't encrypted, so keep it on a private network.
+- There's room for 5,000 unfinished jobs, and 250 workers of each tier, though `RENT` may advise more. Work
+  and speed go up to a billion, a price to a million, a name to 64 bytes, and a payload or checkpoint to 16 KiB.
+- Finished and canceled jobs stay in memory for good. Once memory is short, the store refuses to grow, which
+  would stop checkpoints too.
+- In a full queue, replies wait for minutes, because most requests plan for the whole queue. With 5,000 jobs
+  and 500 workers that each sent `WORK` or `CHECKPOINT` every ten seconds, half of the workers' replies waited
+  over 90 seconds, and the longest 130. `STATUS` took under a second, and heartbeats cost far less than
+  checkpoints. A wait doesn't put `until` off, and can outlast the two minutes that a move has to spare.
+- Time that the server is down counts as silence, so a minute of it ends every assignment, even an extended one.
 
-src/rejection.stet explains the reasons, apart from `long` (the line) and `down` (the disk). After
-`ERR down` or no reply, a write may or may not have been saved, and it's safe to send it again.
+**Workers**
+- A refused checkpoint isn't a heartbeat, so a worker with no progress to save has to send `HEARTBEAT`.
+- Workers are trusted to state their own name, price and speed, and aren't judged. So a broken worker can pause
+  good jobs, one after another.
+- An extension can leave a job with a backup `exposed`, and can take the money of a job that has no place. So
+  ask for no more time than you need.
 
-## How it decides
-- **Moving.** Jobs line up for the reliable workers by deadline. A job's move time is its deadline,
-  less the time there for its unconfirmed work and that of the jobs ahead of it, less two minutes.
-  It's earlier if a job behind it needs that. Each checkpoint puts it off. Once it comes, the
-  reliable worker starts on its line, taking jobs from cheap workers if they have them.
-- **Places.** Jobs that only a reliable machine can save come first for its time and for money. Then
-  each other job that isn't late, by deadline and then name, gets a place in a line if the money that
-  remains covers its move, and every job in that line would still be in time. One that doesn't fit
-  has no move time, and costs no other job its place. A job that has a place and depends on it keeps
-  its time and money, even from a job with an earlier deadline. One that a cheap machine will finish
-  can lose its place, and is then flagged `exposed`.
-- **A tight budget** can still turn an `ok` job `late`. It can lose its place and then its money when a
-  new cheap machine arrives, and what cheap machines charge between checkpoints can leave a move short.
-  NOTES.md gives these limits beside its rules.
-- **Flags.** A job is `late` if it's projected to miss its deadline on the workers and the money that
-  there are now. It's `exposed` if it will be in time only if the cheap machines last, and otherwise
-  `ok`. A late job is kept, and runs behind the ones that can be saved. It only gets a machine with
-  money that no job's place needs, and waits until that's free. It isn't stopped for a place's money.
-- **Takeovers.** A reliable worker that asks for work at once takes over a job that's projected to be late on
-  another reliable machine, if it would finish it in time from its checkpoint. Among several, it goes by
-  deadline and then name. The budget, counting what that frees, and the job's cap have to allow it. Every
-  other job that's in time has to stay so, and keep any place, with what it has of its two minutes. The old
-  ticket ends, which isn't a failure. One request tries out three jobs at most, and `RENT` asks for no
-  machine for a takeover.
-- **Charges.** An assignment is for all the work that's left. It's allowed the time that should take,
-  plus a tenth and a minute, and the price of that time is held from the budget. It's charged until
-  its worker was last heard from, rounded up to a cent. An idle machine's rent isn't counted, in the
-  budget or in the reports.
-- **Extensions.** `EXTEND` moves `until` later, up to twice the time that the assignment was first allowed,
-  and the maximum charge becomes the price of the whole time. It stops short where the budget or the
-  job's cap runs out, or where it would make a job that has a place late. A late job's extension takes no
-  place at all, but any other can leave a backed-up job `exposed`, and **any can take the money of a job
-  that has no place.** The job's own failures stay as they were, and so does its `finish`, unless that's
-  for another machine. Other jobs don't count on a reliable machine until its extension ends. So ask for no more time than you need.
-- **Failures.** An assignment fails by `FAIL`, or with the reason `overrun` if `until` passes and its
-  worker reported in the 60 seconds up to then. A vanished machine isn't a failure. The third failure
-  pauses the job, and a checkpoint with more work done clears the count. Workers aren't judged, so **a
-  broken worker can pause good jobs,** one after another.
-- **A paused job** keeps its checkpoint and spending, and counts among the 5,000. It stays in `PLAN`,
-  flagged `late`, but gets no machine, place or money, and `RENT` ignores it.
-- **Caps.** A cap sets no money aside. It rules out any machine or quote whose maximum charge, plus what
-  the job has spent, would pass it, but never an assignment that's running. The job's assignments,
-  place and flag go by the other machines, and `RENT` counts no new machine or money for it at such a
-  quote. A job that must move only gets a cheap machine if its cap covers both the move and what it
-  could spend there first. Even so, **cheap charges can use up a cap's room for a move,** and leave an
-  `ok` job `exposed` or `late`. That can happen if the cap was set after it started, or if it wasn't
-  then planned to move, as no job is until a reliable worker calls in. An extension keeps no such room.
-- **Renting.** A job is pressing if a reliable machine at the quote could still finish it in time,
-  it's within ten minutes of needing one to itself, and the budget can pay for its move without money
-  that's kept for another job. `RENT` starts from the reliable machines that those jobs and the running
-  ones would need alone. It then tries out new ones at the quote, calling in one at a time, until no
-  more would save a pressing job. It counts a machine that's already here unless the pressing jobs
-  would fit without it, even if the other jobs that must move had got their places first. Once a
-  pressing job has moved, the count can fall, so give back only idle machines.
-- **Renting cheap machines.** `RENT` counts every cheap machine that has a job, as busy for as long as the
-  plan takes it to be. A job that can safely wait shares it. The queue can't know when a job will next
-  save, so **`RENT` can advise a machine that a checkpoint would have made needless.** If the budget
-  can't pay for a job's move, `RENT` counts a machine at the cheap quote that would finish it in time, so
-  long as the money for that isn't needed for another job's move. `standby` and `short` still go by the move.
-- **Money that's short.** `short` is what the jobs need beyond what's left. Each needs the maximum
-  charge of the kind of machine that `RENT` has in mind for it, less what it holds, unless it's on one.
-  A job's move is certain if it isn't on a reliable machine, one at the quote could still finish it in
-  time, and neither the cheap machine that it's on nor one at the cheap quote could. However far off
-  that move is, the job then needs at least its maximum charge, plus what its cheap machine would still
-  charge up to the last second at which it could move, less what it holds.
+**Deadlines and money**
+- The planner is greedy, so it can flag a job that a cleverer order would have saved. If there isn't room for
+  every job, an `exposed` one may become late for another's sake, even though no machine vanished.
+- On a tight budget, an `ok` job can still become `late`. It can lose its place and then its money when a new
+  cheap machine arrives, and what cheap machines charge between checkpoints can leave a move short. Those
+  charges can also use up the room that a job's cap had for its move.
+- A new reliable worker or a checkpoint shouldn't make a job with a place late for the sake of one that has
+  none (rule 21). With over 100 jobs, that rule can fail, though rarely.
+- An idle machine's rent isn't counted, in the budget or in the reports.
 
-The `cheap` count takes every machine that's free to match the quote. It adds no faster one for a job
-that's on a slow one, unless the budget can't pay for that job's move.
-
-The `reliable` count has these limits. Ask again once the new machines have called in, since it's
-always more than you have while more would save a pressing job.
-- **Workers that differ from the quote** count at their own price and speed. When the count is fewer
-  than you have, it supposes that you give back idle ones at the quote first, and then the fastest.
-  Giving back another can make a pressing job late, and a mixed fleet's count can be more than it needs.
-- **Order.** It supposes that the new machines call in before anything else happens, with new names
-  that sort after the others. Names break the planner's ties, so others occasionally change the count.
-- **Large queues.** To answer within a second, it tries out from one new machine, when the queue and
-  both tiers are nearly full, up to about 100 with 500 jobs, and none past 250 reliable workers. For
-  the rest, it fits the late jobs on new machines by deadline, which can be a little over or under.
-  Other requests wait meanwhile.
-- **Rarely, an arrival lowers the count,** if the plan that's then drawn up fits on fewer machines.
+**`RENT`**
+- A new worker replaces its tier's quote, even the owner's, so one slow worker can change the advice.
+- It takes a cheap machine to be free at its job's projected finish, even if the machine is slower than it said
+  or has extended. So do the other jobs' flags.
+- It can't know when a job will next save, so it can advise a machine that a checkpoint would have made needless.
+- It takes every free cheap machine to match the quote. It adds no faster one for a job that's on a slow one,
+  unless the budget can't pay for that job's move.
+- The `reliable` count can be a little off in a large queue or a mixed fleet, so ask again once the new machines
+  have called in.
 
 ## What's proved, and what's tested
-These are proved for every command that's accepted. A rejected one saves nothing. That the right commands
-are accepted is only tested, except where the next list says so.
-- What's spent, plus all that running assignments may still charge, never passes the budget. Those
-  two totals always change by exactly as much as the jobs' own figures, and a job is only charged
-  what was held for it. The budget itself only changes to what a `BUDGET` command says.
-- No job is dropped, and its work and deadline never change. It stays in the queue until its work is
-  done or it's canceled. Its checkpoint only ever gives way to one with more work done.
-- A job's checkpoint and its spending only change by a report with its current ticket, before the
-  assignment lapses, which it does after `until`, or after 60 silent seconds and a grace for the server's
-  delays. The length of that grace is only tested. The job is then billed for exactly
-  its time so far, rounded up to a cent, under its machine's tier. A checkpoint that's accepted is the
-  one that the job then has.
-- An assignment's `until` only changes by an `EXTEND` with its current ticket, before it lapses. It never
-  moves earlier, or past the time that was asked for. No assignment gets more than twice its first time.
-- What a job has spent, plus what it holds, never passes its cap, which only a `CAP` command changes.
-- A job is only paused by `PAUSE`, or as its count of failures goes from two to three. It then stays
-  paused, with no machine, until it's resumed or canceled. That only `FAIL` and an overrun add to the
-  count is only tested.
+These are proved of every command that's accepted:
+- What's spent, plus all that running assignments may still charge, never passes the budget or a job's cap.
+  Only the `BUDGET` and `CAP` commands change those limits, and the budget's totals always follow the jobs' own.
+- No job is dropped, and its work and deadline never change. Its checkpoint only gives way to one with more
+  work done, and one that's accepted is the one that the job then has.
+- Only a request with a job's current ticket changes its checkpoint or its spending, or extends its assignment.
+  The job is billed for exactly its time so far, rounded up to a cent, and never more than was held for it.
+- An extension never moves `until` earlier, past the time that was asked for, or past twice the first time allowed.
+- A job is only paused by `PAUSE` or its third failure, and then has no machine until it's resumed.
 
-These are proved of the functions that decide them:
-- A new assignment is allowed exactly the time that its work needs, plus a tenth and a minute. Its
-  maximum charge is the price of that, rounded up by less than a cent, and a charge never passes it.
-  No assignment is made if that's more than what's left, counting what a takeover frees.
-- Given the time and the money that it may have, an extension only gets less at twice its first time, or
-  where that money or the job's cap runs out. How much it may have isn't proved. A trial plan checks that
-  the other jobs' places are spared at that moment, and only examples test that it isn't cut short needlessly.
-- An extension doesn't change the job's failures, or when it's expected to finish on the machine that it's
-  on. The `finish` that's shown can be for another machine, and isn't proved to stay the same.
-- A checkpoint is accepted exactly when it has the job's current ticket, the assignment hasn't lapsed,
-  and it either repeats the saved one or is further on without passing the end. Interrupting or
-  reassigning the job doesn't change it.
-- After a checkpoint, an assignment's projected finish leaves time for the rest of the work at the
-  worker's stated speed, and is only put off as far as that needs.
-- When a job is taken back because its assignment lapsed, that's a failure exactly if it overran. That
-  every such job is taken back, and its held money freed, is only tested.
-- The third failure pauses the job, and a checkpoint clears the count exactly when it has more work done.
-- Given what each job's cap has left, no plan gives it a place or a finish on a machine that's ruled out,
-  unless it's running there. A job that must move is only chosen for a cheap worker if its cap covers
-  the move and what it could spend first. What caps do to `RENT`, and to move times that come from the
-  quote, is only tested.
-- A worker is refused as one too many exactly when it would join 250 others of its own tier.
-- In every plan, a job is `late` exactly when its `finish` is `none` or after its deadline. Otherwise
-  it's `ok` exactly when it's on a reliable machine or has a place in the line of one.
-- When jobs are planned by deadline alone, none is called late needlessly. It isn't if it's on course, or if
-  it's free to change machines, and the jobs ahead that are in time leave it the time and the money for
-  one that its cap allows. That isn't proved of a plan that's redrawn to keep a job's place.
-- Asked to fit a job on a tier, the planner finds a machine exactly when one can finish it by its deadline
-  and within its cap, without the time or the money that's been set aside for other jobs.
-- Given who's in which line, each move time is the latest that leaves two minutes to spare for that
-  job and those behind it, going by their unconfirmed work. The finish of each place is in time, and
-  allows for the jobs ahead and the one that the machine has now, if it keeps its stated speed.
-- Given a plan, the job that's chosen for a reliable worker is the first in its line as soon as any job
-  there is due. One that isn't due is only chosen if it's late. That the budget then allows the
-  assignment is only tested.
-- Given a plan, a late job is only chosen for a worker if it needs no more than it holds, or leaves the
-  money for the move of every job that has a place. That the next plan keeps it for them is checked
-  before each such assignment. That the late job starts once its money is free is only tested.
-- Given a plan, a job is only chosen for a takeover if it's late on a reliable machine, and a reliable
-  worker would finish it in time and within its cap. That the other jobs are spared is checked by a trial
-  plan before each takeover. That one is made when it can be, and in the right order, is only tested.
-- Given the jobs as the plan reads them, `RENT`'s `cheap` count is never below the number that are on
-  cheap machines.
-- `RENT`'s `reliable` count is never below the one that it starts from (see Renting). In a large queue, its
-  estimate adds machines exactly when one of the late jobs that it found is pressing. Finding those jobs,
-  and that the count is enough, are only tested.
-- What's left of the budget, plus `short`, covers what all of the certain moves need. Which moves are
-  certain, what each needs, and that `short` is no more than it should be, are only tested.
+These are proved of the functions that decide them, given the jobs and machines as the planner reads them:
+- An assignment's time and maximum charge are as described above, and it's only made if the budget covers it.
+- A checkpoint is accepted exactly when its ticket is current, and it repeats the saved one or is further on
+  without passing the end.
+- A job's flag agrees with its `finish` and its place, and no plan sends it to a machine that its cap rules out.
+- Given who's in which line, each move time is the latest that leaves two minutes to spare.
+- Once any job in a reliable worker's line is due, the first in that line is chosen for it. A job that isn't due
+  is only chosen for it if it's late.
+- A late job is only chosen if that leaves the money for every place, or takes no more than the job holds.
+- A job is only chosen for a takeover if it's late, and the new worker would finish it in time.
+- `RENT`'s `cheap` count is never below the number of cheap machines that have jobs. What's left of the budget,
+  plus `short`, covers the moves that were found to be certain. Finding and pricing those is only tested.
 
-The proofs trust the library that stores the rows. They don't cover a call that panics, which saves
-nothing. That a job which must move fits in the time and money reserved for it is checked on every
-plan, by such a panic.
+The proofs trust the library that stores the rows, and don't cover a call that panics, which saves nothing.
+What an extension, a takeover or a late job's assignment would do to the other jobs' places is checked beforehand,
+by a trial plan. That a job which must move fits in the time and money set aside for it is checked on every plan.
 
-The rest is only tested. That includes how a plan's jobs and machines are read from the stored data,
-what's reserved, who goes in which line, which job a cheap worker gets, the rest of the advice, the
-wording of replies and sign-in. Nothing about what happens over time is proved, so **it isn't proved that
-an `ok` job keeps its place or meets its deadline.** No worker extends in the generated tests of deadlines
-or of `RENT`.
-- Generated queues test that every job that must move has its time and money, and that each other job
-  has a place exactly if it fits. The plan that follows a new job, worker or more money makes no job
-  late whose place had just been stored. Nor does a new reliable worker's whole request, or a checkpoint
-  that brings no charge.
-- Generated queues test that giving a late job a machine leaves the money for every place. If it takes any
-  money, no job then loses its place for want of money.
-- Generated fleets on a budget that just covers the jobs that must move finish them in time, without
-  spending that money on cheap machines or late jobs.
-- Generated crowded queues are followed as jobs arrive and cheap machines vanish. With ample money, a
-  job that's `ok` once the reliable workers have called in meets its deadline, unless it's flagged
-  `exposed` afterwards. On any budget, a move never makes an `ok` job late. The reliable workers there
-  stay, keep their stated speed, and ask for work within the second.
-- Generated queues rent what `RENT` says. On any budget, no pressing job is then late for want of a
-  machine. With ample money, no machine is added needlessly, and the count holds as idle ones arrive.
-  An owner who follows it every minute as jobs arrive meets every deadline. With ample money and the
-  cheap machines that it asks for, no job is flagged late, though none makes way at a checkpoint. On a
-  budget that pays for no reliable machine, none is left late that the spare money could save.
-- Generated queues compare `short` with each job's need, to the cent. They find what a cheap machine
-  would still charge by letting it run.
-- Generated requests are compared with a plain ledger, and no reply may depend on a ticket but the one
-  that hands it out.
-- Generated queues are capped, paused, resumed and made to fail. Every plan keeps within the stored caps,
-  and a job that can afford no machine changes nothing in `RENT`, or in the others' plans.
-- Generated queues extend their assignments. On any budget, the next plan has no job late that had a
-  place, and a late job's extension takes no place.
-- Generated queues compare takeovers with moving each late job by hand.
-- Workers that keep calling a server that's frozen, flooded or on a slow disk keep their jobs, and a silent
-  one vanishes. slow/overload.py tries that on the built server with a full queue, and prints the waits.
-- Confirmed checkpoints, failures, extensions and their charges survive crashes and disk faults. Pauses
-  and caps survive a power failure.
+The rest is only tested. That includes which other commands are accepted, what counts as a failure, who goes in
+which line, which job a cheap worker gets, the rest of `RENT`, the wording of replies and sign-in. Nothing about
+what happens over time is proved, so **it isn't proved that an `ok` job keeps its place or meets its deadline.**
+- Generated queues check places, caps, extensions, takeovers and `RENT` against plain models, and generated
+  requests are compared with a plain ledger.
+- Generated fleets are followed as jobs arrive and cheap machines vanish. With ample money, an `ok` job meets its
+  deadline unless it's flagged `exposed` afterwards, and an owner who follows `RENT` meets every deadline that a
+  machine could. The workers there keep their stated speed and never extend, and the reliable ones stay and ask
+  for work promptly.
+- The real server runs on a simulated network and disk, with races, crashes, disk faults and long waits.
 
-The planner is greedy, so it can flag a job that a cleverer order would have saved. It plans afresh
-after each move, and if there isn't room for every job, an `exposed` one may then become late for
-another's sake, even though no machine vanished.
+`stet prove` and `stet test --scripts` run all of that. After `stet build`, `slow/overload.py tmp/main` overloads
+a full queue and prints the waits, and `slow/readme.py tmp/main` runs the example above.

@@ -1,5 +1,6 @@
 // Sends generated requests in any order, however unruly, and compares each reply with a plain model
-// that's written from README.md. The model leaves only the planner's choices to the queue.
+// that's written from README.md and NOTES.md. The model leaves only the planner's choices to the
+// queue.
 import ./helpers { Queue, field }
 
 type Title = film | song

@@ -1,4 +1,4 @@
-// Draws queues, and checks RENT's `short` against what README.md says that each job needs. It goes
+// Draws queues, and checks RENT's `short` against what NOTES.md says that each job needs. It goes
 // by the replies, and finds what a cheap machine would still charge by letting it run.
 import ./helpers { Queue, field, listed, number, queue_after }
 
