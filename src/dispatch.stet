@@ -87,7 +87,7 @@ pub fn should_make_way(edit state: State, name: Name, now: Time) -> Bool {
   trial.lift_cap(name)
   next = next_job(trial, assignment.worker, assignment.offer, now) else return false
 
-  // A job that has to move anyway may be keeping its worker only because the trial has backups for
+  // A job that has to move anyway may be keeping its worker only because the trial has places for
   // the jobs that it delays. So those lines are the ones to keep.
   if next.task.name == name and next.outlook is :reliable(_) {
     places.store_if_safe(edit state, trial, now)
@@ -140,7 +140,7 @@ fn beats_waiting(
 }
 
 // A job that no cheap machine can finish in time still runs on one until it has to move, since that
-// leaves less to pay for. But it only delays other jobs to do so if they all have a backup, and
+// leaves less to pay for. But it only delays other jobs to do so if they all have a place, and
 // none is crowded out.
 fn for_cheap(current: Plan, lane: Size, offer: Offer, now: Time) -> Entry? {
   funds = funds_until_move(current, now)

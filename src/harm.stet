@@ -10,18 +10,18 @@ import ./units { Name, Time }
 
 // ## The money that the other jobs leave
 
-// A job's `outlook.cost()` is for its slot, and its `place_cost` for its move. A move can use what
-// the job holds for a cheap machine, so a job needs the larger of those, and not both.
+// A job may need money for its slot, which is where it's projected to finish, for the move to its
+// place, and for what its cheap machine charges until that move. Each sum below leaves a different
+// part of that. A move can use what's held for a cheap machine, so no job needs both of the first
+// two.
 fn funds_after(current: Plan, need_of: fn(Entry) -> Int) -> Size {
   max(current.present.funds - current.entries.sum(entry => need_of(entry)), 0)
 }
 
-// For a job that runs on a cheap machine until it must move. Neither sum leaves the backups' money.
-pub data FundsUntilMove {
-  to_hold: Size,  // leaves every job's slot, even a late one's
-  // leaves the jobs that are in time their slots, and their charges until they move
-  to_spend: Size,
-}
+// For a job that runs on a cheap machine until it must move. What it may hold leaves every job's
+// slot, even a late one's. What it may spend leaves each job that's in time its slot and its
+// charges.
+pub data FundsUntilMove { to_hold: Size, to_spend: Size }
 
 pub fn funds_until_move(current: Plan, now: Time) -> FundsUntilMove {
   FundsUntilMove {
