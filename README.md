@@ -149,8 +149,9 @@ may not have been saved, and it's safe to send it again. Any other refused reque
   would stop checkpoints too.
 - In a full queue, replies wait for minutes, because most requests plan for the whole queue. With 5,000 jobs
   and 500 workers that each sent `WORK` or `CHECKPOINT` every ten seconds, half of the workers' replies waited
-  over 90 seconds, and the longest 130. `STATUS` took under a second, and heartbeats cost far less than
-  checkpoints. A wait doesn't put `until` off, and can outlast the two minutes that a move has to spare.
+  over 90 seconds, and the longest 130. That was beside one `STATUS` after another, each of which took under a
+  second, and many at once make the waits longer. Heartbeats cost far less than checkpoints. A wait doesn't put
+  `until` off, and can outlast the two minutes that a move has to spare.
 - Time that the server is down counts as silence, so a minute of it ends every assignment, even an extended one.
 
 **Workers**
